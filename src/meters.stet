@@ -4,7 +4,8 @@ import json { Json }
 import server/http { Created, MaybeStaff, Reply, Request, Response, Staff }
 import server/verbs { Verbs }
 import ./access
-import ./state { database, GapLimit, Label, Meter }
+import ./energy { GapLimit }
+import ./state { database, Label, Meter }
 
 pub fn add_routes(edit router: http.Router<Text>) {
   router.write("POST /members/:member/meters", register)

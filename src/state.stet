@@ -1,14 +1,12 @@
 // The stored data, and the rules that every change to it follows.
 import server/saved_state { Tx }
 import server/store
+import ./energy { GapLimit }
 
 pub const staff_role = 1
 pub const max_meters_per_member = 20
 
 pub type Label = Text where 1 <= it.char_count() <= 100
-
-// Two readings that are more than this many seconds apart have a gap between them.
-pub type GapLimit = Int where 60 <= it <= 86_400
 
 // Each meter has a gap limit of its own, which is fixed. If it could be raised, time that had been
 // flagged as a gap, and perhaps settled, would be billed after all.
