@@ -12,10 +12,12 @@ import server/saved_state
 import ./accounts
 import ./meters
 import ./state { database, staff_role }
+import ./tariffs
 
 fn add_routes(edit router: http.Router<Text>) {
   accounts.add_routes(edit router)
   meters.add_routes(edit router)
+  tariffs.add_routes(edit router)
   router.health("/healthz", () => true)
 }
 
@@ -27,7 +29,11 @@ fn main() {
   system.private_file_modes()  // so that this machine's other users can't read what it saves
   host = settings.host("HOST") else "127.0.0.1"
   port = settings.port("PORT") else 8080
-  http_config = http.Config { max_body: 65_536, staff_role, logged_params: ["member"] }
+  http_config = http.Config {
+    max_body: 65_536,
+    staff_role,
+    logged_params: ["member", "tariff", "starts"],
+  }
 
   // Check the settings first, since opening the data may upgrade it, and that can't be undone.
   http_config.validate(host)

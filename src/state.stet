@@ -1,12 +1,20 @@
 // The stored data, and the rules that every change to it follows.
+import time { Date }
 import server/saved_state { Tx }
 import server/store
+import ./calendar { Calendar }
 import ./energy { GapLimit }
 
 pub const staff_role = 1
 pub const max_meters_per_member = 20
 
 pub type Label = Text where 1 <= it.char_count() <= 100
+
+const tariff_letters = ascii_set("abcdefghijklmnopqrstuvwxyz0123456789-_")
+
+pub type TariffName = Text
+  where 1 <= it.size <= 60 and it.bytes.all(letter => tariff_letters.has(letter)),
+    "must be 1 to 60 lower-case letters, digits, - or _"
 
 // Each meter has a gap limit of its own, which is fixed. If it could be raised, time that had been
 // flagged as a gap, and perhaps settled, would be billed after all.
@@ -20,6 +28,9 @@ pub MeterIndexes is store.Indexes<Text, Meter> {
 
 pub type State {
   pub meters: store.Table<Text, Meter, store.InMemory, MeterIndexes> = store.Table(),
+
+  // By tariff, and the date on which the calendar takes effect.
+  pub calendars: store.Table<(Text, Date), Calendar> = store.Table(),
 }
 
 pub State is store.Tables
@@ -32,7 +43,7 @@ pub State is saved_state.Stored {
   // This runs after every change, whichever route made it. If a rule is broken, nothing is saved.
   fn rules(before: State, after: State, edit tx: Tx) {
     // A new table won't compile until it's listed here.
-    State { meters } = after
+    State { meters, calendars } = after
     is_staff = tx.role >= staff_role
 
     tx.guard_rule(
@@ -43,6 +54,11 @@ pub State is saved_state.Stored {
     tx.guard_rule(
       "a meter keeps its member and its gap limit",
       meters.all_old_rows(before.meters, _ => false),
+    )
+
+    tx.guard_rule(
+      "only staff edit calendars",
+      calendars.all_changes(before.calendars, (_, _, _) => is_staff),
     )
 
     has_room = meters.all_new_values(

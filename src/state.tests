@@ -30,3 +30,11 @@ test "a member has at most 20 meters" {
     for i in 1..21 { state.meters.insert("{i}", anns_meter) }
   })
 }
+
+const day = time.date(Moment.epoch())
+
+test "only staff edit calendars" {
+  role = each(0, staff_role)
+  flat = Calendar { base_price: 1, windows: [] }
+  expect is_allowed(role, state => state.calendars.put(("home", day), flat)) == (role == staff_role)
+}

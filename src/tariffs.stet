@@ -1,0 +1,56 @@
+// The routes for tariffs. A tariff is a named series of calendars. Each takes effect at local
+// midnight on its date, and lasts until the next one does.
+import error
+import json { Json }
+import time { Date }
+import server/http { Request, Response, SignedIn, Staff }
+import server/verbs { Verbs }
+import ./calendar { Calendar }
+import ./paging { Paging }
+import ./state { database, TariffName }
+
+pub fn add_routes(edit router: http.Router<Text>) {
+  router.read("GET /tariffs", list_calendars)
+
+  // allow(mass-assignment): staff set every field of a calendar
+  router.write("PUT /tariffs/:tariff/calendars/:starts", put_calendar)
+  router.write("DELETE /tariffs/:tariff/calendars/:starts", delete_calendar)
+}
+
+data CalendarView is Json { tariff: Text, starts: Date, calendar: Calendar }
+data CalendarList is Json { calendars: List<CalendarView>, next: Text? }
+
+fn list_calendars(_: SignedIn<Text>, request: Request, paging: Paging) -> CalendarList {
+  database.read(request, state => {
+    page = state.calendars.all().page(paging.cursor, paging.limit, ((tariff, starts), calendar) => {
+      CalendarView { tariff, starts, calendar }
+    })
+
+    CalendarList { calendars: page.items, next: page.next }
+  })
+}
+
+fn put_calendar(
+  staff: Staff<Text>,
+  request: Request,
+  tariff: TariffName,
+  starts: Date,
+  calendar: Calendar,
+) -> Response {
+  if calendar.has_overlap() {
+    fail error.bad_request("two windows cover the same time", code: "windows_overlap")
+  }
+
+  database.write(request, staff, (state, _) => {
+    state.calendars.put((tariff, starts), calendar)
+    http.json_of(200, CalendarView { tariff, starts, calendar })
+  })
+}
+
+fn delete_calendar(staff: Staff<Text>, request: Request, tariff: Str, starts: Date) -> Response {
+  database.write(request, staff, (state, _) => {
+    if not state.calendars.has((tariff, starts)) { fail error.not_found() }
+    state.calendars.remove((tariff, starts))
+    http.empty(204)
+  })
+}
