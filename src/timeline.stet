@@ -42,6 +42,9 @@ pub type Timeline { pub readonly span: Span, pub readonly periods: List<Period> 
   claim every i in 1..@periods.size { @periods[i - 1].to == @periods[i].from }
   claim is_in_order(@periods)
 
+// Where period `k` starts, or where the last one ends.
+pub spec fn Timeline.boundary(self, k: Int) -> Int { @periods.get(k)?.from else @span.to }
+
 pub spec fn is_in_order(periods: [Period]) -> Bool {
   every later in 0..periods.size {
     every earlier in 0..later { periods[earlier].to <= periods[later].from }

@@ -1,0 +1,57 @@
+// One meter's readings in order of time, and the gaps between them.
+import ./energy { GapLimit, Reading, Second, area }
+
+part proofs/series
+
+pub data Series { readings: List<Reading>, gap_limit: GapLimit }
+  where every i in 1..readings.size { readings[i - 1].at < readings[i].at }
+
+// The time between two consecutive readings that are too far apart to bill.
+pub data Gap { from: Second, to: Second }
+
+pub fn Series.gaps(self) -> List<Gap> {
+  // Every gap is flagged, and nothing else is.
+  claim every i in 1..@readings.size {
+    if @readings[i].at - @readings[i - 1].at > @gap_limit {
+      result.has(Gap { from: @readings[i - 1].at, to: @readings[i].at })
+    }
+  }
+
+  claim every gap in result { @is_gap(gap) }
+
+  var gaps = List<Gap>()
+  for i in 1..@readings.size {
+    (from, to) = (@readings[i - 1].at, @readings[i].at)
+    if to - from > @gap_limit { gaps.push(Gap { from, to }) }
+  }
+
+  gaps
+}
+
+pub spec fn Series.is_gap(self, gap: Gap) -> Bool {
+  gap.to - gap.from > @gap_limit and any i in 1..@readings.size {
+    @readings[i - 1].at == gap.from and @readings[i].at == gap.to
+  }
+}
+
+// The energy that the first `count` readings show to have been used from `from` to `to`.
+pub spec fn Series.billable_among(self, count: Int, from: Int, to: Int) -> Int {
+  if count < 2 or count > @readings.size { return 0 }
+  (first, last) = (@readings[count - 2], @readings[count - 1])
+  @billable_among(count - 1, from, to)
+    + if last.at - first.at > @gap_limit { 0 } else { area(first, last, from, to) }
+}
+
+// The energy to bill for the time from `from` to `to`.
+pub spec fn Series.billable(self, from: Int, to: Int) -> Int {
+  @billable_among(@readings.size, from, to)
+}
+
+// No stretch of time inside a flagged gap has any energy to bill.
+pub proof fn gaps_are_never_billed(series: Series, gap: Gap, from: Int, to: Int) {
+  require series.is_gap(gap), gap.from <= from <= to <= gap.to
+  claim series.billable(from, to) == 0
+
+  in_order(series, series.readings.size)
+  nothing_in_gap(series, gap, from, to, series.readings.size)
+}
