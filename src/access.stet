@@ -1,6 +1,8 @@
 // Who may see what. Routes for staff alone say so by taking `http.Staff`, and the rest ask here.
 import error
-import server/http { MaybeStaff }
+import server/api_keys
+import server/http { MaybeStaff, SignedIn }
+import server/saved_state { Tx }
 import ./state { Meter, State }
 
 // A member's account, which the caller has been allowed to see.
@@ -18,4 +20,18 @@ pub fn account(who: MaybeStaff<Text>, member_id: Str) -> Account {
 // Returns the account's meters with their ids.
 pub fn Account.meters(self, state: State) -> List<(Text, Meter)> {
   state.meters.all_with_key(it => it.member, @member_id).to_list()
+}
+
+// Someone else's meter gets 404 too.
+pub fn meter(state: State, who: MaybeStaff<Text>, meter_id: Str) -> Meter {
+  claim if succeeds { who.staff is not none or who.caller.id == result.member_id }
+
+  found = error.found(state.meters.get(meter_id))
+  _ = account(who, found.member_id)
+  found
+}
+
+// Returns the id of the meter whose key signed this request in.
+pub fn calling_meter(tx: Tx, caller: SignedIn<Text>) -> Text {
+  api_keys.team_of(tx.members, caller) else fail error.forbidden(code: "not_a_meter")
 }

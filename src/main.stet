@@ -9,14 +9,17 @@ import server/config
 import server/http
 import server/members
 import server/saved_state
+import server/saved_state_disk
 import ./accounts
 import ./meters
+import ./readings
 import ./state { database, staff_role }
 import ./tariffs
 
 fn add_routes(edit router: http.Router<Text>) {
   accounts.add_routes(edit router)
   meters.add_routes(edit router)
+  readings.add_routes(edit router)
   tariffs.add_routes(edit router)
   router.health("/healthz", () => true)
 }
@@ -32,12 +35,12 @@ fn main() {
   http_config = http.Config {
     max_body: 65_536,
     staff_role,
-    logged_params: ["member", "tariff", "starts"],
+    logged_params: ["member", "meter", "tariff", "starts"],
   }
 
   // Check the settings first, since opening the data may upgrade it, and that can't be undone.
   http_config.validate(host)
-  with saved_state.Store = database.open() {
+  with saved_state.Store = saved_state_disk.open(database) {
     members.add_admin_from_env("STAFF_NAME", "STAFF_PASSWORD", database, staff_role)
     cores.each(config.core_count(port), _ => {
       http.serve(

@@ -1,7 +1,10 @@
-// The routes for members' meters.
+// The routes for members' meters and their keys.
 import error
 import json { Json }
+import server/account as passwords
+import server/api_keys
 import server/http { Created, MaybeStaff, Reply, Request, Response, Staff }
+import server/members
 import server/verbs { Verbs }
 import ./access
 import ./energy { GapLimit }
@@ -10,6 +13,8 @@ import ./state { database, Label, Meter }
 pub fn add_routes(edit router: http.Router<Text>) {
   router.write("POST /members/:member/meters", register)
   router.read("GET /members/:member/meters", list)
+  router.with(members.slow, group => group.write("POST /meters/:meter/key", issue_key))
+  router.write("DELETE /meters/:meter/key", revoke_key)
 }
 
 data NewMeter is Json { label: Label, gap_limit_seconds: GapLimit = 900 }
@@ -35,5 +40,38 @@ fn list(who: MaybeStaff<Text>, request: Request, member: Str) -> MeterList {
   account = access.account(who, member)
   database.read(request, state => {
     MeterList { meters: account.meters(state).map(((id, meter)) => view(id, meter)) }
+  })
+}
+
+data KeyView is Json { meter: Text }
+
+// The library adds the key's text to the reply, as "key". A key outlasts the session that made it,
+// so ten minutes after logging in, staff have to send their password.
+fn issue_key(staff: Staff<Text>, request: Request, meter: Str) -> Response {
+  api_keys.create(
+    request,
+    http.caller_of_staff(staff),
+    passwords.password_if_sent(request),
+    "meter key",
+    database,
+    password_grace: 10m,
+    (state, tx, new_key) => {
+      if not state.meters.has(meter) { fail error.not_found() }
+      for key in api_keys.list(tx.members, :team(meter)) {
+        if key.id != new_key.id { api_keys.revoke(edit tx, :team(meter), key.id) }
+      }
+
+      Created(KeyView { meter }).respond()
+    },
+    rights: :team(meter),
+    prefix: "meter_",
+  )
+}
+
+fn revoke_key(staff: Staff<Text>, request: Request, meter: Str) -> Response {
+  database.write(request, staff, (state, tx) => {
+    if not state.meters.has(meter) { fail error.not_found() }
+    api_keys.revoke_team_keys(edit tx, meter)
+    http.empty(204)
   })
 }

@@ -1,9 +1,10 @@
 // The stored data, and the rules that every change to it follows.
 import time { Date }
+import server/api_keys
 import server/saved_state { Tx }
 import server/store
 import ./calendar { Calendar }
-import ./energy { GapLimit }
+import ./energy { GapLimit, Milliwatts, Second }
 
 pub const staff_role = 1
 pub const max_meters_per_member = 20
@@ -26,8 +27,14 @@ pub MeterIndexes is store.Indexes<Text, Meter> {
   fn add_keys(edit self, _id: Text, meter: Meter) { @member.add(meter.member_id) }
 }
 
+// The powers that a meter has reported for one instant, which are normally the same.
+pub data Reported { lowest: Milliwatts, highest: Milliwatts } where lowest <= highest
+
 pub type State {
   pub meters: store.Table<Text, Meter, store.InMemory, MeterIndexes> = store.Table(),
+
+  // By meter and time. These grow without end, so they're kept on disk.
+  pub readings: store.Table<(Text, Second), Reported, store.OnDisk> = store.Table(),
 
   // By tariff, and the date on which the calendar takes effect.
   pub calendars: store.Table<(Text, Date), Calendar> = store.Table(),
@@ -43,7 +50,7 @@ pub State is saved_state.Stored {
   // This runs after every change, whichever route made it. If a rule is broken, nothing is saved.
   fn rules(before: State, after: State, edit tx: Tx) {
     // A new table won't compile until it's listed here.
-    State { meters, calendars } = after
+    State { meters, readings, calendars } = after
     is_staff = tx.role >= staff_role
 
     tx.guard_rule(
@@ -55,6 +62,18 @@ pub State is saved_state.Stored {
       "a meter keeps its member and its gap limit",
       meters.all_old_rows(before.meters, _ => false),
     )
+
+    by_own_key = readings.all_changes(before.readings, ((meter_id, _), _, _) => {
+      api_keys.list(tx.members, :team(meter_id)).any(key => "key:{key.id}" == tx.caller_id)
+    })
+
+    nothing_lost = readings.all_changes(before.readings, (_, old_row, new_row) => {
+      was = old_row else return true
+      new_row is some(now) and now.lowest <= was.lowest and was.highest <= now.highest
+    })
+
+    tx.guard_rule("a reading is never removed or replaced", nothing_lost)
+    tx.guard_rule("only a meter's own key adds to its readings", by_own_key)
 
     tx.guard_rule(
       "only staff edit calendars",

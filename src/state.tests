@@ -38,3 +38,26 @@ test "only staff edit calendars" {
   flat = Calendar { base_price: 1, windows: [] }
   expect is_allowed(role, state => state.calendars.put(("home", day), flat)) == (role == staff_role)
 }
+
+// Returns the first rule that staff break by this edit, when the meter "m" has one reading.
+fn rule_broken_by(make_edit: fn(edit State)) -> Text? {
+  var before = State {}
+  before.readings.insert(("m", 0), Reported { lowest: 5, highest: 5 })
+  var after = copy before, tx = saved_state.fake_tx("someone", Moment.epoch(), staff_role)
+  make_edit(edit after)
+  saved_state.run_rules(before, after, edit tx)
+  (tx.broken_rule?.text()).map(line => copy Str(line))
+}
+
+test "only a meter's own key adds to its readings" {
+  expect rule_broken_by(state => state.readings.put(("m", 1), Reported { lowest: 5, highest: 5 }))
+    == "only a meter's own key adds to its readings"
+}
+
+test "a reading is never removed or replaced" {
+  rule = "a reading is never removed or replaced"
+  power = each(4, 6)
+  other = Reported { lowest: power, highest: power }
+  expect rule_broken_by(state => state.readings.put(("m", 0), other)) == rule
+  expect rule_broken_by(state => state.readings.remove(("m", 0))) == rule
+}

@@ -1,0 +1,74 @@
+// The routes by which meters post their readings, and people look at them.
+import error
+import json { Json }
+import time { Timestamp }
+import server/http { MaybeStaff, Request, Response, SignedIn }
+import server/verbs { Verbs }
+import ./access
+import ./energy { Reading }
+import ./history
+import ./paging { Paging }
+import ./state { database, Reported }
+import ./units { Instant, Watts, instant, watts }
+
+pub fn add_routes(edit router: http.Router<Text>) {
+  router.read("GET /meters/:meter/readings", list)
+
+  // Only a meter's key works here, and it works nowhere else.
+  for_meters = http.Options { caller_kinds: ["team_key"], max_body: 1 << 20, slow: :finish }
+  router.with(for_meters, group => group.write("POST /readings", post))
+}
+
+// A meter whose clock is further ahead than this would bill time that hasn't come yet.
+const clock_allowance = 5m
+
+data NewReading is Json { at: Instant, watts: Watts }
+type NewReadings = List<NewReading> where it.size <= 10_000
+data Batch is Json { readings: NewReadings }
+data Receipt is Json { added: Int, repeated: Int, conflicting: Int }
+
+fn post(caller: SignedIn<Text>, request: Request, batch: Batch) -> Response {
+  database.write(request, caller, (state, tx) => {
+    meter_id = access.calling_meter(tx, caller)
+    var receipt = Receipt { added: 0, repeated: 0, conflicting: 0 }
+    for index, new in batch.readings {
+      if new.at.moment() > tx.now + clock_allowance {
+        fail error.bad_request("readings[{index}] is in the future", code: "future_reading")
+      }
+
+      reading = Reading { at: new.at.moment().seconds(), power: new.watts.units }
+      match history.record(edit state, meter_id, reading) {
+        :added => receipt.added += 1
+        :repeated => receipt.repeated += 1
+        :conflicting => receipt.conflicting += 1
+      }
+    }
+
+    http.json_of(200, receipt)
+  })
+}
+
+// `watts` is what's billed. `highest_watts` is there only if the meter contradicted itself.
+data ReadingView is Json { at: Timestamp, watts: Watts, highest_watts: Watts? }
+data ReadingList is Json { readings: List<ReadingView>, next: Text? }
+data Since is http.Query { since: Instant? }
+
+fn list(
+  who: MaybeStaff<Text>,
+  request: Request,
+  meter: Str,
+  wanted: Since,
+  paging: Paging,
+) -> ReadingList {
+  database.read(request, state => {
+    _ = access.meter(state, who, meter)
+    since = wanted.since?.moment().seconds() else 0
+    rows = state.readings.all().under(meter).from((meter, since))
+    page = rows.page(paging.cursor, paging.limit, ((_, at), Reported { lowest, highest }) => {
+      highest_watts = if highest > lowest { some(watts(highest)) } else { none }
+      ReadingView { at: instant(at), watts: watts(lowest), highest_watts }
+    })
+
+    ReadingList { readings: page.items, next: page.next }
+  })
+}
