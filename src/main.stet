@@ -35,7 +35,7 @@ fn main() {
   http_config = http.Config {
     max_body: 65_536,
     staff_role,
-    logged_params: ["member", "meter", "tariff", "starts"],
+    logged_params: ["member", "meter", "tariff", "starts", "month"],
   }
 
   // Check the settings first, since opening the data may upgrade it, and that can't be undone.

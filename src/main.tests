@@ -80,6 +80,24 @@ test "a calendar with an overlap, a stray second or a bad price is refused" with
   })
 }
 
+test "staff find a member and put them on a tariff that exists" with scenarios {
+  with_server(() => {
+    (ann, staff) = (sign_up("ann"), log_in("clerk"))
+    first = staff.get("/members?limit=1")
+    second = staff.get("/members?limit=1&cursor={first.text_at("next")}")
+    expect [first, second].map(page => page.text_at("members.0.name")).sorted() == ["ann", "clerk"]
+
+    (path, home) = ("{ann.path}/tariffs/2027-01", `{"tariff":"home"}`)
+    expect staff.put(path, home).status() == 409
+    _ = staff.put("/tariffs/home/calendars/2027-01-01", evenings)
+    expect ann.client.put(path, home).status() == 403
+    expect staff.put("/members/nobody/tariffs/2027-01", home).status() == 404
+    expect staff.put(path, home).status() == 200
+    expect ann.client.get("{ann.path}/tariffs").body
+      == `{"tariffs":[{"starts":"2027-01","tariff":"home"}]}`
+  })
+}
+
 // A meter that has a key, and the path that its routes begin with.
 data Device { client: TestClient, path: Text }
 
@@ -170,12 +188,19 @@ fn set_up_customer(name: Str) -> Customer {
   meter = install(staff, member, name)
   _ = meter.post([("01-04T16:30:00", 1000), ("01-04T17:30:00", 1000), ("01-04T20:00:00", 1000)])
   _ = staff.put("/tariffs/home/calendars/2027-01-01", evenings)
+  _ = staff.put("{member.path}/tariffs/2027-01", `{"tariff":"home"}`)
   _ = member.client.get("{meter.path}/readings?since=2027-01-04T17:00:00Z")
   Customer {
     people: [member.client, meter.client],
     leavers: [(spare, spare.new_request("POST", "/logout", ""))],
     staff: [staff],
-    staff_only: ["POST /members/:member/meters", "/meters/:meter/key", "/tariffs/:tariff/*"],
+    staff_only: [
+      "GET /members",
+      "PUT /members/:member/tariffs/:month",
+      "POST /members/:member/meters",
+      "/meters/:meter/key",
+      "/tariffs/:tariff/*",
+    ],
   }
 }
 

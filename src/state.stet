@@ -1,5 +1,5 @@
 // The stored data, and the rules that every change to it follows.
-import time { Date }
+import time { Date, YearMonth }
 import server/api_keys
 import server/saved_state { Tx }
 import server/store
@@ -38,6 +38,9 @@ pub type State {
 
   // By tariff, and the date on which the calendar takes effect.
   pub calendars: store.Table<(Text, Date), Calendar> = store.Table(),
+
+  // A member's tariff, by member and the first month that it applies to.
+  pub enrollments: store.Table<(Text, YearMonth), TariffName> = store.Table(),
 }
 
 pub State is store.Tables
@@ -50,7 +53,7 @@ pub State is saved_state.Stored {
   // This runs after every change, whichever route made it. If a rule is broken, nothing is saved.
   fn rules(before: State, after: State, edit tx: Tx) {
     // A new table won't compile until it's listed here.
-    State { meters, readings, calendars } = after
+    State { meters, readings, calendars, enrollments } = after
     is_staff = tx.role >= staff_role
 
     tx.guard_rule(
@@ -78,6 +81,11 @@ pub State is saved_state.Stored {
     tx.guard_rule(
       "only staff edit calendars",
       calendars.all_changes(before.calendars, (_, _, _) => is_staff),
+    )
+
+    tx.guard_rule(
+      "only staff choose a member's tariff",
+      enrollments.all_changes(before.enrollments, (_, _, _) => is_staff),
     )
 
     has_room = meters.all_new_values(

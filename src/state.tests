@@ -39,6 +39,12 @@ test "only staff edit calendars" {
   expect is_allowed(role, state => state.calendars.put(("home", day), flat)) == (role == staff_role)
 }
 
+test "only staff choose a member's tariff" {
+  role = each(0, staff_role)
+  expect is_allowed(role, state => state.enrollments.put(("ann", day.year_month()), "home"))
+    == (role == staff_role)
+}
+
 // Returns the first rule that staff break by this edit, when the meter "m" has one reading.
 fn rule_broken_by(make_edit: fn(edit State)) -> Text? {
   var before = State {}

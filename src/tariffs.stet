@@ -2,9 +2,10 @@
 // midnight on its date, and lasts until the next one does.
 import error
 import json { Json }
-import time { Date }
-import server/http { Request, Response, SignedIn, Staff }
+import time { Date, YearMonth }
+import server/http { MaybeStaff, Request, Response, SignedIn, Staff }
 import server/verbs { Verbs }
+import ./access
 import ./calendar { Calendar }
 import ./paging { Paging }
 import ./state { database, TariffName }
@@ -15,6 +16,8 @@ pub fn add_routes(edit router: http.Router<Text>) {
   // allow(mass-assignment): staff set every field of a calendar
   router.write("PUT /tariffs/:tariff/calendars/:starts", put_calendar)
   router.write("DELETE /tariffs/:tariff/calendars/:starts", delete_calendar)
+  router.read("GET /members/:member/tariffs", list_enrollments)
+  router.write("PUT /members/:member/tariffs/:month", enroll)
 }
 
 data CalendarView is Json { tariff: Text, starts: Date, calendar: Calendar }
@@ -52,5 +55,36 @@ fn delete_calendar(staff: Staff<Text>, request: Request, tariff: Str, starts: Da
     if not state.calendars.has((tariff, starts)) { fail error.not_found() }
     state.calendars.remove((tariff, starts))
     http.empty(204)
+  })
+}
+
+data Choice is Json { tariff: TariffName }
+data Enrollment is Json { starts: YearMonth, tariff: Text }
+data EnrollmentList is Json { tariffs: List<Enrollment> }
+
+fn list_enrollments(who: MaybeStaff<Text>, request: Request, member: Str) -> EnrollmentList {
+  account = access.account(who, member)
+  database.read(request, state => {
+    rows = state.enrollments.all().under(account.member_id).to_list()
+    EnrollmentList { tariffs: rows.map((((_, starts), tariff)) => Enrollment { starts, tariff }) }
+  })
+}
+
+// Puts a member on a tariff, from this month until their next enrollment.
+fn enroll(
+  staff: Staff<Text>,
+  request: Request,
+  member: Str,
+  month: YearMonth,
+  choice: Choice,
+) -> Response {
+  database.write(request, staff, (state, tx) => {
+    _ = error.found(tx.members.get(member))
+    if state.calendars.count_under(choice.tariff) == 0 {
+      fail error.conflict("that tariff has no calendars", code: "unknown_tariff")
+    }
+
+    state.enrollments.put((member, month), choice.tariff)
+    http.json_of(200, Enrollment { starts: month, tariff: choice.tariff })
   })
 }
