@@ -1,11 +1,10 @@
 // Prices a month's usage, with a line for each rate.
 import maps
 import ./calendar { Price, Rate }
+import ./units { milliwatt_seconds_per_kwh }
 import ./usage { Usage }
 
 pub type Money = Decimal(2)
-
-const milliwatt_seconds_per_kwh = 3_600_000_000
 
 // Milliwatt-seconds times a price's units, for each cent.
 const per_cent = milliwatt_seconds_per_kwh * 1000

@@ -1,6 +1,8 @@
 // Keeps what each meter has reported, in a form that doesn't depend on the order it came in.
 import ./energy { Milliwatts, Reading }
-import ./state { Reported, State }
+import ./series { Series }
+import ./state { Meter, Reported, State }
+import ./timeline { Span }
 
 fn merged(before: Reported?, power: Milliwatts) -> Reported {
   known = before else return Reported { lowest: power, highest: power }
@@ -27,4 +29,20 @@ pub fn record(edit state: State, meter_id: Str, reading: Reading) -> Outcome {
   if before != after { state.readings.put((meter_id, reading.at), after) }
   if before is none { return :added }
   if after.lowest == after.highest { :repeated } else { :conflicting }
+}
+
+// Returns a meter's readings in the span, with the nearest one on each side, so that an interval or
+// a gap that crosses either end is whole.
+pub fn series(state: State, meter_id: Str, meter: Meter, span: Span) -> Series {
+  earlier = state.readings.all().under(meter_id).through((meter_id, span.from))
+  start = earlier.reversed().limit(1).keys().first()?.1 else span.from
+
+  var readings = List<Reading>()
+  for row in state.readings.all().under(meter_id).from((meter_id, start)) {
+    at = row.key().1
+    readings.push(Reading { at, power: row.value().lowest })
+    if at >= span.to { break }
+  }
+
+  Series { readings, gap_limit: meter.gap_limit }
 }

@@ -4,6 +4,7 @@
 import cores
 import settings
 import system
+import tzdata
 import server/auth
 import server/config
 import server/http
@@ -14,12 +15,14 @@ import ./accounts
 import ./meters
 import ./readings
 import ./state { database, staff_role }
+import ./statements
 import ./tariffs
 
 fn add_routes(edit router: http.Router<Text>) {
   accounts.add_routes(edit router)
   meters.add_routes(edit router)
   readings.add_routes(edit router)
+  statements.add_routes(edit router)
   tariffs.add_routes(edit router)
   router.health("/healthz", () => true)
 }
@@ -32,6 +35,11 @@ fn main() {
   system.private_file_modes()  // so that this machine's other users can't read what it saves
   host = settings.host("HOST") else "127.0.0.1"
   port = settings.port("PORT") else 8080
+
+  // This has no default, since forgetting it at a restart would silently move every window.
+  local_zone = settings.parsed("TIME_ZONE", tzdata.load, "a time zone, such as Europe/Berlin")
+    else fail settings.invalid("TIME_ZONE", "must be set, as to Europe/Berlin or UTC")
+
   http_config = http.Config {
     max_body: 65_536,
     staff_role,
@@ -40,7 +48,8 @@ fn main() {
 
   // Check the settings first, since opening the data may upgrade it, and that can't be undone.
   http_config.validate(host)
-  with saved_state.Store = saved_state_disk.open(database) {
+  with saved_state.Store = saved_state_disk.open(database),
+      settings.Given = settings.give(local_zone) {
     members.add_admin_from_env("STAFF_NAME", "STAFF_PASSWORD", database, staff_role)
     cores.each(config.core_count(port), _ => {
       http.serve(

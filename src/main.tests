@@ -5,8 +5,14 @@ import server/access_test { Customer }
 import server/request_search
 import server/scenarios { Reply, TestClient, anonymous, as_user, kill, start }
 
-fn with_server(scenario: fn()) {
-  scenarios.run(main, settings: ["STAFF_NAME=clerk", "STAFF_PASSWORD=clerk password"], scenario)
+fn with_server(scenario: fn()) { in_zone("UTC", scenario) }
+
+fn in_zone(name: Str, scenario: fn()) {
+  scenarios.run(
+    main,
+    settings: ["TIME_ZONE={name}", "STAFF_NAME=clerk", "STAFF_PASSWORD=clerk password"],
+    scenario,
+  )
 }
 
 // A member who is signed in, and the path that their routes begin with.
@@ -182,13 +188,118 @@ test "whatever fails, an acknowledged reading is kept, and a retry adds nothing"
   })
 }
 
+// Signs up a member who pays 0.40 on weekday evenings and otherwise 0.10, from January.
+fn enrolled(staff: TestClient, name: Str) -> Member {
+  member = sign_up(name)
+  _ = staff.put("/tariffs/home/calendars/2027-01-01", evenings)
+  expect staff.put("{member.path}/tariffs/2027-01", `{"tariff":"home"}`).status() == 200
+  member
+}
+
+fn Member.statement(self, month: Str) -> Reply { @client.get("{@path}/statements/2027-{month}") }
+
+test "an interval that spans the evening price change is charged partly at each rate"
+    with scenarios {
+  in_zone("Europe/Berlin", () => {
+    staff = log_in("clerk")
+    ann = enrolled(staff, "ann")
+    _ = install(staff, ann).post([("01-04T15:30:00", 1000), ("01-04T16:30:00", 5000)])
+    expect ann.statement("01").body
+      == `{"member":"ann","month":"2027-01","time_zone":"Europe/Berlin","tariff":"home","lines":[`
+        + `{"window":"base","price_per_kwh":0.10000,`
+        + `"milliwatt_seconds":3600000000,"kwh":1.000000,"amount":0.10},`
+        + `{"window":"evening","price_per_kwh":0.40000,`
+        + `"milliwatt_seconds":7200000000,"kwh":2.000000,"amount":0.80}],`
+        + `"total":{"milliwatt_seconds":10800000000,"kwh":3.000000,"amount":0.90},"unbilled":[]}`
+  })
+}
+
+test "an interval and a gap that cross midnight are shared between the months" with scenarios {
+  with_server(() => {
+    staff = log_in("clerk")
+    ann = enrolled(staff, "ann")
+    _ = install(staff, ann).post([("01-31T23:45:00", 4000), ("02-01T00:45:00", 4000)])
+    _ = install(staff, ann, "barn").post([("01-31T23:00:00", 9000), ("02-01T02:00:00", 9000)])
+
+    (january, february) = (ann.statement("01"), ann.statement("02"))
+    expect january.json_at("total.amount") == "0.10" and february.json_at("total.amount") == "0.30"
+    expect january.int_at("unbilled.size") == 1 and january.text_at("unbilled.0.label") == "barn"
+    expect january.int_at("unbilled.0.seconds") == 3600
+    expect february.int_at("unbilled.0.seconds") == 7200
+  })
+}
+
+test "a statement has all of the member's meters, and nobody else's" with scenarios {
+  with_server(() => {
+    staff = log_in("clerk")
+    (ann, bo) = (enrolled(staff, "ann"), enrolled(staff, "bo"))
+    for (owner, watts) in [(ann, 1000), (bo, 4000), (ann, 2000)] {
+      _ = install(staff, owner).post([("01-04T10:00:00", watts), ("01-04T11:00:00", watts)])
+    }
+
+    expect ann.statement("01").json_at("total.amount") == "0.30"
+    expect staff.get("{bo.path}/statements/2027-01").json_at("total.amount") == "0.40"
+    expect ann.client.get("{bo.path}/statements/2027-01").status() == 404
+  })
+}
+
+test "a new calendar or tariff changes prices only from its own date" with scenarios {
+  with_server(() => {
+    staff = log_in("clerk")
+    ann = enrolled(staff, "ann")
+    _ = staff.put("/tariffs/home/calendars/2027-01-31", `{"base_price":2,"windows":[]}`)
+    _ = staff.put("/tariffs/shop/calendars/2027-01-15", `{"base_price":5,"windows":[]}`)
+    _ = staff.put("{ann.path}/tariffs/2027-02", `{"tariff":"shop"}`)
+    times = ["01-30T23:30:00", "01-31T00:30:00", "01-31T23:30:00", "02-01T00:30:00"]
+    _ = install(staff, ann).post(times.map(at => (at, 2000)))
+    expect ann.statement("01").json_at("total.amount") == "4.10"
+    expect ann.statement("02").json_at("total.amount") == "5.00"
+  })
+}
+
+test "a month with no tariff or no calendar has no statement" with scenarios {
+  with_server(() => {
+    staff = log_in("clerk")
+    ann = enrolled(staff, "ann")
+    december = "{ann.path}/statements/2026-12"
+    expect ann.client.get(december).text_at("error") == "no_tariff"
+    _ = staff.put("{ann.path}/tariffs/2026-12", `{"tariff":"home"}`)
+    expect ann.client.get(december).text_at("error") == "no_calendar"
+  })
+}
+
+// The quarter-hours from 16:00, so that readings often meet, conflict and straddle 17:00.
+type Slot = Int where 0 <= it < 12
+
+test "readings that are shuffled, repeated and sent at once give the same bill as in order" (
+  drawn: [(Slot, u16)],
+) with scenarios {
+  with_server(() => {
+    staff = log_in("clerk")
+    (ann, bo) = (enrolled(staff, "ann"), enrolled(staff, "bo"))
+    (anns, bos) = (install(staff, ann), install(staff, bo))
+    texts = drawn.first_items(8).map(((slot, watts)) => {
+      ("01-04T{16 + slot / 4}:{(slot % 4 * 15).zero_pad(2)}:00", Int(watts))
+    })
+
+    readings: List<(Str, Int)> = texts.map(((at, watts)) => (at[..], watts))
+
+    expect anns.post(readings.sorted()).status() == 200
+    replies = tasks.map_index(2 * readings.size, i => bos.post([readings[i % readings.size]]))
+    expect replies.all(reply => reply.status() == 200)
+    for part in ["lines", "total", "unbilled.size"] {
+      expect ann.statement("01").json_at(part) == bo.statement("01").json_at(part)
+    }
+  })
+}
+
 // Creates a member with one of everything. The tests below find each route by themselves.
 fn set_up_customer(name: Str) -> Customer {
-  (member, spare, staff) = (sign_up(name), log_in(name), log_in("clerk"))
+  staff = log_in("clerk")
+  (member, spare) = (enrolled(staff, name), log_in(name))
   meter = install(staff, member, name)
   _ = meter.post([("01-04T16:30:00", 1000), ("01-04T17:30:00", 1000), ("01-04T20:00:00", 1000)])
-  _ = staff.put("/tariffs/home/calendars/2027-01-01", evenings)
-  _ = staff.put("{member.path}/tariffs/2027-01", `{"tariff":"home"}`)
+  _ = member.statement("01")
   _ = member.client.get("{meter.path}/readings?since=2027-01-04T17:00:00Z")
   Customer {
     people: [member.client, meter.client],

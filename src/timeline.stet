@@ -7,6 +7,10 @@ import ./energy { Second }
 // The time from `from` up to, but not including, `to`.
 pub data Span { from: Second, to: Second } where from < to
 
+pub fn Span.seconds_shared_with(self, from: Second, to: Second) -> Int {
+  max(min(to, @to) - max(from, @from), 0)
+}
+
 // Returns the time from local midnight on the month's first day to the same in the next month, or
 // none for the last month that a date can hold.
 pub fn month_span(month: YearMonth, local_zone: Zone) -> Span? {

@@ -15,3 +15,12 @@ pub type Thousandths = Decimal(3)
 pub type Watts = Thousandths where 0 <= it <= 1_000_000
 
 pub fn watts(power: Milliwatts) -> Watts { Thousandths.units(power) }
+
+pub const milliwatt_seconds_per_kwh = 3_600_000_000
+
+pub type Kwh = Decimal(6)
+
+// This rounds, so it's only for showing. Prices are applied to the exact milliwatt-seconds.
+pub fn kwh(energy: Int) -> Kwh {
+  Kwh.from_ratio(energy, milliwatt_seconds_per_kwh, :half_up) else panic("kWh are the larger unit")
+}

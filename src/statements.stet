@@ -1,0 +1,111 @@
+// A member's monthly statement. It's worked out from the readings each time that it's asked for.
+import error
+import json { Json }
+import time { YearMonth }
+import zone { Zone }
+import server/http { MaybeStaff, Request }
+import server/verbs { Verbs }
+import ./access { Account }
+import ./bill { Bill, Money }
+import ./calendar { Price }
+import ./history
+import ./reports
+import ./state { database, State }
+import ./timeline { Schedule, Timeline }
+import ./units { Kwh, kwh }
+import ./usage { Usage }
+
+pub fn add_routes(edit router: http.Router<Text>) {
+  router.with(reports.options, group => {
+    group.read("GET /members/:member/statements/:month", show)
+  })
+}
+
+data StatementLine {
+  window: Text,
+  price_per_kwh: Price,
+  milliwatt_seconds: Int,
+  kwh: Kwh,
+  amount: Money,
+}
+
+data Total { milliwatt_seconds: Int, kwh: Kwh, amount: Money }
+
+// How many gaps a meter has in the month, and how much of the month they take up.
+data Unbilled { meter: Text, label: Text, gaps: Int, seconds: Int }
+
+data Statement is Json {
+  member: Text,
+  month: YearMonth,
+  time_zone: Text,
+  tariff: Text,
+  lines: List<StatementLine>,
+  total: Total,
+  unbilled: List<Unbilled>,
+}
+
+fn show(who: MaybeStaff<Text>, request: Request, member: Str, month: YearMonth) -> Statement {
+  account = access.account(who, member)
+  name = error.found(database.members().get(account.member_id)).name
+  database.read(request, state => statement(state, account, name, month))
+}
+
+fn statement(state: State, account: Account, name: Str, month: YearMonth) -> Statement {
+  claim if succeeds {
+    result.total.amount == result.lines.sum(line => line.amount)
+      and result.total.milliwatt_seconds == result.lines.sum(line => line.milliwatt_seconds)
+  }
+
+  (span, local_zone) = (reports.span_of(month), reports.local_zone())
+  tariff = tariff_in(state, account, month)
+  var usage = Usage(Timeline(schedule_of(state, tariff, month, local_zone), span))
+  var unbilled = List<Unbilled>()
+  for (id, meter) in account.meters(state) {
+    series = history.series(state, id, meter, span)
+    usage.add_meter(series)
+
+    gaps = series.gaps()
+    if not gaps.is_empty() {
+      seconds = gaps.sum(gap => span.seconds_shared_with(gap.from, gap.to))
+      unbilled.push(Unbilled { meter: id, label: meter.label, gaps: gaps.size, seconds })
+    }
+  }
+
+  (lines, total) = lines_and_total(Bill(usage))
+  time_zone = local_zone.name() else panic("tzdata names its zones")
+  Statement { member: name, month, time_zone, tariff, lines, total, unbilled }
+}
+
+fn lines_and_total(bill: Bill) -> (List<StatementLine>, Total) {
+  claim result.1.amount == result.0.sum(line => line.amount)
+  claim result.1.milliwatt_seconds == result.0.sum(line => line.milliwatt_seconds)
+
+  lines = bill.lines.map((rate, line) => StatementLine {
+    window: rate.window,
+    price_per_kwh: rate.price,
+    milliwatt_seconds: line.energy,
+    kwh: kwh(line.energy),
+    amount: line.amount,
+  })
+
+  // The total's kWh is the sum of the rounded figures, so that this column adds up too.
+  total_kwh = lines.sum(line => line.kwh)
+  (lines, Total { milliwatt_seconds: bill.energy, kwh: total_kwh, amount: bill.amount })
+}
+
+fn tariff_in(state: State, account: Account, month: YearMonth) -> Text {
+  so_far = state.enrollments.all().under(account.member_id).through((account.member_id, month))
+  so_far.reversed().limit(1).values().first()
+    else fail error.conflict("the member has no tariff for that month", code: "no_tariff")
+}
+
+fn schedule_of(state: State, tariff: Str, month: YearMonth, local_zone: Zone) -> Schedule {
+  (first_day, last_day) = (month.first_day(), month.last_day())
+  so_far = state.calendars.all().under(tariff).through((tariff, first_day))
+  opening = so_far.reversed().limit(1).values().first()
+    else fail error.conflict("the tariff has no calendar as the month begins", code: "no_calendar")
+
+  later = state.calendars.all().after((tariff, first_day)).through((tariff, last_day)).to_list()
+  changes = later.map((((_, starts), calendar)) => (starts, calendar))
+  Schedule { local_zone, opening, changes }
+}
