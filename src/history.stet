@@ -1,6 +1,6 @@
 // Keeps what each meter has reported, in a form that doesn't depend on the order it came in.
 import ./energy { Milliwatts, Reading }
-import ./series { Series }
+import ./series { Gap, Series }
 import ./state { Meter, Reported, State }
 import ./timeline { Span }
 
@@ -45,4 +45,9 @@ pub fn series(state: State, meter_id: Str, meter: Meter, span: Span) -> Series {
   }
 
   Series { readings, gap_limit: meter.gap_limit }
+}
+
+pub fn has_gap(state: State, meter_id: Str, meter: Meter, gap: Gap) -> Bool {
+  first_second = Span { from: gap.from, to: gap.from + 1 }
+  series(state, meter_id, meter, first_second).gaps() == [gap]
 }

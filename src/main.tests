@@ -293,12 +293,82 @@ test "readings that are shuffled, repeated and sent at once give the same bill a
   })
 }
 
+fn settle(staff: TestClient, meter: Device, from: Str, to: Str, note: Str = "waived") -> Reply {
+  body = json.object().put("from", "2027-{from}Z").put("to", "2027-{to}Z").put("note", note)
+  staff.post("{meter.path}/settlements", body.finish())
+}
+
+fn Member.gap_statuses(self, meter: Device, month: Str) -> List<Text> {
+  listed = @client.get("{meter.path}/gaps/2027-{month}")
+  List.filled_by(listed.int_at("gaps.size"), i => listed.text_at("gaps.{i}.status"))
+}
+
+test "a gap is shown to the member, and stays unbilled once staff settle it" with scenarios {
+  with_server(() => {
+    staff = log_in("clerk")
+    ann = enrolled(staff, "ann")
+    (meter, from, to) = (install(staff, ann), "01-04T10:00:00", "01-04T11:00:01")
+    _ = meter.post([("01-04T09:00:00", 1000), (from, 1000), (to, 1000)])
+    expect ann.client.get("{meter.path}/gaps/2027-01").json_at("gaps")
+      == `[{"from":"2027-01-04T10:00:00Z","to":"2027-01-04T11:00:01Z","seconds":3601,`
+        + `"status":"open"}]`
+    expect staff.get("/gaps/2027-01").int_at("meters.0.open") == 1
+
+    expect settle(ann.client, meter, from, to).status() == 403
+    expect settle(staff, meter, "01-04T09:00:00", from).text_at("error") == "not_a_gap"
+    expect settle(staff, meter, "01-04T09:00:00", to).text_at("error") == "not_a_gap"
+    expect settle(staff, meter, to, from).text_at("error") == "not_a_gap"
+    expect settle(staff, meter, from, to).status() == 201
+
+    expect ann.gap_statuses(meter, "01") == ["settled"]
+    expect staff.get("/gaps/2027-01").int_at("meters.size") == 0
+    expect ann.statement("01").json_at("total.amount") == "0.10"
+  })
+}
+
+test "a gap is listed in every month that it reaches, even one with no readings" with scenarios {
+  with_server(() => {
+    ann = sign_up("ann")
+    meter = install(log_in("clerk"), ann)
+    _ = meter.post([("01-31T12:00:00", 1), ("03-01T00:00:00", 1)])
+    expect ["01", "02", "03"].map(month => ann.gap_statuses(meter, month).size) == [1, 1, 0]
+  })
+}
+
+test "a late reading inside a settled gap supersedes the settlement" with scenarios {
+  with_server(() => {
+    staff = log_in("clerk")
+    ann = enrolled(staff, "ann")
+    (meter, from, to) = (install(staff, ann), "01-04T10:00:00", "01-04T14:00:00")
+    _ = meter.post([(from, 1000), (to, 1000)])
+    _ = settle(staff, meter, from, to)
+    _ = meter.post([("01-04T11:00:00", 1000)])
+
+    expect ann.gap_statuses(meter, "01") == ["superseded", "open"]
+    expect staff.get("/gaps/2027-01").int_at("meters.0.superseded") == 1
+    expect ann.statement("01").json_at("total.amount") == "0.10"
+  })
+}
+
+test "when two of the staff settle a gap at once, only one succeeds" with scenarios {
+  with_server(() => {
+    staff = log_in("clerk")
+    (meter, from, to) = (install(staff, sign_up("ann")), "01-04T10:00:00", "01-04T14:00:00")
+    _ = meter.post([(from, 1000), (to, 1000)])
+    both =
+      simulate(only: [], () => tasks.map_index(2, _ => settle(staff, meter, from, to).status()))
+    expect both.sorted() == [201, 409]
+  })
+}
+
 // Creates a member with one of everything. The tests below find each route by themselves.
 fn set_up_customer(name: Str) -> Customer {
   staff = log_in("clerk")
   (member, spare) = (enrolled(staff, name), log_in(name))
   meter = install(staff, member, name)
   _ = meter.post([("01-04T16:30:00", 1000), ("01-04T17:30:00", 1000), ("01-04T20:00:00", 1000)])
+  _ = settle(staff, meter, "01-04T17:30:00", "01-04T20:00:00", name)
+  _ = member.gap_statuses(meter, "01")
   _ = member.statement("01")
   _ = member.client.get("{meter.path}/readings?since=2027-01-04T17:00:00Z")
   Customer {
@@ -307,6 +377,8 @@ fn set_up_customer(name: Str) -> Customer {
     staff: [staff],
     staff_only: [
       "GET /members",
+      "GET /gaps/:month",
+      "/meters/:meter/settlements",
       "PUT /members/:member/tariffs/:month",
       "POST /members/:member/meters",
       "/meters/:meter/key",

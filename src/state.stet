@@ -30,11 +30,19 @@ pub MeterIndexes is store.Indexes<Text, Meter> {
 // The powers that a meter has reported for one instant, which are normally the same.
 pub data Reported { lowest: Milliwatts, highest: Milliwatts } where lowest <= highest
 
+pub type Note = Text where 1 <= it.char_count() <= 1000
+
+// How a gap was dealt with, when, and the id of the staff member who recorded that.
+pub data Settlement { note: Note, by: Text, at: Moment }
+
 pub type State {
   pub meters: store.Table<Text, Meter, store.InMemory, MeterIndexes> = store.Table(),
 
   // By meter and time. These grow without end, so they're kept on disk.
   pub readings: store.Table<(Text, Second), Reported, store.OnDisk> = store.Table(),
+
+  // By meter and the gap's two ends. Gaps aren't stored, since the readings determine them.
+  pub settlements: store.Table<(Text, Second, Second), Settlement> = store.Table(),
 
   // By tariff, and the date on which the calendar takes effect.
   pub calendars: store.Table<(Text, Date), Calendar> = store.Table(),
@@ -53,7 +61,7 @@ pub State is saved_state.Stored {
   // This runs after every change, whichever route made it. If a rule is broken, nothing is saved.
   fn rules(before: State, after: State, edit tx: Tx) {
     // A new table won't compile until it's listed here.
-    State { meters, readings, calendars, enrollments } = after
+    State { meters, readings, settlements, calendars, enrollments } = after
     is_staff = tx.role >= staff_role
 
     tx.guard_rule(
@@ -77,6 +85,16 @@ pub State is saved_state.Stored {
 
     tx.guard_rule("a reading is never removed or replaced", nothing_lost)
     tx.guard_rule("only a meter's own key adds to its readings", by_own_key)
+
+    tx.guard_rule(
+      "only staff settle gaps",
+      settlements.all_changes(before.settlements, (_, _, _) => is_staff),
+    )
+
+    tx.guard_rule(
+      "a settlement is never changed or removed",
+      settlements.all_old_rows(before.settlements, _ => false),
+    )
 
     tx.guard_rule(
       "only staff edit calendars",

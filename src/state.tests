@@ -2,11 +2,14 @@
 // would notice if a rule were weakened or removed.
 
 const anns_meter = Meter { member_id: "ann", label: "house", gap_limit: 900 }
+const waived = Settlement { note: "waived", by: "someone", at: Moment.epoch() }
 
-// Returns whether the rules let someone in this role make an edit, when Ann has the meter "m".
+// Returns whether the rules let someone in this role make an edit, when Ann has the meter "m",
+// with one settled gap.
 fn is_allowed(role: Int, make_edit: fn(edit State)) -> Bool {
   var before = State {}
   before.meters.insert("m", anns_meter)
+  before.settlements.insert(("m", 0, 1000), waived)
   var after = copy before, tx = saved_state.fake_tx("someone", Moment.epoch(), role)
   make_edit(edit after)
   saved_state.run_rules(before, after, edit tx)
@@ -43,6 +46,18 @@ test "only staff choose a member's tariff" {
   role = each(0, staff_role)
   expect is_allowed(role, state => state.enrollments.put(("ann", day.year_month()), "home"))
     == (role == staff_role)
+}
+
+test "only staff settle gaps" {
+  role = each(0, staff_role)
+  expect is_allowed(role, state => state.settlements.insert(("m", 1000, 2000), waived))
+    == (role == staff_role)
+}
+
+test "a settlement is never changed or removed" {
+  reworded = Settlement { ..waived, note: "charged" }
+  expect not is_allowed(staff_role, state => state.settlements.put(("m", 0, 1000), reworded))
+  expect not is_allowed(staff_role, state => state.settlements.remove(("m", 0, 1000)))
 }
 
 // Returns the first rule that staff break by this edit, when the meter "m" has one reading.

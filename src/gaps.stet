@@ -1,0 +1,118 @@
+// The routes that show a meter's gaps, and let staff settle them.
+import error
+import json { Json }
+import time { Timestamp, YearMonth }
+import server/http { Created, MaybeStaff, Reply, Request, Response, Staff }
+import server/verbs { Verbs }
+import ./access
+import ./history
+import ./paging { Paging }
+import ./reports
+import ./series { Gap }
+import ./state { database, Meter, Note, Settlement, State }
+import ./timeline { Span }
+import ./units { Instant, instant }
+
+pub fn add_routes(edit router: http.Router<Text>) {
+  router.write("POST /meters/:meter/settlements", settle)
+  router.with(reports.options, group => {
+    group.read("GET /meters/:meter/gaps/:month", list)
+    group.read("GET /gaps/:month", list_meters_with_open_gaps)
+  })
+}
+
+// `superseded` means that it was settled, and then a late reading arrived inside it. It's no longer
+// a gap, but stays listed so that staff can undo whatever they had agreed.
+type Status = open | settled | superseded
+
+data SettlementView { note: Text, by: Text, at: Moment }
+
+// A gap that crosses into another month is shown whole in both.
+data GapView is Json {
+  from: Timestamp,
+  to: Timestamp,
+  seconds: Int,
+  status: Status,
+  settlement: SettlementView?,
+}
+
+fn view(gap: Gap, status: Status, settlement: Settlement?) -> GapView {
+  GapView {
+    from: instant(gap.from),
+    to: instant(gap.to),
+    seconds: gap.to - gap.from,
+    status,
+    settlement: settlement.map(it => SettlementView { note: it.note, by: it.by, at: it.at }),
+  }
+}
+
+// Returns a meter's gaps and superseded settlements that reach into the span, in order of time.
+fn gaps_in(state: State, meter_id: Str, meter: Meter, span: Span) -> List<GapView> {
+  var settlements = Map<Gap, Settlement>()
+  for row in state.settlements.all().under(meter_id) {
+    (_, from, to) = row.key()
+    if span.seconds_shared_with(from, to) > 0 { settlements[Gap { from, to }] = row.value() }
+  }
+
+  var views = List<GapView>()
+  for gap in history.series(state, meter_id, meter, span).gaps() {
+    settlement = settlements.swap_remove(gap)
+    views.push(view(gap, if settlement is none { :open } else { :settled }, settlement))
+  }
+
+  for gap, settlement in settlements { views.push(view(gap, :superseded, settlement)) }
+  views.sort_by(gap => (gap.from.moment(), gap.to.moment()))
+  views
+}
+
+data GapList is Json { gaps: List<GapView> }
+
+fn list(who: MaybeStaff<Text>, request: Request, meter: Str, month: YearMonth) -> GapList {
+  database.read(request, state => {
+    GapList { gaps: gaps_in(state, meter, access.meter(state, who, meter), reports.span_of(month)) }
+  })
+}
+
+data MeterGaps { meter: Text, member_id: Text, open: Int, superseded: Int }
+data WorkList is Json { meters: List<MeterGaps>, next: Text? }
+
+// Lists the meters that have something for staff to deal with.
+fn list_meters_with_open_gaps(
+  _: Staff<Text>,
+  request: Request,
+  month: YearMonth,
+  paging: Paging,
+) -> WorkList {
+  span = reports.span_of(month)
+  database.read(request, state => {
+    page = state.meters.all().page(paging.cursor, paging.limit, (id, meter) => {
+      gaps = gaps_in(state, id, meter, span)
+      open = gaps.count(gap => gap.status is :open)
+      superseded = gaps.count(gap => gap.status is :superseded)
+      if open + superseded == 0 { return none }
+      MeterGaps { meter: id, member_id: meter.member_id, open, superseded }
+    })
+
+    WorkList { meters: page.items, next: page.next }
+  })
+}
+
+data NewSettlement is Json { from: Instant, to: Instant, note: Note }
+
+// The request names both ends, so it fails if a late reading has changed the gap that staff saw.
+fn settle(staff: Staff<Text>, request: Request, meter: Str, new: NewSettlement) -> Response {
+  gap = Gap { from: new.from.moment().seconds(), to: new.to.moment().seconds() }
+  database.write(request, staff, (state, tx) => {
+    if not history.has_gap(state, meter, error.found(state.meters.get(meter)), gap) {
+      fail error.conflict("the meter has no gap with those ends", code: "not_a_gap")
+    }
+
+    if state.settlements.has((meter, gap.from, gap.to)) {
+      fail error.conflict("that gap has been settled", code: "already_settled")
+    }
+
+    settlement = Settlement { note: new.note, by: tx.user_id, at: tx.now }
+    state.settlements.insert((meter, gap.from, gap.to), settlement)
+    Created(view(gap, :settled, settlement)).respond()
+  })
+}
