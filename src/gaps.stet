@@ -1,8 +1,10 @@
 // The routes that show a meter's gaps, and let staff settle them.
+import csv
 import error
 import json { Json }
 import time { Timestamp, YearMonth }
 import server/http { Created, MaybeStaff, Reply, Request, Response, Staff }
+import server/sheets
 import server/verbs { Verbs }
 import ./access
 import ./history
@@ -17,6 +19,7 @@ pub fn add_routes(edit router: http.Router<Text>) {
   router.write("POST /meters/:meter/settlements", settle)
   router.with(reports.options, group => {
     group.read("GET /meters/:meter/gaps/:month", list)
+    group.read("GET /members/:member/gaps/:month/csv", download)
     group.read("GET /gaps/:month", list_meters_with_open_gaps)
   })
 }
@@ -70,6 +73,25 @@ data GapList is Json { gaps: List<GapView> }
 fn list(who: MaybeStaff<Text>, request: Request, meter: Str, month: YearMonth) -> GapList {
   database.read(request, state => {
     GapList { gaps: gaps_in(state, meter, access.meter(state, who, meter), reports.span_of(month)) }
+  })
+}
+
+fn download(who: MaybeStaff<Text>, request: Request, member: Str, month: YearMonth) -> Response {
+  account = access.account(who, member)
+  _ = error.found(database.members().get(account.member_id))
+  span = reports.span_of(month)
+  database.read(request, state => {
+    var sheet =
+      csv.Writer.for_people(',', [:words, :words, :general, :general, :general, :general, :words])
+    sheet.write_row(["meter", "label", "from", "to", "seconds", "status", "note"])
+    for (id, meter) in account.meters(state) {
+      for gap in gaps_in(state, id, meter, span) {
+        (seconds, note) = ("{gap.seconds}", gap.settlement?.note else "")
+        sheet.write_row([id, meter.label, "{gap.from}", "{gap.to}", seconds, gap.status.name, note])
+      }
+    }
+
+    sheets.download("gaps-{month}-{member}.csv", sheet)
   })
 }
 

@@ -1,4 +1,5 @@
 // These tests run the real server on a simulated network, disk and clock. It starts on 2027-03-01.
+import csv
 import json
 import tasks
 import server/access_test { Customer }
@@ -361,6 +362,34 @@ test "when two of the staff settle a gap at once, only one succeeds" with scenar
   })
 }
 
+fn rows_of(download: Reply) -> List<Text> {
+  expect download.header("content-type") == "text/csv; charset=utf-8"
+  csv.rows(download.body.trim_prefix("\u{feff}"), ',').map(cells => cells.join("|"))
+}
+
+test "statements and gaps download as CSV, in which no cell runs as a formula" with scenarios {
+  with_server(() => {
+    staff = log_in("clerk")
+    ann = enrolled(staff, "ann")
+    (meter, from, to) = (install(staff, ann, "=shed"), "01-04T17:30:00", "01-04T20:00:00")
+    _ = meter.post([("01-04T16:30:00", 2000), (from, 2000), (to, 2000)])
+    _ = settle(staff, meter, from, to, "power cut, waived")
+
+    expect rows_of(staff.get("{ann.path}/statements/2027-01/csv")) == [
+      "member|month|tariff|kind|name|price_per_kwh|milliwatt_seconds|kwh|amount|unbilled_seconds",
+      "ann|2027-01|home|window|base|0.10000|3600000000|1.000000|0.10|",
+      "ann|2027-01|home|window|evening|0.40000|3600000000|1.000000|0.40|",
+      "ann|2027-01|home|total|||7200000000|2.000000|0.50|",
+      "ann|2027-01|home|unbilled|'=shed|||||9000",
+    ]
+
+    expect rows_of(ann.client.get("{ann.path}/gaps/2027-01/csv")) == [
+      "meter|label|from|to|seconds|status|note",
+      "{meter.path.trim_prefix("/meters/")}|'=shed|2027-{from}Z|2027-{to}Z|9000|settled|power cut, waived",
+    ]
+  })
+}
+
 // Creates a member with one of everything. The tests below find each route by themselves.
 fn set_up_customer(name: Str) -> Customer {
   staff = log_in("clerk")
@@ -370,6 +399,7 @@ fn set_up_customer(name: Str) -> Customer {
   _ = settle(staff, meter, "01-04T17:30:00", "01-04T20:00:00", name)
   _ = member.gap_statuses(meter, "01")
   _ = member.statement("01")
+  for report in ["statements", "gaps"] { _ = staff.get("{member.path}/{report}/2027-01/csv") }
   _ = member.client.get("{meter.path}/readings?since=2027-01-04T17:00:00Z")
   Customer {
     people: [member.client, meter.client],

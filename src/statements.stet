@@ -1,9 +1,11 @@
 // A member's monthly statement. It's worked out from the readings each time that it's asked for.
+import csv
 import error
 import json { Json }
 import time { YearMonth }
 import zone { Zone }
-import server/http { MaybeStaff, Request }
+import server/http { MaybeStaff, Request, Response }
+import server/sheets
 import server/verbs { Verbs }
 import ./access { Account }
 import ./bill { Bill, Money }
@@ -18,6 +20,7 @@ import ./usage { Usage }
 pub fn add_routes(edit router: http.Router<Text>) {
   router.with(reports.options, group => {
     group.read("GET /members/:member/statements/:month", show)
+    group.read("GET /members/:member/statements/:month/csv", download)
   })
 }
 
@@ -48,6 +51,59 @@ fn show(who: MaybeStaff<Text>, request: Request, member: Str, month: YearMonth) 
   account = access.account(who, member)
   name = error.found(database.members().get(account.member_id)).name
   database.read(request, state => statement(state, account, name, month))
+}
+
+fn download(who: MaybeStaff<Text>, request: Request, member: Str, month: YearMonth) -> Response {
+  sheets.download("statement-{month}-{member}.csv", sheet_of(show(who, request, member, month)))
+}
+
+type RowKind = window | total | unbilled
+
+// `name` is a window's name, or on an `unbilled` row, a meter's label.
+data Row is csv.Csv {
+  member: Text,
+  month: YearMonth,
+  tariff: Text,
+  kind: RowKind,
+  name: Text = "",
+  price_per_kwh: Price? = none,
+  milliwatt_seconds: Int? = none,
+  kwh: Kwh? = none,
+  amount: Money? = none,
+  unbilled_seconds: Int? = none,
+}
+
+fn sheet_of(shown: Statement) -> csv.Writer {
+  blank = Row { member: shown.member, month: shown.month, tariff: shown.tariff, kind: :total }
+  var rows = shown.lines.map(line => Row {
+    ..blank,
+    kind: :window,
+    name: line.window,
+    price_per_kwh: line.price_per_kwh,
+    milliwatt_seconds: line.milliwatt_seconds,
+    kwh: line.kwh,
+    amount: line.amount,
+  })
+
+  total = shown.total
+  rows.push(Row {
+    ..blank,
+    milliwatt_seconds: total.milliwatt_seconds,
+    kwh: total.kwh,
+    amount: total.amount,
+  })
+
+  for meter in shown.unbilled {
+    rows.push(Row { ..blank, kind: :unbilled, name: meter.label, unbilled_seconds: meter.seconds })
+  }
+
+  var sheet = csv.Writer.for_people(',', [:words, :general])
+  sheet.write_header<Row>()
+  for row in rows {
+    sheet.write_record(row) catch _ { panic("every field fits in a cell") }
+  }
+
+  sheet
 }
 
 fn statement(state: State, account: Account, name: Str, month: YearMonth) -> Statement {
