@@ -1,12 +1,24 @@
-// Checks the built server, for what a simulation can't show: real sockets and files, and speed.
+// Checks the built server, for what a simulation can't show: real sockets and files, and size.
 // It runs in an empty folder, with the program's path in PROGRAM and its address in URL.
 import exec
 import json { Json }
 import settings
+import time
 import web
 
-data Login is Json { name: Text, password: Text }
 data Session is Json { id: Text, token: Text }
+data NewMeter is Json { id: Text }
+data NewKey is Json { key: Text }
+data Reading { at: Moment, watts: Int }
+data Batch is Json { readings: List<Reading> }
+data Receipt is Json { added: Int }
+data Total { milliwatt_seconds: Int }
+data Unbilled { gaps: Int }
+data Statement is Json { total: Total, unbilled: List<Unbilled> }
+
+const start_of_december = 1_764_547_200  // 2025, in UTC
+const month_seconds = 31 * 86_400
+const largest_batch = 10_000
 
 // Starts the server, and waits until it says that it's ready.
 fn start() -> exec.Child {
@@ -15,7 +27,11 @@ fn start() -> exec.Child {
     output: :pipe,
     error: :inherit,
     overrides: exec.any_environment(),
-    settings: [exec.EnvVar { name: "TIME_ZONE", value: "Europe/Berlin" }],
+    settings: [
+      exec.EnvVar { name: "TIME_ZONE", value: "UTC" },
+      exec.EnvVar { name: "STAFF_NAME", value: "clerk" },
+      exec.EnvVar { name: "STAFF_PASSWORD", value: "a long password" },
+    ],
   }
 
   :started(server) = exec.start(program, options) else panic("the server didn't start")
@@ -23,14 +39,64 @@ fn start() -> exec.Child {
   server
 }
 
+fn client(url: Url, token: Str) -> web.Client {
+  web.Client { site: web.site(url), auth: web.bearer_from_secret(copy token, url) }
+}
+
+fn put(staff: web.Client, path: Url, body: Str) {
+  _ = staff.request(path, web.Request { method: "PUT", body: :json(body) })
+}
+
+// A calendar with as many windows as it may have, each of seven minutes.
+fn largest_calendar() -> Text {
+  windows = List.filled_by(200, i => {
+    json.object()
+      .put("name", "window {i}")
+      .put("days", ["mon", "tue", "wed", "thu", "fri", "sat", "sun"])
+      .put("from", "{time.TimeOfDay.from_ms_since_midnight(i * 420_000)}")
+      .put("to", "{time.TimeOfDay.from_ms_since_midnight((i + 1) * 420_000)}")
+      .put("price", 100_000)
+      .finish()
+  })
+
+  "\{\"base_price\":1,\"windows\":[{windows.join(",")}]}"
+}
+
+// Registers a meter, and has it report a megawatt every `step` seconds, all through December.
+fn report_month(url: Url, staff: web.Client, member_id: Str, step: Int) {
+  body = `{"label":"mill","gap_limit_seconds":60}`
+  id = staff.post_json<NewMeter>("/members/{member_id}/meters", body).id
+  meter = client(url, staff.post_json<NewKey>("/meters/{id}/key", "\{}").key)
+  times = List.filled_by(month_seconds / step + 1, i => start_of_december + i * step)
+  for batch in times.chunks(largest_batch) {
+    readings = batch.map(at => Reading { at: Moment.from_seconds(at), watts: 1_000_000 })
+    receipt = meter.post_json<Receipt>("/readings", json.encode(Batch { readings }))
+    if receipt.added != batch.size { panic("some readings weren't added") }
+  }
+}
+
 fn main() {
   url = settings.url("URL") else panic("URL isn't set")
-  var api = web.Client { site: web.site(url) }, server = start()
-  login = json.encode(Login { name: "ann", password: "a long password" })
-  id = api.post_json<Session>("/join", login).id
+  var server = start()
+  guest = web.Client { site: web.site(url) }
+  ann = guest.post_json<Session>("/join", `{"name":"ann","password":"a long password"}`).id
+  clerk = guest.post_json<Session>("/login", `{"name":"clerk","password":"a long password"}`)
+  staff = client(url, clerk.token)
+  put(staff, "/tariffs/home/calendars/2025-12-01", largest_calendar())
+  put(staff, "/members/{ann}/tariffs/2025-12", `{"tariff":"home"}`)
 
+  // One meter has as many readings as a month can hold, and the other has as many gaps.
+  report_month(url, staff, ann, 1)
+  report_month(url, staff, ann, 61)
+
+  // The readings are really on the disk.
   _ = exec.stop(server, :kill, 0s)
   server = start()
-  if api.post_json<Session>("/login", login).id != id { panic("the account is lost") }
+  statement = staff.get_json<Statement>("/members/{ann}/statements/2025-12")
+  if statement.total.milliwatt_seconds != 1_000_000_000 * month_seconds { panic("wrong energy") }
+  if statement.unbilled != [Unbilled { gaps: month_seconds / 61 }] { panic("wrong gaps") }
+
+  gap_rows = staff.get("/members/{ann}/gaps/2025-12/csv").body.count(byte => byte == '\n')
+  if gap_rows != 1 + month_seconds / 61 { panic("wrong gap list") }
   if exec.stop(server, :term, 10s) is not :exited(0) { panic("the server didn't stop cleanly") }
 }
