@@ -9,7 +9,8 @@ import ./energy { GapLimit, Milliwatts, Second }
 pub const staff_role = 1
 pub const max_meters_per_member = 20
 
-pub type Label = Text where 1 <= it.char_count() <= 100
+// A gap list repeats the label on every row, and has to fit in memory.
+pub type Label = Text where 1 <= it.size <= 100
 
 const tariff_letters = ascii_set("abcdefghijklmnopqrstuvwxyz0123456789-_")
 
