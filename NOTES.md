@@ -23,3 +23,32 @@
 6. Only my meter's own current key can add to its readings, and a reading that was acknowledged is kept.
 7. Only staff and I can see my readings and bills, and only staff can change tariffs, register meters
    or settle gaps.
+
+## Other rules
+
+- Power is taken to change in a straight line between two readings that aren't a gap.
+- Readings exactly the gap limit apart are billed. A gap needs a reading on each side, so a meter that
+  has gone silent shows none until it reports again.
+- A meter's gap limit is 60 seconds to a day, and can't be changed, since raising it would bill time
+  that had been flagged. To change it, register the meter again and revoke the old key. The two then
+  count as separate meters: time between their readings isn't flagged, and any overlap is billed on both.
+- A reading's time is a whole second, from the year 2000 until five minutes from now. Its power is 0 to
+  1,000,000 watts, with up to three decimals. One bad reading refuses its whole batch.
+- A meter's receipt counts the readings that were `added`, `repeated` or `conflicting`.
+- A window includes `from` and not `to`, which are whole minutes. If `to` isn't later than `from`, it
+  runs into the next day, so the end of a day is written 00:00. Its `days` are those on which it starts.
+- A calendar has up to 200 windows, which can't overlap. Time outside them is the window "base".
+- Windows follow the local clock, so one in a repeated hour applies twice, and one in a skipped hour
+  doesn't apply. Changing `TIME_ZONE` restates every month.
+- A calendar takes over at local midnight, even in the middle of an overnight window.
+- A price is per kWh, from 0 to 100,000 with up to five decimals, in a currency that has two.
+- A statement has one line for each window name and price in force that month, across all the member's
+  meters. Each line is rounded once, with half a cent going up. Its kWh figure is rounded for display.
+- A statement gets 409 unless the member has a tariff for the month, and that has a calendar in force on
+  the month's first day.
+- A gap that crosses months is listed whole in each. A statement counts only its own month's seconds.
+- A settlement names both ends of a current gap, and is final. A late reading inside that gap is billed
+  as usual: the settlement then shows as `superseded`, and any gap that's left is open again.
+- Anyone may sign up, but has no meter until staff register one. Accounts and meters are never deleted.
+- A member has at most 20 meters, and a meter's label at most 100 bytes.
+- Staff send their password to issue a key, unless they logged in during the last ten minutes.
