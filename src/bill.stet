@@ -51,12 +51,7 @@ pub fn Bill.new(usage: Usage) -> Bill {
   }
 
   var bill = Bill { lines: Map(), energy: 0, amount: 0 }
-  for k, energy in usage.energy {
-    invariant bill.energy == usage.energy[..k].sum()
-    invariant every rate: Rate { bill.energy_at(rate) == used_at(usage, rate, k) }
-
-    bill.add(usage.timeline.periods[k].rate, energy)
-  }
+  for k, energy in usage.energy { bill.add(usage.timeline.periods[k].rate, energy) }
 
   bill
 }

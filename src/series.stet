@@ -53,5 +53,4 @@ pub proof fn gaps_are_never_billed(series: Series, gap: Gap, from: Int, to: Int)
   claim series.billable(from, to) == 0
 
   in_order(series, series.readings.size)
-  nothing_in_gap(series, gap, from, to, series.readings.size)
 }

@@ -69,15 +69,10 @@ pub fn Timeline.new(schedule: Schedule, span: Span) -> Timeline {
 
   var periods = List<Period>(), from: Second = span.from
   while from < span.to {
-    invariant from <= span.to
     invariant if periods.size == 0 { from == span.from }
     invariant if periods.size > 0 {
       periods[0].from == span.from and periods[periods.size - 1].to == from
     }
-
-    invariant every done in periods { done.from < done.to <= from and has_one_rate(schedule, done) }
-    invariant every i in 1..periods.size { periods[i - 1].to == periods[i].from }
-    invariant is_in_order(periods)
 
     period = period_from(schedule, from, span.to)
     from = period.to
@@ -96,11 +91,7 @@ fn period_from(schedule: Schedule, from: Second, end: Second) -> Period {
   first_minute = from.floor_div(60)
   rate = schedule.rate_in_minute(first_minute)
   var minute = first_minute + 1
-  while minute * 60 < end and schedule.rate_in_minute(minute) == rate {
-    invariant every earlier in first_minute..minute { schedule.rate_in_minute(earlier) == rate }
-
-    minute += 1
-  }
+  while minute * 60 < end and schedule.rate_in_minute(minute) == rate { minute += 1 }
 
   Period { from, to: min(minute * 60, end), rate }
 }

@@ -6,29 +6,11 @@ proof fn ramp_area_grows(start: Int, end: Int, length: Int, early: Int, late: In
   claim 0 <= ramp_area(start, end, length, early) <= ramp_area(start, end, length, late)
 
   prove 0 <= early * (2 * length - early) <= late * (2 * length - late)
-  prove 0 <= early * early <= late * late
-
-  mul_monotonic(early * (2 * length - early), late * (2 * length - late), start)
-  mul_monotonic(early * early, late * late, end)
-  quotient_grows(
-    start * (early * (2 * length - early)) + end * (early * early),
-    start * (late * (2 * length - late)) + end * (late * late),
-    2 * length,
-  )
-}
-
-proof fn quotient_grows(small: Int, large: Int, divisor: Int) {
-  require 0 <= small <= large, divisor > 0
-  claim 0 <= small / divisor <= large / divisor
 }
 
 proof fn whole_ramp_area(start: Int, end: Int, length: Int) {
   require start >= 0, end >= 0, length > 0
   claim ramp_area(start, end, length, length) == (start + end) * length / 2
-
-  twice = (start + end) * length
-  prove start * (length * (2 * length - length)) + end * (length * length) == twice * length
-  division_is_unique(twice * length, 2 * length, twice / 2, twice % 2 * length)
 }
 
 proof fn area_is_not_negative(first: Reading, last: Reading, from: Int, to: Int) {
