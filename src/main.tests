@@ -258,6 +258,53 @@ test "a new calendar or tariff changes prices only from its own date" with scena
   })
 }
 
+test "the lowest of two values for one instant is billed, whichever came first" with scenarios {
+  (first, second) = each((1000, 9000), (9000, 1000))
+  with_server(() => {
+    staff = log_in("clerk")
+    ann = enrolled(staff, "ann")
+    meter = install(staff, ann)
+    _ = meter.post([("01-04T10:00:00", first), ("01-04T11:00:00", 1000)])
+    _ = meter.post([("01-04T10:00:00", second)])
+    expect ann.statement("01").json_at("total.kwh") == "1.000000"
+  })
+}
+
+fn put_flat_price(staff: TestClient, date: Str, price: Int) {
+  body = "\{\"base_price\":{price},\"windows\":[]}"
+  expect staff.put("/tariffs/home/calendars/{date}", body).status() == 200
+}
+
+// Posts the readings for one kilowatt-hour on a morning, such as that of "01-04".
+fn Device.use_one_kwh(self, day: Str) {
+  expect @post([("{day}T10:00:00", 1000), ("{day}T11:00:00", 1000)]).status() == 200
+}
+
+test "each of a month's changes of calendar takes effect" with scenarios {
+  with_server(() => {
+    staff = log_in("clerk")
+    ann = enrolled(staff, "ann")
+    put_flat_price(staff, "2027-01-20", 30)
+    put_flat_price(staff, "2027-01-10", 2)
+    meter = install(staff, ann)
+    for day in ["01-09", "01-10", "01-20"] { meter.use_one_kwh(day) }
+    expect ann.statement("01").json_at("total.amount") == "32.10"
+  })
+}
+
+test "a month opens on the latest calendar, and not on last year's" with scenarios {
+  with_server(() => {
+    staff = log_in("clerk")
+    ann = enrolled(staff, "ann")
+    put_flat_price(staff, "2026-01-01", 30)
+    put_flat_price(staff, "2027-01-20", 2)
+    meter = install(staff, ann)
+    for day in ["01-04", "02-04"] { meter.use_one_kwh(day) }
+    expect ann.statement("01").json_at("total.amount") == "0.10"
+    expect ann.statement("02").json_at("total.amount") == "2.00"
+  })
+}
+
 test "a month with no tariff or no calendar has no statement" with scenarios {
   with_server(() => {
     staff = log_in("clerk")
