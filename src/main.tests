@@ -1,10 +1,14 @@
 // These tests run the real server on a simulated network, disk and clock. It starts on 2027-03-01.
 import csv
 import json
+import random { Rng }
+import sim
 import tasks
+import time
 import server/access_test { Customer }
 import server/request_search
 import server/scenarios { Reply, TestClient, anonymous, as_user, kill, start }
+import ./model { Books, Month }
 
 fn with_server(scenario: fn()) { in_zone("UTC", scenario) }
 
@@ -113,9 +117,13 @@ fn with_new_key(staff: TestClient, path: Str) -> Device {
   Device { client: as_user("meter").with_header("authorization", "Bearer {key}"), path }
 }
 
-// The meter's gap limit is an hour.
-fn install(staff: TestClient, member: Member, label: Str = "house") -> Device {
-  body = json.object().put("label", label).put("gap_limit_seconds", 3600).finish()
+fn install(
+  staff: TestClient,
+  member: Member,
+  label: Str = "house",
+  gap_limit: Int = 3600,
+) -> Device {
+  body = json.object().put("label", label).put("gap_limit_seconds", gap_limit).finish()
   with_new_key(staff, "/meters/{staff.post("{member.path}/meters", body).text_at("id")}")
 }
 
@@ -434,6 +442,187 @@ test "statements and gaps download as CSV, in which no cell runs as a formula" w
       "meter|label|from|to|seconds|status|note",
       "{meter.path.trim_prefix("/meters/")}|'=shed|2027-{from}Z|2027-{to}Z|9000|settled|power cut, waived",
     ]
+  })
+}
+
+// The model's days on which calendars start and readings gather. They're at the ends of both
+// months, and around the night on which the clocks go back.
+const busy_days = [-1, 0, 1, 24, 25, 30, 31, 32, 60, 61]
+const weekdays = ["mon", "tue", "wed", "thu", "fri", "sat", "sun"]
+
+fn pick<T: Copy>(edit rng: Rng, items: [T]) -> T { items[rng.below(items.size)] }
+
+fn date_of(day: Int) -> time.Date { time.date(model.moment(model.midnight(day) + 12 * 3600)) }
+
+fn clock_at(minute: Int) -> Text {
+  "{(minute / 60 % 24).zero_pad(2)}:{(minute % 60).zero_pad(2)}"
+}
+
+// Writes a count of small units, such as cents, as a number with that many decimals.
+fn decimal(units: Int, places: Int) -> Text {
+  "{units / 10.pow(places)}.{(units % 10.pow(places)).zero_pad(places)}"
+}
+
+// Its windows lie between 22:00 and 04:00, where the readings are. Names and prices often repeat.
+fn draw_calendar(edit rng: Rng) -> model.Calendar {
+  prices = [0, 10_000, 31_415, 987_654_321]
+  var windows = List<model.Window>(), from = 22 * 60
+  for _ in 0..rng.below(4) {
+    from += pick(edit rng, [0, 1, 30])
+    minutes = pick(edit rng, [1, 59, 90, 120])
+    windows.push(model.Window {
+      name: pick(edit rng, ["night", "late", "base"]),
+      days: rng.sample([0, 1, 2, 3, 4, 5, 6], rng.between(3, 7)),
+      from: from % 1440,
+      minutes,
+      price: pick(edit rng, prices),
+    })
+
+    from += minutes
+  }
+
+  model.Calendar { base_price: pick(edit rng, prices), windows }
+}
+
+fn calendar_json(calendar: model.Calendar) -> Text {
+  windows = calendar.windows.map(window => {
+    (from, to) = (clock_at(window.from), clock_at(window.from + window.minutes))
+    "\{\"name\":\"{window.name}\",\"days\":{json.encode(window.days.map(day => copy weekdays[day]))},"
+      + "\"from\":\"{from}\",\"to\":\"{to}\",\"price\":{decimal(window.price, 5)}}"
+  })
+
+  "\{\"base_price\":{decimal(calendar.base_price, 5)},\"windows\":[{windows.join(",")}]}"
+}
+
+// A batch in no order, on a grid around a midnight, so that readings conflict, fall on boundaries,
+// and are exactly a gap limit apart or a second more.
+fn draw_reports(edit rng: Rng) -> List<(Int, Int)> {
+  midnight = model.midnight(pick(edit rng, busy_days))
+  List.filled_by(rng.between(1, 12), _ => {
+    at = midnight + rng.between(-5, 13) * 900 + pick(edit rng, [0, 0, 0, 1, 437])
+    (at, rng.below(pick(edit rng, [3, 5_000_000, 1_000_000_001])))
+  })
+}
+
+fn Device.report(self, reports: [(Int, Int)]) {
+  items = reports.map(((at, power)) => {
+    "\{\"at\":\"{model.moment(at)}\",\"watts\":{decimal(power, 3)}}"
+  })
+
+  expect @client.post("/readings", "\{\"readings\":[{items.join(",")}]}").status() == 200
+}
+
+// A member on the server, and the model's books for them.
+data Household { member: Member, devices: List<Device>, books: Books }
+
+fn move_in(staff: TestClient, name: Str) -> Household {
+  member = sign_up(name)
+  meters = [900, 3600].map(gap_limit => model.Meter { label: "{name} {gap_limit}", gap_limit })
+  devices = meters.map(meter => install(staff, member, meter.label, meter.gap_limit))
+  Household { member, devices, books: Books { meters } }
+}
+
+// Makes one random change, on the server and in the books.
+fn Household.change(edit self, staff: TestClient, edit rng: Rng) {
+  tariff: Text = pick(edit rng, ["home", "home", "home2"])
+  day = if rng.chance(0.3) { pick(edit rng, [-400, -30]) } else { pick(edit rng, busy_days) }
+  calendar_path = "/tariffs/{tariff}/calendars/{date_of(day)}"
+  match rng.below(13) {
+    0..=3 => {
+      calendar = draw_calendar(edit rng)
+      expect staff.put(calendar_path, calendar_json(calendar)).status() == 200
+      @books.calendars[(tariff, day)] = calendar
+    }
+    4 => {
+      existed = @books.calendars.swap_remove((tariff, day)) is not none
+      expect staff.delete(calendar_path).status() == if existed { 204 } else { 404 }
+    }
+    5..=6 => {
+      first_day = pick(edit rng, [-365, -30, 0, 31, 61])
+      path = "{@member.path}/tariffs/{date_of(first_day).year_month()}"
+      exists = @books.calendars.keys().any(((name, _)) => name == tariff)
+      expect staff.put(path, "\{\"tariff\":\"{tariff}\"}").status()
+        == if exists { 200 } else { 409 }
+      if exists { @books.enrollments[first_day] = tariff }
+    }
+    else => {
+      (which, reports) = (rng.below(2), draw_reports(edit rng))
+      @devices[which].report(reports)
+      @books.meters[which].reports.extend(reports)
+    }
+  }
+}
+
+fn Household.expect_statement(self, month: Month) {
+  path = "{@member.path}/statements/{month.text}"
+  (shown, download) = (@member.client.get(path), @member.client.get("{path}/csv"))
+  tariff = @books.tariff(month) else {
+    expect [shown, download].all(reply => reply.text_at("error") == "no_tariff")
+    return
+  }
+
+  if @books.calendar(tariff, month.first_day) is none {
+    expect [shown, download].all(reply => reply.text_at("error") == "no_calendar")
+    return
+  }
+
+  (lines, heading) = (@books.lines(tariff, month), "ann|{month.text}|{tariff}")
+  var rows = List<Text>()
+  expect shown.text_at("tariff") == tariff and shown.int_at("lines.size") == lines.size
+  for i, line in lines {
+    (price, amounts) = (decimal(line.price, 5), figures([line]))
+    expect shown.text_at("lines.{i}.window") == line.window
+    expect shown.json_at("lines.{i}.price_per_kwh") == price
+    expect figures_at(shown, "lines.{i}") == amounts
+    rows.push("{heading}|window|{line.window}|{price}|{amounts}|")
+  }
+
+  expect figures_at(shown, "total") == figures(lines)
+  rows.push("{heading}|total|||{figures(lines)}|")
+
+  with_gaps = @books.meters.filter(meter => not meter.gaps(month).is_empty())
+  expect shown.int_at("unbilled.size") == with_gaps.size
+  for i, meter in with_gaps {
+    expect shown.text_at("unbilled.{i}.label") == meter.label
+    expect shown.int_at("unbilled.{i}.gaps") == meter.gaps(month).size
+    expect shown.int_at("unbilled.{i}.seconds") == meter.unbilled_seconds(month)
+    rows.push("{heading}|unbilled|{meter.label}|||||{meter.unbilled_seconds(month)}")
+  }
+
+  expect rows_of(download)[1..] == rows
+}
+
+// The milliwatt-seconds, kWh and money of some lines, as a statement writes them.
+fn figures(lines: [model.Line]) -> Text {
+  kwh = decimal(lines.sum(line => line.millionths_of_kwh()), 6)
+  "{lines.sum(line => line.energy)}|{kwh}|{decimal(lines.sum(line => line.cents()), 2)}"
+}
+
+fn figures_at(shown: Reply, path: Str) -> Text {
+  ["milliwatt_seconds", "kwh", "amount"].map(name => shown.json_at("{path}.{name}")).join("|")
+}
+
+// Adds a member and a tariff of this name, whose rows lie next to Ann's in every table.
+fn add_neighbor(staff: TestClient, name: Str, edit rng: Rng) {
+  neighbor = sign_up(name)
+  expect staff.put("/tariffs/{name}/calendars/2026-10-01", evenings).status() == 200
+  expect staff.put("{neighbor.path}/tariffs/2026-10", "\{\"tariff\":\"{name}\"}").status() == 200
+  install(staff, neighbor).report(draw_reports(edit rng))
+}
+
+test "statements match a model that bills a second at a time" (seed: sim.Seed) with scenarios {
+  set_time_limit(120s)
+  in_zone("Europe/Berlin", () => {
+    staff = log_in("clerk")
+    var rng = random.new(seed)
+    add_neighbor(staff, "al", edit rng)
+    var ann = move_in(staff, "ann")
+    add_neighbor(staff, "zoe", edit rng)
+
+    for _ in 0..2 {
+      for _ in 0..30 { ann.change(staff, edit rng) }
+      for month in Month.all { ann.expect_statement(month) }
+    }
   })
 }
 

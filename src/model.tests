@@ -1,0 +1,135 @@
+// A slow, plain model of one member's bills, which main.tests compares with the server. It's
+// written from SPEC.md and NOTES.md, and imports nothing from the program, so that no slip can be
+// in both.
+//
+// It covers October and November 2026 in Berlin. Times are seconds, and dates are days, from the
+// local midnight at which October begins. Prices are in units of 0.00001.
+
+const start_of_october = 1_790_805_600
+const clocks_go_back = 24 * 86_400 + 3 * 3600  // from 03:00 to 02:00, on 25 October
+const thursday = 3                             // 1 October, counting from Monday
+
+pub fn moment(at: Int) -> Moment { Moment.from_seconds(start_of_october + at) }
+
+pub fn midnight(day: Int) -> Int {
+  day * 86_400 + if day > 24 { 3600 } else { 0 }
+}
+
+fn local_seconds(at: Int) -> Int {
+  if at < clocks_go_back { at } else { at - 3600 }
+}
+
+pub table Month | text: Str | first_day: Int | days: Int {
+  october       | "2026-10" | 0              | 31
+  november      | "2026-11" | 31             | 30
+}
+
+fn Month.start(self) -> Int { midnight(@first_day) }
+fn Month.end(self) -> Int { midnight(@first_day + @days) }
+
+// A window opens at minute `from` on each of its days, which count from Monday.
+pub data Window { name: Text, days: List<Int>, from: Int, minutes: Int, price: Int }
+pub data Calendar { base_price: Int, windows: List<Window> }
+
+// `reports` has every time and power, in milliwatts, that the meter has posted.
+pub data Meter { label: Text, gap_limit: Int, reports: List<(Int, Int)> = [] }
+
+pub data Books {
+  meters: List<Meter>,
+  calendars: Map<(Text, Int), Calendar> = Map(),  // by tariff and first day
+  enrollments: Map<Int, Text> = Map(),            // by first day
+}
+
+pub data Line { window: Text, price: Int, energy: Int }
+
+pub fn Line.cents(self) -> Int { nearest(i128(@energy) * i128(@price), 3_600_000_000_000) }
+pub fn Line.millionths_of_kwh(self) -> Int { nearest(i128(@energy), 3600) }
+
+fn nearest(amount: i128, unit: i128) -> Int {
+  Int(amount / unit) + if 2 * (amount % unit) >= unit { 1 } else { 0 }
+}
+
+pub fn Books.tariff(self, month: Month) -> Text? {
+  latest = try @enrollments.keys().filter(day => day <= month.first_day).max()
+  @enrollments[latest]
+}
+
+pub fn Books.calendar(self, tariff: Str, day: Int) -> Calendar? {
+  so_far = @calendars.keys().filter(((name, starts)) => name == tariff and starts <= day)
+  @calendars[try so_far.max()]
+}
+
+// The window and price for each minute of a day, by the local clock.
+fn Calendar.rates_on(self, day: Int) -> List<(Text, Int)> {
+  var rates: List<(Text, Int)> = List.filled(1440, ("base", @base_price))
+  for window in @windows {
+    for opened in day - 1..=day {
+      if not window.days.has((opened + thursday) % 7) { continue }
+      for elapsed in 0..window.minutes {
+        minute = (opened - day) * 1440 + window.from + elapsed
+        if 0 <= minute < 1440 { rates[minute] = (window.name, window.price) }
+      }
+    }
+  }
+
+  rates
+}
+
+// Each two consecutive times at which the meter has reported.
+fn Meter.stretches(self) -> List<(Int, Int)> {
+  times = Set.of(@reports.map(((at, _)) => at)).keys().sorted()
+  List.filled_by(max(times.size - 1, 0), i => (times[i], times[i + 1]))
+}
+
+fn Meter.power(self, at: Int) -> Int {
+  @reports.filter(report => report.0 == at).map(report => report.1).min() else panic("it reported")
+}
+
+pub fn Meter.gaps(self, month: Month) -> List<(Int, Int)> {
+  @stretches()
+    .filter(((from, to)) => to - from > @gap_limit and from < month.end() and month.start() < to)
+}
+
+pub fn Meter.unbilled_seconds(self, month: Month) -> Int {
+  @gaps(month).sum(((from, to)) => min(to, month.end()) - max(from, month.start()))
+}
+
+// Goes a second at a time, at the power halfway through that second, and carries each fraction of a
+// milliwatt-second into the next. Returns the energy in each minute of the month.
+fn Books.energy_by_minute(self, month: Month) -> List<Int> {
+  var energy = List.filled((month.end() - month.start()) / 60, 0)
+  for meter in @meters {
+    for (from, to) in meter.stretches() {
+      if to - from > meter.gap_limit { continue }
+      (from_power, to_power) = (meter.power(from), meter.power(to))
+      var carried = 0
+      for at in from..to {
+        carried += from_power * (2 * (to - at) - 1) + to_power * (2 * (at - from) + 1)
+        if month.start() <= at < month.end() {
+          energy[(at - month.start()) / 60] += carried / (2 * (to - from))
+        }
+
+        carried %= 2 * (to - from)
+      }
+    }
+  }
+
+  energy
+}
+
+// A line for each window and price, in the order that they first apply.
+pub fn Books.lines(self, tariff: Str, month: Month) -> List<Line> {
+  days = List.filled_by(month.days, i => {
+    day = month.first_day + i
+    (@calendar(tariff, day) else panic("the month has a calendar")).rates_on(day)
+  })
+
+  var energy_by_rate = Map<(Text, Int), Int>()
+  for minute, energy in @energy_by_minute(month) {
+    local_minute = local_seconds(month.start() + minute * 60) / 60
+    rate = days[local_minute / 1440 - month.first_day][local_minute % 1440]
+    energy_by_rate.get_or_insert(rate, 0) += energy
+  }
+
+  energy_by_rate.map(((window, price), energy) => Line { window, price, energy })
+}
