@@ -454,6 +454,8 @@ fn pick<T: Copy>(edit rng: Rng, items: [T]) -> T { items[rng.below(items.size)] 
 
 fn date_of(day: Int) -> time.Date { time.date(model.moment(model.midnight(day) + 12 * 3600)) }
 
+fn timestamp(at: Int) -> Text { "{time.Timestamp.of(model.moment(at))}" }
+
 fn clock_at(minute: Int) -> Text {
   "{(minute / 60 % 24).zero_pad(2)}:{(minute % 60).zero_pad(2)}"
 }
@@ -506,7 +508,7 @@ fn draw_reports(edit rng: Rng) -> List<(Int, Int)> {
 
 fn Device.report(self, reports: [(Int, Int)]) {
   items = reports.map(((at, power)) => {
-    "\{\"at\":\"{model.moment(at)}\",\"watts\":{decimal(power, 3)}}"
+    "\{\"at\":\"{timestamp(at)}\",\"watts\":{decimal(power, 3)}}"
   })
 
   expect @client.post("/readings", "\{\"readings\":[{items.join(",")}]}").status() == 200
@@ -527,7 +529,7 @@ fn Household.change(edit self, staff: TestClient, edit rng: Rng) {
   tariff: Text = pick(edit rng, ["home", "home", "home2"])
   day = if rng.chance(0.3) { pick(edit rng, [-400, -30]) } else { pick(edit rng, busy_days) }
   calendar_path = "/tariffs/{tariff}/calendars/{date_of(day)}"
-  match rng.below(13) {
+  match rng.below(16) {
     0..=3 => {
       calendar = draw_calendar(edit rng)
       expect staff.put(calendar_path, calendar_json(calendar)).status() == 200
@@ -545,12 +547,57 @@ fn Household.change(edit self, staff: TestClient, edit rng: Rng) {
         == if exists { 200 } else { 409 }
       if exists { @books.enrollments[first_day] = tariff }
     }
+    7..=9 => @try_to_settle(staff, edit rng)
     else => {
       (which, reports) = (rng.below(2), draw_reports(edit rng))
       @devices[which].report(reports)
       @books.meters[which].reports.extend(reports)
     }
   }
+}
+
+// The two times are usually those of consecutive readings, which may or may not have a gap.
+fn Household.try_to_settle(edit self, staff: TestClient, edit rng: Rng) {
+  which = rng.below(2)
+  edit meter = @books.meters[which]
+  (from, next) = rng.choice(meter.stretches()) else return
+  to = if rng.chance(0.8) { next } else { pick(edit rng, meter.reports).0 }
+  note = "note {rng.below(1000)}"
+  body = json.object().put("from", timestamp(from)).put("to", timestamp(to)).put("note", note)
+  reply = staff.post("{@devices[which].path}/settlements", body.finish())
+  if not meter.is_gap(from, to) {
+    expect reply.text_at("error") == "not_a_gap"
+  } else if meter.notes.has((from, to)) {
+    expect reply.text_at("error") == "already_settled"
+  } else {
+    expect reply.status() == 201
+    meter.notes[(from, to)] = note
+  }
+}
+
+fn Household.expect_gaps(self, staff: TestClient, month: Month) {
+  work = staff.get("/gaps/{month.text}")
+  var rows = List<Text>()
+  for which, meter in @books.meters {
+    (path, gaps) = (@devices[which].path, meter.gap_list(month))
+    (id, shown) = (path.trim_prefix("/meters/"), @member.client.get("{path}/gaps/{month.text}"))
+    expect shown.int_at("gaps.size") == gaps.size
+    for i, gap in gaps {
+      cells = "{timestamp(gap.from)}|{timestamp(gap.to)}|{gap.to - gap.from}|{gap.status}"
+      fields = ["from", "to", "seconds", "status"].map(name => shown.text_at("gaps.{i}.{name}"))
+      expect fields.join("|") == cells
+      rows.push("{id}|{meter.label}|{cells}|{gap.note}")
+    }
+
+    counts = ["open", "superseded"].map(status => gaps.count(gap => gap.status == status))
+    entry = json.object().put("meter", id).put("member_id", @member.path.trim_prefix("/members/"))
+    expect work.contains(id) == (counts.sum() > 0)
+    if counts.sum() > 0 {
+      expect work.contains(entry.put("open", counts[0]).put("superseded", counts[1]).finish())
+    }
+  }
+
+  expect rows_of(@member.client.get("{@member.path}/gaps/{month.text}/csv"))[1..] == rows
 }
 
 fn Household.expect_statement(self, month: Month) {
@@ -610,7 +657,7 @@ fn add_neighbor(staff: TestClient, name: Str, edit rng: Rng) {
   install(staff, neighbor).report(draw_reports(edit rng))
 }
 
-test "statements match a model that bills a second at a time" (seed: sim.Seed) with scenarios {
+test "statements and gap lists match a plain model" (seed: sim.Seed) with scenarios {
   set_time_limit(120s)
   in_zone("Europe/Berlin", () => {
     staff = log_in("clerk")
@@ -620,8 +667,11 @@ test "statements match a model that bills a second at a time" (seed: sim.Seed) w
     add_neighbor(staff, "zoe", edit rng)
 
     for _ in 0..2 {
-      for _ in 0..30 { ann.change(staff, edit rng) }
-      for month in Month.all { ann.expect_statement(month) }
+      for _ in 0..40 { ann.change(staff, edit rng) }
+      for month in Month.all {
+        ann.expect_statement(month)
+        ann.expect_gaps(staff, month)
+      }
     }
   })
 }

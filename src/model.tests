@@ -31,8 +31,12 @@ fn Month.end(self) -> Int { midnight(@first_day + @days) }
 pub data Window { name: Text, days: List<Int>, from: Int, minutes: Int, price: Int }
 pub data Calendar { base_price: Int, windows: List<Window> }
 
-// `reports` has every time and power, in milliwatts, that the meter has posted.
-pub data Meter { label: Text, gap_limit: Int, reports: List<(Int, Int)> = [] }
+pub data Meter {
+  label: Text,
+  gap_limit: Int,
+  reports: List<(Int, Int)> = [],        // every time and power, in milliwatts, that it has posted
+  notes: Map<(Int, Int), Text> = Map(),  // by the ends of the gap that was settled
+}
 
 pub data Books {
   meters: List<Meter>,
@@ -76,7 +80,7 @@ fn Calendar.rates_on(self, day: Int) -> List<(Text, Int)> {
 }
 
 // Each two consecutive times at which the meter has reported.
-fn Meter.stretches(self) -> List<(Int, Int)> {
+pub fn Meter.stretches(self) -> List<(Int, Int)> {
   times = Set.of(@reports.map(((at, _)) => at)).keys().sorted()
   List.filled_by(max(times.size - 1, 0), i => (times[i], times[i + 1]))
 }
@@ -85,9 +89,26 @@ fn Meter.power(self, at: Int) -> Int {
   @reports.filter(report => report.0 == at).map(report => report.1).min() else panic("it reported")
 }
 
+pub fn Meter.is_gap(self, from: Int, to: Int) -> Bool {
+  to - from > @gap_limit and @stretches().has((from, to))
+}
+
+fn Month.overlaps(self, from: Int, to: Int) -> Bool { from < @end() and @start() < to }
+
 pub fn Meter.gaps(self, month: Month) -> List<(Int, Int)> {
-  @stretches()
-    .filter(((from, to)) => to - from > @gap_limit and from < month.end() and month.start() < to)
+  @stretches().filter(((from, to)) => @is_gap(from, to) and month.overlaps(from, to))
+}
+
+pub data Listed { from: Int, to: Int, status: Text, note: Text }
+
+// The month's gaps, along with those that were settled and are no longer gaps.
+pub fn Meter.gap_list(self, month: Month) -> List<Listed> {
+  var ends = Set.of(@gaps(month))
+  ends.extend(@notes.keys().filter(((from, to)) => month.overlaps(from, to)))
+  ends.keys().sorted().map(((from, to)) => {
+    note = @notes.get((from, to)) else return Listed { from, to, status: "open", note: "" }
+    Listed { from, to, status: if @is_gap(from, to) { "settled" } else { "superseded" }, note }
+  })
 }
 
 pub fn Meter.unbilled_seconds(self, month: Month) -> Int {
