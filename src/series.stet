@@ -19,8 +19,15 @@ pub fn Series.gaps(self) -> List<Gap> {
 
   claim every gap in result { @is_gap(gap) }
 
+  // They're in order and don't overlap, so none is listed twice.
+  claim every later in 0..result.size {
+    every earlier in 0..later { result[earlier].to <= result[later].from }
+  }
+
   var gaps = List<Gap>()
   for i in 1..@readings.size {
+    invariant every gap in gaps { gap.to <= @readings[i - 1].at }
+
     (from, to) = (@readings[i - 1].at, @readings[i].at)
     if to - from > @gap_limit { gaps.push(Gap { from, to }) }
   }
