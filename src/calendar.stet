@@ -41,15 +41,37 @@ pub data Rate { window: Text, price: Price }
 const base_name = "base"
 const minutes_per_day = 24 * 60
 
-pub fn minute_of_day(clock: TimeOfDay) -> Int { clock.hour * 60 + clock.minute }
+pub type MinuteOfDay = Int where 0 <= it < minutes_per_day
 
-fn Window.covers(self, day: Weekday, minute: Int) -> Bool {
+pub fn minute_of_day(clock: TimeOfDay) -> MinuteOfDay { clock.hour * 60 + clock.minute }
+
+// Whether a window is open at a minute of a day. Unlike `covers`, this goes by how long ago in the
+// week the window opened, and how long it lasts.
+pub spec fn Window.is_open(self, day: Weekday, minute: Int) -> Bool {
+  opens = @from.hour * 60 + @from.minute
+  length = (@to.hour * 60 + @to.minute - opens - 1).floor_mod(1440) + 1
+  any first_day in @days {
+    ((Int(day) - Int(first_day)) * 1440 + minute - opens).floor_mod(7 * 1440) < length
+  }
+}
+
+fn Window.covers(self, day: Weekday, minute: MinuteOfDay) -> Bool {
+  claim result == @is_open(day, minute)
+
   (from, to) = (minute_of_day(@from), minute_of_day(@to))
   if from < to { return from <= minute < to and @days.has(day) }
   (from <= minute and @days.has(day)) or (minute < to and @days.has(day.previous))
 }
 
-pub fn Calendar.rate_at(self, day: Weekday, minute: Int) -> Rate {
+pub fn Calendar.rate_at(self, day: Weekday, minute: MinuteOfDay) -> Rate {
+  claim if every window in @windows { not window.is_open(day, minute) } {
+    result.window == "base" and result.price == @base_price
+  } else {
+    any window in @windows {
+      window.is_open(day, minute) and result.window == window.name and result.price == window.price
+    }
+  }
+
   match @windows.first_where(window => window.covers(day, minute)) {
     some(window) => Rate { window: window.name, price: window.price }
     none => Rate { window: base_name, price: @base_price }
@@ -58,11 +80,20 @@ pub fn Calendar.rate_at(self, day: Weekday, minute: Int) -> Rate {
 
 // Whether some minute of the week is in two windows, and so has no single price.
 pub fn Calendar.has_overlap(self) -> Bool {
+  claim result == any day in Weekday.all {
+    any minute in 0..1440 { @open_windows(day, minute) > 1 }
+  }
+
   for day in Weekday.all {
     for minute in 0..minutes_per_day {
+      prove @windows.count(window => window.covers(day, minute)) == @open_windows(day, minute)
       if @windows.count(window => window.covers(day, minute)) > 1 { return true }
     }
   }
 
   false
+}
+
+pub spec fn Calendar.open_windows(self, day: Weekday, minute: Int) -> Int {
+  @windows.count(window => window.is_open(day, minute))
 }

@@ -23,16 +23,37 @@ pub fn month_span(month: YearMonth, local_zone: Zone) -> Span? {
 
 // A calendar, and those that replace it on later dates, in order.
 pub data Schedule { local_zone: Zone, opening: Calendar, changes: List<(Date, Calendar)> }
+  where every later in 0..changes.size {
+    every earlier in 0..later { changes[earlier].0 < changes[later].0 }
+  }
+
+// The calendar that has most recently taken effect.
+pub fn Schedule.calendar_on(self, date: Date) -> read Calendar {
+  claim if every (starts, _) in @changes { date < starts } { result == @opening }
+  claim every (starts, calendar) in @changes {
+    if starts <= date and every (other, _) in @changes { other <= starts or date < other } {
+      result == calendar
+    }
+  }
+
+  match @changes.last_where(((starts, _)) => starts <= date) {
+    some((_, calendar)) => calendar
+    none => @opening
+  }
+}
 
 // The rate in force during a minute, counted from 1970. It goes by what the local clock shows, so a
 // window in an hour that's repeated applies twice, and one in an hour that's skipped doesn't apply.
 pub fn Schedule.rate_in_minute(self, minute: Int) -> Rate {
+  spec wall = @local_zone.to_local(Moment.from_seconds(minute * 60))
+  claim any day in Weekday.all {
+    Int(day) + 1 == wall.date.weekday()
+      and result == @calendar_on(wall.date).rate_at(day, wall.time.hour * 60 + wall.time.minute)
+  }
+
   local = @local_zone.to_local(Moment.from_seconds(minute * 60))
   (day, clock) = (Weekday.all[local.date.weekday() - 1], minute_of_day(local.time))
-  match @changes.last_where(((starts, _)) => starts <= local.date) {
-    some((_, calendar)) => calendar.rate_at(day, clock)
-    none => @opening.rate_at(day, clock)
-  }
+  @calendar_on(local.date).rate_at(day, clock)
 }
 
 // A stretch of time that has one rate throughout.
