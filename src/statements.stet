@@ -3,7 +3,6 @@ import csv
 import error
 import json { Json }
 import time { YearMonth }
-import zone { Zone }
 import server/http { MaybeStaff, Request, Response }
 import server/sheets
 import server/verbs { Verbs }
@@ -12,8 +11,9 @@ import ./bill { Bill, Money }
 import ./calendar { Price }
 import ./history
 import ./reports
+import ./schedules { schedule_of, tariff_in }
 import ./state { database, State }
-import ./timeline { Schedule, Timeline }
+import ./timeline { Timeline }
 import ./units { Kwh, kwh }
 import ./usage { Usage }
 
@@ -113,7 +113,7 @@ fn statement(state: State, account: Account, name: Str, month: YearMonth) -> Sta
   }
 
   (span, local_zone) = (reports.span_of(month), reports.local_zone())
-  tariff = tariff_in(state, account, month)
+  tariff = tariff_in(state, account.member_id, month)
   var usage = Usage(Timeline(schedule_of(state, tariff, month, local_zone), span))
   var unbilled = List<Unbilled>()
   for (id, meter) in account.meters(state) {
@@ -147,21 +147,4 @@ fn lines_and_total(bill: Bill) -> (List<StatementLine>, Total) {
   // The total's kWh is the sum of the rounded figures, so that this column adds up too.
   total_kwh = lines.sum(line => line.kwh)
   (lines, Total { milliwatt_seconds: bill.energy, kwh: total_kwh, amount: bill.amount })
-}
-
-fn tariff_in(state: State, account: Account, month: YearMonth) -> Text {
-  so_far = state.enrollments.all().under(account.member_id).through((account.member_id, month))
-  so_far.reversed().limit(1).values().first()
-    else fail error.conflict("the member has no tariff for that month", code: "no_tariff")
-}
-
-fn schedule_of(state: State, tariff: Str, month: YearMonth, local_zone: Zone) -> Schedule {
-  (first_day, last_day) = (month.first_day(), month.last_day())
-  so_far = state.calendars.all().under(tariff).through((tariff, first_day))
-  opening = so_far.reversed().limit(1).values().first()
-    else fail error.conflict("the tariff has no calendar as the month begins", code: "no_calendar")
-
-  later = state.calendars.all().after((tariff, first_day)).through((tariff, last_day)).to_list()
-  changes = later.map((((_, starts), calendar)) => (starts, calendar))
-  Schedule { local_zone, opening, changes }
 }
