@@ -1,8 +1,10 @@
 // Keeps what each meter has reported, in a form that doesn't depend on the order it came in.
-import ./energy { Milliwatts, Reading }
-import ./series { Gap, Series }
+import ./energy { GapLimit, Milliwatts, Reading, Second, area }
+import ./series { Gap, Series, bills_one_second, is_in_order }
 import ./state { Meter, Reported, State }
 import ./timeline { Span }
+
+part proofs/history
 
 fn merged(before: Reported?, power: Milliwatts) -> Reported {
   known = before else return Reported { lowest: power, highest: power }
@@ -31,23 +33,152 @@ pub fn record(edit state: State, meter_id: Str, reading: Reading) -> Outcome {
   if after.lowest == after.highest { :repeated } else { :conflicting }
 }
 
+// The power that's billed for an instant, which is the lowest that the meter has reported for it.
+pub spec fn power_at(state: State, meter_id: Str, at: Second) -> Milliwatts? {
+  state.readings.row((meter_id, at))?.lowest
+}
+
+// The meter's last stored reading at or before a time.
+pub spec fn reading_by(state: State, meter_id: Str, at: Int) -> Reading? {
+  decreases at + 62_200_000_001
+  claim if result is some(found) {
+    found.at <= at and power_at(state, meter_id, found.at) == found.power
+  }
+
+  claim every other: Second {
+    if other <= at and power_at(state, meter_id, other) is not none {
+      result is some(found) and other <= found.at
+    }
+  }
+
+  if at < -62_200_000_000 { return none }
+  if Second.of(at) is some(second) and power_at(state, meter_id, second) is some(power) {
+    return Reading { at: second, power }
+  }
+
+  reading_by(state, meter_id, at - 1)
+}
+
+// The meter's first stored reading at or after a time.
+pub spec fn reading_from(state: State, meter_id: Str, at: Int) -> Reading? {
+  decreases 253_500_000_001 - at
+  claim if result is some(found) {
+    at <= found.at and power_at(state, meter_id, found.at) == found.power
+  }
+
+  claim every other: Second {
+    if at <= other and power_at(state, meter_id, other) is not none {
+      result is some(found) and found.at <= other
+    }
+  }
+
+  if at > 253_500_000_000 { return none }
+  if Second.of(at) is some(second) and power_at(state, meter_id, second) is some(power) {
+    return Reading { at: second, power }
+  }
+
+  reading_from(state, meter_id, at + 1)
+}
+
+// The energy to bill for the second that starts at `at`, going by the stored readings alone.
+pub spec fn metered(state: State, meter_id: Str, meter: Meter, at: Int) -> Int {
+  first = reading_by(state, meter_id, at) else return 0
+  last = reading_from(state, meter_id, at + 1) else return 0
+  if last.at - first.at > meter.gap_limit { 0 } else { area(first, last, at, at + 1) }
+}
+
+// Whether the gap's ends are two consecutive stored readings that are over the limit apart.
+pub spec fn is_stored_gap(state: State, meter_id: Str, meter: Meter, gap: Gap) -> Bool {
+  gap.to - gap.from > meter.gap_limit
+    and power_at(state, meter_id, gap.from) is not none
+    and power_at(state, meter_id, gap.to) is not none
+    and every at: Second {
+      if gap.from < at < gap.to { power_at(state, meter_id, at) is none }
+    }
+}
+
 // Returns a meter's readings in the span, with the nearest one on each side, so that an interval or
 // a gap that crosses either end is whole.
 pub fn series(state: State, meter_id: Str, meter: Meter, span: Span) -> Series {
-  earlier = state.readings.all().under(meter_id).through((meter_id, span.from))
-  start = earlier.reversed().limit(1).keys().first()?.1 else span.from
+  claim every at in span.from..span.to {
+    result.billable(at, at + 1) == metered(state, meter_id, meter, at)
+  }
 
+  claim every gap: Gap {
+    result.is_gap(gap)
+      == (is_stored_gap(state, meter_id, meter, gap) and gap.from < span.to and span.from < gap.to)
+  }
+
+  found = read_around(state, meter_id, meter.gap_limit, span)
+  prove every at in span.from..span.to {
+    found.billable(at, at + 1) == metered(state, meter_id, meter, at)
+  } by {
+    bills_as_stored(state, meter_id, meter, found, span, at)
+  }
+
+  prove every gap: Gap {
+    found.is_gap(gap)
+      == (is_stored_gap(state, meter_id, meter, gap) and gap.from < span.to and span.from < gap.to)
+  } by {
+    flags_as_stored(state, meter_id, meter, found, span, gap)
+  }
+
+  found
+}
+
+fn read_around(state: State, meter_id: Str, gap_limit: GapLimit, span: Span) -> Series {
+  claim result.gap_limit == gap_limit
+  claim covers(state, meter_id, result.readings, span)
+  claim stays_near(result.readings, span)
+
+  start = last_time_by(state, meter_id, span.from) else span.from
   var readings = List<Reading>()
   for row in state.readings.all().under(meter_id).from((meter_id, start)) {
+    invariant every reading in readings {
+      start <= reading.at < span.to and power_at(state, meter_id, reading.at) == reading.power
+    }
+
+    invariant every at: Second {
+      if start <= at and state.readings.row((meter_id, at)) is not none {
+        _rest.rows_left().get((meter_id, at)) is not none
+          or any reading in readings { reading.at == at }
+      }
+    }
+
     at = row.key().1
     readings.push(Reading { at, power: row.value().lowest })
     if at >= span.to { break }
   }
 
-  Series { readings, gap_limit: meter.gap_limit }
+  found = Series { readings, gap_limit }
+  prove every reading in found.readings {
+    start <= reading.at and power_at(state, meter_id, reading.at) == reading.power
+  }
+
+  prove every at: Second {
+    if start <= at and power_at(state, meter_id, at) is not none {
+      any reading in found.readings { at == reading.at or span.to <= reading.at < at }
+    }
+  }
+
+  found
+}
+
+fn last_time_by(state: State, meter_id: Str, at: Second) -> Second? {
+  claim if result is some(last) { last <= at and power_at(state, meter_id, last) is not none }
+  claim every other: Second {
+    if other <= at and power_at(state, meter_id, other) is not none {
+      result is some(last) and other <= last
+    }
+  }
+
+  earlier = state.readings.all().under(meter_id).through((meter_id, at))
+  earlier.reversed().limit(1).keys().first()?.1
 }
 
 pub fn has_gap(state: State, meter_id: Str, meter: Meter, gap: Gap) -> Bool {
+  claim result == is_stored_gap(state, meter_id, meter, gap)
+
   first_second = Span { from: gap.from, to: gap.from + 1 }
   series(state, meter_id, meter, first_second).gaps() == [gap]
 }
