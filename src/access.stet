@@ -19,11 +19,27 @@ pub fn account(who: MaybeStaff<Text>, member_id: Str) -> Account {
 
 // Returns the account's meters with their ids.
 pub fn Account.meters(self, state: State) -> List<(Text, Meter)> {
+  claim every (id, meter) in result {
+    state.meters.row(id) == meter and meter.member_id == @member_id
+  }
+
+  claim every id: Text {
+    if state.meters.row(id) is some(meter) and meter.member_id == @member_id {
+      result.has((id, meter))
+    }
+  }
+
+  claim result.all_distinct(((id, _)) => id)
+
   state.meters.all_with_key(it => it.member, @member_id).to_list()
 }
 
 // Someone else's meter gets 404 too.
 pub fn meter(state: State, who: MaybeStaff<Text>, meter_id: Str) -> Meter {
+  claim succeeds
+    == (state.meters.row(meter_id) is some(stored)
+      and (who.staff is not none or who.caller.id == stored.member_id))
+  claim if succeeds { state.meters.row(meter_id) == result }
   claim if succeeds { who.staff is not none or who.caller.id == result.member_id }
 
   found = error.found(state.meters.get(meter_id))

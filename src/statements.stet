@@ -3,19 +3,23 @@ import csv
 import error
 import json { Json }
 import time { YearMonth }
+import zone { Zone }
 import server/http { MaybeStaff, Request, Response }
 import server/sheets
 import server/verbs { Verbs }
 import ./access { Account }
-import ./bill { Bill, Money }
-import ./calendar { Price }
-import ./history
+import ./bill { Bill, Money, is_price_of, used_at }
+import ./calendar { Price, Rate }
+import ./history { metered }
 import ./reports
-import ./schedules { schedule_of, tariff_in }
-import ./state { database, State }
-import ./timeline { Timeline }
+import ./schedules { has_calendar, is_tariff_of, schedule_of, tariff_in }
+import ./series { Series, parts_add_up }
+import ./state { database, Meter, State }
+import ./timeline { Period, Schedule, Span, Timeline, has_one_rate, month_span }
 import ./units { Kwh, kwh }
 import ./usage { Usage }
+
+part proofs/statements
 
 pub fn add_routes(edit router: http.Router<Text>) {
   router.with(reports.options, group => {
@@ -50,7 +54,7 @@ data Statement is Json {
 fn show(who: MaybeStaff<Text>, request: Request, member: Str, month: YearMonth) -> Statement {
   account = access.account(who, member)
   name = error.found(database.members().get(account.member_id)).name
-  database.read(request, state => statement(state, account, name, month))
+  database.read(request, state => statement(state, account, name, month, reports.local_zone()))
 }
 
 fn download(who: MaybeStaff<Text>, request: Request, member: Str, month: YearMonth) -> Response {
@@ -106,19 +110,126 @@ fn sheet_of(shown: Statement) -> csv.Writer {
   sheet
 }
 
-fn statement(state: State, account: Account, name: Str, month: YearMonth) -> Statement {
+// The energy that these meters' stored readings show for the second that starts at `at`.
+spec fn used(state: State, meters: [(Text, Meter)], at: Int) -> Int {
+  meters.sum(((id, meter)) => metered(state, id, meter, at))
+}
+
+spec fn used_during(state: State, meters: [(Text, Meter)], from: Int, to: Int) -> Int {
+  range_list(from, to).sum(at => used(state, meters, at))
+}
+
+// The energy in those seconds at which the schedule has this rate.
+spec fn used_at_rate(
+  state: State,
+  meters: [(Text, Meter)],
+  schedule: Schedule,
+  rate: Rate,
+  from: Int,
+  to: Int,
+) -> Int {
+  range_list(from, to).sum(at => {
+    if schedule.rate_in_minute(at.floor_div(60)) == rate { used(state, meters, at) } else { 0 }
+  })
+}
+
+spec fn StatementLine.rate(self) -> Rate { Rate { window: @window, price: @price_per_kwh } }
+
+// Its claims reach back to the stored rows through those of `Account.meters`, `schedule_of` and
+// `Schedule.rate_in_minute`.
+fn statement(
+  state: State,
+  account: Account,
+  name: Str,
+  month: YearMonth,
+  local_zone: Zone,
+) -> Statement {
+  // It's only refused for want of a tariff or a calendar, or for the last month that a date can
+  // hold.
+  claim succeeds
+    == (month_span(month, local_zone) is not none
+      and tariff_in(state, account.member_id, month) returns chosen
+      and has_calendar(state, chosen, month.first_day()))
+
   claim if succeeds {
     result.total.amount == result.lines.sum(line => line.amount)
       and result.total.milliwatt_seconds == result.lines.sum(line => line.milliwatt_seconds)
   }
 
-  (span, local_zone) = (reports.span_of(month), reports.local_zone())
+  claim if succeeds {
+    result.member == name
+      and result.month == month
+      and is_tariff_of(state, account.member_id, month, result.tariff)
+  }
+
+  // Each second of the month is billed once, on the one line for the rate in force then.
+  claim if succeeds {
+    month_span(month, local_zone) is some(span)
+      and result.total.milliwatt_seconds
+        == used_during(state, account.meters(state), span.from, span.to)
+      and result.lines.all_distinct(line => line.rate())
+      and every line in result.lines {
+        line.milliwatt_seconds == used_at_rate(
+          state,
+          account.meters(state),
+          schedule_of(state, result.tariff, month, local_zone),
+          line.rate(),
+          span.from,
+          span.to,
+        ) and is_price_of(line.amount, line.milliwatt_seconds, line.price_per_kwh)
+      }
+  }
+
+  span = error.found(month_span(month, local_zone))
   tariff = tariff_in(state, account.member_id, month)
-  var usage = Usage(Timeline(schedule_of(state, tariff, month, local_zone), span))
-  var unbilled = List<Unbilled>()
-  for (id, meter) in account.meters(state) {
+  schedule = schedule_of(state, tariff, month, local_zone)
+  meters = account.meters(state)
+  (usage, unbilled) = read_meters(state, meters, Timeline(schedule, span))
+  bill = Bill(usage)
+  (lines, total) = lines_and_total(bill)
+  prove every line in lines {
+    line.milliwatt_seconds == used_at_rate(state, meters, schedule, line.rate(), span.from, span.to)
+  } by {
+    periods_add_up(state, meters, schedule, usage, line.rate(), usage.energy.size)
+  }
+
+  time_zone = local_zone.name() else panic("tzdata names its zones")
+  Statement { member: name, month, time_zone, tariff, lines, total, unbilled }
+}
+
+fn read_meters(
+  state: State,
+  meters: [(Text, Meter)],
+  timeline: Timeline,
+) -> (Usage, List<Unbilled>) {
+  claim result.0.timeline == timeline
+  claim every k, period in timeline.periods {
+    result.0.energy[k] == used_during(state, meters, period.from, period.to)
+  }
+
+  claim result.0.energy.sum() == used_during(state, meters, timeline.span.from, timeline.span.to)
+
+  span = timeline.span
+  var usage = Usage(timeline), unbilled = List<Unbilled>()
+  for done, (id, meter) in meters {
+    invariant usage.timeline == timeline
+    invariant every k, period in timeline.periods {
+      usage.energy[k] == used_during(state, meters[..done], period.from, period.to)
+    }
+
+    invariant usage.energy.sum() == used_during(state, meters[..done], span.from, span.to)
+
     series = history.series(state, id, meter, span)
     usage.add_meter(series)
+    proof adds_a_meter(state, meters, done, series, span.from, span.to)
+    prove every period in timeline.periods {
+      used_during(state, meters[..done + 1], period.from, period.to)
+        == used_during(state, meters[..done], period.from, period.to)
+          + series.billable(period.from, period.to)
+    } by {
+      prove span.from <= period.from and period.to <= span.to
+      adds_a_meter(state, meters, done, series, period.from, period.to)
+    }
 
     gaps = series.gaps()
     if not gaps.is_empty() {
@@ -127,14 +238,21 @@ fn statement(state: State, account: Account, name: Str, month: YearMonth) -> Sta
     }
   }
 
-  (lines, total) = lines_and_total(Bill(usage))
-  time_zone = local_zone.name() else panic("tzdata names its zones")
-  Statement { member: name, month, time_zone, tariff, lines, total, unbilled }
+  (usage, unbilled)
 }
 
 fn lines_and_total(bill: Bill) -> (List<StatementLine>, Total) {
   claim result.1.amount == result.0.sum(line => line.amount)
   claim result.1.milliwatt_seconds == result.0.sum(line => line.milliwatt_seconds)
+
+  // They're the bill's own lines, each once.
+  claim result.1.amount == bill.amount and result.1.milliwatt_seconds == bill.energy
+  claim result.0.size == bill.lines.size and result.0.all_distinct(line => line.rate())
+  claim every line in result.0 {
+    bill.lines.get(line.rate()) is some(billed)
+      and billed.energy == line.milliwatt_seconds
+      and billed.amount == line.amount
+  }
 
   lines = bill.lines.map((rate, line) => StatementLine {
     window: rate.window,

@@ -43,3 +43,8 @@ pub proof fn bills_one_second(series: Series, count: Int, at: Int) {
   is_in_order(series)
   if count > 0 { bills_one_second(series, count - 1, at) }
 }
+
+pub proof fn parts_add_up(series: Series, count: Int, from: Int, cut: Int, to: Int) {
+  claim series.billable_among(count, from, cut) + series.billable_among(count, cut, to)
+    == series.billable_among(count, from, to)
+}

@@ -1,0 +1,80 @@
+// Why adding up by meter, interval and period gives the same as adding up by second.
+part of statements
+
+proof fn adds_a_meter(
+  state: State,
+  meters: [(Text, Meter)],
+  done: Int,
+  series: Series,
+  from: Int,
+  to: Int,
+) {
+  require 0 <= done < meters.size, from <= to
+  require every at in from..to {
+    series.billable(at, at + 1) == metered(state, meters[done].0, meters[done].1, at)
+  }
+
+  claim used_during(state, meters[..done + 1], from, to)
+    == used_during(state, meters[..done], from, to) + series.billable(from, to)
+  decreases to - from
+
+  if from < to {
+    adds_a_meter(state, meters, done, series, from, to - 1)
+    parts_add_up(series, series.readings.size, from, to - 1, to)
+    prove used(state, meters[..done + 1], to - 1)
+      == used(state, meters[..done], to - 1) + series.billable(to - 1, to)
+  } else {
+    parts_add_up(series, series.readings.size, from, from, from)
+  }
+}
+
+proof fn adds_a_period(
+  state: State,
+  meters: [(Text, Meter)],
+  schedule: Schedule,
+  rate: Rate,
+  start: Int,
+  period: Period,
+  to: Int,
+) {
+  require has_one_rate(schedule, period), start <= period.from <= to <= period.to
+  claim used_at_rate(state, meters, schedule, rate, start, to)
+    == used_at_rate(state, meters, schedule, rate, start, period.from)
+      + if period.rate == rate { used_during(state, meters, period.from, to) } else { 0 }
+  decreases to - period.from
+
+  if period.from < to {
+    adds_a_period(state, meters, schedule, rate, start, period, to - 1)
+    prove schedule.rate_in_minute((to - 1).floor_div(60)) == period.rate
+  }
+}
+
+proof fn periods_add_up(
+  state: State,
+  meters: [(Text, Meter)],
+  schedule: Schedule,
+  usage: Usage,
+  rate: Rate,
+  count: Int,
+) {
+  require 0 <= count <= usage.energy.size
+  require every k, period in usage.timeline.periods {
+    has_one_rate(schedule, period)
+      and usage.energy[k] == used_during(state, meters, period.from, period.to)
+  }
+
+  claim used_at(usage, rate, count) == used_at_rate(
+    state,
+    meters,
+    schedule,
+    rate,
+    usage.timeline.span.from,
+    usage.timeline.boundary(count),
+  )
+
+  if count > 0 {
+    period = usage.timeline.periods[count - 1]
+    periods_add_up(state, meters, schedule, usage, rate, count - 1)
+    adds_a_period(state, meters, schedule, rate, usage.timeline.span.from, period, period.to)
+  }
+}
