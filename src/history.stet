@@ -97,6 +97,19 @@ pub spec fn is_stored_gap(state: State, meter_id: Str, meter: Meter, gap: Gap) -
     }
 }
 
+// Whether the second that starts at `at` is inside a gap.
+pub spec fn is_unbilled(state: State, meter_id: Str, meter: Meter, at: Int) -> Bool {
+  any gap: Gap {
+    gap.from <= at < gap.to and is_stored_gap(state, meter_id, meter, gap)
+  }
+}
+
+// No second is both charged for and reported as unbilled.
+pub proof fn unbilled_time_is_free(state: State, meter_id: Str, meter: Meter, at: Int) {
+  require is_unbilled(state, meter_id, meter, at)
+  claim metered(state, meter_id, meter, at) == 0
+}
+
 // Returns a meter's readings in the span, with the nearest one on each side, so that an interval or
 // a gap that crosses either end is whole.
 pub fn series(state: State, meter_id: Str, meter: Meter, span: Span) -> Series {

@@ -10,10 +10,10 @@ import server/verbs { Verbs }
 import ./access { Account }
 import ./bill { Bill, Money, is_price_of, used_at }
 import ./calendar { Price, Rate }
-import ./history { metered }
+import ./history { is_unbilled, metered }
 import ./reports
 import ./schedules { has_calendar, is_tariff_of, schedule_of, tariff_in }
-import ./series { Series, parts_add_up }
+import ./series { Gap, Series, parts_add_up }
 import ./state { database, Meter, State }
 import ./timeline { Period, Schedule, Span, Timeline, has_one_rate, month_span }
 import ./units { Kwh, kwh }
@@ -133,6 +133,26 @@ spec fn used_at_rate(
   })
 }
 
+spec fn unbilled_seconds(state: State, id: Str, meter: Meter, from: Int, to: Int) -> Int {
+  range_list(from, to).count(at => is_unbilled(state, id, meter, at))
+}
+
+// Whether the list has each meter that has a gap in the span once, with its seconds, and no others.
+spec fn reports_gaps(
+  state: State,
+  meters: [(Text, Meter)],
+  span: Span,
+  listed: [Unbilled],
+) -> Bool {
+  with_gaps =
+    meters.filter(((id, meter)) => unbilled_seconds(state, id, meter, span.from, span.to) > 0)
+  listed.size == with_gaps.size and every i, (id, meter) in with_gaps {
+    listed[i].meter == id
+      and listed[i].label == meter.label
+      and listed[i].seconds == unbilled_seconds(state, id, meter, span.from, span.to)
+  }
+}
+
 spec fn StatementLine.rate(self) -> Rate { Rate { window: @window, price: @price_per_kwh } }
 
 // Its claims reach back to the stored rows through those of `Account.meters`, `schedule_of` and
@@ -180,6 +200,11 @@ fn statement(
       }
   }
 
+  claim if succeeds {
+    month_span(month, local_zone) is some(span)
+      and reports_gaps(state, account.meters(state), span, result.unbilled)
+  }
+
   span = error.found(month_span(month, local_zone))
   tariff = tariff_in(state, account.member_id, month)
   schedule = schedule_of(state, tariff, month, local_zone)
@@ -208,6 +233,7 @@ fn read_meters(
   }
 
   claim result.0.energy.sum() == used_during(state, meters, timeline.span.from, timeline.span.to)
+  claim reports_gaps(state, meters, timeline.span, result.1)
 
   span = timeline.span
   var usage = Usage(timeline), unbilled = List<Unbilled>()
@@ -218,6 +244,7 @@ fn read_meters(
     }
 
     invariant usage.energy.sum() == used_during(state, meters[..done], span.from, span.to)
+    invariant reports_gaps(state, meters[..done], span, unbilled)
 
     series = history.series(state, id, meter, span)
     usage.add_meter(series)
@@ -232,8 +259,11 @@ fn read_meters(
     }
 
     gaps = series.gaps()
-    if not gaps.is_empty() {
-      seconds = gaps.sum(gap => span.seconds_shared_with(gap.from, gap.to))
+    prove every gap: Gap { gaps.has(gap) == series.is_gap(gap) }
+    proof gaps_add_up(state, id, meter, gaps, span.from, span.to)
+    seconds = gaps.sum(gap => span.seconds_shared_with(gap.from, gap.to))
+    prove seconds == unbilled_seconds(state, id, meter, span.from, span.to)
+    if seconds > 0 {
       unbilled.push(Unbilled { meter: id, label: meter.label, gaps: gaps.size, seconds })
     }
   }

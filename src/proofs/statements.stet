@@ -78,3 +78,37 @@ proof fn periods_add_up(
     adds_a_period(state, meters, schedule, rate, usage.timeline.span.from, period, period.to)
   }
 }
+
+spec fn overlap(gap: Gap, from: Int, to: Int) -> Int {
+  max(min(gap.to, to) - max(gap.from, from), 0)
+}
+
+spec fn are_apart(gaps: [Gap]) -> Bool {
+  every later in 0..gaps.size {
+    every earlier in 0..later { gaps[earlier].to <= gaps[later].from }
+  }
+}
+
+proof fn adds_a_second(gaps: [Gap], from: Int, at: Int) {
+  require are_apart(gaps), from <= at
+  claim gaps.sum(gap => overlap(gap, from, at + 1))
+    == gaps.sum(gap => overlap(gap, from, at))
+      + if any gap in gaps { gap.from <= at < gap.to } { 1 } else { 0 }
+
+  if gaps.size > 0 { adds_a_second(gaps[..gaps.size - 1], from, at) }
+}
+
+proof fn gaps_add_up(state: State, id: Str, meter: Meter, gaps: [Gap], from: Int, to: Int) {
+  require are_apart(gaps), from <= to
+  require every at in from..to {
+    is_unbilled(state, id, meter, at) == any gap in gaps { gap.from <= at < gap.to }
+  }
+
+  claim gaps.sum(gap => overlap(gap, from, to)) == unbilled_seconds(state, id, meter, from, to)
+  decreases to - from
+
+  if from < to {
+    gaps_add_up(state, id, meter, gaps, from, to - 1)
+    adds_a_second(gaps, from, to - 1)
+  }
+}
