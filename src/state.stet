@@ -60,20 +60,23 @@ pub State is saved_state.Stored {
   keeps_members = true
 
   // This runs after every change, whichever route made it. If a rule is broken, nothing is saved.
+  // Each `proved require` also shows that no route can break its rule, including any added later.
   fn rules(before: State, after: State, edit tx: Tx) {
     // A new table won't compile until it's listed here.
     State { meters, readings, settlements, calendars, enrollments } = after
     is_staff = tx.role >= staff_role
 
-    tx.guard_rule(
+    kept_staff_meters = tx.keeps_rule(
       "only staff register meters",
       meters.all_changes(before.meters, (_, _, _) => is_staff),
     )
+    proved require kept_staff_meters
 
-    tx.guard_rule(
+    kept_meters_fixed = tx.keeps_rule(
       "a meter keeps its member and its gap limit",
       meters.all_old_rows(before.meters, _ => false),
     )
+    proved require kept_meters_fixed
 
     by_own_key = readings.all_changes(before.readings, ((meter_id, _), _, _) => {
       api_keys.list(tx.members, :team(meter_id)).any(key => "key:{key.id}" == tx.caller_id)
@@ -84,29 +87,36 @@ pub State is saved_state.Stored {
       new_row is some(now) and now.lowest <= was.lowest and was.highest <= now.highest
     })
 
-    tx.guard_rule("a reading is never removed or replaced", nothing_lost)
-    tx.guard_rule("only a meter's own key adds to its readings", by_own_key)
+    kept_nothing_lost = tx.keeps_rule("a reading is never removed or replaced", nothing_lost)
+    proved require kept_nothing_lost
+    kept_by_own_key = tx.keeps_rule("only a meter's own key adds to its readings", by_own_key)
+    proved require kept_by_own_key
 
-    tx.guard_rule(
+    kept_staff_settle = tx.keeps_rule(
       "only staff settle gaps",
       settlements.all_changes(before.settlements, (_, _, _) => is_staff),
     )
+    proved require kept_staff_settle
 
-    tx.guard_rule(
+    kept_settlements_final = tx.keeps_rule(
       "a settlement is never changed or removed",
       settlements.all_old_rows(before.settlements, _ => false),
     )
+    proved require kept_settlements_final
 
-    tx.guard_rule(
+    kept_staff_calendars = tx.keeps_rule(
       "only staff edit calendars",
       calendars.all_changes(before.calendars, (_, _, _) => is_staff),
     )
+    proved require kept_staff_calendars
 
-    tx.guard_rule(
+    kept_staff_enrollments = tx.keeps_rule(
       "only staff choose a member's tariff",
       enrollments.all_changes(before.enrollments, (_, _, _) => is_staff),
     )
+    proved require kept_staff_enrollments
 
+    // This check is itself what refuses a meter too many, so there's nothing to prove of the route.
     has_room = meters.all_new_values(
       before.meters,
       meter => meter.member_id,
