@@ -681,7 +681,11 @@ fn set_up_customer(name: Str) -> Customer {
   staff = log_in("clerk")
   (member, spare) = (enrolled(staff, name), log_in(name))
   meter = install(staff, member, name)
-  _ = meter.post([("01-04T16:30:00", 1000), ("01-04T17:30:00", 1000), ("01-04T20:00:00", 1000)])
+
+  // These have three gaps. Two stay open, so that the request search has some left to settle.
+  times = ["01-04T16:30:00", "01-04T17:30:00", "01-04T20:00:00", "01-04T23:00:00", "01-05T23:00:00"]
+  _ = meter.post(times.map(at => (at, 1000)))
+  _ = member.gap_statuses(meter, "01")
   _ = settle(staff, meter, "01-04T17:30:00", "01-04T20:00:00", name)
   _ = member.gap_statuses(meter, "01")
   _ = member.statement("01")
