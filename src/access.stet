@@ -49,6 +49,10 @@ pub fn meter(state: State, who: MaybeStaff<Text>, meter_id: Str) -> Meter {
 
 // Returns the id of the meter whose key signed this request in.
 pub fn calling_meter(tx: Tx, caller: SignedIn<Text>) -> Text {
+  claim if succeeds {
+    api_keys.list(tx.members, :team(result)).any(key => "key:{key.id}" == tx.caller_id)
+  }
+
   meter_id = api_keys.team_of(tx.members, caller) else fail error.forbidden(code: "not_a_meter")
 
   // `team_of` claims nothing about its answer, so the proof of `State.rules` rests on this test.

@@ -1,4 +1,5 @@
 // Keeps what each meter has reported, in a form that doesn't depend on the order it came in.
+import json { Json }
 import ./energy { GapLimit, Milliwatts, Reading, Second, area }
 import ./series { Gap, Series, bills_one_second, is_in_order }
 import ./state { Meter, Reported, State }
@@ -19,9 +20,9 @@ pub proof fn order_is_ignored(before: Reported?, a: Milliwatts, b: Milliwatts) {
 }
 
 // `conflicting` means that the meter has reported more than one power for that instant.
-pub type Outcome = added | repeated | conflicting
+type Outcome = added | repeated | conflicting
 
-pub fn record(edit state: State, meter_id: Str, reading: Reading) -> Outcome {
+fn record(edit state: State, meter_id: Str, reading: Reading) -> Outcome {
   claim state.readings.row((meter_id, reading.at))
     == merged((old state).readings.row((meter_id, reading.at)), reading.power)
   claim state.readings.differs_only_at((old state).readings, (meter_id, reading.at))
@@ -33,9 +34,107 @@ pub fn record(edit state: State, meter_id: Str, reading: Reading) -> Outcome {
   if after.lowest == after.highest { :repeated } else { :conflicting }
 }
 
+pub data Receipt is Json { added: Int, repeated: Int, conflicting: Int }
+
+pub fn record_all(edit state: State, meter_id: Str, posted: [Reading]) -> Receipt {
+  claim has_recorded(old state, state, meter_id, posted)
+  claim result.added + result.repeated + result.conflicting == posted.size
+  claim state.readings.has_same_origin((old state).readings)
+  claim every key: (Text, Second) {
+    key.0 == meter_id or identical(state.readings.row(key), (old state).readings.row(key))
+  }
+
+  var receipt = Receipt { added: 0, repeated: 0, conflicting: 0 }
+  for done, reading in posted {
+    invariant has_recorded(old state, state, meter_id, posted[..done])
+
+    match record(edit state, meter_id, reading) {
+      :added => receipt.added += 1
+      :repeated => receipt.repeated += 1
+      :conflicting => receipt.conflicting += 1
+    }
+  }
+
+  receipt
+}
+
 // The power that's billed for an instant, which is the lowest that the meter has reported for it.
 pub spec fn power_at(state: State, meter_id: Str, at: Second) -> Milliwatts? {
   state.readings.row((meter_id, at))?.lowest
+}
+
+// Whether each instant's power is now the lowest of what it was and what the meter has posted for
+// it.
+pub spec fn has_recorded(before: State, after: State, meter_id: Str, posted: [Reading]) -> Bool {
+  (every reading in posted { is_at_most(after, meter_id, reading.at, reading.power) })
+    and every at: Second {
+      (if power_at(before, meter_id, at) is some(was) { is_at_most(after, meter_id, at, was) })
+        and (power_at(after, meter_id, at) == power_at(before, meter_id, at)
+          or any reading in posted {
+            reading.at == at and power_at(after, meter_id, at) == reading.power
+          })
+    }
+}
+
+pub spec fn is_at_most(state: State, meter_id: Str, at: Second, power: Int) -> Bool {
+  power_at(state, meter_id, at) is some(stored) and stored <= power
+}
+
+// Two batches, one after the other, have the effect of one batch that holds both.
+pub proof fn batches_join(
+  start: State,
+  between: State,
+  end: State,
+  meter_id: Str,
+  first: [Reading],
+  second: [Reading],
+) {
+  require has_recorded(start, between, meter_id, first),
+    has_recorded(between, end, meter_id, second)
+  claim has_recorded(start, end, meter_id, first + second)
+}
+
+// The same readings, in any order and however often each is repeated, give the same energy and the
+// same gaps at every second.
+pub proof fn arrival_is_ignored(
+  start: State,
+  one: State,
+  other: State,
+  meter_id: Str,
+  meter: Meter,
+  sent: [Reading],
+  resent: [Reading],
+  at: Int,
+) {
+  require has_recorded(start, one, meter_id, sent), has_recorded(start, other, meter_id, resent)
+  require every reading in sent { resent.has(reading) }
+  require every reading in resent { sent.has(reading) }
+  claim metered(one, meter_id, meter, at) == metered(other, meter_id, meter, at)
+  claim is_unbilled(one, meter_id, meter, at) == is_unbilled(other, meter_id, meter, at)
+
+  only_own_readings_count(one, other, meter_id, meter, at)
+}
+
+// A meter's energy and gaps depend on nothing in the store but its own billed powers.
+pub proof fn only_own_readings_count(
+  one: State,
+  other: State,
+  meter_id: Str,
+  meter: Meter,
+  at: Int,
+) {
+  require every each_at: Second {
+    power_at(one, meter_id, each_at) == power_at(other, meter_id, each_at)
+  }
+
+  claim metered(one, meter_id, meter, at) == metered(other, meter_id, meter, at)
+  claim is_unbilled(one, meter_id, meter, at) == is_unbilled(other, meter_id, meter, at)
+
+  prove reading_by(one, meter_id, at) == reading_by(other, meter_id, at)
+  prove reading_from(one, meter_id, at + 1) == reading_from(other, meter_id, at + 1)
+  prove every gap: Gap {
+    is_stored_gap(one, meter_id, meter, gap) == is_stored_gap(other, meter_id, meter, gap)
+  }
 }
 
 // The meter's last stored reading at or before a time.

@@ -25,26 +25,18 @@ const clock_allowance = 5m
 data NewReading is Json { at: Instant, watts: Watts }
 type NewReadings = List<NewReading> where it.size <= 10_000
 data Batch is Json { readings: NewReadings }
-data Receipt is Json { added: Int, repeated: Int, conflicting: Int }
 
 fn post(caller: SignedIn<Text>, request: Request, batch: Batch) -> Response {
   database.write(request, caller, (state, tx) => {
     meter_id = access.calling_meter(tx, caller)
-    var receipt = Receipt { added: 0, repeated: 0, conflicting: 0 }
-    for index, new in batch.readings {
-      if new.at.moment() > tx.now + clock_allowance {
-        fail error.bad_request("readings[{index}] is in the future", code: "future_reading")
-      }
-
-      reading = Reading { at: new.at.moment().seconds(), power: new.watts.units }
-      match history.record(edit state, meter_id, reading) {
-        :added => receipt.added += 1
-        :repeated => receipt.repeated += 1
-        :conflicting => receipt.conflicting += 1
-      }
+    latest = tx.now + clock_allowance
+    if batch.readings.find_where(new => new.at.moment() > latest) is some(index) {
+      fail error.bad_request("readings[{index}] is in the future", code: "future_reading")
     }
 
-    http.json_of(200, receipt)
+    posted =
+      batch.readings.map(new => Reading { at: new.at.moment().seconds(), power: new.watts.units })
+    http.json_of(200, history.record_all(edit state, meter_id, posted))
   })
 }
 
