@@ -7,7 +7,7 @@ import server/http { Created, MaybeStaff, Reply, Request, Response, Staff }
 import server/sheets
 import server/verbs { Verbs }
 import ./access
-import ./history
+import ./history { is_stored_gap }
 import ./paging { Paging }
 import ./reports
 import ./series { Gap }
@@ -39,7 +39,10 @@ data GapView is Json {
   settlement: SettlementView?,
 }
 
-fn view(gap: Gap, status: Status, settlement: Settlement?) -> GapView {
+data Listed { gap: Gap, status: Status, settlement: Settlement? }
+
+fn view(listed: Listed) -> GapView {
+  Listed { gap, status, settlement } = listed
   GapView {
     from: instant(gap.from),
     to: instant(gap.to),
@@ -49,30 +52,88 @@ fn view(gap: Gap, status: Status, settlement: Settlement?) -> GapView {
   }
 }
 
+spec fn reaches(gap: Gap, span: Span) -> Bool { max(gap.from, span.from) < min(gap.to, span.to) }
+
+spec fn is_true(state: State, meter_id: Str, meter: Meter, listed: Listed) -> Bool {
+  settlement = state.settlements.row((meter_id, listed.gap.from, listed.gap.to))
+  listed.settlement == settlement and match listed.status {
+    :open => is_stored_gap(state, meter_id, meter, listed.gap) and settlement is none
+    :settled => is_stored_gap(state, meter_id, meter, listed.gap) and settlement is not none
+    :superseded => not is_stored_gap(state, meter_id, meter, listed.gap) and settlement is not none
+  }
+}
+
 // Returns a meter's gaps and superseded settlements that reach into the span, in order of time.
-fn gaps_in(state: State, meter_id: Str, meter: Meter, span: Span) -> List<GapView> {
-  var settlements = Map<Gap, Settlement>()
-  for row in state.settlements.all().under(meter_id) {
-    (_, from, to) = row.key()
-    if span.seconds_shared_with(from, to) > 0 { settlements[Gap { from, to }] = row.value() }
+fn gaps_in(state: State, meter_id: Str, meter: Meter, span: Span) -> List<Listed> {
+  claim every gap: Gap {
+    if reaches(gap, span)
+        and (is_stored_gap(state, meter_id, meter, gap)
+          or state.settlements.row((meter_id, gap.from, gap.to)) is not none) {
+      any listed in result { listed.gap == gap }
+    }
   }
 
-  var views = List<GapView>()
-  for gap in history.series(state, meter_id, meter, span).gaps() {
-    settlement = settlements.swap_remove(gap)
-    views.push(view(gap, if settlement is none { :open } else { :settled }, settlement))
+  claim every listed in result {
+    reaches(listed.gap, span) and is_true(state, meter_id, meter, listed)
   }
 
-  for gap, settlement in settlements { views.push(view(gap, :superseded, settlement)) }
-  views.sort_by(gap => (gap.from.moment(), gap.to.moment()))
-  views
+  claim result.all_distinct(listed => listed.gap)
+
+  gaps = history.series(state, meter_id, meter, span).gaps()
+  prove every gap: Gap {
+    gaps.has(gap) == (is_stored_gap(state, meter_id, meter, gap) and reaches(gap, span))
+  }
+
+  prove gaps.all_distinct(gap => gap)
+  current = Set.of(gaps)
+  former = settled_gaps(state, meter_id, span).filter(gap => not current.has(gap))
+  prove every gap: Gap {
+    former.has(gap)
+      == (reaches(gap, span)
+        and not is_stored_gap(state, meter_id, meter, gap)
+        and state.settlements.row((meter_id, gap.from, gap.to)) is not none)
+  }
+
+  prove former.all_distinct(gap => gap)
+  both = gaps + former
+  prove both.all_distinct(gap => gap)
+  spec unsorted = both
+  all_gaps = both.sorted_by(gap => (gap.from, gap.to))
+  prove all_gaps.all_distinct(gap => gap)
+  prove every gap: Gap { all_gaps.has(gap) == unsorted.has(gap) }
+  all_gaps.map(gap => {
+    settlement = state.settlements.get((meter_id, gap.from, gap.to))
+    Listed { gap, status: status_of(current.has(gap), settlement is not none), settlement }
+  })
+}
+
+table status_of(is_gap: Bool, is_settled: Bool) -> Status {
+  false | _     => :superseded
+  true  | true  => :settled
+  true  | false => :open
+}
+
+fn settled_gaps(state: State, meter_id: Str, span: Span) -> List<Gap> {
+  claim every gap: Gap {
+    result.has(gap)
+      == (reaches(gap, span) and state.settlements.row((meter_id, gap.from, gap.to)) is not none)
+  }
+
+  claim result.all_distinct(gap => gap)
+
+  keys = state.settlements.all().under(meter_id).keys()
+  ever = keys.map(((_, from, to)) => Gap { from, to })
+  prove every gap: Gap { ever.has(gap) == keys.has((meter_id, gap.from, gap.to)) }
+  prove ever.all_distinct(gap => gap)
+  ever.filter(gap => span.seconds_shared_with(gap.from, gap.to) > 0)
 }
 
 data GapList is Json { gaps: List<GapView> }
 
 fn list(who: MaybeStaff<Text>, request: Request, meter: Str, month: YearMonth) -> GapList {
   database.read(request, state => {
-    GapList { gaps: gaps_in(state, meter, access.meter(state, who, meter), reports.span_of(month)) }
+    gaps = gaps_in(state, meter, access.meter(state, who, meter), reports.span_of(month))
+    GapList { gaps: gaps.map(view) }
   })
 }
 
@@ -85,7 +146,7 @@ fn download(who: MaybeStaff<Text>, request: Request, member: Str, month: YearMon
       csv.Writer.for_people(',', [:words, :words, :general, :general, :general, :general, :words])
     sheet.write_row(["meter", "label", "from", "to", "seconds", "status", "note"])
     for (id, meter) in account.meters(state) {
-      for gap in gaps_in(state, id, meter, span) {
+      for gap in gaps_in(state, id, meter, span).map(view) {
         (seconds, note) = ("{gap.seconds}", gap.settlement?.note else "")
         sheet.write_row([id, meter.label, "{gap.from}", "{gap.to}", seconds, gap.status.name, note])
       }
@@ -135,6 +196,6 @@ fn settle(staff: Staff<Text>, request: Request, meter: Str, new: NewSettlement) 
 
     settlement = Settlement { note: new.note, by: tx.user_id, at: tx.now }
     state.settlements.insert((meter, gap.from, gap.to), settlement)
-    Created(view(gap, :settled, settlement)).respond()
+    Created(view(Listed { gap, status: :settled, settlement })).respond()
   })
 }
