@@ -14,6 +14,7 @@ import server/saved_state_disk
 import ./accounts
 import ./gaps
 import ./meters
+import ./privacy
 import ./readings
 import ./state { database, staff_role }
 import ./statements

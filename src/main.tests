@@ -8,6 +8,7 @@ import time
 import server/access_test { Customer }
 import server/request_search
 import server/scenarios { Reply, TestClient, anonymous, as_user, kill, start }
+import server/two_worlds
 import ./model { Books, Month }
 
 fn with_server(scenario: fn()) { in_zone("UTC", scenario) }
@@ -442,6 +443,35 @@ test "statements and gaps download as CSV, in which no cell runs as a formula" w
       "meter|label|from|to|seconds|status|note",
       "{meter.path.trim_prefix("/meters/")}|'=shed|2027-{from}Z|2027-{to}Z|9000|settled|power cut, waived",
     ]
+  })
+}
+
+// This compares every reply and refusal that the others get, with Ann's changes and without them.
+test "other members and meters can't tell what's in Ann's account" with scenarios {
+  set_time_limit(5m)
+  two_worlds.run(with_server, worlds => {
+    staff = log_in("clerk")
+    (ann, bo) = (enrolled(staff, "ann"), enrolled(staff, "bo"))
+    (anns, bos) = (install(staff, ann), install(staff, bo))
+    (from, to) = ("01-04T10:00:00", "01-04T14:00:00")
+    for meter in [anns, bos] { _ = meter.post([(from, 1000), (to, 1000)]) }
+
+    outsiders = [bo.client, bos.client, anonymous()]
+    barn = worlds.secretly(owner: ann.client, outsiders: outsiders, () => {
+      expect settle(staff, anns, from, to).status() == 201
+      expect anns.post([("01-04T11:00:00", 7000)]).status() == 200
+      expect staff.put("{ann.path}/tariffs/2026-12", `{"tariff":"home"}`).status() == 200
+      staff.post("{ann.path}/meters", `{"label":"barn"}`)
+    })
+
+    worlds.also_get(["/meters/{barn.text_at("id")}/gaps/2027-01"])
+    for (member, meter) in [(ann, anns), (bo, bos)] {
+      for month in ["2026-12", "2027-01"] {
+        reports = ["statements/{month}", "statements/{month}/csv", "gaps/{month}/csv"]
+        worlds.also_get(reports.map(report => "{member.path}/{report}"))
+        worlds.also_get(["{meter.path}/gaps/{month}", "/gaps/{month}"])
+      }
+    }
   })
 }
 
