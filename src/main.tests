@@ -57,6 +57,16 @@ test "a meter needs staff, a member and a sensible gap limit" with scenarios {
   })
 }
 
+test "a member's twenty-first meter is refused, even if several come at once" with scenarios {
+  with_server(() => {
+    (ann, staff) = (sign_up("ann"), log_in("clerk"))
+    statuses = tasks.map_index(22, _ => staff.post("{ann.path}/meters", `{"label":"a"}`).status())
+    expect statuses.count(status => status == 201) == 20
+    expect statuses.count(status => status == 409) == 2
+    expect ann.client.get("{ann.path}/meters").int_at("meters.size") == 20
+  })
+}
+
 const evenings = `{"base_price":0.10,"windows":[{"name":"evening","from":"17:00","to":"21:00",`
   + `"days":["mon","tue","wed","thu","fri"],"price":0.40}]}`
 

@@ -3,13 +3,16 @@
 
 const anns_meter = Meter { member_id: "ann", label: "house", gap_limit: 900 }
 const waived = Settlement { note: "waived", by: "someone", at: Moment.epoch() }
+const day = time.date(Moment.epoch())
 
 // Returns whether the rules let someone in this role make an edit, when Ann has the meter "m",
-// with one settled gap.
+// with one settled gap, and Bo is on the tariff "old".
 fn is_allowed(role: Int, make_edit: fn(edit State)) -> Bool {
   var before = State {}
   before.meters.insert("m", anns_meter)
   before.settlements.insert(("m", 0, 1000), waived)
+  before.calendars.insert(("old", day), Calendar { base_price: 2, windows: [] })
+  before.enrollments.insert(("bo", day.year_month()), "old")
   var after = copy before, tx = saved_state.fake_tx("someone", Moment.epoch(), role)
   make_edit(edit after)
   saved_state.run_rules(before, after, edit tx)
@@ -34,18 +37,22 @@ test "a member has at most 20 meters" {
   })
 }
 
-const day = time.date(Moment.epoch())
-
 test "only staff edit calendars" {
   role = each(0, staff_role)
   flat = Calendar { base_price: 1, windows: [] }
   expect is_allowed(role, state => state.calendars.put(("home", day), flat)) == (role == staff_role)
+  expect is_allowed(role, state => state.calendars.put(("old", day), flat)) == (role == staff_role)
+  expect is_allowed(role, state => state.calendars.remove(("old", day))) == (role == staff_role)
 }
 
 test "only staff choose a member's tariff" {
   role = each(0, staff_role)
   expect is_allowed(role, state => state.enrollments.put(("ann", day.year_month()), "home"))
     == (role == staff_role)
+
+  bos = ("bo", day.year_month())
+  expect is_allowed(role, state => state.enrollments.put(bos, "home")) == (role == staff_role)
+  expect is_allowed(role, state => state.enrollments.remove(bos)) == (role == staff_role)
 }
 
 test "only staff settle gaps" {
@@ -60,25 +67,31 @@ test "a settlement is never changed or removed" {
   expect not is_allowed(staff_role, state => state.settlements.remove(("m", 0, 1000)))
 }
 
-// Returns the first rule that staff break by this edit, when the meter "m" has one reading.
-fn rule_broken_by(make_edit: fn(edit State)) -> Text? {
+// Returns the first rule that a caller with the staff role breaks by this edit, when the meter "m"
+// has one reading.
+fn rule_broken_by(caller_id: Str, make_edit: fn(edit State)) -> Text? {
   var before = State {}
   before.readings.insert(("m", 0), Reported { lowest: 5, highest: 5 })
-  var after = copy before, tx = saved_state.fake_tx("someone", Moment.epoch(), staff_role)
+  var after = copy before, tx = saved_state.fake_tx(caller_id, Moment.epoch(), staff_role)
   make_edit(edit after)
   saved_state.run_rules(before, after, edit tx)
   (tx.broken_rule?.text()).map(line => copy Str(line))
 }
 
 test "only a meter's own key adds to its readings" {
-  expect rule_broken_by(state => state.readings.put(("m", 1), Reported { lowest: 5, highest: 5 }))
-    == "only a meter's own key adds to its readings"
+  // The first of these adds an instant, and the second lowers one.
+  (at, lowest) = each((1, 5), (0, 4))
+  caller_id = each("someone", "key:another", "m")
+  expect rule_broken_by(caller_id, state => state.readings.put(("m", at), Reported {
+    lowest,
+    highest: 5,
+  })) == "only a meter's own key adds to its readings"
 }
 
 test "a reading is never removed or replaced" {
   rule = "a reading is never removed or replaced"
   power = each(4, 6)
   other = Reported { lowest: power, highest: power }
-  expect rule_broken_by(state => state.readings.put(("m", 0), other)) == rule
-  expect rule_broken_by(state => state.readings.remove(("m", 0))) == rule
+  expect rule_broken_by("someone", state => state.readings.put(("m", 0), other)) == rule
+  expect rule_broken_by("someone", state => state.readings.remove(("m", 0))) == rule
 }
