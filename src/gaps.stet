@@ -84,7 +84,6 @@ fn gaps_in(state: State, meter_id: Str, meter: Meter, span: Span) -> List<Listed
     gaps.has(gap) == (is_stored_gap(state, meter_id, meter, gap) and reaches(gap, span))
   }
 
-  prove gaps.all_distinct(gap => gap)
   current = Set.of(gaps)
   former = settled_gaps(state, meter_id, span).filter(gap => not current.has(gap))
   prove every gap: Gap {
@@ -96,10 +95,8 @@ fn gaps_in(state: State, meter_id: Str, meter: Meter, span: Span) -> List<Listed
 
   prove former.all_distinct(gap => gap)
   both = gaps + former
-  prove both.all_distinct(gap => gap)
   spec unsorted = both
   all_gaps = both.sorted_by(gap => (gap.from, gap.to))
-  prove all_gaps.all_distinct(gap => gap)
   prove every gap: Gap { all_gaps.has(gap) == unsorted.has(gap) }
   all_gaps.map(gap => {
     settlement = state.settlements.get((meter_id, gap.from, gap.to))

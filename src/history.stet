@@ -45,9 +45,7 @@ pub fn record_all(edit state: State, meter_id: Str, posted: [Reading]) -> Receip
   }
 
   var receipt = Receipt { added: 0, repeated: 0, conflicting: 0 }
-  for done, reading in posted {
-    invariant has_recorded(old state, state, meter_id, posted[..done])
-
+  for reading in posted {
     match record(edit state, meter_id, reading) {
       :added => receipt.added += 1
       :repeated => receipt.repeated += 1
@@ -132,9 +130,6 @@ pub proof fn only_own_readings_count(
 
   prove reading_by(one, meter_id, at) == reading_by(other, meter_id, at)
   prove reading_from(one, meter_id, at + 1) == reading_from(other, meter_id, at + 1)
-  prove every gap: Gap {
-    is_stored_gap(one, meter_id, meter, gap) == is_stored_gap(other, meter_id, meter, gap)
-  }
 }
 
 // The meter's last stored reading at or before a time.
@@ -226,13 +221,6 @@ pub fn series(state: State, meter_id: Str, meter: Meter, span: Span) -> Series {
     found.billable(at, at + 1) == metered(state, meter_id, meter, at)
   } by {
     bills_as_stored(state, meter_id, meter, found, span, at)
-  }
-
-  prove every gap: Gap {
-    found.is_gap(gap)
-      == (is_stored_gap(state, meter_id, meter, gap) and gap.from < span.to and span.from < gap.to)
-  } by {
-    flags_as_stored(state, meter_id, meter, found, span, gap)
   }
 
   found

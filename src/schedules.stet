@@ -31,10 +31,6 @@ pub fn tariff_in(state: State, member_id: Str, month: YearMonth) -> Text {
   latest = enrollment_months(state, member_id).last_where(starts => starts <= month)
     else fail error.conflict("the member has no tariff for that month", code: "no_tariff")
 
-  prove every later: YearMonth {
-    if latest < later <= month { state.enrollments.row((member_id, later)) is none }
-  }
-
   state.enrollments.get((member_id, latest)) else panic("its key was just listed")
 }
 

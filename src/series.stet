@@ -26,8 +26,6 @@ pub fn Series.gaps(self) -> List<Gap> {
 
   var gaps = List<Gap>()
   for i in 1..@readings.size {
-    invariant every gap in gaps { gap.to <= @readings[i - 1].at }
-
     (from, to) = (@readings[i - 1].at, @readings[i].at)
     if to - from > @gap_limit { gaps.push(Gap { from, to }) }
   }

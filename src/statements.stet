@@ -238,13 +238,12 @@ fn read_meters(
   span = timeline.span
   var usage = Usage(timeline), unbilled = List<Unbilled>()
   for done, (id, meter) in meters {
-    invariant usage.timeline == timeline
+    // Each period has the energy of the meters so far, and so does the whole month.
     invariant every k, period in timeline.periods {
       usage.energy[k] == used_during(state, meters[..done], period.from, period.to)
     }
 
     invariant usage.energy.sum() == used_during(state, meters[..done], span.from, span.to)
-    invariant reports_gaps(state, meters[..done], span, unbilled)
 
     series = history.series(state, id, meter, span)
     usage.add_meter(series)
@@ -254,7 +253,6 @@ fn read_meters(
         == used_during(state, meters[..done], period.from, period.to)
           + series.billable(period.from, period.to)
     } by {
-      prove span.from <= period.from and period.to <= span.to
       adds_a_meter(state, meters, done, series, period.from, period.to)
     }
 

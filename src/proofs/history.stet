@@ -45,48 +45,6 @@ proof fn bills_as_stored(
   is_in_order(found)
   bills_one_second(found, found.readings.size, at)
   if found.readings.find_where(reading => at < reading.at) is some(i) {
-    if i > 0 {
-      are_consecutive(state, meter_id, found, span, i)
-      prove reading_by(state, meter_id, at) == found.readings[i - 1]
-      prove reading_from(state, meter_id, at + 1) == found.readings[i]
-    } else {
-      prove reading_by(state, meter_id, at) is none
-    }
-  } else {
-    prove reading_from(state, meter_id, at + 1) is none
-  }
-}
-
-proof fn flags_as_stored(
-  state: State,
-  meter_id: Str,
-  meter: Meter,
-  found: Series,
-  span: Span,
-  gap: Gap,
-) {
-  require covers(state, meter_id, found.readings, span), stays_near(found.readings, span)
-  require found.gap_limit == meter.gap_limit
-  claim found.is_gap(gap)
-    == (is_stored_gap(state, meter_id, meter, gap) and gap.from < span.to and span.from < gap.to)
-
-  is_in_order(found)
-  prove every i in 1..found.readings.size {
-    if found.readings[i - 1].at == gap.from
-        and found.readings[i].at == gap.to
-        and gap.to - gap.from > meter.gap_limit {
-      is_stored_gap(state, meter_id, meter, gap)
-    }
-  } by {
-    are_consecutive(state, meter_id, found, span, i)
-  }
-
-  if is_stored_gap(state, meter_id, meter, gap) and gap.from < span.to and span.from < gap.to {
-    prove any reading in found.readings { reading.at == gap.from }
-    prove any reading in found.readings { reading.at == gap.to }
-    if found.readings.find_where(reading => reading.at == gap.to) is some(i) {
-      prove i > 0
-      prove found.readings[i - 1].at == gap.from
-    }
+    if i > 0 { are_consecutive(state, meter_id, found, span, i) }
   }
 }

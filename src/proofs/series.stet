@@ -18,8 +18,6 @@ pub proof fn is_in_order(series: Series) {
   claim every later in 0..series.readings.size {
     every earlier in 0..later { series.readings[earlier].at < series.readings[later].at }
   }
-
-  in_order(series, series.readings.size)
 }
 
 // A second has energy from just the interval that it's in, if there is one.

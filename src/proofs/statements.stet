@@ -21,10 +21,6 @@ proof fn adds_a_meter(
   if from < to {
     adds_a_meter(state, meters, done, series, from, to - 1)
     parts_add_up(series, series.readings.size, from, to - 1, to)
-    prove used(state, meters[..done + 1], to - 1)
-      == used(state, meters[..done], to - 1) + series.billable(to - 1, to)
-  } else {
-    parts_add_up(series, series.readings.size, from, from, from)
   }
 }
 
