@@ -71,29 +71,56 @@ call $staff GET /members/$ann/gaps/2026-01/csv
 
 ## What's proved, and what's tested
 
-Proved, for every input:
+Proved of a statement, whatever is stored:
+
+- Each line has the energy of just those seconds of the month in which its window and price applied,
+  going by the stored readings of all the member's meters and no others. It's priced to the nearest
+  cent, and no two lines have the same window and price.
+- The total has all of the month's energy, and its money and milliwatt-seconds are the sums of the lines.
+- The tariff is the one that the member was last put on, as of that month. Each day has that tariff's
+  latest calendar. Each minute has the price of a window that's open then by the local clock, or the
+  base price if none is. The check for overlapping windows finds every overlap, and nothing else.
+- Each meter that has a gap in the month is listed once, with the month's seconds that lie in its gaps.
+- It's refused only if there's no tariff or no calendar, or the month is 9999-12.
+
+Proved of readings and gaps:
 
 - An interval's energy is its mean power times its length, rounded down to a milliwatt-second. Its
   pieces add up to exactly that, apart from any that belong to another month, and none is negative.
 - A month is cut into periods with no holes or overlaps, the rate is the same in every minute of a
   period, and each period gets just the energy between its own two ends.
-- Every two consecutive readings that are over the limit apart are flagged as a gap, no others are, and
-  no time inside a gap has any energy to bill.
-- Saving two readings leaves the same rows in either order, and saving one again changes nothing.
-- Each line of a bill has all the energy used at its rate, priced to the nearest cent. A statement's
-  total money and milliwatt-seconds are the sums of its lines.
-- The check that guards an account or a meter lets in only its member and staff.
+- A meter's gap list has every two consecutive stored readings that are over the limit apart and reach
+  into the month, once each, as open or settled. All else on it is a superseded settlement. No second
+  inside a gap has any energy to bill.
+- Saving a batch leaves each instant with the lowest power that has been reported for it. So the same
+  readings give the same energy and gaps, however they're ordered, split into batches or repeated.
 
-Checked on every change to the data: only a meter's own key adds to its readings, no reading or
-settlement is removed, a meter keeps its member and its gap limit, and only staff change meters,
-calendars, members' tariffs and settlements.
+Proved of access:
+
+- No route can alter or remove a meter or a settlement, remove a reading, raise an instant's lowest power
+  or lower its highest. Only a meter's own key adds to its readings, and only staff register meters,
+  settle gaps, or change calendars and members' tariffs. These are checked on every change too.
+- The check that guards an account or a meter lets in its member and staff, and nobody else. To a member,
+  it answers for someone else's meter exactly as for one that doesn't exist.
+
+The proofs run from a batch that has been parsed to the stored rows, and from those to the figures of a
+statement or a gap list. They cover calls that return, so they don't rule out a panic or a timeout. They
+take the store's word for its tables, the server library's for who the caller is, and the time zone
+library's for the local clock.
+
+Checked at run time, and tested: a member has at most 20 meters, and readings and calendars come out
+of the store in order of time.
 
 Only tested:
 
-- Which rate a calendar gives for a minute, and where a month begins, including when the clocks change.
-- Finding a member's meters, readings, tariff and calendars for the month, and passing them to the
-  proved code. So is the whole path from shuffled, repeated and simultaneous requests to the same bill.
-- Gap lists, settling, the kWh figures and the CSV files.
-- That every route makes its access check, that a revoked key stops working, and that acknowledged
-  readings survive crashes and disk faults.
+- The routes around the proved code: reading a request, passing on the right member, meter and month,
+  refusing a bad calendar or settlement, and writing JSON and CSV. src/main.tests compares statements
+  and gap lists, in both forms, with an independent model after random edits, readings and settlements.
+- Where a month begins and ends, including when the clocks change.
+- The kWh figures, a statement's count of gaps, its lines that have no energy, the order of lines and
+  gaps, a receipt's three counts, and the staff's list of open gaps.
+- That readings sent at the same time give the same bill as those sent in order.
+- That every route makes its access check, and that no reply to another member, a meter or a stranger
+  changes with a member's meters, readings, settlements or tariffs. How long a reply takes isn't tested.
+- That a revoked key stops working, and that acknowledged readings survive crashes and disk faults.
 - Size. test/run.stet bills a month with a reading every second, which takes about a second.
