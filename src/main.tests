@@ -456,6 +456,40 @@ test "statements and gaps download as CSV, in which no cell runs as a formula" w
   })
 }
 
+// A calendar whose windows have this name, and are open for seven minutes each, every day.
+fn calendar_with(count: Int, name: Str) -> Text {
+  windows = List.filled_by(count, i => {
+    "\{\"name\":\"{name}\",\"days\":{json.encode(weekdays.map(day => copy day))},"
+      + "\"from\":\"{clock_at(7 * i)}:00\",\"to\":\"{clock_at(7 * i + 7)}:00\",\"price\":99999.99999}"
+  })
+
+  "\{\"base_price\":99999.99999,\"windows\":[{windows.join(",")}]}"
+}
+
+// A batch of readings a second apart, with times to the nanosecond and the widest power.
+fn batch_with(count: Int) -> Text {
+  readings = List.filled_by(count, i => {
+    at = "2027-01-04T{clock_at(i / 60)}:{(i % 60).zero_pad(2)}.000000000+01:00"
+    "\{\"at\":\"{at}\",\"watts\":999999.999}"
+  })
+
+  "\{\"readings\":[{readings.join(",")}]}"
+}
+
+test "a calendar of 200 windows is accepted when it's indented" with scenarios {
+  with_server(() => {
+    body = json.pretty(calendar_with(200, "weekday evening"), "    ")
+    expect log_in("clerk").put("/tariffs/home/calendars/2027-01-01", body).status() == 200
+  })
+}
+
+test "a batch of 10,000 readings is accepted when it's indented" with scenarios {
+  with_server(() => {
+    meter = install(log_in("clerk"), sign_up("ann"))
+    expect meter.client.post("/readings", json.pretty(batch_with(10_000), "    ")).status() == 200
+  })
+}
+
 // This compares every reply and refusal that the others get, with Ann's changes and without them.
 test "other members and meters can't tell what's in Ann's account" with scenarios {
   set_time_limit(5m)
