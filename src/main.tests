@@ -490,6 +490,43 @@ test "a batch of 10,000 readings is accepted when it's indented" with scenarios 
   })
 }
 
+// Clients lay JSON out in different ways, and many escape whatever isn't ASCII. Each body here is
+// at its limits, as the 400 for one more shows, so raising a limit means trying its new size here.
+test "the largest body that a route allows is accepted, however its JSON is written"
+    with scenarios {
+  indent = each("", "\t", "    ")
+  letter = each("w", "\u{665a}", `\ud83d\udd0c`)
+  with_server(() => {
+    (ann, staff) = (sign_up("ann"), log_in("clerk"))
+    meter = install(staff, ann)
+    (from, to) = ("01-05T10:00:00", "01-05T14:00:00")
+    _ = meter.post([(from, 1), (to, 1)])
+
+    for (extra, saved, created) in [(1, 400, 400), (0, 200, 201)] {
+      path = "/tariffs/home/calendars/2027-01-01"
+      for calendar in [
+        calendar_with(200 + extra, letter.repeat(60)),
+        calendar_with(200, letter.repeat(60 + extra)),
+      ] {
+        expect staff.put(path, laid_out(calendar, indent)).status() == saved
+      }
+
+      batch = batch_with(10_000 + extra)
+      expect meter.client.post("/readings", laid_out(batch, indent)).status() == saved
+
+      note = letter.repeat(1000 + extra)
+      settlement = "\{\"from\":\"2027-{from}Z\",\"to\":\"2027-{to}Z\",\"note\":\"{note}\"}"
+      expect staff.post("{meter.path}/settlements", laid_out(settlement, indent)).status()
+        == created
+    }
+  })
+}
+
+// Puts each value on a line of its own, ending in CR LF, unless there's no indent.
+fn laid_out(body: Str, indent: Str) -> Text {
+  if indent.is_empty() { body } else { json.pretty(body, indent).replace("\n", "\r\n") }
+}
+
 // This compares every reply and refusal that the others get, with Ann's changes and without them.
 test "other members and meters can't tell what's in Ann's account" with scenarios {
   set_time_limit(5m)
