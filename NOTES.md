@@ -52,3 +52,5 @@
 - Anyone may sign up, but has no meter until staff register one. Accounts and meters are never deleted.
 - A member has at most 20 meters, and a meter's label at most 100 bytes.
 - Staff send their password to issue a key, unless they logged in during the last ten minutes.
+- A request's body may take 2 MiB for readings, 512 KiB for a calendar, and otherwise 64 KiB. That's
+  room for the largest of each, even indented. A larger one gets 413.

@@ -14,8 +14,9 @@ import ./units { Instant, Watts, instant, watts }
 pub fn add_routes(edit router: http.Router<Text>) {
   router.read("GET /meters/:meter/readings", list)
 
-  // Only a meter's key works here, and it works nowhere else.
-  for_meters = http.Options { caller_kinds: ["team_key"], max_body: 1 << 20, slow: :finish }
+  // Only a meter's key works here, and it works nowhere else. The largest batch takes about 1.1 MB,
+  // if it's indented.
+  for_meters = http.Options { caller_kinds: ["team_key"], max_body: 2 << 20, slow: :finish }
   router.with(for_meters, group => group.write("POST /readings", post))
 }
 

@@ -13,8 +13,12 @@ import ./state { database, TariffName }
 pub fn add_routes(edit router: http.Router<Text>) {
   router.read("GET /tariffs", list_calendars)
 
-  // allow(mass-assignment): staff set every field of a calendar
-  router.write("PUT /tariffs/:tariff/calendars/:starts", put_calendar)
+  // The largest calendar takes about 220 KB, if it's indented and its names are escaped.
+  router.with(http.Options { max_body: 512 << 10 }, group => {
+    // allow(mass-assignment): staff set every field of a calendar
+    group.write("PUT /tariffs/:tariff/calendars/:starts", put_calendar)
+  })
+
   router.write("DELETE /tariffs/:tariff/calendars/:starts", delete_calendar)
   router.read("GET /members/:member/tariffs", list_enrollments)
   router.write("PUT /members/:member/tariffs/:month", enroll)
