@@ -2,14 +2,28 @@
 
 ## Open questions about the spec
 
+REVIEWS.md has figures for most of these.
+
+- **Is whoever holds a meter's key trusted?** Here they are. They can lower or raise any past bill by
+  adding readings between the real ones, and nothing flags that.
+- **Should a meter that has gone silent be flagged?** Here it isn't. A gap needs a reading on each side,
+  so until it reports again, its statement is low and shows nothing as unbilled.
+- **Does a meter have dates of service?** Here it doesn't. One that's registered again counts as a second
+  meter: time between their readings isn't flagged, and any overlap is billed on both.
 - **What does settling a gap involve?** Here staff record a note on it. No money or energy is added to
-  a statement, whose total stays the sum of its window pieces.
+  a statement, whose total stays the sum of its window pieces. A settlement that's superseded stays on
+  the staff's list for good.
 - **Is a month ever closed?** Here it isn't, since late readings have to give the same bill as prompt
   ones. So a late reading, or an edit to a past calendar, changes a statement that was already
   downloaded.
 - **What if a meter reports two values for one instant?** Keeping the first would make the bill depend
-  on their order. Here the lowest is billed, and the highest is shown beside it. So whoever holds a
-  meter's key can lower its past readings, though not unseen.
+  on their order. Here the lowest is billed, and the highest is shown beside it in the meter's
+  readings. Neither the statement nor the staff's list mentions it.
+- **How does someone stop being staff?** Here they can't, and no password can be changed.
+- **May staff undo a slip?** Here a meter stays with the member that it was registered to, and a
+  member's tariff for a month can be replaced but not removed.
+- **How many readings will a month have?** The staff's list of open gaps may read them all, and would
+  time out at a little over a billion.
 - **Do members export power, and can a price be negative?** Here both are refused.
 
 ## Rules that must always hold
@@ -27,11 +41,9 @@
 ## Other rules
 
 - Power is taken to change in a straight line between two readings that aren't a gap.
-- Readings exactly the gap limit apart are billed. A gap needs a reading on each side, so a meter that
-  has gone silent shows none until it reports again.
+- Readings exactly the gap limit apart are billed.
 - A meter's gap limit is 60 seconds to a day, and can't be changed, since raising it would bill time
-  that had been flagged. To change it, register the meter again and revoke the old key. The two then
-  count as separate meters: time between their readings isn't flagged, and any overlap is billed on both.
+  that had been flagged. To change it, register the meter again and revoke the old key.
 - A reading's time is a whole second, from the year 2000 until five minutes from now. Its power is 0 to
   1,000,000 watts, with up to three decimals. One bad reading refuses its whole batch.
 - A meter's receipt counts the readings that were `added`, `repeated` or `conflicting`.
