@@ -55,7 +55,7 @@ call $staff GET /members/$ann/gaps/2026-01/csv
 | `GET /members` | Staff | Lists the members, paged |
 | `GET /tariffs` | Signed in | Lists every tariff's calendars, paged |
 | `PUT`, `DELETE /tariffs/:tariff/calendars/:date` | Staff | Sets or removes the calendar that takes effect on that date |
-| `PUT /members/:member/tariffs/:month` | Staff | Puts a member on a tariff from that month on |
+| `PUT /members/:member/tariffs/:month` | Staff | Puts a member on a tariff from that month, until any later month that has its own |
 | `GET /members/:member/tariffs` | Member | Lists their tariffs |
 | `POST /members/:member/meters` | Staff | Registers a meter. Its gap limit is 900 seconds unless one is given |
 | `GET /members/:member/meters` | Member | Lists their meters |
@@ -77,11 +77,12 @@ Proved of a statement, whatever is stored:
   going by the stored readings of all the member's meters and no others. It's priced to the nearest
   cent, and no two lines have the same window and price.
 - The total has all of the month's energy, and its money and milliwatt-seconds are the sums of the lines.
-- The tariff is the one that the member was last put on, as of that month. Each day has that tariff's
-  latest calendar. Each minute has the price of a window that's open then by the local clock, or the
-  base price if none is. The check for overlapping windows finds every overlap, and nothing else.
+- The tariff is the one that was entered for that month, or else for the nearest month before it. Each
+  day has the calendar that took effect most recently. Each minute has the price of a window that's open
+  then by the local clock, or the base price if none is.
+- The check for overlapping windows finds every overlap, and nothing else.
 - Each meter that has a gap in the month is listed once, with the month's seconds that lie in its gaps.
-- It's refused only if there's no tariff or no calendar, or the month is 9999-12.
+- Given where the month begins and ends, it's refused only if there's no tariff or no calendar.
 
 Proved of readings and gaps:
 
@@ -106,7 +107,8 @@ Proved of access:
 The proofs run from a batch that has been parsed to the stored rows, and from those to the figures of a
 statement or a gap list. They cover calls that return, so they don't rule out a panic or a timeout. They
 take the store's word for its tables, the server library's for who the caller is, and the time zone
-library's for the local clock.
+library's for the local clock. Its rules are built in, so rebuild with newer ones if your clocks' dates
+change. Nothing shows that a meter's readings are true or complete.
 
 Checked at run time, and tested: a member has at most 20 meters, and readings and calendars come out
 of the store in order of time.
@@ -116,11 +118,12 @@ Only tested:
 - The routes around the proved code: reading a request, passing on the right member, meter and month,
   refusing a bad calendar or settlement, and writing JSON and CSV. src/main.tests compares statements
   and gap lists, in both forms, with an independent model after random edits, readings and settlements.
-- Where a month begins and ends, including when the clocks change.
+- Where a month begins and ends, including when the clocks change. There's no statement for 9999-12.
 - The kWh figures, a statement's count of gaps, its lines that have no energy, the order of lines and
-  gaps, a receipt's three counts, and the staff's list of open gaps.
+  gaps, a receipt's three counts, the highest power shown for an instant, and the staff's list of open gaps.
 - That readings sent at the same time give the same bill as those sent in order.
 - That every route makes its access check, and that no reply to another member, a meter or a stranger
   changes with a member's meters, readings, settlements or tariffs. How long a reply takes isn't tested.
 - That a revoked key stops working, and that acknowledged readings survive crashes and disk faults.
-- Size. test/run.stet bills a month with a reading every second, which takes about a second.
+- Size. The largest calendar and batch are accepted, even indented. test/run.stet bills one meter's month
+  with a reading every second, which takes about a second. A report takes longer for each such meter.
