@@ -55,7 +55,7 @@ call $staff GET /members/$ann/gaps/2026-01/csv
 | `GET /members` | Staff | Lists the members, paged |
 | `GET /tariffs` | Signed in | Lists every tariff's calendars, paged |
 | `PUT`, `DELETE /tariffs/:tariff/calendars/:date` | Staff | Sets or removes the calendar that takes effect on that date |
-| `PUT /members/:member/tariffs/:month` | Staff | Puts a member on a tariff from that month, until any later month that has its own |
+| `PUT`, `DELETE /members/:member/tariffs/:month` | Staff | Puts a member on a tariff from that month, until any later month that has its own, or removes that entry |
 | `GET /members/:member/tariffs` | Member | Lists their tariffs |
 | `POST /members/:member/meters` | Staff | Registers a meter. Its gap limit is 900 seconds unless one is given |
 | `GET /members/:member/meters` | Member | Lists their meters |

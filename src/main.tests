@@ -456,6 +456,48 @@ test "statements and gaps download as CSV, in which no cell runs as a formula" w
   })
 }
 
+// Ann pays 0.10 from December 2025. Her meter has a limit of 900 seconds, and has read 2,000 W all
+// through 10 January 2026, and nothing since.
+data OneDay { staff: TestClient, ann: Member, meter: Device }
+
+fn one_day() -> OneDay {
+  (staff, ann) = (log_in("clerk"), sign_up("ann"))
+  _ = staff.put("/tariffs/flat/calendars/2025-12-01", `{"base_price":0.10,"windows":[]}`)
+  expect staff.put("{ann.path}/tariffs/2025-12", `{"tariff":"flat"}`).status() == 200
+  meter = install(staff, ann, "A", 900)
+  meter.read_2_kw(from: "2026-01-10T00:00:00Z", count: 97)
+  OneDay { staff, ann, meter }
+}
+
+// Posts readings of 2,000 W, a quarter of an hour apart.
+fn Device.read_2_kw(self, from: Str, count: Int) {
+  first = time.parse(from) else panic("it's a time")
+  items = List.filled_by(count, i => "\{\"at\":\"{first + 15m * i}\",\"watts\":2000}")
+  expect @client.post("/readings", "\{\"readings\":[{items.join(",")}]}").status() == 200
+}
+
+fn Member.amount(self, month: Str) -> Text {
+  @client.get("{@path}/statements/{month}").json_at("total.amount")
+}
+
+test "once a month's tariff is removed, the one before it applies" with scenarios {
+  with_server(() => {
+    OneDay { staff, ann, .. } = one_day()
+    january = "{ann.path}/tariffs/2026-01"
+    _ = staff.put("/tariffs/dear/calendars/2025-12-01", `{"base_price":0.20,"windows":[]}`)
+    _ = staff.put(january, `{"tariff":"dear"}`)
+    expect ann.client.delete(january).status() == 403
+    expect ann.amount("2026-01") == "9.60"
+
+    expect staff.delete(january).status() == 204
+    expect ann.amount("2026-01") == "4.80"
+    expect staff.delete(january).status() == 404
+
+    expect staff.delete("{ann.path}/tariffs/2025-12").status() == 204
+    expect ann.client.get("{ann.path}/statements/2026-01").status() == 409
+  })
+}
+
 // A calendar whose windows have this name, and are open for seven minutes each, every day.
 fn calendar_with(count: Int, name: Str) -> Text {
   windows = List.filled_by(count, i => {
@@ -640,7 +682,9 @@ fn Household.change(edit self, staff: TestClient, edit rng: Rng) {
   tariff: Text = pick(edit rng, ["home", "home", "home2"])
   day = if rng.chance(0.3) { pick(edit rng, [-400, -30]) } else { pick(edit rng, busy_days) }
   calendar_path = "/tariffs/{tariff}/calendars/{date_of(day)}"
-  match rng.below(16) {
+  first_day = pick(edit rng, [-365, -30, 0, 31, 61])
+  enrollment_path = "{@member.path}/tariffs/{date_of(first_day).year_month()}"
+  match rng.below(17) {
     0..=3 => {
       calendar = draw_calendar(edit rng)
       expect staff.put(calendar_path, calendar_json(calendar)).status() == 200
@@ -651,14 +695,16 @@ fn Household.change(edit self, staff: TestClient, edit rng: Rng) {
       expect staff.delete(calendar_path).status() == if existed { 204 } else { 404 }
     }
     5..=6 => {
-      first_day = pick(edit rng, [-365, -30, 0, 31, 61])
-      path = "{@member.path}/tariffs/{date_of(first_day).year_month()}"
       exists = @books.calendars.keys().any(((name, _)) => name == tariff)
-      expect staff.put(path, "\{\"tariff\":\"{tariff}\"}").status()
+      expect staff.put(enrollment_path, "\{\"tariff\":\"{tariff}\"}").status()
         == if exists { 200 } else { 409 }
       if exists { @books.enrollments[first_day] = tariff }
     }
-    7..=9 => @try_to_settle(staff, edit rng)
+    7 => {
+      existed = @books.enrollments.swap_remove(first_day) is not none
+      expect staff.delete(enrollment_path).status() == if existed { 204 } else { 404 }
+    }
+    8..=10 => @try_to_settle(staff, edit rng)
     else => {
       (which, reports) = (rng.below(2), draw_reports(edit rng))
       @devices[which].report(reports)
@@ -810,7 +856,7 @@ fn set_up_customer(name: Str) -> Customer {
       "GET /members",
       "GET /gaps/:month",
       "/meters/:meter/settlements",
-      "PUT /members/:member/tariffs/:month",
+      "PUT DELETE /members/:member/tariffs/:month",
       "POST /members/:member/meters",
       "/meters/:meter/key",
       "/tariffs/:tariff/*",

@@ -22,6 +22,7 @@ pub fn add_routes(edit router: http.Router<Text>) {
   router.write("DELETE /tariffs/:tariff/calendars/:starts", delete_calendar)
   router.read("GET /members/:member/tariffs", list_enrollments)
   router.write("PUT /members/:member/tariffs/:month", enroll)
+  router.write("DELETE /members/:member/tariffs/:month", delete_enrollment)
 }
 
 data CalendarView is Json { tariff: Text, starts: Date, calendar: Calendar }
@@ -90,5 +91,18 @@ fn enroll(
 
     state.enrollments.put((member, month), choice.tariff)
     http.json_of(200, Enrollment { starts: month, tariff: choice.tariff })
+  })
+}
+
+fn delete_enrollment(
+  staff: Staff<Text>,
+  request: Request,
+  member: Str,
+  month: YearMonth,
+) -> Response {
+  database.write(request, staff, (state, _) => {
+    if not state.enrollments.has((member, month)) { fail error.not_found() }
+    state.enrollments.remove((member, month))
+    http.empty(204)
   })
 }
