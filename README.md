@@ -52,6 +52,7 @@ call $staff GET /members/$ann/gaps/2026-01/csv
 |-|-|-|
 | `POST /join`, `POST /login` | Anyone | Returns an `id` and a `token` for a `name` and `password` |
 | `POST /logout` | Signed in | Ends the session |
+| `POST /password` | Signed in | Replaces their `password` with `new_password`, ends all their sessions, and answers as logging in does |
 | `GET /members` | Staff | Lists the members, paged |
 | `GET /tariffs` | Signed in | Lists every tariff's calendars, paged |
 | `PUT`, `DELETE /tariffs/:tariff/calendars/:date` | Staff | Sets or removes the calendar that takes effect on that date |

@@ -29,9 +29,10 @@ fn sign_up(name: Str) -> Member {
   Member { client: as_user(name).with_login(joined), path: "/members/{joined.text_at("id")}" }
 }
 
-fn log_in(name: Str) -> TestClient {
-  as_user(name)
-    .with_login(anonymous().post("/login", "name={name}&password={name}+password", :form))
+fn log_in(name: Str) -> TestClient { as_user(name).with_login(try_login(name, "{name} password")) }
+
+fn try_login(name: Str, password: Str) -> Reply {
+  anonymous().post("/login", json.object().put("name", name).put("password", password).finish())
 }
 
 test "staff register a meter once for each idempotency key, even across a crash" with scenarios {
@@ -498,6 +499,68 @@ test "once a month's tariff is removed, the one before it applies" with scenario
   })
 }
 
+fn change_password(client: TestClient, current: Str, new: Str) -> Reply {
+  client.post("/password", json.object().put("password", current).put("new_password", new).finish())
+}
+
+// Sets the same password again, which shows the tests that find routes by themselves how it's done.
+fn Member.after_password_change(self, name: Str) -> Member {
+  changed = change_password(@client, "{name} password", "{name} password")
+  Member { ..self, client: as_user(name).with_login(changed) }
+}
+
+test "a new password ends all of that person's sessions, and no meter's key" with scenarios {
+  name = each("clerk", "ann")
+  with_server(() => {
+    OneDay { ann, meter, .. } = one_day()
+    (asking, other, path) = (log_in(name), log_in(name), "{ann.path}/statements/2026-01")
+    changed = change_password(asking, "{name} password", "something else")
+    expect asking.get(path).status() == 401 and other.get(path).status() == 401
+    expect try_login(name, "{name} password").status() == 401
+    expect as_user(name).with_login(changed).get(path).status() == 200
+
+    login = try_login(name, "something else")
+    expect changed.status() == 200 and login.status() == 200
+    expect changed.body.replace(changed.text_at("token"), login.text_at("token")) == login.body
+    meter.read_2_kw(from: "2026-01-11T00:15:00Z", count: 1)
+  })
+}
+
+test "a wrong password, or a new one that joining would refuse, changes nothing" with scenarios {
+  with_server(() => {
+    OneDay { ann, meter, .. } = one_day()
+    expect change_password(ann.client, "not her password", "something else").status() == 403
+    expect ann.client.post("/password", `{"new_password":"something else"}`).status() == 400
+    for weak in ["short", "password", "x".repeat(4097)] {
+      expect anonymous().post("/join", "name=bo&password={weak}", :form).status() == 400
+      expect change_password(ann.client, "ann password", weak).status() == 400
+    }
+
+    for outsider in [anonymous(), meter.client] {
+      expect change_password(outsider, "ann password", "something else").status() == 401
+    }
+
+    expect ann.amount("2026-01") == "4.80"
+    expect try_login("ann", "something else").status() == 401
+    expect try_login("ann", "ann password").status() == 200
+  })
+}
+
+test "when two sessions change a password at once, only one succeeds" with scenarios {
+  with_server(() => {
+    (sessions, choices) =
+      ([sign_up("ann").client, log_in("ann")], ["first choice", "second choice"])
+    changed = simulate(only: [], () => {
+      tasks.map_index(2, i => change_password(sessions[i], "ann password", choices[i]).status())
+    })
+
+    expect changed.count(status => status == 200) == 1
+    for i, choice in choices {
+      expect try_login("ann", choice).status() == if changed[i] == 200 { 200 } else { 401 }
+    }
+  })
+}
+
 // A calendar whose windows have this name, and are open for seven minutes each, every day.
 fn calendar_with(count: Int, name: Str) -> Text {
   windows = List.filled_by(count, i => {
@@ -574,7 +637,7 @@ test "other members and meters can't tell what's in Ann's account" with scenario
   set_time_limit(5m)
   two_worlds.run(with_server, worlds => {
     staff = log_in("clerk")
-    (ann, bo) = (enrolled(staff, "ann"), enrolled(staff, "bo"))
+    (ann, bo) = (enrolled(staff, "ann"), enrolled(staff, "bo").after_password_change("bo"))
     (anns, bos) = (install(staff, ann), install(staff, bo))
     (from, to) = ("01-04T10:00:00", "01-04T14:00:00")
     for meter in [anns, bos] { _ = meter.post([(from, 1000), (to, 1000)]) }
@@ -836,7 +899,7 @@ test "statements and gap lists match a plain model" (seed: sim.Seed) with scenar
 // Creates a member with one of everything. The tests below find each route by themselves.
 fn set_up_customer(name: Str) -> Customer {
   staff = log_in("clerk")
-  (member, spare) = (enrolled(staff, name), log_in(name))
+  (member, spare) = (enrolled(staff, name).after_password_change(name), log_in(name))
   meter = install(staff, member, name)
 
   // These have three gaps. Two stay open, so that the request search has some left to settle.
