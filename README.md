@@ -15,6 +15,13 @@ the open questions.
 `STAFF_PASSWORD` add a member of staff, so start it again with a new name to add another. It listens on
 `HOST` and `PORT` (127.0.0.1:8080), and keeps its data in the folder `DATA` (data).
 
+When one of the staff leaves, start it with `FORMER_STAFF` set to their name. They become an ordinary
+member for good, even under a token that they already hold. If the name isn't staff, the log says so and
+nothing changes. The meter keys that they issued keep working.
+
+**A meter's key is trusted: whoever holds it can alter that meter's past bills,** by adding readings or
+lowering them, and nothing flags that. Issue a new key if someone else may have a copy.
+
 In another shell:
 
 ```sh

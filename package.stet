@@ -8,3 +8,5 @@ limits src/main.stet
   may edit ($DATA or data) including $MORE_DATA
   // A change that called this would be left out of the proofs of State.rules.
   nobody may use saved_state.Tx.skip_proof
+  // It checks nobody's role, so no route may call it.
+  only src/main may use src/accounts.remove_from_staff

@@ -1,12 +1,13 @@
-// Signing up, logging in and out, and changing a password. Accounts are never deleted, since bills
-// refer to them.
+// Signing up, logging in and out, changing a password, and leaving the staff. Accounts are never
+// deleted, since bills refer to them.
 import json { Json }
 import server/account
 import server/http { Anyone, NoLimit, Request, Response, SignedIn, Staff }
 import server/members
+import server/rules
 import server/verbs { Verbs }
 import ./paging { Paging }
-import ./state { database }
+import ./state { database, staff_role }
 
 pub fn add_routes(edit router: http.Router<Text>) {
   router.write("POST /logout", log_out)
@@ -37,6 +38,19 @@ fn log_out(caller: SignedIn<Text>, request: Request) -> Response {
 fn change_password(caller: SignedIn<Text>, request: Request) -> Response {
   (current, new) = (account.password_in(request), account.password_in(request, "new_password"))
   members.new_password(request, caller, current, new, database, (_, member) => member.to_response())
+}
+
+// Makes one of the staff an ordinary member. Their tokens need no attention, since each request
+// reads the role again. Only main calls this, on the word of whoever starts the server.
+pub fn remove_from_staff(name: Str) {
+  database.change(rules.no_caller(), (_, tx) => {
+    if tx.members.by_name(name) is some(leaver) and leaver.role >= staff_role {
+      tx.allow_when_full()
+      members.set_role(edit tx, leaver.id, 0, members.allowed_by_app(), database)
+    } else {
+      tx.log_after_commit("FORMER_STAFF names nobody on the staff, so nothing was changed")
+    }
+  })
 }
 
 data MemberList is Json { members: List<members.Member>, next: Text? }

@@ -43,6 +43,8 @@ fn main() {
   local_zone = settings.parsed("TIME_ZONE", tzdata.load, "a time zone, such as Europe/Berlin")
     else fail settings.invalid("TIME_ZONE", "must be set, as to Europe/Berlin or UTC")
 
+  former_staff = settings.text("FORMER_STAFF")
+
   http_config = http.Config {
     max_body: 65_536,
     staff_role,
@@ -54,6 +56,9 @@ fn main() {
   with saved_state.Store = saved_state_disk.open(database),
       settings.Given = settings.give(local_zone) {
     members.add_admin_from_env("STAFF_NAME", "STAFF_PASSWORD", database, staff_role)
+
+    // This comes second, so that someone who's named by both settings isn't left on the staff.
+    if former_staff is some(name) { accounts.remove_from_staff(name) }
     cores.each(config.core_count(port), _ => {
       http.serve(
         host,

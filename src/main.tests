@@ -7,7 +7,7 @@ import tasks
 import time
 import server/access_test { Customer }
 import server/request_search
-import server/scenarios { Reply, TestClient, anonymous, as_user, kill, start }
+import server/scenarios { Reply, TestClient, anonymous, as_user, kill, power_loss, start }
 import server/two_worlds
 import ./model { Books, Month }
 
@@ -558,6 +558,65 @@ test "when two sessions change a password at once, only one succeeds" with scena
     for i, choice in choices {
       expect try_login("ann", choice).status() == if changed[i] == 200 { 200 } else { 401 }
     }
+  })
+}
+
+test "someone who leaves the staff is an ordinary member for good" with scenarios {
+  with_server(() => {
+    OneDay { staff: clerk, ann, meter } = one_day()
+    (statement, calendar) = ("{ann.path}/statements/2026-01", "/tariffs/flat/calendars/2026-02-01")
+    (from, to) = ("01-04T10:00:00", "01-04T14:00:00")
+    _ = meter.post([(from, 1000), (to, 1000)])
+    expect settle(clerk, meter, from, to).status() == 201
+    resending = clerk.with_header("idempotency-key", "k")
+    expect resending.put(calendar, evenings).status() == 200
+
+    for restart in [
+      ["STAFF_NAME=dee", "STAFF_PASSWORD=dee password", "FORMER_STAFF=clerk"],
+      ["STAFF_NAME=clerk", "STAFF_PASSWORD=clerk password", "FORMER_STAFF="],
+    ] {
+      power_loss()
+      start(restart.map(setting => copy setting))
+      for leaver in [clerk, resending, log_in("clerk")] {
+        expect leaver.get(statement).status() == 404
+        expect leaver.put(calendar, evenings).status() == 403
+        expect leaver.get("/tariffs").status() == 200
+      }
+
+      dee = log_in("dee")
+      expect dee.get(statement).status() == 200 and dee.put(calendar, evenings).status() == 200
+      expect ann.gap_statuses(meter, "01").has("settled")
+      meter.read_2_kw(from: "2026-01-11T00:15:00Z", count: 1)
+    }
+  })
+}
+
+test "naming someone who isn't staff as a leaver changes nothing" with scenarios {
+  name = each("ann", "nobody", "", "not a name!")
+  with_server(() => {
+    OneDay { staff, ann, .. } = one_day()
+    start(["FORMER_STAFF={name}"])
+    expect staff.get("/members").status() == 200 and ann.amount("2026-01") == "4.80"
+  })
+}
+
+test "someone who's named as both new staff and a leaver isn't staff" with scenarios {
+  with_server(() => {
+    start(["STAFF_NAME=dee", "STAFF_PASSWORD=dee password", "FORMER_STAFF=Dee"])
+    expect log_in("dee").get("/members").status() == 403
+  })
+}
+
+test "whatever fails as it starts, the server never serves a leaver as staff" with scenarios {
+  with_server(() => {
+    clerk = log_in("clerk")
+    reply = simulate(() => {
+      start(["FORMER_STAFF=clerk"])
+      clerk.get("/members")
+    })
+
+    expect reply.end is not :status(200)
+    expect clerk.get("/members").status() == 403
   })
 }
 
