@@ -3,8 +3,13 @@
 An HTTP service for a small energy cooperative. Meters post timestamped watt readings, each under its
 own key. The service turns them into energy, splits that exactly where a tariff window starts or ends,
 and gives each member a monthly statement. Where two readings are too far apart, the time between them
-is flagged as a gap, left unbilled, and listed for staff to settle. NOTES.md has the finer rules and
-the open questions.
+is flagged as a gap, left unbilled, and listed for staff to settle.
+
+A meter that has stopped reporting for longer than its gap limit is shown in the same places, as `silent`
+from its last reading until now. A meter that has never reported shows nothing: it has no gap, and isn't
+on the staff's list.
+
+NOTES.md has the finer rules and the open questions.
 
 ## Running it
 
@@ -43,7 +48,8 @@ call $key POST /readings '{"readings": [
   {"at": "2026-01-05T17:10:00+01:00", "watts": 6000},
   {"at": "2026-01-05T19:00:00+01:00", "watts": 500}]}'
 
-# 0.5 kWh at 0.10 and 1 kWh at 0.40 come to 0.45. From 17:10 to 19:00 is a gap.
+# 0.5 kWh at 0.10 and 1 kWh at 0.40 come to 0.45. From 17:10 to 19:00 is a gap,
+# and the meter has been silent since.
 call $staff GET /members/$ann/statements/2026-01/csv
 call $staff POST /meters/$meter/settlements \
   '{"from": "2026-01-05T17:10:00+01:00", "to": "2026-01-05T19:00:00+01:00", "note": "Power cut, waived"}'
@@ -73,7 +79,7 @@ call $staff GET /members/$ann/gaps/2026-01/csv
 | `GET /members/:member/statements/:month` | Member | The statement. Add `/csv` to download it |
 | `GET /meters/:meter/gaps/:month` | Member | Lists the meter's gaps |
 | `GET /members/:member/gaps/:month/csv` | Member | Downloads the gaps of all their meters |
-| `GET /gaps/:month` | Staff | Lists the meters with open gaps or superseded settlements, paged |
+| `GET /gaps/:month` | Staff | Lists the meters that are silent, or have open gaps or superseded settlements, paged |
 | `POST /meters/:meter/settlements` | Staff | Settles a gap with a note |
 | `GET /healthz` | Anyone | Says whether the server is ready |
 

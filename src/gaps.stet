@@ -7,7 +7,8 @@ import server/http { Created, MaybeStaff, Reply, Request, Response, Staff }
 import server/sheets
 import server/verbs { Verbs }
 import ./access
-import ./history { is_stored_gap }
+import ./energy { Second }
+import ./history { is_silence, is_stored_gap }
 import ./paging { Paging }
 import ./reports
 import ./series { Gap }
@@ -25,8 +26,9 @@ pub fn add_routes(edit router: http.Router<Text>) {
 }
 
 // `superseded` means that it was settled, and then a late reading arrived inside it. It's no longer
-// a gap, but stays listed so that staff can undo whatever they had agreed.
-type Status = open | settled | superseded
+// a gap, but stays listed so that staff can undo whatever they had agreed. `silent` is the time
+// since the meter's last reading.
+type Status = open | settled | superseded | silent
 
 data SettlementView { note: Text, by: Text, at: Moment }
 
@@ -52,43 +54,50 @@ fn view(listed: Listed) -> GapView {
   }
 }
 
-spec fn reaches(gap: Gap, span: Span) -> Bool { max(gap.from, span.from) < min(gap.to, span.to) }
-
-spec fn is_true(state: State, meter_id: Str, meter: Meter, listed: Listed) -> Bool {
+spec fn is_true(state: State, meter_id: Str, meter: Meter, now: Int, listed: Listed) -> Bool {
   settlement = state.settlements.row((meter_id, listed.gap.from, listed.gap.to))
-  listed.settlement == settlement and match listed.status {
-    :open => is_stored_gap(state, meter_id, meter, listed.gap) and settlement is none
-    :settled => is_stored_gap(state, meter_id, meter, listed.gap) and settlement is not none
-    :superseded => not is_stored_gap(state, meter_id, meter, listed.gap) and settlement is not none
+  is_gap = is_stored_gap(state, meter_id, meter, listed.gap)
+  match listed.status {
+    :open => is_gap and settlement is none and listed.settlement is none
+    :settled => is_gap and settlement is not none and listed.settlement == settlement
+    :superseded => not is_gap and settlement is not none and listed.settlement == settlement
+    :silent => is_silence(state, meter_id, meter, now, listed.gap) and listed.settlement is none
   }
 }
 
-// Returns a meter's gaps and superseded settlements that reach into the span, in order of time.
-fn gaps_in(state: State, meter_id: Str, meter: Meter, span: Span) -> List<Listed> {
+// Returns a meter's gaps and superseded settlements that reach into the span, in order of time, and
+// then any silence.
+fn gaps_in(state: State, meter_id: Str, meter: Meter, span: Span, now: Second) -> List<Listed> {
   claim every gap: Gap {
-    if reaches(gap, span)
+    if gap.reaches(span)
         and (is_stored_gap(state, meter_id, meter, gap)
           or state.settlements.row((meter_id, gap.from, gap.to)) is not none) {
-      any listed in result { listed.gap == gap }
+      any listed in result { listed.gap == gap and listed.status is not :silent }
+    }
+  }
+
+  claim every gap: Gap {
+    if gap.reaches(span) and is_silence(state, meter_id, meter, now, gap) {
+      any listed in result { listed.gap == gap and listed.status is :silent }
     }
   }
 
   claim every listed in result {
-    reaches(listed.gap, span) and is_true(state, meter_id, meter, listed)
+    listed.gap.reaches(span) and is_true(state, meter_id, meter, now, listed)
   }
 
-  claim result.all_distinct(listed => listed.gap)
+  claim result.all_distinct(listed => (listed.gap, listed.status is :silent))
 
   gaps = history.series(state, meter_id, meter, span).gaps()
   prove every gap: Gap {
-    gaps.has(gap) == (is_stored_gap(state, meter_id, meter, gap) and reaches(gap, span))
+    gaps.has(gap) == (is_stored_gap(state, meter_id, meter, gap) and gap.reaches(span))
   }
 
   current = Set.of(gaps)
   former = settled_gaps(state, meter_id, span).filter(gap => not current.has(gap))
   prove every gap: Gap {
     former.has(gap)
-      == (reaches(gap, span)
+      == (gap.reaches(span)
         and not is_stored_gap(state, meter_id, meter, gap)
         and state.settlements.row((meter_id, gap.from, gap.to)) is not none)
   }
@@ -98,10 +107,16 @@ fn gaps_in(state: State, meter_id: Str, meter: Meter, span: Span) -> List<Listed
   spec unsorted = both
   all_gaps = both.sorted_by(gap => (gap.from, gap.to))
   prove every gap: Gap { all_gaps.has(gap) == unsorted.has(gap) }
-  all_gaps.map(gap => {
+  var entries = all_gaps.map(gap => {
     settlement = state.settlements.get((meter_id, gap.from, gap.to))
     Listed { gap, status: status_of(current.has(gap), settlement is not none), settlement }
   })
+
+  if history.silence(state, meter_id, meter, span, now) is some(gap) {
+    entries.push(Listed { gap, status: :silent, settlement: none })
+  }
+
+  entries
 }
 
 table status_of(is_gap: Bool, is_settled: Bool) -> Status {
@@ -113,7 +128,7 @@ table status_of(is_gap: Bool, is_settled: Bool) -> Status {
 fn settled_gaps(state: State, meter_id: Str, span: Span) -> List<Gap> {
   claim every gap: Gap {
     result.has(gap)
-      == (reaches(gap, span) and state.settlements.row((meter_id, gap.from, gap.to)) is not none)
+      == (gap.reaches(span) and state.settlements.row((meter_id, gap.from, gap.to)) is not none)
   }
 
   claim result.all_distinct(gap => gap)
@@ -128,8 +143,9 @@ fn settled_gaps(state: State, meter_id: Str, span: Span) -> List<Gap> {
 data GapList is Json { gaps: List<GapView> }
 
 fn list(who: MaybeStaff<Text>, request: Request, meter: Str, month: YearMonth) -> GapList {
+  now = reports.now()
   database.read(request, state => {
-    gaps = gaps_in(state, meter, access.meter(state, who, meter), reports.span_of(month))
+    gaps = gaps_in(state, meter, access.meter(state, who, meter), reports.span_of(month), now)
     GapList { gaps: gaps.map(view) }
   })
 }
@@ -137,13 +153,13 @@ fn list(who: MaybeStaff<Text>, request: Request, meter: Str, month: YearMonth) -
 fn download(who: MaybeStaff<Text>, request: Request, member: Str, month: YearMonth) -> Response {
   account = access.account(who, member)
   _ = error.found(database.members().get(account.member_id))
-  span = reports.span_of(month)
+  (span, now) = (reports.span_of(month), reports.now())
   database.read(request, state => {
     var sheet =
       csv.Writer.for_people(',', [:words, :words, :general, :general, :general, :general, :words])
     sheet.write_row(["meter", "label", "from", "to", "seconds", "status", "note"])
     for (id, meter) in account.meters(state) {
-      for gap in gaps_in(state, id, meter, span).map(view) {
+      for gap in gaps_in(state, id, meter, span, now).map(view) {
         (seconds, note) = ("{gap.seconds}", gap.settlement?.note else "")
         sheet.write_row([id, meter.label, "{gap.from}", "{gap.to}", seconds, gap.status.name, note])
       }
@@ -153,7 +169,7 @@ fn download(who: MaybeStaff<Text>, request: Request, member: Str, month: YearMon
   })
 }
 
-data MeterGaps { meter: Text, member_id: Text, open: Int, superseded: Int }
+data MeterGaps { meter: Text, member_id: Text, open: Int, superseded: Int, silent: Int }
 data WorkList is Json { meters: List<MeterGaps>, next: Text? }
 
 // Lists the meters that have something for staff to deal with.
@@ -163,14 +179,15 @@ fn list_meters_with_open_gaps(
   month: YearMonth,
   paging: Paging,
 ) -> WorkList {
-  span = reports.span_of(month)
+  (span, now) = (reports.span_of(month), reports.now())
   database.read(request, state => {
     page = state.meters.all().page(paging.cursor, paging.limit, (id, meter) => {
-      gaps = gaps_in(state, id, meter, span)
+      gaps = gaps_in(state, id, meter, span, now)
       open = gaps.count(gap => gap.status is :open)
       superseded = gaps.count(gap => gap.status is :superseded)
-      if open + superseded == 0 { return none }
-      MeterGaps { meter: id, member_id: meter.member_id, open, superseded }
+      silent = gaps.count(gap => gap.status is :silent)
+      if open + superseded + silent == 0 { return none }
+      MeterGaps { meter: id, member_id: meter.member_id, open, superseded, silent }
     })
 
     WorkList { meters: page.items, next: page.next }

@@ -102,15 +102,16 @@ pub proof fn arrival_is_ignored(
   meter: Meter,
   sent: [Reading],
   resent: [Reading],
+  now: Int,
   at: Int,
 ) {
   require has_recorded(start, one, meter_id, sent), has_recorded(start, other, meter_id, resent)
   require every reading in sent { resent.has(reading) }
   require every reading in resent { sent.has(reading) }
   claim metered(one, meter_id, meter, at) == metered(other, meter_id, meter, at)
-  claim is_unbilled(one, meter_id, meter, at) == is_unbilled(other, meter_id, meter, at)
+  claim is_unbilled(one, meter_id, meter, now, at) == is_unbilled(other, meter_id, meter, now, at)
 
-  only_own_readings_count(one, other, meter_id, meter, at)
+  only_own_readings_count(one, other, meter_id, meter, now, at)
 }
 
 // A meter's energy and gaps depend on nothing in the store but its own billed powers.
@@ -119,6 +120,7 @@ pub proof fn only_own_readings_count(
   other: State,
   meter_id: Str,
   meter: Meter,
+  now: Int,
   at: Int,
 ) {
   require every each_at: Second {
@@ -126,7 +128,7 @@ pub proof fn only_own_readings_count(
   }
 
   claim metered(one, meter_id, meter, at) == metered(other, meter_id, meter, at)
-  claim is_unbilled(one, meter_id, meter, at) == is_unbilled(other, meter_id, meter, at)
+  claim is_unbilled(one, meter_id, meter, now, at) == is_unbilled(other, meter_id, meter, now, at)
 
   prove reading_by(one, meter_id, at) == reading_by(other, meter_id, at)
   prove reading_from(one, meter_id, at + 1) == reading_from(other, meter_id, at + 1)
@@ -191,16 +193,28 @@ pub spec fn is_stored_gap(state: State, meter_id: Str, meter: Meter, gap: Gap) -
     }
 }
 
-// Whether the second that starts at `at` is inside a gap.
-pub spec fn is_unbilled(state: State, meter_id: Str, meter: Meter, at: Int) -> Bool {
+// Whether the gap runs from the meter's last stored reading until now, and is over the limit.
+pub spec fn is_silence(state: State, meter_id: Str, meter: Meter, now: Int, gap: Gap) -> Bool {
+  gap.to == now
+    and gap.to - gap.from > meter.gap_limit
+    and power_at(state, meter_id, gap.from) is not none
+    and every at: Second {
+      if gap.from < at { power_at(state, meter_id, at) is none }
+    }
+}
+
+// Whether the second that starts at `at` is inside a gap, or the meter is silent then.
+pub spec fn is_unbilled(state: State, meter_id: Str, meter: Meter, now: Int, at: Int) -> Bool {
   any gap: Gap {
-    gap.from <= at < gap.to and is_stored_gap(state, meter_id, meter, gap)
+    gap.from <= at < gap.to
+      and (is_stored_gap(state, meter_id, meter, gap)
+        or is_silence(state, meter_id, meter, now, gap))
   }
 }
 
 // No second is both charged for and reported as unbilled.
-pub proof fn unbilled_time_is_free(state: State, meter_id: Str, meter: Meter, at: Int) {
-  require is_unbilled(state, meter_id, meter, at)
+pub proof fn unbilled_time_is_free(state: State, meter_id: Str, meter: Meter, now: Int, at: Int) {
+  require is_unbilled(state, meter_id, meter, now, at)
   claim metered(state, meter_id, meter, at) == 0
 }
 
@@ -274,6 +288,18 @@ fn last_time_by(state: State, meter_id: Str, at: Second) -> Second? {
 
   earlier = state.readings.all().under(meter_id).through((meter_id, at))
   earlier.reversed().limit(1).keys().first()?.1
+}
+
+// Returns the time from the meter's last reading until now, if that's over its limit and reaches
+// into the span. Unlike other gaps it keeps growing, so it can't be settled.
+pub fn silence(state: State, meter_id: Str, meter: Meter, span: Span, now: Second) -> Gap? {
+  claim every gap: Gap {
+    (result == gap) == (is_silence(state, meter_id, meter, now, gap) and gap.reaches(span))
+  }
+
+  from = try state.readings.all().under(meter_id).reversed().limit(1).keys().first()?.1
+  if now - from <= meter.gap_limit or span.seconds_shared_with(from, now) == 0 { return none }
+  Gap { from, to: now }
 }
 
 pub fn has_gap(state: State, meter_id: Str, meter: Meter, gap: Gap) -> Bool {

@@ -1,4 +1,5 @@
 // These tests run the real server on a simulated network, disk and clock. It starts on 2027-03-01.
+import arrays
 import csv
 import json
 import random { Rng }
@@ -7,7 +8,7 @@ import tasks
 import time
 import server/access_test { Customer }
 import server/request_search
-import server/scenarios { Reply, TestClient, anonymous, as_user, kill, power_loss, start }
+import server/scenarios { Reply, TestClient, anonymous, as_user, kill, power_loss, start, wait }
 import server/two_worlds
 import ./model { Books, Month }
 
@@ -124,6 +125,8 @@ test "staff find a member and put them on a tariff that exists" with scenarios {
 // A meter that has a key, and the path that its routes begin with.
 data Device { client: TestClient, path: Text }
 
+fn Device.id(self) -> Str { @path.trim_prefix("/meters/") }
+
 fn with_new_key(staff: TestClient, path: Str) -> Device {
   key = staff.post("{path}/key", `{"password":"clerk password"}`).text_at("key")
   Device { client: as_user("meter").with_header("authorization", "Bearer {key}"), path }
@@ -224,14 +227,16 @@ test "an interval that spans the evening price change is charged partly at each 
   in_zone("Europe/Berlin", () => {
     staff = log_in("clerk")
     ann = enrolled(staff, "ann")
-    _ = install(staff, ann).post([("01-04T15:30:00", 1000), ("01-04T16:30:00", 5000)])
+    meter = install(staff, ann)
+    _ = meter.post([("01-04T15:30:00", 1000), ("01-04T16:30:00", 5000)])
     expect ann.statement("01").body
       == `{"member":"ann","month":"2027-01","time_zone":"Europe/Berlin","tariff":"home","lines":[`
         + `{"window":"base","price_per_kwh":0.10000,`
         + `"milliwatt_seconds":3600000000,"kwh":1.000000,"amount":0.10},`
         + `{"window":"evening","price_per_kwh":0.40000,`
         + `"milliwatt_seconds":7200000000,"kwh":2.000000,"amount":0.80}],`
-        + `"total":{"milliwatt_seconds":10800000000,"kwh":3.000000,"amount":0.90},"unbilled":[]}`
+        + `"total":{"milliwatt_seconds":10800000000,"kwh":3.000000,"amount":0.90},"unbilled":[`
+        + "\{\"meter\":\"{meter.id()}\",\"label\":\"house\",\"gaps\":1,\"seconds\":2356200}]}"
   })
 }
 
@@ -246,7 +251,10 @@ test "an interval and a gap that cross midnight are shared between the months" w
     expect january.json_at("total.amount") == "0.10" and february.json_at("total.amount") == "0.30"
     expect january.int_at("unbilled.size") == 1 and january.text_at("unbilled.0.label") == "barn"
     expect january.int_at("unbilled.0.seconds") == 3600
-    expect february.int_at("unbilled.0.seconds") == 7200
+
+    // Both are silent for the rest of February, which is all that the house has unbilled.
+    expect ann.unbilled("2027-02")
+      == ["house: 1 for {28 * 86_400 - 2700} s", "barn: 2 for {28 * 86_400} s"]
   })
 }
 
@@ -362,7 +370,17 @@ test "readings that are shuffled, repeated and sent at once give the same bill a
 }
 
 fn settle(staff: TestClient, meter: Device, from: Str, to: Str, note: Str = "waived") -> Reply {
-  body = json.object().put("from", "2027-{from}Z").put("to", "2027-{to}Z").put("note", note)
+  settle_between(staff, meter, "2027-{from}Z", "2027-{to}Z", note)
+}
+
+fn settle_between(
+  staff: TestClient,
+  meter: Device,
+  from: Str,
+  to: Str,
+  note: Str = "waived",
+) -> Reply {
+  body = json.object().put("from", from).put("to", to).put("note", note)
   staff.post("{meter.path}/settlements", body.finish())
 }
 
@@ -377,9 +395,10 @@ test "a gap is shown to the member, and stays unbilled once staff settle it" wit
     ann = enrolled(staff, "ann")
     (meter, from, to) = (install(staff, ann), "01-04T10:00:00", "01-04T11:00:01")
     _ = meter.post([("01-04T09:00:00", 1000), (from, 1000), (to, 1000)])
-    expect ann.client.get("{meter.path}/gaps/2027-01").json_at("gaps")
-      == `[{"from":"2027-01-04T10:00:00Z","to":"2027-01-04T11:00:01Z","seconds":3601,`
-        + `"status":"open"}]`
+    expect ann.gap_statuses(meter, "01") == ["open", "silent"]
+    expect ann.client.get("{meter.path}/gaps/2027-01").json_at("gaps.0")
+      == `{"from":"2027-01-04T10:00:00Z","to":"2027-01-04T11:00:01Z","seconds":3601,`
+        + `"status":"open"}`
     expect staff.get("/gaps/2027-01").int_at("meters.0.open") == 1
 
     expect settle(ann.client, meter, from, to).status() == 403
@@ -388,8 +407,8 @@ test "a gap is shown to the member, and stays unbilled once staff settle it" wit
     expect settle(staff, meter, to, from).text_at("error") == "not_a_gap"
     expect settle(staff, meter, from, to).status() == 201
 
-    expect ann.gap_statuses(meter, "01") == ["settled"]
-    expect staff.get("/gaps/2027-01").int_at("meters.size") == 0
+    expect ann.gap_statuses(meter, "01") == ["settled", "silent"]
+    expect staff_counts(staff, "2027-01") == [[0, 0, 1]]
     expect ann.statement("01").json_at("total.amount") == "0.10"
   })
 }
@@ -399,7 +418,8 @@ test "a gap is listed in every month that it reaches, even one with no readings"
     ann = sign_up("ann")
     meter = install(log_in("clerk"), ann)
     _ = meter.post([("01-31T12:00:00", 1), ("03-01T00:00:00", 1)])
-    expect ["01", "02", "03"].map(month => ann.gap_statuses(meter, month).size) == [1, 1, 0]
+    expect ["01", "02", "03"].map(month => ann.gap_statuses(meter, month))
+      == [["open"], ["open"], ["silent"]]
   })
 }
 
@@ -412,7 +432,7 @@ test "a late reading inside a settled gap supersedes the settlement" with scenar
     _ = settle(staff, meter, from, to)
     _ = meter.post([("01-04T11:00:00", 1000)])
 
-    expect ann.gap_statuses(meter, "01") == ["superseded", "open"]
+    expect ann.gap_statuses(meter, "01") == ["superseded", "open", "silent"]
     expect staff.get("/gaps/2027-01").int_at("meters.0.superseded") == 1
     expect ann.statement("01").json_at("total.amount") == "0.10"
   })
@@ -447,12 +467,15 @@ test "statements and gaps download as CSV, in which no cell runs as a formula" w
       "ann|2027-01|home|window|base|0.10000|3600000000|1.000000|0.10|",
       "ann|2027-01|home|window|evening|0.40000|3600000000|1.000000|0.40|",
       "ann|2027-01|home|total|||7200000000|2.000000|0.50|",
-      "ann|2027-01|home|unbilled|'=shed|||||9000",
+      "ann|2027-01|home|unbilled|'=shed|||||{9000 + 27 * 86_400 + 4 * 3600}",
     ]
 
+    now = time.Timestamp.of(next_second())
+    silence = "2027-{to}Z|{now}|{now.moment().seconds() - 1_799_092_800}|silent|"
     expect rows_of(ann.client.get("{ann.path}/gaps/2027-01/csv")) == [
       "meter|label|from|to|seconds|status|note",
-      "{meter.path.trim_prefix("/meters/")}|'=shed|2027-{from}Z|2027-{to}Z|9000|settled|power cut, waived",
+      "{meter.id()}|'=shed|2027-{from}Z|2027-{to}Z|9000|settled|power cut, waived",
+      "{meter.id()}|'=shed|{silence}",
     ]
   })
 }
@@ -585,7 +608,7 @@ test "someone who leaves the staff is an ordinary member for good" with scenario
 
       dee = log_in("dee")
       expect dee.get(statement).status() == 200 and dee.put(calendar, evenings).status() == 200
-      expect ann.gap_statuses(meter, "01").has("settled")
+      expect ann.gap_statuses(meter, "01") == ["open", "settled", "silent"]
       meter.read_2_kw(from: "2026-01-11T00:15:00Z", count: 1)
     }
   })
@@ -617,6 +640,93 @@ test "whatever fails as it starts, the server never serves a leaver as staff" wi
 
     expect reply.end is not :status(200)
     expect clerk.get("/members").status() == 403
+  })
+}
+
+// Waits for a second to begin, and returns it. The next few requests are made during that second.
+fn next_second() -> Moment {
+  next = Moment.from_seconds(Clock.now().seconds() + 1)
+  wait(next - Clock.now() + 1ms)  // A wait is rounded down to a millisecond.
+  next
+}
+
+// What a statement has as unbilled, with an item such as "A: 1 for 900 s" for each meter.
+fn Member.unbilled(self, month: Str) -> List<Text> {
+  shown = @client.get("{@path}/statements/{month}")
+  List.filled_by(shown.int_at("unbilled.size"), i => {
+    [label, gaps, seconds] =
+      arrays.map(["label", "gaps", "seconds"], name => shown.text_at("unbilled.{i}.{name}"))
+    "{label}: {gaps} for {seconds} s"
+  })
+}
+
+// A meter's gap list, with each entry's status, start and length.
+fn Member.gaps(self, meter: Device, month: Str) -> List<Text> {
+  shown = @client.get("{meter.path}/gaps/{month}")
+  List.filled_by(shown.int_at("gaps.size"), i => {
+    ["status", "from", "seconds"].map(name => shown.text_at("gaps.{i}.{name}")).join(" ")
+  })
+}
+
+// The counts of open, superseded and silent gaps, for each meter on the staff's list.
+fn staff_counts(staff: TestClient, month: Str) -> List<[Int; 3]> {
+  shown = staff.get("/gaps/{month}")
+  List.filled_by(shown.int_at("meters.size"), i => {
+    arrays.map(["open", "superseded", "silent"], name => shown.int_at("meters.{i}.{name}"))
+  })
+}
+
+// How `Member.gaps` shows a silence.
+fn silent(from: Str, now: Moment) -> Text {
+  "silent {from} {(now - (time.parse(from) else panic("it's a time"))).seconds()}"
+}
+
+test "a silent meter is shown in each month from its last reading until now" with scenarios {
+  with_server(() => {
+    OneDay { staff, ann, meter } = one_day()
+    _ = install(staff, ann, "never reported")
+    expect ann.amount("2026-01") == "4.80" and ann.unbilled("2026-01") == ["A: 1 for 1814400 s"]
+    expect ann.amount("2026-02") == "0.00" and ann.unbilled("2026-02") == ["A: 1 for 2419200 s"]
+    expect staff_counts(staff, "2026-01") == [[0, 0, 1]]
+    for month in ["2025-12", "2027-04"] {
+      expect ann.unbilled(month).is_empty() and ann.gaps(meter, month).is_empty()
+      expect staff_counts(staff, month).is_empty()
+    }
+
+    (from, now) = ("2026-01-11T00:00:00Z", next_second())
+    (id, seconds) = (meter.id(), now.seconds() - 1_768_089_600)
+    expect ann.client.get("{meter.path}/gaps/2026-01").json_at("gaps")
+      == "[\{\"from\":\"{from}\",\"to\":\"{time.Timestamp.of(now)}\",\"seconds\":{seconds},\"status\":\"silent\"}]"
+    expect rows_of(ann.client.get("{ann.path}/gaps/2026-01/csv"))[1..]
+      == ["{id}|A|{from}|{time.Timestamp.of(now)}|{seconds}|silent|"]
+    expect ann.unbilled("2027-03") == ["A: 1 for {now.seconds() % 86_400} s"]
+    expect settle_between(staff, meter, from, "{now}").text_at("error") == "not_a_gap"
+  })
+}
+
+test "a reading turns the silence before it into an open gap" with scenarios {
+  with_server(() => {
+    OneDay { ann, meter, .. } = one_day()
+    meter.read_2_kw(from: "2026-01-11T02:00:00Z", count: 1)
+    now = next_second()
+    expect ann.gaps(meter, "2026-01")
+      == ["open 2026-01-11T00:00:00Z 7200", silent("2026-01-11T02:00:00Z", now)]
+    expect ann.amount("2026-01") == "4.80" and ann.unbilled("2026-01") == ["A: 2 for 1814400 s"]
+  })
+}
+
+test "a meter is silent only once more than its limit has passed" with scenarios {
+  with_server(() => {
+    OneDay { ann, meter, .. } = one_day()
+    now = next_second()
+    meter.read_2_kw(from: "{now - 900s}", count: 1)
+    expect ann.gap_statuses(meter, "03") == ["open"]
+    _ = next_second()
+    expect ann.gap_statuses(meter, "03") == ["open", "silent"]
+
+    // A meter's clock may be ahead of the server's.
+    meter.read_2_kw(from: "{now + 4m}", count: 1)
+    expect ann.gap_statuses(meter, "03") == ["open", "open"]
   })
 }
 
@@ -855,10 +965,11 @@ fn Household.try_to_settle(edit self, staff: TestClient, edit rng: Rng) {
 }
 
 fn Household.expect_gaps(self, staff: TestClient, month: Month) {
+  now = model.time_of(next_second())
   work = staff.get("/gaps/{month.text}")
   var rows = List<Text>()
   for which, meter in @books.meters {
-    (path, gaps) = (@devices[which].path, meter.gap_list(month))
+    (path, gaps) = (@devices[which].path, meter.gap_list(month, now))
     (id, shown) = (path.trim_prefix("/meters/"), @member.client.get("{path}/gaps/{month.text}"))
     expect shown.int_at("gaps.size") == gaps.size
     for i, gap in gaps {
@@ -868,11 +979,13 @@ fn Household.expect_gaps(self, staff: TestClient, month: Month) {
       rows.push("{id}|{meter.label}|{cells}|{gap.note}")
     }
 
-    counts = ["open", "superseded"].map(status => gaps.count(gap => gap.status == status))
+    counts = ["open", "superseded", "silent"].map(status => gaps.count(gap => gap.status == status))
     entry = json.object().put("meter", id).put("member_id", @member.path.trim_prefix("/members/"))
     expect work.contains(id) == (counts.sum() > 0)
     if counts.sum() > 0 {
-      expect work.contains(entry.put("open", counts[0]).put("superseded", counts[1]).finish())
+      with_counts =
+        entry.put("open", counts[0]).put("superseded", counts[1]).put("silent", counts[2])
+      expect work.contains(with_counts.finish())
     }
   }
 
@@ -880,7 +993,7 @@ fn Household.expect_gaps(self, staff: TestClient, month: Month) {
 }
 
 fn Household.expect_statement(self, month: Month) {
-  path = "{@member.path}/statements/{month.text}"
+  (path, now) = ("{@member.path}/statements/{month.text}", model.time_of(next_second()))
   (shown, download) = (@member.client.get(path), @member.client.get("{path}/csv"))
   tariff = @books.tariff(month) else {
     expect [shown, download].all(reply => reply.text_at("error") == "no_tariff")
@@ -906,13 +1019,14 @@ fn Household.expect_statement(self, month: Month) {
   expect figures_at(shown, "total") == figures(lines)
   rows.push("{heading}|total|||{figures(lines)}|")
 
-  with_gaps = @books.meters.filter(meter => not meter.gaps(month).is_empty())
+  with_gaps = @books.meters.filter(meter => not meter.unbilled(month, now).is_empty())
   expect shown.int_at("unbilled.size") == with_gaps.size
   for i, meter in with_gaps {
+    seconds = meter.unbilled(month, now)
     expect shown.text_at("unbilled.{i}.label") == meter.label
-    expect shown.int_at("unbilled.{i}.gaps") == meter.gaps(month).size
-    expect shown.int_at("unbilled.{i}.seconds") == meter.unbilled_seconds(month)
-    rows.push("{heading}|unbilled|{meter.label}|||||{meter.unbilled_seconds(month)}")
+    expect shown.int_at("unbilled.{i}.gaps") == seconds.size
+    expect shown.int_at("unbilled.{i}.seconds") == seconds.sum()
+    rows.push("{heading}|unbilled|{meter.label}|||||{seconds.sum()}")
   }
 
   expect rows_of(download)[1..] == rows

@@ -10,6 +10,7 @@ const clocks_go_back = 24 * 86_400 + 3 * 3600  // from 03:00 to 02:00, on 25 Oct
 const thursday = 3                             // 1 October, counting from Monday
 
 pub fn moment(at: Int) -> Moment { Moment.from_seconds(start_of_october + at) }
+pub fn time_of(when: Moment) -> Int { when.seconds() - start_of_october }
 
 pub fn midnight(day: Int) -> Int {
   day * 86_400 + if day > 24 { 3600 } else { 0 }
@@ -99,20 +100,34 @@ pub fn Meter.gaps(self, month: Month) -> List<(Int, Int)> {
   @stretches().filter(((from, to)) => @is_gap(from, to) and month.overlaps(from, to))
 }
 
+// The time from its last report until now, if that's over the limit and reaches the month.
+fn Meter.silence(self, month: Month, now: Int) -> (Int, Int)? {
+  last = try @reports.map(((at, _)) => at).max()
+  if now - last > @gap_limit and month.overlaps(last, now) { (last, now) } else { none }
+}
+
 pub data Listed { from: Int, to: Int, status: Text, note: Text }
 
-// The month's gaps, along with those that were settled and are no longer gaps.
-pub fn Meter.gap_list(self, month: Month) -> List<Listed> {
+// The month's gaps, along with those that were settled and are no longer gaps, and any silence.
+pub fn Meter.gap_list(self, month: Month, now: Int) -> List<Listed> {
   var ends = Set.of(@gaps(month))
   ends.extend(@notes.keys().filter(((from, to)) => month.overlaps(from, to)))
-  ends.keys().sorted().map(((from, to)) => {
+  var listed = ends.keys().sorted().map(((from, to)) => {
     note = @notes.get((from, to)) else return Listed { from, to, status: "open", note: "" }
     Listed { from, to, status: if @is_gap(from, to) { "settled" } else { "superseded" }, note }
   })
+
+  if @silence(month, now) is some((from, to)) {
+    listed.push(Listed { from, to, status: "silent", note: "" })
+  }
+
+  listed
 }
 
-pub fn Meter.unbilled_seconds(self, month: Month) -> Int {
-  @gaps(month).sum(((from, to)) => min(to, month.end()) - max(from, month.start()))
+// The month's seconds in each gap that a statement counts.
+pub fn Meter.unbilled(self, month: Month, now: Int) -> List<Int> {
+  counted = @gap_list(month, now).filter(gap => gap.status != "superseded")
+  counted.map(gap => min(gap.to, month.end()) - max(gap.from, month.start()))
 }
 
 // Goes a second at a time, at the power halfway through that second, and carries each fraction of a

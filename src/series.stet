@@ -1,13 +1,16 @@
 // One meter's readings in order of time, and the gaps between them.
 import ./energy { GapLimit, Reading, Second, area }
+import ./timeline { Span }
 
 part proofs/series
 
 pub data Series { readings: List<Reading>, gap_limit: GapLimit }
   where every i in 1..readings.size { readings[i - 1].at < readings[i].at }
 
-// The time between two consecutive readings that are too far apart to bill.
+// Time that isn't billed, because too much of it passed without a reading.
 pub data Gap { from: Second, to: Second }
+
+pub spec fn Gap.reaches(self, span: Span) -> Bool { max(@from, span.from) < min(@to, span.to) }
 
 pub fn Series.gaps(self) -> List<Gap> {
   // Every gap is flagged, and nothing else is.

@@ -10,6 +10,7 @@ import server/verbs { Verbs }
 import ./access { Account }
 import ./bill { Bill, Money, is_price_of, used_at }
 import ./calendar { Price, Rate }
+import ./energy { Second }
 import ./history { is_unbilled, metered }
 import ./reports
 import ./schedules { has_calendar, is_tariff_of, schedule_of, tariff_in }
@@ -54,7 +55,8 @@ data Statement is Json {
 fn show(who: MaybeStaff<Text>, request: Request, member: Str, month: YearMonth) -> Statement {
   account = access.account(who, member)
   name = error.found(database.members().get(account.member_id)).name
-  database.read(request, state => statement(state, account, name, month, reports.local_zone()))
+  now = reports.now()
+  database.read(request, state => statement(state, account, name, month, reports.local_zone(), now))
 }
 
 fn download(who: MaybeStaff<Text>, request: Request, member: Str, month: YearMonth) -> Response {
@@ -133,8 +135,8 @@ spec fn used_at_rate(
   })
 }
 
-spec fn unbilled_seconds(state: State, id: Str, meter: Meter, from: Int, to: Int) -> Int {
-  range_list(from, to).count(at => is_unbilled(state, id, meter, at))
+spec fn unbilled_seconds(state: State, id: Str, meter: Meter, now: Int, from: Int, to: Int) -> Int {
+  range_list(from, to).count(at => is_unbilled(state, id, meter, now, at))
 }
 
 // Whether the list has each meter that has a gap in the span once, with its seconds, and no others.
@@ -142,14 +144,15 @@ spec fn reports_gaps(
   state: State,
   meters: [(Text, Meter)],
   span: Span,
+  now: Int,
   listed: [Unbilled],
 ) -> Bool {
   with_gaps =
-    meters.filter(((id, meter)) => unbilled_seconds(state, id, meter, span.from, span.to) > 0)
+    meters.filter(((id, meter)) => unbilled_seconds(state, id, meter, now, span.from, span.to) > 0)
   listed.size == with_gaps.size and every i, (id, meter) in with_gaps {
     listed[i].meter == id
       and listed[i].label == meter.label
-      and listed[i].seconds == unbilled_seconds(state, id, meter, span.from, span.to)
+      and listed[i].seconds == unbilled_seconds(state, id, meter, now, span.from, span.to)
   }
 }
 
@@ -163,6 +166,7 @@ fn statement(
   name: Str,
   month: YearMonth,
   local_zone: Zone,
+  now: Second,
 ) -> Statement {
   // It's only refused for want of a tariff or a calendar, or for the last month that a date can
   // hold.
@@ -202,14 +206,14 @@ fn statement(
 
   claim if succeeds {
     month_span(month, local_zone) is some(span)
-      and reports_gaps(state, account.meters(state), span, result.unbilled)
+      and reports_gaps(state, account.meters(state), span, now, result.unbilled)
   }
 
   span = error.found(month_span(month, local_zone))
   tariff = tariff_in(state, account.member_id, month)
   schedule = schedule_of(state, tariff, month, local_zone)
   meters = account.meters(state)
-  (usage, unbilled) = read_meters(state, meters, Timeline(schedule, span))
+  (usage, unbilled) = read_meters(state, meters, Timeline(schedule, span), now)
   bill = Bill(usage)
   (lines, total) = lines_and_total(bill)
   prove every line in lines {
@@ -226,6 +230,7 @@ fn read_meters(
   state: State,
   meters: [(Text, Meter)],
   timeline: Timeline,
+  now: Second,
 ) -> (Usage, List<Unbilled>) {
   claim result.0.timeline == timeline
   claim every k, period in timeline.periods {
@@ -233,7 +238,7 @@ fn read_meters(
   }
 
   claim result.0.energy.sum() == used_during(state, meters, timeline.span.from, timeline.span.to)
-  claim reports_gaps(state, meters, timeline.span, result.1)
+  claim reports_gaps(state, meters, timeline.span, now, result.1)
 
   span = timeline.span
   var usage = Usage(timeline), unbilled = List<Unbilled>()
@@ -256,11 +261,12 @@ fn read_meters(
       adds_a_meter(state, meters, done, series, period.from, period.to)
     }
 
-    gaps = series.gaps()
+    var gaps = series.gaps()
     prove every gap: Gap { gaps.has(gap) == series.is_gap(gap) }
-    proof gaps_add_up(state, id, meter, gaps, span.from, span.to)
+    if history.silence(state, id, meter, span, now) is some(gap) { gaps.push(gap) }
+    proof gaps_add_up(state, id, meter, now, gaps, span.from, span.to)
     seconds = gaps.sum(gap => span.seconds_shared_with(gap.from, gap.to))
-    prove seconds == unbilled_seconds(state, id, meter, span.from, span.to)
+    prove seconds == unbilled_seconds(state, id, meter, now, span.from, span.to)
     if seconds > 0 {
       unbilled.push(Unbilled { meter: id, label: meter.label, gaps: gaps.size, seconds })
     }

@@ -94,17 +94,25 @@ proof fn adds_a_second(gaps: [Gap], from: Int, at: Int) {
   if gaps.size > 0 { adds_a_second(gaps[..gaps.size - 1], from, at) }
 }
 
-proof fn gaps_add_up(state: State, id: Str, meter: Meter, gaps: [Gap], from: Int, to: Int) {
+proof fn gaps_add_up(
+  state: State,
+  id: Str,
+  meter: Meter,
+  now: Int,
+  gaps: [Gap],
+  from: Int,
+  to: Int,
+) {
   require are_apart(gaps), from <= to
   require every at in from..to {
-    is_unbilled(state, id, meter, at) == any gap in gaps { gap.from <= at < gap.to }
+    is_unbilled(state, id, meter, now, at) == any gap in gaps { gap.from <= at < gap.to }
   }
 
-  claim gaps.sum(gap => overlap(gap, from, to)) == unbilled_seconds(state, id, meter, from, to)
+  claim gaps.sum(gap => overlap(gap, from, to)) == unbilled_seconds(state, id, meter, now, from, to)
   decreases to - from
 
   if from < to {
-    gaps_add_up(state, id, meter, gaps, from, to - 1)
+    gaps_add_up(state, id, meter, now, gaps, from, to - 1)
     adds_a_second(gaps, from, to - 1)
   }
 }
