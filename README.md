@@ -74,6 +74,7 @@ call $staff GET /members/$ann/gaps/2026-01/csv
 | `POST /members/:member/meters` | Staff | Registers a meter. Its gap limit is 900 seconds unless one is given |
 | `GET /members/:member/meters` | Member | Lists their meters |
 | `POST`, `DELETE /meters/:meter/key` | Staff | Issues a key in place of the old one, or revokes it |
+| `PUT`, `DELETE /meters/:meter/end` | Staff | Sets or moves the end of its service to the time `at`, or removes it |
 | `POST /readings` | A meter's key | Adds up to 10,000 readings, in any order |
 | `GET /meters/:meter/readings` | Member | Lists its readings, paged, from `?since=` if that's given |
 | `GET /members/:member/statements/:month` | Member | The statement. Add `/csv` to download it |

@@ -730,6 +730,47 @@ test "a meter is silent only once more than its limit has passed" with scenarios
   })
 }
 
+fn end_service(client: TestClient, meter: Device, at: Str) -> Reply {
+  client.put("{meter.path}/end", json.object().put("at", at).finish())
+}
+
+test "staff set, move and remove a meter's end, which its member can see" with scenarios {
+  with_server(() => {
+    OneDay { staff, ann, meter } = one_day()
+    (listing, end) = ("{ann.path}/meters", "{meter.path}/end")
+    expect ann.client.get(listing).json_at("meters.0.ends") == "null"
+    for at in ["2026-01-20T00:00:00Z", "2027-03-01T09:05:00Z", "2000-01-01T00:00:00Z"] {
+      ended = end_service(staff, meter, at)
+      expect ended.status() == 200 and ended.text_at("ends") == at
+      expect ann.client.get(listing).json_at("meters.0") == ended.body
+    }
+
+    expect staff.delete(end).status() == 204
+    expect staff.delete(end).status() == 404
+    expect ann.client.get(listing).json_at("meters.0.ends") == "null"
+  })
+}
+
+test "an end needs staff, a meter and a time that a reading could have" with scenarios {
+  with_server(() => {
+    OneDay { staff, ann, meter } = one_day()
+    (end, at) = ("{meter.path}/end", "2026-01-20T00:00:00Z")
+    expect end_service(staff, meter, at).status() == 200
+    for (client, refusal) in [(ann.client, 403), (meter.client, 401)] {
+      expect end_service(client, meter, "2026-01-01T00:00:00Z").status() == refusal
+      expect client.delete(end).status() == refusal
+    }
+
+    for bad in ["1999-12-31T23:59:59Z", "2026-01-21T00:00:00.5Z", "2027-03-01T09:05:01Z", "soon"] {
+      expect end_service(staff, meter, bad).status() == 400
+    }
+
+    expect end_service(staff, Device { ..meter, path: "/meters/none" }, at).status() == 404
+    expect staff.delete("/meters/none/end").status() == 404
+    expect ann.client.get("{ann.path}/meters").text_at("meters.0.ends") == at
+  })
+}
+
 // A calendar whose windows have this name, and are open for seven minutes each, every day.
 fn calendar_with(count: Int, name: Str) -> Text {
   windows = List.filled_by(count, i => {
@@ -815,6 +856,7 @@ test "other members and meters can't tell what's in Ann's account" with scenario
     barn = worlds.secretly(owner: ann.client, outsiders: outsiders, () => {
       expect settle(staff, anns, from, to).status() == 201
       expect anns.post([("01-04T11:00:00", 7000)]).status() == 200
+      expect end_service(staff, anns, "2027-01-05T00:00:00Z").status() == 200
       expect staff.put("{ann.path}/tariffs/2026-12", `{"tariff":"home"}`).status() == 200
       staff.post("{ann.path}/meters", `{"label":"barn"}`)
     })
@@ -1084,6 +1126,7 @@ fn set_up_customer(name: Str) -> Customer {
   _ = member.statement("01")
   for report in ["statements", "gaps"] { _ = staff.get("{member.path}/{report}/2027-01/csv") }
   _ = member.client.get("{meter.path}/readings?since=2027-01-04T17:00:00Z")
+  _ = end_service(staff, meter, "2027-01-07T00:00:00Z")
   Customer {
     people: [member.client, meter.client],
     leavers: [(spare, spare.new_request("POST", "/logout", ""))],
@@ -1095,6 +1138,7 @@ fn set_up_customer(name: Str) -> Customer {
       "PUT DELETE /members/:member/tariffs/:month",
       "POST /members/:member/meters",
       "/meters/:meter/key",
+      "/meters/:meter/end",
       "/tariffs/:tariff/*",
     ],
   }

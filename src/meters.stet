@@ -1,6 +1,7 @@
-// The routes for members' meters and their keys.
+// The routes for members' meters, their keys and the end of their service.
 import error
 import json { Json }
+import time { Timestamp }
 import server/account as passwords
 import server/api_keys
 import server/http { Created, MaybeStaff, Reply, Request, Response, Staff }
@@ -9,19 +10,28 @@ import server/verbs { Verbs }
 import ./access
 import ./energy { GapLimit }
 import ./state { database, Label, Meter }
+import ./units { Instant, instant, is_in_future }
 
 pub fn add_routes(edit router: http.Router<Text>) {
   router.write("POST /members/:member/meters", register)
   router.read("GET /members/:member/meters", list)
   router.with(members.slow, group => group.write("POST /meters/:meter/key", issue_key))
   router.write("DELETE /meters/:meter/key", revoke_key)
+  router.write("PUT /meters/:meter/end", set_end)
+  router.write("DELETE /meters/:meter/end", remove_end)
 }
 
 data NewMeter is Json { label: Label, gap_limit_seconds: GapLimit = 900 }
-data MeterView is Json { id: Text, label: Text, gap_limit_seconds: Int }
+data MeterView { id: Text, label: Text, gap_limit_seconds: Int, ends: Timestamp? }
+MeterView is Json { writes_null = true }
 
 fn view(id: Str, meter: Meter) -> MeterView {
-  MeterView { id, label: meter.label, gap_limit_seconds: meter.gap_limit }
+  MeterView {
+    id,
+    label: meter.label,
+    gap_limit_seconds: meter.gap_limit,
+    ends: meter.ends.map(instant),
+  }
 }
 
 fn register(staff: Staff<Text>, request: Request, member: Str, new: NewMeter) -> Response {
@@ -72,6 +82,29 @@ fn revoke_key(staff: Staff<Text>, request: Request, meter: Str) -> Response {
   database.write(request, staff, (state, tx) => {
     if not state.meters.has(meter) { fail error.not_found() }
     api_keys.revoke_team_keys(edit tx, meter)
+    http.empty(204)
+  })
+}
+
+data End is Json { at: Instant }
+
+fn set_end(staff: Staff<Text>, request: Request, meter: Str, end: End) -> Response {
+  database.write(request, staff, (state, tx) => {
+    ended = Meter { ..error.found(state.meters.get(meter)), ends: end.at.moment().seconds() }
+    if is_in_future(end.at, tx.now) {
+      fail error.bad_request("the end is in the future", code: "future_end")
+    }
+
+    state.meters.put(meter, ended)
+    http.json_of(200, view(meter, ended))
+  })
+}
+
+fn remove_end(staff: Staff<Text>, request: Request, meter: Str) -> Response {
+  database.write(request, staff, (state, _) => {
+    found = error.found(state.meters.get(meter))
+    if found.ends is none { fail error.not_found() }
+    state.meters.put(meter, Meter { ..found, ends: none })
     http.empty(204)
   })
 }

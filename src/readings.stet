@@ -9,7 +9,7 @@ import ./energy { Reading }
 import ./history
 import ./paging { Paging }
 import ./state { database, Reported }
-import ./units { Instant, Watts, instant, watts }
+import ./units { Instant, Watts, instant, is_in_future, watts }
 
 pub fn add_routes(edit router: http.Router<Text>) {
   router.read("GET /meters/:meter/readings", list)
@@ -20,9 +20,6 @@ pub fn add_routes(edit router: http.Router<Text>) {
   router.with(for_meters, group => group.write("POST /readings", post))
 }
 
-// A meter whose clock is further ahead than this would bill time that hasn't come yet.
-const clock_allowance = 5m
-
 data NewReading is Json { at: Instant, watts: Watts }
 type NewReadings = List<NewReading> where it.size <= 10_000
 data Batch is Json { readings: NewReadings }
@@ -30,8 +27,7 @@ data Batch is Json { readings: NewReadings }
 fn post(caller: SignedIn<Text>, request: Request, batch: Batch) -> Response {
   database.write(request, caller, (state, tx) => {
     meter_id = access.calling_meter(tx, caller)
-    latest = tx.now + clock_allowance
-    if batch.readings.find_where(new => new.at.moment() > latest) is some(index) {
+    if batch.readings.find_where(new => is_in_future(new.at, tx.now)) is some(index) {
       fail error.bad_request("readings[{index}] is in the future", code: "future_reading")
     }
 

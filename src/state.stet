@@ -19,8 +19,9 @@ pub type TariffName = Text
     "must be 1 to 60 lower-case letters, digits, - or _"
 
 // Each meter has a gap limit of its own, which is fixed. If it could be raised, time that had been
-// flagged as a gap, and perhaps settled, would be billed after all.
-pub data Meter { member_id: Text, label: Label, gap_limit: GapLimit }
+// flagged as a gap, and perhaps settled, would be billed after all. `ends` is the end of its
+// service, which is all that can change.
+pub data Meter { member_id: Text, label: Label, gap_limit: GapLimit, ends: Second? = none }
 
 pub data MeterIndexes { member: store.Index<Text> }
 
@@ -67,14 +68,17 @@ pub State is saved_state.Stored {
     is_staff = tx.role >= staff_role
 
     kept_staff_meters = tx.keeps_rule(
-      "only staff register meters",
+      "only staff register meters or end their service",
       meters.all_changes(before.meters, (_, _, _) => is_staff),
     )
     proved require kept_staff_meters
 
     kept_meters_fixed = tx.keeps_rule(
-      "a meter keeps its member and its gap limit",
-      meters.all_old_rows(before.meters, _ => false),
+      "a meter is never removed, and only its end changes",
+      meters.all_changes(before.meters, (_, old_row, new_row) => {
+        was = old_row else return true
+        new_row is some(now) and now == Meter { ..was, ends: now.ends }
+      }),
     )
     proved require kept_meters_fixed
 

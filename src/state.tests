@@ -24,9 +24,20 @@ test "only staff register meters" {
   expect not is_allowed(0, state => state.meters.insert("new", anns_meter))
 }
 
-test "a meter keeps its member and its gap limit" {
-  changed = each(Meter { ..anns_meter, member_id: "bo" }, Meter { ..anns_meter, gap_limit: 901 })
+test "only staff end a meter's service" {
+  role = each(0, staff_role)
+  expect is_allowed(role, state => state.meters.put("m", Meter { ..anns_meter, ends: 5 }))
+    == (role == staff_role)
+}
+
+test "a meter keeps its member, its label and its gap limit" {
+  changed = each(
+    Meter { ..anns_meter, member_id: "bo" },
+    Meter { ..anns_meter, label: "barn" },
+    Meter { ..anns_meter, gap_limit: 901 },
+  )
   expect not is_allowed(staff_role, state => state.meters.put("m", changed))
+  expect not is_allowed(staff_role, state => state.meters.put("m", Meter { ..changed, ends: 5 }))
   expect not is_allowed(staff_role, state => state.meters.remove("m"))
 }
 

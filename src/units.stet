@@ -9,6 +9,11 @@ pub type Instant = Timestamp
   where it.to_parts().0 >= start_of_2000 and it.to_parts().1 == 0,
     "must be a whole second, in 2000 or later"
 
+// A meter whose clock is further ahead than this would bill time that hasn't come yet.
+const clock_allowance = 5m
+
+pub fn is_in_future(at: Instant, now: Moment) -> Bool { at.moment() > now + clock_allowance }
+
 pub fn instant(at: Second) -> Timestamp { Timestamp.of(Moment.from_seconds(at)) }
 
 pub type Thousandths = Decimal(3)
