@@ -1,6 +1,6 @@
 // Keeps what each meter has reported, in a form that doesn't depend on the order it came in.
 import json { Json }
-import ./energy { GapLimit, Milliwatts, Reading, Second, area }
+import ./energy { Milliwatts, Reading, Second, area }
 import ./series { Gap, Series, bills_one_second, is_in_order }
 import ./state { Meter, Reported, State }
 import ./timeline { Span }
@@ -178,6 +178,7 @@ pub spec fn reading_from(state: State, meter_id: Str, at: Int) -> Reading? {
 
 // The energy to bill for the second that starts at `at`, going by the stored readings alone.
 pub spec fn metered(state: State, meter_id: Str, meter: Meter, at: Int) -> Int {
+  if meter.ends is some(end) and end <= at { return 0 }
   first = reading_by(state, meter_id, at) else return 0
   last = reading_from(state, meter_id, at + 1) else return 0
   if last.at - first.at > meter.gap_limit { 0 } else { area(first, last, at, at + 1) }
@@ -230,7 +231,7 @@ pub fn series(state: State, meter_id: Str, meter: Meter, span: Span) -> Series {
       == (is_stored_gap(state, meter_id, meter, gap) and gap.from < span.to and span.from < gap.to)
   }
 
-  found = read_around(state, meter_id, meter.gap_limit, span)
+  found = read_around(state, meter_id, meter, span)
   prove every at in span.from..span.to {
     found.billable(at, at + 1) == metered(state, meter_id, meter, at)
   } by {
@@ -240,8 +241,8 @@ pub fn series(state: State, meter_id: Str, meter: Meter, span: Span) -> Series {
   found
 }
 
-fn read_around(state: State, meter_id: Str, gap_limit: GapLimit, span: Span) -> Series {
-  claim result.gap_limit == gap_limit
+fn read_around(state: State, meter_id: Str, meter: Meter, span: Span) -> Series {
+  claim result.gap_limit == meter.gap_limit and result.ends == meter.ends
   claim covers(state, meter_id, result.readings, span)
   claim stays_near(result.readings, span)
 
@@ -264,7 +265,7 @@ fn read_around(state: State, meter_id: Str, gap_limit: GapLimit, span: Span) -> 
     if at >= span.to { break }
   }
 
-  found = Series { readings, gap_limit }
+  found = Series { readings, gap_limit: meter.gap_limit, ends: meter.ends }
   prove every reading in found.readings {
     start <= reading.at and power_at(state, meter_id, reading.at) == reading.power
   }

@@ -771,6 +771,37 @@ test "an end needs staff, a meter and a time that a reading could have" with sce
   })
 }
 
+test "ending a replaced meter stops an overlap from being billed twice" with scenarios {
+  with_server(() => {
+    OneDay { staff, ann, meter } = one_day()
+    install(staff, ann, "B", 900).read_2_kw(from: "2026-01-10T12:00:00Z", count: 97)
+    expect ann.amount("2026-01") == "9.60"
+
+    _ = end_service(staff, meter, "2026-01-10T12:00:00Z")
+    expect ann.amount("2026-01") == "7.20"
+
+    _ = end_service(staff, meter, "2026-01-10T12:07:30Z")
+    expect figures_at(ann.client.get("{ann.path}/statements/2026-01"), "total")
+      == "260100000000|72.250000|7.23"
+
+    expect staff.delete("{meter.path}/end").status() == 204
+    expect ann.amount("2026-01") == "9.60"
+  })
+}
+
+test "readings after the end are accepted and listed, but not billed" with scenarios {
+  with_server(() => {
+    OneDay { staff, ann, meter } = one_day()
+    _ = end_service(staff, meter, "2026-01-01T00:00:00Z")
+    expect ann.amount("2026-01") == "0.00"
+    expect ann.client.get("{meter.path}/readings").int_at("readings.size") == 97
+
+    meter.read_2_kw(from: "2026-01-12T00:00:00Z", count: 2)
+    expect ann.amount("2026-01") == "0.00"
+    expect ann.client.get("{meter.path}/readings").int_at("readings.size") == 99
+  })
+}
+
 // A calendar whose windows have this name, and are open for seven minutes each, every day.
 fn calendar_with(count: Int, name: Str) -> Text {
   windows = List.filled_by(count, i => {

@@ -37,6 +37,7 @@ pub data Meter {
   gap_limit: Int,
   reports: List<(Int, Int)> = [],        // every time and power, in milliwatts, that it has posted
   notes: Map<(Int, Int), Text> = Map(),  // by the ends of the gap that was settled
+  end: Int? = none,                      // of its service
 }
 
 pub data Books {
@@ -139,7 +140,7 @@ fn Books.energy_by_minute(self, month: Month) -> List<Int> {
       if to - from > meter.gap_limit { continue }
       (from_power, to_power) = (meter.power(from), meter.power(to))
       var carried = 0
-      for at in from..to {
+      for at in from..min(to, meter.end else to) {
         carried += from_power * (2 * (to - at) - 1) + to_power * (2 * (at - from) + 1)
         if month.start() <= at < month.end() {
           energy[(at - month.start()) / 60] += carried / (2 * (to - from))

@@ -4,7 +4,8 @@ import ./timeline { Span }
 
 part proofs/series
 
-pub data Series { readings: List<Reading>, gap_limit: GapLimit }
+// `ends` is the end of the meter's service. There may be readings after it.
+pub data Series { readings: List<Reading>, gap_limit: GapLimit, ends: Second? = none }
   where every i in 1..readings.size { readings[i - 1].at < readings[i].at }
 
 // Time that isn't billed, because too much of it passed without a reading.
@@ -52,7 +53,8 @@ pub spec fn Series.billable_among(self, count: Int, from: Int, to: Int) -> Int {
 
 // The energy to bill for the time from `from` to `to`.
 pub spec fn Series.billable(self, from: Int, to: Int) -> Int {
-  @billable_among(@readings.size, from, to)
+  end = @ends else return @billable_among(@readings.size, from, to)
+  @billable_among(@readings.size, min(from, end), min(to, end))
 }
 
 // No stretch of time inside a flagged gap has any energy to bill.

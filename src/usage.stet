@@ -1,5 +1,5 @@
 // Splits the energy between readings into pieces at a timeline's boundaries, and adds them up.
-import ./energy { Interval, area }
+import ./energy { Interval, Second, area }
 import ./series { Series }
 import ./timeline { Timeline }
 
@@ -15,29 +15,32 @@ pub fn Usage.new(take timeline: Timeline) -> Usage {
   Usage { energy: List.filled(timeline.periods.size, 0), timeline }
 }
 
-// Adds one piece of the interval to each period that it reaches.
-fn Usage.add_interval(edit self, interval: Interval) {
+// The energy of the part of an interval that lies from `from` to `to`, and before `end`.
+spec fn piece(interval: Interval, from: Int, to: Int, end: Int) -> Int {
+  area(interval.first, interval.last, min(from, end), min(to, end))
+}
+
+// Adds one piece of the interval to each period that it reaches before `end`.
+fn Usage.add_interval(edit self, interval: Interval, end: Second) {
   claim @timeline == old @timeline
 
   // No piece crosses a boundary: a period gets just the energy between its own start and end.
   claim every k, period in @timeline.periods {
-    @energy[k] == (old @energy)[k] + area(interval.first, interval.last, period.from, period.to)
+    @energy[k] == (old @energy)[k] + piece(interval, period.from, period.to, end)
   }
 
-  // The pieces add up to the interval, or to as much of it as lies in the timeline.
+  // The pieces add up to the interval, or to as much of it as lies in the timeline before `end`.
   claim @energy.sum()
-    == (old @energy).sum()
-      + area(interval.first, interval.last, @timeline.span.from, @timeline.span.to)
+    == (old @energy).sum() + piece(interval, @timeline.span.from, @timeline.span.to, end)
 
   start = @timeline.periods.partition_point(period => period.to <= interval.first.at)
   for k in start..@timeline.periods.size {
     invariant @energy.sum()
-      == (old @energy).sum()
-        + area(interval.first, interval.last, @timeline.span.from, @timeline.boundary(k))
+      == (old @energy).sum() + piece(interval, @timeline.span.from, @timeline.boundary(k), end)
 
     period = @timeline.periods[k]
-    if period.from >= interval.last.at { break }
-    @energy[k] += interval.energy(period.from, period.to)
+    if period.from >= min(interval.last.at, end) { break }
+    @energy[k] += interval.energy(period.from, min(period.to, end))
   }
 }
 
@@ -50,8 +53,11 @@ pub fn Usage.add_meter(edit self, series: Series) {
   claim @energy.sum()
     == (old @energy).sum() + series.billable(@timeline.span.from, @timeline.span.to)
 
+  end = series.ends else @timeline.span.to
   for i in 1..series.readings.size {
     (first, last) = (series.readings[i - 1], series.readings[i])
-    if Interval.between(first, last, series.gap_limit) is some(interval) { @add_interval(interval) }
+    if Interval.between(first, last, series.gap_limit) is some(interval) {
+      @add_interval(interval, end)
+    }
   }
 }

@@ -14,11 +14,12 @@ fn ten_minutes() -> Timeline {
   Timeline(Schedule { local_zone: Zone.new_utc(), opening, changes: [] }, Span { from: 0, to: 600 })
 }
 
-fn energy_of(readings: [(Second, Milliwatts)]) -> List<Int> {
+fn energy_of(readings: [(Second, Milliwatts)], ends: Second? = none) -> List<Int> {
   var usage = Usage(ten_minutes())
   usage.add_meter(Series {
     readings: readings.map(((at, power)) => Reading { at, power }),
     gap_limit: 200,
+    ends,
   })
 
   usage.energy
@@ -38,6 +39,21 @@ test "energy outside the timeline is left to the months on either side" {
 
 test "a gap is skipped, and the intervals beside it aren't" {
   expect energy_of([(100, 10), (110, 10), (430, 10), (440, 10)]) == [100, 0, 0, 100]
+}
+
+test "an interval is split at the end of service, wherever that falls" {
+  (end, expected) = each(
+    (-5, [0, 0, 0, 0]),
+    (100, [0, 0, 0, 0]),
+    (120, [200, 0, 0, 0]),
+    (121, [200, 10, 0, 0]),
+    (900, [200, 600, 200, 0]),
+  )
+  expect energy_of([(100, 10), (200, 10)], end) == expected
+}
+
+test "a ramp that's cut short keeps its slope" {
+  expect energy_of([(0, 0), (100, 1000)], 50) == [12_500, 0, 0, 0]
 }
 
 type Step = Int where 1 <= it <= 260

@@ -39,7 +39,7 @@ proof fn bills_as_stored(
   at: Int,
 ) {
   require covers(state, meter_id, found.readings, span), stays_near(found.readings, span)
-  require found.gap_limit == meter.gap_limit, span.from <= at < span.to
+  require found.gap_limit == meter.gap_limit, found.ends == meter.ends, span.from <= at < span.to
   claim found.billable(at, at + 1) == metered(state, meter_id, meter, at)
 
   is_in_order(found)

@@ -20,7 +20,8 @@ proof fn adds_a_meter(
 
   if from < to {
     adds_a_meter(state, meters, done, series, from, to - 1)
-    parts_add_up(series, series.readings.size, from, to - 1, to)
+    end = series.ends else to
+    parts_add_up(series, series.readings.size, min(from, end), min(to - 1, end), min(to, end))
   }
 }
 
