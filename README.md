@@ -9,6 +9,9 @@ A meter that has stopped reporting for longer than its gap limit is shown in the
 from its last reading until now. A meter that has never reported shows nothing: it has no gap, and isn't
 on the staff's list.
 
+When a meter is replaced, or was registered to the wrong member, staff end its service. Time from then on
+is neither billed nor flagged.
+
 NOTES.md has the finer rules and the open questions.
 
 ## Running it

@@ -25,9 +25,9 @@ pub fn add_routes(edit router: http.Router<Text>) {
   })
 }
 
-// `superseded` means that it was settled, and then a late reading arrived inside it. It's no longer
-// a gap, but stays listed so that staff can undo whatever they had agreed. `silent` is the time
-// since the meter's last reading.
+// `superseded` means that it was settled, and then a late reading or the meter's end changed it.
+// It's no longer a gap, but stays listed so that staff can undo whatever they had agreed. `silent`
+// is the time since the meter's last reading.
 type Status = open | settled | superseded | silent
 
 data SettlementView { note: Text, by: Text, at: Moment }
@@ -88,7 +88,7 @@ fn gaps_in(state: State, meter_id: Str, meter: Meter, span: Span, now: Second) -
 
   claim result.all_distinct(listed => (listed.gap, listed.status is :silent))
 
-  gaps = history.series(state, meter_id, meter, span).gaps()
+  gaps = history.series(state, meter_id, meter, span).gaps(span)
   prove every gap: Gap {
     gaps.has(gap) == (is_stored_gap(state, meter_id, meter, gap) and gap.reaches(span))
   }
@@ -196,7 +196,7 @@ fn list_meters_with_open_gaps(
 
 data NewSettlement is Json { from: Instant, to: Instant, note: Note }
 
-// The request names both ends, so it fails if a late reading has changed the gap that staff saw.
+// The request names both ends, so it fails if the gap has changed since staff saw it.
 fn settle(staff: Staff<Text>, request: Request, meter: Str, new: NewSettlement) -> Response {
   gap = Gap { from: new.from.moment().seconds(), to: new.to.moment().seconds() }
   database.write(request, staff, (state, tx) => {

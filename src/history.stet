@@ -184,19 +184,18 @@ pub spec fn metered(state: State, meter_id: Str, meter: Meter, at: Int) -> Int {
   if last.at - first.at > meter.gap_limit { 0 } else { area(first, last, at, at + 1) }
 }
 
-// Whether the gap's ends are two consecutive stored readings that are over the limit apart.
+// Whether the gap starts at a stored reading, and the next one or the end of service makes it a
+// gap.
 pub spec fn is_stored_gap(state: State, meter_id: Str, meter: Meter, gap: Gap) -> Bool {
-  gap.to - gap.from > meter.gap_limit
-    and power_at(state, meter_id, gap.from) is not none
-    and power_at(state, meter_id, gap.to) is not none
-    and every at: Second {
-      if gap.from < at < gap.to { power_at(state, meter_id, at) is none }
-    }
+  power_at(state, meter_id, gap.from) is not none
+    and gap.fits(reading_from(state, meter_id, gap.from + 1)?.at, meter.gap_limit, meter.ends)
 }
 
-// Whether the gap runs from the meter's last stored reading until now, and is over the limit.
+// Whether the gap runs from the meter's last stored reading until now, and is over the limit. A
+// meter that has an end is never silent.
 pub spec fn is_silence(state: State, meter_id: Str, meter: Meter, now: Int, gap: Gap) -> Bool {
-  gap.to == now
+  meter.ends is none
+    and gap.to == now
     and gap.to - gap.from > meter.gap_limit
     and power_at(state, meter_id, gap.from) is not none
     and every at: Second {
@@ -227,8 +226,9 @@ pub fn series(state: State, meter_id: Str, meter: Meter, span: Span) -> Series {
   }
 
   claim every gap: Gap {
-    result.is_gap(gap)
-      == (is_stored_gap(state, meter_id, meter, gap) and gap.from < span.to and span.from < gap.to)
+    if gap.reaches(span) {
+      result.is_gap(gap) == is_stored_gap(state, meter_id, meter, gap)
+    }
   }
 
   found = read_around(state, meter_id, meter, span)
@@ -298,6 +298,7 @@ pub fn silence(state: State, meter_id: Str, meter: Meter, span: Span, now: Secon
     (result == gap) == (is_silence(state, meter_id, meter, now, gap) and gap.reaches(span))
   }
 
+  if meter.ends is not none { return none }
   from = try state.readings.all().under(meter_id).reversed().limit(1).keys().first()?.1
   if now - from <= meter.gap_limit or span.seconds_shared_with(from, now) == 0 { return none }
   Gap { from, to: now }
@@ -307,5 +308,5 @@ pub fn has_gap(state: State, meter_id: Str, meter: Meter, gap: Gap) -> Bool {
   claim result == is_stored_gap(state, meter_id, meter, gap)
 
   first_second = Span { from: gap.from, to: gap.from + 1 }
-  series(state, meter_id, meter, first_second).gaps() == [gap]
+  series(state, meter_id, meter, first_second).gaps(first_second) == [gap]
 }

@@ -704,14 +704,19 @@ test "a silent meter is shown in each month from its last reading until now" wit
   })
 }
 
-test "a reading turns the silence before it into an open gap" with scenarios {
+test "a reading turns the silence before it into an open gap, which an end cuts short"
+    with scenarios {
   with_server(() => {
-    OneDay { ann, meter, .. } = one_day()
+    OneDay { staff, ann, meter } = one_day()
     meter.read_2_kw(from: "2026-01-11T02:00:00Z", count: 1)
     now = next_second()
     expect ann.gaps(meter, "2026-01")
       == ["open 2026-01-11T00:00:00Z 7200", silent("2026-01-11T02:00:00Z", now)]
     expect ann.amount("2026-01") == "4.80" and ann.unbilled("2026-01") == ["A: 2 for 1814400 s"]
+
+    _ = end_service(staff, meter, "2026-01-11T00:05:00Z")
+    expect ann.gaps(meter, "2026-01") == ["open 2026-01-11T00:00:00Z 300"]
+    expect ann.amount("2026-01") == "4.80" and ann.unbilled("2026-01") == ["A: 1 for 300 s"]
   })
 }
 
@@ -778,7 +783,7 @@ test "ending a replaced meter stops an overlap from being billed twice" with sce
     expect ann.amount("2026-01") == "9.60"
 
     _ = end_service(staff, meter, "2026-01-10T12:00:00Z")
-    expect ann.amount("2026-01") == "7.20"
+    expect ann.amount("2026-01") == "7.20" and ann.unbilled("2026-01") == ["B: 1 for 1771200 s"]
 
     _ = end_service(staff, meter, "2026-01-10T12:07:30Z")
     expect figures_at(ann.client.get("{ann.path}/statements/2026-01"), "total")
@@ -789,16 +794,80 @@ test "ending a replaced meter stops an overlap from being billed twice" with sce
   })
 }
 
-test "readings after the end are accepted and listed, but not billed" with scenarios {
+test "readings after the end are accepted and listed, but neither billed nor flagged"
+    with scenarios {
   with_server(() => {
     OneDay { staff, ann, meter } = one_day()
     _ = end_service(staff, meter, "2026-01-01T00:00:00Z")
-    expect ann.amount("2026-01") == "0.00"
+    expect ann.amount("2026-01") == "0.00" and ann.unbilled("2026-01").is_empty()
     expect ann.client.get("{meter.path}/readings").int_at("readings.size") == 97
 
     meter.read_2_kw(from: "2026-01-12T00:00:00Z", count: 2)
-    expect ann.amount("2026-01") == "0.00"
+    expect ann.amount("2026-01") == "0.00" and ann.unbilled("2026-01").is_empty()
     expect ann.client.get("{meter.path}/readings").int_at("readings.size") == 99
+  })
+}
+
+test "the time before an end is a gap only if it's over the limit" with scenarios {
+  with_server(() => {
+    OneDay { staff, ann, meter } = one_day()
+    _ = end_service(staff, meter, "2026-01-11T00:15:00Z")
+    expect ann.amount("2026-01") == "4.80" and ann.unbilled("2026-01").is_empty()
+    _ = end_service(staff, meter, "2026-01-11T00:15:01Z")
+    expect ann.amount("2026-01") == "4.80" and ann.unbilled("2026-01") == ["A: 1 for 901 s"]
+  })
+}
+
+test "the gap before an end can be settled, and moving the end supersedes that" with scenarios {
+  with_server(() => {
+    OneDay { staff, ann, meter } = one_day()
+    (from, end) = ("2026-01-11T00:00:00Z", "2026-01-20T00:00:00Z")
+    _ = end_service(staff, meter, end)
+    expect ann.gaps(meter, "2026-01") == ["open {from} 777600"]
+    expect ann.unbilled("2026-02").is_empty() and ann.gaps(meter, "2026-02").is_empty()
+    expect settle_between(staff, meter, from, end).status() == 201
+    expect staff_counts(staff, "2026-01").is_empty()
+
+    _ = end_service(staff, meter, "2026-01-21T00:00:00Z")
+    for restarts in [false, true] {
+      if restarts { start([]) }
+      expect ann.gaps(meter, "2026-01") == ["superseded {from} 777600", "open {from} 864000"]
+      expect ann.unbilled("2026-01") == ["A: 1 for 864000 s"]
+      expect staff_counts(staff, "2026-01") == [[1, 1, 0]]
+    }
+
+    _ = end_service(staff, meter, "2026-01-01T00:00:00Z")
+    expect ann.gaps(meter, "2026-01") == ["superseded {from} 777600"]
+    _ = end_service(staff, meter, end)
+    expect ann.gaps(meter, "2026-01") == ["settled {from} 777600"]
+  })
+}
+
+test "silence isn't settled by an old settlement that has the same two ends" with scenarios {
+  with_server(() => {
+    OneDay { staff, ann, meter } = one_day()
+    (from, now) = ("2026-01-11T00:00:00Z", next_second())
+    _ = end_service(staff, meter, "{now}")
+    expect settle_between(staff, meter, from, "{now}").status() == 201
+    expect staff.delete("{meter.path}/end").status() == 204
+    expect ann.gaps(meter, "2026-01")
+      == [silent(from, now).replace("silent", "superseded"), silent(from, now)]
+    expect settle_between(staff, meter, from, "{now}").text_at("error") == "not_a_gap"
+  })
+}
+
+test "a gap that's settled as its end is moved is never left looking settled" with scenarios {
+  with_server(() => {
+    OneDay { staff, ann, meter } = one_day()
+    (from, end) = ("2026-01-11T00:00:00Z", "2026-01-20T00:00:00Z")
+    _ = end_service(staff, meter, end)
+    statuses = simulate(only: [], () => tasks.map_index(2, i => {
+      if i == 0 { return settle_between(staff, meter, from, end).status() }
+      end_service(staff, meter, "2026-01-21T00:00:00Z").status()
+    }))
+
+    expect statuses == [201, 200] or statuses == [409, 200]
+    expect staff_counts(staff, "2026-01") == [[1, if statuses[0] == 201 { 1 } else { 0 }, 0]]
   })
 }
 
@@ -989,7 +1058,7 @@ fn Household.change(edit self, staff: TestClient, edit rng: Rng) {
   calendar_path = "/tariffs/{tariff}/calendars/{date_of(day)}"
   first_day = pick(edit rng, [-365, -30, 0, 31, 61])
   enrollment_path = "{@member.path}/tariffs/{date_of(first_day).year_month()}"
-  match rng.below(17) {
+  match rng.below(20) {
     0..=3 => {
       calendar = draw_calendar(edit rng)
       expect staff.put(calendar_path, calendar_json(calendar)).status() == 200
@@ -1010,6 +1079,7 @@ fn Household.change(edit self, staff: TestClient, edit rng: Rng) {
       expect staff.delete(enrollment_path).status() == if existed { 204 } else { 404 }
     }
     8..=10 => @try_to_settle(staff, edit rng)
+    11..=13 => @change_end(staff, edit rng)
     else => {
       (which, reports) = (rng.below(2), draw_reports(edit rng))
       @devices[which].report(reports)
@@ -1018,11 +1088,30 @@ fn Household.change(edit self, staff: TestClient, edit rng: Rng) {
   }
 }
 
-// The two times are usually those of consecutive readings, which may or may not have a gap.
+// A new end is at a midnight or close to a reading, which is often the last one.
+fn Household.change_end(edit self, staff: TestClient, edit rng: Rng) {
+  which = rng.below(2)
+  edit meter = @books.meters[which]
+  if rng.chance(0.3) {
+    expect staff.delete("{@devices[which].path}/end").status()
+      == if meter.end is none { 404 } else { 204 }
+    meter.end = none
+    return
+  }
+
+  times = meter.reports.map(((at, _)) => at)
+  near = pick(edit rng, [times.max(), rng.choice(times), none])
+    else model.midnight(pick(edit rng, busy_days))
+  end = near + pick(edit rng, [-1, 0, 0, 1, 450, meter.gap_limit, meter.gap_limit + 1])
+  expect end_service(staff, @devices[which], timestamp(end)).status() == 200
+  meter.end = end
+}
+
+// The two times are usually those of a gap or of consecutive readings, which may not have one.
 fn Household.try_to_settle(edit self, staff: TestClient, edit rng: Rng) {
   which = rng.below(2)
   edit meter = @books.meters[which]
-  (from, next) = rng.choice(meter.stretches()) else return
+  (from, next) = rng.choice(meter.stretches() + meter.all_gaps()) else return
   to = if rng.chance(0.8) { next } else { pick(edit rng, meter.reports).0 }
   note = "note {rng.below(1000)}"
   body = json.object().put("from", timestamp(from)).put("to", timestamp(to)).put("note", note)
@@ -1133,7 +1222,7 @@ test "statements and gap lists match a plain model" (seed: sim.Seed) with scenar
     add_neighbor(staff, "zoe", edit rng)
 
     for _ in 0..2 {
-      for _ in 0..40 { ann.change(staff, edit rng) }
+      for _ in 0..50 { ann.change(staff, edit rng) }
       for month in Month.all {
         ann.expect_statement(month)
         ann.expect_gaps(staff, month)

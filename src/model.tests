@@ -91,19 +91,32 @@ fn Meter.power(self, at: Int) -> Int {
   @reports.filter(report => report.0 == at).map(report => report.1).min() else panic("it reported")
 }
 
-pub fn Meter.is_gap(self, from: Int, to: Int) -> Bool {
-  to - from > @gap_limit and @stretches().has((from, to))
+fn Meter.last_time(self) -> Int? { @reports.map(((at, _)) => at).max() }
+
+pub fn Meter.all_gaps(self) -> List<(Int, Int)> {
+  var gaps = @stretches().filter(((from, to)) => to - from > @gap_limit)
+  end = @end else return gaps
+  gaps.retain(((from, _)) => from < end)
+  for edit gap in gaps {
+    if gap.1 > end { gap.1 = end }
+  }
+
+  if @last_time() is some(last) and end - last > @gap_limit { gaps.push((last, end)) }
+  gaps
 }
+
+pub fn Meter.is_gap(self, from: Int, to: Int) -> Bool { @all_gaps().has((from, to)) }
 
 fn Month.overlaps(self, from: Int, to: Int) -> Bool { from < @end() and @start() < to }
 
-pub fn Meter.gaps(self, month: Month) -> List<(Int, Int)> {
-  @stretches().filter(((from, to)) => @is_gap(from, to) and month.overlaps(from, to))
+fn Meter.gaps(self, month: Month) -> List<(Int, Int)> {
+  @all_gaps().filter(((from, to)) => month.overlaps(from, to))
 }
 
 // The time from its last report until now, if that's over the limit and reaches the month.
 fn Meter.silence(self, month: Month, now: Int) -> (Int, Int)? {
-  last = try @reports.map(((at, _)) => at).max()
+  if @end is not none { return none }
+  last = try @last_time()
   if now - last > @gap_limit and month.overlaps(last, now) { (last, now) } else { none }
 }
 

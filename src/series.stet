@@ -13,15 +13,10 @@ pub data Gap { from: Second, to: Second }
 
 pub spec fn Gap.reaches(self, span: Span) -> Bool { max(@from, span.from) < min(@to, span.to) }
 
-pub fn Series.gaps(self) -> List<Gap> {
+// Returns the gaps that reach into the span.
+pub fn Series.gaps(self, span: Span) -> List<Gap> {
   // Every gap is flagged, and nothing else is.
-  claim every i in 1..@readings.size {
-    if @readings[i].at - @readings[i - 1].at > @gap_limit {
-      result.has(Gap { from: @readings[i - 1].at, to: @readings[i].at })
-    }
-  }
-
-  claim every gap in result { @is_gap(gap) }
+  claim every gap: Gap { result.has(gap) == (@is_gap(gap) and gap.reaches(span)) }
 
   // They're in order and don't overlap, so none is listed twice.
   claim every later in 0..result.size {
@@ -29,17 +24,30 @@ pub fn Series.gaps(self) -> List<Gap> {
   }
 
   var gaps = List<Gap>()
-  for i in 1..@readings.size {
-    (from, to) = (@readings[i - 1].at, @readings[i].at)
-    if to - from > @gap_limit { gaps.push(Gap { from, to }) }
+  for i, reading in @readings {
+    // After the last reading, only an end can close a gap.
+    next = @readings.get(i + 1)?.at else @ends else break
+    if next - reading.at <= @gap_limit { continue }
+    gap = Gap { from: reading.at, to: min(next, @ends else next) }
+    if span.seconds_shared_with(gap.from, gap.to) > 0 { gaps.push(gap) }
   }
 
   gaps
 }
 
+// Whether this gap follows a reading at its start, given the time of the next one. A gap between
+// two readings stops at the end of service, however little is left of it. After the last reading,
+// it takes more than the limit until the end.
+pub spec fn Gap.fits(self, next: Second?, gap_limit: Int, ends: Second?) -> Bool {
+  match next {
+    some(at) => at - @from > gap_limit and @to == min(at, ends else at) and @from < @to
+    none => ends == @to and @to - @from > gap_limit
+  }
+}
+
 pub spec fn Series.is_gap(self, gap: Gap) -> Bool {
-  gap.to - gap.from > @gap_limit and any i in 1..@readings.size {
-    @readings[i - 1].at == gap.from and @readings[i].at == gap.to
+  any i in 0..@readings.size {
+    @readings[i].at == gap.from and gap.fits(@readings.get(i + 1)?.at, @gap_limit, @ends)
   }
 }
 

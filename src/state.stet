@@ -43,7 +43,8 @@ pub type State {
   // By meter and time. These grow without end, so they're kept on disk.
   pub readings: store.Table<(Text, Second), Reported, store.OnDisk> = store.Table(),
 
-  // By meter and the gap's two ends. Gaps aren't stored, since the readings determine them.
+  // By meter and the gap's two ends. Gaps aren't stored, since the readings and the
+  // meter's end determine them.
   pub settlements: store.Table<(Text, Second, Second), Settlement> = store.Table(),
 
   // By tariff, and the date on which the calendar takes effect.

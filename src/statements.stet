@@ -261,8 +261,7 @@ fn read_meters(
       adds_a_meter(state, meters, done, series, period.from, period.to)
     }
 
-    var gaps = series.gaps()
-    prove every gap: Gap { gaps.has(gap) == series.is_gap(gap) }
+    var gaps = series.gaps(span)
     if history.silence(state, id, meter, span, now) is some(gap) { gaps.push(gap) }
     proof gaps_add_up(state, id, meter, now, gaps, span.from, span.to)
     seconds = gaps.sum(gap => span.seconds_shared_with(gap.from, gap.to))
