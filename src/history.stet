@@ -218,6 +218,44 @@ pub proof fn unbilled_time_is_free(state: State, meter_id: Str, meter: Meter, no
   claim metered(state, meter_id, meter, at) == 0
 }
 
+// Whether the second is charged for at the power between two readings that are within the limit.
+spec fn is_billed(state: State, meter_id: Str, meter: Meter, at: Int) -> Bool {
+  reading_by(state, meter_id, at) is some(first)
+    and reading_from(state, meter_id, at + 1) is some(last)
+    and last.at - first.at <= meter.gap_limit
+    and metered(state, meter_id, meter, at) == area(first, last, at, at + 1)
+}
+
+// From a meter's first reading until its end, or until now, every second is billed or shown as a
+// gap, and never both. Only a last stretch that's within the limit is neither.
+pub proof fn no_second_is_missed(state: State, meter_id: Str, meter: Meter, now: Second, at: Int) {
+  require reading_by(state, meter_id, at) is not none, at < (meter.ends else now)
+  claim not (is_billed(state, meter_id, meter, at) and is_unbilled(state, meter_id, meter, now, at))
+  claim is_billed(state, meter_id, meter, at)
+    or is_unbilled(state, meter_id, meter, now, at)
+    or (reading_from(state, meter_id, at + 1) is none
+      and reading_by(state, meter_id, at) is some(last)
+      and (meter.ends else now) - last.at <= meter.gap_limit)
+
+  // If the second is in a gap, it's the one that starts at the reading before it.
+  if reading_by(state, meter_id, at) is some(first) {
+    next = reading_from(state, meter_id, at + 1)
+    prove reading_from(state, meter_id, first.at + 1) == next
+    to = next?.at else meter.ends else now
+    gap = Gap { from: first.at, to: min(to, meter.ends else to) }
+    prove if to - first.at > meter.gap_limit {
+      is_stored_gap(state, meter_id, meter, gap) or is_silence(state, meter_id, meter, now, gap)
+    }
+  }
+}
+
+// Whatever a meter reports, no time from its end onwards is charged for or shown as a gap.
+pub proof fn nothing_follows_the_end(state: State, meter_id: Str, meter: Meter, now: Int, at: Int) {
+  require meter.ends is some(end) and end <= at
+  claim metered(state, meter_id, meter, at) == 0
+  claim not is_unbilled(state, meter_id, meter, now, at)
+}
+
 // Returns a meter's readings in the span, with the nearest one on each side, so that an interval or
 // a gap that crosses either end is whole.
 pub fn series(state: State, meter_id: Str, meter: Meter, span: Span) -> Series {
