@@ -63,7 +63,8 @@ fn largest_calendar() -> Text {
 }
 
 // Registers a meter, and has it report a megawatt every `step` seconds, all through December.
-fn report_month(url: Url, staff: web.Client, member_id: Str, step: Int) {
+// Returns its id.
+fn report_month(url: Url, staff: web.Client, member_id: Str, step: Int) -> Text {
   body = `{"label":"mill","gap_limit_seconds":60}`
   id = staff.post_json<NewMeter>("/members/{member_id}/meters", body).id
   meter = client(url, staff.post_json<NewKey>("/meters/{id}/key", "\{}").key)
@@ -73,6 +74,8 @@ fn report_month(url: Url, staff: web.Client, member_id: Str, step: Int) {
     receipt = meter.post_json<Receipt>("/readings", json.encode(Batch { readings }))
     if receipt.added != batch.size { panic("some readings weren't added") }
   }
+
+  id
 }
 
 fn main() {
@@ -85,18 +88,24 @@ fn main() {
   put(staff, "/tariffs/home/calendars/2025-12-01", largest_calendar())
   put(staff, "/members/{ann}/tariffs/2025-12", `{"tariff":"home"}`)
 
-  // One meter has as many readings as a month can hold, and the other has as many gaps.
-  report_month(url, staff, ann, 1)
-  report_month(url, staff, ann, 61)
+  // One meter has as many readings as a month can hold, and the other has as many gaps. That one's
+  // last reading is 12 seconds before January, so its silence counts as one more.
+  busiest = report_month(url, staff, ann, 1)
+  _ = report_month(url, staff, ann, 61)
+  gaps = month_seconds / 61 + 1
 
   // The readings are really on the disk.
   _ = exec.stop(server, :kill, 0s)
   server = start()
   statement = staff.get_json<Statement>("/members/{ann}/statements/2025-12")
   if statement.total.milliwatt_seconds != 1_000_000_000 * month_seconds { panic("wrong energy") }
-  if statement.unbilled != [Unbilled { gaps: month_seconds / 61 }] { panic("wrong gaps") }
+  if statement.unbilled != [Unbilled { gaps }] { panic("wrong gaps") }
 
   gap_rows = staff.get("/members/{ann}/gaps/2025-12/csv").body.count(byte => byte == '\n')
-  if gap_rows != 1 + month_seconds / 61 { panic("wrong gap list") }
+  if gap_rows != 1 + gaps { panic("wrong gap list") }
+
+  put(staff, "/meters/{busiest}/end", `{"at":"2025-12-31T00:00:00Z"}`)
+  ended = staff.get_json<Statement>("/members/{ann}/statements/2025-12")
+  if ended.total.milliwatt_seconds != 1_000_000_000 * 30 * 86_400 { panic("billed past the end") }
   if exec.stop(server, :term, 10s) is not :exited(0) { panic("the server didn't stop cleanly") }
 }
