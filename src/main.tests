@@ -1,5 +1,4 @@
 // These tests run the real server on a simulated network, disk and clock. It starts on 2027-03-01.
-import arrays
 import csv
 import json
 import random { Rng }
@@ -654,9 +653,8 @@ fn next_second() -> Moment {
 fn Member.unbilled(self, month: Str) -> List<Text> {
   shown = @client.get("{@path}/statements/{month}")
   List.filled_by(shown.int_at("unbilled.size"), i => {
-    [label, gaps, seconds] =
-      arrays.map(["label", "gaps", "seconds"], name => shown.text_at("unbilled.{i}.{name}"))
-    "{label}: {gaps} for {seconds} s"
+    (gaps, seconds) = (shown.int_at("unbilled.{i}.gaps"), shown.int_at("unbilled.{i}.seconds"))
+    "{shown.text_at("unbilled.{i}.label")}: {gaps} for {seconds} s"
   })
 }
 
@@ -669,10 +667,10 @@ fn Member.gaps(self, meter: Device, month: Str) -> List<Text> {
 }
 
 // The counts of open, superseded and silent gaps, for each meter on the staff's list.
-fn staff_counts(staff: TestClient, month: Str) -> List<[Int; 3]> {
+fn staff_counts(staff: TestClient, month: Str) -> List<List<Int>> {
   shown = staff.get("/gaps/{month}")
   List.filled_by(shown.int_at("meters.size"), i => {
-    arrays.map(["open", "superseded", "silent"], name => shown.int_at("meters.{i}.{name}"))
+    ["open", "superseded", "silent"].map(name => shown.int_at("meters.{i}.{name}"))
   })
 }
 
