@@ -87,61 +87,75 @@ call $staff GET /members/$ann/gaps/2026-01/csv
 | `POST /meters/:meter/settlements` | Staff | Settles a gap with a note |
 | `GET /healthz` | Anyone | Says whether the server is ready |
 
+The staff's list, `GET /gaps/:month`, may read all of the month's readings, however small the page. That
+took 12 seconds for 54 million. At that rate it would pass its limit of five minutes at a little over a
+billion, which is about 500 meters that report every second.
+
 ## What's proved, and what's tested
 
 Proved of a statement, whatever is stored:
 
 - Each line has the energy of just those seconds of the month in which its window and price applied,
-  going by the stored readings of all the member's meters and no others. It's priced to the nearest
-  cent, and no two lines have the same window and price.
-- The total has all of the month's energy, and its money and milliwatt-seconds are the sums of the lines.
+  going by the stored readings of all the member's meters and no others, each until its end of service.
+  It's priced to the nearest cent, and no two lines have the same window and price.
+- The total has all of that energy, and its money and milliwatt-seconds are the sums of the lines.
 - The tariff is the one that was entered for that month, or else for the nearest month before it. Each
   day has the calendar that took effect most recently. Each minute has the price of a window that's open
   then by the local clock, or the base price if none is.
 - The check for overlapping windows finds every overlap, and nothing else.
-- Each meter that has a gap in the month is listed once, with the month's seconds that lie in its gaps.
+- Each meter that has a gap or is silent in the month is listed once, with the month's seconds that lie
+  in its gaps or its silence.
 - Given where the month begins and ends, it's refused only if there's no tariff or no calendar.
 
 Proved of readings and gaps:
 
 - An interval's energy is its mean power times its length, rounded down to a milliwatt-second. Its
-  pieces add up to exactly that, apart from any that belong to another month, and none is negative.
+  pieces add up to exactly that, apart from any that belong to another month or follow the meter's end,
+  and none is negative.
 - A month is cut into periods with no holes or overlaps, the rate is the same in every minute of a
   period, and each period gets just the energy between its own two ends.
-- A meter's gap list has every two consecutive stored readings that are over the limit apart and reach
-  into the month, once each, as open or settled. All else on it is a superseded settlement. No second
-  inside a gap has any energy to bill.
+- A meter's gap list has each gap that reaches into the month once, as open or settled. A gap lies
+  between two consecutive stored readings that are over the limit apart, and stops at the meter's end,
+  or it runs from the last reading to an end that's over the limit later. A meter with no end is listed as
+  silent just when its last reading is over the limit ago. All else on the list is a superseded settlement.
+- From a meter's first reading until its end, or until now, every second is either billed or in a gap
+  or a silence, and never both. Only a last stretch that's no longer than the limit is neither.
+- No second from a meter's end onwards is billed, or is in a gap or a silence.
 - Saving a batch leaves each instant with the lowest power that has been reported for it. So the same
   readings give the same energy and gaps, however they're ordered, split into batches or repeated.
 
 Proved of access:
 
-- No route can alter or remove a meter or a settlement, remove a reading, raise an instant's lowest power
-  or lower its highest. Only a meter's own key adds to its readings, and only staff register meters,
-  settle gaps, or change calendars and members' tariffs. These are checked on every change too.
+- No route can remove a meter or change anything of it but its end, alter or remove a settlement, remove
+  a reading, raise an instant's lowest power or lower its highest. Only a meter's own key adds to its
+  readings, and only staff register meters, change their ends, settle gaps, or change calendars and
+  members' tariffs. These are checked on every change too.
 - The check that guards an account or a meter lets in its member and staff, and nobody else. To a member,
   it answers for someone else's meter exactly as for one that doesn't exist.
 
 The proofs run from a batch that has been parsed to the stored rows, and from those to the figures of a
 statement or a gap list. They cover calls that return, so they don't rule out a panic or a timeout. They
-take the store's word for its tables, the server library's for who the caller is, and the time zone
-library's for the local clock. Its rules are built in, so rebuild with newer ones if your clocks' dates
-change. Nothing shows that a meter's readings are true or complete.
+take the store's word for its tables, the server library's for who the caller is and whether they're still
+staff, and the time zone library's for the local clock. Its rules are built in, so rebuild with newer ones
+if your clocks' dates change. Nothing shows that a meter's readings are true or complete.
 
 Checked at run time, and tested: a member has at most 20 meters, and readings and calendars come out
 of the store in order of time.
 
 Only tested:
 
-- The routes around the proved code: reading a request, passing on the right member, meter and month,
-  refusing a bad calendar or settlement, and writing JSON and CSV. src/main.tests compares statements
-  and gap lists, in both forms, with an independent model after random edits, readings and settlements.
+- The routes around the proved code: reading a request, passing on the right member, meter, month and
+  time of the request, saving an end, removing a tariff, refusing a bad calendar, end or settlement, and
+  writing JSON and CSV. src/main.tests compares statements and gap lists, in both forms, with an
+  independent model after random edits, readings, ends and settlements.
 - Where a month begins and ends, including when the clocks change. There's no statement for 9999-12.
 - The kWh figures, a statement's count of gaps, its lines that have no energy, the order of lines and
-  gaps, a receipt's three counts, the highest power shown for an instant, and the staff's list of open gaps.
+  gaps, a receipt's three counts, the highest power shown for an instant, and the staff's list.
 - That readings sent at the same time give the same bill as those sent in order.
 - That every route makes its access check, and that no reply to another member, a meter or a stranger
-  changes with a member's meters, readings, settlements or tariffs. How long a reply takes isn't tested.
+  changes with a member's meters, readings, ends, settlements or tariffs. How long a reply takes isn't tested.
+- That a leaver loses the staff's access, even if the server crashes or its disk fails as it starts, and
+  that a new password ends every session. Meter keys outlast both.
 - That a revoked key stops working, and that acknowledged readings survive crashes and disk faults.
 - Size. The largest calendar and batch are accepted, even indented. test/run.stet bills one meter's month
   with a reading every second, which takes about a second. A report takes longer for each such meter.

@@ -24,8 +24,8 @@ indented, with times to the microsecond. Both are within the documented limits, 
 
 ### For the owner to decide
 
-The spec doesn't settle these, so they're unchanged. The costliest are first, and NOTES.md has the
-questions. The figures are for a steady 2 kW, read every 15 minutes, which comes to 204.00 for the month.
+The owner has since decided these, and NOTES.md has the rules as they are now. What follows is as the
+review found it, with the costliest first. The figures are for a steady 2 kW, read every 15 minutes, which comes to 204.00 for the month.
 
 1. **Whoever holds a meter's key can erase its bill, and nothing is flagged.** Adding a 0 W reading one
    second either side of each real one took the bill to 0.22. No reading conflicts, so the receipt, the

@@ -86,6 +86,7 @@ fn gaps_in(state: State, meter_id: Str, meter: Meter, span: Span, now: Second) -
     listed.gap.reaches(span) and is_true(state, meter_id, meter, now, listed)
   }
 
+  // For one second, a silence can have the same two ends as a superseded settlement.
   claim result.all_distinct(listed => (listed.gap, listed.status is :silent))
 
   gaps = history.series(state, meter_id, meter, span).gaps(span)
