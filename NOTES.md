@@ -17,8 +17,8 @@
 4. My bill is the same whatever order my readings arrive in, and however often they're resent.
 5. My statement's total is the sum of its lines.
 6. Only my meter's own current key can add to its readings, and a reading that was acknowledged is kept.
-7. Only staff and I can see my readings and bills, and only staff can change tariffs, register meters
-   or settle gaps.
+7. Only staff and I can see my readings and bills, and only staff can change tariffs, register meters,
+   end their service or settle gaps.
 8. From my meter's first reading until its end of service, or until now, every second is either billed or
    shown as a gap, and never both. Only a last stretch no longer than its gap limit may be neither.
 9. I'm never billed for time after my meter's service ended.
