@@ -2,11 +2,11 @@
 
 ## Open questions about the spec
 
-- **Should a leaver's meter keys be replaced?** They stay, as the owner asked. So someone who kept a copy
-  of a key that they issued can still alter that meter's bills, until staff issue a new one.
-- **Should a meter on the wrong member be hidden from them?** Ending it before its first reading clears
-  their bill, but they can still list its readings, including any that come until its key is revoked.
-- **Should a meter that has ended count towards a member's 20?** Here it does, since its end can be removed.
+- **Does a month that was billed and then wholly refunded still need a tariff?** Here it doesn't:
+  "anything already billed" is what's left after corrections. Nor does a closed month whose statement
+  only carried corrections for other months. Neither has any money left to lose.
+- **Should the first close be confirmed?** It may be of any month and can't be undone. So after a slip
+  such as 2016-01 for 2026-01, staff have to close every month in between, and those before stay open.
 
 ## Rules that must always hold
 
@@ -18,11 +18,17 @@
 5. My statement's total is the sum of its lines.
 6. Only my meter's own current key can add to its readings, and a reading that was acknowledged is kept.
 7. Only staff and I can see my readings and bills, and only staff can change tariffs, register meters,
-   end their service or settle gaps.
+   end their service, settle gaps, withdraw settlements or close a month.
 8. From my meter's first reading until its end of service, or until now, every second is either billed or
    shown as a gap, and never both. Only a last stretch no longer than its gap limit may be neither.
 9. I'm never billed for time after my meter's service ended.
 10. Only current staff can do what staff do.
+11. A closed statement never changes.
+12. After each close, the dues on my closed statements add up to exactly what the closed months cost me,
+    by everything known at that moment. Nothing is lost or billed twice.
+13. Counting corrections, I never pay both a gap's charge and for energy inside that gap.
+
+For a closed month, the rules about my bill apply to its statement together with its corrections.
 
 ## Other rules
 
@@ -32,9 +38,36 @@ The owner's answers to the review's questions:
 - The lowest of two values for an instant is billed. The highest is shown only in the meter's readings.
 - Exports and negative prices are refused.
 - The staff's list may read the whole month.
-- For now, settling a gap is just a note, which adds no money or energy to a statement.
-- For now, months stay open. So a late reading, or a change to a calendar, a tariff or a meter's end,
-  changes a statement that was already downloaded.
+
+The owner's answers to later questions:
+
+- A leaver's meter keys stay, so whoever kept a copy can alter that meter's bills until it's replaced.
+- A meter on the wrong member isn't hidden from them. They can list its readings even once it has ended.
+- A meter that has ended counts towards a member's 20.
+
+Closing a month:
+
+- A close freezes every member's statement, or none, for good. Gaps don't prevent it, and gap lists stay live.
+- A member who had no statement then, or joined later, gets 409 `not_issued`, and counts as billed nothing.
+- The first close may be of any month. Earlier ones stay open, and are never corrected. Later ones close in order.
+- A refusal is 409, with the first that applies of `already_closed`, `not_ended` (by the local clock),
+  `out_of_order` and `unpriced`.
+- `unpriced` means that this month or a closed one lacks a tariff or a calendar, though it has energy, a
+  charge, a correction or anything already billed. Its `member`, `member_id` and `month` give the first
+  such member by name, and their oldest such month.
+
+Charges, corrections and what's due:
+
+- A settlement's `amount` is 0 to 1,000,000 with up to two decimals, and is 0 if it's left out.
+- While its gap is `settled`, an amount above 0 is a charge in the month that holds the gap's last second.
+  Charges are in order of `from` and then `meter`. They add no energy, and the gap is still shown.
+- A superseded settlement still shows its amount, but charges nothing.
+- Only the statement for the month after the last closed one has new corrections, oldest first. Each is what
+  a closed month's total and charges would come to now, less what closed statements have billed for it.
+  It's left out if its energy and its amount are both zero, or while that month can't be priced.
+- `due` is the total's amount plus the charges and corrections, and may be negative.
+- A download ends with its `charge` rows, its `correction` rows and `due`. A correction has no kWh figure.
+- The download of all members leaves out those who have no statement. Its order of names ignores case.
 
 Silence and the end of service:
 
@@ -70,18 +103,18 @@ The rest:
   runs into the next day, so the end of a day is written 00:00. Its `days` are those on which it starts.
 - A calendar has up to 200 windows, which can't overlap. Time outside them is the window "base".
 - Windows follow the local clock, so one in a repeated hour applies twice, and one in a skipped hour
-  doesn't apply. Changing `TIME_ZONE` restates every month.
+  doesn't apply. Changing `TIME_ZONE` restates every open month, and corrects the closed ones.
 - A calendar takes over at local midnight, even in the middle of an overnight window.
 - A price is per kWh, from 0 to 100,000 with up to five decimals, in a currency that has two.
 - A statement has one line for each window name and price in force that month, across all the member's
   meters. Each line is rounded once, with half a cent going up. Its kWh figure is rounded for display.
-- A statement gets 409 unless the member has a tariff for the month, and that has a calendar in force on
-  the month's first day.
+- An open month's statement gets 409 unless the member has a tariff for the month, and that has a calendar
+  in force on the month's first day.
 - Once a member's tariff for a month is removed, the entry before it applies, if there is one.
 - A gap that crosses months is listed whole in each. A statement counts only its own month's seconds.
-- A settlement names both ends of a current gap, and is final. A late reading inside that gap is billed
-  as usual: the settlement then shows as `superseded`, and any gap that's left is open again.
-  A superseded settlement keeps its meter on the staff's list.
+- A settlement names both ends of a current gap. It can be withdrawn, but not edited. A late reading inside
+  that gap is billed as usual: the settlement then shows as `superseded`, and any gap that's left is open
+  again. A superseded settlement keeps its meter on the staff's list until it's withdrawn.
 - Anyone may sign up, but has no meter until staff register one. Accounts and meters are never deleted.
 - A member has at most 20 meters, and a meter's label at most 100 bytes.
 - Staff send their password to issue a key, unless they logged in during the last ten minutes.
