@@ -7,12 +7,13 @@ import server/http { Created, MaybeStaff, Reply, Request, Response, Staff }
 import server/sheets
 import server/verbs { Verbs }
 import ./access
+import ./bill { Money }
 import ./energy { Second }
 import ./history { is_silence, is_stored_gap }
 import ./paging { Paging }
 import ./reports
 import ./series { Gap }
-import ./state { database, Meter, Note, Settlement, State }
+import ./state { database, AgreedAmount, Meter, Note, Settlement, State }
 import ./timeline { Span }
 import ./units { Instant, instant }
 
@@ -30,7 +31,7 @@ pub fn add_routes(edit router: http.Router<Text>) {
 // is the time since the meter's last reading.
 type Status = open | settled | superseded | silent
 
-data SettlementView { note: Text, by: Text, at: Moment }
+data SettlementView { note: Text, by: Text, at: Moment, amount: Money }
 
 // A gap that crosses into another month is shown whole in both.
 data GapView is Json {
@@ -50,7 +51,12 @@ fn view(listed: Listed) -> GapView {
     to: instant(gap.to),
     seconds: gap.to - gap.from,
     status,
-    settlement: settlement.map(it => SettlementView { note: it.note, by: it.by, at: it.at }),
+    settlement: settlement.map(it => SettlementView {
+      note: it.note,
+      by: it.by,
+      at: it.at,
+      amount: it.amount,
+    }),
   }
 }
 
@@ -158,11 +164,13 @@ fn download(who: MaybeStaff<Text>, request: Request, member: Str, month: YearMon
   database.read(request, state => {
     var sheet =
       csv.Writer.for_people(',', [:words, :words, :general, :general, :general, :general, :words])
-    sheet.write_row(["meter", "label", "from", "to", "seconds", "status", "note"])
+    sheet.write_row(["meter", "label", "from", "to", "seconds", "status", "note", "amount"])
     for (id, meter) in account.meters(state) {
       for gap in gaps_in(state, id, meter, span, now).map(view) {
         (seconds, note) = ("{gap.seconds}", gap.settlement?.note else "")
-        sheet.write_row([id, meter.label, "{gap.from}", "{gap.to}", seconds, gap.status.name, note])
+        (from, to) = ("{gap.from}", "{gap.to}")
+        amount = gap.settlement?.amount.text() else ""
+        sheet.write_row([id, meter.label, from, to, seconds, gap.status.name, note, amount])
       }
     }
 
@@ -195,7 +203,7 @@ fn list_meters_with_open_gaps(
   })
 }
 
-data NewSettlement is Json { from: Instant, to: Instant, note: Note }
+data NewSettlement is Json { from: Instant, to: Instant, note: Note, amount: AgreedAmount = 0 }
 
 // The request names both ends, so it fails if the gap has changed since staff saw it.
 fn settle(staff: Staff<Text>, request: Request, meter: Str, new: NewSettlement) -> Response {
@@ -209,7 +217,7 @@ fn settle(staff: Staff<Text>, request: Request, meter: Str, new: NewSettlement) 
       fail error.conflict("that gap has been settled", code: "already_settled")
     }
 
-    settlement = Settlement { note: new.note, by: tx.user_id, at: tx.now }
+    settlement = Settlement { note: new.note, by: tx.user_id, at: tx.now, amount: new.amount }
     state.settlements.insert((meter, gap.from, gap.to), settlement)
     Created(view(Listed { gap, status: :settled, settlement })).respond()
   })

@@ -9,6 +9,7 @@ import server/access_test { Customer }
 import server/request_search
 import server/scenarios { Reply, TestClient, anonymous, as_user, kill, power_loss, start, wait }
 import server/two_worlds
+import ./bill { Money }
 import ./model { Books, Month }
 
 fn with_server(scenario: fn()) { in_zone("UTC", scenario) }
@@ -470,10 +471,10 @@ test "statements and gaps download as CSV, in which no cell runs as a formula" w
     ]
 
     now = time.Timestamp.of(next_second())
-    silence = "2027-{to}Z|{now}|{now.moment().seconds() - 1_799_092_800}|silent|"
+    silence = "2027-{to}Z|{now}|{now.moment().seconds() - 1_799_092_800}|silent||"
     expect rows_of(ann.client.get("{ann.path}/gaps/2027-01/csv")) == [
-      "meter|label|from|to|seconds|status|note",
-      "{meter.id()}|'=shed|2027-{from}Z|2027-{to}Z|9000|settled|power cut, waived",
+      "meter|label|from|to|seconds|status|note|amount",
+      "{meter.id()}|'=shed|2027-{from}Z|2027-{to}Z|9000|settled|power cut, waived|0.00",
       "{meter.id()}|'=shed|{silence}",
     ]
   })
@@ -696,7 +697,7 @@ test "a silent meter is shown in each month from its last reading until now" wit
     expect ann.client.get("{meter.path}/gaps/2026-01").json_at("gaps")
       == "[\{\"from\":\"{from}\",\"to\":\"{time.Timestamp.of(now)}\",\"seconds\":{seconds},\"status\":\"silent\"}]"
     expect rows_of(ann.client.get("{ann.path}/gaps/2026-01/csv"))[1..]
-      == ["{id}|A|{from}|{time.Timestamp.of(now)}|{seconds}|silent|"]
+      == ["{id}|A|{from}|{time.Timestamp.of(now)}|{seconds}|silent||"]
     expect ann.unbilled("2027-03") == ["A: 1 for {now.seconds() % 86_400} s"]
     expect settle_between(staff, meter, from, "{now}").text_at("error") == "not_a_gap"
   })
@@ -866,6 +867,32 @@ test "a gap that's settled as its end is moved is never left looking settled" wi
 
     expect statuses == [201, 200] or statuses == [409, 200]
     expect staff_counts(staff, "2026-01") == [[1, if statuses[0] == 201 { 1 } else { 0 }, 0]]
+  })
+}
+
+fn settle_for(staff: TestClient, meter: Device, from: Str, to: Str, amount: Str) -> Reply {
+  body = "\{\"from\":\"{from}\",\"to\":\"{to}\",\"note\":\"agreed\",\"amount\":{amount}}"
+  staff.post("{meter.path}/settlements", body)
+}
+
+// The last of the readings that `one_day` posts.
+const day_ends = "2026-01-11T00:00:00Z"
+
+test "a settlement's amount is whole cents up to a million, and is shown with it" with scenarios {
+  amount = each("0.00", "12.50", "1000000.00")
+  with_server(() => {
+    OneDay { staff, ann, meter } = one_day()
+    to = "2026-02-01T00:00:00Z"
+    meter.read_2_kw(from: to, count: 1)
+    for bad in ["-1", "0.001", "1000000.01"] {
+      expect settle_for(staff, meter, day_ends, to, bad).status() == 400
+    }
+
+    settled = settle_for(staff, meter, day_ends, to, amount)
+    expect settled.status() == 201 and settled.json_at("settlement.amount") == amount
+    expect ann.client.get("{meter.path}/gaps/2026-01").json_at("gaps.0") == settled.body
+    expect rows_of(ann.client.get("{ann.path}/gaps/2026-01/csv"))[1..]
+      == ["{meter.id()}|A|{day_ends}|{to}|1814400|settled|agreed|{amount}"]
   })
 }
 
@@ -1111,16 +1138,19 @@ fn Household.try_to_settle(edit self, staff: TestClient, edit rng: Rng) {
   edit meter = @books.meters[which]
   (from, next) = rng.choice(meter.stretches() + meter.all_gaps()) else return
   to = if rng.chance(0.8) { next } else { pick(edit rng, meter.reports).0 }
-  note = "note {rng.below(1000)}"
+  (note, cents) = ("note {rng.below(1000)}", pick(edit rng, [0, 1, 1250, 100_000_000]))
   body = json.object().put("from", timestamp(from)).put("to", timestamp(to)).put("note", note)
-  reply = staff.post("{@devices[which].path}/settlements", body.finish())
+  reply = staff.post(
+    "{@devices[which].path}/settlements",
+    body.put("amount", Money.units(cents)).finish(),
+  )
   if not meter.is_gap(from, to) {
     expect reply.text_at("error") == "not_a_gap"
-  } else if meter.notes.has((from, to)) {
+  } else if meter.settlements.has((from, to)) {
     expect reply.text_at("error") == "already_settled"
   } else {
     expect reply.status() == 201
-    meter.notes[(from, to)] = note
+    meter.settlements[(from, to)] = model.Settlement { note, cents }
   }
 }
 
@@ -1136,7 +1166,8 @@ fn Household.expect_gaps(self, staff: TestClient, month: Month) {
       cells = "{timestamp(gap.from)}|{timestamp(gap.to)}|{gap.to - gap.from}|{gap.status}"
       fields = ["from", "to", "seconds", "status"].map(name => shown.text_at("gaps.{i}.{name}"))
       expect fields.join("|") == cells
-      rows.push("{id}|{meter.label}|{cells}|{gap.note}")
+      agreed = gap.settlement.map(it => "{it.note}|{decimal(it.cents, 2)}") else "|"
+      rows.push("{id}|{meter.label}|{cells}|{agreed}")
     }
 
     counts = ["open", "superseded", "silent"].map(status => gaps.count(gap => gap.status == status))

@@ -32,12 +32,14 @@ fn Month.end(self) -> Int { midnight(@first_day + @days) }
 pub data Window { name: Text, days: List<Int>, from: Int, minutes: Int, price: Int }
 pub data Calendar { base_price: Int, windows: List<Window> }
 
+pub data Settlement { note: Text, cents: Int }
+
 pub data Meter {
   label: Text,
   gap_limit: Int,
-  reports: List<(Int, Int)> = [],        // every time and power, in milliwatts, that it has posted
-  notes: Map<(Int, Int), Text> = Map(),  // by the ends of the gap that was settled
-  end: Int? = none,                      // of its service
+  reports: List<(Int, Int)> = [],  // every time and power, in milliwatts, that it has posted
+  settlements: Map<(Int, Int), Settlement> = Map(),  // by the ends of the gap
+  end: Int? = none,  // of its service
 }
 
 pub data Books {
@@ -120,20 +122,19 @@ fn Meter.silence(self, month: Month, now: Int) -> (Int, Int)? {
   if now - last > @gap_limit and month.overlaps(last, now) { (last, now) } else { none }
 }
 
-pub data Listed { from: Int, to: Int, status: Text, note: Text }
+pub data Listed { from: Int, to: Int, status: Text, settlement: Settlement? = none }
 
 // The month's gaps, along with those that were settled and are no longer gaps, and any silence.
 pub fn Meter.gap_list(self, month: Month, now: Int) -> List<Listed> {
   var ends = Set.of(@gaps(month))
-  ends.extend(@notes.keys().filter(((from, to)) => month.overlaps(from, to)))
+  ends.extend(@settlements.keys().filter(((from, to)) => month.overlaps(from, to)))
   var listed = ends.keys().sorted().map(((from, to)) => {
-    note = @notes.get((from, to)) else return Listed { from, to, status: "open", note: "" }
-    Listed { from, to, status: if @is_gap(from, to) { "settled" } else { "superseded" }, note }
+    settlement = @settlements.get((from, to)) else return Listed { from, to, status: "open" }
+    status: Text = if @is_gap(from, to) { "settled" } else { "superseded" }
+    Listed { from, to, status, settlement }
   })
 
-  if @silence(month, now) is some((from, to)) {
-    listed.push(Listed { from, to, status: "silent", note: "" })
-  }
+  if @silence(month, now) is some((from, to)) { listed.push(Listed { from, to, status: "silent" }) }
 
   listed
 }

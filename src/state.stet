@@ -3,6 +3,7 @@ import time { Date, YearMonth }
 import server/api_keys
 import server/saved_state { Tx }
 import server/store
+import ./bill { Money }
 import ./calendar { Calendar }
 import ./energy { GapLimit, Milliwatts, Second }
 
@@ -34,8 +35,10 @@ pub data Reported { lowest: Milliwatts, highest: Milliwatts } where lowest <= hi
 
 pub type Note = Text where 1 <= it.char_count() <= 1000
 
+pub type AgreedAmount = Money where 0 <= it <= 1_000_000
+
 // How a gap was dealt with, when, and the id of the staff member who recorded that.
-pub data Settlement { note: Note, by: Text, at: Moment }
+pub data Settlement { note: Note, by: Text, at: Moment, amount: AgreedAmount = 0 }
 
 pub type State {
   pub meters: store.Table<Text, Meter, store.InMemory, MeterIndexes> = store.Table(),
