@@ -19,6 +19,7 @@ import ./units { Instant, instant }
 
 pub fn add_routes(edit router: http.Router<Text>) {
   router.write("POST /meters/:meter/settlements", settle)
+  router.write("POST /meters/:meter/settlements/withdraw", withdraw)
   router.with(reports.options, group => {
     group.read("GET /meters/:meter/gaps/:month", list)
     group.read("GET /members/:member/gaps/:month/csv", download)
@@ -27,8 +28,8 @@ pub fn add_routes(edit router: http.Router<Text>) {
 }
 
 // `superseded` means that it was settled, and then a late reading or the meter's end changed it.
-// It's no longer a gap, but stays listed so that staff can undo whatever they had agreed. `silent`
-// is the time since the meter's last reading.
+// It's no longer a gap, but stays listed until staff withdraw the settlement. `silent` is the time
+// since the meter's last reading.
 type Status = open | settled | superseded | silent
 
 data SettlementView { note: Text, by: Text, at: Moment, amount: Money }
@@ -220,5 +221,16 @@ fn settle(staff: Staff<Text>, request: Request, meter: Str, new: NewSettlement) 
     settlement = Settlement { note: new.note, by: tx.user_id, at: tx.now, amount: new.amount }
     state.settlements.insert((meter, gap.from, gap.to), settlement)
     Created(view(Listed { gap, status: :settled, settlement })).respond()
+  })
+}
+
+data GapEnds is Json { from: Instant, to: Instant }
+
+fn withdraw(staff: Staff<Text>, request: Request, meter: Str, ends: GapEnds) -> Response {
+  (from, to) = (ends.from.moment().seconds(), ends.to.moment().seconds())
+  database.write(request, staff, (state, _) => {
+    if not state.settlements.has((meter, from, to)) { fail error.not_found() }
+    state.settlements.remove((meter, from, to))
+    http.empty(204)
   })
 }

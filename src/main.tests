@@ -896,6 +896,34 @@ test "a settlement's amount is whole cents up to a million, and is shown with it
   })
 }
 
+fn withdraw(client: TestClient, meter: Device, from: Str, to: Str) -> Reply {
+  body = json.object().put("from", from).put("to", to)
+  client.post("{meter.path}/settlements/withdraw", body.finish())
+}
+
+test "staff withdraw a settlement, whether or not it's superseded" with scenarios {
+  with_server(() => {
+    OneDay { staff, ann, meter } = one_day()
+    to = "2026-01-11T02:00:00Z"
+    meter.read_2_kw(from: to, count: 1)
+    expect withdraw(staff, meter, day_ends, to).status() == 404
+    _ = settle_for(staff, meter, day_ends, to, "100")
+    expect withdraw(ann.client, meter, day_ends, to).status() == 403
+    expect withdraw(meter.client, meter, day_ends, to).status() == 401
+    expect withdraw(staff, meter, day_ends, "2026-01-11T02:00:01Z").status() == 404
+    expect withdraw(staff, Device { ..meter, path: "/meters/none" }, day_ends, to).status() == 404
+    expect withdraw(staff, meter, day_ends, to).status() == 204
+    expect staff_counts(staff, "2026-01") == [[1, 0, 1]]
+
+    expect settle_for(staff, meter, day_ends, to, "1").status() == 201
+    meter.read_2_kw(from: "2026-01-11T00:15:00Z", count: 7)
+    expect staff_counts(staff, "2026-01") == [[0, 1, 1]]
+    expect withdraw(staff, meter, day_ends, to).status() == 204
+    expect staff_counts(staff, "2026-01") == [[0, 0, 1]]
+    expect withdraw(staff, meter, day_ends, to).status() == 404
+  })
+}
+
 // A calendar whose windows have this name, and are open for seven minutes each, every day.
 fn calendar_with(count: Int, name: Str) -> Text {
   windows = List.filled_by(count, i => {
@@ -1083,7 +1111,7 @@ fn Household.change(edit self, staff: TestClient, edit rng: Rng) {
   calendar_path = "/tariffs/{tariff}/calendars/{date_of(day)}"
   first_day = pick(edit rng, [-365, -30, 0, 31, 61])
   enrollment_path = "{@member.path}/tariffs/{date_of(first_day).year_month()}"
-  match rng.below(20) {
+  match rng.below(21) {
     0..=3 => {
       calendar = draw_calendar(edit rng)
       expect staff.put(calendar_path, calendar_json(calendar)).status() == 200
@@ -1105,6 +1133,7 @@ fn Household.change(edit self, staff: TestClient, edit rng: Rng) {
     }
     8..=10 => @try_to_settle(staff, edit rng)
     11..=13 => @change_end(staff, edit rng)
+    14 => @withdraw_one(staff, edit rng)
     else => {
       (which, reports) = (rng.below(2), draw_reports(edit rng))
       @devices[which].report(reports)
@@ -1152,6 +1181,13 @@ fn Household.try_to_settle(edit self, staff: TestClient, edit rng: Rng) {
     expect reply.status() == 201
     meter.settlements[(from, to)] = model.Settlement { note, cents }
   }
+}
+
+fn Household.withdraw_one(edit self, staff: TestClient, edit rng: Rng) {
+  which = rng.below(2)
+  (from, to) = rng.choice(@books.meters[which].settlements.keys()) else return
+  expect withdraw(staff, @devices[which], timestamp(from), timestamp(to)).status() == 204
+  _ = @books.meters[which].settlements.swap_remove((from, to))
 }
 
 fn Household.expect_gaps(self, staff: TestClient, month: Month) {
@@ -1271,6 +1307,8 @@ fn set_up_customer(name: Str) -> Customer {
   _ = meter.post(times.map(at => (at, 1000)))
   _ = member.gap_statuses(meter, "01")
   _ = settle(staff, meter, "01-04T17:30:00", "01-04T20:00:00", name)
+  _ = settle(staff, meter, "01-04T20:00:00", "01-04T23:00:00", name)
+  _ = withdraw(staff, meter, "2027-01-04T20:00:00Z", "2027-01-04T23:00:00Z")
   _ = member.gap_statuses(meter, "01")
   _ = member.statement("01")
   for report in ["statements", "gaps"] { _ = staff.get("{member.path}/{report}/2027-01/csv") }
@@ -1284,6 +1322,7 @@ fn set_up_customer(name: Str) -> Customer {
       "GET /members",
       "GET /gaps/:month",
       "/meters/:meter/settlements",
+      "/meters/:meter/settlements/withdraw",
       "PUT DELETE /members/:member/tariffs/:month",
       "POST /members/:member/meters",
       "/meters/:meter/key",

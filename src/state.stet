@@ -101,16 +101,16 @@ pub State is saved_state.Stored {
     proved require kept_by_own_key
 
     kept_staff_settle = tx.keeps_rule(
-      "only staff settle gaps",
+      "only staff settle gaps or withdraw settlements",
       settlements.all_changes(before.settlements, (_, _, _) => is_staff),
     )
     proved require kept_staff_settle
 
-    kept_settlements_final = tx.keeps_rule(
-      "a settlement is never changed or removed",
-      settlements.all_old_rows(before.settlements, _ => false),
+    kept_settlements_fixed = tx.keeps_rule(
+      "a settlement is never changed",
+      settlements.all_changes(before.settlements, (_, was, now) => was is none or now is none),
     )
-    proved require kept_settlements_final
+    proved require kept_settlements_fixed
 
     kept_staff_calendars = tx.keeps_rule(
       "only staff edit calendars",

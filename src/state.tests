@@ -72,10 +72,14 @@ test "only staff settle gaps" {
     == (role == staff_role)
 }
 
-test "a settlement is never changed or removed" {
-  reworded = Settlement { ..waived, note: "charged" }
-  expect not is_allowed(staff_role, state => state.settlements.put(("m", 0, 1000), reworded))
-  expect not is_allowed(staff_role, state => state.settlements.remove(("m", 0, 1000)))
+test "only staff withdraw a settlement" {
+  role = each(0, staff_role)
+  expect is_allowed(role, state => state.settlements.remove(("m", 0, 1000))) == (role == staff_role)
+}
+
+test "a settlement is never changed" {
+  changed = each(Settlement { ..waived, note: "charged" }, Settlement { ..waived, amount: 5 })
+  expect not is_allowed(staff_role, state => state.settlements.put(("m", 0, 1000), changed))
 }
 
 // Returns the first rule that a caller with the staff role breaks by this edit, when the meter "m"
