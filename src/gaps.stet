@@ -133,7 +133,7 @@ table status_of(is_gap: Bool, is_settled: Bool) -> Status {
   true  | false => :open
 }
 
-fn settled_gaps(state: State, meter_id: Str, span: Span) -> List<Gap> {
+pub fn settled_gaps(state: State, meter_id: Str, span: Span) -> List<Gap> {
   claim every gap: Gap {
     result.has(gap)
       == (gap.reaches(span) and state.settlements.row((meter_id, gap.from, gap.to)) is not none)

@@ -236,7 +236,8 @@ test "an interval that spans the evening price change is charged partly at each 
         + `{"window":"evening","price_per_kwh":0.40000,`
         + `"milliwatt_seconds":7200000000,"kwh":2.000000,"amount":0.80}],`
         + `"total":{"milliwatt_seconds":10800000000,"kwh":3.000000,"amount":0.90},"unbilled":[`
-        + "\{\"meter\":\"{meter.id()}\",\"label\":\"house\",\"gaps\":1,\"seconds\":2356200}]}"
+        + "\{\"meter\":\"{meter.id()}\",\"label\":\"house\",\"gaps\":1,\"seconds\":2356200}],"
+        + `"charges":[],"due":0.90}`
   })
 }
 
@@ -468,6 +469,7 @@ test "statements and gaps download as CSV, in which no cell runs as a formula" w
       "ann|2027-01|home|window|evening|0.40000|3600000000|1.000000|0.40|",
       "ann|2027-01|home|total|||7200000000|2.000000|0.50|",
       "ann|2027-01|home|unbilled|'=shed|||||{9000 + 27 * 86_400 + 4 * 3600}",
+      "ann|2027-01|home|due|||||0.50|",
     ]
 
     now = time.Timestamp.of(next_second())
@@ -896,6 +898,54 @@ test "a settlement's amount is whole cents up to a million, and is shown with it
   })
 }
 
+fn Member.statement_for(self, month: Str) -> Reply { @client.get("{@path}/statements/{month}") }
+
+fn Member.due(self, month: Str) -> Text { @statement_for(month).json_at("due") }
+
+test "a settled gap is charged in the month of its last second, and is still shown" with scenarios {
+  (to, charged, other, dues) = each(
+    ("2026-02-01T00:00:00Z", "2026-01", "2026-02", ["17.30", "0.00"]),
+    ("2026-02-01T00:00:01Z", "2026-02", "2026-01", ["4.80", "12.50"]),
+  )
+  with_server(() => {
+    OneDay { staff, ann, meter } = one_day()
+    meter.read_2_kw(from: to, count: 1)
+    expect settle_for(staff, meter, day_ends, to, "12.50").status() == 201
+    expect ann.amount("2026-01") == "4.80" and ann.unbilled("2026-01") == ["A: 1 for 1814400 s"]
+    expect ann.due("2026-01") == dues[0] and ann.due("2026-02") == dues[1]
+    expect ann.statement_for(other).json_at("charges") == "[]"
+    expect ann.statement_for(charged).json_at("charges")
+      == "[\{\"meter\":\"{meter.id()}\",\"label\":\"A\",\"from\":\"{day_ends}\",\"to\":\"{to}\",\"amount\":12.50}]"
+  })
+}
+
+test "charges are in order of time and then meter, and leave out what's waived or superseded"
+    with scenarios {
+  with_server(() => {
+    OneDay { staff, ann, .. } = one_day()
+    for (label, hour, amount) in [
+      ("B", 2, "1"),
+      ("=C", 1, "2"),
+      ("D", 2, "4"),
+      ("E", 1, "0"),
+      ("F", 1, "8"),
+    ] {
+      (meter, from, to) =
+        (install(staff, ann, label), "2026-01-05T0{hour}:00:00Z", "2026-01-06T00:00:00Z")
+      for at in [from[..], to] { meter.read_2_kw(from: at, count: 1) }
+      expect settle_for(staff, meter, from, to, amount).status() == 201
+      if label == "F" { meter.read_2_kw(from: "2026-01-05T12:00:00Z", count: 1) }
+    }
+
+    expect rows_of(staff.get("{ann.path}/statements/2026-01/csv"))[9..] == [
+      "ann|2026-01|flat|charge|'=C||||2.00|",
+      "ann|2026-01|flat|charge|B||||1.00|",
+      "ann|2026-01|flat|charge|D||||4.00|",
+      "ann|2026-01|flat|due|||||11.80|",
+    ]
+  })
+}
+
 fn withdraw(client: TestClient, meter: Device, from: Str, to: Str) -> Reply {
   body = json.object().put("from", from).put("to", to)
   client.post("{meter.path}/settlements/withdraw", body.finish())
@@ -1256,6 +1306,19 @@ fn Household.expect_statement(self, month: Month) {
     rows.push("{heading}|unbilled|{meter.label}|||||{seconds.sum()}")
   }
 
+  charges = @books.charges(month)
+  expect shown.int_at("charges.size") == charges.size
+  for i, charge in charges {
+    amount = decimal(charge.cents, 2)
+    expect ["label", "from", "to"].map(name => shown.text_at("charges.{i}.{name}"))
+      == [charge.label, timestamp(charge.from), timestamp(charge.to)]
+    expect shown.json_at("charges.{i}.amount") == amount
+    rows.push("{heading}|charge|{charge.label}||||{amount}|")
+  }
+
+  due = decimal(lines.sum(line => line.cents()) + charges.sum(charge => charge.cents), 2)
+  expect shown.json_at("due") == due
+  rows.push("{heading}|due|||||{due}|")
   expect rows_of(download)[1..] == rows
 }
 

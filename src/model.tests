@@ -145,6 +145,22 @@ pub fn Meter.unbilled(self, month: Month, now: Int) -> List<Int> {
   counted.map(gap => min(gap.to, month.end()) - max(gap.from, month.start()))
 }
 
+pub data Charge { label: Text, from: Int, to: Int, cents: Int }
+
+// The sort is stable, and the meters are in the order of their ids.
+pub fn Books.charges(self, month: Month) -> List<Charge> {
+  var charges = List<Charge>()
+  for meter in @meters {
+    for (from, to), settlement in meter.settlements {
+      if meter.is_gap(from, to) and settlement.cents > 0 and month.start() <= to - 1 < month.end() {
+        charges.push(Charge { label: meter.label, from, to, cents: settlement.cents })
+      }
+    }
+  }
+
+  charges.sorted_by(charge => charge.from)
+}
+
 // Goes a second at a time, at the power halfway through that second, and carries each fraction of a
 // milliwatt-second into the next. Returns the energy in each minute of the month.
 fn Books.energy_by_minute(self, month: Month) -> List<Int> {

@@ -2,7 +2,7 @@
 import csv
 import error
 import json { Json }
-import time { YearMonth }
+import time { Timestamp, YearMonth }
 import zone { Zone }
 import server/http { MaybeStaff, Request, Response }
 import server/sheets
@@ -10,6 +10,7 @@ import server/verbs { Verbs }
 import ./access { Account }
 import ./bill { Bill, Money, is_price_of, used_at }
 import ./calendar { Price, Rate }
+import ./charges { charged_gaps }
 import ./energy { Second }
 import ./history { is_unbilled, metered }
 import ./reports
@@ -17,7 +18,7 @@ import ./schedules { has_calendar, is_tariff_of, schedule_of, tariff_in }
 import ./series { Gap, Series, parts_add_up }
 import ./state { database, Meter, State }
 import ./timeline { Period, Schedule, Span, Timeline, has_one_rate, month_span }
-import ./units { Kwh, kwh }
+import ./units { Kwh, instant, kwh }
 import ./usage { Usage }
 
 part proofs/statements
@@ -42,6 +43,9 @@ data Total { milliwatt_seconds: Int, kwh: Kwh, amount: Money }
 // How many gaps a meter has in the month, and how much of the month they take up.
 data Unbilled { meter: Text, label: Text, gaps: Int, seconds: Int }
 
+// What was agreed for a gap whose last second is in the month.
+data Charge { meter: Text, label: Text, from: Timestamp, to: Timestamp, amount: Money }
+
 data Statement is Json {
   member: Text,
   month: YearMonth,
@@ -50,6 +54,8 @@ data Statement is Json {
   lines: List<StatementLine>,
   total: Total,
   unbilled: List<Unbilled>,
+  charges: List<Charge>,
+  due: Money,
 }
 
 fn show(who: MaybeStaff<Text>, request: Request, member: Str, month: YearMonth) -> Statement {
@@ -63,9 +69,9 @@ fn download(who: MaybeStaff<Text>, request: Request, member: Str, month: YearMon
   sheets.download("statement-{month}-{member}.csv", sheet_of(show(who, request, member, month)))
 }
 
-type RowKind = window | total | unbilled
+type RowKind = window | total | unbilled | charge | due
 
-// `name` is a window's name, or on an `unbilled` row, a meter's label.
+// `name` is a window's name, or on an `unbilled` or `charge` row, a meter's label.
 data Row is csv.Csv {
   member: Text,
   month: YearMonth,
@@ -102,6 +108,12 @@ fn sheet_of(shown: Statement) -> csv.Writer {
   for meter in shown.unbilled {
     rows.push(Row { ..blank, kind: :unbilled, name: meter.label, unbilled_seconds: meter.seconds })
   }
+
+  for charge in shown.charges {
+    rows.push(Row { ..blank, kind: :charge, name: charge.label, amount: charge.amount })
+  }
+
+  rows.push(Row { ..blank, kind: :due, amount: shown.due })
 
   var sheet = csv.Writer.for_people(',', [:words, :general])
   sheet.write_header<Row>()
@@ -222,8 +234,17 @@ fn statement(
     periods_add_up(state, meters, schedule, usage, line.rate(), usage.energy.size)
   }
 
+  charges = charged_gaps(state, meters, span).map(it => Charge {
+    meter: it.meter_id,
+    label: it.label,
+    from: instant(it.gap.from),
+    to: instant(it.gap.to),
+    amount: it.amount,
+  })
+
+  due = total.amount + charges.sum(charge => charge.amount)
   time_zone = local_zone.name() else panic("tzdata names its zones")
-  Statement { member: name, month, time_zone, tariff, lines, total, unbilled }
+  Statement { member: name, month, time_zone, tariff, lines, total, unbilled, charges, due }
 }
 
 fn read_meters(
