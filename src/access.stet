@@ -1,7 +1,9 @@
 // Who may see what. Routes for staff alone say so by taking `http.Staff`, and the rest ask here.
 import error
+import unicode
 import server/api_keys
-import server/http { MaybeStaff, SignedIn }
+import server/http { MaybeStaff, SignedIn, Staff }
+import server/members { Members }
 import server/saved_state { Tx }
 import ./state { Meter, State }
 
@@ -15,6 +17,15 @@ pub fn account(who: MaybeStaff<Text>, member_id: Str) -> Account {
 
   if who.staff is none and who.caller.id != member_id { fail error.not_found() }
   Account { member_id }
+}
+
+// An account, and the name that its statements show.
+pub data Holder { account: Account, name: Text }
+
+// Returns every member, in order of name.
+pub fn all_holders(_: Staff<Text>, members: Members) -> List<Holder> {
+  by_name = members.list().items.sorted_by(member => unicode.name_key(member.name))
+  by_name.map(member => Holder { account: Account { member_id: member.id }, name: member.name })
 }
 
 // Returns the account's meters with their ids.

@@ -12,6 +12,7 @@ import server/members
 import server/saved_state
 import server/saved_state_disk
 import ./accounts
+import ./closing
 import ./gaps
 import ./meters
 import ./privacy
@@ -22,6 +23,7 @@ import ./tariffs
 
 fn add_routes(edit router: http.Router<Text>) {
   accounts.add_routes(edit router)
+  closing.add_routes(edit router)
   gaps.add_routes(edit router)
   meters.add_routes(edit router)
   readings.add_routes(edit router)

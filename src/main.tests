@@ -237,7 +237,7 @@ test "an interval that spans the evening price change is charged partly at each 
         + `"milliwatt_seconds":7200000000,"kwh":2.000000,"amount":0.80}],`
         + `"total":{"milliwatt_seconds":10800000000,"kwh":3.000000,"amount":0.90},"unbilled":[`
         + "\{\"meter\":\"{meter.id()}\",\"label\":\"house\",\"gaps\":1,\"seconds\":2356200}],"
-        + `"charges":[],"due":0.90}`
+        + `"charges":[],"due":0.90,"closed":null}`
   })
 }
 
@@ -974,6 +974,135 @@ test "staff withdraw a settlement, whether or not it's superseded" with scenario
   })
 }
 
+fn close(client: TestClient, month: Str) -> Reply { client.post("/months/{month}/close", "") }
+
+// The code of a refusal that gets 409.
+fn conflict(reply: Reply) -> Text {
+  expect reply.status() == 409
+  reply.text_at("error")
+}
+
+// The member and the month that a refusal to close names.
+fn unpriced(reply: Reply) -> Text {
+  expect conflict(reply) == "unpriced"
+  "{reply.text_at("member")} {reply.text_at("month")}"
+}
+
+test "a closed statement stays the same, byte for byte, while its gap list stays live"
+    with scenarios {
+  with_server(() => {
+    OneDay { staff, ann, meter } = one_day()
+    (open, asked) = (ann.statement_for("2026-01"), next_second())
+    closed = close(staff, "2026-01")
+    expect closed.status() == 201 and closed.text_at("month") == "2026-01"
+    expect time.parse(closed.text_at("closed")) is some(at) and asked <= at <= Clock.now()
+
+    (shown, download) = (ann.statement_for("2026-01"), ann.statement_for("2026-01/csv"))
+    expect shown.body == open.body.replace("null", closed.json_at("closed"))
+    expect shown.json_at("due") == "4.80" and shown.json_at("charges") == "[]"
+    expect ann.unbilled("2026-01") == ["A: 1 for 1814400 s"]
+
+    meter.read_2_kw(from: "2026-01-11T00:15:00Z", count: 96)
+    for restarts in [false, true] {
+      if restarts { start([]) }
+      expect ann.statement_for("2026-01").body == shown.body
+      expect ann.statement_for("2026-01/csv").body == download.body
+      now = next_second()
+      expect ann.gaps(meter, "2026-01") == [silent("2026-01-12T00:00:00Z", now)]
+    }
+  })
+}
+
+test "staff close months that have ended, once each and in order" with scenarios {
+  with_server(() => {
+    OneDay { staff, ann, meter } = one_day()
+    expect close(ann.client, "2026-01").status() == 403
+    expect close(meter.client, "2026-01").status() == 401
+    expect conflict(close(staff, "2027-03")) == "not_ended"
+    expect close(staff, "2026-01").status() == 201
+    expect conflict(close(staff, "2026-01")) == "already_closed"
+    for month in ["2027-03", "9999-12"] { expect conflict(close(staff, month)) == "not_ended" }
+    for month in ["2026-03", "2025-12"] { expect conflict(close(staff, month)) == "out_of_order" }
+    expect ann.statement_for("2025-12").json_at("closed") == "null"
+    expect close(staff, "2026-02").status() == 201
+  })
+}
+
+test "a month ends by the local clock" with scenarios {
+  with_server(() => {
+    staff = log_in("clerk")
+
+    // It's 09:00 in UTC, and 23:00 on the last day of February in Honolulu.
+    start(["TIME_ZONE=Pacific/Honolulu"])
+    wait((time.parse("2027-03-01T09:59:59Z") else panic("it's a time")) - Clock.now())
+    expect conflict(close(staff, "2027-02")) == "not_ended"
+    wait(1s)
+    expect close(staff, "2027-02").status() == 201
+  })
+}
+
+test "no statement is closed while someone's energy or charge has no price" with scenarios {
+  has_energy = each(true, false)
+  with_server(() => {
+    OneDay { staff, ann, .. } = one_day()
+    (cy, bob) = (sign_up("cy"), sign_up("bob"))
+    meter = install(staff, bob, "B", 900)
+    meter.read_2_kw(from: day_ends, count: if has_energy { 2 } else { 1 })
+    if not has_energy {
+      _ = end_service(staff, meter, "2026-01-12T00:00:00Z")
+      _ = settle_for(staff, meter, day_ends, "2026-01-12T00:00:00Z", "0.01")
+    }
+
+    // A meter that has used nothing needs no tariff.
+    expect install(staff, cy).client
+        .post(
+          "/readings",
+          `{"readings":[{"at":"2026-01-05T00:00:00Z","watts":0},`
+            + `{"at":"2026-01-05T00:01:00Z","watts":0}]}`,
+        )
+        .status()
+      == 200
+
+    expect unpriced(close(staff, "2026-01")) == "bob 2026-01"
+    _ = staff.put("/tariffs/late/calendars/2026-01-02", evenings)
+    _ = staff.put("{bob.path}/tariffs/2026-01", `{"tariff":"late"}`)
+    expect unpriced(close(staff, "2026-01")) == "bob 2026-01"
+    expect ann.statement_for("2026-01").json_at("closed") == "null"
+
+    _ = staff.put("{bob.path}/tariffs/2026-01", `{"tariff":"flat"}`)
+    expect close(staff, "2026-01").status() == 201
+    _ = staff.put("{cy.path}/tariffs/2026-01", `{"tariff":"flat"}`)
+    for member in [cy, sign_up("dee")] {
+      for report in ["2026-01", "2026-01/csv"] {
+        expect conflict(member.statement_for(report)) == "not_issued"
+      }
+    }
+  })
+}
+
+// This runs many times, each with another crash, power loss or disk fault inside `simulate`.
+test "whatever fails, a close freezes every statement or none" with scenarios {
+  with_server(() => {
+    OneDay { staff, ann, .. } = one_day()
+    bob = sign_up("bob")
+    _ = staff.put("{bob.path}/tariffs/2026-01", `{"tariff":"flat"}`)
+    retrying = staff.with_header("idempotency-key", "k")
+    first = simulate(() => close(retrying, "2026-01"))
+
+    closed = ann.statement_for("2026-01").json_at("closed")
+    expect bob.statement_for("2026-01").json_at("closed") == closed
+    if first.end is :status(201) { expect first.json_at("closed") == closed }
+
+    again = close(retrying, "2026-01")
+    expect again.status() == 201 and ann.due("2026-01") == "4.80"
+    expect again.json_at("closed") == bob.statement_for("2026-01").json_at("closed")
+  })
+}
+
+fn close_all(staff: TestClient, months: [Str]) {
+  for month in months { expect close(staff, month).status() == 201 }
+}
+
 // A calendar whose windows have this name, and are open for seven minutes each, every day.
 fn calendar_with(count: Int, name: Str) -> Text {
   windows = List.filled_by(count, i => {
@@ -1377,6 +1506,9 @@ fn set_up_customer(name: Str) -> Customer {
   for report in ["statements", "gaps"] { _ = staff.get("{member.path}/{report}/2027-01/csv") }
   _ = member.client.get("{meter.path}/readings?since=2027-01-04T17:00:00Z")
   _ = end_service(staff, meter, "2027-01-07T00:00:00Z")
+
+  // A month only closes once, so each customer closes another.
+  close_all(staff, [if name == access_test.names[0] { "2026-11" } else { "2026-12" }])
   Customer {
     people: [member.client, meter.client],
     leavers: [(spare, spare.new_request("POST", "/logout", ""))],
@@ -1384,6 +1516,7 @@ fn set_up_customer(name: Str) -> Customer {
     staff_only: [
       "GET /members",
       "GET /gaps/:month",
+      "POST /months/:month/close",
       "/meters/:meter/settlements",
       "/meters/:meter/settlements/withdraw",
       "PUT DELETE /members/:member/tariffs/:month",

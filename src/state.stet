@@ -6,6 +6,7 @@ import server/store
 import ./bill { Money }
 import ./calendar { Calendar }
 import ./energy { GapLimit, Milliwatts, Second }
+import ./statement_data { Statement }
 
 pub const staff_role = 1
 pub const max_meters_per_member = 20
@@ -55,7 +56,15 @@ pub type State {
 
   // A member's tariff, by member and the first month that it applies to.
   pub enrollments: store.Table<(Text, YearMonth), TariffName> = store.Table(),
+
+  // When each closed month was closed.
+  pub closings: store.Table<YearMonth, Moment> = store.Table(),
+
+  // The closed months' statements, by member and month.
+  pub issued: store.Table<(Text, YearMonth), Statement, store.OnDisk> = store.Table(),
 }
+
+pub fn State.last_closed(self) -> YearMonth? { @closings.all().reversed().limit(1).keys().first() }
 
 pub State is store.Tables
 
@@ -68,7 +77,7 @@ pub State is saved_state.Stored {
   // Each `proved require` also shows that no route can break its rule, including any added later.
   fn rules(before: State, after: State, edit tx: Tx) {
     // A new table won't compile until it's listed here.
-    State { meters, readings, settlements, calendars, enrollments } = after
+    State { meters, readings, settlements, calendars, enrollments, closings, issued } = after
     is_staff = tx.role >= staff_role
 
     kept_staff_meters = tx.keeps_rule(
@@ -123,6 +132,25 @@ pub State is saved_state.Stored {
       enrollments.all_changes(before.enrollments, (_, _, _) => is_staff),
     )
     proved require kept_staff_enrollments
+
+    kept_staff_close = tx.keeps_rule(
+      "only staff close a month",
+      closings.all_changes(before.closings, (_, _, _) => is_staff),
+    )
+    proved require kept_staff_close
+
+    kept_no_reopening =
+      tx.keeps_rule("a month is never reopened", closings.all_old_rows(before.closings, _ => false))
+    proved require kept_no_reopening
+
+    // So once a month is closed, none of its statements can be added, changed or removed.
+    kept_issued_fixed = tx.keeps_rule(
+      "a statement is only saved as its month closes",
+      issued.all_changes(before.issued, ((_, month), _, _) => {
+        closings.has(month) and not before.closings.has(month)
+      }),
+    )
+    proved require kept_issued_fixed
 
     // This check is itself what refuses a meter too many, so there's nothing to prove of the route.
     has_room = meters.all_new_values(

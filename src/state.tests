@@ -1,18 +1,37 @@
 // These tests break each rule in `State.rules` on purpose. The routes never do, so nothing else
 // would notice if a rule were weakened or removed.
+import ./statement_data { Total }
 
 const anns_meter = Meter { member_id: "ann", label: "house", gap_limit: 900 }
 const waived = Settlement { note: "waived", by: "someone", at: Moment.epoch() }
 const day = time.date(Moment.epoch())
+const january = YearMonth { year: 1970, month: 1 }
+const february = YearMonth { year: 1970, month: 2 }
+
+fn blank_statement(month: YearMonth) -> Statement {
+  Statement {
+    member: "bo",
+    month,
+    time_zone: "UTC",
+    tariff: "old",
+    lines: [],
+    total: Total { milliwatt_seconds: 0, kwh: 0, amount: 0 },
+    unbilled: [],
+    charges: [],
+    due: 0,
+  }
+}
 
 // Returns whether the rules let someone in this role make an edit, when Ann has the meter "m",
-// with one settled gap, and Bo is on the tariff "old".
+// with one settled gap, Bo is on the tariff "old", and January is closed with a statement for Bo.
 fn is_allowed(role: Int, make_edit: fn(edit State)) -> Bool {
   var before = State {}
   before.meters.insert("m", anns_meter)
   before.settlements.insert(("m", 0, 1000), waived)
   before.calendars.insert(("old", day), Calendar { base_price: 2, windows: [] })
   before.enrollments.insert(("bo", day.year_month()), "old")
+  before.closings.insert(january, Moment.epoch())
+  before.issued.insert(("bo", january), blank_statement(january))
   var after = copy before, tx = saved_state.fake_tx("someone", Moment.epoch(), role)
   make_edit(edit after)
   saved_state.run_rules(before, after, edit tx)
@@ -80,6 +99,26 @@ test "only staff withdraw a settlement" {
 test "a settlement is never changed" {
   changed = each(Settlement { ..waived, note: "charged" }, Settlement { ..waived, amount: 5 })
   expect not is_allowed(staff_role, state => state.settlements.put(("m", 0, 1000), changed))
+}
+
+test "only staff close a month" {
+  role = each(0, staff_role)
+  expect is_allowed(role, state => {
+    state.closings.insert(february, Moment.epoch())
+    state.issued.insert(("bo", february), blank_statement(february))
+  }) == (role == staff_role)
+}
+
+test "a month is never reopened" {
+  expect not is_allowed(staff_role, state => state.closings.remove(january))
+  expect not is_allowed(staff_role, state => state.closings.put(january, Moment.epoch() + 1s))
+}
+
+test "a statement is only saved as its month closes" {
+  altered = Statement { ..blank_statement(january), due: 1 }
+  key: (Text, YearMonth) = each(("bo", january), ("ann", january), ("bo", february))
+  expect not is_allowed(staff_role, state => state.issued.put(key, altered))
+  expect not is_allowed(staff_role, state => state.issued.remove(("bo", january)))
 }
 
 // Returns the first rule that a caller with the staff role breaks by this edit, when the meter "m"

@@ -1,13 +1,13 @@
-// A member's monthly statement. It's worked out from the readings each time that it's asked for.
+// A member's monthly statement. Until its month is closed, it's worked out from the readings each
+// time that it's asked for.
 import csv
 import error
-import json { Json }
-import time { Timestamp, YearMonth }
+import time { YearMonth }
 import zone { Zone }
 import server/http { MaybeStaff, Request, Response }
 import server/sheets
 import server/verbs { Verbs }
-import ./access { Account }
+import ./access { Account, Holder }
 import ./bill { Bill, Money, is_price_of, used_at }
 import ./calendar { Price, Rate }
 import ./charges { charged_gaps }
@@ -17,6 +17,7 @@ import ./reports
 import ./schedules { has_calendar, is_tariff_of, schedule_of, tariff_in }
 import ./series { Gap, Series, parts_add_up }
 import ./state { database, Meter, State }
+import ./statement_data { Charge, Statement, StatementLine, Total, Unbilled }
 import ./timeline { Period, Schedule, Span, Timeline, has_one_rate, month_span }
 import ./units { Kwh, instant, kwh }
 import ./usage { Usage }
@@ -30,39 +31,20 @@ pub fn add_routes(edit router: http.Router<Text>) {
   })
 }
 
-data StatementLine {
-  window: Text,
-  price_per_kwh: Price,
-  milliwatt_seconds: Int,
-  kwh: Kwh,
-  amount: Money,
-}
-
-data Total { milliwatt_seconds: Int, kwh: Kwh, amount: Money }
-
-// How many gaps a meter has in the month, and how much of the month they take up.
-data Unbilled { meter: Text, label: Text, gaps: Int, seconds: Int }
-
-// What was agreed for a gap whose last second is in the month.
-data Charge { meter: Text, label: Text, from: Timestamp, to: Timestamp, amount: Money }
-
-data Statement is Json {
-  member: Text,
-  month: YearMonth,
-  time_zone: Text,
-  tariff: Text,
-  lines: List<StatementLine>,
-  total: Total,
-  unbilled: List<Unbilled>,
-  charges: List<Charge>,
-  due: Money,
-}
-
 fn show(who: MaybeStaff<Text>, request: Request, member: Str, month: YearMonth) -> Statement {
   account = access.account(who, member)
   name = error.found(database.members().get(account.member_id)).name
   now = reports.now()
-  database.read(request, state => statement(state, account, name, month, reports.local_zone(), now))
+  database.read(request, state => {
+    if not state.closings.has(month) {
+      return statement(state, account, name, month, reports.local_zone(), now)
+    }
+
+    state.issued.get((account.member_id, month)) else fail error.conflict(
+      "the member had no statement when that month was closed",
+      code: "not_issued",
+    )
+  })
 }
 
 fn download(who: MaybeStaff<Text>, request: Request, member: Str, month: YearMonth) -> Response {
@@ -168,8 +150,6 @@ spec fn reports_gaps(
   }
 }
 
-spec fn StatementLine.rate(self) -> Rate { Rate { window: @window, price: @price_per_kwh } }
-
 // Its claims reach back to the stored rows through those of `Account.meters`, `schedule_of` and
 // `Schedule.rate_in_minute`.
 fn statement(
@@ -245,6 +225,35 @@ fn statement(
   due = total.amount + charges.sum(charge => charge.amount)
   time_zone = local_zone.name() else panic("tzdata names its zones")
   Statement { member: name, month, time_zone, tariff, lines, total, unbilled, charges, due }
+}
+
+// Returns the statement as it would be now, or none if the month lacks a tariff or a calendar.
+pub fn if_priced(
+  state: State,
+  holder: Holder,
+  month: YearMonth,
+  local_zone: Zone,
+  now: Second,
+) -> Statement? {
+  statement(
+    state, holder.account, holder.name, month, local_zone, now,
+  ) catch error.Error { status: 409, .. } {
+    return none
+  }
+}
+
+// Whether the account has energy or a charge in the month, which takes no tariff to find out.
+pub fn has_anything_to_price(
+  state: State,
+  account: Account,
+  month: YearMonth,
+  local_zone: Zone,
+  now: Second,
+) -> Bool {
+  span = error.found(month_span(month, local_zone))
+  meters = account.meters(state)
+  (usage, _) = read_meters(state, meters, Timeline.uncut(span), now)
+  usage.energy.sum() > 0 or not charged_gaps(state, meters, span).is_empty()
 }
 
 fn read_meters(

@@ -103,6 +103,14 @@ pub fn Timeline.new(schedule: Schedule, span: Span) -> Timeline {
   Timeline { span, periods }
 }
 
+// A timeline of one period, for adding up energy that has no price.
+pub fn Timeline.uncut(span: Span) -> Timeline {
+  Timeline {
+    span,
+    periods: [Period { from: span.from, to: span.to, rate: Rate { window: "", price: 0 } }],
+  }
+}
+
 // Returns the period that lasts until the rate next changes, or until `end`.
 fn period_from(schedule: Schedule, from: Second, end: Second) -> Period {
   require from < end

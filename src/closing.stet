@@ -1,0 +1,93 @@
+// The route that closes a month, which freezes every member's statement for it.
+import error
+import json { Json }
+import time { YearMonth }
+import zone { Zone }
+import server/http { Created, Reply, Request, Response, Staff }
+import server/verbs { Verbs }
+import ./access { Holder }
+import ./energy { Second }
+import ./reports
+import ./state { database, State }
+import ./statement_data { Statement }
+import ./statements
+import ./timeline { month_span }
+
+pub fn add_routes(edit router: http.Router<Text>) {
+  router.with(reports.options, group => group.write("POST /months/:month/close", close))
+}
+
+table Refusal    | code: error.Sentence | message: error.Sentence {
+  already_closed | "already_closed"     | "that month is already closed"
+  not_ended      | "not_ended"          | "that month hasn't ended"
+  out_of_order   | "out_of_order"       | "only the month after the last closed one can be closed"
+}
+
+fn refusal_of(state: State, month: YearMonth, local_zone: Zone, now: Second) -> Refusal? {
+  if state.closings.has(month) { return :already_closed }
+  span = month_span(month, local_zone) else return :not_ended
+  if now < span.to { return :not_ended }
+  last = try state.last_closed()
+  if last.months_until(month) == 1 { none } else { :out_of_order }
+}
+
+// A month that lacks a tariff or a calendar, though the member has something to pay for it.
+data Unpriced { member: Text, member_id: Text, month: YearMonth }
+
+// Returns the statement to freeze, or none if the member has none and needs none.
+fn to_issue(
+  state: State,
+  holder: Holder,
+  month: YearMonth,
+  local_zone: Zone,
+  now: Second,
+) -> Statement? {
+  if statements.if_priced(state, holder, month, local_zone, now) is some(statement) {
+    return statement
+  }
+
+  if statements.has_anything_to_price(state, holder.account, month, local_zone, now) {
+    fail Unpriced { member: holder.name, member_id: holder.account.member_id, month }
+  }
+
+  none
+}
+
+// An error's message is logged, so this one is built here to keep the member's name out of the log.
+fn Unpriced.response(self) -> Response {
+  body = json.object()
+    .put("error", "unpriced")
+    .put("message", "{@member} has no tariff or no calendar for {@month}")
+    .put("member", @member)
+    .put("member_id", @member_id)
+    .put("month", @month)
+  http.json(409, body.finish())
+}
+
+data Closed is Json { month: YearMonth, closed: Moment }
+
+fn close(staff: Staff<Text>, request: Request, month: YearMonth) -> Response {
+  local_zone = reports.local_zone()
+  database.write(request, staff, (state, tx) => {
+    now = tx.now.seconds()
+    if refusal_of(state, month, local_zone, now) is some(refusal) {
+      fail error.conflict(refusal.message, code: refusal.code)
+    }
+
+    var issued = List<(Text, Statement)>()
+    for holder in access.all_holders(staff, tx.members) {
+      statement = to_issue(state, holder, month, local_zone, now) catch Unpriced(unpriced) {
+        return unpriced.response()
+      }
+
+      if statement is some(it) { issued.push((holder.account.member_id, it)) }
+    }
+
+    state.closings.insert(month, tx.now)
+    for (member_id, statement) in issued {
+      state.issued.insert((member_id, month), Statement { ..statement, closed: tx.now })
+    }
+
+    Created(Closed { month, closed: tx.now }).respond()
+  })
+}
