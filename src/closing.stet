@@ -6,7 +6,9 @@ import zone { Zone }
 import server/http { Created, Reply, Request, Response, Staff }
 import server/verbs { Verbs }
 import ./access { Holder }
+import ./corrections
 import ./energy { Second }
+import ./ledger
 import ./reports
 import ./state { database, State }
 import ./statement_data { Statement }
@@ -27,8 +29,7 @@ fn refusal_of(state: State, month: YearMonth, local_zone: Zone, now: Second) -> 
   if state.closings.has(month) { return :already_closed }
   span = month_span(month, local_zone) else return :not_ended
   if now < span.to { return :not_ended }
-  last = try state.last_closed()
-  if last.months_until(month) == 1 { none } else { :out_of_order }
+  if state.last_closed() is none or state.follows_last_closed(month) { none } else { :out_of_order }
 }
 
 // A month that lacks a tariff or a calendar, though the member has something to pay for it.
@@ -42,12 +43,19 @@ fn to_issue(
   local_zone: Zone,
   now: Second,
 ) -> Statement? {
-  if statements.if_priced(state, holder, month, local_zone, now) is some(statement) {
-    return statement
+  (name, member_id) = (holder.name, holder.account.member_id)
+  review = corrections.review(state, holder, local_zone, now)
+  if review.unpriced.first() is some(oldest) {
+    fail Unpriced { member: name, member_id, month: oldest }
   }
 
-  if statements.has_anything_to_price(state, holder.account, month, local_zone, now) {
-    fail Unpriced { member: holder.name, member_id: holder.account.member_id, month }
+  if statements.if_priced(state, holder, month, local_zone, now) is some(statement) {
+    return ledger.with_corrections(statement, review.corrections)
+  }
+
+  if not review.corrections.is_empty()
+      or statements.has_anything_to_price(state, holder.account, month, local_zone, now) {
+    fail Unpriced { member: name, member_id, month }
   }
 
   none

@@ -237,7 +237,7 @@ test "an interval that spans the evening price change is charged partly at each 
         + `"milliwatt_seconds":7200000000,"kwh":2.000000,"amount":0.80}],`
         + `"total":{"milliwatt_seconds":10800000000,"kwh":3.000000,"amount":0.90},"unbilled":[`
         + "\{\"meter\":\"{meter.id()}\",\"label\":\"house\",\"gaps\":1,\"seconds\":2356200}],"
-        + `"charges":[],"due":0.90,"closed":null}`
+        + `"charges":[],"corrections":[],"due":0.90,"closed":null}`
   })
 }
 
@@ -1000,6 +1000,7 @@ test "a closed statement stays the same, byte for byte, while its gap list stays
     (shown, download) = (ann.statement_for("2026-01"), ann.statement_for("2026-01/csv"))
     expect shown.body == open.body.replace("null", closed.json_at("closed"))
     expect shown.json_at("due") == "4.80" and shown.json_at("charges") == "[]"
+    expect ann.corrections("2026-01").is_empty()
     expect ann.unbilled("2026-01") == ["A: 1 for 1814400 s"]
 
     meter.read_2_kw(from: "2026-01-11T00:15:00Z", count: 96)
@@ -1101,6 +1102,147 @@ test "whatever fails, a close freezes every statement or none" with scenarios {
 
 fn close_all(staff: TestClient, months: [Str]) {
   for month in months { expect close(staff, month).status() == 201 }
+}
+
+// A statement's corrections, each as its month, its milliwatt-seconds and its amount.
+fn Member.corrections(self, month: Str) -> List<Text> {
+  shown = @statement_for(month)
+  List.filled_by(shown.int_at("corrections.size"), i => {
+    numbers = ["milliwatt_seconds", "amount"].map(name => shown.json_at("corrections.{i}.{name}"))
+    "{shown.text_at("corrections.{i}.month")} {numbers.join(" ")}"
+  })
+}
+
+test "late readings are billed once, on the statement after the last closed one" with scenarios {
+  with_server(() => {
+    OneDay { staff, ann, meter } = one_day()
+    close_all(staff, ["2026-01"])
+    meter.read_2_kw(from: "2026-01-11T00:15:00Z", count: 96)
+    for closes in [false, true] {
+      if closes { close_all(staff, ["2026-02"]) }
+      expect ann.corrections("2026-02") == ["2026-01 172800000000 4.80"]
+      expect ann.amount("2026-02") == "0.00" and ann.due("2026-02") == "4.80"
+      expect ann.corrections("2026-03").is_empty() and ann.corrections("2025-12").is_empty()
+    }
+  })
+}
+
+test "a new price and then an end are each corrected, counting earlier corrections" with scenarios {
+  with_server(() => {
+    OneDay { staff, ann, meter } = one_day()
+    close_all(staff, ["2026-01"])
+    _ = staff.put("/tariffs/flat/calendars/2025-12-01", `{"base_price":0.25,"windows":[]}`)
+    expect ann.corrections("2026-02") == ["2026-01 0 7.20"]
+
+    close_all(staff, ["2026-02"])
+    _ = end_service(staff, meter, "2026-01-10T12:00:00Z")
+    expect ann.corrections("2026-03") == ["2026-01 -86400000000 -6.00"]
+    expect rows_of(ann.statement_for("2026-03/csv"))[3..] == [
+      "ann|2026-03|flat|correction|2026-01||-86400000000||-6.00|",
+      "ann|2026-03|flat|due|||||-6.00|",
+    ]
+
+    close_all(staff, ["2026-03"])
+    expect ["01", "02", "03"].map(month => ann.due("2026-{month}")) == ["4.80", "7.20", "-6.00"]
+  })
+}
+
+test "when readings fill a gap that was charged for, the charge is refunded" with scenarios {
+  with_server(() => {
+    OneDay { staff, ann, meter } = one_day()
+    to = "2026-01-11T02:00:00Z"
+    meter.read_2_kw(from: to, count: 1)
+    _ = settle_for(staff, meter, day_ends, to, "1.00")
+    close_all(staff, ["2026-01"])
+    expect ann.due("2026-01") == "5.80"
+
+    meter.read_2_kw(from: "2026-01-11T00:15:00Z", count: 7)
+    expect ann.corrections("2026-02") == ["2026-01 14400000000 -0.60"]
+    expect staff_counts(staff, "2026-01") == [[0, 1, 1]]
+    expect withdraw(staff, meter, day_ends, to).status() == 204
+    expect staff_counts(staff, "2026-01") == [[0, 0, 1]]
+    expect ann.corrections("2026-02") == ["2026-01 14400000000 -0.60"]
+    expect withdraw(staff, meter, day_ends, to).status() == 404
+  })
+}
+
+test "a gap that's settled after its month has closed is charged as a correction" with scenarios {
+  with_server(() => {
+    OneDay { staff, ann, meter } = one_day()
+    to = "2026-01-11T02:00:00Z"
+    meter.read_2_kw(from: to, count: 1)
+    close_all(staff, ["2026-01"])
+    _ = settle_for(staff, meter, day_ends, to, "100.00")
+    expect ann.due("2026-01") == "4.80" and ann.statement_for("2026-02").json_at("charges") == "[]"
+    expect ann.corrections("2026-02") == ["2026-01 0 100.00"]
+
+    _ = withdraw(staff, meter, day_ends, to)
+    expect ann.gaps(meter, "2026-01")[0] == "open {day_ends} 7200"
+    expect ann.corrections("2026-02").is_empty()
+    _ = settle_for(staff, meter, day_ends, to, "1.00")
+    expect ann.due("2026-02") == "1.00"
+  })
+}
+
+test "a closed month that loses its tariff isn't corrected, and holds up the next close"
+    with scenarios {
+  with_server(() => {
+    OneDay { staff, ann, meter } = one_day()
+    close_all(staff, ["2026-01"])
+    january = ann.statement_for("2026-01").body
+    expect staff.delete("{ann.path}/tariffs/2025-12").status() == 204
+    expect ann.statement_for("2026-01").body == january
+    expect unpriced(close(staff, "2026-02")) == "ann 2026-01"
+
+    // January now has no energy, but it has been billed.
+    _ = staff.put("{ann.path}/tariffs/2026-02", `{"tariff":"flat"}`)
+    _ = end_service(staff, meter, "2026-01-01T00:00:00Z")
+    expect ann.corrections("2026-02").is_empty()
+    expect unpriced(close(staff, "2026-02")) == "ann 2026-01"
+
+    // February has nothing but the refund, which needs a statement to go on.
+    _ = staff.put("{ann.path}/tariffs/2026-01", `{"tariff":"flat"}`)
+    _ = staff.put("/tariffs/late/calendars/2026-02-02", evenings)
+    _ = staff.put("{ann.path}/tariffs/2026-02", `{"tariff":"late"}`)
+    expect unpriced(close(staff, "2026-02")) == "ann 2026-02"
+
+    // Once all of it has been refunded, she needs no tariff.
+    _ = staff.delete("{ann.path}/tariffs/2026-02")
+    close_all(staff, ["2026-02"])
+    expect ann.due("2026-02") == "-4.80"
+    _ = staff.delete("{ann.path}/tariffs/2026-01")
+    close_all(staff, ["2026-03"])
+  })
+}
+
+test "a month that was closed without a member's statement is billed as a correction"
+    with scenarios {
+  with_server(() => {
+    OneDay { staff, .. } = one_day()
+    cy = sign_up("cy")
+    close_all(staff, ["2026-01"])
+    install(staff, cy, "C", 900).read_2_kw(from: "2026-01-10T00:00:00Z", count: 97)
+    expect unpriced(close(staff, "2026-02")) == "cy 2026-01"
+
+    _ = staff.put("{cy.path}/tariffs/2026-01", `{"tariff":"flat"}`)
+    expect conflict(cy.statement_for("2026-01")) == "not_issued"
+    expect cy.corrections("2026-02") == ["2026-01 172800000000 4.80"]
+  })
+}
+
+test "an hour that a new time zone moves out of a closed month is billed once" with scenarios {
+  with_server(() => {
+    OneDay { staff, ann, meter } = one_day()
+    meter.read_2_kw(from: "2026-01-31T23:00:00Z", count: 5)
+    close_all(staff, ["2026-01"])
+    january = ann.statement_for("2026-01")
+    expect january.json_at("due") == "5.00" and january.text_at("time_zone") == "UTC"
+
+    start(["TIME_ZONE=Europe/Berlin"])
+    expect ann.statement_for("2026-01").body == january.body
+    expect ann.amount("2026-02") == "0.20" and ann.due("2026-02") == "0.00"
+    expect ann.corrections("2026-02") == ["2026-01 -7200000000 -0.20"]
+  })
 }
 
 // A calendar whose windows have this name, and are open for seven minutes each, every day.

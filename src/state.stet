@@ -66,6 +66,10 @@ pub type State {
 
 pub fn State.last_closed(self) -> YearMonth? { @closings.all().reversed().limit(1).keys().first() }
 
+pub fn State.follows_last_closed(self, month: YearMonth) -> Bool {
+  @last_closed() is some(last) and last.months_until(month) == 1
+}
+
 pub State is store.Tables
 
 pub const database = saved_state.Database<State>.new()

@@ -23,6 +23,9 @@ pub data Unbilled { meter: Text, label: Text, gaps: Int, seconds: Int }
 // What was agreed for a gap whose last second is in the month.
 pub data Charge { meter: Text, label: Text, from: Timestamp, to: Timestamp, amount: Money }
 
+// What a closed month's total and charges would come to now, less what has been billed for it.
+pub data Correction { month: YearMonth, milliwatt_seconds: Int, amount: Money }
+
 pub data Statement {
   member: Text,
   month: YearMonth,
@@ -32,6 +35,7 @@ pub data Statement {
   total: Total,
   unbilled: List<Unbilled>,
   charges: List<Charge>,
+  corrections: List<Correction> = [],
   due: Money,
   closed: Moment? = none,
 }

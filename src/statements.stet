@@ -11,8 +11,10 @@ import ./access { Account, Holder }
 import ./bill { Bill, Money, is_price_of, used_at }
 import ./calendar { Price, Rate }
 import ./charges { charged_gaps }
+import ./corrections
 import ./energy { Second }
 import ./history { is_unbilled, metered }
+import ./ledger
 import ./reports
 import ./schedules { has_calendar, is_tariff_of, schedule_of, tariff_in }
 import ./series { Gap, Series, parts_add_up }
@@ -35,16 +37,28 @@ fn show(who: MaybeStaff<Text>, request: Request, member: Str, month: YearMonth) 
   account = access.account(who, member)
   name = error.found(database.members().get(account.member_id)).name
   now = reports.now()
-  database.read(request, state => {
-    if not state.closings.has(month) {
-      return statement(state, account, name, month, reports.local_zone(), now)
-    }
+  database.read(
+    request,
+    state => shown_to(state, Holder { account, name }, month, reports.local_zone(), now),
+  )
+}
 
-    state.issued.get((account.member_id, month)) else fail error.conflict(
-      "the member had no statement when that month was closed",
-      code: "not_issued",
-    )
-  })
+// The statement that was frozen, if the month is closed, or else the one that it would get now.
+fn shown_to(
+  state: State,
+  holder: Holder,
+  month: YearMonth,
+  local_zone: Zone,
+  now: Second,
+) -> Statement {
+  if state.closings.has(month) {
+    return state.issued.get((holder.account.member_id, month))
+      else fail error.conflict("that month was closed without this statement", code: "not_issued")
+  }
+
+  open = statement(state, holder.account, holder.name, month, local_zone, now)
+  if not state.follows_last_closed(month) { return open }
+  ledger.with_corrections(open, corrections.review(state, holder, local_zone, now).corrections)
 }
 
 fn download(who: MaybeStaff<Text>, request: Request, member: Str, month: YearMonth) -> Response {
@@ -95,15 +109,28 @@ fn sheet_of(shown: Statement) -> csv.Writer {
     rows.push(Row { ..blank, kind: :charge, name: charge.label, amount: charge.amount })
   }
 
-  rows.push(Row { ..blank, kind: :due, amount: shown.due })
-
-  var sheet = csv.Writer.for_people(',', [:words, :general])
+  var sheet = csv.Writer.for_people(',', [:words, :general, :words])
   sheet.write_header<Row>()
-  for row in rows {
-    sheet.write_record(row) catch _ { panic("every field fits in a cell") }
+  for row in rows { write(edit sheet, row) }
+
+  // These have a Row's columns. Written as one, a month in `name` would get a ' in front of it.
+  for correction in shown.corrections {
+    heading: List<Text> = [
+      shown.member,
+      "{shown.month}",
+      shown.tariff,
+      "correction",
+      "{correction.month}",
+    ]
+    sheet.write_row(heading + ["", "{correction.milliwatt_seconds}", "", "{correction.amount}", ""])
   }
 
+  write(edit sheet, Row { ..blank, kind: :due, amount: shown.due })
   sheet
+}
+
+fn write(edit sheet: csv.Writer, row: Row) {
+  sheet.write_record(row) catch _ { panic("every field fits in a cell") }
 }
 
 // The energy that these meters' stored readings show for the second that starts at `at`.
@@ -150,6 +177,7 @@ spec fn reports_gaps(
   }
 }
 
+// The statement as it would be now, without corrections.
 // Its claims reach back to the stored rows through those of `Account.meters`, `schedule_of` and
 // `Schedule.rate_in_minute`.
 fn statement(
