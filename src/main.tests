@@ -1363,6 +1363,7 @@ fn clock_at(minute: Int) -> Text {
 
 // Writes a count of small units, such as cents, as a number with that many decimals.
 fn decimal(units: Int, places: Int) -> Text {
+  if units < 0 { return "-{decimal(-units, places)}" }
   "{units / 10.pow(places)}.{(units % 10.pow(places)).zero_pad(places)}"
 }
 
@@ -1587,7 +1588,15 @@ fn Household.expect_statement(self, month: Month) {
     rows.push("{heading}|charge|{charge.label}||||{amount}|")
   }
 
-  due = decimal(lines.sum(line => line.cents()) + charges.sum(charge => charge.cents), 2)
+  corrections = @books.corrections(month)
+  expect @member.corrections(month.text)
+    == corrections.map(it => "{it.month.text} {it.energy} {decimal(it.cents, 2)}")
+  for it in corrections {
+    rows.push("{heading}|correction|{it.month.text}||{it.energy}||{decimal(it.cents, 2)}|")
+  }
+
+  own_cents = lines.sum(line => line.cents()) + charges.sum(charge => charge.cents)
+  due = decimal(own_cents + corrections.sum(it => it.cents), 2)
   expect shown.json_at("due") == due
   rows.push("{heading}|due|||||{due}|")
   expect rows_of(download)[1..] == rows
@@ -1622,11 +1631,73 @@ test "statements and gap lists match a plain model" (seed: sim.Seed) with scenar
 
     for _ in 0..2 {
       for _ in 0..50 { ann.change(staff, edit rng) }
-      for month in Month.all {
+      for month in [Month.october, :november] {
         ann.expect_statement(month)
         ann.expect_gaps(staff, month)
       }
     }
+  })
+}
+
+// Closes the month, after giving the member a tariff for any month that the refusals name.
+fn Household.close(edit self, staff: TestClient, month: Month, edit rng: Rng) {
+  loop {
+    lacking = @books.unpriced(month) else break
+    expect unpriced(close(staff, month.text)) == "ann {lacking.text}"
+    calendar = draw_calendar(edit rng)
+    _ = staff.put("/tariffs/home/calendars/{lacking.text}-01", calendar_json(calendar))
+    _ = staff.put("{@member.path}/tariffs/{lacking.text}", `{"tariff":"home"}`)
+    @books.calendars[("home", lacking.first_day)] = calendar
+    @books.enrollments[lacking.first_day] = "home"
+  }
+
+  @expect_statement(month)
+  open = @member.statement_for(month.text)
+  closed = close(staff, month.text)
+  expect closed.status() == 201
+  @books.close(month)
+  if open.status() == 200 {
+    expect @member.statement_for(month.text).body
+      == open.body.replace("null", closed.json_at("closed"))
+  } else {
+    expect conflict(@member.statement_for(month.text)) == "not_issued"
+  }
+}
+
+// What the member's closed statements have asked for in all.
+fn Household.cents_due(self) -> Int {
+  issued = @books.closed
+    .map(month => @member.statement_for(month.text))
+    .filter(reply => reply.status() == 200)
+  issued.sum(reply => reply.json_at("due").replace(".", "").to_int() else panic("it's a number"))
+}
+
+test "closes and corrections match a plain model, and the dues add up" (seed: sim.Seed)
+    with scenarios {
+  set_time_limit(120s)
+  in_zone("Europe/Berlin", () => {
+    staff = log_in("clerk")
+    var rng = random.new(seed), frozen = List<Text>()
+    add_neighbor(staff, "al", edit rng)
+    var ann = move_in(staff, "ann")
+    add_neighbor(staff, "zoe", edit rng)
+    for _ in 0..30 { ann.change(staff, edit rng) }
+
+    for month in Month.all {
+      ann.close(staff, month, edit rng)
+      frozen.push(ann.member.statement_for(month.text).body)
+      expect ann.cents_due() == ann.books.closed.sum(closed => ann.books.cost(closed)?.cents else 0)
+
+      next = Month.all.get(Int(month) + 1) else break
+      for count in [1, 2, 12] {
+        for _ in 0..count { ann.change(staff, edit rng) }
+        ann.expect_statement(next)
+      }
+
+      ann.expect_gaps(staff, month)
+    }
+
+    expect Month.all.map(month => ann.member.statement_for(month.text).body) == frozen
   })
 }
 

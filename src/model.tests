@@ -2,7 +2,7 @@
 // written from SPEC.md and NOTES.md, and imports nothing from the program, so that no slip can be
 // in both.
 //
-// It covers October and November 2026 in Berlin. Times are seconds, and dates are days, from the
+// It covers October to December 2026 in Berlin. Times are seconds, and dates are days, from the
 // local midnight at which October begins. Prices are in units of 0.00001.
 
 const start_of_october = 1_790_805_600
@@ -23,6 +23,7 @@ fn local_seconds(at: Int) -> Int {
 pub table Month | text: Str | first_day: Int | days: Int {
   october       | "2026-10" | 0              | 31
   november      | "2026-11" | 31             | 30
+  december      | "2026-12" | 61             | 31
 }
 
 fn Month.start(self) -> Int { midnight(@first_day) }
@@ -46,7 +47,11 @@ pub data Books {
   meters: List<Meter>,
   calendars: Map<(Text, Int), Calendar> = Map(),  // by tariff and first day
   enrollments: Map<Int, Text> = Map(),            // by first day
+  closed: List<Month> = [],
+  billed: List<Entry> = [],  // each closed statement's own month, and each of its corrections
 }
+
+pub data Entry { month: Month, energy: Int, cents: Int }
 
 pub data Line { window: Text, price: Int, energy: Int }
 
@@ -199,4 +204,47 @@ pub fn Books.lines(self, tariff: Str, month: Month) -> List<Line> {
   }
 
   energy_by_rate.map(((window, price), energy) => Line { window, price, energy })
+}
+
+// What the month's total and charges would come to now, if it can be priced.
+pub fn Books.cost(self, month: Month) -> Entry? {
+  tariff = try @tariff(month)
+  if @calendar(tariff, month.first_day) is none { return none }
+  lines = @lines(tariff, month)
+  cents = lines.sum(line => line.cents()) + @charges(month).sum(charge => charge.cents)
+  Entry { month, energy: lines.sum(line => line.energy), cents }
+}
+
+fn Books.billed_for(self, month: Month) -> (Int, Int) {
+  entries = @billed.filter(entry => entry.month == month)
+  (entries.sum(entry => entry.energy), entries.sum(entry => entry.cents))
+}
+
+// The corrections on an open month's statement.
+pub fn Books.corrections(self, shown_in: Month) -> List<Entry> {
+  if not (@closed.last() is some(last) and last.end() == shown_in.start()) { return [] }
+  @closed.filter_map(month => {
+    (cost, (energy, cents)) = (try @cost(month), @billed_for(month))
+    if cost.energy == energy and cost.cents == cents { return none }
+    Entry { month, energy: cost.energy - energy, cents: cost.cents - cents }
+  })
+}
+
+// The oldest month that keeps this one from closing.
+pub fn Books.unpriced(self, closing: Month) -> Month? {
+  (@closed + [closing])
+    .filter(month => {
+      @cost(month) is none
+        and (@energy_by_minute(month).sum() > 0
+          or not @charges(month).is_empty()
+          or not @corrections(month).is_empty()
+          or @billed_for(month) != (0, 0))
+    })
+    .first()
+}
+
+pub fn Books.close(edit self, month: Month) {
+  @billed.extend(@corrections(month))
+  if @cost(month) is some(cost) { @billed.push(cost) }
+  @closed.push(month)
 }
