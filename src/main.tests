@@ -1245,6 +1245,34 @@ test "an hour that a new time zone moves out of a closed month is billed once" w
   })
 }
 
+test "staff download every statement under one header, in order of name, open or closed"
+    with scenarios {
+  with_server(() => {
+    (cy, bob) = (sign_up("cy"), sign_up("Bob"))
+    OneDay { staff, ann, meter } = one_day()
+    path = "/statements/2026-01/csv"
+    expect ann.client.get(path).status() == 403 and meter.client.get(path).status() == 401
+    install(staff, bob, "B", 900).read_2_kw(from: "2026-01-10T00:00:00Z", count: 97)
+    anns = rows_of(ann.statement_for("2026-01/csv"))
+    expect rows_of(staff.get(path)) == anns
+    expect rows_of(staff.get("/statements/2025-11/csv")) == anns[..1]
+    expect unpriced(close(staff, "2026-01")) == "Bob 2026-01"
+
+    _ = staff.put("{bob.path}/tariffs/2026-01", `{"tariff":"flat"}`)
+    open = staff.get(path)
+    bobs = rows_of(bob.statement_for("2026-01/csv"))
+    expect rows_of(open) == anns + bobs[1..]
+    expect [anns, bobs].all(rows => rows[rows.size - 1].ends_with("|due|||||4.80|"))
+
+    close_all(staff, ["2026-01"])
+    _ = staff.put("{cy.path}/tariffs/2026-01", `{"tariff":"flat"}`)
+    meter.read_2_kw(from: "2026-01-11T00:15:00Z", count: 96)
+    expect staff.get(path).body == open.body
+    expect rows_of(staff.get("/statements/2026-02/csv"))[1..]
+      == [ann, bob, cy].flat_map(member => copy rows_of(member.statement_for("2026-02/csv"))[1..])
+  })
+}
+
 // A calendar whose windows have this name, and are open for seven minutes each, every day.
 fn calendar_with(count: Int, name: Str) -> Text {
   windows = List.filled_by(count, i => {
@@ -1328,7 +1356,7 @@ test "other members and meters can't tell what's in Ann's account" with scenario
 
     outsiders = [bo.client, bos.client, anonymous()]
     barn = worlds.secretly(owner: ann.client, outsiders: outsiders, () => {
-      expect settle(staff, anns, from, to).status() == 201
+      expect settle_for(staff, anns, "2027-{from}Z", "2027-{to}Z", "5").status() == 201
       expect anns.post([("01-04T11:00:00", 7000)]).status() == 200
       expect end_service(staff, anns, "2027-01-05T00:00:00Z").status() == 200
       expect staff.put("{ann.path}/tariffs/2026-12", `{"tariff":"home"}`).status() == 200
@@ -1340,7 +1368,7 @@ test "other members and meters can't tell what's in Ann's account" with scenario
       for month in ["2026-12", "2027-01"] {
         reports = ["statements/{month}", "statements/{month}/csv", "gaps/{month}/csv"]
         worlds.also_get(reports.map(report => "{member.path}/{report}"))
-        worlds.also_get(["{meter.path}/gaps/{month}", "/gaps/{month}"])
+        worlds.also_get(["{meter.path}/gaps/{month}", "/gaps/{month}", "/statements/{month}/csv"])
       }
     }
   })
@@ -1717,6 +1745,7 @@ fn set_up_customer(name: Str) -> Customer {
   _ = member.gap_statuses(meter, "01")
   _ = member.statement("01")
   for report in ["statements", "gaps"] { _ = staff.get("{member.path}/{report}/2027-01/csv") }
+  _ = staff.get("/statements/2027-01/csv")
   _ = member.client.get("{meter.path}/readings?since=2027-01-04T17:00:00Z")
   _ = end_service(staff, meter, "2027-01-07T00:00:00Z")
 
@@ -1730,6 +1759,7 @@ fn set_up_customer(name: Str) -> Customer {
       "GET /members",
       "GET /gaps/:month",
       "POST /months/:month/close",
+      "GET /statements/:month/csv",
       "/meters/:meter/settlements",
       "/meters/:meter/settlements/withdraw",
       "PUT DELETE /members/:member/tariffs/:month",

@@ -4,7 +4,7 @@ import csv
 import error
 import time { YearMonth }
 import zone { Zone }
-import server/http { MaybeStaff, Request, Response }
+import server/http { MaybeStaff, Request, Response, Staff }
 import server/sheets
 import server/verbs { Verbs }
 import ./access { Account, Holder }
@@ -30,6 +30,7 @@ pub fn add_routes(edit router: http.Router<Text>) {
   router.with(reports.options, group => {
     group.read("GET /members/:member/statements/:month", show)
     group.read("GET /members/:member/statements/:month/csv", download)
+    group.read("GET /statements/:month/csv", download_all)
   })
 }
 
@@ -62,7 +63,33 @@ fn shown_to(
 }
 
 fn download(who: MaybeStaff<Text>, request: Request, member: Str, month: YearMonth) -> Response {
-  sheets.download("statement-{month}-{member}.csv", sheet_of(show(who, request, member, month)))
+  var sheet = new_sheet()
+  add_rows(edit sheet, show(who, request, member, month))
+  sheets.download("statement-{month}-{member}.csv", sheet)
+}
+
+fn download_all(staff: Staff<Text>, request: Request, month: YearMonth) -> Response {
+  holders = access.all_holders(staff, database.members())
+  now = reports.now()
+  database.read(request, state => {
+    var sheet = new_sheet()
+    for holder in holders {
+      // A member who has no statement for the month gets 409, and so has no rows.
+      shown = shown_to(
+        state,
+        holder,
+        month,
+        reports.local_zone(),
+        now,
+      ) catch error.Error { status: 409, .. } {
+        continue
+      }
+
+      add_rows(edit sheet, shown)
+    }
+
+    sheets.download("statements-{month}.csv", sheet)
+  })
 }
 
 type RowKind = window | total | unbilled | charge | due
@@ -81,7 +108,13 @@ data Row is csv.Csv {
   unbilled_seconds: Int? = none,
 }
 
-fn sheet_of(shown: Statement) -> csv.Writer {
+fn new_sheet() -> csv.Writer {
+  var sheet = csv.Writer.for_people(',', [:words, :general, :words])
+  sheet.write_header<Row>()
+  sheet
+}
+
+fn add_rows(edit sheet: csv.Writer, shown: Statement) {
   blank = Row { member: shown.member, month: shown.month, tariff: shown.tariff, kind: :total }
   var rows = shown.lines.map(line => Row {
     ..blank,
@@ -109,8 +142,6 @@ fn sheet_of(shown: Statement) -> csv.Writer {
     rows.push(Row { ..blank, kind: :charge, name: charge.label, amount: charge.amount })
   }
 
-  var sheet = csv.Writer.for_people(',', [:words, :general, :words])
-  sheet.write_header<Row>()
   for row in rows { write(edit sheet, row) }
 
   // These have a Row's columns. Written as one, a month in `name` would get a ' in front of it.
@@ -126,7 +157,6 @@ fn sheet_of(shown: Statement) -> csv.Writer {
   }
 
   write(edit sheet, Row { ..blank, kind: :due, amount: shown.due })
-  sheet
 }
 
 fn write(edit sheet: csv.Writer, row: Row) {
