@@ -8,9 +8,10 @@ import server/verbs { Verbs }
 import ./access { Holder }
 import ./corrections
 import ./energy { Second }
+import ./fingerprints
 import ./ledger
 import ./reports
-import ./state { database, State }
+import ./state { database, Fingerprint, State }
 import ./statement_data { Statement }
 import ./statements
 import ./timeline { month_span }
@@ -35,30 +36,51 @@ fn refusal_of(state: State, month: YearMonth, local_zone: Zone, now: Second) -> 
 // A month that lacks a tariff or a calendar, though the member has something to pay for it.
 data Unpriced { member: Text, member_id: Text, month: YearMonth }
 
-// Returns the statement to freeze, or none if the member has none and needs none.
-fn to_issue(
+// What a close saves for one member. It has no statement if they have none and need none.
+data Draft { member_id: Text, statement: Statement?, fingerprints: List<(YearMonth, Fingerprint?)> }
+
+fn draft_for(
   state: State,
   holder: Holder,
   month: YearMonth,
   local_zone: Zone,
   now: Second,
-) -> Statement? {
+) -> Draft {
   (name, member_id) = (holder.name, holder.account.member_id)
   review = corrections.review(state, holder, local_zone, now)
   if review.unpriced.first() is some(oldest) {
     fail Unpriced { member: name, member_id, month: oldest }
   }
 
-  if statements.if_priced(state, holder, month, local_zone, now) is some(statement) {
-    return ledger.with_corrections(statement, review.corrections)
-  }
-
-  if not review.corrections.is_empty()
-      or statements.has_anything_to_price(state, holder.account, month, local_zone, now) {
+  priced = statements.if_priced(state, holder, month, local_zone, now)
+  if priced is none
+      and (not review.corrections.is_empty()
+        or statements.has_anything_to_price(state, holder.account, month, local_zone, now)) {
     fail Unpriced { member: name, member_id, month }
   }
 
-  none
+  own = fingerprints.of_month(state, member_id, holder.account.meters(state), month, local_zone)
+  Draft {
+    member_id,
+    statement: priced.map(it => ledger.with_corrections(it, review.corrections)),
+    fingerprints: review.changed + [(month, own)],
+  }
+}
+
+fn save(edit state: State, month: YearMonth, closed: Moment, drafts: [Draft]) {
+  state.closings.insert(month, closed)
+  for draft in drafts {
+    if draft.statement is some(statement) {
+      state.issued.insert((draft.member_id, month), Statement { ..statement, closed })
+    }
+
+    for (covered, current) in draft.fingerprints {
+      match current {
+        some(fingerprint) => state.fingerprints.put((draft.member_id, covered), fingerprint)
+        none => state.fingerprints.remove((draft.member_id, covered))
+      }
+    }
+  }
 }
 
 // An error's message is logged, so this one is built here to keep the member's name out of the log.
@@ -82,20 +104,14 @@ fn close(staff: Staff<Text>, request: Request, month: YearMonth) -> Response {
       fail error.conflict(refusal.message, code: refusal.code)
     }
 
-    var issued = List<(Text, Statement)>()
-    for holder in access.all_holders(staff, tx.members) {
-      statement = to_issue(state, holder, month, local_zone, now) catch Unpriced(unpriced) {
-        return unpriced.response()
-      }
-
-      if statement is some(it) { issued.push((holder.account.member_id, it)) }
+    holders = access.all_holders(staff, tx.members)
+    drafts = holders.map(
+      holder => draft_for(state, holder, month, local_zone, now)
+    ) catch Unpriced(unpriced) {
+      return unpriced.response()
     }
 
-    state.closings.insert(month, tx.now)
-    for (member_id, statement) in issued {
-      state.issued.insert((member_id, month), Statement { ..statement, closed: tx.now })
-    }
-
+    save(edit state, month, tx.now, drafts)
     Created(Closed { month, closed: tx.now }).respond()
   })
 }

@@ -1,6 +1,8 @@
 // Keeps what each meter has reported, in a form that doesn't depend on the order it came in.
 import json { Json }
+import zone { Zone }
 import ./energy { Milliwatts, Reading, Second, area }
+import ./revisions
 import ./series { Gap, Series, bills_one_second, is_in_order }
 import ./state { Meter, Reported, State }
 import ./timeline { Span }
@@ -19,8 +21,9 @@ pub proof fn order_is_ignored(before: Reported?, a: Milliwatts, b: Milliwatts) {
   claim merged(merged(before, a), a) == merged(before, a)
 }
 
-// `conflicting` means that the meter has reported more than one power for that instant.
-type Outcome = added | repeated | conflicting
+// `conflicting` means that the meter has reported more than one power for that instant. So does
+// `lowered`, when this one is the new lowest.
+type Outcome = added | repeated | lowered | conflicting
 
 fn record(edit state: State, meter_id: Str, reading: Reading) -> Outcome {
   claim state.readings.row((meter_id, reading.at))
@@ -30,13 +33,19 @@ fn record(edit state: State, meter_id: Str, reading: Reading) -> Outcome {
   before = state.readings.get((meter_id, reading.at))
   after = merged(before, reading.power)
   if before != after { state.readings.put((meter_id, reading.at), after) }
-  if before is none { return :added }
+  known = before else return :added
+  if after.lowest < known.lowest { return :lowered }
   if after.lowest == after.highest { :repeated } else { :conflicting }
 }
 
 pub data Receipt is Json { added: Int, repeated: Int, conflicting: Int }
 
-pub fn record_all(edit state: State, meter_id: Str, posted: [Reading]) -> Receipt {
+pub fn record_all(
+  edit state: State,
+  meter_id: Str,
+  posted: [Reading],
+  local_zone: Zone,
+) -> Receipt {
   claim has_recorded(old state, state, meter_id, posted)
   claim result.added + result.repeated + result.conflicting == posted.size
   claim state.readings.has_same_origin((old state).readings)
@@ -44,15 +53,18 @@ pub fn record_all(edit state: State, meter_id: Str, posted: [Reading]) -> Receip
     key.0 == meter_id or identical(state.readings.row(key), (old state).readings.row(key))
   }
 
-  var receipt = Receipt { added: 0, repeated: 0, conflicting: 0 }
+  var receipt = Receipt { added: 0, repeated: 0, conflicting: 0 }, changed = List<Second>()
   for reading in posted {
-    match record(edit state, meter_id, reading) {
+    outcome = record(edit state, meter_id, reading)
+    if outcome is :added | :lowered { changed.push(reading.at) }
+    match outcome {
       :added => receipt.added += 1
       :repeated => receipt.repeated += 1
-      :conflicting => receipt.conflicting += 1
+      :lowered | :conflicting => receipt.conflicting += 1
     }
   }
 
+  revisions.count_changes(edit state, meter_id, changed, local_zone)
   receipt
 }
 
@@ -327,6 +339,22 @@ fn last_time_by(state: State, meter_id: Str, at: Second) -> Second? {
 
   earlier = state.readings.all().under(meter_id).through((meter_id, at))
   earlier.reversed().limit(1).keys().first()?.1
+}
+
+// The meter's last reading at or before a time.
+pub fn last_by(state: State, meter_id: Str, at: Second) -> Reading? {
+  earlier = state.readings.all().under(meter_id).through((meter_id, at)).reversed()
+  earlier.limit(1).to_list().first().map(reading_of)
+}
+
+// The meter's first reading at or after a time.
+pub fn first_from(state: State, meter_id: Str, at: Second) -> Reading? {
+  later = state.readings.all().under(meter_id).from((meter_id, at))
+  later.limit(1).to_list().first().map(reading_of)
+}
+
+fn reading_of(row: ((Text, Second), Reported)) -> Reading {
+  Reading { at: row.0.1, power: row.1.lowest }
 }
 
 // Returns the time from the meter's last reading until now, if that's over its limit and reaches

@@ -8,6 +8,7 @@ import ./access
 import ./energy { Reading }
 import ./history
 import ./paging { Paging }
+import ./reports
 import ./state { database, Reported }
 import ./units { Instant, Watts, instant, is_in_future, watts }
 
@@ -25,6 +26,7 @@ type NewReadings = List<NewReading> where it.size <= 10_000
 data Batch is Json { readings: NewReadings }
 
 fn post(caller: SignedIn<Text>, request: Request, batch: Batch) -> Response {
+  local_zone = reports.local_zone()
   database.write(request, caller, (state, tx) => {
     meter_id = access.calling_meter(tx, caller)
     if batch.readings.find_where(new => is_in_future(new.at, tx.now)) is some(index) {
@@ -33,7 +35,7 @@ fn post(caller: SignedIn<Text>, request: Request, batch: Batch) -> Response {
 
     posted =
       batch.readings.map(new => Reading { at: new.at.moment().seconds(), power: new.watts.units })
-    http.json_of(200, history.record_all(edit state, meter_id, posted))
+    http.json_of(200, history.record_all(edit state, meter_id, posted, local_zone))
   })
 }
 

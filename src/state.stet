@@ -34,6 +34,11 @@ pub MeterIndexes is store.Indexes<Text, Meter> {
 // The powers that a meter has reported for one instant, which are normally the same.
 pub data Reported { lowest: Milliwatts, highest: Milliwatts } where lowest <= highest
 
+// How many times a meter's billed power has been added or lowered, at instants between these two.
+pub data Revised { earliest: Second, latest: Second, count: Int }
+
+pub type Fingerprint = [u8; 32]
+
 pub type Note = Text where 1 <= it.char_count() <= 1000
 
 pub type AgreedAmount = Money where 0 <= it <= 1_000_000
@@ -46,6 +51,10 @@ pub type State {
 
   // By meter and time. These grow without end, so they're kept on disk.
   pub readings: store.Table<(Text, Second), Reported, store.OnDisk> = store.Table(),
+
+  // By meter, and the start of the local month. Whatever edits `readings` has to count that here,
+  // or a closed month would miss its correction.
+  pub revisions: store.Table<(Text, Second), Revised> = store.Table(),
 
   // By meter and the gap's two ends. Gaps aren't stored, since the readings and the
   // meter's end determine them.
@@ -62,6 +71,9 @@ pub type State {
 
   // The closed months' statements, by member and month.
   pub issued: store.Table<(Text, YearMonth), Statement, store.OnDisk> = store.Table(),
+
+  // By member and closed month, as they were at the last close (see fingerprints.stet).
+  pub fingerprints: store.Table<(Text, YearMonth), Fingerprint, store.OnDisk> = store.Table(),
 }
 
 pub fn State.last_closed(self) -> YearMonth? { @closings.all().reversed().limit(1).keys().first() }
@@ -81,7 +93,18 @@ pub State is saved_state.Stored {
   // Each `proved require` also shows that no route can break its rule, including any added later.
   fn rules(before: State, after: State, edit tx: Tx) {
     // A new table won't compile until it's listed here.
-    State { meters, readings, settlements, calendars, enrollments, closings, issued } = after
+    State {
+      meters,
+      readings,
+      revisions,
+      settlements,
+      calendars,
+      enrollments,
+      closings,
+      issued,
+      fingerprints,
+    } = after
+
     is_staff = tx.role >= staff_role
 
     kept_staff_meters = tx.keeps_rule(
@@ -112,6 +135,19 @@ pub State is saved_state.Stored {
     proved require kept_nothing_lost
     kept_by_own_key = tx.keeps_rule("only a meter's own key adds to its readings", by_own_key)
     proved require kept_by_own_key
+
+    // Otherwise a month's count could come back to what it was, and hide a change.
+    kept_counts_rising = tx.keeps_rule(
+      "a count of revisions only grows",
+      revisions.all_changes(before.revisions, (_, old_row, new_row) => {
+        was = old_row else return true
+        new_row is some(now)
+          and now.earliest <= was.earliest
+          and was.latest <= now.latest
+          and was.count <= now.count
+      }),
+    )
+    proved require kept_counts_rising
 
     kept_staff_settle = tx.keeps_rule(
       "only staff settle gaps or withdraw settlements",
@@ -155,6 +191,16 @@ pub State is saved_state.Stored {
       }),
     )
     proved require kept_issued_fixed
+
+    // A fingerprint says that a month has been billed in full, which only a close can make true.
+    kept_fingerprints = tx.keeps_rule(
+      "fingerprints only change as a month closes",
+      fingerprints.all_changes(
+        before.fingerprints,
+        (_, _, _) => closings.size() > before.closings.size(),
+      ),
+    )
+    proved require kept_fingerprints
 
     // This check is itself what refuses a meter too many, so there's nothing to prove of the route.
     has_room = meters.all_new_values(

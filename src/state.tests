@@ -4,6 +4,7 @@ import ./statement_data { Total }
 
 const anns_meter = Meter { member_id: "ann", label: "house", gap_limit: 900 }
 const waived = Settlement { note: "waived", by: "someone", at: Moment.epoch() }
+const revised = Revised { earliest: 0, latest: 1000, count: 2 }
 const day = time.date(Moment.epoch())
 const january = YearMonth { year: 1970, month: 1 }
 const february = YearMonth { year: 1970, month: 2 }
@@ -30,6 +31,7 @@ fn is_allowed(role: Int, make_edit: fn(edit State)) -> Bool {
   before.settlements.insert(("m", 0, 1000), waived)
   before.calendars.insert(("old", day), Calendar { base_price: 2, windows: [] })
   before.enrollments.insert(("bo", day.year_month()), "old")
+  before.revisions.insert(("m", 0), revised)
   before.closings.insert(january, Moment.epoch())
   before.issued.insert(("bo", january), blank_statement(january))
   var after = copy before, tx = saved_state.fake_tx("someone", Moment.epoch(), role)
@@ -119,6 +121,25 @@ test "a statement is only saved as its month closes" {
   key: (Text, YearMonth) = each(("bo", january), ("ann", january), ("bo", february))
   expect not is_allowed(staff_role, state => state.issued.put(key, altered))
   expect not is_allowed(staff_role, state => state.issued.remove(("bo", january)))
+}
+
+test "a count of revisions only grows" {
+  expect is_allowed(0, state => state.revisions.put(("m", 0), Revised { ..revised, count: 3 }))
+  less = each(
+    Revised { ..revised, earliest: 1 },
+    Revised { ..revised, latest: 999 },
+    Revised { ..revised, count: 1 },
+  )
+  expect not is_allowed(staff_role, state => state.revisions.put(("m", 0), less))
+  expect not is_allowed(staff_role, state => state.revisions.remove(("m", 0)))
+}
+
+test "fingerprints only change as a month closes" {
+  closes = each(false, true)
+  expect is_allowed(staff_role, state => {
+    if closes { state.closings.insert(february, Moment.epoch()) }
+    state.fingerprints.put(("bo", january), [0; 32])
+  }) == closes
 }
 
 // Returns the first rule that a caller with the staff role breaks by this edit, when the meter "m"
