@@ -5,19 +5,19 @@ import time { YearMonth }
 import zone { Zone }
 import server/http { Created, Reply, Request, Response, Staff }
 import server/verbs { Verbs }
-import ./access { Holder }
-import ./corrections
+import ./access
+import ./drafts { Draft, Drafts, Unpriced }
 import ./energy { Second }
-import ./fingerprints
-import ./ledger
 import ./reports
-import ./state { database, Fingerprint, State }
+import ./state { database, State }
 import ./statement_data { Statement }
-import ./statements
 import ./timeline { month_span }
 
 pub fn add_routes(edit router: http.Router<Text>) {
-  router.with(reports.options, group => group.write("POST /months/:month/close", close))
+  // A close may have to read every closed month again, as after a change of time zone. Only its
+  // last step holds up other writes, and `cpu` stops that before a meter's 30 seconds are up.
+  options = http.Options { ..reports.options, time_limit: 1h, cpu: 20s }
+  router.with(options, group => group.write("POST /months/:month/close", close))
 }
 
 table Refusal    | code: error.Sentence | message: error.Sentence {
@@ -31,40 +31,6 @@ fn refusal_of(state: State, month: YearMonth, local_zone: Zone, now: Second) -> 
   span = month_span(month, local_zone) else return :not_ended
   if now < span.to { return :not_ended }
   if state.last_closed() is none or state.follows_last_closed(month) { none } else { :out_of_order }
-}
-
-// A month that lacks a tariff or a calendar, though the member has something to pay for it.
-data Unpriced { member: Text, member_id: Text, month: YearMonth }
-
-// What a close saves for one member. It has no statement if they have none and need none.
-data Draft { member_id: Text, statement: Statement?, fingerprints: List<(YearMonth, Fingerprint?)> }
-
-fn draft_for(
-  state: State,
-  holder: Holder,
-  month: YearMonth,
-  local_zone: Zone,
-  now: Second,
-) -> Draft {
-  (name, member_id) = (holder.name, holder.account.member_id)
-  review = corrections.review(state, holder, local_zone, now)
-  if review.unpriced.first() is some(oldest) {
-    fail Unpriced { member: name, member_id, month: oldest }
-  }
-
-  priced = statements.if_priced(state, holder, month, local_zone, now)
-  if priced is none
-      and (not review.corrections.is_empty()
-        or statements.has_anything_to_price(state, holder.account, month, local_zone, now)) {
-    fail Unpriced { member: name, member_id, month }
-  }
-
-  own = fingerprints.of_month(state, member_id, holder.account.meters(state), month, local_zone)
-  Draft {
-    member_id,
-    statement: priced.map(it => ledger.with_corrections(it, review.corrections)),
-    fingerprints: review.changed + [(month, own)],
-  }
 }
 
 fn save(edit state: State, month: YearMonth, closed: Moment, drafts: [Draft]) {
@@ -84,13 +50,14 @@ fn save(edit state: State, month: YearMonth, closed: Moment, drafts: [Draft]) {
 }
 
 // An error's message is logged, so this one is built here to keep the member's name out of the log.
-fn Unpriced.response(self) -> Response {
+fn response_for(unpriced: Unpriced) -> Response {
+  Unpriced { member, member_id, month } = unpriced
   body = json.object()
     .put("error", "unpriced")
-    .put("message", "{@member} has no tariff or no calendar for {@month}")
-    .put("member", @member)
-    .put("member_id", @member_id)
-    .put("month", @month)
+    .put("message", "{member} has no tariff or no calendar for {month}")
+    .put("member", member)
+    .put("member_id", member_id)
+    .put("month", month)
   http.json(409, body.finish())
 }
 
@@ -98,6 +65,7 @@ data Closed is Json { month: YearMonth, closed: Moment }
 
 fn close(staff: Staff<Text>, request: Request, month: YearMonth) -> Response {
   local_zone = reports.local_zone()
+  ready = prepare(staff, request, month) catch Unpriced(unpriced) { return response_for(unpriced) }
   database.write(request, staff, (state, tx) => {
     now = tx.now.seconds()
     if refusal_of(state, month, local_zone, now) is some(refusal) {
@@ -105,13 +73,26 @@ fn close(staff: Staff<Text>, request: Request, month: YearMonth) -> Response {
     }
 
     holders = access.all_holders(staff, tx.members)
-    drafts = holders.map(
-      holder => draft_for(state, holder, month, local_zone, now)
-    ) catch Unpriced(unpriced) {
-      return unpriced.response()
+    current = ready.updated(state, holders, local_zone, now) catch Unpriced(unpriced) {
+      return response_for(unpriced)
     }
 
-    save(edit state, month, tx.now, drafts)
+    save(edit state, month, tx.now, current.list())
     Created(Closed { month, closed: tx.now }).respond()
   })
+}
+
+// The second pass catches up with whatever changed during the first, which may be long. A refusal
+// is left to the write, since a repeat of a close that succeeded should get the first reply.
+fn prepare(staff: Staff<Text>, request: Request, month: YearMonth) -> Drafts {
+  var ready = Drafts(month)
+  for _ in 0..2 {
+    (holders, now) = (access.all_holders(staff, database.members()), reports.now())
+    ready = database.read(request, state => {
+      if refusal_of(state, month, reports.local_zone(), now) is not none { return Drafts(month) }
+      ready.updated(state, holders, reports.local_zone(), now)
+    })
+  }
+
+  ready
 }

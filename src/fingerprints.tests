@@ -64,6 +64,16 @@ test "what can't reach a month leaves its fingerprint as it was" {
   expect before is not none and of_march(state, local_zone) == before
 }
 
+test "a reading that's posted under another time zone still changes its month's fingerprint" {
+  (utc, other) = (load("UTC"), load(each("America/New_York", "Asia/Tokyo")))
+  var state = new_state()
+  for at in [march_starts - 900, march_starts + 900, april_starts - 900, april_starts + 900] {
+    before = of_march(state, utc)
+    post(edit state, at, 1000, other)
+    expect of_march(state, utc) != before
+  }
+}
+
 test "a fingerprint follows the clock, even if the month has the same two ends" {
   var state = new_state()
   utc = load("UTC")

@@ -1273,6 +1273,93 @@ test "staff download every statement under one header, in order of name, open or
   })
 }
 
+type Meanwhile =
+  | late_reading
+  | next_reading
+  | end
+  | price
+  | tariff
+  | settlement
+  | withdrawal
+  | first_readings
+
+// This runs many times, each with another order of the server's tasks.
+test "what changes during a close is on its statement, or else is corrected on the next"
+    with scenarios {
+  (change, cents) = each(
+    (Meanwhile.late_reading, 580 + 5),
+    (:next_reading, 580 + 3),
+    (:end, 240),
+    (:price, 1300),
+    (:tariff, 1060),
+    (:settlement, 780),
+    (:withdrawal, 480),
+    (:first_readings, 580 + 5),
+  )
+  with_server(() => {
+    OneDay { staff, ann, meter } = one_day()
+    (later, last) = ("2026-01-11T02:00:00Z", "2026-01-31T23:51:00Z")
+    for at in [later, last] { meter.read_2_kw(from: at, count: 1) }
+    _ = settle_for(staff, meter, day_ends, later, "1")
+    _ = staff.put("/tariffs/dear/calendars/2025-12-01", `{"base_price":0.20,"windows":[]}`)
+    spare = install(staff, ann, "B", 900)
+
+    replies = simulate(only: [], () => tasks.map_index(2, i => {
+      if i == 0 { return close(staff, "2026-01") }
+      match change {
+        :late_reading => meter.read_2_kw(from: "2026-01-09T23:45:00Z", count: 1)
+        :next_reading => meter.read_2_kw(from: "2026-02-01T00:00:00Z", count: 1)
+        :end => _ = end_service(staff, meter, "2026-01-10T12:00:00Z")
+        :price =>
+          _ = staff.put("/tariffs/flat/calendars/2026-01-01", `{"base_price":0.25,"windows":[]}`)
+        :tariff => _ = staff.put("{ann.path}/tariffs/2026-01", `{"tariff":"dear"}`)
+        :settlement => _ = settle_for(staff, meter, later, last, "2")
+        :withdrawal => _ = withdraw(staff, meter, day_ends, later)
+        :first_readings => spare.read_2_kw(from: day_ends, count: 2)
+      }
+
+      ann.statement_for("2026-01")
+    }))
+
+    expect replies[0].status() == 201
+    if replies[1].json_at("closed") == "null" { expect ann.due("2026-01") == decimal(cents, 2) }
+    close_all(staff, ["2026-02"])
+    expect ann.cents_due("2026-01") + ann.cents_due("2026-02") == cents
+  })
+}
+
+fn Member.cents_due(self, month: Str) -> Int {
+  @due(month).replace(".", "").to_int() else panic("it's a number")
+}
+
+test "when several closes come at once, each month closes once and in order" with scenarios {
+  with_server(() => {
+    OneDay { staff, ann, meter } = one_day()
+    months = ["2026-01", "2026-01", "2026-02"]
+    replies = simulate(only: [], () => tasks.map_index(3, i => {
+      reply = close(staff, months[i])
+      if i < 2 and reply.status() == 201 {
+        meter.read_2_kw(from: "2026-01-11T00:15:00Z", count: 96)
+      }
+
+      (if reply.status() == 201 { "closed" } else { conflict(reply) }, ann.statement_for("2026-02"))
+    }))
+
+    expect replies[2].0 == "closed"
+    outcomes = [replies[0].0, replies[1].0].sorted()
+    expect outcomes == ["already_closed", "closed"] or outcomes == ["out_of_order", "out_of_order"]
+    for (outcome, february) in replies[..2] {
+      if outcome == "closed" and february.json_at("closed") == "null" {
+        expect ann.due("2026-02") == "4.80"
+      }
+    }
+
+    close_all(staff, ["2026-03"])
+    expect ["01", "02", "03"].sum(month => ann.cents_due("2026-{month}"))
+      == if outcomes.has("closed") { 960 } else { 480 }
+  })
+}
+
 // A calendar whose windows have this name, and are open for seven minutes each, every day.
 fn calendar_with(count: Int, name: Str) -> Text {
   windows = List.filled_by(count, i => {
@@ -1694,10 +1781,8 @@ fn Household.close(edit self, staff: TestClient, month: Month, edit rng: Rng) {
 
 // What the member's closed statements have asked for in all.
 fn Household.cents_due(self) -> Int {
-  issued = @books.closed
-    .map(month => @member.statement_for(month.text))
-    .filter(reply => reply.status() == 200)
-  issued.sum(reply => reply.json_at("due").replace(".", "").to_int() else panic("it's a number"))
+  issued = @books.closed.filter(month => @member.statement_for(month.text).status() == 200)
+  issued.sum(month => @member.cents_due(month.text))
 }
 
 test "closes and corrections match a plain model, and the dues add up" (seed: sim.Seed)

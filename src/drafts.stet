@@ -1,0 +1,119 @@
+// Works out what closing a month would save. That's slow, so it's done before the change that saves
+// it, which then only has to redo the members for whom something has changed in between.
+import error
+import time { Date, YearMonth }
+import zone { Zone }
+import ./access { Account, Holder }
+import ./calendar { Calendar }
+import ./corrections
+import ./energy { Reading, Second }
+import ./fingerprints
+import ./history
+import ./ledger
+import ./revisions
+import ./state { Fingerprint, Meter, Settlement, State, TariffName }
+import ./statement_data { Statement }
+import ./statements
+import ./timeline { month_span }
+
+// A month that lacks a tariff or a calendar, though the member has something to pay for it.
+pub data Unpriced { member: Text, member_id: Text, month: YearMonth }
+
+// What a close saves for one member. It has no statement if they have none and need none.
+pub data Draft {
+  member_id: Text,
+  statement: Statement?,
+  fingerprints: List<(YearMonth, Fingerprint?)>,
+}
+
+fn draft_for(
+  state: State,
+  holder: Holder,
+  month: YearMonth,
+  local_zone: Zone,
+  now: Second,
+) -> Draft {
+  (name, member_id) = (holder.name, holder.account.member_id)
+  review = corrections.review(state, holder, local_zone, now)
+  if review.unpriced.first() is some(oldest) {
+    fail Unpriced { member: name, member_id, month: oldest }
+  }
+
+  priced = statements.if_priced(state, holder, month, local_zone, now)
+  if priced is none
+      and (not review.corrections.is_empty()
+        or statements.has_anything_to_price(state, holder.account, month, local_zone, now)) {
+    fail Unpriced { member: name, member_id, month }
+  }
+
+  own = fingerprints.of_month(state, member_id, holder.account.meters(state), month, local_zone)
+  Draft {
+    member_id,
+    statement: priced.map(it => ledger.with_corrections(it, review.corrections)),
+    fingerprints: review.changed + [(month, own)],
+  }
+}
+
+// Everything of a member's own that can change their draft. Unlike fingerprints, it takes just one
+// reading for each meter, however many months are closed.
+data Sources { enrollments: List<((Text, YearMonth), TariffName)>, meters: List<MeterSources> }
+
+// `changes` covers the readings before the month's end, and `next` is the only later one that
+// counts.
+data MeterSources {
+  id: Text,
+  meter: Meter,
+  changes: Int,
+  next: Reading?,
+  settlements: List<((Text, Second, Second), Settlement)>,
+}
+
+fn sources_of(state: State, account: Account, until: Second) -> Sources {
+  meters = account.meters(state).map(((id, meter)) => MeterSources {
+    id,
+    meter,
+    changes: revisions.changes_between(state, id, Int.min_value(), until),
+    next: history.first_from(state, id, until),
+    settlements: state.settlements.all().under(id).to_list(),
+  })
+
+  Sources { enrollments: state.enrollments.all().under(account.member_id).to_list(), meters }
+}
+
+// Each member's draft for one month, and what they were worked out from.
+pub type Drafts {
+  month: YearMonth,
+  last_closed: YearMonth? = none,
+  calendars: List<((Text, Date), Calendar)> = [],
+  by_member: Map<Text, (Sources, Draft)> = Map(),
+}
+
+pub fn Drafts.new(month: YearMonth) -> Drafts { Drafts { month } }
+
+pub fn Drafts.list(self) -> List<Draft> { @by_member.map((_, (_, draft)) => draft) }
+
+// Returns the drafts that this state gives, reusing each one whose sources are the same.
+pub fn Drafts.updated(
+  self,
+  state: State,
+  holders: [Holder],
+  local_zone: Zone,
+  now: Second,
+) -> Drafts {
+  span = error.found(month_span(@month, local_zone))
+  calendars =
+    state.calendars.all().to_list().filter((((_, starts), _)) => starts <= @month.last_day())
+  var updated = Drafts { month: @month, last_closed: state.last_closed(), calendars }
+  can_reuse = updated.last_closed == @last_closed and updated.calendars == @calendars
+  for holder in holders {
+    (id, sources) = (holder.account.member_id, sources_of(state, holder.account, span.to))
+    draft = match @by_member.get(id) {
+      some((was, earlier)) if can_reuse and was == sources => earlier
+      else => draft_for(state, holder, @month, local_zone, now)
+    }
+
+    updated.by_member[id] = (sources, draft)
+  }
+
+  updated
+}
