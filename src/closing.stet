@@ -15,8 +15,8 @@ import ./timeline { month_span }
 
 pub fn add_routes(edit router: http.Router<Text>) {
   // A close may have to read every closed month again, as after a change of time zone. Only its
-  // last step holds up other writes, and `cpu` stops that before a meter's 30 seconds are up.
-  options = http.Options { ..reports.options, time_limit: 1h, cpu: 20s }
+  // change holds up other writes, and the store gives that 10 seconds at most if any are waiting.
+  options = http.Options { ..reports.options, time_limit: 1h, cpu: 10s }
   router.with(options, group => group.write("POST /months/:month/close", close))
 }
 
@@ -34,6 +34,12 @@ fn refusal_of(state: State, month: YearMonth, local_zone: Zone, now: Second) -> 
 }
 
 fn save(edit state: State, month: YearMonth, closed: Moment, drafts: [Draft]) {
+  // Nothing is saved under any other month.
+  claim state.issued.has_same_origin((old state).issued)
+  claim every key: (Text, YearMonth) {
+    key.1 == month or identical(state.issued.row(key), (old state).issued.row(key))
+  }
+
   state.closings.insert(month, closed)
   for draft in drafts {
     if draft.statement is some(statement) {

@@ -227,10 +227,10 @@ fn settle(staff: Staff<Text>, request: Request, meter: Str, new: NewSettlement) 
 data GapEnds is Json { from: Instant, to: Instant }
 
 fn withdraw(staff: Staff<Text>, request: Request, meter: Str, ends: GapEnds) -> Response {
-  (from, to) = (ends.from.moment().seconds(), ends.to.moment().seconds())
+  gap = Gap { from: ends.from.moment().seconds(), to: ends.to.moment().seconds() }
   database.write(request, staff, (state, _) => {
-    if not state.settlements.has((meter, from, to)) { fail error.not_found() }
-    state.settlements.remove((meter, from, to))
+    if not state.settlements.has((meter, gap.from, gap.to)) { fail error.not_found() }
+    state.settlements.remove((meter, gap.from, gap.to))
     http.empty(204)
   })
 }

@@ -41,3 +41,10 @@ pub data Statement {
 }
 
 pub Statement is Json { writes_null = true }
+
+pub spec fn Statement.adds_up(self) -> Bool {
+  @due.units
+    == @total.amount.units
+      + @charges.sum(it => it.amount.units)
+      + @corrections.sum(it => it.amount.units)
+}

@@ -10,7 +10,7 @@ import server/verbs { Verbs }
 import ./access { Account, Holder }
 import ./bill { Bill, Money, is_price_of, used_at }
 import ./calendar { Price, Rate }
-import ./charges { charged_gaps }
+import ./charges { ChargedGap, are_charged, charged_gaps }
 import ./corrections
 import ./energy { Second }
 import ./history { is_unbilled, metered }
@@ -259,6 +259,15 @@ fn statement(
       and reports_gaps(state, account.meters(state), span, now, result.unbilled)
   }
 
+  claim if succeeds {
+    month_span(month, local_zone) is some(span) and any charged: List<ChargedGap> {
+      are_charged(state, account.meters(state), span, charged)
+        and result.charges == charged.map(as_charge)
+    }
+  }
+
+  claim if succeeds { result.corrections.is_empty() and result.adds_up() }
+
   span = error.found(month_span(month, local_zone))
   tariff = tariff_in(state, account.member_id, month)
   schedule = schedule_of(state, tariff, month, local_zone)
@@ -272,17 +281,15 @@ fn statement(
     periods_add_up(state, meters, schedule, usage, line.rate(), usage.energy.size)
   }
 
-  charges = charged_gaps(state, meters, span).map(it => Charge {
-    meter: it.meter_id,
-    label: it.label,
-    from: instant(it.gap.from),
-    to: instant(it.gap.to),
-    amount: it.amount,
-  })
-
+  charges = charged_gaps(state, meters, span).map(as_charge)
   due = total.amount + charges.sum(charge => charge.amount)
   time_zone = local_zone.name() else panic("tzdata names its zones")
   Statement { member: name, month, time_zone, tariff, lines, total, unbilled, charges, due }
+}
+
+fn as_charge(charged: ChargedGap) -> Charge {
+  ChargedGap { meter_id, label, gap, amount } = charged
+  Charge { meter: meter_id, label, from: instant(gap.from), to: instant(gap.to), amount }
 }
 
 // Returns the statement as it would be now, or none if the month lacks a tariff or a calendar.
