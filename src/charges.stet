@@ -79,7 +79,6 @@ fn charged_gaps_of(state: State, id: Str, meter: Meter, span: Span) -> List<Char
   var charged = List<ChargedGap>()
   settled = settled_gaps(state, id, span)
   for done, gap in settled {
-    invariant charged.all_distinct(charge => charge.gap)
     invariant every charge: ChargedGap {
       charged.has(charge)
         == (is_charged(state, id, meter, span, charge)

@@ -1,22 +1,11 @@
 // Why adding up by statement gives the same as adding up by month.
 part of ledger
 
-proof fn counted_once(months: [YearMonth], which: YearMonth, cents: Int) {
-  require months.all_distinct(month => month)
-  claim months.sum(month => if which == month { cents } else { 0 })
-    == if months.has(which) { cents } else { 0 }
-
-  if months.size > 0 { counted_once(months[..months.size - 1], which, cents) }
-}
-
 proof fn corrections_by_month(listed: [Correction], months: [YearMonth]) {
   require months.all_distinct(month => month), every it in listed { months.has(it.month) }
   claim listed.sum(it => it.amount.units) == months.sum(month => cents_corrected(listed, month))
 
-  if listed.last() is some(last) {
-    corrections_by_month(listed[..listed.size - 1], months)
-    counted_once(months, last.month, last.amount.units)
-  }
+  if listed.last() is some(last) { corrections_by_month(listed[..listed.size - 1], months) }
 }
 
 proof fn dues_by_month(issued: [Statement], months: [YearMonth]) {
@@ -26,6 +15,5 @@ proof fn dues_by_month(issued: [Statement], months: [YearMonth]) {
   if issued.last() is some(last) {
     dues_by_month(issued[..issued.size - 1], months)
     corrections_by_month(last.corrections, months)
-    counted_once(months, last.month, own_cents(last))
   }
 }
