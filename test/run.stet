@@ -14,7 +14,7 @@ data Batch is Json { readings: List<Reading> }
 data Receipt is Json { added: Int }
 data Total { milliwatt_seconds: Int }
 data Unbilled { gaps: Int }
-data Statement is Json { total: Total, unbilled: List<Unbilled> }
+data Statement is Json { total: Total, unbilled: List<Unbilled>, corrections: List<Total> }
 
 const start_of_december = 1_764_547_200  // 2025, in UTC
 const month_seconds = 31 * 86_400
@@ -78,6 +78,37 @@ fn report_month(url: Url, staff: web.Client, member_id: Str, step: Int) -> Text 
   id
 }
 
+// The shortest of three tries, so that a busy machine doesn't count.
+fn time_to_get(staff: web.Client, path: Url) -> Duration {
+  tries = List.filled_by(3, _ => {
+    began = Clock.monotonic()
+    _ = staff.get(path)
+    Clock.monotonic() - began
+  })
+
+  tries.min() else panic("there are three")
+}
+
+fn close(staff: web.Client, month: Str) {
+  _ = staff.request("/months/{month}/close", web.Request { method: "POST" })
+}
+
+// Closes December, in which the busiest meter has ended a day early, and then removes that end.
+fn check_closing(staff: web.Client, member_id: Str, busiest: Str) {
+  while_open = time_to_get(staff, "/members/{member_id}/statements/2025-12")
+  close(staff, "2025-12")
+  january: Url = "/members/{member_id}/statements/2026-01"
+  if time_to_get(staff, january) > while_open / 2 { panic("an unchanged month was read again") }
+
+  _ = staff.request("/meters/{busiest}/end", web.Request { method: "DELETE" })
+  close(staff, "2026-01")
+  last_day = Total { milliwatt_seconds: 1_000_000_000 * 86_400 }
+  if staff.get_json<Statement>(january).corrections != [last_day] { panic("wrong correction") }
+  if time_to_get(staff, "/statements/2026-02/csv") > while_open / 2 {
+    panic("a corrected month was read again")
+  }
+}
+
 fn main() {
   url = settings.url("URL") else panic("URL isn't set")
   var server = start()
@@ -107,5 +138,6 @@ fn main() {
   put(staff, "/meters/{busiest}/end", `{"at":"2025-12-31T00:00:00Z"}`)
   ended = staff.get_json<Statement>("/members/{ann}/statements/2025-12")
   if ended.total.milliwatt_seconds != 1_000_000_000 * 30 * 86_400 { panic("billed past the end") }
+  check_closing(staff, ann, busiest)
   if exec.stop(server, :term, 10s) is not :exited(0) { panic("the server didn't stop cleanly") }
 }
