@@ -49,6 +49,7 @@ Closing a month:
 
 - A close freezes every member's statement, or none, for good. Gaps don't prevent it, and gap lists stay live.
 - A member who had no statement then, or joined later, gets 409 `not_issued`, and counts as billed nothing.
+- What's saved before a close takes effect is on its statements, even if the close had already been asked for.
 - The first close may be of any month. Earlier ones stay open, and are never corrected. Later ones close in order.
 - A refusal is 409, with the first that applies of `already_closed`, `not_ended` (by the local clock),
   `out_of_order` and `unpriced`.

@@ -12,6 +12,11 @@ on the staff's list.
 When a meter is replaced, or was registered to the wrong member, staff end its service. Time from then on
 is neither billed nor flagged.
 
+Staff close each month once it has ended, which freezes its statements so that they can go out as bills.
+Whatever changes afterwards, such as a late reading or a new price, is carried forward as a correction on
+the next open statement. A statement's `due` is its total, plus any charges that staff agreed for gaps,
+plus those corrections. **A close can't be undone, and the first one decides where billing starts.**
+
 NOTES.md has the finer rules and the open questions.
 
 ## Running it
@@ -55,8 +60,12 @@ call $key POST /readings '{"readings": [
 # and the meter has been silent since.
 call $staff GET /members/$ann/statements/2026-01/csv
 call $staff POST /meters/$meter/settlements \
-  '{"from": "2026-01-05T17:10:00+01:00", "to": "2026-01-05T19:00:00+01:00", "note": "Power cut, waived"}'
+  '{"from": "2026-01-05T17:10:00+01:00", "to": "2026-01-05T19:00:00+01:00", "note": "Estimated", "amount": 1.50}'
 call $staff GET /members/$ann/gaps/2026-01/csv
+
+# Check everyone's statements, and then close the month. Ann's has 1.95 due.
+call $staff GET /statements/2026-01/csv
+call $staff POST /months/2026-01/close
 ```
 
 ## Routes
@@ -81,19 +90,45 @@ call $staff GET /members/$ann/gaps/2026-01/csv
 | `POST /readings` | A meter's key | Adds up to 10,000 readings, in any order |
 | `GET /meters/:meter/readings` | Member | Lists its readings, paged, from `?since=` if that's given |
 | `GET /members/:member/statements/:month` | Member | The statement. Add `/csv` to download it |
+| `GET /statements/:month/csv` | Staff | Downloads every member's statement, in order of name, whether or not the month is closed |
+| `POST /months/:month/close` | Staff | Freezes every member's statement for that month, or none |
 | `GET /meters/:meter/gaps/:month` | Member | Lists the meter's gaps |
 | `GET /members/:member/gaps/:month/csv` | Member | Downloads the gaps of all their meters |
 | `GET /gaps/:month` | Staff | Lists the meters that are silent, or have open gaps or superseded settlements, paged |
-| `POST /meters/:meter/settlements` | Staff | Settles a gap with a note |
+| `POST /meters/:meter/settlements` | Staff | Settles the gap `from` one time `to` another, with a `note` and any `amount` to charge |
+| `POST /meters/:meter/settlements/withdraw` | Staff | Removes the settlement with that `from` and `to` |
 | `GET /healthz` | Anyone | Says whether the server is ready |
 
 The staff's list, `GET /gaps/:month`, may read all of the month's readings, however small the page. That
 took 12 seconds for 54 million. At that rate it would pass its limit of five minutes at a little over a
 billion, which is about 500 meters that report every second.
 
+## How large a month can be closed
+
+A close first works out the statements, while **meters and everyone else carry on.** Then it saves them
+in one step, and only for that do meters and other writes wait. These were measured on four cores:
+
+| What was closed | The close took | Meters waited at most |
+|-|-|-|
+| One member's 54 million readings (20 meters, every second) | 12 s | 0.01 s |
+| The month after that, which had almost none | 0.01 s | 0.01 s |
+| 10,000 members, each with a meter that's read daily | 20 s | 0.2 s |
+| 1,000 such members, after five years of closed months | 4 s | 0.03 s |
+| The same, when a new price had changed all five years | 2 minutes | 0.7 s |
+
+A close may take an hour, which at that rate is about 15 billion readings, and may save 64 MiB of
+statements. It counts a closed month's readings only if that month has changed for that member since the
+last close. The same goes for the next open statement, which reads a changed month each time until it's
+closed. A statement, or the download of all of them, may take five minutes.
+
+Whatever changes while a close is being worked out is still included: the last step redoes the members
+concerned, or all of them if a calendar changed. Meters wait 10 seconds at most for that. If it needs
+longer, as when late readings keep coming for a member with 40 million in the month, the close fails and
+saves nothing. Try it again once they've stopped.
+
 ## What's proved, and what's tested
 
-Proved of a statement, whatever is stored:
+Proved of a statement as it's worked out, whatever is stored:
 
 - Each line has the energy of just those seconds of the month in which its window and price applied,
   going by the stored readings of all the member's meters and no others, each until its end of service.
@@ -105,7 +140,19 @@ Proved of a statement, whatever is stored:
 - The check for overlapping windows finds every overlap, and nothing else.
 - Each meter that has a gap or is silent in the month is listed once, with the month's seconds that lie
   in its gaps or its silence.
+- It has one charge for each of the member's gaps that's settled for more than 0 and has its last second
+  in the month, and no others. No second of such a gap has any energy to bill, in any month.
+- `due` is the total's amount plus the charges and the corrections.
 - Given where the month begins and ends, it's refused only if there's no tariff or no calendar.
+
+Proved of closed months:
+
+- No route can reopen a month, or add, alter or remove one of its stored statements once it's closed.
+  This is checked on every change too.
+- Given what a closed month costs now, its correction is exactly that less what has been billed for it,
+  in energy and in money, and is left out if both are zero.
+- Once each closed month has been billed in full like that, the dues add up to what those months cost.
+  Finding the months that have changed, and passing on their costs, is only tested.
 
 Proved of readings and gaps:
 
@@ -126,10 +173,10 @@ Proved of readings and gaps:
 
 Proved of access:
 
-- No route can remove a meter or change anything of it but its end, alter or remove a settlement, remove
-  a reading, raise an instant's lowest power or lower its highest. Only a meter's own key adds to its
-  readings, and only staff register meters, change their ends, settle gaps, or change calendars and
-  members' tariffs. These are checked on every change too.
+- No route can remove a meter or change anything of it but its end, alter a settlement, remove a reading,
+  raise an instant's lowest power or lower its highest. Only a meter's own key adds to its readings, and
+  only staff register meters, change their ends, settle gaps, withdraw settlements, close months, or change
+  calendars and members' tariffs. These are checked on every change too.
 - The check that guards an account or a meter lets in its member and staff, and nobody else. To a member,
   it answers for someone else's meter exactly as for one that doesn't exist.
 
@@ -147,10 +194,15 @@ Only tested:
 - The routes around the proved code: reading a request, passing on the right member, meter, month and
   time of the request, saving an end, removing a tariff, refusing a bad calendar, end or settlement, and
   writing JSON and CSV. src/main.tests compares statements and gap lists, in both forms, with an
-  independent model after random edits, readings, ends and settlements.
+  independent model after random edits, readings, ends, settlements and closes.
+- Closing: its refusals, that it freezes each statement as it then stood and shows that from then on, that
+  it's all or none despite crashes and disk faults, and that a change made during it is billed once.
+- That a closed month is worked out again whenever its cost could have changed. So the rules that dues add
+  up, and that nobody pays for both a gap and its energy, are only tested from one close to the next.
 - Where a month begins and ends, including when the clocks change. There's no statement for 9999-12.
-- The kWh figures, a statement's count of gaps, its lines that have no energy, the order of lines and
-  gaps, a receipt's three counts, the highest power shown for an instant, and the staff's list.
+- The kWh figures, a statement's count of gaps, its lines that have no energy, the order of lines, gaps,
+  charges and corrections, a receipt's three counts, the highest power shown for an instant, the staff's
+  list, and the download of all members.
 - That readings sent at the same time give the same bill as those sent in order.
 - That every route makes its access check, and that no reply to another member, a meter or a stranger
   changes with a member's meters, readings, ends, settlements or tariffs. How long a reply takes isn't tested.
@@ -159,3 +211,4 @@ Only tested:
 - That a revoked key stops working, and that acknowledged readings survive crashes and disk faults.
 - Size. The largest calendar and batch are accepted, even indented. test/run.stet bills one meter's month
   with a reading every second, which takes about a second. A report takes longer for each such meter.
+  It also closes that month, and checks that later statements don't read it again.
