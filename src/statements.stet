@@ -37,11 +37,8 @@ pub fn add_routes(edit router: http.Router<Text>) {
 fn show(who: MaybeStaff<Text>, request: Request, member: Str, month: YearMonth) -> Statement {
   account = access.account(who, member)
   name = error.found(database.members().get(account.member_id)).name
-  now = reports.now()
-  database.read(
-    request,
-    state => shown_to(state, Holder { account, name }, month, reports.local_zone(), now),
-  )
+  (local_zone, now) = (reports.local_zone(), reports.now())
+  database.read(request, state => shown_to(state, Holder { account, name }, month, local_zone, now))
 }
 
 // The statement that was frozen, if the month is closed, or else the one that it would get now.
@@ -70,19 +67,14 @@ fn download(who: MaybeStaff<Text>, request: Request, member: Str, month: YearMon
 
 fn download_all(staff: Staff<Text>, request: Request, month: YearMonth) -> Response {
   holders = access.all_holders(staff, database.members())
-  now = reports.now()
+  (local_zone, now) = (reports.local_zone(), reports.now())
   database.read(request, state => {
     var sheet = new_sheet()
     for holder in holders {
-      // A member who has no statement for the month gets 409, and so has no rows.
       shown = shown_to(
-        state,
-        holder,
-        month,
-        reports.local_zone(),
-        now,
+        state, holder, month, local_zone, now,
       ) catch error.Error { status: 409, .. } {
-        continue
+        continue  // They have no statement for that month.
       }
 
       add_rows(edit sheet, shown)
