@@ -94,8 +94,8 @@ fn close(staff: web.Client, month: Str) {
 }
 
 // Closes December, in which the busiest meter has ended a day early, and then removes that end.
-fn check_closing(staff: web.Client, member_id: Str, busiest: Str) {
-  while_open = time_to_get(staff, "/members/{member_id}/statements/2025-12")
+// `while_open` is how long December's statement took before.
+fn check_closing(staff: web.Client, member_id: Str, busiest: Str, while_open: Duration) {
   close(staff, "2025-12")
   january: Url = "/members/{member_id}/statements/2026-01"
   if time_to_get(staff, january) > while_open / 2 { panic("an unchanged month was read again") }
@@ -136,8 +136,9 @@ fn main() {
   if gap_rows != 1 + gaps { panic("wrong gap list") }
 
   put(staff, "/meters/{busiest}/end", `{"at":"2025-12-31T00:00:00Z"}`)
+  began = Clock.monotonic()
   ended = staff.get_json<Statement>("/members/{ann}/statements/2025-12")
   if ended.total.milliwatt_seconds != 1_000_000_000 * 30 * 86_400 { panic("billed past the end") }
-  check_closing(staff, ann, busiest)
+  check_closing(staff, ann, busiest, Clock.monotonic() - began)
   if exec.stop(server, :term, 10s) is not :exited(0) { panic("the server didn't stop cleanly") }
 }
