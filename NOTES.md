@@ -2,11 +2,11 @@
 
 ## Open questions about the spec
 
-- **Does a month that was billed and then wholly refunded still need a tariff?** Here it doesn't:
-  "anything already billed" is what's left after corrections. Nor does a closed month whose statement
-  only carried corrections for other months. Neither has any money left to lose.
-- **Should the first close be confirmed?** It may be of any month and can't be undone. So after a slip
-  such as 2016-01 for 2026-01, staff have to close every month in between, and those before stay open.
+- **Should a new value for a discarded instant count?** Here it doesn't, and nor does a resend of the old
+  one. Otherwise a bill would depend on which values came before the discard, against rule 4. So a discard
+  can't be undone: after a slip, staff can only settle the gap, if it leaves one.
+- **Should a discarded reading still be listed?** Here it is, with `"discarded": true`, since rule 6 keeps
+  every reading that was acknowledged, and the member can then see why their bill changed.
 
 ## Rules that must always hold
 
@@ -18,7 +18,7 @@
 5. My statement's total is the sum of its lines.
 6. Only my meter's own current key can add to its readings, and a reading that was acknowledged is kept.
 7. Only staff and I can see my readings and bills, and only staff can change tariffs, register meters,
-   end their service, settle gaps, withdraw settlements or close a month.
+   end their service, discard readings, settle gaps, withdraw settlements or close a month.
 8. From my meter's first reading until its end of service, or until now, every second is either billed or
    shown as a gap, and never both. Only a last stretch no longer than its gap limit may be neither.
 9. I'm never billed for time after my meter's service ended.
@@ -27,8 +27,11 @@
 12. After each close, the dues on my closed statements add up to exactly what the closed months cost me,
     by everything known at that moment. Nothing is lost or billed twice.
 13. Counting corrections, I never pay both a gap's charge and for energy inside that gap.
+14. Once a reading is discarded, my meter's energy and gaps are as if it had never been sent.
+15. Discarding a reading changes no other meter's energy or gaps.
 
 For a closed month, the rules about my bill apply to its statement together with its corrections.
+Wherever energy or gaps are concerned, "reading" means one that hasn't been discarded.
 
 ## Other rules
 
@@ -44,6 +47,20 @@ The owner's answers to later questions:
 - A leaver's meter keys stay, so whoever kept a copy can alter that meter's bills until it's replaced.
 - A meter on the wrong member isn't hidden from them. They can list its readings even once it has ended.
 - A meter that has ended counts towards a member's 20.
+- "Anything already billed" is what's left after corrections. So a month that was wholly refunded needs no
+  tariff, and nor does a closed month whose statement only carried corrections for other months.
+- The first close isn't confirmed. After a slip such as 2016-01 for 2026-01, staff close every month in between.
+
+Discarding a reading:
+
+- It takes every value for that instant, including any that's sent later. Those are still accepted, counted
+  in the receipt as usual, and listed.
+- Its neighbors are billed or flagged as any two readings are. A meter with none left shows nothing, like
+  one that has never reported, apart from its superseded settlements.
+- It supersedes a settlement whose gap it changes. If it brings a settled gap back, that's `settled` again.
+- It works on an ended meter, and in a closed month, which gets a correction.
+- It gets 404 unless the meter has a reading at exactly `at` that isn't yet discarded. An `at` with no zone,
+  with a fraction of a second or before 2000 gets 400.
 
 Closing a month:
 
