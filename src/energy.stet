@@ -4,7 +4,9 @@
 part proofs/energy
 
 // Seconds since 1970, in the years 0 to 9999.
-pub type Second = Int where -62_200_000_000 <= it <= 253_500_000_000
+pub type Second = Int where -62_200_000_000 <= it <= last_second
+
+pub const last_second = 253_500_000_000
 
 pub type Milliwatts = Int where 0 <= it <= 1_000_000_000
 

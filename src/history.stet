@@ -1,7 +1,8 @@
 // Keeps what each meter has reported, in a form that doesn't depend on the order it came in.
+import error
 import json { Json }
 import zone { Zone }
-import ./energy { Milliwatts, Reading, Second, area }
+import ./energy { Milliwatts, Reading, Second, area, last_second }
 import ./revisions
 import ./series { Gap, Series, bills_one_second, is_in_order }
 import ./state { Meter, Reported, State }
@@ -11,7 +12,7 @@ part proofs/history
 
 fn merged(before: Reported?, power: Milliwatts) -> Reported {
   known = before else return Reported { lowest: power, highest: power }
-  Reported { lowest: min(known.lowest, power), highest: max(known.highest, power) }
+  Reported { ..known, lowest: min(known.lowest, power), highest: max(known.highest, power) }
 }
 
 // Readings for one instant leave the same row in either order, and a repeat changes nothing.
@@ -68,9 +69,17 @@ pub fn record_all(
   receipt
 }
 
-// The power that's billed for an instant, which is the lowest that the meter has reported for it.
+pub fn discard(edit state: State, meter_id: Str, at: Second) {
+  reported = error.found(state.readings.get((meter_id, at)))
+  if reported.is_discarded { fail error.not_found() }
+  state.readings.put((meter_id, at), Reported { ..reported, is_discarded: true })
+}
+
+// The power that's billed for an instant, which is the lowest that the meter has reported for it,
+// unless that was discarded. Below, a "stored reading" is an instant that has such a power.
 pub spec fn power_at(state: State, meter_id: Str, at: Second) -> Milliwatts? {
-  state.readings.row((meter_id, at))?.lowest
+  reported = try state.readings.row((meter_id, at))
+  if reported.is_discarded { none } else { reported.lowest }
 }
 
 // Whether each instant's power is now the lowest of what it was and what the meter has posted for
@@ -296,7 +305,7 @@ fn read_around(state: State, meter_id: Str, meter: Meter, span: Span) -> Series 
   claim covers(state, meter_id, result.readings, span)
   claim stays_near(result.readings, span)
 
-  start = last_time_by(state, meter_id, span.from) else span.from
+  start = last_by(state, meter_id, span.from)?.at else span.from
   var readings = List<Reading>()
   for row in state.readings.all().under(meter_id).from((meter_id, start)) {
     invariant every reading in readings {
@@ -304,15 +313,15 @@ fn read_around(state: State, meter_id: Str, meter: Meter, span: Span) -> Series 
     }
 
     invariant every at: Second {
-      if start <= at and state.readings.row((meter_id, at)) is not none {
+      if start <= at and power_at(state, meter_id, at) is not none {
         _rest.rows_left().get((meter_id, at)) is not none
           or any reading in readings { reading.at == at }
       }
     }
 
-    at = row.key().1
-    readings.push(Reading { at, power: row.value().lowest })
-    if at >= span.to { break }
+    reading = reading_of(row.key().1, row.value()) else continue
+    readings.push(reading)
+    if reading.at >= span.to { break }
   }
 
   found = Series { readings, gap_limit: meter.gap_limit, ends: meter.ends }
@@ -329,32 +338,36 @@ fn read_around(state: State, meter_id: Str, meter: Meter, span: Span) -> Series 
   found
 }
 
-fn last_time_by(state: State, meter_id: Str, at: Second) -> Second? {
-  claim if result is some(last) { last <= at and power_at(state, meter_id, last) is not none }
+// The meter's last reading at or before a time.
+pub fn last_by(state: State, meter_id: Str, at: Second) -> Reading? {
+  claim if result is some(last) {
+    last.at <= at and power_at(state, meter_id, last.at) == last.power
+  }
+
   claim every other: Second {
     if other <= at and power_at(state, meter_id, other) is not none {
-      result is some(last) and other <= last
+      result is some(last) and other <= last.at
     }
   }
 
-  earlier = state.readings.all().under(meter_id).through((meter_id, at))
-  earlier.reversed().limit(1).keys().first()?.1
-}
+  for row in state.readings.all().under(meter_id).through((meter_id, at)).reversed() {
+    if reading_of(row.key().1, row.value()) is some(reading) { return reading }
+  }
 
-// The meter's last reading at or before a time.
-pub fn last_by(state: State, meter_id: Str, at: Second) -> Reading? {
-  earlier = state.readings.all().under(meter_id).through((meter_id, at)).reversed()
-  earlier.limit(1).to_list().first().map(reading_of)
+  none
 }
 
 // The meter's first reading at or after a time.
 pub fn first_from(state: State, meter_id: Str, at: Second) -> Reading? {
-  later = state.readings.all().under(meter_id).from((meter_id, at))
-  later.limit(1).to_list().first().map(reading_of)
+  for row in state.readings.all().under(meter_id).from((meter_id, at)) {
+    if reading_of(row.key().1, row.value()) is some(reading) { return reading }
+  }
+
+  none
 }
 
-fn reading_of(row: ((Text, Second), Reported)) -> Reading {
-  Reading { at: row.0.1, power: row.1.lowest }
+fn reading_of(at: Second, reported: Reported) -> Reading? {
+  if reported.is_discarded { none } else { Reading { at, power: reported.lowest } }
 }
 
 // Returns the time from the meter's last reading until now, if that's over its limit and reaches
@@ -365,7 +378,7 @@ pub fn silence(state: State, meter_id: Str, meter: Meter, span: Span, now: Secon
   }
 
   if meter.ends is not none { return none }
-  from = try state.readings.all().under(meter_id).reversed().limit(1).keys().first()?.1
+  from = try last_by(state, meter_id, last_second)?.at
   if now - from <= meter.gap_limit or span.seconds_shared_with(from, now) == 0 { return none }
   Gap { from, to: now }
 }

@@ -1273,6 +1273,162 @@ test "staff download every statement under one header, in order of name, open or
   })
 }
 
+fn discard(client: TestClient, meter: Device, at: Str) -> Reply {
+  client.post("{meter.path}/readings/discard", json.object().put("at", at).finish())
+}
+
+fn Device.read(self, at: Str, watts: Int) -> Reply {
+  @client.post("/readings", "\{\"readings\":[\{\"at\":\"{at}\",\"watts\":{watts}}]}")
+}
+
+// One of the readings that `one_day` posts, and a time between that one and the next.
+const noon = "2026-01-10T12:00:00Z"
+const five_past = "2026-01-10T12:05:00Z"
+
+test "discarding a spike puts the bill back as it was, even after a restart" with scenarios {
+  with_server(() => {
+    OneDay { staff, ann, meter } = one_day()
+    _ = meter.read(five_past, 1_000_000)
+    expect ann.amount("2026-01") == "17.28"
+    expect discard(staff, meter, five_past).status() == 204
+    for restarts in [false, true] {
+      if restarts { start([]) }
+      expect figures_at(ann.statement_for("2026-01"), "total") == "172800000000|48.000000|4.80"
+      expect discard(staff, meter, five_past).status() == 404
+    }
+  })
+}
+
+test "a discard that leaves its neighbors too far apart makes an ordinary gap" with scenarios {
+  with_server(() => {
+    OneDay { staff, ann, meter } = one_day()
+    expect discard(staff, meter, noon).status() == 204
+    expect ann.amount("2026-01") == "4.70" and ann.unbilled("2026-01") == ["A: 2 for 1816200 s"]
+
+    (from, to, now) = ("2026-01-10T11:45:00Z", "2026-01-10T12:15:00Z", next_second())
+    expect ann.gaps(meter, "2026-01") == ["open {from} 1800", silent(day_ends, now)]
+    expect staff_counts(staff, "2026-01") == [[1, 0, 1]]
+    expect settle_for(staff, meter, from, to, "0.10").status() == 201
+    expect ann.due("2026-01") == "4.80"
+  })
+}
+
+test "when the last or the first reading is discarded, the next takes its place" with scenarios {
+  with_server(() => {
+    OneDay { staff, ann, meter } = one_day()
+    expect discard(staff, meter, day_ends).status() == 204
+    now = next_second()
+    expect ann.gaps(meter, "2026-01") == [silent("2026-01-10T23:45:00Z", now)]
+    expect ann.amount("2026-01") == "4.75"
+
+    expect discard(staff, meter, "2026-01-10T00:00:00Z").status() == 204
+    expect ann.amount("2026-01") == "4.70" and ann.unbilled("2026-01") == ["A: 1 for 1815300 s"]
+  })
+}
+
+test "a meter with no readings left is like one that has never reported" with scenarios {
+  has_ended = each(false, true)
+  with_server(() => {
+    staff = log_in("clerk")
+    ann = enrolled(staff, "ann")
+    meter = install(staff, ann)
+    if has_ended { _ = end_service(staff, meter, "2027-02-10T00:00:00Z") }
+    months = ["2027-01", "2027-02"]
+    blank = months.map(month => ann.statement_for(month).body)
+
+    meter.use_one_kwh("01-04")
+    for hour in [10, 11] {
+      expect discard(staff, meter, "2027-01-04T{hour}:00:00Z").status() == 204
+    }
+
+    for i, month in months {
+      expect ann.statement_for(month).body == blank[i]
+      expect ann.gaps(meter, month).is_empty() and staff_counts(staff, month).is_empty()
+    }
+  })
+}
+
+test "discarding the reading that ends a settled gap supersedes the settlement" with scenarios {
+  with_server(() => {
+    OneDay { staff, ann, meter } = one_day()
+    to = "2026-01-11T02:00:00Z"
+    meter.read_2_kw(from: to, count: 1)
+    _ = settle_for(staff, meter, day_ends, to, "1.00")
+    expect ann.due("2026-01") == "5.80"
+
+    expect discard(staff, meter, to).status() == 204
+    now = next_second()
+    expect ann.gaps(meter, "2026-01") == ["superseded {day_ends} 7200", silent(day_ends, now)]
+    expect ann.due("2026-01") == "4.80"
+  })
+}
+
+test "discarding a late reading inside a settled gap brings its charge back" with scenarios {
+  with_server(() => {
+    OneDay { staff, ann, meter } = one_day()
+    (late, to) = ("2026-01-11T00:15:00Z", "2026-01-11T02:00:00Z")
+    meter.read_2_kw(from: to, count: 1)
+    _ = settle_for(staff, meter, day_ends, to, "1.00")
+    meter.read_2_kw(from: late, count: 1)
+    expect ann.due("2026-01") == "4.85"
+
+    expect discard(staff, meter, late).status() == 204
+    expect ann.gaps(meter, "2026-01")[0] == "settled {day_ends} 7200"
+    expect ann.amount("2026-01") == "4.80" and ann.due("2026-01") == "5.80"
+  })
+}
+
+test "one discard takes every value for an instant, however its time is written" with scenarios {
+  with_server(() => {
+    OneDay { staff, ann, meter } = one_day()
+    for watts in [1_000_000, 500_000] { _ = meter.read(five_past, watts) }
+    expect ann.amount("2026-01") == "11.03"
+    expect discard(staff, meter, "2026-01-10T13:05:00+01:00").status() == 204
+    expect ann.amount("2026-01") == "4.80"
+  })
+}
+
+test "a discard works on an ended meter, and leaves another meter as it was" with scenarios {
+  with_server(() => {
+    OneDay { staff, ann, meter } = one_day()
+    other = install(staff, ann, "B", 900)
+    other.read_2_kw(from: "2026-01-10T00:00:00Z", count: 97)
+    expect ann.amount("2026-01") == "9.60"
+
+    _ = end_service(staff, meter, day_ends)
+    expect discard(staff, meter, noon).status() == 204
+    now = next_second()
+    expect ann.gaps(other, "2026-01") == [silent(day_ends, now)]
+    expect ann.gaps(meter, "2026-01") == ["open 2026-01-10T11:45:00Z 1800"]
+    expect ann.amount("2026-01") == "9.50"
+  })
+}
+
+test "a discard needs staff, a meter and the exact time of one of its readings" with scenarios {
+  with_server(() => {
+    OneDay { staff, ann, meter } = one_day()
+    for at in ["2026-01-10T12:00:01Z", "9999-12-31T23:59:59Z"] {
+      expect discard(staff, meter, at).status() == 404
+    }
+
+    expect discard(staff, Device { ..meter, path: "/meters/none" }, noon).status() == 404
+    for bad in ["2026-01-10T12:00:00", "2026-01-10T12:00:00.5Z", "1999-12-31T23:59:59Z"] {
+      expect discard(staff, meter, bad).status() == 400
+    }
+
+    expect staff.post("{meter.path}/readings/discard", `{}`).status() == 400
+    for (client, refusal) in [(ann.client, 403), (meter.client, 401), (anonymous(), 401)] {
+      expect discard(client, meter, noon).status() == refusal
+    }
+
+    expect ann.amount("2026-01") == "4.80"
+
+    // A refusal doesn't hold against a reading that comes later.
+    expect meter.read("2026-01-10T12:00:01Z", 1_000_000).int_at("added") == 1
+    expect ann.amount("2026-01") == "17.28"
+  })
+}
+
 type Meanwhile =
   | late_reading
   | next_reading
@@ -1445,6 +1601,7 @@ test "other members and meters can't tell what's in Ann's account" with scenario
     barn = worlds.secretly(owner: ann.client, outsiders: outsiders, () => {
       expect settle_for(staff, anns, "2027-{from}Z", "2027-{to}Z", "5").status() == 201
       expect anns.post([("01-04T11:00:00", 7000)]).status() == 200
+      expect discard(staff, anns, "2027-{to}Z").status() == 204
       expect end_service(staff, anns, "2027-01-05T00:00:00Z").status() == 200
       expect staff.put("{ann.path}/tariffs/2026-12", `{"tariff":"home"}`).status() == 200
       staff.post("{ann.path}/meters", `{"label":"barn"}`)
@@ -1833,6 +1990,8 @@ fn set_up_customer(name: Str) -> Customer {
   _ = staff.get("/statements/2027-01/csv")
   _ = member.client.get("{meter.path}/readings?since=2027-01-04T17:00:00Z")
   _ = end_service(staff, meter, "2027-01-07T00:00:00Z")
+  _ = meter.post([("01-04T17:00:00", 9000)])
+  _ = discard(staff, meter, "2027-01-04T17:00:00Z")
 
   // A month only closes once, so each customer closes another.
   close_all(staff, [if name == access_test.names[0] { "2026-11" } else { "2026-12" }])
@@ -1851,6 +2010,7 @@ fn set_up_customer(name: Str) -> Customer {
       "POST /members/:member/meters",
       "/meters/:meter/key",
       "/meters/:meter/end",
+      "/meters/:meter/readings/discard",
       "/tariffs/:tariff/*",
     ],
   }

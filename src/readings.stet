@@ -1,8 +1,8 @@
-// The routes by which meters post their readings, and people look at them.
+// The routes by which meters post their readings, people look at them, and staff discard them.
 import error
 import json { Json }
 import time { Timestamp }
-import server/http { MaybeStaff, Request, Response, SignedIn }
+import server/http { MaybeStaff, Request, Response, SignedIn, Staff }
 import server/verbs { Verbs }
 import ./access
 import ./energy { Reading }
@@ -14,6 +14,7 @@ import ./units { Instant, Watts, instant, is_in_future, watts }
 
 pub fn add_routes(edit router: http.Router<Text>) {
   router.read("GET /meters/:meter/readings", list)
+  router.write("POST /meters/:meter/readings/discard", discard)
 
   // Only a meter's key works here, and it works nowhere else. The largest batch takes about 1.1 MB,
   // if it's indented.
@@ -39,6 +40,16 @@ fn post(caller: SignedIn<Text>, request: Request, batch: Batch) -> Response {
   })
 }
 
+data Faulty is Json { at: Instant }
+
+// A meter that doesn't exist has no readings, so it gets the same 404.
+fn discard(staff: Staff<Text>, request: Request, meter: Str, faulty: Faulty) -> Response {
+  database.write(request, staff, (state, _) => {
+    history.discard(edit state, meter, faulty.at.moment().seconds())
+    http.empty(204)
+  })
+}
+
 // `watts` is what's billed. `highest_watts` is there only if the meter contradicted itself.
 data ReadingView is Json { at: Timestamp, watts: Watts, highest_watts: Watts? }
 data ReadingList is Json { readings: List<ReadingView>, next: Text? }
@@ -55,7 +66,7 @@ fn list(
     _ = access.meter(state, who, meter)
     since = wanted.since?.moment().seconds() else 0
     rows = state.readings.all().under(meter).from((meter, since))
-    page = rows.page(paging.cursor, paging.limit, ((_, at), Reported { lowest, highest }) => {
+    page = rows.page(paging.cursor, paging.limit, ((_, at), Reported { lowest, highest, .. }) => {
       highest_watts = if highest > lowest { some(watts(highest)) } else { none }
       ReadingView { at: instant(at), watts: watts(lowest), highest_watts }
     })

@@ -31,8 +31,10 @@ pub MeterIndexes is store.Indexes<Text, Meter> {
   fn add_keys(edit self, _id: Text, meter: Meter) { @member.add(meter.member_id) }
 }
 
-// The powers that a meter has reported for one instant, which are normally the same.
-pub data Reported { lowest: Milliwatts, highest: Milliwatts } where lowest <= highest
+// The powers that a meter has reported for one instant, which are normally the same. Once staff
+// discard them they count for nothing, but the row stays, so that a resend can't bring them back.
+pub data Reported { lowest: Milliwatts, highest: Milliwatts, is_discarded: Bool = false }
+  where lowest <= highest
 
 // How many times a meter's billed power has been added or lowered, at instants between these two.
 pub data Revised { earliest: Second, latest: Second, count: Int }
@@ -122,8 +124,9 @@ pub State is saved_state.Stored {
     )
     proved require kept_meters_fixed
 
-    by_own_key = readings.all_changes(before.readings, ((meter_id, _), _, _) => {
-      api_keys.list(tx.members, :team(meter_id)).any(key => "key:{key.id}" == tx.caller_id)
+    by_own_key = readings.all_changes(before.readings, ((meter_id, _), was, now) => {
+      (was?.lowest == now?.lowest and was?.highest == now?.highest)
+        or api_keys.list(tx.members, :team(meter_id)).any(key => "key:{key.id}" == tx.caller_id)
     })
 
     nothing_lost = readings.all_changes(before.readings, (_, old_row, new_row) => {
@@ -135,6 +138,22 @@ pub State is saved_state.Stored {
     proved require kept_nothing_lost
     kept_by_own_key = tx.keeps_rule("only a meter's own key adds to its readings", by_own_key)
     proved require kept_by_own_key
+
+    kept_staff_discard = tx.keeps_rule(
+      "only staff discard a reading",
+      readings.all_changes(before.readings, (_, was, now) => {
+        is_staff or was?.is_discarded == true or now?.is_discarded != true
+      }),
+    )
+    proved require kept_staff_discard
+
+    kept_discards_final = tx.keeps_rule(
+      "a discarded reading never comes back",
+      readings.all_changes(before.readings, (_, was, now) => {
+        was?.is_discarded != true or now?.is_discarded == true
+      }),
+    )
+    proved require kept_discards_final
 
     // Otherwise a month's count could come back to what it was, and hide a change.
     kept_counts_rising = tx.keeps_rule(

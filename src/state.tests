@@ -5,6 +5,8 @@ import ./statement_data { Total }
 const anns_meter = Meter { member_id: "ann", label: "house", gap_limit: 900 }
 const waived = Settlement { note: "waived", by: "someone", at: Moment.epoch() }
 const revised = Revised { earliest: 0, latest: 1000, count: 2 }
+const steady = Reported { lowest: 5, highest: 5 }
+const discarded = Reported { ..steady, is_discarded: true }
 const day = time.date(Moment.epoch())
 const january = YearMonth { year: 1970, month: 1 }
 const february = YearMonth { year: 1970, month: 2 }
@@ -24,10 +26,12 @@ fn blank_statement(month: YearMonth) -> Statement {
 }
 
 // Returns whether the rules let someone in this role make an edit, when Ann has the meter "m",
-// with one settled gap, Bo is on the tariff "old", and January is closed with a statement for Bo.
+// with one reading and one settled gap, Bo is on the tariff "old", and January is closed with a
+// statement for Bo.
 fn is_allowed(role: Int, make_edit: fn(edit State)) -> Bool {
   var before = State {}
   before.meters.insert("m", anns_meter)
+  before.readings.insert(("m", 0), steady)
   before.settlements.insert(("m", 0, 1000), waived)
   before.calendars.insert(("old", day), Calendar { base_price: 2, windows: [] })
   before.enrollments.insert(("bo", day.year_month()), "old")
@@ -143,10 +147,11 @@ test "fingerprints only change as a month closes" {
 }
 
 // Returns the first rule that a caller with the staff role breaks by this edit, when the meter "m"
-// has one reading.
+// has one reading, and one that was discarded.
 fn rule_broken_by(caller_id: Str, make_edit: fn(edit State)) -> Text? {
   var before = State {}
-  before.readings.insert(("m", 0), Reported { lowest: 5, highest: 5 })
+  before.readings.insert(("m", 0), steady)
+  before.readings.insert(("m", 9), discarded)
   var after = copy before, tx = saved_state.fake_tx(caller_id, Moment.epoch(), staff_role)
   make_edit(edit after)
   saved_state.run_rules(before, after, edit tx)
@@ -169,4 +174,21 @@ test "a reading is never removed or replaced" {
   other = Reported { lowest: power, highest: power }
   expect rule_broken_by("someone", state => state.readings.put(("m", 0), other)) == rule
   expect rule_broken_by("someone", state => state.readings.remove(("m", 0))) == rule
+}
+
+test "only staff discard a reading" {
+  role = each(0, staff_role)
+  expect is_allowed(role, state => state.readings.put(("m", 0), discarded)) == (role == staff_role)
+}
+
+test "a discard can't add an instant or a power" {
+  (at, lowest, highest) = each((1, 5, 5), (0, 4, 5), (0, 5, 6))
+  row = Reported { lowest, highest, is_discarded: true }
+  expect rule_broken_by("someone", state => state.readings.put(("m", at), row))
+    == "only a meter's own key adds to its readings"
+}
+
+test "a discarded reading never comes back" {
+  expect rule_broken_by("someone", state => state.readings.put(("m", 9), steady))
+    == "a discarded reading never comes back"
 }
