@@ -1429,6 +1429,38 @@ test "a discard needs staff, a meter and the exact time of one of its readings" 
   })
 }
 
+test "a discarded reading is still listed, and nothing that's sent later brings it back"
+    with scenarios {
+  with_server(() => {
+    OneDay { staff, ann, meter } = one_day()
+    _ = meter.read(five_past, 900_000)
+    _ = discard(staff, meter, five_past)
+    expect meter.read(five_past, 900_000).body == `{"added":0,"repeated":1,"conflicting":0}`
+    for watts in [1_000_000, 500_000] {
+      expect meter.read(five_past, watts).body == `{"added":0,"repeated":0,"conflicting":1}`
+    }
+
+    expect ann.amount("2026-01") == "4.80" and discard(staff, meter, five_past).status() == 404
+    expect ann.client.get("{meter.path}/readings?since={noon}&limit=2").json_at("readings")
+      == `[{"at":"2026-01-10T12:00:00Z","watts":2000.000},{"at":"2026-01-10T12:05:00Z",`
+        + `"watts":500000.000,"highest_watts":1000000.000,"discarded":true}]`
+  })
+}
+
+test "when two of the staff discard a reading as it's resent, one succeeds and it stays out"
+    with scenarios {
+  with_server(() => {
+    OneDay { staff, ann, meter } = one_day()
+    _ = meter.read(five_past, 1_000_000)
+    statuses = simulate(only: [], () => tasks.map_index(3, i => {
+      if i == 0 { return meter.read(five_past, 500_000).status() }
+      discard(staff, meter, five_past).status()
+    }))
+
+    expect statuses.sorted() == [200, 204, 404] and ann.amount("2026-01") == "4.80"
+  })
+}
+
 type Meanwhile =
   | late_reading
   | next_reading

@@ -50,8 +50,9 @@ fn discard(staff: Staff<Text>, request: Request, meter: Str, faulty: Faulty) -> 
   })
 }
 
-// `watts` is what's billed. `highest_watts` is there only if the meter contradicted itself.
-data ReadingView is Json { at: Timestamp, watts: Watts, highest_watts: Watts? }
+// `watts` is what's billed. `highest_watts` is there only if the meter contradicted itself, and
+// `discarded` only if staff have thrown the reading out, so that it isn't billed at all.
+data ReadingView is Json { at: Timestamp, watts: Watts, highest_watts: Watts?, discarded: Bool? }
 data ReadingList is Json { readings: List<ReadingView>, next: Text? }
 data Since is http.Query { since: Instant? }
 
@@ -66,9 +67,11 @@ fn list(
     _ = access.meter(state, who, meter)
     since = wanted.since?.moment().seconds() else 0
     rows = state.readings.all().under(meter).from((meter, since))
-    page = rows.page(paging.cursor, paging.limit, ((_, at), Reported { lowest, highest, .. }) => {
+    page = rows.page(paging.cursor, paging.limit, ((_, at), reported) => {
+      Reported { lowest, highest, is_discarded } = reported
       highest_watts = if highest > lowest { some(watts(highest)) } else { none }
-      ReadingView { at: instant(at), watts: watts(lowest), highest_watts }
+      discarded = if is_discarded { some(true) } else { none }
+      ReadingView { at: instant(at), watts: watts(lowest), highest_watts, discarded }
     })
 
     ReadingList { readings: page.items, next: page.next }
