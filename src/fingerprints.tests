@@ -40,6 +40,10 @@ fn post(edit state: State, at: Second, power: Milliwatts, local_zone: Zone) {
   _ = history.record_all(edit state, "m", [Reading { at, power }], local_zone)
 }
 
+fn discard(edit state: State, at: Second, local_zone: Zone) {
+  history.discard(edit state, "m", at, local_zone)
+}
+
 fn of_march(state: State, local_zone: Zone) -> Fingerprint? {
   of_month(state, "ann", state.meters.all().to_list(), march, local_zone)
 }
@@ -48,13 +52,19 @@ test "what can't reach a month leaves its fingerprint as it was" {
   local_zone = load(each("UTC", "America/New_York", "Asia/Kathmandu"))
   span = month_span(march, local_zone) else panic("it has a span")
   var state = new_state()
-  for at in [span.from - 5, span.from + 5, span.to - 5, span.to] {
+  for at in [span.from - 5, span.from + 5, span.from + 9, span.to - 5, span.to] {
     post(edit state, at, 1000, local_zone)
   }
 
+  discard(edit state, span.from + 9, local_zone)
   before = of_march(state, local_zone)
 
-  for at in [span.from - 6, span.to + 1] { post(edit state, at, 1000, local_zone) }
+  for at in [span.from - 7, span.from - 6, span.to + 1, span.to + 2] {
+    post(edit state, at, 1000, local_zone)
+  }
+
+  for at in [span.from - 7, span.to + 2] { discard(edit state, at, local_zone) }
+  post(edit state, span.from + 9, 999, local_zone)
   for power in [1000, 1001, 1001] { post(edit state, span.from + 5, power, local_zone) }
   _ = state.meters.update("m", meter => { meter.ends = span.to + 900 })
   state.meters.insert("new", Meter { member_id: "ann", label: "barn", gap_limit: 900 })
@@ -110,10 +120,11 @@ fn draw_time(edit rng: Rng) -> Second {
 test "a month costs the same whenever its fingerprint is the same" (seed: sim.Seed) {
   zones = ["UTC", "Africa/Lagos", "Europe/London"].map(load)
   var rng = random.new(seed), state = new_state(), which = 0
+  around = Span { from: march_starts - 86_400, to: april_starts + 86_400 }
   var costs = Map<Fingerprint, (Int, Money?, Money)>()
-  for _ in 0..30 {
+  for _ in 0..36 {
     day = [date(1, 1), date(3, 1), date(3, 31)][rng.below(3)]
-    match rng.below(16) {
+    match rng.below(19) {
       0 => which = rng.below(3)
       1 => state.calendars.put(("home", day), calendar_at(u8(rng.below(3))))
       2 => state.calendars.remove(("home", day))
@@ -122,7 +133,6 @@ test "a month costs the same whenever its fingerprint is the same" (seed: sim.Se
         _ = state.meters.update("m", meter => { meter.ends = ends })
       }
       5..=6 => {
-        around = Span { from: march_starts - 86_400, to: april_starts + 86_400 }
         gap = rng.choice(
           history.series(state, "m", state.meters.get("m") else continue, around).gaps(around)
         ) else continue
@@ -133,6 +143,10 @@ test "a month costs the same whenever its fingerprint is the same" (seed: sim.Se
           at: Moment.epoch(),
           amount,
         })
+      }
+      7..=9 => {
+        left = history.series(state, "m", state.meters.get("m") else continue, around).readings
+        discard(edit state, rng.choice(left)?.at else continue, zones[which])
       }
       else => post(edit state, draw_time(edit rng), rng.below(1_000_000), zones[which])
     }

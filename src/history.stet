@@ -23,7 +23,7 @@ pub proof fn order_is_ignored(before: Reported?, a: Milliwatts, b: Milliwatts) {
 }
 
 // `conflicting` means that the meter has reported more than one power for that instant. So does
-// `lowered`, when this one is the new lowest.
+// `lowered`, when this one lowers the power that's billed.
 type Outcome = added | repeated | lowered | conflicting
 
 fn record(edit state: State, meter_id: Str, reading: Reading) -> Outcome {
@@ -35,7 +35,7 @@ fn record(edit state: State, meter_id: Str, reading: Reading) -> Outcome {
   after = merged(before, reading.power)
   if before != after { state.readings.put((meter_id, reading.at), after) }
   known = before else return :added
-  if after.lowest < known.lowest { return :lowered }
+  if after.lowest < known.lowest and not known.is_discarded { return :lowered }
   if after.lowest == after.highest { :repeated } else { :conflicting }
 }
 
@@ -69,10 +69,11 @@ pub fn record_all(
   receipt
 }
 
-pub fn discard(edit state: State, meter_id: Str, at: Second) {
+pub fn discard(edit state: State, meter_id: Str, at: Second, local_zone: Zone) {
   reported = error.found(state.readings.get((meter_id, at)))
   if reported.is_discarded { fail error.not_found() }
   state.readings.put((meter_id, at), Reported { ..reported, is_discarded: true })
+  revisions.count_changes(edit state, meter_id, [at], local_zone)
 }
 
 // The power that's billed for an instant, which is the lowest that the meter has reported for it,

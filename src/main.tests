@@ -1461,6 +1461,50 @@ test "when two of the staff discard a reading as it's resent, one succeeds and i
   })
 }
 
+test "a spike that's discarded after its month has closed is refunded once" with scenarios {
+  with_server(() => {
+    OneDay { staff, ann, meter } = one_day()
+    _ = meter.read(five_past, 1_000_000)
+    close_all(staff, ["2026-01"])
+    january = ann.statement_for("2026-01").body
+    expect discard(staff, meter, five_past).status() == 204
+    expect ann.statement_for("2026-01").body == january
+    expect ann.corrections("2026-02") == ["2026-01 -449100000000 -12.48"]
+
+    close_all(staff, ["2026-02", "2026-03"])
+    expect ["01", "02", "03"].map(month => ann.due("2026-{month}")) == ["17.28", "-12.48", "0.00"]
+  })
+}
+
+test "a closed month is corrected when a reading just outside it is discarded" with scenarios {
+  (inside, outside) = each(
+    ("2026-01-01T00:09:00Z", "2025-12-31T23:55:00Z"),
+    ("2026-01-31T23:51:00Z", "2026-02-01T00:05:00Z"),
+  )
+  with_server(() => {
+    OneDay { staff, ann, meter } = one_day()
+    for at in [inside, outside] { meter.read_2_kw(from: at, count: 1) }
+    close_all(staff, ["2026-01"])
+    expect discard(staff, meter, outside).status() == 204
+    expect ann.corrections("2026-02") == ["2026-01 -1080000000 -0.03"]
+  })
+}
+
+// This runs many times, each with another crash, power loss or disk fault inside `simulate`.
+test "whatever fails, an acknowledged discard lasts, and is saved with its refund" with scenarios {
+  with_server(() => {
+    OneDay { staff, ann, meter } = one_day()
+    close_all(staff, ["2026-01"])
+    first = simulate(() => discard(staff, meter, noon))
+
+    is_saved = ann.client.get("{meter.path}/readings").contains("discarded")
+    if first.end is :status(204) { expect is_saved }
+    expect ann.due("2026-02") == if is_saved { "-0.10" } else { "0.00" }
+    expect discard(staff, meter, noon).status() == if is_saved { 404 } else { 204 }
+    expect ann.due("2026-02") == "-0.10"
+  })
+}
+
 type Meanwhile =
   | late_reading
   | next_reading
@@ -1470,6 +1514,7 @@ type Meanwhile =
   | settlement
   | withdrawal
   | first_readings
+  | discard
 
 // This runs many times, each with another order of the server's tasks.
 test "what changes during a close is on its statement, or else is corrected on the next"
@@ -1483,6 +1528,7 @@ test "what changes during a close is on its statement, or else is corrected on t
     (:settlement, 780),
     (:withdrawal, 480),
     (:first_readings, 580 + 5),
+    (:discard, 580 - 10),
   )
   with_server(() => {
     OneDay { staff, ann, meter } = one_day()
@@ -1504,6 +1550,7 @@ test "what changes during a close is on its statement, or else is corrected on t
         :settlement => _ = settle_for(staff, meter, later, last, "2")
         :withdrawal => _ = withdraw(staff, meter, day_ends, later)
         :first_readings => spare.read_2_kw(from: day_ends, count: 2)
+        :discard => _ = discard(staff, meter, noon)
       }
 
       ann.statement_for("2026-01")

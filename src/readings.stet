@@ -44,8 +44,9 @@ data Faulty is Json { at: Instant }
 
 // A meter that doesn't exist has no readings, so it gets the same 404.
 fn discard(staff: Staff<Text>, request: Request, meter: Str, faulty: Faulty) -> Response {
+  local_zone = reports.local_zone()
   database.write(request, staff, (state, _) => {
-    history.discard(edit state, meter, faulty.at.moment().seconds())
+    history.discard(edit state, meter, faulty.at.moment().seconds(), local_zone)
     http.empty(204)
   })
 }

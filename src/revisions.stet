@@ -24,7 +24,8 @@ pub fn count_changes(edit state: State, meter_id: Str, changed: [Second], local_
   }
 }
 
-// A number that rises whenever a power is added or lowered from `from` up to `to`, and never falls.
+// A number that rises whenever a power is added, lowered or discarded from `from` up to `to`, and
+// never falls.
 pub fn changes_between(state: State, meter_id: Str, from: Int, to: Int) -> Int {
   rows = state.revisions.all().under(meter_id).values()
   rows.sum(row => if row.earliest < to and from <= row.latest { row.count } else { 0 })

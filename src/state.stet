@@ -36,7 +36,7 @@ pub MeterIndexes is store.Indexes<Text, Meter> {
 pub data Reported { lowest: Milliwatts, highest: Milliwatts, is_discarded: Bool = false }
   where lowest <= highest
 
-// How many times a meter's billed power has been added or lowered, at instants between these two.
+// How many times a meter's billed power has changed, at instants between these two.
 pub data Revised { earliest: Second, latest: Second, count: Int }
 
 pub type Fingerprint = [u8; 32]
