@@ -1784,7 +1784,7 @@ fn Household.change(edit self, staff: TestClient, edit rng: Rng) {
   calendar_path = "/tariffs/{tariff}/calendars/{date_of(day)}"
   first_day = pick(edit rng, [-365, -30, 0, 31, 61])
   enrollment_path = "{@member.path}/tariffs/{date_of(first_day).year_month()}"
-  match rng.below(21) {
+  match rng.below(24) {
     0..=3 => {
       calendar = draw_calendar(edit rng)
       expect staff.put(calendar_path, calendar_json(calendar)).status() == 200
@@ -1807,10 +1807,11 @@ fn Household.change(edit self, staff: TestClient, edit rng: Rng) {
     8..=10 => @try_to_settle(staff, edit rng)
     11..=13 => @change_end(staff, edit rng)
     14 => @withdraw_one(staff, edit rng)
+    15..=17 => @try_to_discard(staff, edit rng)
     else => {
       (which, reports) = (rng.below(2), draw_reports(edit rng))
       @devices[which].report(reports)
-      @books.meters[which].reports.extend(reports)
+      @books.meters[which].receive(reports)
     }
   }
 }
@@ -1853,6 +1854,26 @@ fn Household.try_to_settle(edit self, staff: TestClient, edit rng: Rng) {
   } else {
     expect reply.status() == 201
     meter.settlements[(from, to)] = model.Settlement { note, cents }
+  }
+}
+
+// Aims at a reading, often one at either end or of a settlement, or at one that's already gone.
+// Sometimes it's a second off, and sometimes the meter then sends another value for that time.
+fn Household.try_to_discard(edit self, staff: TestClient, edit rng: Rng) {
+  which = rng.below(2)
+  edit meter = @books.meters[which]
+  times = meter.reports.map(((at, _)) => at)
+  settled = meter.settlements.keys().flat_map(((from, to)) => [from, to])
+  aims = [times.min(), times.max(), rng.choice(settled), rng.choice(meter.discarded), none]
+  near = pick(edit rng, aims) else rng.choice(times) else return
+  at = near + if rng.chance(0.1) { 1 } else { 0 }
+  expect discard(staff, @devices[which], timestamp(at)).status()
+    == if meter.discard(at) { 204 } else { 404 }
+
+  if rng.chance(0.3) {
+    again = [(at, rng.below(5_000_000))]
+    @devices[which].report(again)
+    meter.receive(again)
   }
 }
 
@@ -1981,7 +2002,7 @@ test "statements and gap lists match a plain model" (seed: sim.Seed) with scenar
     add_neighbor(staff, "zoe", edit rng)
 
     for _ in 0..2 {
-      for _ in 0..50 { ann.change(staff, edit rng) }
+      for _ in 0..57 { ann.change(staff, edit rng) }
       for month in [Month.october, :november] {
         ann.expect_statement(month)
         ann.expect_gaps(staff, month)
@@ -2030,7 +2051,7 @@ test "closes and corrections match a plain model, and the dues add up" (seed: si
     add_neighbor(staff, "al", edit rng)
     var ann = move_in(staff, "ann")
     add_neighbor(staff, "zoe", edit rng)
-    for _ in 0..30 { ann.change(staff, edit rng) }
+    for _ in 0..34 { ann.change(staff, edit rng) }
 
     for month in Month.all {
       ann.close(staff, month, edit rng)

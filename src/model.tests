@@ -41,6 +41,19 @@ pub data Meter {
   reports: List<(Int, Int)> = [],  // every time and power, in milliwatts, that it has posted
   settlements: Map<(Int, Int), Settlement> = Map(),  // by the ends of the gap
   end: Int? = none,  // of its service
+  discarded: List<Int> = [],  // the times that staff have struck from `reports`
+}
+
+pub fn Meter.receive(edit self, reports: [(Int, Int)]) {
+  @reports.extend(reports.filter(report => not @discarded.has(report.0)))
+}
+
+// Forgets all that was sent for that time. Returns false if there was nothing.
+pub fn Meter.discard(edit self, at: Int) -> Bool {
+  if not @reports.any(report => report.0 == at) { return false }
+  @reports.retain(report => report.0 != at)
+  @discarded.push(at)
+  true
 }
 
 pub data Books {
