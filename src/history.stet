@@ -70,6 +70,15 @@ pub fn record_all(
 }
 
 pub fn discard(edit state: State, meter_id: Str, at: Second, local_zone: Zone) {
+  claim succeeds == (power_at(old state, meter_id, at) is not none)
+  claim if succeeds { has_discarded(old state, state, meter_id, at) }
+  claim if fails { identical(state, old state) }
+  claim identical(state, State {
+    ..old state,
+    readings: state.readings,
+    revisions: state.revisions,
+  })
+
   reported = error.found(state.readings.get((meter_id, at)))
   if reported.is_discarded { fail error.not_found() }
   state.readings.put((meter_id, at), Reported { ..reported, is_discarded: true })
@@ -83,12 +92,22 @@ pub spec fn power_at(state: State, meter_id: Str, at: Second) -> Milliwatts? {
   if reported.is_discarded { none } else { reported.lowest }
 }
 
+spec fn is_discarded(state: State, meter_id: Str, at: Second) -> Bool {
+  state.readings.row((meter_id, at))?.is_discarded == true
+}
+
 // Whether each instant's power is now the lowest of what it was and what the meter has posted for
-// it.
+// it, apart from those that were discarded, which still are.
 pub spec fn has_recorded(before: State, after: State, meter_id: Str, posted: [Reading]) -> Bool {
-  (every reading in posted { is_at_most(after, meter_id, reading.at, reading.power) })
+  (every reading in posted {
+    is_discarded(before, meter_id, reading.at)
+      or is_at_most(after, meter_id, reading.at, reading.power)
+  })
     and every at: Second {
-      (if power_at(before, meter_id, at) is some(was) { is_at_most(after, meter_id, at, was) })
+      is_discarded(after, meter_id, at) == is_discarded(before, meter_id, at)
+        and (if power_at(before, meter_id, at) is some(was) {
+          is_at_most(after, meter_id, at, was)
+        })
         and (power_at(after, meter_id, at) == power_at(before, meter_id, at)
           or any reading in posted {
             reading.at == at and power_at(after, meter_id, at) == reading.power
@@ -134,6 +153,67 @@ pub proof fn arrival_is_ignored(
   claim is_unbilled(one, meter_id, meter, now, at) == is_unbilled(other, meter_id, meter, now, at)
 
   only_own_readings_count(one, other, meter_id, meter, now, at)
+}
+
+// Whether this instant is now discarded, and every other one of every meter is as it was.
+pub spec fn has_discarded(before: State, after: State, meter_id: Str, faulty: Second) -> Bool {
+  is_discarded(after, meter_id, faulty) and every key: (Text, Second) {
+    (key.0 == meter_id and key.1 == faulty) or after.readings.row(key) == before.readings.row(key)
+  }
+}
+
+// After a discard, the energy and the gaps are those of a meter that never sent anything for that
+// instant, at every second. That holds whatever it sent before the discard, and whatever after.
+pub proof fn as_if_never_sent(
+  start: State,
+  before: State,
+  after: State,
+  end: State,
+  never_sent: State,
+  meter_id: Str,
+  meter: Meter,
+  faulty: Second,
+  earlier: [Reading],
+  later: [Reading],
+  others: [Reading],
+  now: Int,
+  at: Int,
+) {
+  require power_at(start, meter_id, faulty) is none
+  require has_recorded(start, before, meter_id, earlier)
+  require has_discarded(before, after, meter_id, faulty)
+  require has_recorded(after, end, meter_id, later)
+  require has_recorded(start, never_sent, meter_id, others)
+  require every reading: Reading {
+    others.has(reading) == (reading.at != faulty and (earlier.has(reading) or later.has(reading)))
+  }
+
+  claim metered(end, meter_id, meter, at) == metered(never_sent, meter_id, meter, at)
+  claim is_unbilled(end, meter_id, meter, now, at)
+    == is_unbilled(never_sent, meter_id, meter, now, at)
+
+  only_own_readings_count(end, never_sent, meter_id, meter, now, at)
+}
+
+// A discard leaves every other meter with the same energy, the same gaps and the same silence.
+pub proof fn discard_spares_other_meters(
+  before: State,
+  after: State,
+  meter_id: Str,
+  faulty: Second,
+  other_id: Str,
+  other: Meter,
+  now: Int,
+  at: Int,
+  gap: Gap,
+) {
+  require has_discarded(before, after, meter_id, faulty), other_id != meter_id
+  claim metered(after, other_id, other, at) == metered(before, other_id, other, at)
+  claim is_stored_gap(after, other_id, other, gap) == is_stored_gap(before, other_id, other, gap)
+  claim is_silence(after, other_id, other, now, gap)
+    == is_silence(before, other_id, other, now, gap)
+
+  only_own_readings_count(before, after, other_id, other, now, at)
 }
 
 // A meter's energy and gaps depend on nothing in the store but its own billed powers.
@@ -352,6 +432,13 @@ pub fn last_by(state: State, meter_id: Str, at: Second) -> Reading? {
   }
 
   for row in state.readings.all().under(meter_id).through((meter_id, at)).reversed() {
+    // All the rows so far were discarded.
+    invariant every other: Second {
+      if other <= at and power_at(state, meter_id, other) is not none {
+        _rest.rows_left().get((meter_id, other)) is not none
+      }
+    }
+
     if reading_of(row.key().1, row.value()) is some(reading) { return reading }
   }
 
