@@ -27,6 +27,7 @@ proof fn are_consecutive(state: State, meter_id: Str, found: Series, span: Span,
     }
   }
 
+  // A stored reading between them would be in the list, and so out of order.
   is_in_order(found)
 }
 
