@@ -109,6 +109,14 @@ fn check_closing(staff: web.Client, member_id: Str, busiest: Str, while_open: Du
   }
 }
 
+// Discards the reading that ends the busiest meter's December, which takes off its last second.
+fn check_discarding(staff: web.Client, member_id: Str, busiest: Str) {
+  request = web.Request { method: "POST", body: :json(`{"at":"2026-01-01T00:00:00Z"}`) }
+  _ = staff.request("/meters/{busiest}/readings/discard", request)
+  february = staff.get_json<Statement>("/members/{member_id}/statements/2026-02")
+  if february.corrections != [Total { milliwatt_seconds: -1_000_000_000 }] { panic("wrong refund") }
+}
+
 fn main() {
   url = settings.url("URL") else panic("URL isn't set")
   var server = start()
@@ -140,5 +148,6 @@ fn main() {
   ended = staff.get_json<Statement>("/members/{ann}/statements/2025-12")
   if ended.total.milliwatt_seconds != 1_000_000_000 * 30 * 86_400 { panic("billed past the end") }
   check_closing(staff, ann, busiest, Clock.monotonic() - began)
+  check_discarding(staff, ann, busiest)
   if exec.stop(server, :term, 10s) is not :exited(0) { panic("the server didn't stop cleanly") }
 }
