@@ -12,6 +12,10 @@ on the staff's list.
 When a meter is replaced, or was registered to the wrong member, staff end its service. Time from then on
 is neither billed nor flagged.
 
+When a meter sends nonsense, staff discard that reading, and its energy and gaps are then worked out as if
+it had never been sent. It stays in the meter's list of readings, with `"discarded": true`. **A discard
+can't be undone, and nothing that the meter sends for that instant counts again.**
+
 Staff close each month once it has ended, which freezes its statements so that they can go out as bills.
 Whatever changes afterwards, such as a late reading or a new price, is carried forward as a correction on
 the next open statement. A statement's `due` is its total, plus any charges that staff agreed for gaps,
@@ -89,6 +93,7 @@ call $staff POST /months/2026-01/close
 | `PUT`, `DELETE /meters/:meter/end` | Staff | Sets or moves the end of its service to the time `at`, or removes it |
 | `POST /readings` | A meter's key | Adds up to 10,000 readings, in any order |
 | `GET /meters/:meter/readings` | Member | Lists its readings, paged, from `?since=` if that's given |
+| `POST /meters/:meter/readings/discard` | Staff | Discards the reading whose time is `at`, with every value that was sent for it |
 | `GET /members/:member/statements/:month` | Member | The statement. Add `/csv` to download it |
 | `GET /statements/:month/csv` | Staff | Downloads every member's statement, in order of name, whether or not the month is closed |
 | `POST /months/:month/close` | Staff | Freezes every member's statement for that month, or none |
@@ -127,6 +132,8 @@ longer, as when late readings keep coming for a member with 40 million in the mo
 saves nothing. Try it again once they've stopped.
 
 ## What's proved, and what's tested
+
+Where these speak of energy or gaps, a stored reading is one that hasn't been discarded.
 
 Proved of a statement as it's worked out, whatever is stored:
 
@@ -168,15 +175,21 @@ Proved of readings and gaps:
 - From a meter's first reading until its end, or until now, every second is either billed or in a gap
   or a silence, and never both. Only a last stretch that's no longer than the limit is neither.
 - No second from a meter's end onwards is billed, or is in a gap or a silence.
-- Saving a batch leaves each instant with the lowest power that has been reported for it. So the same
-  readings give the same energy and gaps, however they're ordered, split into batches or repeated.
+- Saving a batch leaves each instant with the lowest power that has been reported for it, unless it was
+  discarded. So the same readings give the same energy and gaps, however they're ordered, split into
+  batches or repeated.
+- After a discard, each second has the energy that it would have if the meter had never sent anything for
+  that instant, and is unbilled just if it would be then, whatever was sent before or is sent afterwards.
+- A discard leaves every other meter's energy, gaps and silence as they were. It's refused just when the
+  meter has no reading at that time that isn't yet discarded, and then it changes nothing.
 
 Proved of access:
 
 - No route can remove a meter or change anything of it but its end, alter a settlement, remove a reading,
-  raise an instant's lowest power or lower its highest. Only a meter's own key adds to its readings, and
-  only staff register meters, change their ends, settle gaps, withdraw settlements, close months, or change
-  calendars and members' tariffs. These are checked on every change too.
+  bring back a discarded one, raise an instant's lowest power or lower its highest. Only a meter's own key
+  adds to its readings, and only staff register meters, change their ends, discard readings, settle gaps,
+  withdraw settlements, close months, or change calendars and members' tariffs. These are checked on every
+  change too.
 - The check that guards an account or a meter lets in its member and staff, and nobody else. To a member,
   it answers for someone else's meter exactly as for one that doesn't exist.
 
@@ -194,21 +207,23 @@ Only tested:
 - The routes around the proved code: reading a request, passing on the right member, meter, month and
   time of the request, saving an end, removing a tariff, refusing a bad calendar, end or settlement, and
   writing JSON and CSV. src/main.tests compares statements and gap lists, in both forms, with an
-  independent model after random edits, readings, ends, settlements and closes.
+  independent model after random edits, readings, discards, ends, settlements and closes.
 - Closing: its refusals, that it freezes each statement as it then stood and shows that from then on, that
   it's all or none despite crashes and disk faults, and that a change made during it is billed once.
-- That a closed month is worked out again whenever its cost could have changed. So the rules that dues add
-  up, and that nobody pays for both a gap and its energy, are only tested from one close to the next.
+- That a closed month is worked out again whenever its cost could have changed, as by a discard. So the
+  rules that dues add up, and that nobody pays for both a gap and its energy, are only tested from one close
+  to the next.
 - Where a month begins and ends, including when the clocks change. There's no statement for 9999-12.
 - The kWh figures, a statement's count of gaps, its lines that have no energy, the order of lines, gaps,
-  charges and corrections, a receipt's three counts, the highest power shown for an instant, the staff's
-  list, and the download of all members.
+  charges and corrections, a receipt's three counts, the highest power shown for an instant, the mark on a
+  discarded one, the staff's list, and the download of all members.
 - That readings sent at the same time give the same bill as those sent in order.
 - That every route makes its access check, and that no reply to another member, a meter or a stranger
   changes with a member's meters, readings, ends, settlements or tariffs. How long a reply takes isn't tested.
 - That a leaver loses the staff's access, even if the server crashes or its disk fails as it starts, and
   that a new password ends every session. Meter keys outlast both.
-- That a revoked key stops working, and that acknowledged readings survive crashes and disk faults.
+- That a revoked key stops working, and that acknowledged readings and discards survive crashes and disk
+  faults.
 - Size. The largest calendar and batch are accepted, even indented. test/run.stet bills one meter's month
   with a reading every second, which takes about a second. A report takes longer for each such meter.
-  It also closes that month, and checks that later statements don't read it again.
+  It also closes that month, checks that later statements don't read it again, and discards a reading.
