@@ -431,27 +431,30 @@ pub fn last_by(state: State, meter_id: Str, at: Second) -> Reading? {
     }
   }
 
-  for row in state.readings.all().under(meter_id).through((meter_id, at)).reversed() {
+  // One row is nearly always enough, and a walk that has no limit is slower to start.
+  var until = at
+  loop {
     // All the rows so far were discarded.
-    invariant every other: Second {
-      if other <= at and power_at(state, meter_id, other) is not none {
-        _rest.rows_left().get((meter_id, other)) is not none
-      }
+    invariant until <= at and every other: Second {
+      if until < other <= at { power_at(state, meter_id, other) is none }
     }
 
-    if reading_of(row.key().1, row.value()) is some(reading) { return reading }
+    earlier = state.readings.all().under(meter_id).through((meter_id, until)).reversed()
+    ((_, time), reported) = try earlier.limit(1).to_list().first()
+    if reading_of(time, reported) is some(reading) { return reading }
+    until = time - 1
   }
-
-  none
 }
 
 // The meter's first reading at or after a time.
 pub fn first_from(state: State, meter_id: Str, at: Second) -> Reading? {
-  for row in state.readings.all().under(meter_id).from((meter_id, at)) {
-    if reading_of(row.key().1, row.value()) is some(reading) { return reading }
+  var from = at
+  loop {
+    later = state.readings.all().under(meter_id).from((meter_id, from))
+    ((_, time), reported) = try later.limit(1).to_list().first()
+    if reading_of(time, reported) is some(reading) { return reading }
+    from = time + 1
   }
-
-  none
 }
 
 fn reading_of(at: Second, reported: Reported) -> Reading? {
