@@ -1,5 +1,53 @@
 # Reviews
 
+## 2027-01-07: second review, after ends, closing and discards
+
+One bug was found, and is open. No wrong bill, lost data or breach of access was found.
+
+### What was tried
+
+On the built server:
+
+- 15,600 random steps against a separate model, clustered at the ends of months, in seven time zones. They
+  had 2,900 discards, 365 closes and 160 restarts in a random zone, among readings, ends, settlements and
+  new prices. Every correction, due and gap matched, and no closed statement changed.
+- Two closes at once while six callers posted, discarded and changed prices, with five kills. Each close was
+  all or none, all 10,560 acknowledged discards lasted, and the dues added up to the cent.
+- Odd times, ids and months, repeats with an idempotency key, and the largest bill and its refund. A
+  stranger, a member, a meter and a leaver each tried to discard and to close.
+- A close of 54 million readings (19 s), 86,400 discards in a row (a statement then took 0.8 s), and five
+  years of hourly prices for 300 members (the last close took 13 s).
+- The gaps that README.md and NOTES.md name for closing and discarding, and each sentence that README.md
+  calls proved.
+
+### The bug
+
+**A month can't be closed for 900 members whose price changes every quarter of an hour.**
+
+- **Input:** Give one tariff a calendar for each day of 2026-01. Each has 96 windows of 15 minutes, named
+  "00:00" to "23:45", at 0.11 on the 1st, 0.12 on the 2nd and so on. Put 900 members on it from 2026-01, so
+  that each statement has 2,976 lines. They need no meters. Then `POST /months/2026-01/close`.
+- **The right answer** is 201. The calendars are within their limit, and README.md says that a close may
+  take an hour and save 64 MiB of statements. These come to about 49 MiB, going by the 44 MiB that 800 took.
+- **What it did:** 413 `over_memory`, "nothing was saved, so ask for less at once", on every try and after a
+  restart. Staff can't ask for less, and months close in order, so billing stops there. It did the same
+  with 1,000 members who had a reading every 15 minutes, though all their statements download in 16 s.
+  It closed 800 such members, and 1,000 on half-hourly prices.
+
+### For the owner to decide
+
+1. **A discard also blocks the right value for that instant.** This is the first open question in NOTES.md.
+   In the ticket's day of 4.80, the noon reading came as 1,000,000 W and was discarded, and the meter then
+   sent 2,000 W for noon. It got 200, and the bill stayed at 4.70, with a gap for staff to settle.
+   Discarding the wrong reading is just as final.
+2. **Nothing records who discarded a reading, when or why,** as a settlement does. The log has the caller
+   and the meter, but not which reading. So a disputed discard can be hard to trace.
+3. **One meter's late readings can hold up everyone's close,** as README.md warns. For a member with 54
+   million readings, one late reading every two seconds made each close fail after a minute, and made other
+   meters wait 10 s. The reply is 503 "it can't be done now", which doesn't say whose meter to stop.
+4. **The download of all members leaves out, without a word, a member who has energy but no tariff.** A
+   close does catch that, but only for a month that gets closed. The download could have a row for them.
+
 ## 2027-01-07: independent review
 
 One bug was found, and is fixed. No bill was found that breaks a rule in SPEC.md.
