@@ -133,7 +133,7 @@ saves nothing. Try it again once they've stopped.
 
 ## What's proved, and what's tested
 
-Where these speak of energy or gaps, a stored reading is one that hasn't been discarded.
+Below, energy and gaps go only by the readings that haven't been discarded.
 
 Proved of a statement as it's worked out, whatever is stored:
 
@@ -148,7 +148,8 @@ Proved of a statement as it's worked out, whatever is stored:
 - Each meter that has a gap or is silent in the month is listed once, with the month's seconds that lie
   in its gaps or its silence.
 - It has one charge for each of the member's gaps that's settled for more than 0 and has its last second
-  in the month, and no others. No second of such a gap has any energy to bill, in any month.
+  in the month, and no others. No second of such a gap has any energy to bill, in any month. Copying the
+  agreed amount and the gap's times onto the statement is only tested.
 - `due` is the total's amount plus the charges and the corrections.
 - Given where the month begins and ends, it's refused only if there's no tariff or no calendar.
 
@@ -156,10 +157,14 @@ Proved of closed months:
 
 - No route can reopen a month, or add, alter or remove one of its stored statements once it's closed.
   This is checked on every change too.
-- Given what a closed month costs now, its correction is exactly that less what has been billed for it,
-  in energy and in money, and is left out if both are zero.
-- Once each closed month has been billed in full like that, the dues add up to what those months cost.
-  Finding the months that have changed, and passing on their costs, is only tested.
+- The arithmetic of corrections is right. A month's correction is what it costs now less what has been
+  billed for it, in energy and in money, and is left out if both are zero. If every closed month gets its
+  correction, a member's dues add up to what those months cost.
+
+That every closed month does get its correction is only tested. That takes noticing that the month has
+changed, as by a late reading or a discard, looking up what it costs and what was billed, and saving the
+result at the next close. So it's tested, and not proved, that dues add up across closes, and that nobody
+ends up paying for both a gap and its energy.
 
 Proved of readings and gaps:
 
@@ -178,10 +183,11 @@ Proved of readings and gaps:
 - Saving a batch leaves each instant with the lowest power that has been reported for it, unless it was
   discarded. So the same readings give the same energy and gaps, however they're ordered, split into
   batches or repeated.
-- After a discard, each second has the energy that it would have if the meter had never sent anything for
-  that instant, and is unbilled just if it would be then, whatever was sent before or is sent afterwards.
-- A discard leaves every other meter's energy, gaps and silence as they were. It's refused just when the
-  meter has no reading at that time that isn't yet discarded, and then it changes nothing.
+- After a discard, the meter's energy and unbilled time are as if it had never sent anything for that
+  instant, whatever it sent before or sends afterwards. Every other meter's energy, gaps and silence stay
+  as they were.
+- Once its caller and its time are accepted, a discard is refused just when the meter has no reading at
+  that time, or it's already discarded. That refusal changes nothing.
 
 Proved of access:
 
@@ -189,7 +195,7 @@ Proved of access:
   bring back a discarded one, raise an instant's lowest power or lower its highest. Only a meter's own key
   adds to its readings, and only staff register meters, change their ends, discard readings, settle gaps,
   withdraw settlements, close months, or change calendars and members' tariffs. These are checked on every
-  change too.
+  change too. That only staff issue or revoke a meter's key is only tested.
 - The check that guards an account or a meter lets in its member and staff, and nobody else. To a member,
   it answers for someone else's meter exactly as for one that doesn't exist.
 
@@ -210,9 +216,6 @@ Only tested:
   independent model after random edits, readings, discards, ends, settlements and closes.
 - Closing: its refusals, that it freezes each statement as it then stood and shows that from then on, that
   it's all or none despite crashes and disk faults, and that a change made during it is billed once.
-- That a closed month is worked out again whenever its cost could have changed, as by a discard. So the
-  rules that dues add up, and that nobody pays for both a gap and its energy, are only tested from one close
-  to the next.
 - Where a month begins and ends, including when the clocks change. There's no statement for 9999-12.
 - The kWh figures, a statement's count of gaps, its lines that have no energy, the order of lines, gaps,
   charges and corrections, a receipt's three counts, the highest power shown for an instant, the mark on a
