@@ -1,5 +1,58 @@
 # Reviews
 
+## 2027-01-07: third review, of what the second didn't try
+
+One new bug was found, and is open, as is the second review's. No wrong bill, lost data or breach of access
+was found.
+
+### What was tried
+
+On the built server:
+
+- Data written by three earlier builds, after a clean stop and after a kill. The energy and money were the
+  same, and discards, closes and corrections then worked on it. The earlier builds refused the newer data.
+- Each data file cut short, removed or with a byte changed. The server refused to start, answered 500
+  `damaged`, or gave the right bills. Also a linked folder, a second server on it, files that couldn't
+  grow (507, and nothing lost), and 256 MB of memory.
+- A key revoked or replaced, a logout and a new password, each while a write was half sent. All got 401.
+- Control characters, formulas and look-alikes in names, labels and notes, through a close, a kill and both
+  kinds of download. Also 17 ways of writing `TIME_ZONE`, and two meters with one idempotency key.
+- A close of 5,000 members on 168 windows a week (48 s), with a stop (nothing saved), a hang-up (it
+  finished), and 32 callers posting readings throughout (119 s, and none waited over 0.6 s).
+- Batches scattered over 31 million stored readings, 200,000 settlements, and years of daily calendars.
+
+### The bug
+
+**Once enough old calendars are stored, no month can be closed, even for one member on a flat tariff.**
+
+- **Input:** Set up Ann as in TICKET.md, so that January comes to 4.80. Give each of seven other tariffs a
+  calendar for every day of 2021 to 2025, with 96 windows of 15 minutes, named "00:00" to "23:45". That's
+  12,782 calendars, and nobody is on any of them. Then `POST /months/2026-01/close`.
+- **The right answer** is 201, with 4.80 due from Ann. Every calendar was accepted, none has any bearing on
+  her bill, and neither README.md nor NOTES.md limits how many there may be.
+- **What it did:** 500 `unsure`, "this needs more than a request's memory limit", in under a second, on every
+  try and after a restart. The month stayed open, though its statements download at once. It closed only
+  after 700 of the calendars had been deleted, and the reply gives no hint of that. Staff can't safely
+  delete those that closed months were priced by, since those months would be corrected or left unpriced.
+- **It comes sooner with more members.** Take 500 of the second review's members, where 800 could be closed.
+  Their month closed beside three such tariffs, and got 413 `over_memory` beside four. So a cooperative
+  that can close today can lose that just by entering each day's prices.
+
+### For the owner to decide
+
+1. **One late reading can refund a whole gap's charge, and the month being closed doesn't show that it needs
+   settling again.** A gap of ten days in January was settled for 48.00, and January was closed. One reading
+   then came for 15 minutes into the gap. February got a correction of -47.95 and closed, with nothing
+   unbilled and an empty staff's list. That follows NOTES.md, but the gap that's left is only on January's
+   list, so staff have to check every closed month's list before each close.
+2. **A forgotten password can't be reset.** Changing it takes the old one, and a meter can't be moved. So
+   that member can never see their own bills again, except by asking staff for them.
+3. **A stranger can join under a name that looks like a member's,** such as "ann" with a Cyrillic "а". The
+   list of members gives staff nothing else to tell them apart by, and a meter that's put on the wrong one
+   can't be hidden from them.
+4. **A stranger can take a name that's meant for new staff.** The server then only logs a warning, and adds
+   nobody. With `FORMER_STAFF` in the same start, that left no staff, and it takes another start to add some.
+
 ## 2027-01-07: second review, after ends, closing and discards
 
 One bug was found, and is open. No wrong bill, lost data or breach of access was found.
