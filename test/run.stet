@@ -1,51 +1,16 @@
 // Checks the built server, for what a simulation can't show: real sockets and files, and size.
-// It runs in an empty folder, with the program's path in PROGRAM and its address in URL.
 import exec
 import json { Json }
-import settings
 import time
 import web
+import ./built { close, put }
 
-data Session is Json { id: Text, token: Text }
-data NewMeter is Json { id: Text }
-data NewKey is Json { key: Text }
-data Reading { at: Moment, watts: Int }
-data Batch is Json { readings: List<Reading> }
-data Receipt is Json { added: Int }
 data Total { milliwatt_seconds: Int }
 data Unbilled { gaps: Int }
 data Statement is Json { total: Total, unbilled: List<Unbilled>, corrections: List<Total> }
 
 const start_of_december = 1_764_547_200  // 2025, in UTC
 const month_seconds = 31 * 86_400
-const largest_batch = 10_000
-
-// Starts the server, and waits until it says that it's ready.
-fn start() -> exec.Child {
-  program = settings.program("PROGRAM") else panic("PROGRAM isn't set")
-  options = exec.Start {
-    output: :pipe,
-    error: :inherit,
-    overrides: exec.any_environment(),
-    settings: [
-      exec.EnvVar { name: "TIME_ZONE", value: "UTC" },
-      exec.EnvVar { name: "STAFF_NAME", value: "clerk" },
-      exec.EnvVar { name: "STAFF_PASSWORD", value: "a long password" },
-    ],
-  }
-
-  :started(server) = exec.start(program, options) else panic("the server didn't start")
-  if Exec.stream(server, :output)?.next() is none { panic("the server didn't start") }
-  server
-}
-
-fn client(url: Url, token: Str) -> web.Client {
-  web.Client { site: web.site(url), auth: web.bearer_from_secret(copy token, url) }
-}
-
-fn put(staff: web.Client, path: Url, body: Str) {
-  _ = staff.request(path, web.Request { method: "PUT", body: :json(body) })
-}
 
 // A calendar with as many windows as it may have, each of seven minutes.
 fn largest_calendar() -> Text {
@@ -64,17 +29,10 @@ fn largest_calendar() -> Text {
 
 // Registers a meter, and has it report a megawatt every `step` seconds, all through December.
 // Returns its id.
-fn report_month(url: Url, staff: web.Client, member_id: Str, step: Int) -> Text {
-  body = `{"label":"mill","gap_limit_seconds":60}`
-  id = staff.post_json<NewMeter>("/members/{member_id}/meters", body).id
-  meter = client(url, staff.post_json<NewKey>("/meters/{id}/key", "\{}").key)
-  times = List.filled_by(month_seconds / step + 1, i => start_of_december + i * step)
-  for batch in times.chunks(largest_batch) {
-    readings = batch.map(at => Reading { at: Moment.from_seconds(at), watts: 1_000_000 })
-    receipt = meter.post_json<Receipt>("/readings", json.encode(Batch { readings }))
-    if receipt.added != batch.size { panic("some readings weren't added") }
-  }
-
+fn report_month(staff: web.Client, member_id: Str, step: Int) -> Text {
+  id = built.register(staff, member_id, "mill", 60)
+  count = month_seconds / step + 1
+  built.report(built.issue_key(staff, id), start_of_december, step, count, 1_000_000)
   id
 }
 
@@ -87,10 +45,6 @@ fn time_to_get(staff: web.Client, path: Url) -> Duration {
   })
 
   tries.min() else panic("there are three")
-}
-
-fn close(staff: web.Client, month: Str) {
-  _ = staff.request("/months/{month}/close", web.Request { method: "POST" })
 }
 
 // Closes December, in which the busiest meter has ended a day early, and then removes that end.
@@ -118,24 +72,20 @@ fn check_discarding(staff: web.Client, member_id: Str, busiest: Str) {
 }
 
 fn main() {
-  url = settings.url("URL") else panic("URL isn't set")
-  var server = start()
-  guest = web.Client { site: web.site(url) }
-  ann = guest.post_json<Session>("/join", `{"name":"ann","password":"a long password"}`).id
-  clerk = guest.post_json<Session>("/login", `{"name":"clerk","password":"a long password"}`)
-  staff = client(url, clerk.token)
+  var server = built.start()
+  (ann, staff) = (built.join("ann"), built.log_in("clerk"))
   put(staff, "/tariffs/home/calendars/2025-12-01", largest_calendar())
   put(staff, "/members/{ann}/tariffs/2025-12", `{"tariff":"home"}`)
 
   // One meter has as many readings as a month can hold, and the other has as many gaps. That one's
   // last reading is 12 seconds before January, so its silence counts as one more.
-  busiest = report_month(url, staff, ann, 1)
-  _ = report_month(url, staff, ann, 61)
+  busiest = report_month(staff, ann, 1)
+  _ = report_month(staff, ann, 61)
   gaps = month_seconds / 61 + 1
 
   // The readings are really on the disk.
   _ = exec.stop(server, :kill, 0s)
-  server = start()
+  server = built.start()
   statement = staff.get_json<Statement>("/members/{ann}/statements/2025-12")
   if statement.total.milliwatt_seconds != 1_000_000_000 * month_seconds { panic("wrong energy") }
   if statement.unbilled != [Unbilled { gaps }] { panic("wrong gaps") }
@@ -149,5 +99,5 @@ fn main() {
   if ended.total.milliwatt_seconds != 1_000_000_000 * 30 * 86_400 { panic("billed past the end") }
   check_closing(staff, ann, busiest, Clock.monotonic() - began)
   check_discarding(staff, ann, busiest)
-  if exec.stop(server, :term, 10s) is not :exited(0) { panic("the server didn't stop cleanly") }
+  built.stop(server)
 }
