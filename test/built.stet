@@ -28,8 +28,13 @@ pub fn start() -> exec.Child {
   server
 }
 
-pub fn stop(take server: exec.Child) {
+pub fn stop(server: exec.Child) {
   if exec.stop(server, :term, 10s) is not :exited(0) { panic("the server didn't stop cleanly") }
+}
+
+pub fn restart(edit server: exec.Child) {
+  stop(server)
+  server = start()
 }
 
 fn url() -> Url { settings.url("URL") else panic("URL isn't set") }
