@@ -112,3 +112,31 @@ pub fn add_ann(staff: web.Client) -> Text {
   use_one_day(staff, ann)
   ann
 }
+
+// Gives the tariff a calendar for each of January's first `days` days, each with a price of its
+// own, in which these names share the whole day. So a statement has a line for each name and day.
+pub fn put_lines(staff: web.Client, tariff: Str, names: [Text], days: Int) {
+  windows = List.filled_by(160, i => names[i % names.size])
+  put_daily(staff, tariff, "2026-01-01", "2026-01-{days.zero_pad(2)}", day => {
+    calendar(windows, 9, Money.units(10_000_000 - day.day))
+  })
+}
+
+// How many rows the download of all members has, apart from its header.
+pub fn rows_downloaded(staff: web.Client, month: Str) -> Int {
+  download = staff.request("/statements/{month}/csv", web.Request { max_body: 4 << 30 })
+  download.full_body().count(byte => byte == '\n') - 1
+}
+
+data Refusal is Json { error: Text, message: Text }
+
+// Checks that closing the month is refused for this limit, and that the refusal says so.
+pub fn check_refusal(staff: web.Client, month: Str, limit: Str) {
+  :response(response) = staff.send("/months/{month}/close", web.Request { method: "POST" })
+    else panic("the close got no response")
+  message = "a close may have at most {limit}, so nothing was saved"
+  if response.status != 413
+      or json.decode<Refusal>(response.body) != (Refusal { error: "over_limit", message }) {
+    panic("the refusal doesn't name the limit")
+  }
+}
