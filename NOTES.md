@@ -29,6 +29,7 @@
 13. Counting corrections, I never pay both a gap's charge and for energy inside that gap.
 14. Once a reading is discarded, my meter's energy and gaps are as if it had never been sent.
 15. Discarding a reading changes no other meter's energy or gaps.
+16. Any month within README.md's limits can be closed.
 
 For a closed month, the rules about my bill apply to its statement together with its corrections.
 Wherever energy or gaps are concerned, "reading" means one that hasn't been discarded.
@@ -69,7 +70,7 @@ Closing a month:
 - What's saved before a close takes effect is on its statements, even if the close had already been asked for.
 - The first close may be of any month. Earlier ones stay open, and are never corrected. Later ones close in order.
 - A refusal is 409, with the first that applies of `already_closed`, `not_ended` (by the local clock),
-  `out_of_order` and `unpriced`.
+  `out_of_order` and `unpriced`. A month that's both unpriced and past a limit may get either refusal.
 - `unpriced` means that this month or a closed one lacks a tariff or a calendar, though it has energy, a
   charge, a correction or anything already billed. Its `member`, `member_id` and `month` give the first
   such member by name, and their oldest such month.

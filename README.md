@@ -110,6 +110,21 @@ billion, which is about 500 meters that report every second.
 
 ## How large a month can be closed
 
+Any month within all of these limits can be closed. Past one, the close gets 413 `over_limit`, whose message
+names the limit and says that nothing was saved.
+
+| A close may have | At most | How to count them |
+|-|-|-|
+| Members | 50,000 | Those who have a meter, or a tariff for any month. Other accounts don't count |
+| Meters | 100,000 | All that have been registered, ended or not |
+| Statement lines | 5,000,000 | The `window` rows in the download of all members. A line counts once more for each 30 bytes, or part of that, by which its window's name is over 30 bytes |
+| Charges | 250,000 | The `charge` rows in that download |
+| Changes to closed months | 500,000 | One for each member and closed month whose readings, charges, prices, end of service or time zone have changed since the last close, even if that makes no correction |
+| Hours of work | 24 | That's about 400 billion readings in the months that are closed or corrected |
+
+A price that's new every quarter of an hour gives a member 2,976 lines in a month of 31 days, so 1,680 such
+members can be closed.
+
 A close first works out the statements, while **meters and everyone else carry on.** Then it saves them
 in one step, and only for that do meters and other writes wait. These were measured on four cores:
 
@@ -121,8 +136,7 @@ in one step, and only for that do meters and other writes wait. These were measu
 | 1,000 such members, after five years of closed months | 4 s | 0.03 s |
 | The same, when a new price had changed all five years | 2 minutes | 0.7 s |
 
-A close may take an hour, which at that rate is about 15 billion readings, and may save 64 MiB of
-statements. It counts a closed month's readings only if that month has changed for that member since the
+A close counts a closed month's readings only if that month has changed for that member since the
 last close. The same goes for the next open statement, which reads a changed month each time until it's
 closed. A statement, or the download of all of them, may take five minutes.
 

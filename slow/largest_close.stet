@@ -68,7 +68,7 @@ fn main() {
 
   // Staff who have just logged in can issue keys without their password. The last 11 meters are for
   // the charges, which are all on one statement, and for posting during the close.
-  for owners in (members + members[11..]).chunks(5000) {
+  for owners in (members + members[11..]).chunks(20_000) {
     fresh = built.log_in("clerk")
     _ = tasks.map(owners, max_tasks: at_once, id => add_meter(fresh, id))
   }

@@ -3,7 +3,7 @@ import error
 import unicode
 import server/api_keys
 import server/http { MaybeStaff, SignedIn, Staff }
-import server/members { Members }
+import server/members { Member, Members }
 import server/saved_state { Tx }
 import ./state { Meter, State }
 
@@ -24,7 +24,20 @@ pub data Holder { account: Account, name: Text }
 
 // Returns every member, in order of name.
 pub fn all_holders(_: Staff<Text>, members: Members) -> List<Holder> {
-  by_name = members.list().items.sorted_by(member => unicode.name_key(member.name))
+  holders_of(members.list().items)
+}
+
+// Returns those who have a tariff or a meter, in order of name. Nobody else has anything to be
+// billed for, and anyone may sign up, so the other accounts mustn't add to the work of a close.
+pub fn billed_holders(_: Staff<Text>, state: State, members: Members) -> List<Holder> {
+  var ids = Set<Text>()
+  for row in state.enrollments.all() { ids.add(row.key().0) }
+  for row in state.meters.all() { ids.add(row.value().member_id) }
+  holders_of(ids.filter_map(id => members.get(id)))
+}
+
+fn holders_of(members: [Member]) -> List<Holder> {
+  by_name = members.sorted_by(member => unicode.name_key(member.name))
   by_name.map(member => Holder { account: Account { member_id: member.id }, name: member.name })
 }
 

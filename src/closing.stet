@@ -1,6 +1,7 @@
 // The route that closes a month, which freezes every member's statement for it.
 import error
 import json { Json }
+import tasks
 import time { YearMonth }
 import zone { Zone }
 import server/http { Created, Reply, Request, Response, Staff }
@@ -8,6 +9,7 @@ import server/verbs { Verbs }
 import ./access
 import ./drafts { Draft, Drafts, Unpriced }
 import ./energy { Second }
+import ./limits
 import ./reports
 import ./state { database, State }
 import ./statement_data { Statement }
@@ -16,7 +18,7 @@ import ./timeline { month_span }
 pub fn add_routes(edit router: http.Router<Text>) {
   // A close may have to read every closed month again, as after a change of time zone. Only its
   // change holds up other writes, and the store gives that 10 seconds at most if any are waiting.
-  options = http.Options { ..reports.options, time_limit: 1h, cpu: 10s }
+  options = http.Options { time_limit: 1h * limits.hours, cpu: 10s, memory: limits.memory }
   router.with(options, group => group.write("POST /months/:month/close", close))
 }
 
@@ -33,7 +35,7 @@ fn refusal_of(state: State, month: YearMonth, local_zone: Zone, now: Second) -> 
   if state.last_closed() is none or state.follows_last_closed(month) { none } else { :out_of_order }
 }
 
-fn save(edit state: State, month: YearMonth, closed: Moment, drafts: [Draft]) {
+fn save(edit state: State, month: YearMonth, closed: Moment, drafts: [Frozen<Draft>]) {
   // Nothing is saved under any other month.
   claim state.issued.has_same_origin((old state).issued)
   claim every key: (Text, YearMonth) {
@@ -78,7 +80,7 @@ fn close(staff: Staff<Text>, request: Request, month: YearMonth) -> Response {
       fail error.conflict(refusal.message, code: refusal.code)
     }
 
-    holders = access.all_holders(staff, tx.members)
+    holders = access.billed_holders(staff, state, tx.members)
     current = ready.updated(state, holders, local_zone, now) catch Unpriced(unpriced) {
       return response_for(unpriced)
     }
@@ -93,11 +95,14 @@ fn close(staff: Staff<Text>, request: Request, month: YearMonth) -> Response {
 fn prepare(staff: Staff<Text>, request: Request, month: YearMonth) -> Drafts {
   var ready = Drafts(month)
   for _ in 0..2 {
-    (holders, now) = (access.all_holders(staff, database.members()), reports.now())
+    (members, now) = (database.members(), reports.now())
     ready = database.read(request, state => {
       if refusal_of(state, month, reports.local_zone(), now) is not none { return Drafts(month) }
-      ready.updated(state, holders, reports.local_zone(), now)
-    })
+      ready.updated(state, access.billed_holders(staff, state, members), reports.local_zone(), now)
+    }) catch error.Error(failure) {
+      if tasks.deadline_left() > 0s { fail failure }
+      fail limits.refusal(limits.hours, "hours of work")
+    }
   }
 
   ready

@@ -10,6 +10,7 @@ import ./energy { Reading, Second }
 import ./fingerprints
 import ./history
 import ./ledger
+import ./limits { Tally }
 import ./revisions
 import ./state { Fingerprint, Meter, Settlement, State, TariffName }
 import ./statement_data { Statement }
@@ -24,6 +25,13 @@ pub data Draft {
   member_id: Text,
   statement: Statement?,
   fingerprints: List<(YearMonth, Fingerprint?)>,
+}
+
+fn Draft.count_in(self, edit tally: Tally) {
+  tally.add(:changed_months, @fingerprints.size - 1)  // The last is for the month that's closing.
+  statement = @statement else return
+  tally.add(:lines, statement.lines.sum(line => limits.lines_for(line.window)))
+  tally.add(:charges, statement.charges.size)
 }
 
 fn draft_for(
@@ -85,14 +93,15 @@ pub type Drafts {
   month: YearMonth,
   last_closed: YearMonth? = none,
   calendars: List<((Text, Date), Calendar)> = [],
-  by_member: Map<Text, (Sources, Draft)> = Map(),
+  by_member: Map<Text, (Sources, Frozen<Draft>)> = Map(),  // Frozen, so that reuse doesn't copy
 }
 
 pub fn Drafts.new(month: YearMonth) -> Drafts { Drafts { month } }
 
-pub fn Drafts.list(self) -> List<Draft> { @by_member.map((_, (_, draft)) => draft) }
+pub fn Drafts.list(self) -> List<Frozen<Draft>> { @by_member.map((_, (_, draft)) => draft) }
 
-// Returns the drafts that this state gives, reusing each one whose sources are the same.
+// Returns the drafts that this state gives, reusing each one whose sources are the same. It fails
+// as soon as they're over one of a close's limits.
 pub fn Drafts.updated(
   self,
   state: State,
@@ -100,6 +109,10 @@ pub fn Drafts.updated(
   local_zone: Zone,
   now: Second,
 ) -> Drafts {
+  var tally = Tally()
+  tally.add(:members, holders.size)
+  tally.add(:meters, state.meters.size())
+
   span = error.found(month_span(@month, local_zone))
   calendars =
     state.calendars.all().to_list().filter((((_, starts), _)) => starts <= @month.last_day())
@@ -109,9 +122,10 @@ pub fn Drafts.updated(
     (id, sources) = (holder.account.member_id, sources_of(state, holder.account, span.to))
     draft = match @by_member.get(id) {
       some((was, earlier)) if can_reuse and was == sources => earlier
-      else => draft_for(state, holder, @month, local_zone, now)
+      else => Frozen.of(draft_for(state, holder, @month, local_zone, now))
     }
 
+    draft.count_in(edit tally)
     updated.by_member[id] = (sources, draft)
   }
 

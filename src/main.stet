@@ -14,6 +14,7 @@ import server/saved_state_disk
 import ./accounts
 import ./closing
 import ./gaps
+import ./limits
 import ./meters
 import ./privacy
 import ./readings
@@ -53,9 +54,11 @@ fn main() {
     logged_params: ["member", "meter", "tariff", "starts", "month"],
   }
 
+  store_options = saved_state.Options { max_change_bytes: limits.saved_bytes }
+
   // Check the settings first, since opening the data may upgrade it, and that can't be undone.
   http_config.validate(host)
-  with saved_state.Store = saved_state_disk.open(database),
+  with saved_state.Store = saved_state_disk.open(database, store_options),
       settings.Given = settings.give(local_zone) {
     members.add_admin_from_env("STAFF_NAME", "STAFF_PASSWORD", database, staff_role)
 

@@ -15,6 +15,7 @@ import ./corrections
 import ./energy { Second }
 import ./history { is_unbilled, metered }
 import ./ledger
+import ./limits
 import ./reports
 import ./schedules { has_calendar, is_tariff_of, schedule_of, tariff_in }
 import ./series { Gap, Series, parts_add_up }
@@ -30,6 +31,10 @@ pub fn add_routes(edit router: http.Router<Text>) {
   router.with(reports.options, group => {
     group.read("GET /members/:member/statements/:month", show)
     group.read("GET /members/:member/statements/:month/csv", download)
+  })
+
+  // This has a row for each of the lines that a close may have.
+  router.with(http.Options { ..reports.options, memory: limits.memory }, group => {
     group.read("GET /statements/:month/csv", download_all)
   })
 }
