@@ -10,7 +10,7 @@ data NewMeter is Json { id: Text }
 data NewKey is Json { key: Text }
 
 // Starts the server, and waits until it says that it's ready.
-pub fn start() -> exec.Child {
+pub fn start(extra: List<exec.EnvVar> = []) -> exec.Child {
   program = settings.program("PROGRAM") else panic("PROGRAM isn't set")
   options = exec.Start {
     output: :pipe,
@@ -20,7 +20,7 @@ pub fn start() -> exec.Child {
       exec.EnvVar { name: "TIME_ZONE", value: "UTC" },
       exec.EnvVar { name: "STAFF_NAME", value: "clerk" },
       exec.EnvVar { name: "STAFF_PASSWORD", value: "a long password" },
-    ],
+    ] + extra,
   }
 
   :started(server) = exec.start(program, options) else panic("the server didn't start")

@@ -140,3 +140,12 @@ pub fn check_refusal(staff: web.Client, month: Str, limit: Str) {
     panic("the refusal doesn't name the limit")
   }
 }
+
+// Adds tariffs that nobody is on, each with a quarter-hourly calendar for every day of 2021 to
+// 2025.
+pub fn add_old_tariffs(staff: web.Client, count: Int) {
+  body = quarter_hourly(0.10)
+  for i in 0..count {
+    put_daily(staff, "old{i}", "2021-01-01", "2025-12-31", _ => body)
+  }
+}
