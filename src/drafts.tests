@@ -1,5 +1,8 @@
+import random { Rng }
+import sim
 import tzdata
 import ./access
+import ./calendar { Calendar, PerKwh }
 import ./state { Reported }
 
 const january = YearMonth { year: 2026, month: 1 }
@@ -66,4 +69,115 @@ test "a close may have 250,000 charges" {
 
   expect refusal(state, members: 10) is none
   expect refusal(state, members: 11) == over("250000 charges")
+}
+
+fn month_of(text: Str) -> YearMonth { YearMonth.parse(text) else panic("it's a month") }
+fn date_of(text: Str) -> Date { Date.parse(text) else panic("it's a date") }
+
+fn flat(price: Int) -> Calendar {
+  Calendar { base_price: PerKwh.units(price * 100_000), windows: [] }
+}
+
+const tariffs: List<Text> = ["a", "b", "unused"]
+const months: List<Text> = ["2025-11", "2025-12", "2026-01"]
+
+// These lie before, in and after those months, and on either side of their ends.
+const dates: List<Text> = [
+  "2021-06-01", "2025-10-31", "2025-11-01", "2025-11-02", "2025-11-30", "2025-12-01", "2025-12-31",
+  "2026-01-01", "2026-01-31", "2026-02-01",
+]
+
+fn pick(edit rng: Rng, texts: [Text]) -> Text { rng.choice(texts) else panic("there are some") }
+
+// November and December are closed. Two members have energy in each month, and move between
+// tariffs.
+fn draw_state(edit rng: Rng) -> State {
+  var state = State {}
+  for month in months[..2] { state.closings.insert(month_of(month), Moment.epoch()) }
+  for tariff in tariffs {
+    state.calendars.insert((tariff, date_of("2020-01-01")), flat(1))
+  }
+
+  for _ in 0..8 {
+    state.calendars.put((pick(edit rng, tariffs), date_of(pick(edit rng, dates))), flat(2))
+  }
+
+  for member in 0..2 {
+    state.meters.insert("{member}", meter_of(member))
+    state.enrollments.insert(("{member}", month_of("2020-01")), pick(edit rng, tariffs[..2]))
+    state.enrollments.insert(
+      ("{member}", month_of(pick(edit rng, months))),
+      pick(edit rng, tariffs[..2]),
+    )
+    state.enrollments.insert(("{member}", month_of("2026-02")), "unused")
+    for date in dates {
+      at: Second = date_of(date).start_of_day().seconds()
+      for later in [0, 60] {
+        state.readings.insert(("{member}", at + later), Reported {
+          lowest: 60_000_000,
+          highest: 60_000_000,
+        })
+      }
+    }
+  }
+
+  state
+}
+
+// The calendars that price some day of those months for the member, found a day at a time.
+fn in_force(state: State, member: Int) -> Map<(Text, Date), Calendar> {
+  (enrollments, calendars) = (state.enrollments.all().to_list(), state.calendars.all().to_list())
+  var found = Map<(Text, Date), Calendar>()
+  for day in date_of("2025-11-01").through(date_of("2026-01-31")) {
+    (_, tariff) = enrollments.last_where(
+      ((key, _)) => key.0 == "{member}" and key.1.first_day() <= day
+    ) else panic("they have a tariff")
+    (key, calendar) = calendars.last_where(((key, _)) => key.0 == tariff and key.1 <= day)
+      else panic("it has a calendar")
+    found[key] = calendar
+  }
+
+  found
+}
+
+// A draft that's reused keeps the name that it was first worked out under.
+fn Drafts.under_name(self, name: Str, state: State) -> Drafts {
+  @updated(state, List.filled_by(2, i => access.holder("{i}", name)), utc(), now)
+}
+
+test "a close keeps nothing of a calendar that prices none of its months" (seed: sim.Seed) {
+  var rng = random.new(seed)
+  state = draw_state(edit rng)
+  var bare = copy state
+  used = [0, 1].map(member => in_force(state, member))
+  for key in state.calendars.all().keys() {
+    if not used.any(calendars => calendars.has(key)) { bare.calendars.remove(key) }
+  }
+
+  expect Drafts(january).under_name("x", state) == Drafts(january).under_name("x", bare)
+}
+
+test "an edit to a calendar during a close redoes just the members whom it prices" (
+  seed: sim.Seed,
+) {
+  set_time_limit(120s)
+  var rng = random.new(seed), state = draw_state(edit rng)
+  var drafts = Drafts(january).under_name("first", state)
+  for step in 0..6 {
+    before = copy state
+    key = (pick(edit rng, tariffs), date_of(pick(edit rng, dates)))
+    if rng.chance(0.3) {
+      state.calendars.remove(key)
+    } else {
+      state.calendars.put(key, flat(rng.between(2, 4)))
+    }
+
+    drafts = drafts.under_name("step {step}", state)
+    for member, draft in drafts.list() {
+      name = draft.statement?.member else panic("they have a tariff")
+      expect (name == "step {step}") == (in_force(state, member) != in_force(before, member))
+      afresh = draft_for(state, access.holder("{member}", name), january, utc(), now)
+      expect draft.value == afresh
+    }
+  }
 }
