@@ -29,7 +29,7 @@
 13. Counting corrections, I never pay both a gap's charge and for energy inside that gap.
 14. Once a reading is discarded, my meter's energy and gaps are as if it had never been sent.
 15. Discarding a reading changes no other meter's energy or gaps.
-16. Any month within README.md's limits can be closed.
+16. Any month within README.md's limits can be closed, however many old calendars are stored.
 
 For a closed month, the rules about my bill apply to its statement together with its corrections.
 Wherever energy or gaps are concerned, "reading" means one that hasn't been discarded.

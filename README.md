@@ -123,7 +123,7 @@ names the limit and says that nothing was saved.
 | Hours of work | 24 | That's about 400 billion readings in the months that are closed or corrected |
 
 A price that's new every quarter of an hour gives a member 2,976 lines in a month of 31 days, so 1,680 such
-members can be closed.
+members can be closed. Calendars don't count towards any limit, so old ones can be kept.
 
 A close first works out the statements, while **meters and everyone else carry on.** Then it saves them
 in one step, and only for that do meters and other writes wait. These were measured on four cores:
@@ -141,7 +141,7 @@ last close. The same goes for the next open statement, which reads a changed mon
 closed. A statement, or the download of all of them, may take five minutes.
 
 Whatever changes while a close is being worked out is still included: the last step redoes the members
-concerned, or all of them if a calendar changed. Meters wait 10 seconds at most for that. If it needs
+concerned, which for a calendar is those whose closing or closed months it prices. Meters wait 10 seconds at most for that. If it needs
 longer, as when late readings keep coming for a member with 40 million in the month, the close fails and
 saves nothing. Try it again once they've stopped.
 

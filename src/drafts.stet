@@ -1,10 +1,10 @@
 // Works out what closing a month would save. That's slow, so it's done before the change that saves
 // it, which then only has to redo the members for whom something has changed in between.
 import error
-import time { Date, YearMonth }
+import time { YearMonth }
 import zone { Zone }
 import ./access { Account, Holder }
-import ./calendar { Calendar }
+import ./bill { Money }
 import ./corrections
 import ./energy { Reading, Second }
 import ./fingerprints
@@ -12,7 +12,8 @@ import ./history
 import ./ledger
 import ./limits { Tally }
 import ./revisions
-import ./state { Fingerprint, Meter, Settlement, State, TariffName }
+import ./schedules { tariff_in }
+import ./state { Fingerprint, Meter, State, TariffName }
 import ./statement_data { Statement }
 import ./statements
 import ./timeline { month_span }
@@ -73,7 +74,7 @@ data MeterSources {
   meter: Meter,
   changes: Int,
   next: Reading?,
-  settlements: List<((Text, Second, Second), Settlement)>,
+  settlements: List<(Second, Second, Money)>,  // without their notes, which may be long
 }
 
 fn sources_of(state: State, account: Account, until: Second) -> Sources {
@@ -82,7 +83,9 @@ fn sources_of(state: State, account: Account, until: Second) -> Sources {
     meter,
     changes: revisions.changes_between(state, id, Int.min_value(), until),
     next: history.first_from(state, id, until),
-    settlements: state.settlements.all().under(id).to_list(),
+    settlements: state.settlements.all()
+      .under(id)
+      .map(row => (row.key().1, row.key().2, row.value().amount)),
   })
 
   Sources { enrollments: state.enrollments.all().under(account.member_id).to_list(), meters }
@@ -92,13 +95,43 @@ fn sources_of(state: State, account: Account, until: Second) -> Sources {
 pub type Drafts {
   month: YearMonth,
   last_closed: YearMonth? = none,
-  calendars: List<((Text, Date), Calendar)> = [],
+  calendar_edits: Int = 0,                                 // how many there had been
   by_member: Map<Text, (Sources, Frozen<Draft>)> = Map(),  // Frozen, so that reuse doesn't copy
 }
 
 pub fn Drafts.new(month: YearMonth) -> Drafts { Drafts { month } }
 
 pub fn Drafts.list(self) -> List<Frozen<Draft>> { @by_member.map((_, (_, draft)) => draft) }
+
+// For each tariff, the months being closed or corrected that it prices differently since these
+// drafts were worked out.
+fn Drafts.repriced(self, state: State) -> Map<Text, Set<YearMonth>> {
+  months = state.closings.all().keys() + [@month]
+  var found = Map<Text, Set<YearMonth>>()
+  for (tariff, starts) in state.calendar_edits.all().from(@calendar_edits).values() {
+    found.get_or_insert(tariff, Set())
+      .extend(schedules.months_priced(state, tariff, starts, months))
+  }
+
+  found
+}
+
+fn is_repriced(
+  state: State,
+  member_id: Str,
+  sources: Sources,
+  repriced: Map<Text, Set<YearMonth>>,
+) -> Bool {
+  sources.enrollments.any(((_, tariff)) => {
+    months = repriced.get(tariff) else return false
+    months.any(
+      month => (tariff_in(state, member_id, month)
+          == tariff) catch error.Error { status: 409, .. } {
+        false
+      }
+    )
+  })
+}
 
 // Returns the drafts that this state gives, reusing each one whose sources are the same. It fails
 // as soon as they're over one of a close's limits.
@@ -114,14 +147,15 @@ pub fn Drafts.updated(
   tally.add(:meters, state.meters.size())
 
   span = error.found(month_span(@month, local_zone))
-  calendars =
-    state.calendars.all().to_list().filter((((_, starts), _)) => starts <= @month.last_day())
-  var updated = Drafts { month: @month, last_closed: state.last_closed(), calendars }
-  can_reuse = updated.last_closed == @last_closed and updated.calendars == @calendars
+  last_closed = state.last_closed()
+  var updated = Drafts { month: @month, last_closed, calendar_edits: state.calendar_edits.size() }
+  can_reuse = last_closed == @last_closed and not @by_member.is_empty()
+  repriced = if can_reuse { @repriced(state) } else { Map() }
   for holder in holders {
     (id, sources) = (holder.account.member_id, sources_of(state, holder.account, span.to))
     draft = match @by_member.get(id) {
-      some((was, earlier)) if can_reuse and was == sources => earlier
+      some((was, earlier))
+        if can_reuse and was == sources and not is_repriced(state, id, sources, repriced) => earlier
       else => Frozen.of(draft_for(state, holder, @month, local_zone, now))
     }
 

@@ -1,9 +1,10 @@
 import random { Rng }
 import sim
+import time { Date }
 import tzdata
 import ./access
 import ./calendar { Calendar, PerKwh }
-import ./state { Reported }
+import ./state { Reported, Settlement }
 
 const january = YearMonth { year: 2026, month: 1 }
 const january_starts = 1_767_225_600  // in UTC
@@ -162,7 +163,8 @@ test "an edit to a calendar during a close redoes just the members whom it price
 ) {
   set_time_limit(120s)
   var rng = random.new(seed), state = draw_state(edit rng)
-  var drafts = Drafts(january).under_name("first", state)
+  first = Drafts(january).under_name("first", state)
+  var drafts = copy first
   for step in 0..6 {
     before = copy state
     key = (pick(edit rng, tariffs), date_of(pick(edit rng, dates)))
@@ -172,6 +174,7 @@ test "an edit to a calendar during a close redoes just the members whom it price
       state.calendars.put(key, flat(rng.between(2, 4)))
     }
 
+    state.note_calendar_edits(before)
     drafts = drafts.under_name("step {step}", state)
     for member, draft in drafts.list() {
       name = draft.statement?.member else panic("they have a tariff")
@@ -180,4 +183,8 @@ test "an edit to a calendar during a close redoes just the members whom it price
       expect draft.value == afresh
     }
   }
+
+  // The same edits, all between two passes.
+  expect first.under_name("first", state).list()
+    == Drafts(january).under_name("first", state).list()
 }

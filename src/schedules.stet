@@ -34,8 +34,8 @@ pub fn tariff_in(state: State, member_id: Str, month: YearMonth) -> Text {
   state.enrollments.get((member_id, latest)) else panic("its key was just listed")
 }
 
-// This and `calendar_dates` list every key, of which there are few, because a proof can't follow a
-// walk that's narrowed by a month or a date.
+// This lists every key, of which there are few, because a proof can't follow a walk that's narrowed
+// by a month or a date.
 fn enrollment_months(state: State, member_id: Str) -> List<YearMonth> {
   claim every month: YearMonth {
     result.has(month) == (state.enrollments.row((member_id, month)) is not none)
@@ -75,7 +75,7 @@ pub fn schedule_of(state: State, tariff: Str, month: YearMonth, local_zone: Zone
   }
 
   (first_day, last_day) = (month.first_day(), month.last_day())
-  dates = calendar_dates(state, tariff)
+  dates = calendar_dates(state, tariff, first_day)
   opened = dates.last_where(starts => starts <= first_day)
     else fail error.conflict("the tariff has no calendar as the month begins", code: "no_calendar")
 
@@ -96,16 +96,60 @@ pub fn schedule_of(state: State, tariff: Str, month: YearMonth, local_zone: Zone
   Schedule { local_zone, opening, changes }
 }
 
-fn calendar_dates(state: State, tariff: Str) -> List<Date> {
+// Returns the date of the calendar that's in force on `since`, and those of all later ones. A
+// tariff may have any number before that, so this walks back from the latest.
+fn calendar_dates(state: State, tariff: Str, since: Date) -> List<Date> {
+  claim every date in result { state.calendars.row((tariff, date)) is not none }
   claim every date: Date {
-    result.has(date) == (state.calendars.row((tariff, date)) is not none)
+    if state.calendars.row((tariff, date)) is not none {
+      result.has(date) or any later in result { date < later <= since }
+    }
   }
 
   claim every later in 0..result.size {
     every earlier in 0..later { result[earlier] < result[later] }
   }
 
-  state.calendars.all().under(tariff).keys().map(((_, starts)) => starts)
+  var dates = List<Date>()
+  for row in state.calendars.all().under(tariff).reversed() {
+    invariant every date in dates { state.calendars.row((tariff, date)) is not none }
+    invariant every date: Date {
+      if state.calendars.row((tariff, date)) is not none {
+        _rest.rows_left().get((tariff, date)) is not none or dates.has(date)
+      }
+    }
+
+    invariant every date: Date {
+      if _rest.rows_left().get((tariff, date)) is not none {
+        every seen in dates { date < seen }
+      }
+    }
+
+    invariant every j in 0..dates.size {
+      every i in 0..j { dates[j] < dates[i] }
+    }
+
+    starts = row.key().1
+    dates.push(starts)
+    if starts <= since { break }
+  }
+
+  dates.reversed()
+}
+
+// Returns those of the months in which the tariff's calendar for this date is in force, or would be
+// if it had one.
+pub fn months_priced(
+  state: State,
+  tariff: Str,
+  starts: Date,
+  months: [YearMonth],
+) -> List<YearMonth> {
+  next = state.calendars.all().under(tariff).after((tariff, starts)).limit(1).keys().first()
+  months.filter(month => {
+    starts <= month.last_day()
+      and not (next is some((_, replaced)) and replaced <= month.first_day())
+  })
 }
 
 fn stored_calendar(state: State, tariff: Str, starts: Date) -> Calendar {

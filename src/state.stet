@@ -65,6 +65,10 @@ pub type State {
   // By tariff, and the date on which the calendar takes effect.
   pub calendars: store.Table<(Text, Date), Calendar> = store.Table(),
 
+  // The key of each calendar that has been set or removed since the server started, numbered from
+  // 0. It tells a close what was edited while it worked, without reading any calendar.
+  pub calendar_edits: store.Table<Int, (Text, Date), store.Unsaved> = store.Table(),
+
   // A member's tariff, by member and the first month that it applies to.
   pub enrollments: store.Table<(Text, YearMonth), TariffName> = store.Table(),
 
@@ -84,12 +88,26 @@ pub fn State.follows_last_closed(self, month: YearMonth) -> Bool {
   @last_closed() is some(last) and last.months_until(month) == 1
 }
 
+pub fn State.note_calendar_edits(edit self, before: State) {
+  var edited = List<(Text, Date)>()
+  _ = @calendars.all_changes(before.calendars, (key, _, _) => {
+    edited.push(key)
+    true
+  })
+
+  for key in edited { @calendar_edits.put(@calendar_edits.size(), key) }
+}
+
 pub State is store.Tables
 
 pub const database = saved_state.Database<State>.new()
 
 pub State is saved_state.Stored {
   keeps_members = true
+
+  fn add_to_change(before: State, edit after: State, edit _tx: Tx) {
+    after.note_calendar_edits(before)
+  }
 
   // This runs after every change, whichever route made it. If a rule is broken, nothing is saved.
   // Each `proved require` also shows that no route can break its rule, including any added later.
@@ -101,6 +119,7 @@ pub State is saved_state.Stored {
       revisions,
       settlements,
       calendars,
+      calendar_edits: _,
       enrollments,
       closings,
       issued,
