@@ -2,11 +2,9 @@
 
 ## Open questions about the spec
 
-- **Should a new value for a discarded instant count?** Here it doesn't, and nor does a resend of the old
-  one. Otherwise a bill would depend on which values came before the discard, against rule 4. So a discard
-  can't be undone: after a slip, staff can only settle the gap, if it leaves one.
-- **Should a discarded reading still be listed?** Here it is, with `"discarded": true`, since rule 6 keeps
-  every reading that was acknowledged, and the member can then see why their bill changed.
+- **Should the download of all members flag a closed month that can't be priced?** Here it doesn't. Such a
+  month has no correction until it's priced, so a member who has nothing else to pay gets no `unpriced` row.
+  The next close still refuses, and names them.
 
 ## Rules that must always hold
 
@@ -30,6 +28,8 @@
 14. Once a reading is discarded, my meter's energy and gaps are as if it had never been sent.
 15. Discarding a reading changes no other meter's energy or gaps.
 16. Any month within README.md's limits can be closed, however many old calendars are stored.
+17. Only staff can reset a password, and never that of current staff.
+18. No member with something to pay for an open month is missing from its download.
 
 For a closed month, the rules about my bill apply to its statement together with its corrections.
 Wherever energy or gaps are concerned, "reading" means one that hasn't been discarded.
@@ -51,6 +51,13 @@ The owner's answers to later questions:
 - "Anything already billed" is what's left after corrections. So a month that was wholly refunded needs no
   tariff, and nor does a closed month whose statement only carried corrections for other months.
 - The first close isn't confirmed. After a slip such as 2016-01 for 2026-01, staff close every month in between.
+- Nothing that's sent for a discarded instant counts, so a discard can't be undone. After a slip, staff can
+  only settle the gap, if it leaves one.
+- A discarded reading is still listed, with `"discarded": true`.
+- A discard doesn't record who made it or why.
+- Late readings may hold up a very large close, as README.md says.
+- Names may look alike, so staff get a member's `id` from that person.
+- If a name that's meant for new staff is taken, staff choose another.
 
 Discarding a reading:
 
@@ -86,7 +93,12 @@ Charges, corrections and what's due:
   It's left out if its energy and its amount are both zero, or while that month can't be priced.
 - `due` is the total's amount plus the charges and corrections, and may be negative.
 - A download ends with its `charge` rows, its `correction` rows and `due`. A correction has no kWh figure.
-- The download of all members leaves out those who have no statement. Its order of names ignores case.
+- The download of all members is in order of name, ignoring case. In an open month, a member who has energy,
+  a charge or a correction, but no tariff or no calendar, has one row, with only `member`, `month` and the
+  kind `unpriced`. Anyone else who has no statement is left out.
+- On the staff's list for the month after the last closed one, a meter's `closed_months` has each closed month
+  whose own list counts a superseded settlement for it, oldest first. A meter with any is listed, even if its
+  three counts are 0. On every other list it's empty.
 
 Silence and the end of service:
 
@@ -108,6 +120,9 @@ Accounts:
   keys that they issued stay. A name that isn't staff changes nothing.
 - Changing a password ends all of that person's sessions, and no meter's key. A wrong password gets 403,
   and a new one that joining would refuse gets 400. Neither changes anything.
+- A reset by staff ends all of that member's sessions, and no meter's key. After the caller's own password has
+  been confirmed, it gets 400 for a password that joining would refuse, 404 for an unknown member, or 403 for
+  any current staff, in that order. A refusal changes nothing. A leaver's password can be reset.
 
 The rest:
 
@@ -136,6 +151,7 @@ The rest:
   again. A superseded settlement keeps its meter on the staff's list until it's withdrawn.
 - Anyone may sign up, but has no meter until staff register one. Accounts and meters are never deleted.
 - A member has at most 20 meters, and a meter's label at most 100 bytes.
-- Staff send their password to issue a key, unless they logged in during the last ten minutes.
+- Staff send their password to issue a key or reset a password, unless they logged in during the last ten
+  minutes.
 - A request's body may take 2 MiB for readings, 512 KiB for a calendar, and otherwise 64 KiB. That's
   room for the largest of each, even indented. A larger one gets 413.
