@@ -21,6 +21,10 @@ Whatever changes afterwards, such as a late reading or a new price, is carried f
 the next open statement. A statement's `due` is its total, plus any charges that staff agreed for gaps,
 plus those corrections. **A close can't be undone, and the first one decides where billing starts.**
 
+A late reading in a settled gap supersedes the settlement, and so refunds its charge. Before each close, look
+at `closed_months` on the staff's list. In each month that it names, settle what's left of the gap, and
+withdraw the old settlement.
+
 NOTES.md has the finer rules and the open questions.
 
 ## Running it
@@ -99,14 +103,15 @@ call $staff POST /months/2026-01/close
 | `POST /months/:month/close` | Staff | Freezes every member's statement for that month, or none |
 | `GET /meters/:meter/gaps/:month` | Member | Lists the meter's gaps |
 | `GET /members/:member/gaps/:month/csv` | Member | Downloads the gaps of all their meters |
-| `GET /gaps/:month` | Staff | Lists the meters that are silent, or have open gaps or superseded settlements, paged |
+| `GET /gaps/:month` | Staff | Lists the meters that are silent, or have open gaps or superseded settlements, paged. For the month after the last closed one, each row's `closed_months` names the closed months that have a superseded settlement |
 | `POST /meters/:meter/settlements` | Staff | Settles the gap `from` one time `to` another, with a `note` and any `amount` to charge |
 | `POST /meters/:meter/settlements/withdraw` | Staff | Removes the settlement with that `from` and `to` |
 | `GET /healthz` | Anyone | Says whether the server is ready |
 
 The staff's list, `GET /gaps/:month`, may read all of the month's readings, however small the page. That
 took 12 seconds for 54 million. At that rate it would pass its limit of five minutes at a little over a
-billion, which is about 500 meters that report every second.
+billion, which is about 500 meters that report every second. For `closed_months` it reads only a few
+readings for each settlement, however many those months have.
 
 ## How large a month can be closed
 
@@ -191,6 +196,8 @@ Proved of readings and gaps:
   between two consecutive stored readings that are over the limit apart, and stops at the meter's end,
   or it runs from the last reading to an end that's over the limit later. A meter with no end is listed as
   silent just when its last reading is over the limit ago. All else on the list is a superseded settlement.
+- The check behind `closed_months` says yes just when a settlement that reaches into the month is no longer
+  one of the meter's gaps. Asking it about the right months, on the right list, is only tested.
 - From a meter's first reading until its end, or until now, every second is either billed or in a gap
   or a silence, and never both. Only a last stretch that's no longer than the limit is neither.
 - No second from a meter's end onwards is billed, or is in a gap or a silence.

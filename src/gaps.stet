@@ -179,7 +179,35 @@ fn download(who: MaybeStaff<Text>, request: Request, member: Str, month: YearMon
   })
 }
 
-data MeterGaps { meter: Text, member_id: Text, open: Int, superseded: Int, silent: Int }
+// Whether the meter's gap list for the span has a superseded settlement. This reads only the
+// readings at the start of each settlement, however many the span has.
+fn has_superseded(state: State, meter_id: Str, meter: Meter, span: Span) -> Bool {
+  claim result == any gap: Gap {
+    gap.reaches(span)
+      and state.settlements.row((meter_id, gap.from, gap.to)) is not none
+      and not is_stored_gap(state, meter_id, meter, gap)
+  }
+
+  settled = settled_gaps(state, meter_id, span)
+  for done, gap in settled {
+    invariant every i in 0..done { is_stored_gap(state, meter_id, meter, settled[i]) }
+
+    if not history.has_gap(state, meter_id, meter, gap) { return true }
+  }
+
+  false
+}
+
+// `closed_months` have a superseded settlement, so what's left of its gap may need settling again.
+data MeterGaps {
+  meter: Text,
+  member_id: Text,
+  open: Int,
+  superseded: Int,
+  silent: Int,
+  closed_months: List<YearMonth>,
+}
+
 data WorkList is Json { meters: List<MeterGaps>, next: Text? }
 
 // Lists the meters that have something for staff to deal with.
@@ -191,13 +219,16 @@ fn list_meters_with_open_gaps(
 ) -> WorkList {
   (span, now) = (reports.span_of(month), reports.now())
   database.read(request, state => {
+    closed = if state.follows_last_closed(month) { state.closings.all().keys() } else { [] }
+    closed_spans = Map.of(closed, it => (it, reports.span_of(it)))
     page = state.meters.all().page(paging.cursor, paging.limit, (id, meter) => {
       gaps = gaps_in(state, id, meter, span, now)
       open = gaps.count(gap => gap.status is :open)
       superseded = gaps.count(gap => gap.status is :superseded)
       silent = gaps.count(gap => gap.status is :silent)
-      if open + superseded + silent == 0 { return none }
-      MeterGaps { meter: id, member_id: meter.member_id, open, superseded, silent }
+      closed_months = closed.filter(it => has_superseded(state, id, meter, closed_spans[it]))
+      if open + superseded + silent == 0 and closed_months.is_empty() { return none }
+      MeterGaps { meter: id, member_id: meter.member_id, open, superseded, silent, closed_months }
     })
 
     WorkList { meters: page.items, next: page.next }

@@ -448,8 +448,23 @@ pub fn last_by(state: State, meter_id: Str, at: Second) -> Reading? {
 
 // The meter's first reading at or after a time.
 pub fn first_from(state: State, meter_id: Str, at: Second) -> Reading? {
+  claim if result is some(first) {
+    at <= first.at and power_at(state, meter_id, first.at) == first.power
+  }
+
+  claim every other: Second {
+    if at <= other and power_at(state, meter_id, other) is not none {
+      result is some(first) and first.at <= other
+    }
+  }
+
   var from = at
   loop {
+    // All the rows so far were discarded.
+    invariant at <= from and every other: Second {
+      if at <= other < from { power_at(state, meter_id, other) is none }
+    }
+
     later = state.readings.all().under(meter_id).from((meter_id, from))
     ((_, time), reported) = try later.limit(1).to_list().first()
     if reading_of(time, reported) is some(reading) { return reading }
@@ -477,6 +492,12 @@ pub fn silence(state: State, meter_id: Str, meter: Meter, span: Span, now: Secon
 pub fn has_gap(state: State, meter_id: Str, meter: Meter, gap: Gap) -> Bool {
   claim result == is_stored_gap(state, meter_id, meter, gap)
 
-  first_second = Span { from: gap.from, to: gap.from + 1 }
-  series(state, meter_id, meter, first_second).gaps(first_second) == [gap]
+  // The staff's list asks this for every settlement, so it reads just the gap's two ends.
+  first = reading_of(gap.from, state.readings.get((meter_id, gap.from)) else return false)
+    else return false
+  next = first_from(state, meter_id, gap.from + 1)
+  prove next == reading_from(state, meter_id, gap.from + 1)
+  readings: List<Reading> = if next is some(last) { [first, last] } else { [first] }
+  ends = Series { readings, gap_limit: meter.gap_limit, ends: meter.ends }
+  ends.gaps(Span { from: gap.from, to: gap.from + 1 }) == [gap]
 }

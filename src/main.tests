@@ -1166,6 +1166,62 @@ test "when readings fill a gap that was charged for, the charge is refunded" wit
   })
 }
 
+// Each meter on the staff's list, as its three counts and its closed months.
+fn staff_list(staff: TestClient, month: Str) -> List<Text> {
+  shown = staff.get("/gaps/{month}")
+  List.filled_by(shown.int_at("meters.size"), i => {
+    names = ["open", "superseded", "silent", "closed_months"]
+    names.map(name => shown.json_at("meters.{i}.{name}")).join(" ")
+  })
+}
+
+test "a refunded gap is on the next open month's list, until its settlement is withdrawn"
+    with scenarios {
+  with_server(() => {
+    OneDay { staff, ann, meter } = one_day()
+    (late, end) = ("2026-01-11T00:15:00Z", "2026-01-21T00:00:00Z")
+    meter.read_2_kw(from: end, count: 1)
+    _ = end_service(staff, meter, end)
+    _ = settle_for(staff, meter, day_ends, end, "48.00")
+    close_all(staff, ["2026-01"])
+    expect ann.due("2026-01") == "52.80" and staff_list(staff, "2026-02").is_empty()
+
+    meter.read_2_kw(from: late, count: 1)
+    expect ann.corrections("2026-02") == ["2026-01 1800000000 -47.95"]
+    expect staff_list(staff, "2026-02") == [`0 0 0 ["2026-01"]`]
+    expect staff_list(staff, "2026-01") == ["1 1 0 []"] and staff_list(staff, "2026-03").is_empty()
+
+    close_all(staff, ["2026-02"])
+    expect staff_list(staff, "2026-02").is_empty()
+    expect staff_list(staff, "2026-03") == [`0 0 0 ["2026-01"]`]
+
+    expect settle_for(staff, meter, late, end, "47.95").status() == 201
+    expect withdraw(staff, meter, day_ends, end).status() == 204
+    expect staff_list(staff, "2026-03").is_empty()
+    expect ann.corrections("2026-03") == ["2026-01 0 47.95"]
+  })
+}
+
+test "a meter's closed months are just those that a superseded settlement reaches" with scenarios {
+  with_server(() => {
+    OneDay { staff, meter, .. } = one_day()
+    times = ["2025-11-20", "2026-01-05", "2026-02-01", "2026-03-01", "2026-04-10"].map(
+      day => "{day}T00:00:00Z"
+    )
+    for at in times { meter.read_2_kw(from: at, count: 1) }
+    for (from, to) in [(0, 1), (2, 3), (3, 4)] {
+      expect settle_for(staff, meter, times[from], times[to], "0").status() == 201
+    }
+
+    // November stays open, and February's settlement stands.
+    close_all(staff, ["2025-12", "2026-01", "2026-02", "2026-03"])
+    expect staff_list(staff, "2026-04") == ["0 0 1 []"]
+    for day in ["2025-11-25", "2026-04-05"] { meter.read_2_kw(from: "{day}T00:00:00Z", count: 1) }
+    expect staff_list(staff, "2026-04") == [`2 1 1 ["2025-12","2026-01","2026-03"]`]
+    expect staff_list(staff, "2026-05") == ["0 0 1 []"]
+  })
+}
+
 test "a gap that's settled after its month has closed is charged as a correction" with scenarios {
   with_server(() => {
     OneDay { staff, ann, meter } = one_day()
@@ -1902,11 +1958,13 @@ fn Household.expect_gaps(self, staff: TestClient, month: Month) {
 
     counts = ["open", "superseded", "silent"].map(status => gaps.count(gap => gap.status == status))
     entry = json.object().put("meter", id).put("member_id", @member.path.trim_prefix("/members/"))
-    expect work.contains(id) == (counts.sum() > 0)
-    if counts.sum() > 0 {
+    closed_months = @books.closed_months(meter, month, now).map(closed => copy closed.text)
+    is_listed = counts.sum() > 0 or not closed_months.is_empty()
+    expect work.contains(id) == is_listed
+    if is_listed {
       with_counts =
         entry.put("open", counts[0]).put("superseded", counts[1]).put("silent", counts[2])
-      expect work.contains(with_counts.finish())
+      expect work.contains(with_counts.put("closed_months", closed_months).finish())
     }
   }
 
@@ -2064,7 +2122,7 @@ test "closes and corrections match a plain model, and the dues add up" (seed: si
         ann.expect_statement(next)
       }
 
-      ann.expect_gaps(staff, month)
+      for listed in [month, next] { ann.expect_gaps(staff, listed) }
     }
 
     expect Month.all.map(month => ann.member.statement_for(month.text).body) == frozen

@@ -157,6 +157,12 @@ pub fn Meter.gap_list(self, month: Month, now: Int) -> List<Listed> {
   listed
 }
 
+// What the staff's list for a month has as the meter's `closed_months`.
+pub fn Books.closed_months(self, meter: Meter, shown_in: Month, now: Int) -> List<Month> {
+  if not (@closed.last() is some(last) and last.end() == shown_in.start()) { return [] }
+  @closed.filter(month => meter.gap_list(month, now).any(gap => gap.status == "superseded"))
+}
+
 // The month's seconds in each gap that a statement counts.
 pub fn Meter.unbilled(self, month: Month, now: Int) -> List<Int> {
   counted = @gap_list(month, now).filter(gap => gap.status != "superseded")

@@ -63,6 +63,20 @@ fn check_closing(staff: web.Client, member_id: Str, busiest: Str, while_open: Du
   }
 }
 
+// Supersedes a settlement in December, which February's list has to show without reading December.
+fn check_closed_months(staff: web.Client, gappy: Str, while_open: Duration) {
+  gap = `{"from":"2025-12-01T00:00:00Z","to":"2025-12-01T00:01:01Z","note":"waived"}`
+  _ = staff.post("/meters/{gappy}/settlements", :json(gap))
+  _ = staff.post("/meters/{gappy}/readings/discard", :json(`{"at":"2025-12-01T00:00:00Z"}`))
+  if not staff.get("/gaps/2026-02").text().contains(`"closed_months":["2025-12"]`) {
+    panic("a closed month wasn't listed")
+  }
+
+  if time_to_get(staff, "/gaps/2026-02") > while_open / 10 {
+    panic("the staff's list read a closed month")
+  }
+}
+
 // Discards the reading that ends the busiest meter's December, which takes off its last second.
 fn check_discarding(staff: web.Client, member_id: Str, busiest: Str) {
   request = web.Request { method: "POST", body: :json(`{"at":"2026-01-01T00:00:00Z"}`) }
@@ -80,7 +94,7 @@ fn main() {
   // One meter has as many readings as a month can hold, and the other has as many gaps. That one's
   // last reading is 12 seconds before January, so its silence counts as one more.
   busiest = report_month(staff, ann, 1)
-  _ = report_month(staff, ann, 61)
+  gappy = report_month(staff, ann, 61)
   gaps = month_seconds / 61 + 1
 
   // The readings are really on the disk.
@@ -97,7 +111,9 @@ fn main() {
   began = Clock.monotonic()
   ended = staff.get_json<Statement>("/members/{ann}/statements/2025-12")
   if ended.total.milliwatt_seconds != 1_000_000_000 * 30 * 86_400 { panic("billed past the end") }
-  check_closing(staff, ann, busiest, Clock.monotonic() - began)
+  while_open = Clock.monotonic() - began
+  check_closing(staff, ann, busiest, while_open)
+  check_closed_months(staff, gappy, while_open)
   check_discarding(staff, ann, busiest)
   built.stop(server)
 }
