@@ -33,7 +33,8 @@ NOTES.md has the finer rules and the open questions.
     TIME_ZONE=Europe/Berlin STAFF_NAME=clerk STAFF_PASSWORD='a long password' tmp/main
 
 `TIME_ZONE` is required, and its clocks decide when windows and months begin. `STAFF_NAME` and
-`STAFF_PASSWORD` add a member of staff, so start it again with a new name to add another. It listens on
+`STAFF_PASSWORD` add a member of staff, so start it again with a new name to add another. If that name is
+taken, the log says so and nobody is added, so choose another. It listens on
 `HOST` and `PORT` (127.0.0.1:8080), and keeps its data in the folder `DATA` (data).
 
 When one of the staff leaves, start it with `FORMER_STAFF` set to their name. They become an ordinary
@@ -42,6 +43,9 @@ nothing changes. The meter keys that they issued keep working.
 
 **A meter's key is trusted: whoever holds it can alter that meter's past bills,** by adding readings or
 lowering them, and nothing flags that. Issue a new key if someone else may have a copy.
+
+**Get a member's `id` from that person before you register a meter or reset a password.** Anyone may join,
+and two names can look alike. They're given their `id` when they join or log in, so ask them to keep it.
 
 In another shell:
 
@@ -87,6 +91,7 @@ call $staff POST /months/2026-01/close
 | `POST /logout` | Signed in | Ends the session |
 | `POST /password` | Signed in | Replaces their `password` with `new_password`, ends all their sessions, and answers as logging in does |
 | `GET /members` | Staff | Lists the members, paged |
+| `POST /members/:member/password` | Staff | Resets a member's password to `new_password`, and ends their sessions. Staff confirm their own `password` as for a key. It's refused for current staff |
 | `GET /tariffs` | Signed in | Lists every tariff's calendars, paged |
 | `PUT`, `DELETE /tariffs/:tariff/calendars/:date` | Staff | Sets or removes the calendar that takes effect on that date |
 | `PUT`, `DELETE /members/:member/tariffs/:month` | Staff | Puts a member on a tariff from that month, until any later month that has its own, or removes that entry |
@@ -246,6 +251,8 @@ Only tested:
   changes with a member's meters, readings, ends, settlements or tariffs. How long a reply takes isn't tested.
 - That a leaver loses the staff's access, even if the server crashes or its disk fails as it starts, and
   that a new password ends every session. Meter keys outlast both.
+- That only staff reset a password, and never that of current staff, and that a reset ends the member's
+  sessions and no meter's key.
 - That a revoked key stops working, and that acknowledged readings and discards survive crashes and disk
   faults.
 - Size. The largest calendar and batch are accepted, even indented. test/run.stet bills one meter's month

@@ -1,5 +1,5 @@
-// Signing up, logging in and out, changing a password, and leaving the staff. Accounts are never
-// deleted, since bills refer to them.
+// Signing up, logging in and out, changing or resetting a password, and leaving the staff. Accounts
+// are never deleted, since bills refer to them.
 import json { Json }
 import server/account
 import server/http { Anyone, NoLimit, Request, Response, SignedIn, Staff }
@@ -8,6 +8,10 @@ import server/rules
 import server/verbs { Verbs }
 import ./paging { Paging }
 import ./state { database, staff_role }
+
+// For this long after logging in, staff needn't send their password to issue a key or reset
+// another's.
+pub const password_grace = 10m
 
 pub fn add_routes(edit router: http.Router<Text>) {
   router.write("POST /logout", log_out)
@@ -18,6 +22,7 @@ pub fn add_routes(edit router: http.Router<Text>) {
     group.write("POST /join", join)
     group.write("POST /login", log_in)
     group.write("POST /password", change_password)
+    group.write("POST /members/:member/password", reset_password)
   })
 }
 
@@ -38,6 +43,18 @@ fn log_out(caller: SignedIn<Text>, request: Request) -> Response {
 fn change_password(caller: SignedIn<Text>, request: Request) -> Response {
   (current, new) = (account.password_in(request), account.password_in(request, "new_password"))
   members.new_password(request, caller, current, new, database, (_, member) => member.to_response())
+}
+
+// Setting the password ends the member's sessions. `as_staff` only covers lower roles, so it
+// refuses the caller's own account and those of other staff.
+fn reset_password(staff: Staff<Text>, request: Request, member: Str) -> Response {
+  own = account.password_if_sent(request)
+  members.confirm_caller(request, http.caller_of_staff(staff), own, database, password_grace)
+  hash = members.hash_password(account.text_in(request, "new_password"), database)
+  database.write(request, staff, (_, tx) => {
+    members.set_password(edit tx, member, hash, members.as_staff(staff), database)
+    http.empty(204)
+  })
 }
 
 // Makes one of the staff an ordinary member. Their tokens need no attention, since each request

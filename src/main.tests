@@ -586,6 +586,135 @@ test "when two sessions change a password at once, only one succeeds" with scena
   })
 }
 
+fn reset_password(
+  client: TestClient,
+  member_path: Str,
+  new: Str,
+  own: Str = "clerk password",
+) -> Reply {
+  body = json.object().put("password", own).put("new_password", new)
+  client.post("{member_path}/password", body.finish())
+}
+
+test "a reset ends all of the member's sessions, and no meter's key" with scenarios {
+  new = each("a newer password", " spaces at both ends ")
+  with_server(() => {
+    OneDay { staff, ann, meter } = one_day()
+    (other, bo) = (log_in("ann"), sign_up("bo"))
+    expect reset_password(staff, ann.path, new).status() == 204
+    for restarts in [false, true] {
+      if restarts {
+        power_loss()
+        start([])
+      }
+
+      for session in [ann.client, other] { expect session.get("/tariffs").status() == 401 }
+      expect try_login("ann", "ann password").status() == 401
+      again = Member { ..ann, client: as_user("ann").with_login(try_login("ann", new)) }
+      expect again.due("2026-01") == "4.80"
+      for session in [staff, bo.client] { expect session.get("/tariffs").status() == 200 }
+      meter.read_2_kw(from: day_ends, count: 1)
+    }
+  })
+}
+
+test "only staff reset a password, never that of current staff, and a refusal changes nothing"
+    with scenarios {
+  with_server(() => {
+    OneDay { staff, ann, meter } = one_day()
+    (bo, new) = (sign_up("bo"), "a newer password")
+    start(["STAFF_NAME=dee", "STAFF_PASSWORD=dee password"])
+    people: List<(Str, TestClient)> = [
+      ("ann", ann.client),
+      ("bo", bo.client),
+      ("clerk", staff),
+      ("dee", log_in("dee")),
+    ]
+
+    for weak in ["x", "password", "x".repeat(4097)] {
+      expect reset_password(staff, ann.path, weak).status() == 400
+    }
+
+    expect staff.post("{ann.path}/password", `{"password":"clerk password"}`).status() == 400
+    expect reset_password(staff, "/members/nobody", new).status() == 404
+    for name in ["clerk", "dee"] {
+      expect reset_password(staff, path_of(name), new).status() == 403
+    }
+
+    expect reset_password(ann.client, ann.path, new, own: "ann password").status() == 403
+    expect reset_password(bo.client, ann.path, new, own: "bo password").status() == 403
+    for outsider in [meter.client, anonymous()] {
+      expect reset_password(outsider, ann.path, new).status() == 401
+    }
+
+    for (name, session) in people {
+      expect session.get("/tariffs").status() == 200
+      expect try_login(name, new).status() == 401
+        and try_login(name, "{name} password").status() == 200
+    }
+
+    meter.read_2_kw(from: day_ends, count: 1)
+  })
+}
+
+fn path_of(name: Str) -> Text {
+  "/members/{try_login(name, "{name} password").text_at("id")}"
+}
+
+test "staff confirm their own password for a reset just as for a key" with scenarios {
+  (waited, own, is_allowed) = each(
+    (9m, "", true),
+    (11m, "", false),
+    (11m, `"password":"not the clerk's",`, false),
+    (11m, `"password":"clerk password",`, true),
+  )
+  with_server(() => {
+    OneDay { staff, ann, meter } = one_day()
+    wait(waited)
+    body = "\{{own}\"new_password\":\"a newer password\"}"
+    (reset, key) = (staff.post("{ann.path}/password", body), staff.post("{meter.path}/key", body))
+    if is_allowed {
+      expect reset.status() == 204 and key.status() == 201
+    } else {
+      expect reset.status() == key.status() and reset.body == key.body and reset.status() >= 400
+    }
+
+    expect ann.client.get("/tariffs").status() == if is_allowed { 401 } else { 200 }
+  })
+}
+
+test "a leaver can't reset a password, and staff can reset theirs" with scenarios {
+  with_server(() => {
+    OneDay { staff: clerk, ann, .. } = one_day()
+    start(["STAFF_NAME=dee", "STAFF_PASSWORD=dee password", "FORMER_STAFF=clerk"])
+    expect reset_password(clerk, ann.path, "a newer password").status() == 403
+    expect reset_password(log_in("dee"), path_of("clerk"), "a newer password", own: "dee password")
+        .status()
+      == 204
+    expect clerk.get("/tariffs").status() == 401 and ann.due("2026-01") == "4.80"
+  })
+}
+
+test "whoever uses the old password during a reset is left with no way in" with scenarios {
+  with_server(() => {
+    (ann, staff) = (sign_up("ann"), log_in("clerk"))
+    replies = simulate(only: [], () => tasks.map_index(3, i => match i {
+      0 => reset_password(staff, ann.path, "a newer password")
+      1 => try_login("ann", "ann password")
+      else => change_password(ann.client, "ann password", "a thief's password")
+    }))
+
+    expect replies[0].status() == 204
+    for reply in replies[1..] {
+      if reply.status() == 200 {
+        expect as_user("ann").with_login(reply).get("/tariffs").status() == 401
+      }
+    }
+
+    expect try_login("ann", "a newer password").status() == 200
+  })
+}
+
 test "someone who leaves the staff is an ordinary member for good" with scenarios {
   with_server(() => {
     OneDay { staff: clerk, ann, meter } = one_day()
@@ -2166,6 +2295,7 @@ fn set_up_customer(name: Str) -> Customer {
       "/meters/:meter/settlements/withdraw",
       "PUT DELETE /members/:member/tariffs/:month",
       "POST /members/:member/meters",
+      "POST /members/:member/password",
       "/meters/:meter/key",
       "/meters/:meter/end",
       "/meters/:meter/readings/discard",

@@ -8,6 +8,7 @@ import server/http { Created, MaybeStaff, Reply, Request, Response, Staff }
 import server/members
 import server/verbs { Verbs }
 import ./access
+import ./accounts
 import ./energy { GapLimit }
 import ./state { database, Label, Meter }
 import ./units { Instant, instant, is_in_future }
@@ -64,7 +65,7 @@ fn issue_key(staff: Staff<Text>, request: Request, meter: Str) -> Response {
     passwords.password_if_sent(request),
     "meter key",
     database,
-    password_grace: 10m,
+    password_grace: accounts.password_grace,
     (state, tx, new_key) => {
       if not state.meters.has(meter) { fail error.not_found() }
       for key in api_keys.list(tx.members, :team(meter)) {
