@@ -104,7 +104,7 @@ call $staff POST /months/2026-01/close
 | `GET /meters/:meter/readings` | Member | Lists its readings, paged, from `?since=` if that's given |
 | `POST /meters/:meter/readings/discard` | Staff | Discards the reading whose time is `at`, with every value that was sent for it |
 | `GET /members/:member/statements/:month` | Member | The statement. Add `/csv` to download it |
-| `GET /statements/:month/csv` | Staff | Downloads every member's statement, in order of name, whether or not the month is closed |
+| `GET /statements/:month/csv` | Staff | Downloads every member's statement, in order of name, whether or not the month is closed. In an open month, someone who has something to pay but no tariff or no calendar gets one `unpriced` row |
 | `POST /months/:month/close` | Staff | Freezes every member's statement for that month, or none |
 | `GET /meters/:meter/gaps/:month` | Member | Lists the meter's gaps |
 | `GET /members/:member/gaps/:month/csv` | Member | Downloads the gaps of all their meters |
@@ -245,7 +245,7 @@ Only tested:
 - Where a month begins and ends, including when the clocks change. There's no statement for 9999-12.
 - The kWh figures, a statement's count of gaps, its lines that have no energy, the order of lines, gaps,
   charges and corrections, a receipt's three counts, the highest power shown for an instant, the mark on a
-  discarded one, the staff's list, and the download of all members.
+  discarded one, the staff's list, and the download of all members, with its `unpriced` rows.
 - That readings sent at the same time give the same bill as those sent in order.
 - That every route makes its access check, and that no reply to another member, a meter or a stranger
   changes with a member's meters, readings, ends, settlements or tariffs. How long a reply takes isn't tested.

@@ -1439,7 +1439,7 @@ test "staff download every statement under one header, in order of name, open or
     expect ann.client.get(path).status() == 403 and meter.client.get(path).status() == 401
     install(staff, bob, "B", 900).read_2_kw(from: "2026-01-10T00:00:00Z", count: 97)
     anns = rows_of(ann.statement_for("2026-01/csv"))
-    expect rows_of(staff.get(path)) == anns
+    expect rows_of(staff.get(path)) == anns + ["Bob|2026-01||unpriced||||||"]
     expect rows_of(staff.get("/statements/2025-11/csv")) == anns[..1]
     expect unpriced(close(staff, "2026-01")) == "Bob 2026-01"
 
@@ -1455,6 +1455,63 @@ test "staff download every statement under one header, in order of name, open or
     expect staff.get(path).body == open.body
     expect rows_of(staff.get("/statements/2026-02/csv"))[1..]
       == [ann, bob, cy].flat_map(member => copy rows_of(member.statement_for("2026-02/csv"))[1..])
+  })
+}
+
+type Owed = energy | charge | correction | nothing
+
+test "a member who owes something that has no price gets one row in their place" with scenarios {
+  (owed, lacks_calendar) = (each(Owed.all), each(false, true))
+  with_server(() => {
+    OneDay { staff, ann, .. } = one_day()
+    (zoe, bob) = (sign_up("zoe"), sign_up("bob"))
+    for member in [zoe, bob] {
+      _ = staff.put("{member.path}/tariffs/2026-01", `{"tariff":"flat"}`)
+    }
+
+    close_all(staff, ["2026-01"])
+
+    (meter, from, to) =
+      (install(staff, bob, "B", 900), "2026-02-10T00:00:00Z", "2026-02-11T00:00:00Z")
+    match owed {
+      :energy => meter.read_2_kw(from, count: 2)
+      :charge | :nothing => {
+        for at in [from, to] { meter.read_2_kw(from: at, count: 1) }
+        _ = settle_for(staff, meter, from, to, if owed is :charge { "0.01" } else { "0" })
+      }
+      :correction => meter.read_2_kw(from: day_ends, count: 2)
+    }
+
+    if lacks_calendar {
+      _ = staff.put("/tariffs/late/calendars/2026-04-01", evenings)
+      _ = staff.put("{bob.path}/tariffs/2026-02", `{"tariff":"late"}`)
+    } else {
+      _ = staff.delete("{bob.path}/tariffs/2026-01")
+    }
+
+    // With no tariff at all, January can't be priced, and so has no correction yet.
+    has_row = owed is :energy | :charge or (owed is :correction and lacks_calendar)
+    for month in ["2026-01", "2026-02", "2026-03"] {
+      (anns, zoes) =
+        (rows_of(ann.statement_for("{month}/csv")), rows_of(zoe.statement_for("{month}/csv")))
+      bobs: List<Text> = match month {
+        "2026-01" => copy rows_of(bob.statement_for("{month}/csv"))[1..]
+        "2026-02" if has_row => ["bob|2026-02||unpriced||||||"]
+        else => []
+      }
+
+      expect rows_of(staff.get("/statements/{month}/csv")) == anns + bobs + zoes[1..]
+    }
+  })
+}
+
+test "a closed month's download has no row for energy that came after it closed" with scenarios {
+  with_server(() => {
+    OneDay { staff, .. } = one_day()
+    close_all(staff, ["2026-01"])
+    closed = staff.get("/statements/2026-01/csv")
+    install(staff, sign_up("bob"), "B", 900).read_2_kw(from: day_ends, count: 2)
+    expect staff.get("/statements/2026-01/csv").body == closed.body
   })
 }
 
@@ -2100,6 +2157,19 @@ fn Household.expect_gaps(self, staff: TestClient, month: Month) {
   expect rows_of(@member.client.get("{@member.path}/gaps/{month.text}/csv"))[1..] == rows
 }
 
+// The download of all members has the member's own rows, or else any `unpriced` one.
+fn Household.expect_in_download(self, staff: TestClient, month: Month) {
+  _ = next_second()
+  rows = rows_of(staff.get("/statements/{month.text}/csv")).filter(row => row.starts_with("ann|"))
+  if @books.cost(month) is not none {
+    expect rows == rows_of(@member.statement_for("{month.text}/csv"))[1..]
+  } else if @books.has_unpriced_row(month) {
+    expect rows == ["ann|{month.text}||unpriced||||||"]
+  } else {
+    expect rows.is_empty()
+  }
+}
+
 fn Household.expect_statement(self, month: Month) {
   (path, now) = ("{@member.path}/statements/{month.text}", model.time_of(next_second()))
   (shown, download) = (@member.client.get(path), @member.client.get("{path}/csv"))
@@ -2192,6 +2262,7 @@ test "statements and gap lists match a plain model" (seed: sim.Seed) with scenar
       for _ in 0..57 { ann.change(staff, edit rng) }
       for month in [Month.october, :november] {
         ann.expect_statement(month)
+        ann.expect_in_download(staff, month)
         ann.expect_gaps(staff, month)
       }
     }
@@ -2251,6 +2322,7 @@ test "closes and corrections match a plain model, and the dues add up" (seed: si
         ann.expect_statement(next)
       }
 
+      ann.expect_in_download(staff, next)
       for listed in [month, next] { ann.expect_gaps(staff, listed) }
     }
 

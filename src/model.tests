@@ -249,6 +249,15 @@ pub fn Books.corrections(self, shown_in: Month) -> List<Entry> {
   })
 }
 
+// Whether the download of all members has an `unpriced` row for this one.
+pub fn Books.has_unpriced_row(self, month: Month) -> Bool {
+  not @closed.has(month)
+    and @cost(month) is none
+    and (@energy_by_minute(month).sum() > 0
+      or not @charges(month).is_empty()
+      or not @corrections(month).is_empty())
+}
+
 // The oldest month that keeps this one from closing.
 pub fn Books.unpriced(self, closing: Month) -> Month? {
   (@closed + [closing])

@@ -79,7 +79,12 @@ fn download_all(staff: Staff<Text>, request: Request, month: YearMonth) -> Respo
       shown = shown_to(
         state, holder, month, local_zone, now,
       ) catch error.Error { status: 409, .. } {
-        continue  // They have no statement for that month.
+        // They have no statement for that month.
+        if owes_for_open_month(state, holder, month, local_zone, now) {
+          write(edit sheet, Row { member: holder.name, month, tariff: "", kind: :unpriced })
+        }
+
+        continue
       }
 
       add_rows(edit sheet, shown)
@@ -89,7 +94,21 @@ fn download_all(staff: Staff<Text>, request: Request, month: YearMonth) -> Respo
   })
 }
 
-type RowKind = window | total | unbilled | charge | due
+// Whether the month is open, and the member has energy, a charge or a correction in it.
+fn owes_for_open_month(
+  state: State,
+  holder: Holder,
+  month: YearMonth,
+  local_zone: Zone,
+  now: Second,
+) -> Bool {
+  if state.closings.has(month) { return false }
+  has_anything_to_price(state, holder.account, month, local_zone, now)
+    or (state.follows_last_closed(month)
+      and not corrections.review(state, holder, local_zone, now).corrections.is_empty())
+}
+
+type RowKind = window | total | unbilled | charge | due | unpriced
 
 // `name` is a window's name, or on an `unbilled` or `charge` row, a meter's label.
 data Row is csv.Csv {
