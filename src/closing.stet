@@ -16,10 +16,13 @@ import ./statement_data { Statement }
 import ./timeline { month_span }
 
 pub fn add_routes(edit router: http.Router<Text>) {
-  // A close may have to read every closed month again, as after a change of time zone. Only its
-  // change holds up other writes, and the store gives that 10 seconds at most if any are waiting.
-  options = http.Options { time_limit: 1h * limits.hours, cpu: 10s, memory: limits.memory }
-  router.with(options, group => group.write("POST /months/:month/close", close))
+  // A close may have to read every closed month again, as after a change of time zone. Any limit on
+  // its CPU time would stop it within minutes. Its reads share their core, and only its change
+  // holds up other writes. The store gives that 10 seconds at most if any are waiting.
+  options = http.Options { time_limit: 1h * limits.hours, memory: limits.memory }
+  router.any_cpu(unlimited => {
+    unlimited.with(options, group => group.write("POST /months/:month/close", close))
+  })
 }
 
 table Refusal    | code: error.Sentence | message: error.Sentence {
