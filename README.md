@@ -34,8 +34,8 @@ NOTES.md has the finer rules and the open questions.
 
 `TIME_ZONE` is required, and its clocks decide when windows and months begin. `STAFF_NAME` and
 `STAFF_PASSWORD` add a member of staff, so start it again with a new name to add another. If that name is
-taken, the log says so and nobody is added, so choose another. It listens on
-`HOST` and `PORT` (127.0.0.1:8080), and keeps its data in the folder `DATA` (data).
+taken, the log says so and nobody is added, so choose another. It listens on `HOST` and `PORT`
+(127.0.0.1:8080), and keeps its data in the folder `DATA` (data).
 
 When one of the staff leaves, start it with `FORMER_STAFF` set to their name. They become an ordinary
 member for good, even under a token that they already hold. If the name isn't staff, the log says so and
@@ -130,10 +130,14 @@ names the limit and says that nothing was saved.
 | Statement lines | 5,000,000 | The `window` rows in the download of all members. A line counts once more for each 30 bytes, or part of that, by which its window's name is over 30 bytes |
 | Charges | 250,000 | The `charge` rows in that download |
 | Changes to closed months | 500,000 | One for each member and closed month whose readings, charges, prices, end of service or time zone have changed since the last close, even if that makes no correction |
-| Hours of work | 24 | That's about 400 billion readings in the months that are closed or corrected |
+| Hours of work | 24 | That's enough for the other limits, and for about 300 billion readings in the months that are closed or corrected |
 
 A price that's new every quarter of an hour gives a member 2,976 lines in a month of 31 days, so 1,680 such
 members can be closed. Calendars don't count towards any limit, so old ones can be kept.
+
+The server also needs the memory. A million lines take about 250 MB while they're closed, and all of the
+limits at once took 3.5 GB, so give it 8 GB for that. With too little, a close gets `over_memory` and saves
+nothing.
 
 A close first works out the statements, while **meters and everyone else carry on.** Then it saves them
 in one step, and only for that do meters and other writes wait. These were measured on four cores:
@@ -145,15 +149,18 @@ in one step, and only for that do meters and other writes wait. These were measu
 | 10,000 members, each with a meter that's read daily | 20 s | 0.2 s |
 | 1,000 such members, after five years of closed months | 4 s | 0.03 s |
 | The same, when a new price had changed all five years | 2 minutes | 0.7 s |
+| 900 members on quarter-hourly prices | 8 s | 0.6 s |
+| 1,680 of them, which is 5 million lines | 15 s | 1.6 s |
+| The most members, meters, lines, charges and changes, all at once | 8 minutes | 7 s |
 
-A close counts a closed month's readings only if that month has changed for that member since the
-last close. The same goes for the next open statement, which reads a changed month each time until it's
-closed. A statement, or the download of all of them, may take five minutes.
+A close counts a closed month's readings only if that month has changed for that member since the last
+close. The same goes for the next open statement, which reads a changed month each time until it's closed. A
+statement, or the download of all of them, may take five minutes.
 
 Whatever changes while a close is being worked out is still included: the last step redoes the members
-concerned, which for a calendar is those whose closing or closed months it prices. Meters wait 10 seconds at most for that. If it needs
-longer, as when late readings keep coming for a member with 40 million in the month, the close fails and
-saves nothing. Try it again once they've stopped.
+concerned, which for a calendar is those whose closing or closed months it prices. Meters wait 10 seconds at
+most for that. If it needs longer, as when late readings keep coming for a member with 40 million in the
+month, the close fails and saves nothing. Try it again once they've stopped.
 
 ## What's proved, and what's tested
 
@@ -257,4 +264,10 @@ Only tested:
   faults.
 - Size. The largest calendar and batch are accepted, even indented. test/run.stet bills one meter's month
   with a reading every second, which takes about a second. A report takes longer for each such meter.
-  It also closes that month, checks that later statements don't read it again, and discards a reading.
+  It also closes that month, checks that later statements and the staff's list don't read it again, and
+  discards a reading.
+- That a month within the limits closes, and that one past them is refused by name. The scripts in test/ close
+  900 members on quarter-hourly prices, the most lines, and a month beside 12,782 old calendars.
+  src/drafts.tests tries the other counts, and that a close depends only on the calendars that price its
+  months. slow/largest_close.stet reaches all of the counts at once, and has to be run by hand. The refusal
+  for time was only tried by hand, with a shorter limit.

@@ -2,8 +2,8 @@
 
 ## 2027-01-07: third review, of what the second didn't try
 
-One new bug was found, and is open, as is the second review's. No wrong bill, lost data or breach of access
-was found.
+One new bug was found, and is fixed. No wrong bill, lost data or breach of access was found. The owner has
+since decided the questions below, and NOTES.md has the rules as they are now.
 
 ### What was tried
 
@@ -55,7 +55,8 @@ On the built server:
 
 ## 2027-01-07: second review, after ends, closing and discards
 
-One bug was found, and is open. No wrong bill, lost data or breach of access was found.
+One bug was found, and is fixed. No wrong bill, lost data or breach of access was found. The owner has since
+decided the questions below, and NOTES.md has the rules as they are now.
 
 ### What was tried
 

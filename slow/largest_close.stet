@@ -1,5 +1,5 @@
 // Closes a month that's at all of README.md's limits at once, with the widest rows, while a meter
-// keeps posting. It takes about 20 minutes. Run it as `stet test --scripts` would: in an empty
+// keeps posting. It takes about 15 minutes. Run it as `stet test --scripts` would: in an empty
 // folder, with a build's path in PROGRAM, a free port in PORT and that port's address in URL.
 import json
 import tasks
