@@ -124,13 +124,13 @@ fn is_repriced(
 ) -> Bool {
   sources.enrollments.any(((_, tariff)) => {
     months = repriced.get(tariff) else return false
-    months.any(
-      month => (tariff_in(state, member_id, month)
-          == tariff) catch error.Error { status: 409, .. } {
-        false
-      }
-    )
+    months.any(month => is_on(state, member_id, month, tariff))
   })
+}
+
+fn is_on(state: State, member_id: Str, month: YearMonth, tariff: Str) -> Bool {
+  chosen = tariff_in(state, member_id, month) catch error.Error { status: 409, .. } { return false }
+  chosen == tariff
 }
 
 // Returns the drafts that this state gives, reusing each one whose sources are the same. It fails
