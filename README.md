@@ -151,7 +151,10 @@ in one step, and only for that do meters and other writes wait. These were measu
 | The same, when a new price had changed all five years | 2 minutes | 0.7 s |
 | 900 members on quarter-hourly prices | 8 s | 0.6 s |
 | 1,680 of them, which is 5 million lines | 15 s | 1.6 s |
-| The most members, meters, lines, charges and changes, all at once | 8 minutes | 7 s |
+| The most members, meters, lines, charges and changes, all at once | 8 minutes | 9 s |
+
+Just after a close of that last size, one batch of readings got 500 `unsure` while the store tidied its files.
+Sending a batch again is always safe.
 
 A close counts a closed month's readings only if that month has changed for that member since the last
 close. The same goes for the next open statement, which reads a changed month each time until it's closed. A
