@@ -25,7 +25,7 @@ A late reading in a settled gap supersedes the settlement, and so refunds its ch
 at `closed_months` on the staff's list. In each month that it names, settle what's left of the gap, and
 withdraw the old settlement.
 
-NOTES.md has the finer rules and the open questions.
+NOTES.md has the finer rules.
 
 ## Running it
 
