@@ -142,9 +142,9 @@ fn install(
   with_new_key(staff, "/meters/{staff.post("{member.path}/meters", body).text_at("id")}")
 }
 
-// Posts readings, each a time in 2027 such as "01-04T16:30:00", and a number of watts.
+// Posts readings, each a time and a number of watts.
 fn Device.post(self, readings: [(Str, Int)]) -> Reply {
-  items = readings.map(((at, watts)) => "\{\"at\":\"2027-{at}Z\",\"watts\":{watts}}")
+  items = readings.map(((at, watts)) => "\{\"at\":\"{at}\",\"watts\":{watts}}")
   @client.post("/readings", "\{\"readings\":[{items.join(",")}]}")
 }
 
@@ -152,9 +152,12 @@ test "readings are listed in order of time, with the lowest of any that conflict
   with_server(() => {
     (ann, staff) = (sign_up("ann"), log_in("clerk"))
     meter = install(staff, ann)
-    _ = meter.post([("01-04T12:00:00", 7), ("01-04T10:00:00", 5)])
-    expect meter.post([("01-04T11:00:00", 6), ("01-04T10:00:00", 5), ("01-04T12:00:00", 2)]).body
-      == `{"added":1,"repeated":1,"conflicting":1}`
+    _ = meter.post([("2027-01-04T12:00:00Z", 7), ("2027-01-04T10:00:00Z", 5)])
+    expect meter.post([
+      ("2027-01-04T11:00:00Z", 6),
+      ("2027-01-04T10:00:00Z", 5),
+      ("2027-01-04T12:00:00Z", 2),
+    ]).body == `{"added":1,"repeated":1,"conflicting":1}`
 
     listed = ann.client.get("{meter.path}/readings?since=2027-01-04T11:00:00Z")
     expect listed.body
@@ -167,11 +170,11 @@ test "one bad reading refuses its whole batch" with scenarios {
   with_server(() => {
     (ann, staff) = (sign_up("ann"), log_in("clerk"))
     meter = install(staff, ann)
-    good = ("01-04T10:00:00", 5)
-    expect meter.post([good, ("03-01T09:10:00", 5)]).status() == 400
-    expect meter.post([good, ("01-04T11:00:00.5", 5)]).status() == 400
-    expect meter.post([good, ("01-04T11:00:00", -1)]).status() == 400
-    expect meter.post([good, ("01-04T11:00:00", 1_000_001)]).status() == 400
+    good = ("2027-01-04T10:00:00Z", 5)
+    expect meter.post([good, ("2027-03-01T09:10:00Z", 5)]).status() == 400
+    expect meter.post([good, ("2027-01-04T11:00:00.5Z", 5)]).status() == 400
+    expect meter.post([good, ("2027-01-04T11:00:00Z", -1)]).status() == 400
+    expect meter.post([good, ("2027-01-04T11:00:00Z", 1_000_001)]).status() == 400
     reset_clock = `{"readings":[{"at":"1970-01-01T00:00:10Z","watts":1}]}`
     expect meter.client.post("/readings", reset_clock).status() == 400
     expect ann.client.get("{meter.path}/readings").int_at("readings.size") == 0
@@ -180,7 +183,7 @@ test "one bad reading refuses its whole batch" with scenarios {
 
 test "a key posts for its own meter alone, until it's replaced or revoked" with scenarios {
   with_server(() => {
-    (ann, staff, one) = (sign_up("ann"), log_in("clerk"), [("01-04T10:00:00", 5)])
+    (ann, staff, one) = (sign_up("ann"), log_in("clerk"), [("2027-01-04T10:00:00Z", 5)])
     (house, barn) = (install(staff, ann), install(staff, ann, "barn"))
     expect house.post(one).status() == 200
     expect ann.client.get("{barn.path}/readings").int_at("readings.size") == 0
@@ -199,7 +202,7 @@ test "whatever fails, an acknowledged reading is kept, and a retry adds nothing"
   with_server(() => {
     ann = sign_up("ann")
     meter = install(log_in("clerk"), ann)
-    times = ["01-04T10:00:00", "01-04T10:01:00", "01-04T10:02:00"]
+    times = ["2027-01-04T10:00:00Z", "2027-01-04T10:01:00Z", "2027-01-04T10:02:00Z"]
     replies = simulate(() => tasks.map_index(3, i => meter.post([(times[i], 5)])))
 
     saved = ann.client.get("{meter.path}/readings")
@@ -220,7 +223,7 @@ fn enrolled(staff: TestClient, name: Str) -> Member {
   member
 }
 
-fn Member.statement(self, month: Str) -> Reply { @client.get("{@path}/statements/2027-{month}") }
+fn Member.statement(self, month: Str) -> Reply { @client.get("{@path}/statements/{month}") }
 
 test "an interval that spans the evening price change is charged partly at each rate"
     with scenarios {
@@ -228,8 +231,8 @@ test "an interval that spans the evening price change is charged partly at each 
     staff = log_in("clerk")
     ann = enrolled(staff, "ann")
     meter = install(staff, ann)
-    _ = meter.post([("01-04T15:30:00", 1000), ("01-04T16:30:00", 5000)])
-    expect ann.statement("01").body
+    _ = meter.post([("2027-01-04T15:30:00Z", 1000), ("2027-01-04T16:30:00Z", 5000)])
+    expect ann.statement("2027-01").body
       == `{"member":"ann","month":"2027-01","time_zone":"Europe/Berlin","tariff":"home","lines":[`
         + `{"window":"base","price_per_kwh":0.10000,`
         + `"milliwatt_seconds":3600000000,"kwh":1.000000,"amount":0.10},`
@@ -245,10 +248,11 @@ test "an interval and a gap that cross midnight are shared between the months" w
   with_server(() => {
     staff = log_in("clerk")
     ann = enrolled(staff, "ann")
-    _ = install(staff, ann).post([("01-31T23:45:00", 4000), ("02-01T00:45:00", 4000)])
-    _ = install(staff, ann, "barn").post([("01-31T23:00:00", 9000), ("02-01T02:00:00", 9000)])
+    _ = install(staff, ann).post([("2027-01-31T23:45:00Z", 4000), ("2027-02-01T00:45:00Z", 4000)])
+    _ = install(staff, ann, "barn")
+      .post([("2027-01-31T23:00:00Z", 9000), ("2027-02-01T02:00:00Z", 9000)])
 
-    (january, february) = (ann.statement("01"), ann.statement("02"))
+    (january, february) = (ann.statement("2027-01"), ann.statement("2027-02"))
     expect january.json_at("total.amount") == "0.10" and february.json_at("total.amount") == "0.30"
     expect january.int_at("unbilled.size") == 1 and january.text_at("unbilled.0.label") == "barn"
     expect january.int_at("unbilled.0.seconds") == 3600
@@ -264,10 +268,11 @@ test "a statement has all of the member's meters, and nobody else's" with scenar
     staff = log_in("clerk")
     (ann, bo) = (enrolled(staff, "ann"), enrolled(staff, "bo"))
     for (owner, watts) in [(ann, 1000), (bo, 4000), (ann, 2000)] {
-      _ = install(staff, owner).post([("01-04T10:00:00", watts), ("01-04T11:00:00", watts)])
+      _ = install(staff, owner)
+        .post([("2027-01-04T10:00:00Z", watts), ("2027-01-04T11:00:00Z", watts)])
     }
 
-    expect ann.statement("01").json_at("total.amount") == "0.30"
+    expect ann.statement("2027-01").json_at("total.amount") == "0.30"
     expect staff.get("{bo.path}/statements/2027-01").json_at("total.amount") == "0.40"
     expect ann.client.get("{bo.path}/statements/2027-01").status() == 404
   })
@@ -280,10 +285,13 @@ test "a new calendar or tariff changes prices only from its own date" with scena
     _ = staff.put("/tariffs/home/calendars/2027-01-31", `{"base_price":2,"windows":[]}`)
     _ = staff.put("/tariffs/shop/calendars/2027-01-15", `{"base_price":5,"windows":[]}`)
     _ = staff.put("{ann.path}/tariffs/2027-02", `{"tariff":"shop"}`)
-    times = ["01-30T23:30:00", "01-31T00:30:00", "01-31T23:30:00", "02-01T00:30:00"]
+    times = [
+      "2027-01-30T23:30:00Z", "2027-01-31T00:30:00Z", "2027-01-31T23:30:00Z",
+      "2027-02-01T00:30:00Z",
+    ]
     _ = install(staff, ann).post(times.map(at => (at, 2000)))
-    expect ann.statement("01").json_at("total.amount") == "4.10"
-    expect ann.statement("02").json_at("total.amount") == "5.00"
+    expect ann.statement("2027-01").json_at("total.amount") == "4.10"
+    expect ann.statement("2027-02").json_at("total.amount") == "5.00"
   })
 }
 
@@ -293,9 +301,9 @@ test "the lowest of two values for one instant is billed, whichever came first" 
     staff = log_in("clerk")
     ann = enrolled(staff, "ann")
     meter = install(staff, ann)
-    _ = meter.post([("01-04T10:00:00", first), ("01-04T11:00:00", 1000)])
-    _ = meter.post([("01-04T10:00:00", second)])
-    expect ann.statement("01").json_at("total.kwh") == "1.000000"
+    _ = meter.post([("2027-01-04T10:00:00Z", first), ("2027-01-04T11:00:00Z", 1000)])
+    _ = meter.post([("2027-01-04T10:00:00Z", second)])
+    expect ann.statement("2027-01").json_at("total.kwh") == "1.000000"
   })
 }
 
@@ -304,9 +312,9 @@ fn put_flat_price(staff: TestClient, date: Str, price: Int) {
   expect staff.put("/tariffs/home/calendars/{date}", body).status() == 200
 }
 
-// Posts the readings for one kilowatt-hour on a morning, such as that of "01-04".
+// Posts the readings for one kilowatt-hour on a morning, such as that of "2027-01-04".
 fn Device.use_one_kwh(self, day: Str) {
-  expect @post([("{day}T10:00:00", 1000), ("{day}T11:00:00", 1000)]).status() == 200
+  expect @post([("{day}T10:00:00Z", 1000), ("{day}T11:00:00Z", 1000)]).status() == 200
 }
 
 test "each of a month's changes of calendar takes effect" with scenarios {
@@ -316,8 +324,8 @@ test "each of a month's changes of calendar takes effect" with scenarios {
     put_flat_price(staff, "2027-01-20", 30)
     put_flat_price(staff, "2027-01-10", 2)
     meter = install(staff, ann)
-    for day in ["01-09", "01-10", "01-20"] { meter.use_one_kwh(day) }
-    expect ann.statement("01").json_at("total.amount") == "32.10"
+    for day in ["2027-01-09", "2027-01-10", "2027-01-20"] { meter.use_one_kwh(day) }
+    expect ann.statement("2027-01").json_at("total.amount") == "32.10"
   })
 }
 
@@ -328,9 +336,9 @@ test "a month opens on the latest calendar, and not on last year's" with scenari
     put_flat_price(staff, "2026-01-01", 30)
     put_flat_price(staff, "2027-01-20", 2)
     meter = install(staff, ann)
-    for day in ["01-04", "02-04"] { meter.use_one_kwh(day) }
-    expect ann.statement("01").json_at("total.amount") == "0.10"
-    expect ann.statement("02").json_at("total.amount") == "2.00"
+    for day in ["2027-01-04", "2027-02-04"] { meter.use_one_kwh(day) }
+    expect ann.statement("2027-01").json_at("total.amount") == "0.10"
+    expect ann.statement("2027-02").json_at("total.amount") == "2.00"
   })
 }
 
@@ -356,7 +364,7 @@ test "readings that are shuffled, repeated and sent at once give the same bill a
     (ann, bo) = (enrolled(staff, "ann"), enrolled(staff, "bo"))
     (anns, bos) = (install(staff, ann), install(staff, bo))
     texts = drawn.first_items(8).map(((slot, watts)) => {
-      ("01-04T{16 + slot / 4}:{(slot % 4 * 15).zero_pad(2)}:00", Int(watts))
+      ("2027-01-04T{16 + slot / 4}:{(slot % 4 * 15).zero_pad(2)}:00Z", Int(watts))
     })
 
     readings: List<(Str, Int)> = texts.map(((at, watts)) => (at[..], watts))
@@ -365,28 +373,18 @@ test "readings that are shuffled, repeated and sent at once give the same bill a
     replies = tasks.map_index(2 * readings.size, i => bos.post([readings[i % readings.size]]))
     expect replies.all(reply => reply.status() == 200)
     for part in ["lines", "total", "unbilled.size"] {
-      expect ann.statement("01").json_at(part) == bo.statement("01").json_at(part)
+      expect ann.statement("2027-01").json_at(part) == bo.statement("2027-01").json_at(part)
     }
   })
 }
 
 fn settle(staff: TestClient, meter: Device, from: Str, to: Str, note: Str = "waived") -> Reply {
-  settle_between(staff, meter, "2027-{from}Z", "2027-{to}Z", note)
-}
-
-fn settle_between(
-  staff: TestClient,
-  meter: Device,
-  from: Str,
-  to: Str,
-  note: Str = "waived",
-) -> Reply {
   body = json.object().put("from", from).put("to", to).put("note", note)
   staff.post("{meter.path}/settlements", body.finish())
 }
 
 fn Member.gap_statuses(self, meter: Device, month: Str) -> List<Text> {
-  listed = @client.get("{meter.path}/gaps/2027-{month}")
+  listed = @client.get("{meter.path}/gaps/{month}")
   List.filled_by(listed.int_at("gaps.size"), i => listed.text_at("gaps.{i}.status"))
 }
 
@@ -394,23 +392,23 @@ test "a gap is shown to the member, and stays unbilled once staff settle it" wit
   with_server(() => {
     staff = log_in("clerk")
     ann = enrolled(staff, "ann")
-    (meter, from, to) = (install(staff, ann), "01-04T10:00:00", "01-04T11:00:01")
-    _ = meter.post([("01-04T09:00:00", 1000), (from, 1000), (to, 1000)])
-    expect ann.gap_statuses(meter, "01") == ["open", "silent"]
+    (meter, from, to) = (install(staff, ann), "2027-01-04T10:00:00Z", "2027-01-04T11:00:01Z")
+    _ = meter.post([("2027-01-04T09:00:00Z", 1000), (from, 1000), (to, 1000)])
+    expect ann.gap_statuses(meter, "2027-01") == ["open", "silent"]
     expect ann.client.get("{meter.path}/gaps/2027-01").json_at("gaps.0")
       == `{"from":"2027-01-04T10:00:00Z","to":"2027-01-04T11:00:01Z","seconds":3601,`
         + `"status":"open"}`
     expect staff.get("/gaps/2027-01").int_at("meters.0.open") == 1
 
     expect settle(ann.client, meter, from, to).status() == 403
-    expect settle(staff, meter, "01-04T09:00:00", from).text_at("error") == "not_a_gap"
-    expect settle(staff, meter, "01-04T09:00:00", to).text_at("error") == "not_a_gap"
+    expect settle(staff, meter, "2027-01-04T09:00:00Z", from).text_at("error") == "not_a_gap"
+    expect settle(staff, meter, "2027-01-04T09:00:00Z", to).text_at("error") == "not_a_gap"
     expect settle(staff, meter, to, from).text_at("error") == "not_a_gap"
     expect settle(staff, meter, from, to).status() == 201
 
-    expect ann.gap_statuses(meter, "01") == ["settled", "silent"]
+    expect ann.gap_statuses(meter, "2027-01") == ["settled", "silent"]
     expect staff_counts(staff, "2027-01") == [[0, 0, 1]]
-    expect ann.statement("01").json_at("total.amount") == "0.10"
+    expect ann.statement("2027-01").json_at("total.amount") == "0.10"
   })
 }
 
@@ -418,8 +416,8 @@ test "a gap is listed in every month that it reaches, even one with no readings"
   with_server(() => {
     ann = sign_up("ann")
     meter = install(log_in("clerk"), ann)
-    _ = meter.post([("01-31T12:00:00", 1), ("03-01T00:00:00", 1)])
-    expect ["01", "02", "03"].map(month => ann.gap_statuses(meter, month))
+    _ = meter.post([("2027-01-31T12:00:00Z", 1), ("2027-03-01T00:00:00Z", 1)])
+    expect ["2027-01", "2027-02", "2027-03"].map(month => ann.gap_statuses(meter, month))
       == [["open"], ["open"], ["silent"]]
   })
 }
@@ -428,21 +426,22 @@ test "a late reading inside a settled gap supersedes the settlement" with scenar
   with_server(() => {
     staff = log_in("clerk")
     ann = enrolled(staff, "ann")
-    (meter, from, to) = (install(staff, ann), "01-04T10:00:00", "01-04T14:00:00")
+    (meter, from, to) = (install(staff, ann), "2027-01-04T10:00:00Z", "2027-01-04T14:00:00Z")
     _ = meter.post([(from, 1000), (to, 1000)])
     _ = settle(staff, meter, from, to)
-    _ = meter.post([("01-04T11:00:00", 1000)])
+    _ = meter.post([("2027-01-04T11:00:00Z", 1000)])
 
-    expect ann.gap_statuses(meter, "01") == ["superseded", "open", "silent"]
+    expect ann.gap_statuses(meter, "2027-01") == ["superseded", "open", "silent"]
     expect staff.get("/gaps/2027-01").int_at("meters.0.superseded") == 1
-    expect ann.statement("01").json_at("total.amount") == "0.10"
+    expect ann.statement("2027-01").json_at("total.amount") == "0.10"
   })
 }
 
 test "when two of the staff settle a gap at once, only one succeeds" with scenarios {
   with_server(() => {
     staff = log_in("clerk")
-    (meter, from, to) = (install(staff, sign_up("ann")), "01-04T10:00:00", "01-04T14:00:00")
+    (meter, from, to) =
+      (install(staff, sign_up("ann")), "2027-01-04T10:00:00Z", "2027-01-04T14:00:00Z")
     _ = meter.post([(from, 1000), (to, 1000)])
     both =
       simulate(only: [], () => tasks.map_index(2, _ => settle(staff, meter, from, to).status()))
@@ -459,8 +458,9 @@ test "statements and gaps download as CSV, in which no cell runs as a formula" w
   with_server(() => {
     staff = log_in("clerk")
     ann = enrolled(staff, "ann")
-    (meter, from, to) = (install(staff, ann, "=shed"), "01-04T17:30:00", "01-04T20:00:00")
-    _ = meter.post([("01-04T16:30:00", 2000), (from, 2000), (to, 2000)])
+    (meter, from, to) =
+      (install(staff, ann, "=shed"), "2027-01-04T17:30:00Z", "2027-01-04T20:00:00Z")
+    _ = meter.post([("2027-01-04T16:30:00Z", 2000), (from, 2000), (to, 2000)])
     _ = settle(staff, meter, from, to, "power cut, waived")
 
     expect rows_of(staff.get("{ann.path}/statements/2027-01/csv")) == [
@@ -473,10 +473,10 @@ test "statements and gaps download as CSV, in which no cell runs as a formula" w
     ]
 
     now = time.Timestamp.of(next_second())
-    silence = "2027-{to}Z|{now}|{now.moment().seconds() - 1_799_092_800}|silent||"
+    silence = "{to}|{now}|{now.moment().seconds() - 1_799_092_800}|silent||"
     expect rows_of(ann.client.get("{ann.path}/gaps/2027-01/csv")) == [
       "meter|label|from|to|seconds|status|note|amount",
-      "{meter.id()}|'=shed|2027-{from}Z|2027-{to}Z|9000|settled|power cut, waived|0.00",
+      "{meter.id()}|'=shed|{from}|{to}|9000|settled|power cut, waived|0.00",
       "{meter.id()}|'=shed|{silence}",
     ]
   })
@@ -719,7 +719,7 @@ test "someone who leaves the staff is an ordinary member for good" with scenario
   with_server(() => {
     OneDay { staff: clerk, ann, meter } = one_day()
     (statement, calendar) = ("{ann.path}/statements/2026-01", "/tariffs/flat/calendars/2026-02-01")
-    (from, to) = ("01-04T10:00:00", "01-04T14:00:00")
+    (from, to) = ("2027-01-04T10:00:00Z", "2027-01-04T14:00:00Z")
     _ = meter.post([(from, 1000), (to, 1000)])
     expect settle(clerk, meter, from, to).status() == 201
     resending = clerk.with_header("idempotency-key", "k")
@@ -739,7 +739,7 @@ test "someone who leaves the staff is an ordinary member for good" with scenario
 
       dee = log_in("dee")
       expect dee.get(statement).status() == 200 and dee.put(calendar, evenings).status() == 200
-      expect ann.gap_statuses(meter, "01") == ["open", "settled", "silent"]
+      expect ann.gap_statuses(meter, "2027-01") == ["open", "settled", "silent"]
       meter.read_2_kw(from: "2026-01-11T00:15:00Z", count: 1)
     }
   })
@@ -830,7 +830,7 @@ test "a silent meter is shown in each month from its last reading until now" wit
     expect rows_of(ann.client.get("{ann.path}/gaps/2026-01/csv"))[1..]
       == ["{id}|A|{from}|{time.Timestamp.of(now)}|{seconds}|silent||"]
     expect ann.unbilled("2027-03") == ["A: 1 for {now.seconds() % 86_400} s"]
-    expect settle_between(staff, meter, from, "{now}").text_at("error") == "not_a_gap"
+    expect settle(staff, meter, from, "{now}").text_at("error") == "not_a_gap"
   })
 }
 
@@ -855,13 +855,13 @@ test "a meter is silent only once more than its limit has passed" with scenarios
     OneDay { ann, meter, .. } = one_day()
     now = next_second()
     meter.read_2_kw(from: "{now - 900s}", count: 1)
-    expect ann.gap_statuses(meter, "03") == ["open"]
+    expect ann.gap_statuses(meter, "2027-03") == ["open"]
     _ = next_second()
-    expect ann.gap_statuses(meter, "03") == ["open", "silent"]
+    expect ann.gap_statuses(meter, "2027-03") == ["open", "silent"]
 
     // A meter's clock may be ahead of the server's.
     meter.read_2_kw(from: "{now + 4m}", count: 1)
-    expect ann.gap_statuses(meter, "03") == ["open", "open"]
+    expect ann.gap_statuses(meter, "2027-03") == ["open", "open"]
   })
 }
 
@@ -955,7 +955,7 @@ test "the gap before an end can be settled, and moving the end supersedes that" 
     _ = end_service(staff, meter, end)
     expect ann.gaps(meter, "2026-01") == ["open {from} 777600"]
     expect ann.unbilled("2026-02").is_empty() and ann.gaps(meter, "2026-02").is_empty()
-    expect settle_between(staff, meter, from, end).status() == 201
+    expect settle(staff, meter, from, end).status() == 201
     expect staff_counts(staff, "2026-01").is_empty()
 
     _ = end_service(staff, meter, "2026-01-21T00:00:00Z")
@@ -978,11 +978,11 @@ test "silence isn't settled by an old settlement that has the same two ends" wit
     OneDay { staff, ann, meter } = one_day()
     (from, now) = ("2026-01-11T00:00:00Z", next_second())
     _ = end_service(staff, meter, "{now}")
-    expect settle_between(staff, meter, from, "{now}").status() == 201
+    expect settle(staff, meter, from, "{now}").status() == 201
     expect staff.delete("{meter.path}/end").status() == 204
     expect ann.gaps(meter, "2026-01")
       == [silent(from, now).replace("silent", "superseded"), silent(from, now)]
-    expect settle_between(staff, meter, from, "{now}").text_at("error") == "not_a_gap"
+    expect settle(staff, meter, from, "{now}").text_at("error") == "not_a_gap"
   })
 }
 
@@ -992,7 +992,7 @@ test "a gap that's settled as its end is moved is never left looking settled" wi
     (from, end) = ("2026-01-11T00:00:00Z", "2026-01-20T00:00:00Z")
     _ = end_service(staff, meter, end)
     statuses = simulate(only: [], () => tasks.map_index(2, i => {
-      if i == 0 { return settle_between(staff, meter, from, end).status() }
+      if i == 0 { return settle(staff, meter, from, end).status() }
       end_service(staff, meter, "2026-01-21T00:00:00Z").status()
     }))
 
@@ -1027,9 +1027,7 @@ test "a settlement's amount is whole cents up to a million, and is shown with it
   })
 }
 
-fn Member.statement_for(self, month: Str) -> Reply { @client.get("{@path}/statements/{month}") }
-
-fn Member.due(self, month: Str) -> Text { @statement_for(month).json_at("due") }
+fn Member.due(self, month: Str) -> Text { @statement(month).json_at("due") }
 
 test "a settled gap is charged in the month of its last second, and is still shown" with scenarios {
   (to, charged, other, dues) = each(
@@ -1042,8 +1040,8 @@ test "a settled gap is charged in the month of its last second, and is still sho
     expect settle_for(staff, meter, day_ends, to, "12.50").status() == 201
     expect ann.amount("2026-01") == "4.80" and ann.unbilled("2026-01") == ["A: 1 for 1814400 s"]
     expect ann.due("2026-01") == dues[0] and ann.due("2026-02") == dues[1]
-    expect ann.statement_for(other).json_at("charges") == "[]"
-    expect ann.statement_for(charged).json_at("charges")
+    expect ann.statement(other).json_at("charges") == "[]"
+    expect ann.statement(charged).json_at("charges")
       == "[\{\"meter\":\"{meter.id()}\",\"label\":\"A\",\"from\":\"{day_ends}\",\"to\":\"{to}\",\"amount\":12.50}]"
   })
 }
@@ -1121,12 +1119,12 @@ test "a closed statement stays the same, byte for byte, while its gap list stays
     with scenarios {
   with_server(() => {
     OneDay { staff, ann, meter } = one_day()
-    (open, asked) = (ann.statement_for("2026-01"), next_second())
+    (open, asked) = (ann.statement("2026-01"), next_second())
     closed = close(staff, "2026-01")
     expect closed.status() == 201 and closed.text_at("month") == "2026-01"
     expect time.parse(closed.text_at("closed")) is some(at) and asked <= at <= Clock.now()
 
-    (shown, download) = (ann.statement_for("2026-01"), ann.statement_for("2026-01/csv"))
+    (shown, download) = (ann.statement("2026-01"), ann.statement("2026-01/csv"))
     expect shown.body == open.body.replace("null", closed.json_at("closed"))
     expect shown.json_at("due") == "4.80" and shown.json_at("charges") == "[]"
     expect ann.corrections("2026-01").is_empty()
@@ -1135,8 +1133,8 @@ test "a closed statement stays the same, byte for byte, while its gap list stays
     meter.read_2_kw(from: "2026-01-11T00:15:00Z", count: 96)
     for restarts in [false, true] {
       if restarts { start([]) }
-      expect ann.statement_for("2026-01").body == shown.body
-      expect ann.statement_for("2026-01/csv").body == download.body
+      expect ann.statement("2026-01").body == shown.body
+      expect ann.statement("2026-01/csv").body == download.body
       now = next_second()
       expect ann.gaps(meter, "2026-01") == [silent("2026-01-12T00:00:00Z", now)]
     }
@@ -1153,7 +1151,7 @@ test "staff close months that have ended, once each and in order" with scenarios
     expect conflict(close(staff, "2026-01")) == "already_closed"
     for month in ["2027-03", "9999-12"] { expect conflict(close(staff, month)) == "not_ended" }
     for month in ["2026-03", "2025-12"] { expect conflict(close(staff, month)) == "out_of_order" }
-    expect ann.statement_for("2025-12").json_at("closed") == "null"
+    expect ann.statement("2025-12").json_at("closed") == "null"
     expect close(staff, "2026-02").status() == 201
   })
 }
@@ -1197,14 +1195,14 @@ test "no statement is closed while someone's energy or charge has no price" with
     _ = staff.put("/tariffs/late/calendars/2026-01-02", evenings)
     _ = staff.put("{bob.path}/tariffs/2026-01", `{"tariff":"late"}`)
     expect unpriced(close(staff, "2026-01")) == "bob 2026-01"
-    expect ann.statement_for("2026-01").json_at("closed") == "null"
+    expect ann.statement("2026-01").json_at("closed") == "null"
 
     _ = staff.put("{bob.path}/tariffs/2026-01", `{"tariff":"flat"}`)
     expect close(staff, "2026-01").status() == 201
     _ = staff.put("{cy.path}/tariffs/2026-01", `{"tariff":"flat"}`)
     for member in [cy, sign_up("dee")] {
       for report in ["2026-01", "2026-01/csv"] {
-        expect conflict(member.statement_for(report)) == "not_issued"
+        expect conflict(member.statement(report)) == "not_issued"
       }
     }
   })
@@ -1219,13 +1217,13 @@ test "whatever fails, a close freezes every statement or none" with scenarios {
     retrying = staff.with_header("idempotency-key", "k")
     first = simulate(() => close(retrying, "2026-01"))
 
-    closed = ann.statement_for("2026-01").json_at("closed")
-    expect bob.statement_for("2026-01").json_at("closed") == closed
+    closed = ann.statement("2026-01").json_at("closed")
+    expect bob.statement("2026-01").json_at("closed") == closed
     if first.end is :status(201) { expect first.json_at("closed") == closed }
 
     again = close(retrying, "2026-01")
     expect again.status() == 201 and ann.due("2026-01") == "4.80"
-    expect again.json_at("closed") == bob.statement_for("2026-01").json_at("closed")
+    expect again.json_at("closed") == bob.statement("2026-01").json_at("closed")
   })
 }
 
@@ -1235,7 +1233,7 @@ fn close_all(staff: TestClient, months: [Str]) {
 
 // A statement's corrections, each as its month, its milliwatt-seconds and its amount.
 fn Member.corrections(self, month: Str) -> List<Text> {
-  shown = @statement_for(month)
+  shown = @statement(month)
   List.filled_by(shown.int_at("corrections.size"), i => {
     numbers = ["milliwatt_seconds", "amount"].map(name => shown.json_at("corrections.{i}.{name}"))
     "{shown.text_at("corrections.{i}.month")} {numbers.join(" ")}"
@@ -1266,13 +1264,14 @@ test "a new price and then an end are each corrected, counting earlier correctio
     close_all(staff, ["2026-02"])
     _ = end_service(staff, meter, "2026-01-10T12:00:00Z")
     expect ann.corrections("2026-03") == ["2026-01 -86400000000 -6.00"]
-    expect rows_of(ann.statement_for("2026-03/csv"))[3..] == [
+    expect rows_of(ann.statement("2026-03/csv"))[3..] == [
       "ann|2026-03|flat|correction|2026-01||-86400000000||-6.00|",
       "ann|2026-03|flat|due|||||-6.00|",
     ]
 
     close_all(staff, ["2026-03"])
-    expect ["01", "02", "03"].map(month => ann.due("2026-{month}")) == ["4.80", "7.20", "-6.00"]
+    expect ["2026-01", "2026-02", "2026-03"].map(month => ann.due(month))
+      == ["4.80", "7.20", "-6.00"]
   })
 }
 
@@ -1358,7 +1357,7 @@ test "a gap that's settled after its month has closed is charged as a correction
     meter.read_2_kw(from: to, count: 1)
     close_all(staff, ["2026-01"])
     _ = settle_for(staff, meter, day_ends, to, "100.00")
-    expect ann.due("2026-01") == "4.80" and ann.statement_for("2026-02").json_at("charges") == "[]"
+    expect ann.due("2026-01") == "4.80" and ann.statement("2026-02").json_at("charges") == "[]"
     expect ann.corrections("2026-02") == ["2026-01 0 100.00"]
 
     _ = withdraw(staff, meter, day_ends, to)
@@ -1374,9 +1373,9 @@ test "a closed month that loses its tariff isn't corrected, and holds up the nex
   with_server(() => {
     OneDay { staff, ann, meter } = one_day()
     close_all(staff, ["2026-01"])
-    january = ann.statement_for("2026-01").body
+    january = ann.statement("2026-01").body
     expect staff.delete("{ann.path}/tariffs/2025-12").status() == 204
-    expect ann.statement_for("2026-01").body == january
+    expect ann.statement("2026-01").body == january
     expect unpriced(close(staff, "2026-02")) == "ann 2026-01"
 
     // January now has no energy, but it has been billed.
@@ -1410,7 +1409,7 @@ test "a month that was closed without a member's statement is billed as a correc
     expect unpriced(close(staff, "2026-02")) == "cy 2026-01"
 
     _ = staff.put("{cy.path}/tariffs/2026-01", `{"tariff":"flat"}`)
-    expect conflict(cy.statement_for("2026-01")) == "not_issued"
+    expect conflict(cy.statement("2026-01")) == "not_issued"
     expect cy.corrections("2026-02") == ["2026-01 172800000000 4.80"]
   })
 }
@@ -1420,11 +1419,11 @@ test "an hour that a new time zone moves out of a closed month is billed once" w
     OneDay { staff, ann, meter } = one_day()
     meter.read_2_kw(from: "2026-01-31T23:00:00Z", count: 5)
     close_all(staff, ["2026-01"])
-    january = ann.statement_for("2026-01")
+    january = ann.statement("2026-01")
     expect january.json_at("due") == "5.00" and january.text_at("time_zone") == "UTC"
 
     start(["TIME_ZONE=Europe/Berlin"])
-    expect ann.statement_for("2026-01").body == january.body
+    expect ann.statement("2026-01").body == january.body
     expect ann.amount("2026-02") == "0.20" and ann.due("2026-02") == "0.00"
     expect ann.corrections("2026-02") == ["2026-01 -7200000000 -0.20"]
   })
@@ -1438,14 +1437,14 @@ test "staff download every statement under one header, in order of name, open or
     path = "/statements/2026-01/csv"
     expect ann.client.get(path).status() == 403 and meter.client.get(path).status() == 401
     install(staff, bob, "B", 900).read_2_kw(from: "2026-01-10T00:00:00Z", count: 97)
-    anns = rows_of(ann.statement_for("2026-01/csv"))
+    anns = rows_of(ann.statement("2026-01/csv"))
     expect rows_of(staff.get(path)) == anns + ["Bob|2026-01||unpriced||||||"]
     expect rows_of(staff.get("/statements/2025-11/csv")) == anns[..1]
     expect unpriced(close(staff, "2026-01")) == "Bob 2026-01"
 
     _ = staff.put("{bob.path}/tariffs/2026-01", `{"tariff":"flat"}`)
     open = staff.get(path)
-    bobs = rows_of(bob.statement_for("2026-01/csv"))
+    bobs = rows_of(bob.statement("2026-01/csv"))
     expect rows_of(open) == anns + bobs[1..]
     expect [anns, bobs].all(rows => rows[rows.size - 1].ends_with("|due|||||4.80|"))
 
@@ -1454,7 +1453,7 @@ test "staff download every statement under one header, in order of name, open or
     meter.read_2_kw(from: "2026-01-11T00:15:00Z", count: 96)
     expect staff.get(path).body == open.body
     expect rows_of(staff.get("/statements/2026-02/csv"))[1..]
-      == [ann, bob, cy].flat_map(member => copy rows_of(member.statement_for("2026-02/csv"))[1..])
+      == [ann, bob, cy].flat_map(member => copy rows_of(member.statement("2026-02/csv"))[1..])
   })
 }
 
@@ -1492,10 +1491,9 @@ test "a member who owes something that has no price gets one row in their place"
     // With no tariff at all, January can't be priced, and so has no correction yet.
     has_row = owed is :energy | :charge or (owed is :correction and lacks_calendar)
     for month in ["2026-01", "2026-02", "2026-03"] {
-      (anns, zoes) =
-        (rows_of(ann.statement_for("{month}/csv")), rows_of(zoe.statement_for("{month}/csv")))
+      (anns, zoes) = (rows_of(ann.statement("{month}/csv")), rows_of(zoe.statement("{month}/csv")))
       bobs: List<Text> = match month {
-        "2026-01" => copy rows_of(bob.statement_for("{month}/csv"))[1..]
+        "2026-01" => copy rows_of(bob.statement("{month}/csv"))[1..]
         "2026-02" if has_row => ["bob|2026-02||unpriced||||||"]
         else => []
       }
@@ -1535,7 +1533,7 @@ test "discarding a spike puts the bill back as it was, even after a restart" wit
     expect discard(staff, meter, five_past).status() == 204
     for restarts in [false, true] {
       if restarts { start([]) }
-      expect figures_at(ann.statement_for("2026-01"), "total") == "172800000000|48.000000|4.80"
+      expect figures_at(ann.statement("2026-01"), "total") == "172800000000|48.000000|4.80"
       expect discard(staff, meter, five_past).status() == 404
     }
   })
@@ -1576,15 +1574,15 @@ test "a meter with no readings left is like one that has never reported" with sc
     meter = install(staff, ann)
     if has_ended { _ = end_service(staff, meter, "2027-02-10T00:00:00Z") }
     months = ["2027-01", "2027-02"]
-    blank = months.map(month => ann.statement_for(month).body)
+    blank = months.map(month => ann.statement(month).body)
 
-    meter.use_one_kwh("01-04")
+    meter.use_one_kwh("2027-01-04")
     for hour in [10, 11] {
       expect discard(staff, meter, "2027-01-04T{hour}:00:00Z").status() == 204
     }
 
     for i, month in months {
-      expect ann.statement_for(month).body == blank[i]
+      expect ann.statement(month).body == blank[i]
       expect ann.gaps(meter, month).is_empty() and staff_counts(staff, month).is_empty()
     }
   })
@@ -1708,13 +1706,14 @@ test "a spike that's discarded after its month has closed is refunded once" with
     OneDay { staff, ann, meter } = one_day()
     _ = meter.read(five_past, 1_000_000)
     close_all(staff, ["2026-01"])
-    january = ann.statement_for("2026-01").body
+    january = ann.statement("2026-01").body
     expect discard(staff, meter, five_past).status() == 204
-    expect ann.statement_for("2026-01").body == january
+    expect ann.statement("2026-01").body == january
     expect ann.corrections("2026-02") == ["2026-01 -449100000000 -12.48"]
 
     close_all(staff, ["2026-02", "2026-03"])
-    expect ["01", "02", "03"].map(month => ann.due("2026-{month}")) == ["17.28", "-12.48", "0.00"]
+    expect ["2026-01", "2026-02", "2026-03"].map(month => ann.due(month))
+      == ["17.28", "-12.48", "0.00"]
   })
 }
 
@@ -1795,7 +1794,7 @@ test "what changes during a close is on its statement, or else is corrected on t
         :discard => _ = discard(staff, meter, noon)
       }
 
-      ann.statement_for("2026-01")
+      ann.statement("2026-01")
     }))
 
     expect replies[0].status() == 201
@@ -1819,7 +1818,7 @@ test "when several closes come at once, each month closes once and in order" wit
         meter.read_2_kw(from: "2026-01-11T00:15:00Z", count: 96)
       }
 
-      (if reply.status() == 201 { "closed" } else { conflict(reply) }, ann.statement_for("2026-02"))
+      (if reply.status() == 201 { "closed" } else { conflict(reply) }, ann.statement("2026-02"))
     }))
 
     expect replies[2].0 == "closed"
@@ -1832,7 +1831,7 @@ test "when several closes come at once, each month closes once and in order" wit
     }
 
     close_all(staff, ["2026-03"])
-    expect ["01", "02", "03"].sum(month => ann.cents_due("2026-{month}"))
+    expect ["2026-01", "2026-02", "2026-03"].sum(month => ann.cents_due(month))
       == if outcomes.has("closed") { 960 } else { 480 }
   })
 }
@@ -1880,7 +1879,7 @@ test "the largest body that a route allows is accepted, however its JSON is writ
   with_server(() => {
     (ann, staff) = (sign_up("ann"), log_in("clerk"))
     meter = install(staff, ann)
-    (from, to) = ("01-05T10:00:00", "01-05T14:00:00")
+    (from, to) = ("2027-01-05T10:00:00Z", "2027-01-05T14:00:00Z")
     _ = meter.post([(from, 1), (to, 1)])
 
     for (extra, saved, created) in [(1, 400, 400), (0, 200, 201)] {
@@ -1896,7 +1895,7 @@ test "the largest body that a route allows is accepted, however its JSON is writ
       expect meter.client.post("/readings", laid_out(batch, indent)).status() == saved
 
       note = letter.repeat(1000 + extra)
-      settlement = "\{\"from\":\"2027-{from}Z\",\"to\":\"2027-{to}Z\",\"note\":\"{note}\"}"
+      settlement = "\{\"from\":\"{from}\",\"to\":\"{to}\",\"note\":\"{note}\"}"
       expect staff.post("{meter.path}/settlements", laid_out(settlement, indent)).status()
         == created
     }
@@ -1915,14 +1914,14 @@ test "other members and meters can't tell what's in Ann's account" with scenario
     staff = log_in("clerk")
     (ann, bo) = (enrolled(staff, "ann"), enrolled(staff, "bo").after_password_change("bo"))
     (anns, bos) = (install(staff, ann), install(staff, bo))
-    (from, to) = ("01-04T10:00:00", "01-04T14:00:00")
+    (from, to) = ("2027-01-04T10:00:00Z", "2027-01-04T14:00:00Z")
     for meter in [anns, bos] { _ = meter.post([(from, 1000), (to, 1000)]) }
 
     outsiders = [bo.client, bos.client, anonymous()]
     barn = worlds.secretly(owner: ann.client, outsiders: outsiders, () => {
-      expect settle_for(staff, anns, "2027-{from}Z", "2027-{to}Z", "5").status() == 201
-      expect anns.post([("01-04T11:00:00", 7000)]).status() == 200
-      expect discard(staff, anns, "2027-{to}Z").status() == 204
+      expect settle_for(staff, anns, from, to, "5").status() == 201
+      expect anns.post([("2027-01-04T11:00:00Z", 7000)]).status() == 200
+      expect discard(staff, anns, to).status() == 204
       expect end_service(staff, anns, "2027-01-05T00:00:00Z").status() == 200
       expect staff.put("{ann.path}/tariffs/2026-12", `{"tariff":"home"}`).status() == 200
       staff.post("{ann.path}/meters", `{"label":"barn"}`)
@@ -2162,7 +2161,7 @@ fn Household.expect_in_download(self, staff: TestClient, month: Month) {
   _ = next_second()
   rows = rows_of(staff.get("/statements/{month.text}/csv")).filter(row => row.starts_with("ann|"))
   if @books.cost(month) is not none {
-    expect rows == rows_of(@member.statement_for("{month.text}/csv"))[1..]
+    expect rows == rows_of(@member.statement("{month.text}/csv"))[1..]
   } else if @books.has_unpriced_row(month) {
     expect rows == ["ann|{month.text}||unpriced||||||"]
   } else {
@@ -2282,21 +2281,20 @@ fn Household.close(edit self, staff: TestClient, month: Month, edit rng: Rng) {
   }
 
   @expect_statement(month)
-  open = @member.statement_for(month.text)
+  open = @member.statement(month.text)
   closed = close(staff, month.text)
   expect closed.status() == 201
   @books.close(month)
   if open.status() == 200 {
-    expect @member.statement_for(month.text).body
-      == open.body.replace("null", closed.json_at("closed"))
+    expect @member.statement(month.text).body == open.body.replace("null", closed.json_at("closed"))
   } else {
-    expect conflict(@member.statement_for(month.text)) == "not_issued"
+    expect conflict(@member.statement(month.text)) == "not_issued"
   }
 }
 
 // What the member's closed statements have asked for in all.
 fn Household.cents_due(self) -> Int {
-  issued = @books.closed.filter(month => @member.statement_for(month.text).status() == 200)
+  issued = @books.closed.filter(month => @member.statement(month.text).status() == 200)
   issued.sum(month => @member.cents_due(month.text))
 }
 
@@ -2313,7 +2311,7 @@ test "closes and corrections match a plain model, and the dues add up" (seed: si
 
     for month in Month.all {
       ann.close(staff, month, edit rng)
-      frozen.push(ann.member.statement_for(month.text).body)
+      frozen.push(ann.member.statement(month.text).body)
       expect ann.cents_due() == ann.books.closed.sum(closed => ann.books.cost(closed)?.cents else 0)
 
       next = Month.all.get(Int(month) + 1) else break
@@ -2326,7 +2324,7 @@ test "closes and corrections match a plain model, and the dues add up" (seed: si
       for listed in [month, next] { ann.expect_gaps(staff, listed) }
     }
 
-    expect Month.all.map(month => ann.member.statement_for(month.text).body) == frozen
+    expect Month.all.map(month => ann.member.statement(month.text).body) == frozen
   })
 }
 
@@ -2337,19 +2335,22 @@ fn set_up_customer(name: Str) -> Customer {
   meter = install(staff, member, name)
 
   // These have three gaps. Two stay open, so that the request search has some left to settle.
-  times = ["01-04T16:30:00", "01-04T17:30:00", "01-04T20:00:00", "01-04T23:00:00", "01-05T23:00:00"]
+  times = [
+    "2027-01-04T16:30:00Z", "2027-01-04T17:30:00Z", "2027-01-04T20:00:00Z", "2027-01-04T23:00:00Z",
+    "2027-01-05T23:00:00Z",
+  ]
   _ = meter.post(times.map(at => (at, 1000)))
-  _ = member.gap_statuses(meter, "01")
-  _ = settle(staff, meter, "01-04T17:30:00", "01-04T20:00:00", name)
-  _ = settle(staff, meter, "01-04T20:00:00", "01-04T23:00:00", name)
+  _ = member.gap_statuses(meter, "2027-01")
+  _ = settle(staff, meter, "2027-01-04T17:30:00Z", "2027-01-04T20:00:00Z", name)
+  _ = settle(staff, meter, "2027-01-04T20:00:00Z", "2027-01-04T23:00:00Z", name)
   _ = withdraw(staff, meter, "2027-01-04T20:00:00Z", "2027-01-04T23:00:00Z")
-  _ = member.gap_statuses(meter, "01")
-  _ = member.statement("01")
+  _ = member.gap_statuses(meter, "2027-01")
+  _ = member.statement("2027-01")
   for report in ["statements", "gaps"] { _ = staff.get("{member.path}/{report}/2027-01/csv") }
   _ = staff.get("/statements/2027-01/csv")
   _ = member.client.get("{meter.path}/readings?since=2027-01-04T17:00:00Z")
   _ = end_service(staff, meter, "2027-01-07T00:00:00Z")
-  _ = meter.post([("01-04T17:00:00", 9000)])
+  _ = meter.post([("2027-01-04T17:00:00Z", 9000)])
   _ = discard(staff, meter, "2027-01-04T17:00:00Z")
 
   // A month only closes once, so each customer closes another.
