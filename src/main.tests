@@ -9,7 +9,6 @@ import server/access_test { Customer }
 import server/request_search
 import server/scenarios { Reply, TestClient, anonymous, as_user, kill, power_loss, start, wait }
 import server/two_worlds
-import ./bill { Money }
 import ./model { Books, Month }
 
 fn with_server(scenario: fn()) { in_zone("UTC", scenario) }
@@ -225,6 +224,8 @@ fn enrolled(staff: TestClient, name: Str) -> Member {
 
 fn Member.statement(self, month: Str) -> Reply { @client.get("{@path}/statements/{month}") }
 
+fn Member.download(self, month: Str) -> Reply { @client.get("{@path}/statements/{month}/csv") }
+
 test "an interval that spans the evening price change is charged partly at each rate"
     with scenarios {
   in_zone("Europe/Berlin", () => {
@@ -272,7 +273,7 @@ test "a statement has all of the member's meters, and nobody else's" with scenar
         .post([("2027-01-04T10:00:00Z", watts), ("2027-01-04T11:00:00Z", watts)])
     }
 
-    expect ann.statement("2027-01").json_at("total.amount") == "0.30"
+    expect ann.amount("2027-01") == "0.30"
     expect staff.get("{bo.path}/statements/2027-01").json_at("total.amount") == "0.40"
     expect ann.client.get("{bo.path}/statements/2027-01").status() == 404
   })
@@ -290,8 +291,8 @@ test "a new calendar or tariff changes prices only from its own date" with scena
       "2027-02-01T00:30:00Z",
     ]
     _ = install(staff, ann).post(times.map(at => (at, 2000)))
-    expect ann.statement("2027-01").json_at("total.amount") == "4.10"
-    expect ann.statement("2027-02").json_at("total.amount") == "5.00"
+    expect ann.amount("2027-01") == "4.10"
+    expect ann.amount("2027-02") == "5.00"
   })
 }
 
@@ -325,7 +326,7 @@ test "each of a month's changes of calendar takes effect" with scenarios {
     put_flat_price(staff, "2027-01-10", 2)
     meter = install(staff, ann)
     for day in ["2027-01-09", "2027-01-10", "2027-01-20"] { meter.use_one_kwh(day) }
-    expect ann.statement("2027-01").json_at("total.amount") == "32.10"
+    expect ann.amount("2027-01") == "32.10"
   })
 }
 
@@ -337,8 +338,8 @@ test "a month opens on the latest calendar, and not on last year's" with scenari
     put_flat_price(staff, "2027-01-20", 2)
     meter = install(staff, ann)
     for day in ["2027-01-04", "2027-02-04"] { meter.use_one_kwh(day) }
-    expect ann.statement("2027-01").json_at("total.amount") == "0.10"
-    expect ann.statement("2027-02").json_at("total.amount") == "2.00"
+    expect ann.amount("2027-01") == "0.10"
+    expect ann.amount("2027-02") == "2.00"
   })
 }
 
@@ -346,10 +347,9 @@ test "a month with no tariff or no calendar has no statement" with scenarios {
   with_server(() => {
     staff = log_in("clerk")
     ann = enrolled(staff, "ann")
-    december = "{ann.path}/statements/2026-12"
-    expect ann.client.get(december).text_at("error") == "no_tariff"
+    expect ann.statement("2026-12").text_at("error") == "no_tariff"
     _ = staff.put("{ann.path}/tariffs/2026-12", `{"tariff":"home"}`)
-    expect ann.client.get(december).text_at("error") == "no_calendar"
+    expect ann.statement("2026-12").text_at("error") == "no_calendar"
   })
 }
 
@@ -378,15 +378,22 @@ test "readings that are shuffled, repeated and sent at once give the same bill a
   })
 }
 
-fn settle(staff: TestClient, meter: Device, from: Str, to: Str, note: Str = "waived") -> Reply {
-  body = json.object().put("from", from).put("to", to).put("note", note)
-  staff.post("{meter.path}/settlements", body.finish())
+// `amount` goes into the JSON as it's written, and is left out if it's none.
+fn settle(
+  client: TestClient,
+  meter: Device,
+  from: Str,
+  to: Str,
+  amount: Str? = none,
+  note: Str = "agreed",
+) -> Reply {
+  var body = json.object().put("from", from).put("to", to).put("note", note)
+  if amount is some(number) { body = body.raw("amount", number) }
+  client.post("{meter.path}/settlements", body.finish())
 }
 
-fn Member.gap_statuses(self, meter: Device, month: Str) -> List<Text> {
-  listed = @client.get("{meter.path}/gaps/{month}")
-  List.filled_by(listed.int_at("gaps.size"), i => listed.text_at("gaps.{i}.status"))
-}
+// The status of each of these entries from `Member.gaps`.
+fn statuses_of(gaps: [Text]) -> List<Text> { gaps.map(gap => copy gap.cut(' ').0) }
 
 test "a gap is shown to the member, and stays unbilled once staff settle it" with scenarios {
   with_server(() => {
@@ -394,7 +401,7 @@ test "a gap is shown to the member, and stays unbilled once staff settle it" wit
     ann = enrolled(staff, "ann")
     (meter, from, to) = (install(staff, ann), "2027-01-04T10:00:00Z", "2027-01-04T11:00:01Z")
     _ = meter.post([("2027-01-04T09:00:00Z", 1000), (from, 1000), (to, 1000)])
-    expect ann.gap_statuses(meter, "2027-01") == ["open", "silent"]
+    expect statuses_of(ann.gaps(meter, "2027-01")) == ["open", "silent"]
     expect ann.client.get("{meter.path}/gaps/2027-01").json_at("gaps.0")
       == `{"from":"2027-01-04T10:00:00Z","to":"2027-01-04T11:00:01Z","seconds":3601,`
         + `"status":"open"}`
@@ -406,9 +413,9 @@ test "a gap is shown to the member, and stays unbilled once staff settle it" wit
     expect settle(staff, meter, to, from).text_at("error") == "not_a_gap"
     expect settle(staff, meter, from, to).status() == 201
 
-    expect ann.gap_statuses(meter, "2027-01") == ["settled", "silent"]
-    expect staff_counts(staff, "2027-01") == [[0, 0, 1]]
-    expect ann.statement("2027-01").json_at("total.amount") == "0.10"
+    expect statuses_of(ann.gaps(meter, "2027-01")) == ["settled", "silent"]
+    expect staff_list(staff, "2027-01") == ["0 0 1 []"]
+    expect ann.amount("2027-01") == "0.10"
   })
 }
 
@@ -417,7 +424,7 @@ test "a gap is listed in every month that it reaches, even one with no readings"
     ann = sign_up("ann")
     meter = install(log_in("clerk"), ann)
     _ = meter.post([("2027-01-31T12:00:00Z", 1), ("2027-03-01T00:00:00Z", 1)])
-    expect ["2027-01", "2027-02", "2027-03"].map(month => ann.gap_statuses(meter, month))
+    expect ["2027-01", "2027-02", "2027-03"].map(month => statuses_of(ann.gaps(meter, month)))
       == [["open"], ["open"], ["silent"]]
   })
 }
@@ -431,9 +438,9 @@ test "a late reading inside a settled gap supersedes the settlement" with scenar
     _ = settle(staff, meter, from, to)
     _ = meter.post([("2027-01-04T11:00:00Z", 1000)])
 
-    expect ann.gap_statuses(meter, "2027-01") == ["superseded", "open", "silent"]
+    expect statuses_of(ann.gaps(meter, "2027-01")) == ["superseded", "open", "silent"]
     expect staff.get("/gaps/2027-01").int_at("meters.0.superseded") == 1
-    expect ann.statement("2027-01").json_at("total.amount") == "0.10"
+    expect ann.amount("2027-01") == "0.10"
   })
 }
 
@@ -461,7 +468,7 @@ test "statements and gaps download as CSV, in which no cell runs as a formula" w
     (meter, from, to) =
       (install(staff, ann, "=shed"), "2027-01-04T17:30:00Z", "2027-01-04T20:00:00Z")
     _ = meter.post([("2027-01-04T16:30:00Z", 2000), (from, 2000), (to, 2000)])
-    _ = settle(staff, meter, from, to, "power cut, waived")
+    _ = settle(staff, meter, from, to, note: "power cut, waived")
 
     expect rows_of(staff.get("{ann.path}/statements/2027-01/csv")) == [
       "member|month|tariff|kind|name|price_per_kwh|milliwatt_seconds|kwh|amount|unbilled_seconds",
@@ -502,9 +509,7 @@ fn Device.read_2_kw(self, from: Str, count: Int) {
   expect @client.post("/readings", "\{\"readings\":[{items.join(",")}]}").status() == 200
 }
 
-fn Member.amount(self, month: Str) -> Text {
-  @client.get("{@path}/statements/{month}").json_at("total.amount")
-}
+fn Member.amount(self, month: Str) -> Text { @statement(month).json_at("total.amount") }
 
 test "once a month's tariff is removed, the one before it applies" with scenarios {
   with_server(() => {
@@ -520,7 +525,7 @@ test "once a month's tariff is removed, the one before it applies" with scenario
     expect staff.delete(january).status() == 404
 
     expect staff.delete("{ann.path}/tariffs/2025-12").status() == 204
-    expect ann.client.get("{ann.path}/statements/2026-01").status() == 409
+    expect ann.statement("2026-01").status() == 409
   })
 }
 
@@ -739,7 +744,7 @@ test "someone who leaves the staff is an ordinary member for good" with scenario
 
       dee = log_in("dee")
       expect dee.get(statement).status() == 200 and dee.put(calendar, evenings).status() == 200
-      expect ann.gap_statuses(meter, "2027-01") == ["open", "settled", "silent"]
+      expect statuses_of(ann.gaps(meter, "2027-01")) == ["open", "settled", "silent"]
       meter.read_2_kw(from: "2026-01-11T00:15:00Z", count: 1)
     }
   })
@@ -783,7 +788,7 @@ fn next_second() -> Moment {
 
 // What a statement has as unbilled, with an item such as "A: 1 for 900 s" for each meter.
 fn Member.unbilled(self, month: Str) -> List<Text> {
-  shown = @client.get("{@path}/statements/{month}")
+  shown = @statement(month)
   List.filled_by(shown.int_at("unbilled.size"), i => {
     (gaps, seconds) = (shown.int_at("unbilled.{i}.gaps"), shown.int_at("unbilled.{i}.seconds"))
     "{shown.text_at("unbilled.{i}.label")}: {gaps} for {seconds} s"
@@ -798,14 +803,6 @@ fn Member.gaps(self, meter: Device, month: Str) -> List<Text> {
   })
 }
 
-// The counts of open, superseded and silent gaps, for each meter on the staff's list.
-fn staff_counts(staff: TestClient, month: Str) -> List<List<Int>> {
-  shown = staff.get("/gaps/{month}")
-  List.filled_by(shown.int_at("meters.size"), i => {
-    ["open", "superseded", "silent"].map(name => shown.int_at("meters.{i}.{name}"))
-  })
-}
-
 // How `Member.gaps` shows a silence.
 fn silent(from: Str, now: Moment) -> Text {
   "silent {from} {(now - (time.parse(from) else panic("it's a time"))).seconds()}"
@@ -817,10 +814,10 @@ test "a silent meter is shown in each month from its last reading until now" wit
     _ = install(staff, ann, "never reported")
     expect ann.amount("2026-01") == "4.80" and ann.unbilled("2026-01") == ["A: 1 for 1814400 s"]
     expect ann.amount("2026-02") == "0.00" and ann.unbilled("2026-02") == ["A: 1 for 2419200 s"]
-    expect staff_counts(staff, "2026-01") == [[0, 0, 1]]
+    expect staff_list(staff, "2026-01") == ["0 0 1 []"]
     for month in ["2025-12", "2027-04"] {
       expect ann.unbilled(month).is_empty() and ann.gaps(meter, month).is_empty()
-      expect staff_counts(staff, month).is_empty()
+      expect staff_list(staff, month).is_empty()
     }
 
     (from, now) = ("2026-01-11T00:00:00Z", next_second())
@@ -855,13 +852,13 @@ test "a meter is silent only once more than its limit has passed" with scenarios
     OneDay { ann, meter, .. } = one_day()
     now = next_second()
     meter.read_2_kw(from: "{now - 900s}", count: 1)
-    expect ann.gap_statuses(meter, "2027-03") == ["open"]
+    expect statuses_of(ann.gaps(meter, "2027-03")) == ["open"]
     _ = next_second()
-    expect ann.gap_statuses(meter, "2027-03") == ["open", "silent"]
+    expect statuses_of(ann.gaps(meter, "2027-03")) == ["open", "silent"]
 
     // A meter's clock may be ahead of the server's.
     meter.read_2_kw(from: "{now + 4m}", count: 1)
-    expect ann.gap_statuses(meter, "2027-03") == ["open", "open"]
+    expect statuses_of(ann.gaps(meter, "2027-03")) == ["open", "open"]
   })
 }
 
@@ -916,8 +913,7 @@ test "ending a replaced meter stops an overlap from being billed twice" with sce
     expect ann.amount("2026-01") == "7.20" and ann.unbilled("2026-01") == ["B: 1 for 1771200 s"]
 
     _ = end_service(staff, meter, "2026-01-10T12:07:30Z")
-    expect figures_at(ann.client.get("{ann.path}/statements/2026-01"), "total")
-      == "260100000000|72.250000|7.23"
+    expect figures_at(ann.statement("2026-01"), "total") == "260100000000|72.250000|7.23"
 
     expect staff.delete("{meter.path}/end").status() == 204
     expect ann.amount("2026-01") == "9.60"
@@ -956,14 +952,14 @@ test "the gap before an end can be settled, and moving the end supersedes that" 
     expect ann.gaps(meter, "2026-01") == ["open {from} 777600"]
     expect ann.unbilled("2026-02").is_empty() and ann.gaps(meter, "2026-02").is_empty()
     expect settle(staff, meter, from, end).status() == 201
-    expect staff_counts(staff, "2026-01").is_empty()
+    expect staff_list(staff, "2026-01").is_empty()
 
     _ = end_service(staff, meter, "2026-01-21T00:00:00Z")
     for restarts in [false, true] {
       if restarts { start([]) }
       expect ann.gaps(meter, "2026-01") == ["superseded {from} 777600", "open {from} 864000"]
       expect ann.unbilled("2026-01") == ["A: 1 for 864000 s"]
-      expect staff_counts(staff, "2026-01") == [[1, 1, 0]]
+      expect staff_list(staff, "2026-01") == ["1 1 0 []"]
     }
 
     _ = end_service(staff, meter, "2026-01-01T00:00:00Z")
@@ -997,13 +993,8 @@ test "a gap that's settled as its end is moved is never left looking settled" wi
     }))
 
     expect statuses == [201, 200] or statuses == [409, 200]
-    expect staff_counts(staff, "2026-01") == [[1, if statuses[0] == 201 { 1 } else { 0 }, 0]]
+    expect staff_list(staff, "2026-01") == ["1 {if statuses[0] == 201 { 1 } else { 0 }} 0 []"]
   })
-}
-
-fn settle_for(staff: TestClient, meter: Device, from: Str, to: Str, amount: Str) -> Reply {
-  body = "\{\"from\":\"{from}\",\"to\":\"{to}\",\"note\":\"agreed\",\"amount\":{amount}}"
-  staff.post("{meter.path}/settlements", body)
 }
 
 // The last of the readings that `one_day` posts.
@@ -1016,10 +1007,10 @@ test "a settlement's amount is whole cents up to a million, and is shown with it
     to = "2026-02-01T00:00:00Z"
     meter.read_2_kw(from: to, count: 1)
     for bad in ["-1", "0.001", "1000000.01"] {
-      expect settle_for(staff, meter, day_ends, to, bad).status() == 400
+      expect settle(staff, meter, day_ends, to, bad).status() == 400
     }
 
-    settled = settle_for(staff, meter, day_ends, to, amount)
+    settled = settle(staff, meter, day_ends, to, amount)
     expect settled.status() == 201 and settled.json_at("settlement.amount") == amount
     expect ann.client.get("{meter.path}/gaps/2026-01").json_at("gaps.0") == settled.body
     expect rows_of(ann.client.get("{ann.path}/gaps/2026-01/csv"))[1..]
@@ -1037,7 +1028,7 @@ test "a settled gap is charged in the month of its last second, and is still sho
   with_server(() => {
     OneDay { staff, ann, meter } = one_day()
     meter.read_2_kw(from: to, count: 1)
-    expect settle_for(staff, meter, day_ends, to, "12.50").status() == 201
+    expect settle(staff, meter, day_ends, to, "12.50").status() == 201
     expect ann.amount("2026-01") == "4.80" and ann.unbilled("2026-01") == ["A: 1 for 1814400 s"]
     expect ann.due("2026-01") == dues[0] and ann.due("2026-02") == dues[1]
     expect ann.statement(other).json_at("charges") == "[]"
@@ -1060,7 +1051,7 @@ test "charges are in order of time and then meter, and leave out what's waived o
       (meter, from, to) =
         (install(staff, ann, label), "2026-01-05T0{hour}:00:00Z", "2026-01-06T00:00:00Z")
       for at in [from[..], to] { meter.read_2_kw(from: at, count: 1) }
-      expect settle_for(staff, meter, from, to, amount).status() == 201
+      expect settle(staff, meter, from, to, amount).status() == 201
       if label == "F" { meter.read_2_kw(from: "2026-01-05T12:00:00Z", count: 1) }
     }
 
@@ -1084,19 +1075,19 @@ test "staff withdraw a settlement, whether or not it's superseded" with scenario
     to = "2026-01-11T02:00:00Z"
     meter.read_2_kw(from: to, count: 1)
     expect withdraw(staff, meter, day_ends, to).status() == 404
-    _ = settle_for(staff, meter, day_ends, to, "100")
+    _ = settle(staff, meter, day_ends, to, "100")
     expect withdraw(ann.client, meter, day_ends, to).status() == 403
     expect withdraw(meter.client, meter, day_ends, to).status() == 401
     expect withdraw(staff, meter, day_ends, "2026-01-11T02:00:01Z").status() == 404
     expect withdraw(staff, Device { ..meter, path: "/meters/none" }, day_ends, to).status() == 404
     expect withdraw(staff, meter, day_ends, to).status() == 204
-    expect staff_counts(staff, "2026-01") == [[1, 0, 1]]
+    expect staff_list(staff, "2026-01") == ["1 0 1 []"]
 
-    expect settle_for(staff, meter, day_ends, to, "1").status() == 201
+    expect settle(staff, meter, day_ends, to, "1").status() == 201
     meter.read_2_kw(from: "2026-01-11T00:15:00Z", count: 7)
-    expect staff_counts(staff, "2026-01") == [[0, 1, 1]]
+    expect staff_list(staff, "2026-01") == ["0 1 1 []"]
     expect withdraw(staff, meter, day_ends, to).status() == 204
-    expect staff_counts(staff, "2026-01") == [[0, 0, 1]]
+    expect staff_list(staff, "2026-01") == ["0 0 1 []"]
     expect withdraw(staff, meter, day_ends, to).status() == 404
   })
 }
@@ -1124,7 +1115,7 @@ test "a closed statement stays the same, byte for byte, while its gap list stays
     expect closed.status() == 201 and closed.text_at("month") == "2026-01"
     expect time.parse(closed.text_at("closed")) is some(at) and asked <= at <= Clock.now()
 
-    (shown, download) = (ann.statement("2026-01"), ann.statement("2026-01/csv"))
+    (shown, download) = (ann.statement("2026-01"), ann.download("2026-01"))
     expect shown.body == open.body.replace("null", closed.json_at("closed"))
     expect shown.json_at("due") == "4.80" and shown.json_at("charges") == "[]"
     expect ann.corrections("2026-01").is_empty()
@@ -1134,7 +1125,7 @@ test "a closed statement stays the same, byte for byte, while its gap list stays
     for restarts in [false, true] {
       if restarts { start([]) }
       expect ann.statement("2026-01").body == shown.body
-      expect ann.statement("2026-01/csv").body == download.body
+      expect ann.download("2026-01").body == download.body
       now = next_second()
       expect ann.gaps(meter, "2026-01") == [silent("2026-01-12T00:00:00Z", now)]
     }
@@ -1178,7 +1169,7 @@ test "no statement is closed while someone's energy or charge has no price" with
     meter.read_2_kw(from: day_ends, count: if has_energy { 2 } else { 1 })
     if not has_energy {
       _ = end_service(staff, meter, "2026-01-12T00:00:00Z")
-      _ = settle_for(staff, meter, day_ends, "2026-01-12T00:00:00Z", "0.01")
+      _ = settle(staff, meter, day_ends, "2026-01-12T00:00:00Z", "0.01")
     }
 
     // A meter that has used nothing needs no tariff.
@@ -1201,8 +1192,8 @@ test "no statement is closed while someone's energy or charge has no price" with
     expect close(staff, "2026-01").status() == 201
     _ = staff.put("{cy.path}/tariffs/2026-01", `{"tariff":"flat"}`)
     for member in [cy, sign_up("dee")] {
-      for report in ["2026-01", "2026-01/csv"] {
-        expect conflict(member.statement(report)) == "not_issued"
+      for reply in [member.statement("2026-01"), member.download("2026-01")] {
+        expect conflict(reply) == "not_issued"
       }
     }
   })
@@ -1264,7 +1255,7 @@ test "a new price and then an end are each corrected, counting earlier correctio
     close_all(staff, ["2026-02"])
     _ = end_service(staff, meter, "2026-01-10T12:00:00Z")
     expect ann.corrections("2026-03") == ["2026-01 -86400000000 -6.00"]
-    expect rows_of(ann.statement("2026-03/csv"))[3..] == [
+    expect rows_of(ann.download("2026-03"))[3..] == [
       "ann|2026-03|flat|correction|2026-01||-86400000000||-6.00|",
       "ann|2026-03|flat|due|||||-6.00|",
     ]
@@ -1280,21 +1271,22 @@ test "when readings fill a gap that was charged for, the charge is refunded" wit
     OneDay { staff, ann, meter } = one_day()
     to = "2026-01-11T02:00:00Z"
     meter.read_2_kw(from: to, count: 1)
-    _ = settle_for(staff, meter, day_ends, to, "1.00")
+    _ = settle(staff, meter, day_ends, to, "1.00")
     close_all(staff, ["2026-01"])
     expect ann.due("2026-01") == "5.80"
 
     meter.read_2_kw(from: "2026-01-11T00:15:00Z", count: 7)
     expect ann.corrections("2026-02") == ["2026-01 14400000000 -0.60"]
-    expect staff_counts(staff, "2026-01") == [[0, 1, 1]]
+    expect staff_list(staff, "2026-01") == ["0 1 1 []"]
     expect withdraw(staff, meter, day_ends, to).status() == 204
-    expect staff_counts(staff, "2026-01") == [[0, 0, 1]]
+    expect staff_list(staff, "2026-01") == ["0 0 1 []"]
     expect ann.corrections("2026-02") == ["2026-01 14400000000 -0.60"]
     expect withdraw(staff, meter, day_ends, to).status() == 404
   })
 }
 
-// Each meter on the staff's list, as its three counts and its closed months.
+// Each meter on the staff's list, as its counts of open, superseded and silent gaps, and then its
+// closed months.
 fn staff_list(staff: TestClient, month: Str) -> List<Text> {
   shown = staff.get("/gaps/{month}")
   List.filled_by(shown.int_at("meters.size"), i => {
@@ -1310,7 +1302,7 @@ test "a refunded gap is on the next open month's list, until its settlement is w
     (late, end) = ("2026-01-11T00:15:00Z", "2026-01-21T00:00:00Z")
     meter.read_2_kw(from: end, count: 1)
     _ = end_service(staff, meter, end)
-    _ = settle_for(staff, meter, day_ends, end, "48.00")
+    _ = settle(staff, meter, day_ends, end, "48.00")
     close_all(staff, ["2026-01"])
     expect ann.due("2026-01") == "52.80" and staff_list(staff, "2026-02").is_empty()
 
@@ -1323,7 +1315,7 @@ test "a refunded gap is on the next open month's list, until its settlement is w
     expect staff_list(staff, "2026-02").is_empty()
     expect staff_list(staff, "2026-03") == [`0 0 0 ["2026-01"]`]
 
-    expect settle_for(staff, meter, late, end, "47.95").status() == 201
+    expect settle(staff, meter, late, end, "47.95").status() == 201
     expect withdraw(staff, meter, day_ends, end).status() == 204
     expect staff_list(staff, "2026-03").is_empty()
     expect ann.corrections("2026-03") == ["2026-01 0 47.95"]
@@ -1338,7 +1330,7 @@ test "a meter's closed months are just those that a superseded settlement reache
     )
     for at in times { meter.read_2_kw(from: at, count: 1) }
     for (from, to) in [(0, 1), (2, 3), (3, 4)] {
-      expect settle_for(staff, meter, times[from], times[to], "0").status() == 201
+      expect settle(staff, meter, times[from], times[to], "0").status() == 201
     }
 
     // November stays open, and February's settlement stands.
@@ -1356,14 +1348,14 @@ test "a gap that's settled after its month has closed is charged as a correction
     to = "2026-01-11T02:00:00Z"
     meter.read_2_kw(from: to, count: 1)
     close_all(staff, ["2026-01"])
-    _ = settle_for(staff, meter, day_ends, to, "100.00")
+    _ = settle(staff, meter, day_ends, to, "100.00")
     expect ann.due("2026-01") == "4.80" and ann.statement("2026-02").json_at("charges") == "[]"
     expect ann.corrections("2026-02") == ["2026-01 0 100.00"]
 
     _ = withdraw(staff, meter, day_ends, to)
     expect ann.gaps(meter, "2026-01")[0] == "open {day_ends} 7200"
     expect ann.corrections("2026-02").is_empty()
-    _ = settle_for(staff, meter, day_ends, to, "1.00")
+    _ = settle(staff, meter, day_ends, to, "1.00")
     expect ann.due("2026-02") == "1.00"
   })
 }
@@ -1437,14 +1429,14 @@ test "staff download every statement under one header, in order of name, open or
     path = "/statements/2026-01/csv"
     expect ann.client.get(path).status() == 403 and meter.client.get(path).status() == 401
     install(staff, bob, "B", 900).read_2_kw(from: "2026-01-10T00:00:00Z", count: 97)
-    anns = rows_of(ann.statement("2026-01/csv"))
+    anns = rows_of(ann.download("2026-01"))
     expect rows_of(staff.get(path)) == anns + ["Bob|2026-01||unpriced||||||"]
     expect rows_of(staff.get("/statements/2025-11/csv")) == anns[..1]
     expect unpriced(close(staff, "2026-01")) == "Bob 2026-01"
 
     _ = staff.put("{bob.path}/tariffs/2026-01", `{"tariff":"flat"}`)
     open = staff.get(path)
-    bobs = rows_of(bob.statement("2026-01/csv"))
+    bobs = rows_of(bob.download("2026-01"))
     expect rows_of(open) == anns + bobs[1..]
     expect [anns, bobs].all(rows => rows[rows.size - 1].ends_with("|due|||||4.80|"))
 
@@ -1453,7 +1445,7 @@ test "staff download every statement under one header, in order of name, open or
     meter.read_2_kw(from: "2026-01-11T00:15:00Z", count: 96)
     expect staff.get(path).body == open.body
     expect rows_of(staff.get("/statements/2026-02/csv"))[1..]
-      == [ann, bob, cy].flat_map(member => copy rows_of(member.statement("2026-02/csv"))[1..])
+      == [ann, bob, cy].flat_map(member => copy rows_of(member.download("2026-02"))[1..])
   })
 }
 
@@ -1476,7 +1468,7 @@ test "a member who owes something that has no price gets one row in their place"
       :energy => meter.read_2_kw(from, count: 2)
       :charge | :nothing => {
         for at in [from, to] { meter.read_2_kw(from: at, count: 1) }
-        _ = settle_for(staff, meter, from, to, if owed is :charge { "0.01" } else { "0" })
+        _ = settle(staff, meter, from, to, if owed is :charge { "0.01" } else { "0" })
       }
       :correction => meter.read_2_kw(from: day_ends, count: 2)
     }
@@ -1491,9 +1483,9 @@ test "a member who owes something that has no price gets one row in their place"
     // With no tariff at all, January can't be priced, and so has no correction yet.
     has_row = owed is :energy | :charge or (owed is :correction and lacks_calendar)
     for month in ["2026-01", "2026-02", "2026-03"] {
-      (anns, zoes) = (rows_of(ann.statement("{month}/csv")), rows_of(zoe.statement("{month}/csv")))
+      (anns, zoes) = (rows_of(ann.download(month)), rows_of(zoe.download(month)))
       bobs: List<Text> = match month {
-        "2026-01" => copy rows_of(bob.statement("{month}/csv"))[1..]
+        "2026-01" => copy rows_of(bob.download(month))[1..]
         "2026-02" if has_row => ["bob|2026-02||unpriced||||||"]
         else => []
       }
@@ -1547,8 +1539,8 @@ test "a discard that leaves its neighbors too far apart makes an ordinary gap" w
 
     (from, to, now) = ("2026-01-10T11:45:00Z", "2026-01-10T12:15:00Z", next_second())
     expect ann.gaps(meter, "2026-01") == ["open {from} 1800", silent(day_ends, now)]
-    expect staff_counts(staff, "2026-01") == [[1, 0, 1]]
-    expect settle_for(staff, meter, from, to, "0.10").status() == 201
+    expect staff_list(staff, "2026-01") == ["1 0 1 []"]
+    expect settle(staff, meter, from, to, "0.10").status() == 201
     expect ann.due("2026-01") == "4.80"
   })
 }
@@ -1583,7 +1575,7 @@ test "a meter with no readings left is like one that has never reported" with sc
 
     for i, month in months {
       expect ann.statement(month).body == blank[i]
-      expect ann.gaps(meter, month).is_empty() and staff_counts(staff, month).is_empty()
+      expect ann.gaps(meter, month).is_empty() and staff_list(staff, month).is_empty()
     }
   })
 }
@@ -1593,7 +1585,7 @@ test "discarding the reading that ends a settled gap supersedes the settlement" 
     OneDay { staff, ann, meter } = one_day()
     to = "2026-01-11T02:00:00Z"
     meter.read_2_kw(from: to, count: 1)
-    _ = settle_for(staff, meter, day_ends, to, "1.00")
+    _ = settle(staff, meter, day_ends, to, "1.00")
     expect ann.due("2026-01") == "5.80"
 
     expect discard(staff, meter, to).status() == 204
@@ -1608,7 +1600,7 @@ test "discarding a late reading inside a settled gap brings its charge back" wit
     OneDay { staff, ann, meter } = one_day()
     (late, to) = ("2026-01-11T00:15:00Z", "2026-01-11T02:00:00Z")
     meter.read_2_kw(from: to, count: 1)
-    _ = settle_for(staff, meter, day_ends, to, "1.00")
+    _ = settle(staff, meter, day_ends, to, "1.00")
     meter.read_2_kw(from: late, count: 1)
     expect ann.due("2026-01") == "4.85"
 
@@ -1775,7 +1767,7 @@ test "what changes during a close is on its statement, or else is corrected on t
     OneDay { staff, ann, meter } = one_day()
     (later, last) = ("2026-01-11T02:00:00Z", "2026-01-31T23:51:00Z")
     for at in [later, last] { meter.read_2_kw(from: at, count: 1) }
-    _ = settle_for(staff, meter, day_ends, later, "1")
+    _ = settle(staff, meter, day_ends, later, "1")
     _ = staff.put("/tariffs/dear/calendars/2025-12-01", `{"base_price":0.20,"windows":[]}`)
     spare = install(staff, ann, "B", 900)
 
@@ -1788,7 +1780,7 @@ test "what changes during a close is on its statement, or else is corrected on t
         :price =>
           _ = staff.put("/tariffs/flat/calendars/2026-01-01", `{"base_price":0.25,"windows":[]}`)
         :tariff => _ = staff.put("{ann.path}/tariffs/2026-01", `{"tariff":"dear"}`)
-        :settlement => _ = settle_for(staff, meter, later, last, "2")
+        :settlement => _ = settle(staff, meter, later, last, "2")
         :withdrawal => _ = withdraw(staff, meter, day_ends, later)
         :first_readings => spare.read_2_kw(from: day_ends, count: 2)
         :discard => _ = discard(staff, meter, noon)
@@ -1919,7 +1911,7 @@ test "other members and meters can't tell what's in Ann's account" with scenario
 
     outsiders = [bo.client, bos.client, anonymous()]
     barn = worlds.secretly(owner: ann.client, outsiders: outsiders, () => {
-      expect settle_for(staff, anns, from, to, "5").status() == 201
+      expect settle(staff, anns, from, to, "5").status() == 201
       expect anns.post([("2027-01-04T11:00:00Z", 7000)]).status() == 200
       expect discard(staff, anns, to).status() == 204
       expect end_service(staff, anns, "2027-01-05T00:00:00Z").status() == 200
@@ -2083,11 +2075,7 @@ fn Household.try_to_settle(edit self, staff: TestClient, edit rng: Rng) {
   (from, next) = rng.choice(meter.stretches() + meter.all_gaps()) else return
   to = if rng.chance(0.8) { next } else { pick(edit rng, meter.reports).0 }
   (note, cents) = ("note {rng.below(1000)}", pick(edit rng, [0, 1, 1250, 100_000_000]))
-  body = json.object().put("from", timestamp(from)).put("to", timestamp(to)).put("note", note)
-  reply = staff.post(
-    "{@devices[which].path}/settlements",
-    body.put("amount", Money.units(cents)).finish(),
-  )
+  reply = settle(staff, @devices[which], timestamp(from), timestamp(to), decimal(cents, 2), note)
   if not meter.is_gap(from, to) {
     expect reply.text_at("error") == "not_a_gap"
   } else if meter.settlements.has((from, to)) {
@@ -2161,7 +2149,7 @@ fn Household.expect_in_download(self, staff: TestClient, month: Month) {
   _ = next_second()
   rows = rows_of(staff.get("/statements/{month.text}/csv")).filter(row => row.starts_with("ann|"))
   if @books.cost(month) is not none {
-    expect rows == rows_of(@member.statement("{month.text}/csv"))[1..]
+    expect rows == rows_of(@member.download(month.text))[1..]
   } else if @books.has_unpriced_row(month) {
     expect rows == ["ann|{month.text}||unpriced||||||"]
   } else {
@@ -2170,8 +2158,8 @@ fn Household.expect_in_download(self, staff: TestClient, month: Month) {
 }
 
 fn Household.expect_statement(self, month: Month) {
-  (path, now) = ("{@member.path}/statements/{month.text}", model.time_of(next_second()))
-  (shown, download) = (@member.client.get(path), @member.client.get("{path}/csv"))
+  now = model.time_of(next_second())
+  (shown, download) = (@member.statement(month.text), @member.download(month.text))
   tariff = @books.tariff(month) else {
     expect [shown, download].all(reply => reply.text_at("error") == "no_tariff")
     return
@@ -2340,11 +2328,11 @@ fn set_up_customer(name: Str) -> Customer {
     "2027-01-05T23:00:00Z",
   ]
   _ = meter.post(times.map(at => (at, 1000)))
-  _ = member.gap_statuses(meter, "2027-01")
-  _ = settle(staff, meter, "2027-01-04T17:30:00Z", "2027-01-04T20:00:00Z", name)
-  _ = settle(staff, meter, "2027-01-04T20:00:00Z", "2027-01-04T23:00:00Z", name)
+  _ = member.gaps(meter, "2027-01")
+  _ = settle(staff, meter, "2027-01-04T17:30:00Z", "2027-01-04T20:00:00Z", note: name)
+  _ = settle(staff, meter, "2027-01-04T20:00:00Z", "2027-01-04T23:00:00Z", note: name)
   _ = withdraw(staff, meter, "2027-01-04T20:00:00Z", "2027-01-04T23:00:00Z")
-  _ = member.gap_statuses(meter, "2027-01")
+  _ = member.gaps(meter, "2027-01")
   _ = member.statement("2027-01")
   for report in ["statements", "gaps"] { _ = staff.get("{member.path}/{report}/2027-01/csv") }
   _ = staff.get("/statements/2027-01/csv")
