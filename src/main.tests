@@ -141,10 +141,16 @@ fn install(
   with_new_key(staff, "/meters/{staff.post("{member.path}/meters", body).text_at("id")}")
 }
 
-// Posts readings, each a time and a number of watts.
-fn Device.post(self, readings: [(Str, Int)]) -> Reply {
-  items = readings.map(((at, watts)) => "\{\"at\":\"{at}\",\"watts\":{watts}}")
-  @client.post("/readings", "\{\"readings\":[{items.join(",")}]}")
+// It's wider than the server's type, so that a scene can send a power that's refused.
+type Watts = Decimal(3)
+
+// Posts a batch of readings, each a time and a power.
+fn Device.post(self, readings: [(Text, Watts)]) -> Reply {
+  items = readings.map(((at, watts)) => {
+    json.object().put("at", at).raw("watts", watts.text().without_trailing_zeros()).finish_raw()
+  })
+
+  @client.post("/readings", json.object().put("readings", items).finish())
 }
 
 test "readings are listed in order of time, with the lowest of any that conflict" with scenarios {
@@ -169,20 +175,19 @@ test "one bad reading refuses its whole batch" with scenarios {
   with_server(() => {
     (ann, staff) = (sign_up("ann"), log_in("clerk"))
     meter = install(staff, ann)
-    good = ("2027-01-04T10:00:00Z", 5)
+    good: (Text, Watts) = ("2027-01-04T10:00:00Z", 5)
     expect meter.post([good, ("2027-03-01T09:10:00Z", 5)]).status() == 400
     expect meter.post([good, ("2027-01-04T11:00:00.5Z", 5)]).status() == 400
     expect meter.post([good, ("2027-01-04T11:00:00Z", -1)]).status() == 400
     expect meter.post([good, ("2027-01-04T11:00:00Z", 1_000_001)]).status() == 400
-    reset_clock = `{"readings":[{"at":"1970-01-01T00:00:10Z","watts":1}]}`
-    expect meter.client.post("/readings", reset_clock).status() == 400
+    expect meter.post([("1970-01-01T00:00:10Z", 1)]).status() == 400  // Its clock was reset.
     expect ann.client.get("{meter.path}/readings").int_at("readings.size") == 0
   })
 }
 
 test "a key posts for its own meter alone, until it's replaced or revoked" with scenarios {
   with_server(() => {
-    (ann, staff, one) = (sign_up("ann"), log_in("clerk"), [("2027-01-04T10:00:00Z", 5)])
+    (ann, staff, one) = (sign_up("ann"), log_in("clerk"), two_kw("2027-01-04T10:00:00Z"))
     (house, barn) = (install(staff, ann), install(staff, ann, "barn"))
     expect house.post(one).status() == 200
     expect ann.client.get("{barn.path}/readings").int_at("readings.size") == 0
@@ -270,7 +275,7 @@ test "a statement has all of the member's meters, and nobody else's" with scenar
     (ann, bo) = (enrolled(staff, "ann"), enrolled(staff, "bo"))
     for (owner, watts) in [(ann, 1000), (bo, 4000), (ann, 2000)] {
       _ = install(staff, owner)
-        .post([("2027-01-04T10:00:00Z", watts), ("2027-01-04T11:00:00Z", watts)])
+        .post(["2027-01-04T10:00:00Z", "2027-01-04T11:00:00Z"].map(at => (at, Watts(watts))))
     }
 
     expect ann.amount("2027-01") == "0.30"
@@ -297,7 +302,7 @@ test "a new calendar or tariff changes prices only from its own date" with scena
 }
 
 test "the lowest of two values for one instant is billed, whichever came first" with scenarios {
-  (first, second) = each((1000, 9000), (9000, 1000))
+  (first, second) = each((Watts(1000), Watts(9000)), (9000, 1000))
   with_server(() => {
     staff = log_in("clerk")
     ann = enrolled(staff, "ann")
@@ -313,9 +318,9 @@ fn put_flat_price(staff: TestClient, date: Str, price: Int) {
   expect staff.put("/tariffs/home/calendars/{date}", body).status() == 200
 }
 
-// Posts the readings for one kilowatt-hour on a morning, such as that of "2027-01-04".
-fn Device.use_one_kwh(self, day: Str) {
-  expect @post([("{day}T10:00:00Z", 1000), ("{day}T11:00:00Z", 1000)]).status() == 200
+// The readings for one kilowatt-hour on the morning of that date.
+fn one_kwh(day: Str) -> List<(Text, Watts)> {
+  [("{day}T10:00:00Z", 1000), ("{day}T11:00:00Z", 1000)]
 }
 
 test "each of a month's changes of calendar takes effect" with scenarios {
@@ -325,7 +330,10 @@ test "each of a month's changes of calendar takes effect" with scenarios {
     put_flat_price(staff, "2027-01-20", 30)
     put_flat_price(staff, "2027-01-10", 2)
     meter = install(staff, ann)
-    for day in ["2027-01-09", "2027-01-10", "2027-01-20"] { meter.use_one_kwh(day) }
+    for day in ["2027-01-09", "2027-01-10", "2027-01-20"] {
+      expect meter.post(one_kwh(day)).status() == 200
+    }
+
     expect ann.amount("2027-01") == "32.10"
   })
 }
@@ -337,7 +345,7 @@ test "a month opens on the latest calendar, and not on last year's" with scenari
     put_flat_price(staff, "2026-01-01", 30)
     put_flat_price(staff, "2027-01-20", 2)
     meter = install(staff, ann)
-    for day in ["2027-01-04", "2027-02-04"] { meter.use_one_kwh(day) }
+    for day in ["2027-01-04", "2027-02-04"] { expect meter.post(one_kwh(day)).status() == 200 }
     expect ann.amount("2027-01") == "0.10"
     expect ann.amount("2027-02") == "2.00"
   })
@@ -363,11 +371,9 @@ test "readings that are shuffled, repeated and sent at once give the same bill a
     staff = log_in("clerk")
     (ann, bo) = (enrolled(staff, "ann"), enrolled(staff, "bo"))
     (anns, bos) = (install(staff, ann), install(staff, bo))
-    texts = drawn.first_items(8).map(((slot, watts)) => {
-      ("2027-01-04T{16 + slot / 4}:{(slot % 4 * 15).zero_pad(2)}:00Z", Int(watts))
+    readings = drawn.first_items(8).map(((slot, watts)) => {
+      ("2027-01-04T{16 + slot / 4}:{(slot % 4 * 15).zero_pad(2)}:00Z", Watts(Int(watts)))
     })
-
-    readings: List<(Str, Int)> = texts.map(((at, watts)) => (at[..], watts))
 
     expect anns.post(readings.sorted()).status() == 200
     replies = tasks.map_index(2 * readings.size, i => bos.post([readings[i % readings.size]]))
@@ -498,15 +504,14 @@ fn one_day() -> OneDay {
   _ = staff.put("/tariffs/flat/calendars/2025-12-01", `{"base_price":0.10,"windows":[]}`)
   expect staff.put("{ann.path}/tariffs/2025-12", `{"tariff":"flat"}`).status() == 200
   meter = install(staff, ann, "A", 900)
-  meter.read_2_kw(from: "2026-01-10T00:00:00Z", count: 97)
+  expect meter.post(two_kw("2026-01-10T00:00:00Z", count: 97)).status() == 200
   OneDay { staff, ann, meter }
 }
 
-// Posts readings of 2,000 W, a quarter of an hour apart.
-fn Device.read_2_kw(self, from: Str, count: Int) {
+// Readings of 2,000 W, a quarter of an hour apart.
+fn two_kw(from: Str, count: Int = 1) -> List<(Text, Watts)> {
   first = time.parse(from) else panic("it's a time")
-  items = List.filled_by(count, i => "\{\"at\":\"{first + 15m * i}\",\"watts\":2000}")
-  expect @client.post("/readings", "\{\"readings\":[{items.join(",")}]}").status() == 200
+  List.filled_by(count, i => ("{first + 15m * i}", 2000))
 }
 
 fn Member.amount(self, month: Str) -> Text { @statement(month).json_at("total.amount") }
@@ -552,7 +557,7 @@ test "a new password ends all of that person's sessions, and no meter's key" wit
     login = try_login(name, "something else")
     expect changed.status() == 200 and login.status() == 200
     expect changed.body.replace(changed.text_at("token"), login.text_at("token")) == login.body
-    meter.read_2_kw(from: "2026-01-11T00:15:00Z", count: 1)
+    expect meter.post(two_kw("2026-01-11T00:15:00Z")).status() == 200
   })
 }
 
@@ -618,7 +623,7 @@ test "a reset ends all of the member's sessions, and no meter's key" with scenar
       again = Member { ..ann, client: as_user("ann").with_login(try_login("ann", new)) }
       expect again.due("2026-01") == "4.80"
       for session in [staff, bo.client] { expect session.get("/tariffs").status() == 200 }
-      meter.read_2_kw(from: day_ends, count: 1)
+      expect meter.post(two_kw(day_ends)).status() == 200
     }
   })
 }
@@ -658,7 +663,7 @@ test "only staff reset a password, never that of current staff, and a refusal ch
         and try_login(name, "{name} password").status() == 200
     }
 
-    meter.read_2_kw(from: day_ends, count: 1)
+    expect meter.post(two_kw(day_ends)).status() == 200
   })
 }
 
@@ -745,7 +750,7 @@ test "someone who leaves the staff is an ordinary member for good" with scenario
       dee = log_in("dee")
       expect dee.get(statement).status() == 200 and dee.put(calendar, evenings).status() == 200
       expect statuses_of(ann.gaps(meter, "2027-01")) == ["open", "settled", "silent"]
-      meter.read_2_kw(from: "2026-01-11T00:15:00Z", count: 1)
+      expect meter.post(two_kw("2026-01-11T00:15:00Z")).status() == 200
     }
   })
 }
@@ -835,7 +840,7 @@ test "a reading turns the silence before it into an open gap, which an end cuts 
     with scenarios {
   with_server(() => {
     OneDay { staff, ann, meter } = one_day()
-    meter.read_2_kw(from: "2026-01-11T02:00:00Z", count: 1)
+    expect meter.post(two_kw("2026-01-11T02:00:00Z")).status() == 200
     now = next_second()
     expect ann.gaps(meter, "2026-01")
       == ["open 2026-01-11T00:00:00Z 7200", silent("2026-01-11T02:00:00Z", now)]
@@ -851,13 +856,13 @@ test "a meter is silent only once more than its limit has passed" with scenarios
   with_server(() => {
     OneDay { ann, meter, .. } = one_day()
     now = next_second()
-    meter.read_2_kw(from: "{now - 900s}", count: 1)
+    expect meter.post(two_kw("{now - 900s}")).status() == 200
     expect statuses_of(ann.gaps(meter, "2027-03")) == ["open"]
     _ = next_second()
     expect statuses_of(ann.gaps(meter, "2027-03")) == ["open", "silent"]
 
     // A meter's clock may be ahead of the server's.
-    meter.read_2_kw(from: "{now + 4m}", count: 1)
+    expect meter.post(two_kw("{now + 4m}")).status() == 200
     expect statuses_of(ann.gaps(meter, "2027-03")) == ["open", "open"]
   })
 }
@@ -906,7 +911,8 @@ test "an end needs staff, a meter and a time that a reading could have" with sce
 test "ending a replaced meter stops an overlap from being billed twice" with scenarios {
   with_server(() => {
     OneDay { staff, ann, meter } = one_day()
-    install(staff, ann, "B", 900).read_2_kw(from: "2026-01-10T12:00:00Z", count: 97)
+    expect install(staff, ann, "B", 900).post(two_kw("2026-01-10T12:00:00Z", count: 97)).status()
+      == 200
     expect ann.amount("2026-01") == "9.60"
 
     _ = end_service(staff, meter, "2026-01-10T12:00:00Z")
@@ -928,7 +934,7 @@ test "readings after the end are accepted and listed, but neither billed nor fla
     expect ann.amount("2026-01") == "0.00" and ann.unbilled("2026-01").is_empty()
     expect ann.client.get("{meter.path}/readings").int_at("readings.size") == 97
 
-    meter.read_2_kw(from: "2026-01-12T00:00:00Z", count: 2)
+    expect meter.post(two_kw("2026-01-12T00:00:00Z", count: 2)).status() == 200
     expect ann.amount("2026-01") == "0.00" and ann.unbilled("2026-01").is_empty()
     expect ann.client.get("{meter.path}/readings").int_at("readings.size") == 99
   })
@@ -1005,7 +1011,7 @@ test "a settlement's amount is whole cents up to a million, and is shown with it
   with_server(() => {
     OneDay { staff, ann, meter } = one_day()
     to = "2026-02-01T00:00:00Z"
-    meter.read_2_kw(from: to, count: 1)
+    expect meter.post(two_kw(to)).status() == 200
     for bad in ["-1", "0.001", "1000000.01"] {
       expect settle(staff, meter, day_ends, to, bad).status() == 400
     }
@@ -1027,7 +1033,7 @@ test "a settled gap is charged in the month of its last second, and is still sho
   )
   with_server(() => {
     OneDay { staff, ann, meter } = one_day()
-    meter.read_2_kw(from: to, count: 1)
+    expect meter.post(two_kw(to)).status() == 200
     expect settle(staff, meter, day_ends, to, "12.50").status() == 201
     expect ann.amount("2026-01") == "4.80" and ann.unbilled("2026-01") == ["A: 1 for 1814400 s"]
     expect ann.due("2026-01") == dues[0] and ann.due("2026-02") == dues[1]
@@ -1050,9 +1056,11 @@ test "charges are in order of time and then meter, and leave out what's waived o
     ] {
       (meter, from, to) =
         (install(staff, ann, label), "2026-01-05T0{hour}:00:00Z", "2026-01-06T00:00:00Z")
-      for at in [from[..], to] { meter.read_2_kw(from: at, count: 1) }
+      for at in [from[..], to] { expect meter.post(two_kw(at)).status() == 200 }
       expect settle(staff, meter, from, to, amount).status() == 201
-      if label == "F" { meter.read_2_kw(from: "2026-01-05T12:00:00Z", count: 1) }
+      if label == "F" {
+        expect meter.post(two_kw("2026-01-05T12:00:00Z")).status() == 200
+      }
     }
 
     expect rows_of(staff.get("{ann.path}/statements/2026-01/csv"))[9..] == [
@@ -1073,7 +1081,7 @@ test "staff withdraw a settlement, whether or not it's superseded" with scenario
   with_server(() => {
     OneDay { staff, ann, meter } = one_day()
     to = "2026-01-11T02:00:00Z"
-    meter.read_2_kw(from: to, count: 1)
+    expect meter.post(two_kw(to)).status() == 200
     expect withdraw(staff, meter, day_ends, to).status() == 404
     _ = settle(staff, meter, day_ends, to, "100")
     expect withdraw(ann.client, meter, day_ends, to).status() == 403
@@ -1084,7 +1092,7 @@ test "staff withdraw a settlement, whether or not it's superseded" with scenario
     expect staff_list(staff, "2026-01") == ["1 0 1 []"]
 
     expect settle(staff, meter, day_ends, to, "1").status() == 201
-    meter.read_2_kw(from: "2026-01-11T00:15:00Z", count: 7)
+    expect meter.post(two_kw("2026-01-11T00:15:00Z", count: 7)).status() == 200
     expect staff_list(staff, "2026-01") == ["0 1 1 []"]
     expect withdraw(staff, meter, day_ends, to).status() == 204
     expect staff_list(staff, "2026-01") == ["0 0 1 []"]
@@ -1121,7 +1129,7 @@ test "a closed statement stays the same, byte for byte, while its gap list stays
     expect ann.corrections("2026-01").is_empty()
     expect ann.unbilled("2026-01") == ["A: 1 for 1814400 s"]
 
-    meter.read_2_kw(from: "2026-01-11T00:15:00Z", count: 96)
+    expect meter.post(two_kw("2026-01-11T00:15:00Z", count: 96)).status() == 200
     for restarts in [false, true] {
       if restarts { start([]) }
       expect ann.statement("2026-01").body == shown.body
@@ -1166,21 +1174,15 @@ test "no statement is closed while someone's energy or charge has no price" with
     OneDay { staff, ann, .. } = one_day()
     (cy, bob) = (sign_up("cy"), sign_up("bob"))
     meter = install(staff, bob, "B", 900)
-    meter.read_2_kw(from: day_ends, count: if has_energy { 2 } else { 1 })
+    expect meter.post(two_kw(day_ends, count: if has_energy { 2 } else { 1 })).status() == 200
     if not has_energy {
       _ = end_service(staff, meter, "2026-01-12T00:00:00Z")
       _ = settle(staff, meter, day_ends, "2026-01-12T00:00:00Z", "0.01")
     }
 
     // A meter that has used nothing needs no tariff.
-    expect install(staff, cy).client
-        .post(
-          "/readings",
-          `{"readings":[{"at":"2026-01-05T00:00:00Z","watts":0},`
-            + `{"at":"2026-01-05T00:01:00Z","watts":0}]}`,
-        )
-        .status()
-      == 200
+    idle = install(staff, cy)
+    expect idle.post([("2026-01-05T00:00:00Z", 0), ("2026-01-05T00:01:00Z", 0)]).status() == 200
 
     expect unpriced(close(staff, "2026-01")) == "bob 2026-01"
     _ = staff.put("/tariffs/late/calendars/2026-01-02", evenings)
@@ -1235,7 +1237,7 @@ test "late readings are billed once, on the statement after the last closed one"
   with_server(() => {
     OneDay { staff, ann, meter } = one_day()
     close_all(staff, ["2026-01"])
-    meter.read_2_kw(from: "2026-01-11T00:15:00Z", count: 96)
+    expect meter.post(two_kw("2026-01-11T00:15:00Z", count: 96)).status() == 200
     for closes in [false, true] {
       if closes { close_all(staff, ["2026-02"]) }
       expect ann.corrections("2026-02") == ["2026-01 172800000000 4.80"]
@@ -1270,12 +1272,12 @@ test "when readings fill a gap that was charged for, the charge is refunded" wit
   with_server(() => {
     OneDay { staff, ann, meter } = one_day()
     to = "2026-01-11T02:00:00Z"
-    meter.read_2_kw(from: to, count: 1)
+    expect meter.post(two_kw(to)).status() == 200
     _ = settle(staff, meter, day_ends, to, "1.00")
     close_all(staff, ["2026-01"])
     expect ann.due("2026-01") == "5.80"
 
-    meter.read_2_kw(from: "2026-01-11T00:15:00Z", count: 7)
+    expect meter.post(two_kw("2026-01-11T00:15:00Z", count: 7)).status() == 200
     expect ann.corrections("2026-02") == ["2026-01 14400000000 -0.60"]
     expect staff_list(staff, "2026-01") == ["0 1 1 []"]
     expect withdraw(staff, meter, day_ends, to).status() == 204
@@ -1300,13 +1302,13 @@ test "a refunded gap is on the next open month's list, until its settlement is w
   with_server(() => {
     OneDay { staff, ann, meter } = one_day()
     (late, end) = ("2026-01-11T00:15:00Z", "2026-01-21T00:00:00Z")
-    meter.read_2_kw(from: end, count: 1)
+    expect meter.post(two_kw(end)).status() == 200
     _ = end_service(staff, meter, end)
     _ = settle(staff, meter, day_ends, end, "48.00")
     close_all(staff, ["2026-01"])
     expect ann.due("2026-01") == "52.80" and staff_list(staff, "2026-02").is_empty()
 
-    meter.read_2_kw(from: late, count: 1)
+    expect meter.post(two_kw(late)).status() == 200
     expect ann.corrections("2026-02") == ["2026-01 1800000000 -47.95"]
     expect staff_list(staff, "2026-02") == [`0 0 0 ["2026-01"]`]
     expect staff_list(staff, "2026-01") == ["1 1 0 []"] and staff_list(staff, "2026-03").is_empty()
@@ -1328,7 +1330,7 @@ test "a meter's closed months are just those that a superseded settlement reache
     times = ["2025-11-20", "2026-01-05", "2026-02-01", "2026-03-01", "2026-04-10"].map(
       day => "{day}T00:00:00Z"
     )
-    for at in times { meter.read_2_kw(from: at, count: 1) }
+    for at in times { expect meter.post(two_kw(at)).status() == 200 }
     for (from, to) in [(0, 1), (2, 3), (3, 4)] {
       expect settle(staff, meter, times[from], times[to], "0").status() == 201
     }
@@ -1336,7 +1338,10 @@ test "a meter's closed months are just those that a superseded settlement reache
     // November stays open, and February's settlement stands.
     close_all(staff, ["2025-12", "2026-01", "2026-02", "2026-03"])
     expect staff_list(staff, "2026-04") == ["0 0 1 []"]
-    for day in ["2025-11-25", "2026-04-05"] { meter.read_2_kw(from: "{day}T00:00:00Z", count: 1) }
+    for day in ["2025-11-25", "2026-04-05"] {
+      expect meter.post(two_kw("{day}T00:00:00Z")).status() == 200
+    }
+
     expect staff_list(staff, "2026-04") == [`2 1 1 ["2025-12","2026-01","2026-03"]`]
     expect staff_list(staff, "2026-05") == ["0 0 1 []"]
   })
@@ -1346,7 +1351,7 @@ test "a gap that's settled after its month has closed is charged as a correction
   with_server(() => {
     OneDay { staff, ann, meter } = one_day()
     to = "2026-01-11T02:00:00Z"
-    meter.read_2_kw(from: to, count: 1)
+    expect meter.post(two_kw(to)).status() == 200
     close_all(staff, ["2026-01"])
     _ = settle(staff, meter, day_ends, to, "100.00")
     expect ann.due("2026-01") == "4.80" and ann.statement("2026-02").json_at("charges") == "[]"
@@ -1397,7 +1402,8 @@ test "a month that was closed without a member's statement is billed as a correc
     OneDay { staff, .. } = one_day()
     cy = sign_up("cy")
     close_all(staff, ["2026-01"])
-    install(staff, cy, "C", 900).read_2_kw(from: "2026-01-10T00:00:00Z", count: 97)
+    expect install(staff, cy, "C", 900).post(two_kw("2026-01-10T00:00:00Z", count: 97)).status()
+      == 200
     expect unpriced(close(staff, "2026-02")) == "cy 2026-01"
 
     _ = staff.put("{cy.path}/tariffs/2026-01", `{"tariff":"flat"}`)
@@ -1409,7 +1415,7 @@ test "a month that was closed without a member's statement is billed as a correc
 test "an hour that a new time zone moves out of a closed month is billed once" with scenarios {
   with_server(() => {
     OneDay { staff, ann, meter } = one_day()
-    meter.read_2_kw(from: "2026-01-31T23:00:00Z", count: 5)
+    expect meter.post(two_kw("2026-01-31T23:00:00Z", count: 5)).status() == 200
     close_all(staff, ["2026-01"])
     january = ann.statement("2026-01")
     expect january.json_at("due") == "5.00" and january.text_at("time_zone") == "UTC"
@@ -1428,7 +1434,8 @@ test "staff download every statement under one header, in order of name, open or
     OneDay { staff, ann, meter } = one_day()
     path = "/statements/2026-01/csv"
     expect ann.client.get(path).status() == 403 and meter.client.get(path).status() == 401
-    install(staff, bob, "B", 900).read_2_kw(from: "2026-01-10T00:00:00Z", count: 97)
+    expect install(staff, bob, "B", 900).post(two_kw("2026-01-10T00:00:00Z", count: 97)).status()
+      == 200
     anns = rows_of(ann.download("2026-01"))
     expect rows_of(staff.get(path)) == anns + ["Bob|2026-01||unpriced||||||"]
     expect rows_of(staff.get("/statements/2025-11/csv")) == anns[..1]
@@ -1442,7 +1449,7 @@ test "staff download every statement under one header, in order of name, open or
 
     close_all(staff, ["2026-01"])
     _ = staff.put("{cy.path}/tariffs/2026-01", `{"tariff":"flat"}`)
-    meter.read_2_kw(from: "2026-01-11T00:15:00Z", count: 96)
+    expect meter.post(two_kw("2026-01-11T00:15:00Z", count: 96)).status() == 200
     expect staff.get(path).body == open.body
     expect rows_of(staff.get("/statements/2026-02/csv"))[1..]
       == [ann, bob, cy].flat_map(member => copy rows_of(member.download("2026-02"))[1..])
@@ -1465,12 +1472,12 @@ test "a member who owes something that has no price gets one row in their place"
     (meter, from, to) =
       (install(staff, bob, "B", 900), "2026-02-10T00:00:00Z", "2026-02-11T00:00:00Z")
     match owed {
-      :energy => meter.read_2_kw(from, count: 2)
+      :energy => expect meter.post(two_kw(from, count: 2)).status() == 200
       :charge | :nothing => {
-        for at in [from, to] { meter.read_2_kw(from: at, count: 1) }
+        for at in [from, to] { expect meter.post(two_kw(at)).status() == 200 }
         _ = settle(staff, meter, from, to, if owed is :charge { "0.01" } else { "0" })
       }
-      :correction => meter.read_2_kw(from: day_ends, count: 2)
+      :correction => expect meter.post(two_kw(day_ends, count: 2)).status() == 200
     }
 
     if lacks_calendar {
@@ -1500,17 +1507,13 @@ test "a closed month's download has no row for energy that came after it closed"
     OneDay { staff, .. } = one_day()
     close_all(staff, ["2026-01"])
     closed = staff.get("/statements/2026-01/csv")
-    install(staff, sign_up("bob"), "B", 900).read_2_kw(from: day_ends, count: 2)
+    expect install(staff, sign_up("bob"), "B", 900).post(two_kw(day_ends, count: 2)).status() == 200
     expect staff.get("/statements/2026-01/csv").body == closed.body
   })
 }
 
 fn discard(client: TestClient, meter: Device, at: Str) -> Reply {
   client.post("{meter.path}/readings/discard", json.object().put("at", at).finish())
-}
-
-fn Device.read(self, at: Str, watts: Int) -> Reply {
-  @client.post("/readings", "\{\"readings\":[\{\"at\":\"{at}\",\"watts\":{watts}}]}")
 }
 
 // One of the readings that `one_day` posts, and a time between that one and the next.
@@ -1520,7 +1523,7 @@ const five_past = "2026-01-10T12:05:00Z"
 test "discarding a spike puts the bill back as it was, even after a restart" with scenarios {
   with_server(() => {
     OneDay { staff, ann, meter } = one_day()
-    _ = meter.read(five_past, 1_000_000)
+    _ = meter.post([(five_past, 1_000_000)])
     expect ann.amount("2026-01") == "17.28"
     expect discard(staff, meter, five_past).status() == 204
     for restarts in [false, true] {
@@ -1568,7 +1571,7 @@ test "a meter with no readings left is like one that has never reported" with sc
     months = ["2027-01", "2027-02"]
     blank = months.map(month => ann.statement(month).body)
 
-    meter.use_one_kwh("2027-01-04")
+    expect meter.post(one_kwh("2027-01-04")).status() == 200
     for hour in [10, 11] {
       expect discard(staff, meter, "2027-01-04T{hour}:00:00Z").status() == 204
     }
@@ -1584,7 +1587,7 @@ test "discarding the reading that ends a settled gap supersedes the settlement" 
   with_server(() => {
     OneDay { staff, ann, meter } = one_day()
     to = "2026-01-11T02:00:00Z"
-    meter.read_2_kw(from: to, count: 1)
+    expect meter.post(two_kw(to)).status() == 200
     _ = settle(staff, meter, day_ends, to, "1.00")
     expect ann.due("2026-01") == "5.80"
 
@@ -1599,9 +1602,9 @@ test "discarding a late reading inside a settled gap brings its charge back" wit
   with_server(() => {
     OneDay { staff, ann, meter } = one_day()
     (late, to) = ("2026-01-11T00:15:00Z", "2026-01-11T02:00:00Z")
-    meter.read_2_kw(from: to, count: 1)
+    expect meter.post(two_kw(to)).status() == 200
     _ = settle(staff, meter, day_ends, to, "1.00")
-    meter.read_2_kw(from: late, count: 1)
+    expect meter.post(two_kw(late)).status() == 200
     expect ann.due("2026-01") == "4.85"
 
     expect discard(staff, meter, late).status() == 204
@@ -1613,7 +1616,7 @@ test "discarding a late reading inside a settled gap brings its charge back" wit
 test "one discard takes every value for an instant, however its time is written" with scenarios {
   with_server(() => {
     OneDay { staff, ann, meter } = one_day()
-    for watts in [1_000_000, 500_000] { _ = meter.read(five_past, watts) }
+    for watts in [Watts(1_000_000), 500_000] { _ = meter.post([(five_past, watts)]) }
     expect ann.amount("2026-01") == "11.03"
     expect discard(staff, meter, "2026-01-10T13:05:00+01:00").status() == 204
     expect ann.amount("2026-01") == "4.80"
@@ -1624,7 +1627,7 @@ test "a discard works on an ended meter, and leaves another meter as it was" wit
   with_server(() => {
     OneDay { staff, ann, meter } = one_day()
     other = install(staff, ann, "B", 900)
-    other.read_2_kw(from: "2026-01-10T00:00:00Z", count: 97)
+    expect other.post(two_kw("2026-01-10T00:00:00Z", count: 97)).status() == 200
     expect ann.amount("2026-01") == "9.60"
 
     _ = end_service(staff, meter, day_ends)
@@ -1656,7 +1659,7 @@ test "a discard needs staff, a meter and the exact time of one of its readings" 
     expect ann.amount("2026-01") == "4.80"
 
     // A refusal doesn't hold against a reading that comes later.
-    expect meter.read("2026-01-10T12:00:01Z", 1_000_000).int_at("added") == 1
+    expect meter.post([("2026-01-10T12:00:01Z", 1_000_000)]).int_at("added") == 1
     expect ann.amount("2026-01") == "17.28"
   })
 }
@@ -1665,11 +1668,11 @@ test "a discarded reading is still listed, and nothing that's sent later brings 
     with scenarios {
   with_server(() => {
     OneDay { staff, ann, meter } = one_day()
-    _ = meter.read(five_past, 900_000)
+    _ = meter.post([(five_past, 900_000)])
     _ = discard(staff, meter, five_past)
-    expect meter.read(five_past, 900_000).body == `{"added":0,"repeated":1,"conflicting":0}`
-    for watts in [1_000_000, 500_000] {
-      expect meter.read(five_past, watts).body == `{"added":0,"repeated":0,"conflicting":1}`
+    expect meter.post([(five_past, 900_000)]).body == `{"added":0,"repeated":1,"conflicting":0}`
+    for watts in [Watts(1_000_000), 500_000] {
+      expect meter.post([(five_past, watts)]).body == `{"added":0,"repeated":0,"conflicting":1}`
     }
 
     expect ann.amount("2026-01") == "4.80" and discard(staff, meter, five_past).status() == 404
@@ -1683,9 +1686,9 @@ test "when two of the staff discard a reading as it's resent, one succeeds and i
     with scenarios {
   with_server(() => {
     OneDay { staff, ann, meter } = one_day()
-    _ = meter.read(five_past, 1_000_000)
+    _ = meter.post([(five_past, 1_000_000)])
     statuses = simulate(only: [], () => tasks.map_index(3, i => {
-      if i == 0 { return meter.read(five_past, 500_000).status() }
+      if i == 0 { return meter.post([(five_past, 500_000)]).status() }
       discard(staff, meter, five_past).status()
     }))
 
@@ -1696,7 +1699,7 @@ test "when two of the staff discard a reading as it's resent, one succeeds and i
 test "a spike that's discarded after its month has closed is refunded once" with scenarios {
   with_server(() => {
     OneDay { staff, ann, meter } = one_day()
-    _ = meter.read(five_past, 1_000_000)
+    _ = meter.post([(five_past, 1_000_000)])
     close_all(staff, ["2026-01"])
     january = ann.statement("2026-01").body
     expect discard(staff, meter, five_past).status() == 204
@@ -1716,7 +1719,7 @@ test "a closed month is corrected when a reading just outside it is discarded" w
   )
   with_server(() => {
     OneDay { staff, ann, meter } = one_day()
-    for at in [inside, outside] { meter.read_2_kw(from: at, count: 1) }
+    for at in [inside, outside] { expect meter.post(two_kw(at)).status() == 200 }
     close_all(staff, ["2026-01"])
     expect discard(staff, meter, outside).status() == 204
     expect ann.corrections("2026-02") == ["2026-01 -1080000000 -0.03"]
@@ -1766,7 +1769,7 @@ test "what changes during a close is on its statement, or else is corrected on t
   with_server(() => {
     OneDay { staff, ann, meter } = one_day()
     (later, last) = ("2026-01-11T02:00:00Z", "2026-01-31T23:51:00Z")
-    for at in [later, last] { meter.read_2_kw(from: at, count: 1) }
+    for at in [later, last] { expect meter.post(two_kw(at)).status() == 200 }
     _ = settle(staff, meter, day_ends, later, "1")
     _ = staff.put("/tariffs/dear/calendars/2025-12-01", `{"base_price":0.20,"windows":[]}`)
     spare = install(staff, ann, "B", 900)
@@ -1774,15 +1777,15 @@ test "what changes during a close is on its statement, or else is corrected on t
     replies = simulate(only: [], () => tasks.map_index(2, i => {
       if i == 0 { return close(staff, "2026-01") }
       match change {
-        :late_reading => meter.read_2_kw(from: "2026-01-09T23:45:00Z", count: 1)
-        :next_reading => meter.read_2_kw(from: "2026-02-01T00:00:00Z", count: 1)
+        :late_reading => expect meter.post(two_kw("2026-01-09T23:45:00Z")).status() == 200
+        :next_reading => expect meter.post(two_kw("2026-02-01T00:00:00Z")).status() == 200
         :end => _ = end_service(staff, meter, "2026-01-10T12:00:00Z")
         :price =>
           _ = staff.put("/tariffs/flat/calendars/2026-01-01", `{"base_price":0.25,"windows":[]}`)
         :tariff => _ = staff.put("{ann.path}/tariffs/2026-01", `{"tariff":"dear"}`)
         :settlement => _ = settle(staff, meter, later, last, "2")
         :withdrawal => _ = withdraw(staff, meter, day_ends, later)
-        :first_readings => spare.read_2_kw(from: day_ends, count: 2)
+        :first_readings => expect spare.post(two_kw(day_ends, count: 2)).status() == 200
         :discard => _ = discard(staff, meter, noon)
       }
 
@@ -1807,7 +1810,7 @@ test "when several closes come at once, each month closes once and in order" wit
     replies = simulate(only: [], () => tasks.map_index(3, i => {
       reply = close(staff, months[i])
       if i < 2 and reply.status() == 201 {
-        meter.read_2_kw(from: "2026-01-11T00:15:00Z", count: 96)
+        expect meter.post(two_kw("2026-01-11T00:15:00Z", count: 96)).status() == 200
       }
 
       (if reply.status() == 201 { "closed" } else { conflict(reply) }, ann.statement("2026-02"))
@@ -1992,12 +1995,9 @@ fn draw_reports(edit rng: Rng) -> List<(Int, Int)> {
   })
 }
 
-fn Device.report(self, reports: [(Int, Int)]) {
-  items = reports.map(((at, power)) => {
-    "\{\"at\":\"{timestamp(at)}\",\"watts\":{decimal(power, 3)}}"
-  })
-
-  expect @client.post("/readings", "\{\"readings\":[{items.join(",")}]}").status() == 200
+// The model's times and milliwatts, as a meter posts them.
+fn as_readings(reports: [(Int, Int)]) -> List<(Text, Watts)> {
+  reports.map(((at, power)) => (timestamp(at), Watts.units(power)))
 }
 
 // A member on the server, and the model's books for them.
@@ -2043,7 +2043,7 @@ fn Household.change(edit self, staff: TestClient, edit rng: Rng) {
     15..=17 => @try_to_discard(staff, edit rng)
     else => {
       (which, reports) = (rng.below(2), draw_reports(edit rng))
-      @devices[which].report(reports)
+      expect @devices[which].post(as_readings(reports)).status() == 200
       @books.meters[which].receive(reports)
     }
   }
@@ -2101,7 +2101,7 @@ fn Household.try_to_discard(edit self, staff: TestClient, edit rng: Rng) {
 
   if rng.chance(0.3) {
     again = [(at, rng.below(5_000_000))]
-    @devices[which].report(again)
+    expect @devices[which].post(as_readings(again)).status() == 200
     meter.receive(again)
   }
 }
@@ -2233,7 +2233,7 @@ fn add_neighbor(staff: TestClient, name: Str, edit rng: Rng) {
   neighbor = sign_up(name)
   expect staff.put("/tariffs/{name}/calendars/2026-10-01", evenings).status() == 200
   expect staff.put("{neighbor.path}/tariffs/2026-10", "\{\"tariff\":\"{name}\"}").status() == 200
-  install(staff, neighbor).report(draw_reports(edit rng))
+  expect install(staff, neighbor).post(as_readings(draw_reports(edit rng))).status() == 200
 }
 
 test "statements and gap lists match a plain model" (seed: sim.Seed) with scenarios {
