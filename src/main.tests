@@ -68,6 +68,19 @@ test "a member's twenty-first meter is refused, even if several come at once" wi
   })
 }
 
+fn put_calendar(client: TestClient, tariff: Str, starts: Str, calendar: Str) -> Reply {
+  client.put("/tariffs/{tariff}/calendars/{starts}", calendar)
+}
+
+// Puts the member on a tariff from that month.
+fn put_tariff(client: TestClient, member: Member, month: Str, tariff: Str) -> Reply {
+  client.put("{member.path}/tariffs/{month}", json.object().put("tariff", tariff).finish())
+}
+
+// A calendar that has one price at all times.
+fn flat(price: Str) -> Text { "\{\"base_price\":{price},\"windows\":[]}" }
+
+// A calendar that costs 0.40 on weekday evenings, and otherwise 0.10.
 const evenings = `{"base_price":0.10,"windows":[{"name":"evening","from":"17:00","to":"21:00",`
   + `"days":["mon","tue","wed","thu","fri"],"price":0.40}]}`
 
@@ -75,7 +88,7 @@ test "staff add, replace and delete a calendar, which members can read" with sce
   with_server(() => {
     (ann, staff, path) = (sign_up("ann"), log_in("clerk"), "/tariffs/home/calendars/2027-01-01")
     expect ann.client.put(path, evenings).status() == 403
-    expect staff.put(path, `{"base_price":1,"windows":[]}`).status() == 200
+    expect staff.put(path, flat("1")).status() == 200
     expect staff.put(path, evenings).status() == 200
 
     listed = ann.client.get("/tariffs")
@@ -98,7 +111,7 @@ test "a calendar with an overlap, a stray second or a bad price is refused" with
       evenings.replace("0.40", "-0.40"),
       evenings.replace("0.40", "0.400001"),
     ] {
-      expect staff.put("/tariffs/home/calendars/2027-01-01", bad).status() == 400
+      expect put_calendar(staff, "home", "2027-01-01", bad).status() == 400
     }
   })
 }
@@ -112,7 +125,7 @@ test "staff find a member and put them on a tariff that exists" with scenarios {
 
     (path, home) = ("{ann.path}/tariffs/2027-01", `{"tariff":"home"}`)
     expect staff.put(path, home).status() == 409
-    _ = staff.put("/tariffs/home/calendars/2027-01-01", evenings)
+    _ = put_calendar(staff, "home", "2027-01-01", evenings)
     expect ann.client.put(path, home).status() == 403
     expect staff.put("/members/nobody/tariffs/2027-01", home).status() == 404
     expect staff.put(path, home).status() == 200
@@ -222,8 +235,8 @@ test "whatever fails, an acknowledged reading is kept, and a retry adds nothing"
 // Signs up a member who pays 0.40 on weekday evenings and otherwise 0.10, from January.
 fn enrolled(staff: TestClient, name: Str) -> Member {
   member = sign_up(name)
-  _ = staff.put("/tariffs/home/calendars/2027-01-01", evenings)
-  expect staff.put("{member.path}/tariffs/2027-01", `{"tariff":"home"}`).status() == 200
+  _ = put_calendar(staff, "home", "2027-01-01", evenings)
+  expect put_tariff(staff, member, "2027-01", "home").status() == 200
   member
 }
 
@@ -288,9 +301,9 @@ test "a new calendar or tariff changes prices only from its own date" with scena
   with_server(() => {
     staff = log_in("clerk")
     ann = enrolled(staff, "ann")
-    _ = staff.put("/tariffs/home/calendars/2027-01-31", `{"base_price":2,"windows":[]}`)
-    _ = staff.put("/tariffs/shop/calendars/2027-01-15", `{"base_price":5,"windows":[]}`)
-    _ = staff.put("{ann.path}/tariffs/2027-02", `{"tariff":"shop"}`)
+    _ = put_calendar(staff, "home", "2027-01-31", flat("2"))
+    _ = put_calendar(staff, "shop", "2027-01-15", flat("5"))
+    _ = put_tariff(staff, ann, "2027-02", "shop")
     times = [
       "2027-01-30T23:30:00Z", "2027-01-31T00:30:00Z", "2027-01-31T23:30:00Z",
       "2027-02-01T00:30:00Z",
@@ -313,11 +326,6 @@ test "the lowest of two values for one instant is billed, whichever came first" 
   })
 }
 
-fn put_flat_price(staff: TestClient, date: Str, price: Int) {
-  body = "\{\"base_price\":{price},\"windows\":[]}"
-  expect staff.put("/tariffs/home/calendars/{date}", body).status() == 200
-}
-
 // The readings for one kilowatt-hour on the morning of that date.
 fn one_kwh(day: Str) -> List<(Text, Watts)> {
   [("{day}T10:00:00Z", 1000), ("{day}T11:00:00Z", 1000)]
@@ -327,8 +335,8 @@ test "each of a month's changes of calendar takes effect" with scenarios {
   with_server(() => {
     staff = log_in("clerk")
     ann = enrolled(staff, "ann")
-    put_flat_price(staff, "2027-01-20", 30)
-    put_flat_price(staff, "2027-01-10", 2)
+    expect put_calendar(staff, "home", "2027-01-20", flat("30")).status() == 200
+    expect put_calendar(staff, "home", "2027-01-10", flat("2")).status() == 200
     meter = install(staff, ann)
     for day in ["2027-01-09", "2027-01-10", "2027-01-20"] {
       expect meter.post(one_kwh(day)).status() == 200
@@ -342,8 +350,8 @@ test "a month opens on the latest calendar, and not on last year's" with scenari
   with_server(() => {
     staff = log_in("clerk")
     ann = enrolled(staff, "ann")
-    put_flat_price(staff, "2026-01-01", 30)
-    put_flat_price(staff, "2027-01-20", 2)
+    expect put_calendar(staff, "home", "2026-01-01", flat("30")).status() == 200
+    expect put_calendar(staff, "home", "2027-01-20", flat("2")).status() == 200
     meter = install(staff, ann)
     for day in ["2027-01-04", "2027-02-04"] { expect meter.post(one_kwh(day)).status() == 200 }
     expect ann.amount("2027-01") == "0.10"
@@ -356,7 +364,7 @@ test "a month with no tariff or no calendar has no statement" with scenarios {
     staff = log_in("clerk")
     ann = enrolled(staff, "ann")
     expect ann.statement("2026-12").text_at("error") == "no_tariff"
-    _ = staff.put("{ann.path}/tariffs/2026-12", `{"tariff":"home"}`)
+    _ = put_tariff(staff, ann, "2026-12", "home")
     expect ann.statement("2026-12").text_at("error") == "no_calendar"
   })
 }
@@ -501,8 +509,8 @@ data OneDay { staff: TestClient, ann: Member, meter: Device }
 
 fn one_day() -> OneDay {
   (staff, ann) = (log_in("clerk"), sign_up("ann"))
-  _ = staff.put("/tariffs/flat/calendars/2025-12-01", `{"base_price":0.10,"windows":[]}`)
-  expect staff.put("{ann.path}/tariffs/2025-12", `{"tariff":"flat"}`).status() == 200
+  _ = put_calendar(staff, "flat", "2025-12-01", flat("0.10"))
+  expect put_tariff(staff, ann, "2025-12", "flat").status() == 200
   meter = install(staff, ann, "A", 900)
   expect meter.post(two_kw("2026-01-10T00:00:00Z", count: 97)).status() == 200
   OneDay { staff, ann, meter }
@@ -520,7 +528,7 @@ test "once a month's tariff is removed, the one before it applies" with scenario
   with_server(() => {
     OneDay { staff, ann, .. } = one_day()
     january = "{ann.path}/tariffs/2026-01"
-    _ = staff.put("/tariffs/dear/calendars/2025-12-01", `{"base_price":0.20,"windows":[]}`)
+    _ = put_calendar(staff, "dear", "2025-12-01", flat("0.20"))
     _ = staff.put(january, `{"tariff":"dear"}`)
     expect ann.client.delete(january).status() == 403
     expect ann.amount("2026-01") == "9.60"
@@ -1185,14 +1193,14 @@ test "no statement is closed while someone's energy or charge has no price" with
     expect idle.post([("2026-01-05T00:00:00Z", 0), ("2026-01-05T00:01:00Z", 0)]).status() == 200
 
     expect unpriced(close(staff, "2026-01")) == "bob 2026-01"
-    _ = staff.put("/tariffs/late/calendars/2026-01-02", evenings)
-    _ = staff.put("{bob.path}/tariffs/2026-01", `{"tariff":"late"}`)
+    _ = put_calendar(staff, "late", "2026-01-02", evenings)
+    _ = put_tariff(staff, bob, "2026-01", "late")
     expect unpriced(close(staff, "2026-01")) == "bob 2026-01"
     expect ann.statement("2026-01").json_at("closed") == "null"
 
-    _ = staff.put("{bob.path}/tariffs/2026-01", `{"tariff":"flat"}`)
+    _ = put_tariff(staff, bob, "2026-01", "flat")
     expect close(staff, "2026-01").status() == 201
-    _ = staff.put("{cy.path}/tariffs/2026-01", `{"tariff":"flat"}`)
+    _ = put_tariff(staff, cy, "2026-01", "flat")
     for member in [cy, sign_up("dee")] {
       for reply in [member.statement("2026-01"), member.download("2026-01")] {
         expect conflict(reply) == "not_issued"
@@ -1206,7 +1214,7 @@ test "whatever fails, a close freezes every statement or none" with scenarios {
   with_server(() => {
     OneDay { staff, ann, .. } = one_day()
     bob = sign_up("bob")
-    _ = staff.put("{bob.path}/tariffs/2026-01", `{"tariff":"flat"}`)
+    _ = put_tariff(staff, bob, "2026-01", "flat")
     retrying = staff.with_header("idempotency-key", "k")
     first = simulate(() => close(retrying, "2026-01"))
 
@@ -1251,7 +1259,7 @@ test "a new price and then an end are each corrected, counting earlier correctio
   with_server(() => {
     OneDay { staff, ann, meter } = one_day()
     close_all(staff, ["2026-01"])
-    _ = staff.put("/tariffs/flat/calendars/2025-12-01", `{"base_price":0.25,"windows":[]}`)
+    _ = put_calendar(staff, "flat", "2025-12-01", flat("0.25"))
     expect ann.corrections("2026-02") == ["2026-01 0 7.20"]
 
     close_all(staff, ["2026-02"])
@@ -1376,15 +1384,15 @@ test "a closed month that loses its tariff isn't corrected, and holds up the nex
     expect unpriced(close(staff, "2026-02")) == "ann 2026-01"
 
     // January now has no energy, but it has been billed.
-    _ = staff.put("{ann.path}/tariffs/2026-02", `{"tariff":"flat"}`)
+    _ = put_tariff(staff, ann, "2026-02", "flat")
     _ = end_service(staff, meter, "2026-01-01T00:00:00Z")
     expect ann.corrections("2026-02").is_empty()
     expect unpriced(close(staff, "2026-02")) == "ann 2026-01"
 
     // February has nothing but the refund, which needs a statement to go on.
-    _ = staff.put("{ann.path}/tariffs/2026-01", `{"tariff":"flat"}`)
-    _ = staff.put("/tariffs/late/calendars/2026-02-02", evenings)
-    _ = staff.put("{ann.path}/tariffs/2026-02", `{"tariff":"late"}`)
+    _ = put_tariff(staff, ann, "2026-01", "flat")
+    _ = put_calendar(staff, "late", "2026-02-02", evenings)
+    _ = put_tariff(staff, ann, "2026-02", "late")
     expect unpriced(close(staff, "2026-02")) == "ann 2026-02"
 
     // Once all of it has been refunded, she needs no tariff.
@@ -1406,7 +1414,7 @@ test "a month that was closed without a member's statement is billed as a correc
       == 200
     expect unpriced(close(staff, "2026-02")) == "cy 2026-01"
 
-    _ = staff.put("{cy.path}/tariffs/2026-01", `{"tariff":"flat"}`)
+    _ = put_tariff(staff, cy, "2026-01", "flat")
     expect conflict(cy.statement("2026-01")) == "not_issued"
     expect cy.corrections("2026-02") == ["2026-01 172800000000 4.80"]
   })
@@ -1441,14 +1449,14 @@ test "staff download every statement under one header, in order of name, open or
     expect rows_of(staff.get("/statements/2025-11/csv")) == anns[..1]
     expect unpriced(close(staff, "2026-01")) == "Bob 2026-01"
 
-    _ = staff.put("{bob.path}/tariffs/2026-01", `{"tariff":"flat"}`)
+    _ = put_tariff(staff, bob, "2026-01", "flat")
     open = staff.get(path)
     bobs = rows_of(bob.download("2026-01"))
     expect rows_of(open) == anns + bobs[1..]
     expect [anns, bobs].all(rows => rows[rows.size - 1].ends_with("|due|||||4.80|"))
 
     close_all(staff, ["2026-01"])
-    _ = staff.put("{cy.path}/tariffs/2026-01", `{"tariff":"flat"}`)
+    _ = put_tariff(staff, cy, "2026-01", "flat")
     expect meter.post(two_kw("2026-01-11T00:15:00Z", count: 96)).status() == 200
     expect staff.get(path).body == open.body
     expect rows_of(staff.get("/statements/2026-02/csv"))[1..]
@@ -1463,9 +1471,7 @@ test "a member who owes something that has no price gets one row in their place"
   with_server(() => {
     OneDay { staff, ann, .. } = one_day()
     (zoe, bob) = (sign_up("zoe"), sign_up("bob"))
-    for member in [zoe, bob] {
-      _ = staff.put("{member.path}/tariffs/2026-01", `{"tariff":"flat"}`)
-    }
+    for member in [zoe, bob] { _ = put_tariff(staff, member, "2026-01", "flat") }
 
     close_all(staff, ["2026-01"])
 
@@ -1481,8 +1487,8 @@ test "a member who owes something that has no price gets one row in their place"
     }
 
     if lacks_calendar {
-      _ = staff.put("/tariffs/late/calendars/2026-04-01", evenings)
-      _ = staff.put("{bob.path}/tariffs/2026-02", `{"tariff":"late"}`)
+      _ = put_calendar(staff, "late", "2026-04-01", evenings)
+      _ = put_tariff(staff, bob, "2026-02", "late")
     } else {
       _ = staff.delete("{bob.path}/tariffs/2026-01")
     }
@@ -1771,7 +1777,7 @@ test "what changes during a close is on its statement, or else is corrected on t
     (later, last) = ("2026-01-11T02:00:00Z", "2026-01-31T23:51:00Z")
     for at in [later, last] { expect meter.post(two_kw(at)).status() == 200 }
     _ = settle(staff, meter, day_ends, later, "1")
-    _ = staff.put("/tariffs/dear/calendars/2025-12-01", `{"base_price":0.20,"windows":[]}`)
+    _ = put_calendar(staff, "dear", "2025-12-01", flat("0.20"))
     spare = install(staff, ann, "B", 900)
 
     replies = simulate(only: [], () => tasks.map_index(2, i => {
@@ -1780,9 +1786,8 @@ test "what changes during a close is on its statement, or else is corrected on t
         :late_reading => expect meter.post(two_kw("2026-01-09T23:45:00Z")).status() == 200
         :next_reading => expect meter.post(two_kw("2026-02-01T00:00:00Z")).status() == 200
         :end => _ = end_service(staff, meter, "2026-01-10T12:00:00Z")
-        :price =>
-          _ = staff.put("/tariffs/flat/calendars/2026-01-01", `{"base_price":0.25,"windows":[]}`)
-        :tariff => _ = staff.put("{ann.path}/tariffs/2026-01", `{"tariff":"dear"}`)
+        :price => _ = put_calendar(staff, "flat", "2026-01-01", flat("0.25"))
+        :tariff => _ = put_tariff(staff, ann, "2026-01", "dear")
         :settlement => _ = settle(staff, meter, later, last, "2")
         :withdrawal => _ = withdraw(staff, meter, day_ends, later)
         :first_readings => expect spare.post(two_kw(day_ends, count: 2)).status() == 200
@@ -1854,7 +1859,7 @@ fn batch_with(count: Int) -> Text {
 test "a calendar of 200 windows is accepted when it's indented" with scenarios {
   with_server(() => {
     body = json.pretty(calendar_with(200, "weekday evening"), "    ")
-    expect log_in("clerk").put("/tariffs/home/calendars/2027-01-01", body).status() == 200
+    expect put_calendar(log_in("clerk"), "home", "2027-01-01", body).status() == 200
   })
 }
 
@@ -1918,7 +1923,7 @@ test "other members and meters can't tell what's in Ann's account" with scenario
       expect anns.post([("2027-01-04T11:00:00Z", 7000)]).status() == 200
       expect discard(staff, anns, to).status() == 204
       expect end_service(staff, anns, "2027-01-05T00:00:00Z").status() == 200
-      expect staff.put("{ann.path}/tariffs/2026-12", `{"tariff":"home"}`).status() == 200
+      expect put_tariff(staff, ann, "2026-12", "home").status() == 200
       staff.post("{ann.path}/meters", `{"label":"barn"}`)
     })
 
@@ -2231,8 +2236,8 @@ fn figures_at(shown: Reply, path: Str) -> Text {
 // Adds a member and a tariff of this name, whose rows lie next to Ann's in every table.
 fn add_neighbor(staff: TestClient, name: Str, edit rng: Rng) {
   neighbor = sign_up(name)
-  expect staff.put("/tariffs/{name}/calendars/2026-10-01", evenings).status() == 200
-  expect staff.put("{neighbor.path}/tariffs/2026-10", "\{\"tariff\":\"{name}\"}").status() == 200
+  expect put_calendar(staff, name, "2026-10-01", evenings).status() == 200
+  expect put_tariff(staff, neighbor, "2026-10", name).status() == 200
   expect install(staff, neighbor).post(as_readings(draw_reports(edit rng))).status() == 200
 }
 
@@ -2262,8 +2267,8 @@ fn Household.close(edit self, staff: TestClient, month: Month, edit rng: Rng) {
     lacking = @books.unpriced(month) else break
     expect unpriced(close(staff, month.text)) == "ann {lacking.text}"
     calendar = draw_calendar(edit rng)
-    _ = staff.put("/tariffs/home/calendars/{lacking.text}-01", calendar_json(calendar))
-    _ = staff.put("{@member.path}/tariffs/{lacking.text}", `{"tariff":"home"}`)
+    _ = put_calendar(staff, "home", "{lacking.text}-01", calendar_json(calendar))
+    _ = put_tariff(staff, @member, lacking.text, "home")
     @books.calendars[("home", lacking.first_day)] = calendar
     @books.enrollments[lacking.first_day] = "home"
   }
