@@ -1,5 +1,4 @@
 // These tests run the real server on a simulated network, disk and clock. It starts on 2027-03-01.
-import csv
 import json
 import random { Rng }
 import sim
@@ -10,6 +9,12 @@ import server/request_search
 import server/scenarios { Reply, TestClient, anonymous, as_user, kill, power_loss, start, wait }
 import server/two_worlds
 import ./model { Books, Month }
+import ./scenes/steps {
+  Device, Member, OneDay, Watts, change_password, clock_at, close, close_all, conflict, day_ends,
+  decimal, discard, end_service, enrolled, evenings, figures_at, five_past, flat, install, log_in,
+  next_second, noon, one_day, one_kwh, put_calendar, put_tariff, rows_of, settle, sign_up, silent,
+  staff_list, statuses_of, try_login, two_kw, unpriced, weekdays, with_new_key, withdraw,
+}
 
 fn with_server(scenario: fn()) { in_zone("UTC", scenario) }
 
@@ -19,20 +24,6 @@ fn in_zone(name: Str, scenario: fn()) {
     settings: ["TIME_ZONE={name}", "STAFF_NAME=clerk", "STAFF_PASSWORD=clerk password"],
     scenario,
   )
-}
-
-// A member who is signed in, and the path that their routes begin with.
-data Member { client: TestClient, path: Text }
-
-fn sign_up(name: Str) -> Member {
-  joined = anonymous().post("/join", "name={name}&password={name}+password", :form)
-  Member { client: as_user(name).with_login(joined), path: "/members/{joined.text_at("id")}" }
-}
-
-fn log_in(name: Str) -> TestClient { as_user(name).with_login(try_login(name, "{name} password")) }
-
-fn try_login(name: Str, password: Str) -> Reply {
-  anonymous().post("/login", json.object().put("name", name).put("password", password).finish())
 }
 
 test "staff register a meter once for each idempotency key, even across a crash" with scenarios {
@@ -67,22 +58,6 @@ test "a member's twenty-first meter is refused, even if several come at once" wi
     expect ann.client.get("{ann.path}/meters").int_at("meters.size") == 20
   })
 }
-
-fn put_calendar(client: TestClient, tariff: Str, starts: Str, calendar: Str) -> Reply {
-  client.put("/tariffs/{tariff}/calendars/{starts}", calendar)
-}
-
-// Puts the member on a tariff from that month.
-fn put_tariff(client: TestClient, member: Member, month: Str, tariff: Str) -> Reply {
-  client.put("{member.path}/tariffs/{month}", json.object().put("tariff", tariff).finish())
-}
-
-// A calendar that has one price at all times.
-fn flat(price: Str) -> Text { "\{\"base_price\":{price},\"windows\":[]}" }
-
-// A calendar that costs 0.40 on weekday evenings, and otherwise 0.10.
-const evenings = `{"base_price":0.10,"windows":[{"name":"evening","from":"17:00","to":"21:00",`
-  + `"days":["mon","tue","wed","thu","fri"],"price":0.40}]}`
 
 test "staff add, replace and delete a calendar, which members can read" with scenarios {
   with_server(() => {
@@ -132,38 +107,6 @@ test "staff find a member and put them on a tariff that exists" with scenarios {
     expect ann.client.get("{ann.path}/tariffs").body
       == `{"tariffs":[{"starts":"2027-01","tariff":"home"}]}`
   })
-}
-
-// A meter that has a key, and the path that its routes begin with.
-data Device { client: TestClient, path: Text }
-
-fn Device.id(self) -> Str { @path.trim_prefix("/meters/") }
-
-fn with_new_key(staff: TestClient, path: Str) -> Device {
-  key = staff.post("{path}/key", `{"password":"clerk password"}`).text_at("key")
-  Device { client: as_user("meter").with_header("authorization", "Bearer {key}"), path }
-}
-
-fn install(
-  staff: TestClient,
-  member: Member,
-  label: Str = "house",
-  gap_limit: Int = 3600,
-) -> Device {
-  body = json.object().put("label", label).put("gap_limit_seconds", gap_limit).finish()
-  with_new_key(staff, "/meters/{staff.post("{member.path}/meters", body).text_at("id")}")
-}
-
-// It's wider than the server's type, so that a scene can send a power that's refused.
-type Watts = Decimal(3)
-
-// Posts a batch of readings, each a time and a power.
-fn Device.post(self, readings: [(Text, Watts)]) -> Reply {
-  items = readings.map(((at, watts)) => {
-    json.object().put("at", at).raw("watts", watts.text().without_trailing_zeros()).finish_raw()
-  })
-
-  @client.post("/readings", json.object().put("readings", items).finish())
 }
 
 test "readings are listed in order of time, with the lowest of any that conflict" with scenarios {
@@ -231,18 +174,6 @@ test "whatever fails, an acknowledged reading is kept, and a retry adds nothing"
     expect ann.client.get("{meter.path}/readings").int_at("readings.size") == 3
   })
 }
-
-// Signs up a member who pays 0.40 on weekday evenings and otherwise 0.10, from January.
-fn enrolled(staff: TestClient, name: Str) -> Member {
-  member = sign_up(name)
-  _ = put_calendar(staff, "home", "2027-01-01", evenings)
-  expect put_tariff(staff, member, "2027-01", "home").status() == 200
-  member
-}
-
-fn Member.statement(self, month: Str) -> Reply { @client.get("{@path}/statements/{month}") }
-
-fn Member.download(self, month: Str) -> Reply { @client.get("{@path}/statements/{month}/csv") }
 
 test "an interval that spans the evening price change is charged partly at each rate"
     with scenarios {
@@ -326,11 +257,6 @@ test "the lowest of two values for one instant is billed, whichever came first" 
   })
 }
 
-// The readings for one kilowatt-hour on the morning of that date.
-fn one_kwh(day: Str) -> List<(Text, Watts)> {
-  [("{day}T10:00:00Z", 1000), ("{day}T11:00:00Z", 1000)]
-}
-
 test "each of a month's changes of calendar takes effect" with scenarios {
   with_server(() => {
     staff = log_in("clerk")
@@ -391,23 +317,6 @@ test "readings that are shuffled, repeated and sent at once give the same bill a
     }
   })
 }
-
-// `amount` goes into the JSON as it's written, and is left out if it's none.
-fn settle(
-  client: TestClient,
-  meter: Device,
-  from: Str,
-  to: Str,
-  amount: Str? = none,
-  note: Str = "agreed",
-) -> Reply {
-  var body = json.object().put("from", from).put("to", to).put("note", note)
-  if amount is some(number) { body = body.raw("amount", number) }
-  client.post("{meter.path}/settlements", body.finish())
-}
-
-// The status of each of these entries from `Member.gaps`.
-fn statuses_of(gaps: [Text]) -> List<Text> { gaps.map(gap => copy gap.cut(' ').0) }
 
 test "a gap is shown to the member, and stays unbilled once staff settle it" with scenarios {
   with_server(() => {
@@ -470,11 +379,6 @@ test "when two of the staff settle a gap at once, only one succeeds" with scenar
   })
 }
 
-fn rows_of(download: Reply) -> List<Text> {
-  expect download.header("content-type") == "text/csv; charset=utf-8"
-  csv.rows(download.body.trim_prefix("\u{feff}"), ',').map(cells => cells.join("|"))
-}
-
 test "statements and gaps download as CSV, in which no cell runs as a formula" with scenarios {
   with_server(() => {
     staff = log_in("clerk")
@@ -503,27 +407,6 @@ test "statements and gaps download as CSV, in which no cell runs as a formula" w
   })
 }
 
-// Ann pays 0.10 from December 2025. Her meter has a limit of 900 seconds, and has read 2,000 W all
-// through 10 January 2026, and nothing since.
-data OneDay { staff: TestClient, ann: Member, meter: Device }
-
-fn one_day() -> OneDay {
-  (staff, ann) = (log_in("clerk"), sign_up("ann"))
-  _ = put_calendar(staff, "flat", "2025-12-01", flat("0.10"))
-  expect put_tariff(staff, ann, "2025-12", "flat").status() == 200
-  meter = install(staff, ann, "A", 900)
-  expect meter.post(two_kw("2026-01-10T00:00:00Z", count: 97)).status() == 200
-  OneDay { staff, ann, meter }
-}
-
-// Readings of 2,000 W, a quarter of an hour apart.
-fn two_kw(from: Str, count: Int = 1) -> List<(Text, Watts)> {
-  first = time.parse(from) else panic("it's a time")
-  List.filled_by(count, i => ("{first + 15m * i}", 2000))
-}
-
-fn Member.amount(self, month: Str) -> Text { @statement(month).json_at("total.amount") }
-
 test "once a month's tariff is removed, the one before it applies" with scenarios {
   with_server(() => {
     OneDay { staff, ann, .. } = one_day()
@@ -540,16 +423,6 @@ test "once a month's tariff is removed, the one before it applies" with scenario
     expect staff.delete("{ann.path}/tariffs/2025-12").status() == 204
     expect ann.statement("2026-01").status() == 409
   })
-}
-
-fn change_password(client: TestClient, current: Str, new: Str) -> Reply {
-  client.post("/password", json.object().put("password", current).put("new_password", new).finish())
-}
-
-// Sets the same password again, which shows the tests that find routes by themselves how it's done.
-fn Member.after_password_change(self, name: Str) -> Member {
-  changed = change_password(@client, "{name} password", "{name} password")
-  Member { ..self, client: as_user(name).with_login(changed) }
 }
 
 test "a new password ends all of that person's sessions, and no meter's key" with scenarios {
@@ -792,35 +665,6 @@ test "whatever fails as it starts, the server never serves a leaver as staff" wi
   })
 }
 
-// Waits for a second to begin, and returns it. The next few requests are made during that second.
-fn next_second() -> Moment {
-  next = Moment.from_seconds(Clock.now().seconds() + 1)
-  wait(next - Clock.now() + 1ms)  // A wait is rounded down to a millisecond.
-  next
-}
-
-// What a statement has as unbilled, with an item such as "A: 1 for 900 s" for each meter.
-fn Member.unbilled(self, month: Str) -> List<Text> {
-  shown = @statement(month)
-  List.filled_by(shown.int_at("unbilled.size"), i => {
-    (gaps, seconds) = (shown.int_at("unbilled.{i}.gaps"), shown.int_at("unbilled.{i}.seconds"))
-    "{shown.text_at("unbilled.{i}.label")}: {gaps} for {seconds} s"
-  })
-}
-
-// A meter's gap list, with each entry's status, start and length.
-fn Member.gaps(self, meter: Device, month: Str) -> List<Text> {
-  shown = @client.get("{meter.path}/gaps/{month}")
-  List.filled_by(shown.int_at("gaps.size"), i => {
-    ["status", "from", "seconds"].map(name => shown.text_at("gaps.{i}.{name}")).join(" ")
-  })
-}
-
-// How `Member.gaps` shows a silence.
-fn silent(from: Str, now: Moment) -> Text {
-  "silent {from} {(now - (time.parse(from) else panic("it's a time"))).seconds()}"
-}
-
 test "a silent meter is shown in each month from its last reading until now" with scenarios {
   with_server(() => {
     OneDay { staff, ann, meter } = one_day()
@@ -873,10 +717,6 @@ test "a meter is silent only once more than its limit has passed" with scenarios
     expect meter.post(two_kw("{now + 4m}")).status() == 200
     expect statuses_of(ann.gaps(meter, "2027-03")) == ["open", "open"]
   })
-}
-
-fn end_service(client: TestClient, meter: Device, at: Str) -> Reply {
-  client.put("{meter.path}/end", json.object().put("at", at).finish())
 }
 
 test "staff set, move and remove a meter's end, which its member can see" with scenarios {
@@ -1011,9 +851,6 @@ test "a gap that's settled as its end is moved is never left looking settled" wi
   })
 }
 
-// The last of the readings that `one_day` posts.
-const day_ends = "2026-01-11T00:00:00Z"
-
 test "a settlement's amount is whole cents up to a million, and is shown with it" with scenarios {
   amount = each("0.00", "12.50", "1000000.00")
   with_server(() => {
@@ -1031,8 +868,6 @@ test "a settlement's amount is whole cents up to a million, and is shown with it
       == ["{meter.id()}|A|{day_ends}|{to}|1814400|settled|agreed|{amount}"]
   })
 }
-
-fn Member.due(self, month: Str) -> Text { @statement(month).json_at("due") }
 
 test "a settled gap is charged in the month of its last second, and is still shown" with scenarios {
   (to, charged, other, dues) = each(
@@ -1080,11 +915,6 @@ test "charges are in order of time and then meter, and leave out what's waived o
   })
 }
 
-fn withdraw(client: TestClient, meter: Device, from: Str, to: Str) -> Reply {
-  body = json.object().put("from", from).put("to", to)
-  client.post("{meter.path}/settlements/withdraw", body.finish())
-}
-
 test "staff withdraw a settlement, whether or not it's superseded" with scenarios {
   with_server(() => {
     OneDay { staff, ann, meter } = one_day()
@@ -1106,20 +936,6 @@ test "staff withdraw a settlement, whether or not it's superseded" with scenario
     expect staff_list(staff, "2026-01") == ["0 0 1 []"]
     expect withdraw(staff, meter, day_ends, to).status() == 404
   })
-}
-
-fn close(client: TestClient, month: Str) -> Reply { client.post("/months/{month}/close", "") }
-
-// The code of a refusal that gets 409.
-fn conflict(reply: Reply) -> Text {
-  expect reply.status() == 409
-  reply.text_at("error")
-}
-
-// The member and the month that a refusal to close names.
-fn unpriced(reply: Reply) -> Text {
-  expect conflict(reply) == "unpriced"
-  "{reply.text_at("member")} {reply.text_at("month")}"
 }
 
 test "a closed statement stays the same, byte for byte, while its gap list stays live"
@@ -1228,19 +1044,6 @@ test "whatever fails, a close freezes every statement or none" with scenarios {
   })
 }
 
-fn close_all(staff: TestClient, months: [Str]) {
-  for month in months { expect close(staff, month).status() == 201 }
-}
-
-// A statement's corrections, each as its month, its milliwatt-seconds and its amount.
-fn Member.corrections(self, month: Str) -> List<Text> {
-  shown = @statement(month)
-  List.filled_by(shown.int_at("corrections.size"), i => {
-    numbers = ["milliwatt_seconds", "amount"].map(name => shown.json_at("corrections.{i}.{name}"))
-    "{shown.text_at("corrections.{i}.month")} {numbers.join(" ")}"
-  })
-}
-
 test "late readings are billed once, on the statement after the last closed one" with scenarios {
   with_server(() => {
     OneDay { staff, ann, meter } = one_day()
@@ -1292,16 +1095,6 @@ test "when readings fill a gap that was charged for, the charge is refunded" wit
     expect staff_list(staff, "2026-01") == ["0 0 1 []"]
     expect ann.corrections("2026-02") == ["2026-01 14400000000 -0.60"]
     expect withdraw(staff, meter, day_ends, to).status() == 404
-  })
-}
-
-// Each meter on the staff's list, as its counts of open, superseded and silent gaps, and then its
-// closed months.
-fn staff_list(staff: TestClient, month: Str) -> List<Text> {
-  shown = staff.get("/gaps/{month}")
-  List.filled_by(shown.int_at("meters.size"), i => {
-    names = ["open", "superseded", "silent", "closed_months"]
-    names.map(name => shown.json_at("meters.{i}.{name}")).join(" ")
   })
 }
 
@@ -1517,14 +1310,6 @@ test "a closed month's download has no row for energy that came after it closed"
     expect staff.get("/statements/2026-01/csv").body == closed.body
   })
 }
-
-fn discard(client: TestClient, meter: Device, at: Str) -> Reply {
-  client.post("{meter.path}/readings/discard", json.object().put("at", at).finish())
-}
-
-// One of the readings that `one_day` posts, and a time between that one and the next.
-const noon = "2026-01-10T12:00:00Z"
-const five_past = "2026-01-10T12:05:00Z"
 
 test "discarding a spike puts the bill back as it was, even after a restart" with scenarios {
   with_server(() => {
@@ -1804,10 +1589,6 @@ test "what changes during a close is on its statement, or else is corrected on t
   })
 }
 
-fn Member.cents_due(self, month: Str) -> Int {
-  @due(month).replace(".", "").to_int() else panic("it's a number")
-}
-
 test "when several closes come at once, each month closes once and in order" with scenarios {
   with_server(() => {
     OneDay { staff, ann, meter } = one_day()
@@ -1941,23 +1722,12 @@ test "other members and meters can't tell what's in Ann's account" with scenario
 // The model's days on which calendars start and readings gather. They're at the ends of both
 // months, and around the night on which the clocks go back.
 const busy_days = [-1, 0, 1, 24, 25, 30, 31, 32, 60, 61]
-const weekdays = ["mon", "tue", "wed", "thu", "fri", "sat", "sun"]
 
 fn pick<T: Copy>(edit rng: Rng, items: [T]) -> T { items[rng.below(items.size)] }
 
 fn date_of(day: Int) -> time.Date { time.date(model.moment(model.midnight(day) + 12 * 3600)) }
 
 fn timestamp(at: Int) -> Text { "{time.Timestamp.of(model.moment(at))}" }
-
-fn clock_at(minute: Int) -> Text {
-  "{(minute / 60 % 24).zero_pad(2)}:{(minute % 60).zero_pad(2)}"
-}
-
-// Writes a count of small units, such as cents, as a number with that many decimals.
-fn decimal(units: Int, places: Int) -> Text {
-  if units < 0 { return "-{decimal(-units, places)}" }
-  "{units / 10.pow(places)}.{(units % 10.pow(places)).zero_pad(places)}"
-}
 
 // Its windows lie between 22:00 and 04:00, where the readings are. Names and prices often repeat.
 fn draw_calendar(edit rng: Rng) -> model.Calendar {
@@ -2227,10 +1997,6 @@ fn Household.expect_statement(self, month: Month) {
 fn figures(lines: [model.Line]) -> Text {
   kwh = decimal(lines.sum(line => line.millionths_of_kwh()), 6)
   "{lines.sum(line => line.energy)}|{kwh}|{decimal(lines.sum(line => line.cents()), 2)}"
-}
-
-fn figures_at(shown: Reply, path: Str) -> Text {
-  ["milliwatt_seconds", "kwh", "amount"].map(name => shown.json_at("{path}.{name}")).join("|")
 }
 
 // Adds a member and a tariff of this name, whose rows lie next to Ann's in every table.
