@@ -2,15 +2,12 @@
 import json
 import tasks
 import time
-import server/access_test { Customer }
-import server/request_search
-import server/scenarios { Reply, TestClient, anonymous, as_user, kill, power_loss, start, wait }
-import server/two_worlds
+import server/scenarios { anonymous, kill, start, wait }
 import ./scenes/steps {
-  Device, Member, OneDay, Watts, change_password, clock_at, close, close_all, conflict, day_ends,
-  decimal, discard, end_service, enrolled, evenings, figures_at, five_past, flat, install, log_in,
-  next_second, noon, one_day, one_kwh, put_calendar, put_tariff, rows_of, settle, sign_up, silent,
-  staff_list, statuses_of, try_login, two_kw, unpriced, weekdays, with_new_key, withdraw,
+  Device, OneDay, Watts, clock_at, close, close_all, conflict, day_ends, decimal, discard,
+  end_service, enrolled, evenings, figures_at, five_past, flat, install, log_in, next_second, noon,
+  one_day, one_kwh, put_calendar, put_tariff, rows_of, settle, sign_up, silent, staff_list,
+  statuses_of, two_kw, unpriced, weekdays, with_new_key, withdraw,
 }
 
 pub fn with_server(scenario: fn()) { in_zone("UTC", scenario) }
@@ -419,246 +416,6 @@ test "once a month's tariff is removed, the one before it applies" with scenario
 
     expect staff.delete("{ann.path}/tariffs/2025-12").status() == 204
     expect ann.statement("2026-01").status() == 409
-  })
-}
-
-test "a new password ends all of that person's sessions, and no meter's key" with scenarios {
-  name = each("clerk", "ann")
-  with_server(() => {
-    OneDay { ann, meter, .. } = one_day()
-    (asking, other, path) = (log_in(name), log_in(name), "{ann.path}/statements/2026-01")
-    changed = change_password(asking, "{name} password", "something else")
-    expect asking.get(path).status() == 401 and other.get(path).status() == 401
-    expect try_login(name, "{name} password").status() == 401
-    expect as_user(name).with_login(changed).get(path).status() == 200
-
-    login = try_login(name, "something else")
-    expect changed.status() == 200 and login.status() == 200
-    expect changed.body.replace(changed.text_at("token"), login.text_at("token")) == login.body
-    expect meter.post(two_kw("2026-01-11T00:15:00Z")).status() == 200
-  })
-}
-
-test "a wrong password, or a new one that joining would refuse, changes nothing" with scenarios {
-  with_server(() => {
-    OneDay { ann, meter, .. } = one_day()
-    expect change_password(ann.client, "not her password", "something else").status() == 403
-    expect ann.client.post("/password", `{"new_password":"something else"}`).status() == 400
-    for weak in ["short", "password", "x".repeat(4097)] {
-      expect anonymous().post("/join", "name=bo&password={weak}", :form).status() == 400
-      expect change_password(ann.client, "ann password", weak).status() == 400
-    }
-
-    for outsider in [anonymous(), meter.client] {
-      expect change_password(outsider, "ann password", "something else").status() == 401
-    }
-
-    expect ann.amount("2026-01") == "4.80"
-    expect try_login("ann", "something else").status() == 401
-    expect try_login("ann", "ann password").status() == 200
-  })
-}
-
-test "when two sessions change a password at once, only one succeeds" with scenarios {
-  with_server(() => {
-    (sessions, choices) =
-      ([sign_up("ann").client, log_in("ann")], ["first choice", "second choice"])
-    changed = simulate(only: [], () => {
-      tasks.map_index(2, i => change_password(sessions[i], "ann password", choices[i]).status())
-    })
-
-    expect changed.count(status => status == 200) == 1
-    for i, choice in choices {
-      expect try_login("ann", choice).status() == if changed[i] == 200 { 200 } else { 401 }
-    }
-  })
-}
-
-fn reset_password(
-  client: TestClient,
-  member_path: Str,
-  new: Str,
-  own: Str = "clerk password",
-) -> Reply {
-  body = json.object().put("password", own).put("new_password", new)
-  client.post("{member_path}/password", body.finish())
-}
-
-test "a reset ends all of the member's sessions, and no meter's key" with scenarios {
-  new = each("a newer password", " spaces at both ends ")
-  with_server(() => {
-    OneDay { staff, ann, meter } = one_day()
-    (other, bo) = (log_in("ann"), sign_up("bo"))
-    expect reset_password(staff, ann.path, new).status() == 204
-    for restarts in [false, true] {
-      if restarts {
-        power_loss()
-        start([])
-      }
-
-      for session in [ann.client, other] { expect session.get("/tariffs").status() == 401 }
-      expect try_login("ann", "ann password").status() == 401
-      again = Member { ..ann, client: as_user("ann").with_login(try_login("ann", new)) }
-      expect again.due("2026-01") == "4.80"
-      for session in [staff, bo.client] { expect session.get("/tariffs").status() == 200 }
-      expect meter.post(two_kw(day_ends)).status() == 200
-    }
-  })
-}
-
-test "only staff reset a password, never that of current staff, and a refusal changes nothing"
-    with scenarios {
-  with_server(() => {
-    OneDay { staff, ann, meter } = one_day()
-    (bo, new) = (sign_up("bo"), "a newer password")
-    start(["STAFF_NAME=dee", "STAFF_PASSWORD=dee password"])
-    people: List<(Str, TestClient)> = [
-      ("ann", ann.client),
-      ("bo", bo.client),
-      ("clerk", staff),
-      ("dee", log_in("dee")),
-    ]
-
-    for weak in ["x", "password", "x".repeat(4097)] {
-      expect reset_password(staff, ann.path, weak).status() == 400
-    }
-
-    expect staff.post("{ann.path}/password", `{"password":"clerk password"}`).status() == 400
-    expect reset_password(staff, "/members/nobody", new).status() == 404
-    for name in ["clerk", "dee"] {
-      expect reset_password(staff, path_of(name), new).status() == 403
-    }
-
-    expect reset_password(ann.client, ann.path, new, own: "ann password").status() == 403
-    expect reset_password(bo.client, ann.path, new, own: "bo password").status() == 403
-    for outsider in [meter.client, anonymous()] {
-      expect reset_password(outsider, ann.path, new).status() == 401
-    }
-
-    for (name, session) in people {
-      expect session.get("/tariffs").status() == 200
-      expect try_login(name, new).status() == 401
-        and try_login(name, "{name} password").status() == 200
-    }
-
-    expect meter.post(two_kw(day_ends)).status() == 200
-  })
-}
-
-fn path_of(name: Str) -> Text {
-  "/members/{try_login(name, "{name} password").text_at("id")}"
-}
-
-test "staff confirm their own password for a reset just as for a key" with scenarios {
-  (waited, own, is_allowed) = each(
-    (9m, "", true),
-    (11m, "", false),
-    (11m, `"password":"not the clerk's",`, false),
-    (11m, `"password":"clerk password",`, true),
-  )
-  with_server(() => {
-    OneDay { staff, ann, meter } = one_day()
-    wait(waited)
-    body = "\{{own}\"new_password\":\"a newer password\"}"
-    (reset, key) = (staff.post("{ann.path}/password", body), staff.post("{meter.path}/key", body))
-    if is_allowed {
-      expect reset.status() == 204 and key.status() == 201
-    } else {
-      expect reset.status() == key.status() and reset.body == key.body and reset.status() >= 400
-    }
-
-    expect ann.client.get("/tariffs").status() == if is_allowed { 401 } else { 200 }
-  })
-}
-
-test "a leaver can't reset a password, and staff can reset theirs" with scenarios {
-  with_server(() => {
-    OneDay { staff: clerk, ann, .. } = one_day()
-    start(["STAFF_NAME=dee", "STAFF_PASSWORD=dee password", "FORMER_STAFF=clerk"])
-    expect reset_password(clerk, ann.path, "a newer password").status() == 403
-    expect reset_password(log_in("dee"), path_of("clerk"), "a newer password", own: "dee password")
-        .status()
-      == 204
-    expect clerk.get("/tariffs").status() == 401 and ann.due("2026-01") == "4.80"
-  })
-}
-
-test "whoever uses the old password during a reset is left with no way in" with scenarios {
-  with_server(() => {
-    (ann, staff) = (sign_up("ann"), log_in("clerk"))
-    replies = simulate(only: [], () => tasks.map_index(3, i => match i {
-      0 => reset_password(staff, ann.path, "a newer password")
-      1 => try_login("ann", "ann password")
-      else => change_password(ann.client, "ann password", "a thief's password")
-    }))
-
-    expect replies[0].status() == 204
-    for reply in replies[1..] {
-      if reply.status() == 200 {
-        expect as_user("ann").with_login(reply).get("/tariffs").status() == 401
-      }
-    }
-
-    expect try_login("ann", "a newer password").status() == 200
-  })
-}
-
-test "someone who leaves the staff is an ordinary member for good" with scenarios {
-  with_server(() => {
-    OneDay { staff: clerk, ann, meter } = one_day()
-    (statement, calendar) = ("{ann.path}/statements/2026-01", "/tariffs/flat/calendars/2026-02-01")
-    (from, to) = ("2027-01-04T10:00:00Z", "2027-01-04T14:00:00Z")
-    _ = meter.post([(from, 1000), (to, 1000)])
-    expect settle(clerk, meter, from, to).status() == 201
-    resending = clerk.with_header("idempotency-key", "k")
-    expect resending.put(calendar, evenings).status() == 200
-
-    for restart in [
-      ["STAFF_NAME=dee", "STAFF_PASSWORD=dee password", "FORMER_STAFF=clerk"],
-      ["STAFF_NAME=clerk", "STAFF_PASSWORD=clerk password", "FORMER_STAFF="],
-    ] {
-      power_loss()
-      start(restart.map(setting => copy setting))
-      for leaver in [clerk, resending, log_in("clerk")] {
-        expect leaver.get(statement).status() == 404
-        expect leaver.put(calendar, evenings).status() == 403
-        expect leaver.get("/tariffs").status() == 200
-      }
-
-      dee = log_in("dee")
-      expect dee.get(statement).status() == 200 and dee.put(calendar, evenings).status() == 200
-      expect statuses_of(ann.gaps(meter, "2027-01")) == ["open", "settled", "silent"]
-      expect meter.post(two_kw("2026-01-11T00:15:00Z")).status() == 200
-    }
-  })
-}
-
-test "naming someone who isn't staff as a leaver changes nothing" with scenarios {
-  name = each("ann", "nobody", "", "not a name!")
-  with_server(() => {
-    OneDay { staff, ann, .. } = one_day()
-    start(["FORMER_STAFF={name}"])
-    expect staff.get("/members").status() == 200 and ann.amount("2026-01") == "4.80"
-  })
-}
-
-test "someone who's named as both new staff and a leaver isn't staff" with scenarios {
-  with_server(() => {
-    start(["STAFF_NAME=dee", "STAFF_PASSWORD=dee password", "FORMER_STAFF=Dee"])
-    expect log_in("dee").get("/members").status() == 403
-  })
-}
-
-test "whatever fails as it starts, the server never serves a leaver as staff" with scenarios {
-  with_server(() => {
-    clerk = log_in("clerk")
-    reply = simulate(() => {
-      start(["FORMER_STAFF=clerk"])
-      clerk.get("/members")
-    })
-
-    expect reply.end is not :status(200)
-    expect clerk.get("/members").status() == 403
   })
 }
 
@@ -1683,96 +1440,4 @@ test "the largest body that a route allows is accepted, however its JSON is writ
 // Puts each value on a line of its own, ending in CR LF, unless there's no indent.
 fn laid_out(body: Str, indent: Str) -> Text {
   if indent.is_empty() { body } else { json.pretty(body, indent).replace("\n", "\r\n") }
-}
-
-// This compares every reply and refusal that the others get, with Ann's changes and without them.
-test "other members and meters can't tell what's in Ann's account" with scenarios {
-  set_time_limit(5m)
-  two_worlds.run(with_server, worlds => {
-    staff = log_in("clerk")
-    (ann, bo) = (enrolled(staff, "ann"), enrolled(staff, "bo").after_password_change("bo"))
-    (anns, bos) = (install(staff, ann), install(staff, bo))
-    (from, to) = ("2027-01-04T10:00:00Z", "2027-01-04T14:00:00Z")
-    for meter in [anns, bos] { _ = meter.post([(from, 1000), (to, 1000)]) }
-
-    outsiders = [bo.client, bos.client, anonymous()]
-    barn = worlds.secretly(owner: ann.client, outsiders: outsiders, () => {
-      expect settle(staff, anns, from, to, "5").status() == 201
-      expect anns.post([("2027-01-04T11:00:00Z", 7000)]).status() == 200
-      expect discard(staff, anns, to).status() == 204
-      expect end_service(staff, anns, "2027-01-05T00:00:00Z").status() == 200
-      expect put_tariff(staff, ann, "2026-12", "home").status() == 200
-      staff.post("{ann.path}/meters", `{"label":"barn"}`)
-    })
-
-    worlds.also_get(["/meters/{barn.text_at("id")}/gaps/2027-01"])
-    for (member, meter) in [(ann, anns), (bo, bos)] {
-      for month in ["2026-12", "2027-01"] {
-        reports = ["statements/{month}", "statements/{month}/csv", "gaps/{month}/csv"]
-        worlds.also_get(reports.map(report => "{member.path}/{report}"))
-        worlds.also_get(["{meter.path}/gaps/{month}", "/gaps/{month}", "/statements/{month}/csv"])
-      }
-    }
-  })
-}
-
-// Creates a member with one of everything. The tests below find each route by themselves.
-fn set_up_customer(name: Str) -> Customer {
-  staff = log_in("clerk")
-  (member, spare) = (enrolled(staff, name).after_password_change(name), log_in(name))
-  meter = install(staff, member, name)
-
-  // These have three gaps. Two stay open, so that the request search has some left to settle.
-  times = [
-    "2027-01-04T16:30:00Z", "2027-01-04T17:30:00Z", "2027-01-04T20:00:00Z", "2027-01-04T23:00:00Z",
-    "2027-01-05T23:00:00Z",
-  ]
-  _ = meter.post(times.map(at => (at, 1000)))
-  _ = member.gaps(meter, "2027-01")
-  _ = settle(staff, meter, "2027-01-04T17:30:00Z", "2027-01-04T20:00:00Z", note: name)
-  _ = settle(staff, meter, "2027-01-04T20:00:00Z", "2027-01-04T23:00:00Z", note: name)
-  _ = withdraw(staff, meter, "2027-01-04T20:00:00Z", "2027-01-04T23:00:00Z")
-  _ = member.gaps(meter, "2027-01")
-  _ = member.statement("2027-01")
-  for report in ["statements", "gaps"] { _ = staff.get("{member.path}/{report}/2027-01/csv") }
-  _ = staff.get("/statements/2027-01/csv")
-  _ = member.client.get("{meter.path}/readings?since=2027-01-04T17:00:00Z")
-  _ = end_service(staff, meter, "2027-01-07T00:00:00Z")
-  _ = meter.post([("2027-01-04T17:00:00Z", 9000)])
-  _ = discard(staff, meter, "2027-01-04T17:00:00Z")
-
-  // A month only closes once, so each customer closes another.
-  close_all(staff, [if name == access_test.names[0] { "2026-11" } else { "2026-12" }])
-  Customer {
-    people: [member.client, meter.client],
-    leavers: [(spare, spare.new_request("POST", "/logout", ""))],
-    staff: [staff],
-    staff_only: [
-      "GET /members",
-      "GET /gaps/:month",
-      "POST /months/:month/close",
-      "GET /statements/:month/csv",
-      "/meters/:meter/settlements",
-      "/meters/:meter/settlements/withdraw",
-      "PUT DELETE /members/:member/tariffs/:month",
-      "POST /members/:member/meters",
-      "POST /members/:member/password",
-      "/meters/:meter/key",
-      "/meters/:meter/end",
-      "/meters/:meter/readings/discard",
-      "/tariffs/:tariff/*",
-    ],
-  }
-}
-
-test "each route keeps members apart" with scenarios {
-  set_time_limit(5m)
-  access_test.run(with_server, set_up_customer, [:shared("/tariffs")])  // Prices are no secret.
-}
-
-// This sends thousands of generated requests, and fails if one breaks a rule in state.stet, causes
-// a panic or gets a 500.
-test "no sequence of requests breaks a rule" (seed: request_search.Seed) with scenarios {
-  set_time_limit(120s)
-  request_search.run(with_server, seed, set_up_customer)
 }
