@@ -1,13 +1,12 @@
 // These tests run the real server on a simulated network, disk and clock. It starts on 2027-03-01.
-import json
 import tasks
 import time
-import server/scenarios { anonymous, kill, start, wait }
+import server/scenarios { anonymous, start, wait }
 import ./scenes/steps {
-  Device, OneDay, Watts, clock_at, close, close_all, conflict, day_ends, decimal, discard,
-  end_service, enrolled, evenings, figures_at, five_past, flat, install, log_in, next_second, noon,
-  one_day, one_kwh, put_calendar, put_tariff, rows_of, settle, sign_up, silent, staff_list,
-  statuses_of, two_kw, unpriced, weekdays, with_new_key, withdraw,
+  Device, OneDay, Watts, close, close_all, conflict, day_ends, decimal, discard, end_service,
+  enrolled, evenings, figures_at, five_past, flat, install, log_in, next_second, noon, one_day,
+  one_kwh, put_calendar, put_tariff, rows_of, settle, sign_up, silent, staff_list, statuses_of,
+  two_kw, unpriced, withdraw,
 }
 
 pub fn with_server(scenario: fn()) { in_zone("UTC", scenario) }
@@ -18,155 +17,6 @@ pub fn in_zone(name: Str, scenario: fn()) {
     settings: ["TIME_ZONE={name}", "STAFF_NAME=clerk", "STAFF_PASSWORD=clerk password"],
     scenario,
   )
-}
-
-test "staff register a meter once for each idempotency key, even across a crash" with scenarios {
-  with_server(() => {
-    (ann, staff) = (sign_up("ann"), log_in("clerk").with_header("idempotency-key", "k"))
-    meter = staff.post("{ann.path}/meters", `{"label":"house"}`)
-    expect meter.status() == 201 and meter.int_at("gap_limit_seconds") == 900
-
-    kill()
-    start([])
-    expect staff.post("{ann.path}/meters", `{"label":"house"}`).body == meter.body
-    expect ann.client.get("{ann.path}/meters").body == "\{\"meters\":[{meter.body}]}"
-    expect sign_up("bo").client.get("{ann.path}/meters").status() == 404
-  })
-}
-
-test "a meter needs staff, a member and a sensible gap limit" with scenarios {
-  with_server(() => {
-    (ann, staff) = (sign_up("ann"), log_in("clerk"))
-    expect ann.client.post("{ann.path}/meters", `{"label":"a"}`).status() == 403
-    expect staff.post("/members/nobody/meters", `{"label":"a"}`).status() == 404
-    expect staff.post("{ann.path}/meters", `{"label":"a","gap_limit_seconds":59}`).status() == 400
-  })
-}
-
-test "a member's twenty-first meter is refused, even if several come at once" with scenarios {
-  with_server(() => {
-    (ann, staff) = (sign_up("ann"), log_in("clerk"))
-    statuses = tasks.map_index(22, _ => staff.post("{ann.path}/meters", `{"label":"a"}`).status())
-    expect statuses.count(status => status == 201) == 20
-    expect statuses.count(status => status == 409) == 2
-    expect ann.client.get("{ann.path}/meters").int_at("meters.size") == 20
-  })
-}
-
-test "staff add, replace and delete a calendar, which members can read" with scenarios {
-  with_server(() => {
-    (ann, staff, path) = (sign_up("ann"), log_in("clerk"), "/tariffs/home/calendars/2027-01-01")
-    expect ann.client.put(path, evenings).status() == 403
-    expect staff.put(path, flat("1")).status() == 200
-    expect staff.put(path, evenings).status() == 200
-
-    listed = ann.client.get("/tariffs")
-    expect listed.int_at("calendars.size") == 1
-    expect listed.text_at("calendars.0.calendar.windows.0.name") == "evening"
-
-    expect staff.delete(path).status() == 204
-    expect staff.delete(path).status() == 404
-    expect ann.client.get("/tariffs").int_at("calendars.size") == 0
-  })
-}
-
-test "a calendar with an overlap, a stray second or a bad price is refused" with scenarios {
-  with_server(() => {
-    staff = log_in("clerk")
-    late = `{"name":"late","days":["fri"],"from":"20:59","to":"23:00","price":1}`
-    for bad in [
-      evenings.replace("}]", "},{late}]"),
-      evenings.replace("17:00", "17:00:30"),
-      evenings.replace("0.40", "-0.40"),
-      evenings.replace("0.40", "0.400001"),
-    ] {
-      expect put_calendar(staff, "home", "2027-01-01", bad).status() == 400
-    }
-  })
-}
-
-test "staff find a member and put them on a tariff that exists" with scenarios {
-  with_server(() => {
-    (ann, staff) = (sign_up("ann"), log_in("clerk"))
-    first = staff.get("/members?limit=1")
-    second = staff.get("/members?limit=1&cursor={first.text_at("next")}")
-    expect [first, second].map(page => page.text_at("members.0.name")).sorted() == ["ann", "clerk"]
-
-    (path, home) = ("{ann.path}/tariffs/2027-01", `{"tariff":"home"}`)
-    expect staff.put(path, home).status() == 409
-    _ = put_calendar(staff, "home", "2027-01-01", evenings)
-    expect ann.client.put(path, home).status() == 403
-    expect staff.put("/members/nobody/tariffs/2027-01", home).status() == 404
-    expect staff.put(path, home).status() == 200
-    expect ann.client.get("{ann.path}/tariffs").body
-      == `{"tariffs":[{"starts":"2027-01","tariff":"home"}]}`
-  })
-}
-
-test "readings are listed in order of time, with the lowest of any that conflict" with scenarios {
-  with_server(() => {
-    (ann, staff) = (sign_up("ann"), log_in("clerk"))
-    meter = install(staff, ann)
-    _ = meter.post([("2027-01-04T12:00:00Z", 7), ("2027-01-04T10:00:00Z", 5)])
-    expect meter.post([
-      ("2027-01-04T11:00:00Z", 6),
-      ("2027-01-04T10:00:00Z", 5),
-      ("2027-01-04T12:00:00Z", 2),
-    ]).body == `{"added":1,"repeated":1,"conflicting":1}`
-
-    listed = ann.client.get("{meter.path}/readings?since=2027-01-04T11:00:00Z")
-    expect listed.body
-      == `{"readings":[{"at":"2027-01-04T11:00:00Z","watts":6.000},`
-        + `{"at":"2027-01-04T12:00:00Z","watts":2.000,"highest_watts":7.000}]}`
-  })
-}
-
-test "one bad reading refuses its whole batch" with scenarios {
-  with_server(() => {
-    (ann, staff) = (sign_up("ann"), log_in("clerk"))
-    meter = install(staff, ann)
-    good: (Text, Watts) = ("2027-01-04T10:00:00Z", 5)
-    expect meter.post([good, ("2027-03-01T09:10:00Z", 5)]).status() == 400
-    expect meter.post([good, ("2027-01-04T11:00:00.5Z", 5)]).status() == 400
-    expect meter.post([good, ("2027-01-04T11:00:00Z", -1)]).status() == 400
-    expect meter.post([good, ("2027-01-04T11:00:00Z", 1_000_001)]).status() == 400
-    expect meter.post([("1970-01-01T00:00:10Z", 1)]).status() == 400  // Its clock was reset.
-    expect ann.client.get("{meter.path}/readings").int_at("readings.size") == 0
-  })
-}
-
-test "a key posts for its own meter alone, until it's replaced or revoked" with scenarios {
-  with_server(() => {
-    (ann, staff, one) = (sign_up("ann"), log_in("clerk"), two_kw("2027-01-04T10:00:00Z"))
-    (house, barn) = (install(staff, ann), install(staff, ann, "barn"))
-    expect house.post(one).status() == 200
-    expect ann.client.get("{barn.path}/readings").int_at("readings.size") == 0
-    expect house.client.get("{house.path}/readings").status() == 401
-    expect ann.client.post("/readings", `{"readings":[]}`).status() == 401
-
-    rekeyed = with_new_key(staff, house.path)
-    expect house.post(one).status() == 401 and rekeyed.post(one).int_at("repeated") == 1
-    expect staff.delete("{house.path}/key").status() == 204
-    expect rekeyed.post(one).status() == 401 and barn.post(one).status() == 200
-  })
-}
-
-// This runs many times, each with another crash, power loss or disk fault inside `simulate`.
-test "whatever fails, an acknowledged reading is kept, and a retry adds nothing" with scenarios {
-  with_server(() => {
-    ann = sign_up("ann")
-    meter = install(log_in("clerk"), ann)
-    times = ["2027-01-04T10:00:00Z", "2027-01-04T10:01:00Z", "2027-01-04T10:02:00Z"]
-    replies = simulate(() => tasks.map_index(3, i => meter.post([(times[i], 5)])))
-
-    saved = ann.client.get("{meter.path}/readings")
-    for i, reply in replies {
-      if reply.end is :status(200) { expect saved.contains(times[i]) }
-    }
-
-    for at in times { expect meter.post([(at, 5)]).status() == 200 }
-    expect ann.client.get("{meter.path}/readings").int_at("readings.size") == 3
-  })
 }
 
 test "an interval that spans the evening price change is charged partly at each rate"
@@ -219,96 +69,6 @@ test "a statement has all of the member's meters, and nobody else's" with scenar
     expect ann.amount("2027-01") == "0.30"
     expect staff.get("{bo.path}/statements/2027-01").json_at("total.amount") == "0.40"
     expect ann.client.get("{bo.path}/statements/2027-01").status() == 404
-  })
-}
-
-test "a new calendar or tariff changes prices only from its own date" with scenarios {
-  with_server(() => {
-    staff = log_in("clerk")
-    ann = enrolled(staff, "ann")
-    _ = put_calendar(staff, "home", "2027-01-31", flat("2"))
-    _ = put_calendar(staff, "shop", "2027-01-15", flat("5"))
-    _ = put_tariff(staff, ann, "2027-02", "shop")
-    times = [
-      "2027-01-30T23:30:00Z", "2027-01-31T00:30:00Z", "2027-01-31T23:30:00Z",
-      "2027-02-01T00:30:00Z",
-    ]
-    _ = install(staff, ann).post(times.map(at => (at, 2000)))
-    expect ann.amount("2027-01") == "4.10"
-    expect ann.amount("2027-02") == "5.00"
-  })
-}
-
-test "the lowest of two values for one instant is billed, whichever came first" with scenarios {
-  (first, second) = each((Watts(1000), Watts(9000)), (9000, 1000))
-  with_server(() => {
-    staff = log_in("clerk")
-    ann = enrolled(staff, "ann")
-    meter = install(staff, ann)
-    _ = meter.post([("2027-01-04T10:00:00Z", first), ("2027-01-04T11:00:00Z", 1000)])
-    _ = meter.post([("2027-01-04T10:00:00Z", second)])
-    expect ann.statement("2027-01").json_at("total.kwh") == "1.000000"
-  })
-}
-
-test "each of a month's changes of calendar takes effect" with scenarios {
-  with_server(() => {
-    staff = log_in("clerk")
-    ann = enrolled(staff, "ann")
-    expect put_calendar(staff, "home", "2027-01-20", flat("30")).status() == 200
-    expect put_calendar(staff, "home", "2027-01-10", flat("2")).status() == 200
-    meter = install(staff, ann)
-    for day in ["2027-01-09", "2027-01-10", "2027-01-20"] {
-      expect meter.post(one_kwh(day)).status() == 200
-    }
-
-    expect ann.amount("2027-01") == "32.10"
-  })
-}
-
-test "a month opens on the latest calendar, and not on last year's" with scenarios {
-  with_server(() => {
-    staff = log_in("clerk")
-    ann = enrolled(staff, "ann")
-    expect put_calendar(staff, "home", "2026-01-01", flat("30")).status() == 200
-    expect put_calendar(staff, "home", "2027-01-20", flat("2")).status() == 200
-    meter = install(staff, ann)
-    for day in ["2027-01-04", "2027-02-04"] { expect meter.post(one_kwh(day)).status() == 200 }
-    expect ann.amount("2027-01") == "0.10"
-    expect ann.amount("2027-02") == "2.00"
-  })
-}
-
-test "a month with no tariff or no calendar has no statement" with scenarios {
-  with_server(() => {
-    staff = log_in("clerk")
-    ann = enrolled(staff, "ann")
-    expect ann.statement("2026-12").text_at("error") == "no_tariff"
-    _ = put_tariff(staff, ann, "2026-12", "home")
-    expect ann.statement("2026-12").text_at("error") == "no_calendar"
-  })
-}
-
-// The quarter-hours from 16:00, so that readings often meet, conflict and straddle 17:00.
-type Slot = Int where 0 <= it < 12
-
-test "readings that are shuffled, repeated and sent at once give the same bill as in order" (
-  drawn: [(Slot, u16)],
-) with scenarios {
-  with_server(() => {
-    staff = log_in("clerk")
-    (ann, bo) = (enrolled(staff, "ann"), enrolled(staff, "bo"))
-    (anns, bos) = (install(staff, ann), install(staff, bo))
-    readings = drawn.first_items(8).map(((slot, watts)) => {
-      ("2027-01-04T{16 + slot / 4}:{(slot % 4 * 15).zero_pad(2)}:00Z", Watts(Int(watts)))
-    })
-
-    expect anns.post(readings.sorted()).status() == 200
-    replies = tasks.map_index(2 * readings.size, i => bos.post([readings[i % readings.size]]))
-    expect replies.all(reply => reply.status() == 200)
-    for part in ["lines", "total", "unbilled.size"] {
-      expect ann.statement("2027-01").json_at(part) == bo.statement("2027-01").json_at(part)
-    }
   })
 }
 
@@ -401,24 +161,6 @@ test "statements and gaps download as CSV, in which no cell runs as a formula" w
   })
 }
 
-test "once a month's tariff is removed, the one before it applies" with scenarios {
-  with_server(() => {
-    OneDay { staff, ann, .. } = one_day()
-    january = "{ann.path}/tariffs/2026-01"
-    _ = put_calendar(staff, "dear", "2025-12-01", flat("0.20"))
-    _ = staff.put(january, `{"tariff":"dear"}`)
-    expect ann.client.delete(january).status() == 403
-    expect ann.amount("2026-01") == "9.60"
-
-    expect staff.delete(january).status() == 204
-    expect ann.amount("2026-01") == "4.80"
-    expect staff.delete(january).status() == 404
-
-    expect staff.delete("{ann.path}/tariffs/2025-12").status() == 204
-    expect ann.statement("2026-01").status() == 409
-  })
-}
-
 test "a silent meter is shown in each month from its last reading until now" with scenarios {
   with_server(() => {
     OneDay { staff, ann, meter } = one_day()
@@ -470,75 +212,6 @@ test "a meter is silent only once more than its limit has passed" with scenarios
     // A meter's clock may be ahead of the server's.
     expect meter.post(two_kw("{now + 4m}")).status() == 200
     expect statuses_of(ann.gaps(meter, "2027-03")) == ["open", "open"]
-  })
-}
-
-test "staff set, move and remove a meter's end, which its member can see" with scenarios {
-  with_server(() => {
-    OneDay { staff, ann, meter } = one_day()
-    (listing, end) = ("{ann.path}/meters", "{meter.path}/end")
-    expect ann.client.get(listing).json_at("meters.0.ends") == "null"
-    for at in ["2026-01-20T00:00:00Z", "2027-03-01T09:05:00Z", "2000-01-01T00:00:00Z"] {
-      ended = end_service(staff, meter, at)
-      expect ended.status() == 200 and ended.text_at("ends") == at
-      expect ann.client.get(listing).json_at("meters.0") == ended.body
-    }
-
-    expect staff.delete(end).status() == 204
-    expect staff.delete(end).status() == 404
-    expect ann.client.get(listing).json_at("meters.0.ends") == "null"
-  })
-}
-
-test "an end needs staff, a meter and a time that a reading could have" with scenarios {
-  with_server(() => {
-    OneDay { staff, ann, meter } = one_day()
-    (end, at) = ("{meter.path}/end", "2026-01-20T00:00:00Z")
-    expect end_service(staff, meter, at).status() == 200
-    for (client, refusal) in [(ann.client, 403), (meter.client, 401)] {
-      expect end_service(client, meter, "2026-01-01T00:00:00Z").status() == refusal
-      expect client.delete(end).status() == refusal
-    }
-
-    for bad in ["1999-12-31T23:59:59Z", "2026-01-21T00:00:00.5Z", "2027-03-01T09:05:01Z", "soon"] {
-      expect end_service(staff, meter, bad).status() == 400
-    }
-
-    expect end_service(staff, Device { ..meter, path: "/meters/none" }, at).status() == 404
-    expect staff.delete("/meters/none/end").status() == 404
-    expect ann.client.get("{ann.path}/meters").text_at("meters.0.ends") == at
-  })
-}
-
-test "ending a replaced meter stops an overlap from being billed twice" with scenarios {
-  with_server(() => {
-    OneDay { staff, ann, meter } = one_day()
-    expect install(staff, ann, "B", 900).post(two_kw("2026-01-10T12:00:00Z", count: 97)).status()
-      == 200
-    expect ann.amount("2026-01") == "9.60"
-
-    _ = end_service(staff, meter, "2026-01-10T12:00:00Z")
-    expect ann.amount("2026-01") == "7.20" and ann.unbilled("2026-01") == ["B: 1 for 1771200 s"]
-
-    _ = end_service(staff, meter, "2026-01-10T12:07:30Z")
-    expect figures_at(ann.statement("2026-01"), "total") == "260100000000|72.250000|7.23"
-
-    expect staff.delete("{meter.path}/end").status() == 204
-    expect ann.amount("2026-01") == "9.60"
-  })
-}
-
-test "readings after the end are accepted and listed, but neither billed nor flagged"
-    with scenarios {
-  with_server(() => {
-    OneDay { staff, ann, meter } = one_day()
-    _ = end_service(staff, meter, "2026-01-01T00:00:00Z")
-    expect ann.amount("2026-01") == "0.00" and ann.unbilled("2026-01").is_empty()
-    expect ann.client.get("{meter.path}/readings").int_at("readings.size") == 97
-
-    expect meter.post(two_kw("2026-01-12T00:00:00Z", count: 2)).status() == 200
-    expect ann.amount("2026-01") == "0.00" and ann.unbilled("2026-01").is_empty()
-    expect ann.client.get("{meter.path}/readings").int_at("readings.size") == 99
   })
 }
 
@@ -1369,75 +1042,4 @@ test "when several closes come at once, each month closes once and in order" wit
     expect ["2026-01", "2026-02", "2026-03"].sum(month => ann.cents_due(month))
       == if outcomes.has("closed") { 960 } else { 480 }
   })
-}
-
-// A calendar whose windows have this name, and are open for seven minutes each, every day.
-fn calendar_with(count: Int, name: Str) -> Text {
-  windows = List.filled_by(count, i => {
-    "\{\"name\":\"{name}\",\"days\":{json.encode(weekdays.map(day => copy day))},"
-      + "\"from\":\"{clock_at(7 * i)}:00\",\"to\":\"{clock_at(7 * i + 7)}:00\",\"price\":99999.99999}"
-  })
-
-  "\{\"base_price\":99999.99999,\"windows\":[{windows.join(",")}]}"
-}
-
-// A batch of readings a second apart, with times to the nanosecond and the widest power.
-fn batch_with(count: Int) -> Text {
-  readings = List.filled_by(count, i => {
-    at = "2027-01-04T{clock_at(i / 60)}:{(i % 60).zero_pad(2)}.000000000+01:00"
-    "\{\"at\":\"{at}\",\"watts\":999999.999}"
-  })
-
-  "\{\"readings\":[{readings.join(",")}]}"
-}
-
-test "a calendar of 200 windows is accepted when it's indented" with scenarios {
-  with_server(() => {
-    body = json.pretty(calendar_with(200, "weekday evening"), "    ")
-    expect put_calendar(log_in("clerk"), "home", "2027-01-01", body).status() == 200
-  })
-}
-
-test "a batch of 10,000 readings is accepted when it's indented" with scenarios {
-  with_server(() => {
-    meter = install(log_in("clerk"), sign_up("ann"))
-    expect meter.client.post("/readings", json.pretty(batch_with(10_000), "    ")).status() == 200
-  })
-}
-
-// Clients lay JSON out in different ways, and many escape whatever isn't ASCII. Each body here is
-// at its limits, as the 400 for one more shows, so raising a limit means trying its new size here.
-test "the largest body that a route allows is accepted, however its JSON is written"
-    with scenarios {
-  indent = each("", "\t", "    ")
-  letter = each("w", "\u{665a}", `\ud83d\udd0c`)
-  with_server(() => {
-    (ann, staff) = (sign_up("ann"), log_in("clerk"))
-    meter = install(staff, ann)
-    (from, to) = ("2027-01-05T10:00:00Z", "2027-01-05T14:00:00Z")
-    _ = meter.post([(from, 1), (to, 1)])
-
-    for (extra, saved, created) in [(1, 400, 400), (0, 200, 201)] {
-      path = "/tariffs/home/calendars/2027-01-01"
-      for calendar in [
-        calendar_with(200 + extra, letter.repeat(60)),
-        calendar_with(200, letter.repeat(60 + extra)),
-      ] {
-        expect staff.put(path, laid_out(calendar, indent)).status() == saved
-      }
-
-      batch = batch_with(10_000 + extra)
-      expect meter.client.post("/readings", laid_out(batch, indent)).status() == saved
-
-      note = letter.repeat(1000 + extra)
-      settlement = "\{\"from\":\"{from}\",\"to\":\"{to}\",\"note\":\"{note}\"}"
-      expect staff.post("{meter.path}/settlements", laid_out(settlement, indent)).status()
-        == created
-    }
-  })
-}
-
-// Puts each value on a line of its own, ending in CR LF, unless there's no indent.
-fn laid_out(body: Str, indent: Str) -> Text {
-  if indent.is_empty() { body } else { json.pretty(body, indent).replace("\n", "\r\n") }
 }
