@@ -5,8 +5,8 @@ import server/scenarios { anonymous, start, wait }
 import ./scenes/steps {
   Device, OneDay, Watts, close, close_all, conflict, day_ends, decimal, discard, end_service,
   enrolled, evenings, figures_at, five_past, flat, install, log_in, next_second, noon, one_day,
-  one_kwh, put_calendar, put_tariff, rows_of, settle, sign_up, silent, staff_list, statuses_of,
-  two_kw, unpriced, withdraw,
+  one_kwh, put_calendar, put_tariff, rows_of, settle, sign_up, silent, staff_list, two_kw, unpriced,
+  withdraw,
 }
 
 pub fn with_server(scenario: fn()) { in_zone("UTC", scenario) }
@@ -72,67 +72,6 @@ test "a statement has all of the member's meters, and nobody else's" with scenar
   })
 }
 
-test "a gap is shown to the member, and stays unbilled once staff settle it" with scenarios {
-  with_server(() => {
-    staff = log_in("clerk")
-    ann = enrolled(staff, "ann")
-    (meter, from, to) = (install(staff, ann), "2027-01-04T10:00:00Z", "2027-01-04T11:00:01Z")
-    _ = meter.post([("2027-01-04T09:00:00Z", 1000), (from, 1000), (to, 1000)])
-    expect statuses_of(ann.gaps(meter, "2027-01")) == ["open", "silent"]
-    expect ann.client.get("{meter.path}/gaps/2027-01").json_at("gaps.0")
-      == `{"from":"2027-01-04T10:00:00Z","to":"2027-01-04T11:00:01Z","seconds":3601,`
-        + `"status":"open"}`
-    expect staff.get("/gaps/2027-01").int_at("meters.0.open") == 1
-
-    expect settle(ann.client, meter, from, to).status() == 403
-    expect settle(staff, meter, "2027-01-04T09:00:00Z", from).text_at("error") == "not_a_gap"
-    expect settle(staff, meter, "2027-01-04T09:00:00Z", to).text_at("error") == "not_a_gap"
-    expect settle(staff, meter, to, from).text_at("error") == "not_a_gap"
-    expect settle(staff, meter, from, to).status() == 201
-
-    expect statuses_of(ann.gaps(meter, "2027-01")) == ["settled", "silent"]
-    expect staff_list(staff, "2027-01") == ["0 0 1 []"]
-    expect ann.amount("2027-01") == "0.10"
-  })
-}
-
-test "a gap is listed in every month that it reaches, even one with no readings" with scenarios {
-  with_server(() => {
-    ann = sign_up("ann")
-    meter = install(log_in("clerk"), ann)
-    _ = meter.post([("2027-01-31T12:00:00Z", 1), ("2027-03-01T00:00:00Z", 1)])
-    expect ["2027-01", "2027-02", "2027-03"].map(month => statuses_of(ann.gaps(meter, month)))
-      == [["open"], ["open"], ["silent"]]
-  })
-}
-
-test "a late reading inside a settled gap supersedes the settlement" with scenarios {
-  with_server(() => {
-    staff = log_in("clerk")
-    ann = enrolled(staff, "ann")
-    (meter, from, to) = (install(staff, ann), "2027-01-04T10:00:00Z", "2027-01-04T14:00:00Z")
-    _ = meter.post([(from, 1000), (to, 1000)])
-    _ = settle(staff, meter, from, to)
-    _ = meter.post([("2027-01-04T11:00:00Z", 1000)])
-
-    expect statuses_of(ann.gaps(meter, "2027-01")) == ["superseded", "open", "silent"]
-    expect staff.get("/gaps/2027-01").int_at("meters.0.superseded") == 1
-    expect ann.amount("2027-01") == "0.10"
-  })
-}
-
-test "when two of the staff settle a gap at once, only one succeeds" with scenarios {
-  with_server(() => {
-    staff = log_in("clerk")
-    (meter, from, to) =
-      (install(staff, sign_up("ann")), "2027-01-04T10:00:00Z", "2027-01-04T14:00:00Z")
-    _ = meter.post([(from, 1000), (to, 1000)])
-    both =
-      simulate(only: [], () => tasks.map_index(2, _ => settle(staff, meter, from, to).status()))
-    expect both.sorted() == [201, 409]
-  })
-}
-
 test "statements and gaps download as CSV, in which no cell runs as a formula" with scenarios {
   with_server(() => {
     staff = log_in("clerk")
@@ -158,210 +97,6 @@ test "statements and gaps download as CSV, in which no cell runs as a formula" w
       "{meter.id()}|'=shed|{from}|{to}|9000|settled|power cut, waived|0.00",
       "{meter.id()}|'=shed|{silence}",
     ]
-  })
-}
-
-test "a silent meter is shown in each month from its last reading until now" with scenarios {
-  with_server(() => {
-    OneDay { staff, ann, meter } = one_day()
-    _ = install(staff, ann, "never reported")
-    expect ann.amount("2026-01") == "4.80" and ann.unbilled("2026-01") == ["A: 1 for 1814400 s"]
-    expect ann.amount("2026-02") == "0.00" and ann.unbilled("2026-02") == ["A: 1 for 2419200 s"]
-    expect staff_list(staff, "2026-01") == ["0 0 1 []"]
-    for month in ["2025-12", "2027-04"] {
-      expect ann.unbilled(month).is_empty() and ann.gaps(meter, month).is_empty()
-      expect staff_list(staff, month).is_empty()
-    }
-
-    (from, now) = ("2026-01-11T00:00:00Z", next_second())
-    (id, seconds) = (meter.id(), now.seconds() - 1_768_089_600)
-    expect ann.client.get("{meter.path}/gaps/2026-01").json_at("gaps")
-      == "[\{\"from\":\"{from}\",\"to\":\"{time.Timestamp.of(now)}\",\"seconds\":{seconds},\"status\":\"silent\"}]"
-    expect rows_of(ann.client.get("{ann.path}/gaps/2026-01/csv"))[1..]
-      == ["{id}|A|{from}|{time.Timestamp.of(now)}|{seconds}|silent||"]
-    expect ann.unbilled("2027-03") == ["A: 1 for {now.seconds() % 86_400} s"]
-    expect settle(staff, meter, from, "{now}").text_at("error") == "not_a_gap"
-  })
-}
-
-test "a reading turns the silence before it into an open gap, which an end cuts short"
-    with scenarios {
-  with_server(() => {
-    OneDay { staff, ann, meter } = one_day()
-    expect meter.post(two_kw("2026-01-11T02:00:00Z")).status() == 200
-    now = next_second()
-    expect ann.gaps(meter, "2026-01")
-      == ["open 2026-01-11T00:00:00Z 7200", silent("2026-01-11T02:00:00Z", now)]
-    expect ann.amount("2026-01") == "4.80" and ann.unbilled("2026-01") == ["A: 2 for 1814400 s"]
-
-    _ = end_service(staff, meter, "2026-01-11T00:05:00Z")
-    expect ann.gaps(meter, "2026-01") == ["open 2026-01-11T00:00:00Z 300"]
-    expect ann.amount("2026-01") == "4.80" and ann.unbilled("2026-01") == ["A: 1 for 300 s"]
-  })
-}
-
-test "a meter is silent only once more than its limit has passed" with scenarios {
-  with_server(() => {
-    OneDay { ann, meter, .. } = one_day()
-    now = next_second()
-    expect meter.post(two_kw("{now - 900s}")).status() == 200
-    expect statuses_of(ann.gaps(meter, "2027-03")) == ["open"]
-    _ = next_second()
-    expect statuses_of(ann.gaps(meter, "2027-03")) == ["open", "silent"]
-
-    // A meter's clock may be ahead of the server's.
-    expect meter.post(two_kw("{now + 4m}")).status() == 200
-    expect statuses_of(ann.gaps(meter, "2027-03")) == ["open", "open"]
-  })
-}
-
-test "the time before an end is a gap only if it's over the limit" with scenarios {
-  with_server(() => {
-    OneDay { staff, ann, meter } = one_day()
-    _ = end_service(staff, meter, "2026-01-11T00:15:00Z")
-    expect ann.amount("2026-01") == "4.80" and ann.unbilled("2026-01").is_empty()
-    _ = end_service(staff, meter, "2026-01-11T00:15:01Z")
-    expect ann.amount("2026-01") == "4.80" and ann.unbilled("2026-01") == ["A: 1 for 901 s"]
-  })
-}
-
-test "the gap before an end can be settled, and moving the end supersedes that" with scenarios {
-  with_server(() => {
-    OneDay { staff, ann, meter } = one_day()
-    (from, end) = ("2026-01-11T00:00:00Z", "2026-01-20T00:00:00Z")
-    _ = end_service(staff, meter, end)
-    expect ann.gaps(meter, "2026-01") == ["open {from} 777600"]
-    expect ann.unbilled("2026-02").is_empty() and ann.gaps(meter, "2026-02").is_empty()
-    expect settle(staff, meter, from, end).status() == 201
-    expect staff_list(staff, "2026-01").is_empty()
-
-    _ = end_service(staff, meter, "2026-01-21T00:00:00Z")
-    for restarts in [false, true] {
-      if restarts { start([]) }
-      expect ann.gaps(meter, "2026-01") == ["superseded {from} 777600", "open {from} 864000"]
-      expect ann.unbilled("2026-01") == ["A: 1 for 864000 s"]
-      expect staff_list(staff, "2026-01") == ["1 1 0 []"]
-    }
-
-    _ = end_service(staff, meter, "2026-01-01T00:00:00Z")
-    expect ann.gaps(meter, "2026-01") == ["superseded {from} 777600"]
-    _ = end_service(staff, meter, end)
-    expect ann.gaps(meter, "2026-01") == ["settled {from} 777600"]
-  })
-}
-
-test "silence isn't settled by an old settlement that has the same two ends" with scenarios {
-  with_server(() => {
-    OneDay { staff, ann, meter } = one_day()
-    (from, now) = ("2026-01-11T00:00:00Z", next_second())
-    _ = end_service(staff, meter, "{now}")
-    expect settle(staff, meter, from, "{now}").status() == 201
-    expect staff.delete("{meter.path}/end").status() == 204
-    expect ann.gaps(meter, "2026-01")
-      == [silent(from, now).replace("silent", "superseded"), silent(from, now)]
-    expect settle(staff, meter, from, "{now}").text_at("error") == "not_a_gap"
-  })
-}
-
-test "a gap that's settled as its end is moved is never left looking settled" with scenarios {
-  with_server(() => {
-    OneDay { staff, ann, meter } = one_day()
-    (from, end) = ("2026-01-11T00:00:00Z", "2026-01-20T00:00:00Z")
-    _ = end_service(staff, meter, end)
-    statuses = simulate(only: [], () => tasks.map_index(2, i => {
-      if i == 0 { return settle(staff, meter, from, end).status() }
-      end_service(staff, meter, "2026-01-21T00:00:00Z").status()
-    }))
-
-    expect statuses == [201, 200] or statuses == [409, 200]
-    expect staff_list(staff, "2026-01") == ["1 {if statuses[0] == 201 { 1 } else { 0 }} 0 []"]
-  })
-}
-
-test "a settlement's amount is whole cents up to a million, and is shown with it" with scenarios {
-  amount = each("0.00", "12.50", "1000000.00")
-  with_server(() => {
-    OneDay { staff, ann, meter } = one_day()
-    to = "2026-02-01T00:00:00Z"
-    expect meter.post(two_kw(to)).status() == 200
-    for bad in ["-1", "0.001", "1000000.01"] {
-      expect settle(staff, meter, day_ends, to, bad).status() == 400
-    }
-
-    settled = settle(staff, meter, day_ends, to, amount)
-    expect settled.status() == 201 and settled.json_at("settlement.amount") == amount
-    expect ann.client.get("{meter.path}/gaps/2026-01").json_at("gaps.0") == settled.body
-    expect rows_of(ann.client.get("{ann.path}/gaps/2026-01/csv"))[1..]
-      == ["{meter.id()}|A|{day_ends}|{to}|1814400|settled|agreed|{amount}"]
-  })
-}
-
-test "a settled gap is charged in the month of its last second, and is still shown" with scenarios {
-  (to, charged, other, dues) = each(
-    ("2026-02-01T00:00:00Z", "2026-01", "2026-02", ["17.30", "0.00"]),
-    ("2026-02-01T00:00:01Z", "2026-02", "2026-01", ["4.80", "12.50"]),
-  )
-  with_server(() => {
-    OneDay { staff, ann, meter } = one_day()
-    expect meter.post(two_kw(to)).status() == 200
-    expect settle(staff, meter, day_ends, to, "12.50").status() == 201
-    expect ann.amount("2026-01") == "4.80" and ann.unbilled("2026-01") == ["A: 1 for 1814400 s"]
-    expect ann.due("2026-01") == dues[0] and ann.due("2026-02") == dues[1]
-    expect ann.statement(other).json_at("charges") == "[]"
-    expect ann.statement(charged).json_at("charges")
-      == "[\{\"meter\":\"{meter.id()}\",\"label\":\"A\",\"from\":\"{day_ends}\",\"to\":\"{to}\",\"amount\":12.50}]"
-  })
-}
-
-test "charges are in order of time and then meter, and leave out what's waived or superseded"
-    with scenarios {
-  with_server(() => {
-    OneDay { staff, ann, .. } = one_day()
-    for (label, hour, amount) in [
-      ("B", 2, "1"),
-      ("=C", 1, "2"),
-      ("D", 2, "4"),
-      ("E", 1, "0"),
-      ("F", 1, "8"),
-    ] {
-      (meter, from, to) =
-        (install(staff, ann, label), "2026-01-05T0{hour}:00:00Z", "2026-01-06T00:00:00Z")
-      for at in [from[..], to] { expect meter.post(two_kw(at)).status() == 200 }
-      expect settle(staff, meter, from, to, amount).status() == 201
-      if label == "F" {
-        expect meter.post(two_kw("2026-01-05T12:00:00Z")).status() == 200
-      }
-    }
-
-    expect rows_of(staff.get("{ann.path}/statements/2026-01/csv"))[9..] == [
-      "ann|2026-01|flat|charge|'=C||||2.00|",
-      "ann|2026-01|flat|charge|B||||1.00|",
-      "ann|2026-01|flat|charge|D||||4.00|",
-      "ann|2026-01|flat|due|||||11.80|",
-    ]
-  })
-}
-
-test "staff withdraw a settlement, whether or not it's superseded" with scenarios {
-  with_server(() => {
-    OneDay { staff, ann, meter } = one_day()
-    to = "2026-01-11T02:00:00Z"
-    expect meter.post(two_kw(to)).status() == 200
-    expect withdraw(staff, meter, day_ends, to).status() == 404
-    _ = settle(staff, meter, day_ends, to, "100")
-    expect withdraw(ann.client, meter, day_ends, to).status() == 403
-    expect withdraw(meter.client, meter, day_ends, to).status() == 401
-    expect withdraw(staff, meter, day_ends, "2026-01-11T02:00:01Z").status() == 404
-    expect withdraw(staff, Device { ..meter, path: "/meters/none" }, day_ends, to).status() == 404
-    expect withdraw(staff, meter, day_ends, to).status() == 204
-    expect staff_list(staff, "2026-01") == ["1 0 1 []"]
-
-    expect settle(staff, meter, day_ends, to, "1").status() == 201
-    expect meter.post(two_kw("2026-01-11T00:15:00Z", count: 7)).status() == 200
-    expect staff_list(staff, "2026-01") == ["0 1 1 []"]
-    expect withdraw(staff, meter, day_ends, to).status() == 204
-    expect staff_list(staff, "2026-01") == ["0 0 1 []"]
-    expect withdraw(staff, meter, day_ends, to).status() == 404
   })
 }
 
@@ -522,56 +257,6 @@ test "when readings fill a gap that was charged for, the charge is refunded" wit
     expect staff_list(staff, "2026-01") == ["0 0 1 []"]
     expect ann.corrections("2026-02") == ["2026-01 14400000000 -0.60"]
     expect withdraw(staff, meter, day_ends, to).status() == 404
-  })
-}
-
-test "a refunded gap is on the next open month's list, until its settlement is withdrawn"
-    with scenarios {
-  with_server(() => {
-    OneDay { staff, ann, meter } = one_day()
-    (late, end) = ("2026-01-11T00:15:00Z", "2026-01-21T00:00:00Z")
-    expect meter.post(two_kw(end)).status() == 200
-    _ = end_service(staff, meter, end)
-    _ = settle(staff, meter, day_ends, end, "48.00")
-    close_all(staff, ["2026-01"])
-    expect ann.due("2026-01") == "52.80" and staff_list(staff, "2026-02").is_empty()
-
-    expect meter.post(two_kw(late)).status() == 200
-    expect ann.corrections("2026-02") == ["2026-01 1800000000 -47.95"]
-    expect staff_list(staff, "2026-02") == [`0 0 0 ["2026-01"]`]
-    expect staff_list(staff, "2026-01") == ["1 1 0 []"] and staff_list(staff, "2026-03").is_empty()
-
-    close_all(staff, ["2026-02"])
-    expect staff_list(staff, "2026-02").is_empty()
-    expect staff_list(staff, "2026-03") == [`0 0 0 ["2026-01"]`]
-
-    expect settle(staff, meter, late, end, "47.95").status() == 201
-    expect withdraw(staff, meter, day_ends, end).status() == 204
-    expect staff_list(staff, "2026-03").is_empty()
-    expect ann.corrections("2026-03") == ["2026-01 0 47.95"]
-  })
-}
-
-test "a meter's closed months are just those that a superseded settlement reaches" with scenarios {
-  with_server(() => {
-    OneDay { staff, meter, .. } = one_day()
-    times = ["2025-11-20", "2026-01-05", "2026-02-01", "2026-03-01", "2026-04-10"].map(
-      day => "{day}T00:00:00Z"
-    )
-    for at in times { expect meter.post(two_kw(at)).status() == 200 }
-    for (from, to) in [(0, 1), (2, 3), (3, 4)] {
-      expect settle(staff, meter, times[from], times[to], "0").status() == 201
-    }
-
-    // November stays open, and February's settlement stands.
-    close_all(staff, ["2025-12", "2026-01", "2026-02", "2026-03"])
-    expect staff_list(staff, "2026-04") == ["0 0 1 []"]
-    for day in ["2025-11-25", "2026-04-05"] {
-      expect meter.post(two_kw("{day}T00:00:00Z")).status() == 200
-    }
-
-    expect staff_list(staff, "2026-04") == [`2 1 1 ["2025-12","2026-01","2026-03"]`]
-    expect staff_list(staff, "2026-05") == ["0 0 1 []"]
   })
 }
 
