@@ -1,12 +1,6 @@
-// These tests run the real server on a simulated network, disk and clock. It starts on 2027-03-01.
-import tasks
-import time
-import server/scenarios { start, wait }
-import ./scenes/steps {
-  OneDay, close, close_all, conflict, day_ends, decimal, discard, end_service, evenings, five_past,
-  flat, install, log_in, next_second, noon, one_day, put_calendar, put_tariff, rows_of, settle,
-  sign_up, silent, staff_list, two_kw, unpriced, withdraw,
-}
+// Runs the real server for the scenes in scenes/, on a simulated network, disk and clock. It starts
+// on 2027-03-01.
+import server/scenarios
 
 pub fn with_server(scenario: fn()) { in_zone("UTC", scenario) }
 
@@ -16,374 +10,4 @@ pub fn in_zone(name: Str, scenario: fn()) {
     settings: ["TIME_ZONE={name}", "STAFF_NAME=clerk", "STAFF_PASSWORD=clerk password"],
     scenario,
   )
-}
-
-test "a closed statement stays the same, byte for byte, while its gap list stays live"
-    with scenarios {
-  with_server(() => {
-    OneDay { staff, ann, meter } = one_day()
-    (open, asked) = (ann.statement("2026-01"), next_second())
-    closed = close(staff, "2026-01")
-    expect closed.status() == 201 and closed.text_at("month") == "2026-01"
-    expect time.parse(closed.text_at("closed")) is some(at) and asked <= at <= Clock.now()
-
-    (shown, download) = (ann.statement("2026-01"), ann.download("2026-01"))
-    expect shown.body == open.body.replace("null", closed.json_at("closed"))
-    expect shown.json_at("due") == "4.80" and shown.json_at("charges") == "[]"
-    expect ann.corrections("2026-01").is_empty()
-    expect ann.unbilled("2026-01") == ["A: 1 for 1814400 s"]
-
-    expect meter.post(two_kw("2026-01-11T00:15:00Z", count: 96)).status() == 200
-    for restarts in [false, true] {
-      if restarts { start([]) }
-      expect ann.statement("2026-01").body == shown.body
-      expect ann.download("2026-01").body == download.body
-      now = next_second()
-      expect ann.gaps(meter, "2026-01") == [silent("2026-01-12T00:00:00Z", now)]
-    }
-  })
-}
-
-test "staff close months that have ended, once each and in order" with scenarios {
-  with_server(() => {
-    OneDay { staff, ann, meter } = one_day()
-    expect close(ann.client, "2026-01").status() == 403
-    expect close(meter.client, "2026-01").status() == 401
-    expect conflict(close(staff, "2027-03")) == "not_ended"
-    expect close(staff, "2026-01").status() == 201
-    expect conflict(close(staff, "2026-01")) == "already_closed"
-    for month in ["2027-03", "9999-12"] { expect conflict(close(staff, month)) == "not_ended" }
-    for month in ["2026-03", "2025-12"] { expect conflict(close(staff, month)) == "out_of_order" }
-    expect ann.statement("2025-12").json_at("closed") == "null"
-    expect close(staff, "2026-02").status() == 201
-  })
-}
-
-test "a month ends by the local clock" with scenarios {
-  with_server(() => {
-    staff = log_in("clerk")
-
-    // It's 09:00 in UTC, and 23:00 on the last day of February in Honolulu.
-    start(["TIME_ZONE=Pacific/Honolulu"])
-    wait((time.parse("2027-03-01T09:59:59Z") else panic("it's a time")) - Clock.now())
-    expect conflict(close(staff, "2027-02")) == "not_ended"
-    wait(1s)
-    expect close(staff, "2027-02").status() == 201
-  })
-}
-
-test "no statement is closed while someone's energy or charge has no price" with scenarios {
-  has_energy = each(true, false)
-  with_server(() => {
-    OneDay { staff, ann, .. } = one_day()
-    (cy, bob) = (sign_up("cy"), sign_up("bob"))
-    meter = install(staff, bob, "B", 900)
-    expect meter.post(two_kw(day_ends, count: if has_energy { 2 } else { 1 })).status() == 200
-    if not has_energy {
-      _ = end_service(staff, meter, "2026-01-12T00:00:00Z")
-      _ = settle(staff, meter, day_ends, "2026-01-12T00:00:00Z", "0.01")
-    }
-
-    // A meter that has used nothing needs no tariff.
-    idle = install(staff, cy)
-    expect idle.post([("2026-01-05T00:00:00Z", 0), ("2026-01-05T00:01:00Z", 0)]).status() == 200
-
-    expect unpriced(close(staff, "2026-01")) == "bob 2026-01"
-    _ = put_calendar(staff, "late", "2026-01-02", evenings)
-    _ = put_tariff(staff, bob, "2026-01", "late")
-    expect unpriced(close(staff, "2026-01")) == "bob 2026-01"
-    expect ann.statement("2026-01").json_at("closed") == "null"
-
-    _ = put_tariff(staff, bob, "2026-01", "flat")
-    expect close(staff, "2026-01").status() == 201
-    _ = put_tariff(staff, cy, "2026-01", "flat")
-    for member in [cy, sign_up("dee")] {
-      for reply in [member.statement("2026-01"), member.download("2026-01")] {
-        expect conflict(reply) == "not_issued"
-      }
-    }
-  })
-}
-
-// This runs many times, each with another crash, power loss or disk fault inside `simulate`.
-test "whatever fails, a close freezes every statement or none" with scenarios {
-  with_server(() => {
-    OneDay { staff, ann, .. } = one_day()
-    bob = sign_up("bob")
-    _ = put_tariff(staff, bob, "2026-01", "flat")
-    retrying = staff.with_header("idempotency-key", "k")
-    first = simulate(() => close(retrying, "2026-01"))
-
-    closed = ann.statement("2026-01").json_at("closed")
-    expect bob.statement("2026-01").json_at("closed") == closed
-    if first.end is :status(201) { expect first.json_at("closed") == closed }
-
-    again = close(retrying, "2026-01")
-    expect again.status() == 201 and ann.due("2026-01") == "4.80"
-    expect again.json_at("closed") == bob.statement("2026-01").json_at("closed")
-  })
-}
-
-test "late readings are billed once, on the statement after the last closed one" with scenarios {
-  with_server(() => {
-    OneDay { staff, ann, meter } = one_day()
-    close_all(staff, ["2026-01"])
-    expect meter.post(two_kw("2026-01-11T00:15:00Z", count: 96)).status() == 200
-    for closes in [false, true] {
-      if closes { close_all(staff, ["2026-02"]) }
-      expect ann.corrections("2026-02") == ["2026-01 172800000000 4.80"]
-      expect ann.amount("2026-02") == "0.00" and ann.due("2026-02") == "4.80"
-      expect ann.corrections("2026-03").is_empty() and ann.corrections("2025-12").is_empty()
-    }
-  })
-}
-
-test "a new price and then an end are each corrected, counting earlier corrections" with scenarios {
-  with_server(() => {
-    OneDay { staff, ann, meter } = one_day()
-    close_all(staff, ["2026-01"])
-    _ = put_calendar(staff, "flat", "2025-12-01", flat("0.25"))
-    expect ann.corrections("2026-02") == ["2026-01 0 7.20"]
-
-    close_all(staff, ["2026-02"])
-    _ = end_service(staff, meter, "2026-01-10T12:00:00Z")
-    expect ann.corrections("2026-03") == ["2026-01 -86400000000 -6.00"]
-    expect rows_of(ann.download("2026-03"))[3..] == [
-      "ann|2026-03|flat|correction|2026-01||-86400000000||-6.00|",
-      "ann|2026-03|flat|due|||||-6.00|",
-    ]
-
-    close_all(staff, ["2026-03"])
-    expect ["2026-01", "2026-02", "2026-03"].map(month => ann.due(month))
-      == ["4.80", "7.20", "-6.00"]
-  })
-}
-
-test "when readings fill a gap that was charged for, the charge is refunded" with scenarios {
-  with_server(() => {
-    OneDay { staff, ann, meter } = one_day()
-    to = "2026-01-11T02:00:00Z"
-    expect meter.post(two_kw(to)).status() == 200
-    _ = settle(staff, meter, day_ends, to, "1.00")
-    close_all(staff, ["2026-01"])
-    expect ann.due("2026-01") == "5.80"
-
-    expect meter.post(two_kw("2026-01-11T00:15:00Z", count: 7)).status() == 200
-    expect ann.corrections("2026-02") == ["2026-01 14400000000 -0.60"]
-    expect staff_list(staff, "2026-01") == ["0 1 1 []"]
-    expect withdraw(staff, meter, day_ends, to).status() == 204
-    expect staff_list(staff, "2026-01") == ["0 0 1 []"]
-    expect ann.corrections("2026-02") == ["2026-01 14400000000 -0.60"]
-    expect withdraw(staff, meter, day_ends, to).status() == 404
-  })
-}
-
-test "a gap that's settled after its month has closed is charged as a correction" with scenarios {
-  with_server(() => {
-    OneDay { staff, ann, meter } = one_day()
-    to = "2026-01-11T02:00:00Z"
-    expect meter.post(two_kw(to)).status() == 200
-    close_all(staff, ["2026-01"])
-    _ = settle(staff, meter, day_ends, to, "100.00")
-    expect ann.due("2026-01") == "4.80" and ann.statement("2026-02").json_at("charges") == "[]"
-    expect ann.corrections("2026-02") == ["2026-01 0 100.00"]
-
-    _ = withdraw(staff, meter, day_ends, to)
-    expect ann.gaps(meter, "2026-01")[0] == "open {day_ends} 7200"
-    expect ann.corrections("2026-02").is_empty()
-    _ = settle(staff, meter, day_ends, to, "1.00")
-    expect ann.due("2026-02") == "1.00"
-  })
-}
-
-test "a closed month that loses its tariff isn't corrected, and holds up the next close"
-    with scenarios {
-  with_server(() => {
-    OneDay { staff, ann, meter } = one_day()
-    close_all(staff, ["2026-01"])
-    january = ann.statement("2026-01").body
-    expect staff.delete("{ann.path}/tariffs/2025-12").status() == 204
-    expect ann.statement("2026-01").body == january
-    expect unpriced(close(staff, "2026-02")) == "ann 2026-01"
-
-    // January now has no energy, but it has been billed.
-    _ = put_tariff(staff, ann, "2026-02", "flat")
-    _ = end_service(staff, meter, "2026-01-01T00:00:00Z")
-    expect ann.corrections("2026-02").is_empty()
-    expect unpriced(close(staff, "2026-02")) == "ann 2026-01"
-
-    // February has nothing but the refund, which needs a statement to go on.
-    _ = put_tariff(staff, ann, "2026-01", "flat")
-    _ = put_calendar(staff, "late", "2026-02-02", evenings)
-    _ = put_tariff(staff, ann, "2026-02", "late")
-    expect unpriced(close(staff, "2026-02")) == "ann 2026-02"
-
-    // Once all of it has been refunded, she needs no tariff.
-    _ = staff.delete("{ann.path}/tariffs/2026-02")
-    close_all(staff, ["2026-02"])
-    expect ann.due("2026-02") == "-4.80"
-    _ = staff.delete("{ann.path}/tariffs/2026-01")
-    close_all(staff, ["2026-03"])
-  })
-}
-
-test "a month that was closed without a member's statement is billed as a correction"
-    with scenarios {
-  with_server(() => {
-    OneDay { staff, .. } = one_day()
-    cy = sign_up("cy")
-    close_all(staff, ["2026-01"])
-    expect install(staff, cy, "C", 900).post(two_kw("2026-01-10T00:00:00Z", count: 97)).status()
-      == 200
-    expect unpriced(close(staff, "2026-02")) == "cy 2026-01"
-
-    _ = put_tariff(staff, cy, "2026-01", "flat")
-    expect conflict(cy.statement("2026-01")) == "not_issued"
-    expect cy.corrections("2026-02") == ["2026-01 172800000000 4.80"]
-  })
-}
-
-test "an hour that a new time zone moves out of a closed month is billed once" with scenarios {
-  with_server(() => {
-    OneDay { staff, ann, meter } = one_day()
-    expect meter.post(two_kw("2026-01-31T23:00:00Z", count: 5)).status() == 200
-    close_all(staff, ["2026-01"])
-    january = ann.statement("2026-01")
-    expect january.json_at("due") == "5.00" and january.text_at("time_zone") == "UTC"
-
-    start(["TIME_ZONE=Europe/Berlin"])
-    expect ann.statement("2026-01").body == january.body
-    expect ann.amount("2026-02") == "0.20" and ann.due("2026-02") == "0.00"
-    expect ann.corrections("2026-02") == ["2026-01 -7200000000 -0.20"]
-  })
-}
-
-test "a spike that's discarded after its month has closed is refunded once" with scenarios {
-  with_server(() => {
-    OneDay { staff, ann, meter } = one_day()
-    _ = meter.post([(five_past, 1_000_000)])
-    close_all(staff, ["2026-01"])
-    january = ann.statement("2026-01").body
-    expect discard(staff, meter, five_past).status() == 204
-    expect ann.statement("2026-01").body == january
-    expect ann.corrections("2026-02") == ["2026-01 -449100000000 -12.48"]
-
-    close_all(staff, ["2026-02", "2026-03"])
-    expect ["2026-01", "2026-02", "2026-03"].map(month => ann.due(month))
-      == ["17.28", "-12.48", "0.00"]
-  })
-}
-
-test "a closed month is corrected when a reading just outside it is discarded" with scenarios {
-  (inside, outside) = each(
-    ("2026-01-01T00:09:00Z", "2025-12-31T23:55:00Z"),
-    ("2026-01-31T23:51:00Z", "2026-02-01T00:05:00Z"),
-  )
-  with_server(() => {
-    OneDay { staff, ann, meter } = one_day()
-    for at in [inside, outside] { expect meter.post(two_kw(at)).status() == 200 }
-    close_all(staff, ["2026-01"])
-    expect discard(staff, meter, outside).status() == 204
-    expect ann.corrections("2026-02") == ["2026-01 -1080000000 -0.03"]
-  })
-}
-
-// This runs many times, each with another crash, power loss or disk fault inside `simulate`.
-test "whatever fails, an acknowledged discard lasts, and is saved with its refund" with scenarios {
-  with_server(() => {
-    OneDay { staff, ann, meter } = one_day()
-    close_all(staff, ["2026-01"])
-    first = simulate(() => discard(staff, meter, noon))
-
-    is_saved = ann.client.get("{meter.path}/readings").contains("discarded")
-    if first.end is :status(204) { expect is_saved }
-    expect ann.due("2026-02") == if is_saved { "-0.10" } else { "0.00" }
-    expect discard(staff, meter, noon).status() == if is_saved { 404 } else { 204 }
-    expect ann.due("2026-02") == "-0.10"
-  })
-}
-
-type Meanwhile =
-  | late_reading
-  | next_reading
-  | end
-  | price
-  | tariff
-  | settlement
-  | withdrawal
-  | first_readings
-  | discard
-
-// This runs many times, each with another order of the server's tasks.
-test "what changes during a close is on its statement, or else is corrected on the next"
-    with scenarios {
-  (change, cents) = each(
-    (Meanwhile.late_reading, 580 + 5),
-    (:next_reading, 580 + 3),
-    (:end, 240),
-    (:price, 1300),
-    (:tariff, 1060),
-    (:settlement, 780),
-    (:withdrawal, 480),
-    (:first_readings, 580 + 5),
-    (:discard, 580 - 10),
-  )
-  with_server(() => {
-    OneDay { staff, ann, meter } = one_day()
-    (later, last) = ("2026-01-11T02:00:00Z", "2026-01-31T23:51:00Z")
-    for at in [later, last] { expect meter.post(two_kw(at)).status() == 200 }
-    _ = settle(staff, meter, day_ends, later, "1")
-    _ = put_calendar(staff, "dear", "2025-12-01", flat("0.20"))
-    spare = install(staff, ann, "B", 900)
-
-    replies = simulate(only: [], () => tasks.map_index(2, i => {
-      if i == 0 { return close(staff, "2026-01") }
-      match change {
-        :late_reading => expect meter.post(two_kw("2026-01-09T23:45:00Z")).status() == 200
-        :next_reading => expect meter.post(two_kw("2026-02-01T00:00:00Z")).status() == 200
-        :end => _ = end_service(staff, meter, "2026-01-10T12:00:00Z")
-        :price => _ = put_calendar(staff, "flat", "2026-01-01", flat("0.25"))
-        :tariff => _ = put_tariff(staff, ann, "2026-01", "dear")
-        :settlement => _ = settle(staff, meter, later, last, "2")
-        :withdrawal => _ = withdraw(staff, meter, day_ends, later)
-        :first_readings => expect spare.post(two_kw(day_ends, count: 2)).status() == 200
-        :discard => _ = discard(staff, meter, noon)
-      }
-
-      ann.statement("2026-01")
-    }))
-
-    expect replies[0].status() == 201
-    if replies[1].json_at("closed") == "null" { expect ann.due("2026-01") == decimal(cents, 2) }
-    close_all(staff, ["2026-02"])
-    expect ann.cents_due("2026-01") + ann.cents_due("2026-02") == cents
-  })
-}
-
-test "when several closes come at once, each month closes once and in order" with scenarios {
-  with_server(() => {
-    OneDay { staff, ann, meter } = one_day()
-    months = ["2026-01", "2026-01", "2026-02"]
-    replies = simulate(only: [], () => tasks.map_index(3, i => {
-      reply = close(staff, months[i])
-      if i < 2 and reply.status() == 201 {
-        expect meter.post(two_kw("2026-01-11T00:15:00Z", count: 96)).status() == 200
-      }
-
-      (if reply.status() == 201 { "closed" } else { conflict(reply) }, ann.statement("2026-02"))
-    }))
-
-    expect replies[2].0 == "closed"
-    outcomes = [replies[0].0, replies[1].0].sorted()
-    expect outcomes == ["already_closed", "closed"] or outcomes == ["out_of_order", "out_of_order"]
-    for (outcome, february) in replies[..2] {
-      if outcome == "closed" and february.json_at("closed") == "null" {
-        expect ann.due("2026-02") == "4.80"
-      }
-    }
-
-    close_all(staff, ["2026-03"])
-    expect ["2026-01", "2026-02", "2026-03"].sum(month => ann.cents_due(month))
-      == if outcomes.has("closed") { 960 } else { 480 }
-  })
 }
