@@ -248,7 +248,7 @@ Only tested:
 
 - The routes around the proved code: reading a request, passing on the right member, meter, month and
   time of the request, saving an end, removing a tariff, refusing a bad calendar, end or settlement, and
-  writing JSON and CSV. src/main.tests compares statements and gap lists, in both forms, with an
+  writing JSON and CSV. src/scenes/against_model.tests compares statements and gap lists, in both forms, with an
   independent model after random edits, readings, discards, ends, settlements and closes.
 - Closing: its refusals, that it freezes each statement as it then stood and shows that from then on, that
   it's all or none despite crashes and disk faults, and that a change made during it is billed once.

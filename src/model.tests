@@ -1,6 +1,6 @@
-// A slow, plain model of one member's bills, which main.tests compares with the server. It's
-// written from SPEC.md and NOTES.md, and imports nothing from the program, so that no slip can be
-// in both.
+// A slow, plain model of one member's bills, which scenes/against_model.tests compares with the
+// server. It's written from SPEC.md and NOTES.md, and imports nothing from the program, so that no
+// slip can be in both.
 //
 // It covers October to December 2026 in Berlin. Times are seconds, and dates are days, from the
 // local midnight at which October begins. Prices are in units of 0.00001.

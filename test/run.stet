@@ -1,9 +1,9 @@
 // Checks the built server, for what a simulation can't show: real sockets and files, and size.
 import exec
 import json { Json }
-import time
 import web
 import ./built { close, put }
+import ./cooperative
 
 data Total { milliwatt_seconds: Int }
 data Unbilled { gaps: Int }
@@ -11,21 +11,6 @@ data Statement is Json { total: Total, unbilled: List<Unbilled>, corrections: Li
 
 const start_of_december = 1_764_547_200  // 2025, in UTC
 const month_seconds = 31 * 86_400
-
-// A calendar with as many windows as it may have, each of seven minutes.
-fn largest_calendar() -> Text {
-  windows = List.filled_by(200, i => {
-    json.object()
-      .put("name", "window {i}")
-      .put("days", ["mon", "tue", "wed", "thu", "fri", "sat", "sun"])
-      .put("from", "{time.TimeOfDay.from_ms_since_midnight(i * 420_000)}")
-      .put("to", "{time.TimeOfDay.from_ms_since_midnight((i + 1) * 420_000)}")
-      .put("price", 100_000)
-      .finish()
-  })
-
-  "\{\"base_price\":1,\"windows\":[{windows.join(",")}]}"
-}
 
 // Registers a meter, and has it report a megawatt every `step` seconds, all through December.
 // Returns its id.
@@ -88,7 +73,10 @@ fn check_discarding(staff: web.Client, member_id: Str, busiest: Str) {
 fn main() {
   var server = built.start()
   (ann, staff) = (built.join("ann"), built.log_in("clerk"))
-  put(staff, "/tariffs/home/calendars/2025-12-01", largest_calendar())
+
+  // The calendar has as many windows as it may, at the highest price.
+  names = List.filled_by(200, i => "window {i}")
+  put(staff, "/tariffs/home/calendars/2025-12-01", cooperative.calendar(names, 7, 100_000))
   put(staff, "/members/{ann}/tariffs/2025-12", `{"tariff":"home"}`)
 
   // One meter has as many readings as a month can hold, and the other has as many gaps. That one's

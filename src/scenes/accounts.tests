@@ -4,8 +4,8 @@ import tasks
 import server/scenarios { Reply, TestClient, anonymous, as_user, power_loss, start, wait }
 import ../main { with_server }
 import ./steps {
-  Member, OneDay, change_password, day_ends, evenings, log_in, one_day, settle, sign_up,
-  statuses_of, try_login, two_kw,
+  Member, OneDay, change_password, day_ends, evenings, log_in, one_day, put_calendar, settle,
+  sign_up, statuses_of, try_login, two_kw,
 }
 
 fn reset_password(
@@ -192,12 +192,12 @@ test "whoever uses the old password during a reset is left with no way in" with 
 test "someone who leaves the staff is an ordinary member for good" with scenarios {
   with_server(() => {
     OneDay { staff: clerk, ann, meter } = one_day()
-    (statement, calendar) = ("{ann.path}/statements/2026-01", "/tariffs/flat/calendars/2026-02-01")
+    statement = "{ann.path}/statements/2026-01"
     (from, to) = ("2027-01-04T10:00:00Z", "2027-01-04T14:00:00Z")
     _ = meter.post([(from, 1000), (to, 1000)])
     expect settle(clerk, meter, from, to).status() == 201
     resending = clerk.with_header("idempotency-key", "k")
-    expect resending.put(calendar, evenings).status() == 200
+    expect put_calendar(resending, "flat", "2026-02-01", evenings).status() == 200
 
     for restart in [
       ["STAFF_NAME=dee", "STAFF_PASSWORD=dee password", "FORMER_STAFF=clerk"],
@@ -207,12 +207,13 @@ test "someone who leaves the staff is an ordinary member for good" with scenario
       start(restart.map(setting => copy setting))
       for leaver in [clerk, resending, log_in("clerk")] {
         expect leaver.get(statement).status() == 404
-        expect leaver.put(calendar, evenings).status() == 403
+        expect put_calendar(leaver, "flat", "2026-02-01", evenings).status() == 403
         expect leaver.get("/tariffs").status() == 200
       }
 
       dee = log_in("dee")
-      expect dee.get(statement).status() == 200 and dee.put(calendar, evenings).status() == 200
+      expect dee.get(statement).status() == 200
+      expect put_calendar(dee, "flat", "2026-02-01", evenings).status() == 200
       expect statuses_of(ann.gaps(meter, "2027-01")) == ["open", "settled", "silent"]
       expect meter.post(two_kw("2026-01-11T00:15:00Z")).status() == 200
     }

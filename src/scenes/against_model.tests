@@ -82,28 +82,28 @@ fn move_in(staff: TestClient, name: Str) -> Household {
 fn Household.change(edit self, staff: TestClient, edit rng: Rng) {
   tariff: Text = pick(edit rng, ["home", "home", "home2"])
   day = if rng.chance(0.3) { pick(edit rng, [-400, -30]) } else { pick(edit rng, busy_days) }
-  calendar_path = "/tariffs/{tariff}/calendars/{date_of(day)}"
   first_day = pick(edit rng, [-365, -30, 0, 31, 61])
-  enrollment_path = "{@member.path}/tariffs/{date_of(first_day).year_month()}"
+  month = "{date_of(first_day).year_month()}"
   match rng.below(24) {
     0..=3 => {
       calendar = draw_calendar(edit rng)
-      expect staff.put(calendar_path, calendar_json(calendar)).status() == 200
+      expect put_calendar(staff, tariff, "{date_of(day)}", calendar_json(calendar)).status() == 200
       @books.calendars[(tariff, day)] = calendar
     }
     4 => {
       existed = @books.calendars.swap_remove((tariff, day)) is not none
-      expect staff.delete(calendar_path).status() == if existed { 204 } else { 404 }
+      expect staff.delete("/tariffs/{tariff}/calendars/{date_of(day)}").status()
+        == if existed { 204 } else { 404 }
     }
     5..=6 => {
       exists = @books.calendars.keys().any(((name, _)) => name == tariff)
-      expect staff.put(enrollment_path, "\{\"tariff\":\"{tariff}\"}").status()
-        == if exists { 200 } else { 409 }
+      expect put_tariff(staff, @member, month, tariff).status() == if exists { 200 } else { 409 }
       if exists { @books.enrollments[first_day] = tariff }
     }
     7 => {
       existed = @books.enrollments.swap_remove(first_day) is not none
-      expect staff.delete(enrollment_path).status() == if existed { 204 } else { 404 }
+      expect staff.delete("{@member.path}/tariffs/{month}").status()
+        == if existed { 204 } else { 404 }
     }
     8..=10 => @try_to_settle(staff, edit rng)
     11..=13 => @change_end(staff, edit rng)

@@ -51,12 +51,12 @@ test "the largest body that a route allows is accepted, however its JSON is writ
     _ = meter.post([(from, 1), (to, 1)])
 
     for (extra, saved, created) in [(1, 400, 400), (0, 200, 201)] {
-      path = "/tariffs/home/calendars/2027-01-01"
       for calendar in [
         calendar_with(200 + extra, letter.repeat(60)),
         calendar_with(200, letter.repeat(60 + extra)),
       ] {
-        expect staff.put(path, laid_out(calendar, indent)).status() == saved
+        expect put_calendar(staff, "home", "2027-01-01", laid_out(calendar, indent)).status()
+          == saved
       }
 
       batch = batch_with(10_000 + extra)

@@ -226,7 +226,7 @@ pub fn unpriced(reply: Reply) -> Text {
 
 // ## Where a scene starts
 
-// Signs up a member who pays 0.40 on weekday evenings and otherwise 0.10, from January.
+// Signs up a member who pays 0.40 on weekday evenings and otherwise 0.10, from January 2027.
 pub fn enrolled(staff: TestClient, name: Str) -> Member {
   member = sign_up(name)
   _ = put_calendar(staff, "home", "2027-01-01", evenings)

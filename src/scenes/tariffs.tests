@@ -2,16 +2,16 @@
 import server/scenarios
 import ../main { with_server }
 import ./steps {
-  OneDay, enrolled, evenings, flat, install, log_in, one_day, one_kwh, put_calendar, put_tariff,
-  sign_up,
+  Member, OneDay, enrolled, evenings, flat, install, log_in, one_day, one_kwh, put_calendar,
+  put_tariff, sign_up,
 }
 
 test "staff add, replace and delete a calendar, which members can read" with scenarios {
   with_server(() => {
     (ann, staff, path) = (sign_up("ann"), log_in("clerk"), "/tariffs/home/calendars/2027-01-01")
-    expect ann.client.put(path, evenings).status() == 403
-    expect staff.put(path, flat("1")).status() == 200
-    expect staff.put(path, evenings).status() == 200
+    expect put_calendar(ann.client, "home", "2027-01-01", evenings).status() == 403
+    expect put_calendar(staff, "home", "2027-01-01", flat("1")).status() == 200
+    expect put_calendar(staff, "home", "2027-01-01", evenings).status() == 200
 
     listed = ann.client.get("/tariffs")
     expect listed.int_at("calendars.size") == 1
@@ -45,12 +45,12 @@ test "staff find a member and put them on a tariff that exists" with scenarios {
     second = staff.get("/members?limit=1&cursor={first.text_at("next")}")
     expect [first, second].map(page => page.text_at("members.0.name")).sorted() == ["ann", "clerk"]
 
-    (path, home) = ("{ann.path}/tariffs/2027-01", `{"tariff":"home"}`)
-    expect staff.put(path, home).status() == 409
+    expect put_tariff(staff, ann, "2027-01", "home").status() == 409
     _ = put_calendar(staff, "home", "2027-01-01", evenings)
-    expect ann.client.put(path, home).status() == 403
-    expect staff.put("/members/nobody/tariffs/2027-01", home).status() == 404
-    expect staff.put(path, home).status() == 200
+    expect put_tariff(ann.client, ann, "2027-01", "home").status() == 403
+    nobody = Member { ..ann, path: "/members/nobody" }
+    expect put_tariff(staff, nobody, "2027-01", "home").status() == 404
+    expect put_tariff(staff, ann, "2027-01", "home").status() == 200
     expect ann.client.get("{ann.path}/tariffs").body
       == `{"tariffs":[{"starts":"2027-01","tariff":"home"}]}`
   })
@@ -61,7 +61,7 @@ test "once a month's tariff is removed, the one before it applies" with scenario
     OneDay { staff, ann, .. } = one_day()
     january = "{ann.path}/tariffs/2026-01"
     _ = put_calendar(staff, "dear", "2025-12-01", flat("0.20"))
-    _ = staff.put(january, `{"tariff":"dear"}`)
+    _ = put_tariff(staff, ann, "2026-01", "dear")
     expect ann.client.delete(january).status() == 403
     expect ann.amount("2026-01") == "9.60"
 
