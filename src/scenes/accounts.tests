@@ -157,6 +157,21 @@ test "staff confirm their own password for a reset just as for a key" with scena
   })
 }
 
+test "a reset checks the caller's own password, then the new one, and then the member"
+    with scenarios {
+  with_server(() => {
+    (staff, own_path, nobody) = (log_in("clerk"), path_of("clerk"), "/members/nobody")
+    for (path, refusal) in [(nobody, 404), (own_path[..], 403)] {
+      expect reset_password(staff, path, "x").status() == 400
+      expect reset_password(staff, path, "a newer password").status() == refusal
+    }
+
+    wait(11m)
+    refused = reset_password(staff, nobody, "x", own: "not the clerk's")
+    expect refused.status() == 403 and refused.text_at("error") == "bad_password"
+  })
+}
+
 test "a leaver can't reset a password, and staff can reset theirs" with scenarios {
   with_server(() => {
     OneDay { staff: clerk, ann, .. } = one_day()

@@ -4,9 +4,9 @@ import time
 import server/scenarios { start, wait }
 import ../main { with_server }
 import ./steps {
-  OneDay, close, close_all, conflict, day_ends, decimal, discard, end_service, evenings, flat,
-  install, log_in, next_second, noon, one_day, put_calendar, put_tariff, settle, sign_up, silent,
-  two_kw, unpriced, withdraw,
+  OneDay, close, close_all, conflict, day_ends, day_starts, decimal, discard, end_service, evenings,
+  flat, install, log_in, next_second, noon, one_day, put_calendar, put_tariff, rows_of, settle,
+  sign_up, silent, two_kw, unpriced, withdraw,
 }
 
 test "a closed statement stays the same, byte for byte, while its gap list stays live"
@@ -197,5 +197,30 @@ test "when several closes come at once, each month closes once and in order" wit
     close_all(staff, ["2026-03"])
     expect ["2026-01", "2026-02", "2026-03"].sum(month => ann.cents_due(month))
       == if outcomes.has("closed") { 960 } else { 480 }
+  })
+}
+
+test "members who have no price are listed, and named by a close, in order of name" with scenarios {
+  with_server(() => {
+    OneDay { staff, ann, .. } = one_day()
+    (zed, cy, bob) = (sign_up("Zed"), sign_up("Cy"), sign_up("bob"))
+    for member in [zed, cy, bob] {
+      meter = install(staff, member, "A", 900)
+      expect meter.post(two_kw(day_starts, count: 97)).status() == 200
+    }
+
+    by_name = [("bob", bob), ("Cy", cy), ("Zed", zed)]
+    expect rows_of(staff.get("/statements/2026-01/csv"))
+      == rows_of(ann.download("2026-01"))
+        + by_name.map(((name, _)) => "{name}|2026-01||unpriced||||||")
+
+    for (name, member) in by_name {
+      refused = close(staff, "2026-01")
+      expect unpriced(refused) == "{name} 2026-01"
+      expect "/members/{refused.text_at("member_id")}" == member.path
+      _ = put_tariff(staff, member, "2026-01", "flat")
+    }
+
+    close_all(staff, ["2026-01"])
   })
 }

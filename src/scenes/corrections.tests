@@ -2,9 +2,9 @@
 import server/scenarios { start }
 import ../main { with_server }
 import ./steps {
-  OneDay, close, close_all, conflict, day_ends, discard, end_service, evenings, five_past, flat,
-  install, noon, one_day, put_calendar, put_tariff, rows_of, settle, sign_up, staff_list, two_kw,
-  unpriced, withdraw,
+  OneDay, close, close_all, conflict, day_ends, day_starts, discard, end_service, evenings,
+  five_past, flat, install, noon, one_day, put_calendar, put_tariff, rows_of, settle, sign_up,
+  staff_list, two_kw, unpriced, withdraw,
 }
 
 test "late readings are billed once, on the statement after the last closed one" with scenarios {
@@ -123,6 +123,21 @@ test "a month that was closed without a member's statement is billed as a correc
     _ = put_tariff(staff, cy, "2026-01", "flat")
     expect conflict(cy.statement("2026-01")) == "not_issued"
     expect cy.corrections("2026-02") == ["2026-01 172800000000 4.80"]
+  })
+}
+
+test "a closed month that can't be priced gets no `unpriced` row, but holds up the next close"
+    with scenarios {
+  with_server(() => {
+    OneDay { staff, ann, .. } = one_day()
+    close_all(staff, ["2026-01"])
+    bob = sign_up("bob")
+    expect install(staff, bob, "B", 900).post(two_kw(day_starts, count: 97)).status() == 200
+    expect rows_of(staff.get("/statements/2026-02/csv")) == rows_of(ann.download("2026-02"))
+    expect unpriced(close(staff, "2026-02")) == "bob 2026-01"
+
+    _ = put_tariff(staff, bob, "2026-01", "flat")
+    expect bob.corrections("2026-02") == ["2026-01 172800000000 4.80"]
   })
 }
 

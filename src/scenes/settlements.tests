@@ -3,8 +3,8 @@ import tasks
 import server/scenarios { start }
 import ../main { with_server }
 import ./steps {
-  Device, OneDay, close_all, day_ends, end_service, enrolled, install, log_in, next_second, one_day,
-  rows_of, settle, sign_up, silent, staff_list, statuses_of, two_kw, withdraw,
+  Device, OneDay, close_all, day_ends, day_starts, end_service, enrolled, install, log_in,
+  next_second, one_day, rows_of, settle, sign_up, silent, staff_list, statuses_of, two_kw, withdraw,
 }
 
 test "a settlement's amount is whole cents up to a million, and is shown with it" with scenarios {
@@ -221,5 +221,37 @@ test "a meter's closed months are just those that a superseded settlement reache
 
     expect staff_list(staff, "2026-04") == [`2 1 1 ["2025-12","2026-01","2026-03"]`]
     expect staff_list(staff, "2026-05") == ["0 0 1 []"]
+  })
+}
+
+test "the staff's list is paged over the meters that only have closed months" with scenarios {
+  with_server(() => {
+    OneDay { staff, ann, meter: a } = one_day()
+    (b, c) = (install(staff, ann, "B", 900), install(staff, ann, "C", 900))
+    for meter in [b, c] {
+      expect meter.post(two_kw(day_starts, count: 97)).status() == 200
+    }
+
+    end = "2026-01-21T00:00:00Z"
+    for meter in [a, b, c] {
+      _ = end_service(staff, meter, end)
+      expect settle(staff, meter, day_ends, end, "48.00").status() == 201
+    }
+
+    close_all(staff, ["2026-01"])
+    expect ann.due("2026-01") == "158.40"
+    for meter in [a, c] {
+      expect meter.post(two_kw("2026-01-11T00:15:00Z")).status() == 200
+    }
+
+    first = staff.get("/gaps/2026-02?limit=1")
+    second = staff.get("/gaps/2026-02?limit=1&cursor={first.text_at("next")}")
+    for (page, meter) in [(first, a), (second, c)] {
+      expect page.int_at("meters.size") == 1 and page.text_at("meters.0.meter") == meter.id()
+    }
+
+    expect not second.contains("next")
+    expect staff_list(staff, "2026-02") == [`0 0 0 ["2026-01"]`, `0 0 0 ["2026-01"]`]
+    expect ann.corrections("2026-02") == ["2026-01 3600000000 -95.90"]
   })
 }

@@ -3,8 +3,9 @@ import time
 import server/scenarios
 import ../main { in_zone, with_server }
 import ./steps {
-  OneDay, Watts, close, close_all, day_ends, enrolled, evenings, install, log_in, next_second,
-  one_day, put_calendar, put_tariff, rows_of, settle, sign_up, two_kw, unpriced,
+  OneDay, Watts, close, close_all, day_ends, day_starts, end_service, enrolled, evenings, flat,
+  install, log_in, next_second, noon, one_day, put_calendar, put_tariff, rows_of, settle, sign_up,
+  two_kw, unpriced,
 }
 
 test "an interval that spans the evening price change is charged partly at each rate"
@@ -168,5 +169,57 @@ test "a closed month's download has no row for energy that came after it closed"
     closed = staff.get("/statements/2026-01/csv")
     expect install(staff, sign_up("bob"), "B", 900).post(two_kw(day_ends, count: 2)).status() == 200
     expect staff.get("/statements/2026-01/csv").body == closed.body
+  })
+}
+
+test "a download marks the names that a spreadsheet would change, and not a correction's month"
+    with scenarios {
+  with_server(() => {
+    OneDay { staff, .. } = one_day()
+    member = sign_up("007")
+    _ = put_calendar(staff, "-1", "2025-12-01", flat("0.10"))
+    _ = put_tariff(staff, member, "2025-12", "-1")
+    meter = install(staff, member, "2026-01", 900)
+    expect meter.post(two_kw(day_starts, count: 97)).status() == 200
+    close_all(staff, ["2026-01"])
+    _ = end_service(staff, meter, noon)
+
+    expect member.download("2026-01").body
+      .lines()
+      .has(`"'007","2026-01","'-1","unbilled","'2026-01","","","","","1814400"`)
+    expect member.download("2026-02").body
+      .lines()
+      .has(`"'007","2026-02","'-1","correction","2026-01","","-86400000000","","-2.40",""`)
+  })
+}
+
+test "a download marks a total of 16 digits, and not a correction of as many" with scenarios {
+  with_server(() => {
+    OneDay { staff, ann, .. } = one_day()
+    mill = install(staff, ann, "mill", 86_400)
+    days = List.filled_by(13, i => ("2026-01-{10 + i}T00:00:00Z", Watts(1_000_000)))
+    expect mill.post(days).status() == 200
+    close_all(staff, ["2026-01"])
+    _ = end_service(staff, mill, day_starts)
+
+    expect rows_of(ann.download("2026-01"))
+      .has("ann|2026-01|flat|total|||'1036972800000000|288048.000000|28804.80|")
+    expect rows_of(ann.download("2026-02"))
+      .has("ann|2026-02|flat|correction|2026-01||-1036800000000000||-28800.00|")
+  })
+}
+
+test "the last month that a date can hold has no reports" with scenarios {
+  with_server(() => {
+    OneDay { staff, ann, .. } = one_day()
+    for path in [
+      "{ann.path}/statements/9999-12",
+      "{ann.path}/statements/9999-12/csv",
+      "{ann.path}/gaps/9999-12/csv",
+      "/statements/9999-12/csv",
+      "/gaps/9999-12",
+    ] {
+      expect staff.get(path).status() == 404
+    }
   })
 }

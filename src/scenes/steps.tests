@@ -243,11 +243,12 @@ pub fn one_day() -> OneDay {
   _ = put_calendar(staff, "flat", "2025-12-01", flat("0.10"))
   expect put_tariff(staff, ann, "2025-12", "flat").status() == 200
   meter = install(staff, ann, "A", 900)
-  expect meter.post(two_kw("2026-01-10T00:00:00Z", count: 97)).status() == 200
+  expect meter.post(two_kw(day_starts, count: 97)).status() == 200
   OneDay { staff, ann, meter }
 }
 
-// The last of the readings that `one_day` posts.
+// The first and the last of the readings that `one_day` posts.
+pub const day_starts = "2026-01-10T00:00:00Z"
 pub const day_ends = "2026-01-11T00:00:00Z"
 
 // One of the readings that `one_day` posts, and a time between that one and the next.
