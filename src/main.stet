@@ -19,7 +19,7 @@ import ./meters
 import ./privacy
 import ./readings
 import ./state { database, staff_role }
-import ./statements
+import ./statement_routes
 import ./tariffs
 
 fn add_routes(edit router: http.Router<Text>) {
@@ -28,7 +28,7 @@ fn add_routes(edit router: http.Router<Text>) {
   gaps.add_routes(edit router)
   meters.add_routes(edit router)
   readings.add_routes(edit router)
-  statements.add_routes(edit router)
+  statement_routes.add_routes(edit router)
   tariffs.add_routes(edit router)
   router.health("/healthz", () => true)
 }

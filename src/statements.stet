@@ -1,183 +1,22 @@
-// A member's monthly statement. Until its month is closed, it's worked out from the readings each
-// time that it's asked for.
-import csv
+// Works out a member's statement for a month from the stored rows, without its corrections.
 import error
 import time { YearMonth }
 import zone { Zone }
-import server/http { MaybeStaff, Request, Response, Staff }
-import server/sheets
-import server/verbs { Verbs }
 import ./access { Account, Holder }
-import ./bill { Bill, Money, is_price_of, used_at }
-import ./calendar { Price, Rate }
+import ./bill { Bill, is_price_of, used_at }
+import ./calendar { Rate }
 import ./charges { ChargedGap, are_charged, charged_gaps }
-import ./corrections
 import ./energy { Second }
 import ./history { is_unbilled, metered }
-import ./ledger
-import ./limits
-import ./reports
 import ./schedules { has_calendar, is_tariff_of, schedule_of, tariff_in }
 import ./series { Gap, Series, parts_add_up }
-import ./state { database, Meter, State }
+import ./state { Meter, State }
 import ./statement_data { Charge, Statement, StatementLine, Total, Unbilled }
 import ./timeline { Period, Schedule, Span, Timeline, has_one_rate, month_span }
-import ./units { Kwh, instant, kwh }
+import ./units { instant, kwh }
 import ./usage { Usage }
 
 part proofs/statements
-
-pub fn add_routes(edit router: http.Router<Text>) {
-  router.with(reports.options, group => {
-    group.read("GET /members/:member/statements/:month", show)
-    group.read("GET /members/:member/statements/:month/csv", download)
-  })
-
-  // This has a row for each of the lines that a close may have.
-  router.with(http.Options { ..reports.options, memory: limits.memory }, group => {
-    group.read("GET /statements/:month/csv", download_all)
-  })
-}
-
-fn show(who: MaybeStaff<Text>, request: Request, member: Str, month: YearMonth) -> Statement {
-  account = access.account(who, member)
-  name = error.found(database.members().get(account.member_id)).name
-  (local_zone, now) = (reports.local_zone(), reports.now())
-  database.read(request, state => shown_to(state, Holder { account, name }, month, local_zone, now))
-}
-
-// The statement that was frozen, if the month is closed, or else the one that it would get now.
-fn shown_to(
-  state: State,
-  holder: Holder,
-  month: YearMonth,
-  local_zone: Zone,
-  now: Second,
-) -> Statement {
-  if state.closings.has(month) {
-    return state.issued.get((holder.account.member_id, month))
-      else fail error.conflict("that month was closed without this statement", code: "not_issued")
-  }
-
-  open = statement(state, holder.account, holder.name, month, local_zone, now)
-  if not state.follows_last_closed(month) { return open }
-  ledger.with_corrections(open, corrections.review(state, holder, local_zone, now).corrections)
-}
-
-fn download(who: MaybeStaff<Text>, request: Request, member: Str, month: YearMonth) -> Response {
-  var sheet = new_sheet()
-  add_rows(edit sheet, show(who, request, member, month))
-  sheets.download("statement-{month}-{member}.csv", sheet)
-}
-
-fn download_all(staff: Staff<Text>, request: Request, month: YearMonth) -> Response {
-  holders = access.all_holders(staff, database.members())
-  (local_zone, now) = (reports.local_zone(), reports.now())
-  database.read(request, state => {
-    var sheet = new_sheet()
-    for holder in holders {
-      shown = shown_to(
-        state, holder, month, local_zone, now,
-      ) catch error.Error { status: 409, .. } {
-        // They have no statement for that month.
-        if owes_for_open_month(state, holder, month, local_zone, now) {
-          write(edit sheet, Row { member: holder.name, month, tariff: "", kind: :unpriced })
-        }
-
-        continue
-      }
-
-      add_rows(edit sheet, shown)
-    }
-
-    sheets.download("statements-{month}.csv", sheet)
-  })
-}
-
-// Whether the month is open, and the member has energy, a charge or a correction in it.
-fn owes_for_open_month(
-  state: State,
-  holder: Holder,
-  month: YearMonth,
-  local_zone: Zone,
-  now: Second,
-) -> Bool {
-  if state.closings.has(month) { return false }
-  has_anything_to_price(state, holder.account, month, local_zone, now)
-    or (state.follows_last_closed(month)
-      and not corrections.review(state, holder, local_zone, now).corrections.is_empty())
-}
-
-type RowKind = window | total | unbilled | charge | due | unpriced
-
-// `name` is a window's name, or on an `unbilled` or `charge` row, a meter's label.
-data Row is csv.Csv {
-  member: Text,
-  month: YearMonth,
-  tariff: Text,
-  kind: RowKind,
-  name: Text = "",
-  price_per_kwh: Price? = none,
-  milliwatt_seconds: Int? = none,
-  kwh: Kwh? = none,
-  amount: Money? = none,
-  unbilled_seconds: Int? = none,
-}
-
-fn new_sheet() -> csv.Writer {
-  var sheet = csv.Writer.for_people(',', [:words, :general, :words])
-  sheet.write_header<Row>()
-  sheet
-}
-
-fn add_rows(edit sheet: csv.Writer, shown: Statement) {
-  blank = Row { member: shown.member, month: shown.month, tariff: shown.tariff, kind: :total }
-  var rows = shown.lines.map(line => Row {
-    ..blank,
-    kind: :window,
-    name: line.window,
-    price_per_kwh: line.price_per_kwh,
-    milliwatt_seconds: line.milliwatt_seconds,
-    kwh: line.kwh,
-    amount: line.amount,
-  })
-
-  total = shown.total
-  rows.push(Row {
-    ..blank,
-    milliwatt_seconds: total.milliwatt_seconds,
-    kwh: total.kwh,
-    amount: total.amount,
-  })
-
-  for meter in shown.unbilled {
-    rows.push(Row { ..blank, kind: :unbilled, name: meter.label, unbilled_seconds: meter.seconds })
-  }
-
-  for charge in shown.charges {
-    rows.push(Row { ..blank, kind: :charge, name: charge.label, amount: charge.amount })
-  }
-
-  for row in rows { write(edit sheet, row) }
-
-  // These have a Row's columns. Written as one, a month in `name` would get a ' in front of it.
-  for correction in shown.corrections {
-    heading: List<Text> = [
-      shown.member,
-      "{shown.month}",
-      shown.tariff,
-      "correction",
-      "{correction.month}",
-    ]
-    sheet.write_row(heading + ["", "{correction.milliwatt_seconds}", "", "{correction.amount}", ""])
-  }
-
-  write(edit sheet, Row { ..blank, kind: :due, amount: shown.due })
-}
-
-fn write(edit sheet: csv.Writer, row: Row) {
-  sheet.write_record(row) catch _ { panic("every field fits in a cell") }
-}
 
 // The energy that these meters' stored readings show for the second that starts at `at`.
 spec fn used(state: State, meters: [(Text, Meter)], at: Int) -> Int {
@@ -226,7 +65,7 @@ spec fn reports_gaps(
 // The statement as it would be now, without corrections.
 // Its claims reach back to the stored rows through those of `Account.meters`, `schedule_of` and
 // `Schedule.rate_in_minute`.
-fn statement(
+pub fn statement(
   state: State,
   account: Account,
   name: Str,
