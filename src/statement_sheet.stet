@@ -6,9 +6,10 @@ import ./calendar { Price }
 import ./statement_data { Statement }
 import ./units { Kwh }
 
-type RowKind = window | total | unbilled | charge | due | unpriced
+type RowKind = window | total | unbilled | charge | correction | due | unpriced
 
-// `name` is a window's name, or on an `unbilled` or `charge` row, a meter's label.
+// `name` is a window's name. On an `unbilled` or `charge` row it's a meter's label, and on a
+// `correction` row it's the month that's corrected.
 data Row is csv.Csv {
   member: Text,
   month: YearMonth,
@@ -56,21 +57,18 @@ pub fn add_rows(edit sheet: csv.Writer, shown: Statement) {
     rows.push(Row { ..blank, kind: :charge, name: charge.label, amount: charge.amount })
   }
 
-  for row in rows { write(edit sheet, row) }
-
-  // These have a Row's columns. Written as one, a month in `name` would get a ' in front of it.
   for correction in shown.corrections {
-    heading: List<Text> = [
-      shown.member,
-      "{shown.month}",
-      shown.tariff,
-      "correction",
-      "{correction.month}",
-    ]
-    sheet.write_row(heading + ["", "{correction.milliwatt_seconds}", "", "{correction.amount}", ""])
+    rows.push(Row {
+      ..blank,
+      kind: :correction,
+      name: "{correction.month}",
+      milliwatt_seconds: correction.milliwatt_seconds,
+      amount: correction.amount,
+    })
   }
 
-  write(edit sheet, Row { ..blank, kind: :due, amount: shown.due })
+  rows.push(Row { ..blank, kind: :due, amount: shown.due })
+  for row in rows { write(edit sheet, row) }
 }
 
 // Adds the one row of a member who owes something for a month that can't be priced.
@@ -78,6 +76,43 @@ pub fn add_unpriced(edit sheet: csv.Writer, member: Str, month: YearMonth) {
   write(edit sheet, Row { member, month, tariff: "", kind: :unpriced })
 }
 
+// Writing a record puts a ' before what a spreadsheet would change, such as a label "2026-01" or a
+// figure of over 15 digits. A correction's month and figures have no such mark, so it's written as
+// plain cells.
 fn write(edit sheet: csv.Writer, row: Row) {
+  if row.kind is :correction { return sheet.write_row(row.cells()) }
   sheet.write_record(row) catch _ { panic("every field fits in a cell") }
+}
+
+fn Row.cells(self) -> List<Text> {
+  // A new column won't compile until it's listed here.
+  Row {
+    member,
+    month,
+    tariff,
+    kind,
+    name,
+    price_per_kwh,
+    milliwatt_seconds,
+    kwh,
+    amount,
+    unbilled_seconds,
+  } = self
+
+  [
+    member,
+    "{month}",
+    tariff,
+    kind.name,
+    name,
+    cell(price_per_kwh),
+    cell(milliwatt_seconds),
+    cell(kwh),
+    cell(amount),
+    cell(unbilled_seconds),
+  ]
+}
+
+fn cell<T: Shown>(figure: T?) -> Text {
+  if figure is some(value) { "{value}" } else { "" }
 }
