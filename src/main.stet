@@ -13,7 +13,7 @@ import server/saved_state
 import server/saved_state_disk
 import ./accounts
 import ./closing
-import ./gaps
+import ./gap_routes
 import ./limits
 import ./meters
 import ./privacy
@@ -25,7 +25,7 @@ import ./tariffs
 fn add_routes(edit router: http.Router<Text>) {
   accounts.add_routes(edit router)
   closing.add_routes(edit router)
-  gaps.add_routes(edit router)
+  gap_routes.add_routes(edit router)
   meters.add_routes(edit router)
   readings.add_routes(edit router)
   statement_routes.add_routes(edit router)
