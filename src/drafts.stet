@@ -12,7 +12,7 @@ import ./history
 import ./ledger
 import ./limits { Tally }
 import ./revisions
-import ./schedules { tariff_in }
+import ./schedules { NoPrice, tariff_in }
 import ./state { Fingerprint, Meter, State, TariffName }
 import ./statement_data { Statement }
 import ./statements
@@ -129,7 +129,7 @@ fn is_repriced(
 }
 
 fn is_on(state: State, member_id: Str, month: YearMonth, tariff: Str) -> Bool {
-  chosen = tariff_in(state, member_id, month) catch error.Error { status: 409, .. } { return false }
+  chosen = tariff_in(state, member_id, month) catch NoPrice(_) { return false }
   chosen == tariff
 }
 

@@ -13,7 +13,7 @@ import ./charges { ChargedGap, charged_gaps }
 import ./energy { Reading, Second }
 import ./history
 import ./revisions
-import ./schedules { schedule_of, tariff_in }
+import ./schedules { NoPrice, schedule_of, tariff_in }
 import ./state { Fingerprint, Meter, State }
 import ./timeline { Span, month_span }
 
@@ -71,15 +71,8 @@ fn calendars_in(
   month: YearMonth,
   local_zone: Zone,
 ) -> (Calendar, List<(Date, Calendar)>)? {
-  schedule = schedule_of(
-    state,
-    tariff_in(state, member_id, month),
-    month,
-    local_zone,
-  ) catch error.Error { status: 409, .. } {
-    return none
-  }
-
+  tariff = tariff_in(state, member_id, month) catch NoPrice(_) { return none }
+  schedule = schedule_of(state, tariff, month, local_zone) catch NoPrice(_) { return none }
   (schedule.opening, schedule.changes)
 }
 

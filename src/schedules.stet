@@ -1,10 +1,12 @@
 // Finds the tariff that a member is on in a month, and that tariff's calendars.
-import error
 import time { Date, YearMonth }
 import zone { Zone }
 import ./calendar { Calendar }
 import ./state { State }
 import ./timeline { Schedule }
+
+// Why a member's month can't be priced. Only a route turns this into an HTTP status.
+pub type NoPrice = no_tariff | no_calendar
 
 pub spec fn is_enrolled(state: State, member_id: Str, month: YearMonth) -> Bool {
   any starts: YearMonth {
@@ -29,7 +31,7 @@ pub fn tariff_in(state: State, member_id: Str, month: YearMonth) -> Text {
   claim if succeeds { is_tariff_of(state, member_id, month, result) }
 
   latest = enrollment_months(state, member_id).last_where(starts => starts <= month)
-    else fail error.conflict("the member has no tariff for that month", code: "no_tariff")
+    else fail NoPrice.no_tariff
 
   state.enrollments.get((member_id, latest)) else panic("its key was just listed")
 }
@@ -76,8 +78,7 @@ pub fn schedule_of(state: State, tariff: Str, month: YearMonth, local_zone: Zone
 
   (first_day, last_day) = (month.first_day(), month.last_day())
   dates = calendar_dates(state, tariff, first_day)
-  opened = dates.last_where(starts => starts <= first_day)
-    else fail error.conflict("the tariff has no calendar as the month begins", code: "no_calendar")
+  opened = dates.last_where(starts => starts <= first_day) else fail NoPrice.no_calendar
 
   opening = stored_calendar(state, tariff, opened)
   prove is_in_force(state, tariff, first_day, opening)

@@ -26,12 +26,17 @@ pub fn add_routes(edit router: http.Router<Text>) {
 
 fn show(who: MaybeStaff<Text>, request: Request, member: Str, month: YearMonth) -> Statement {
   account = access.account(who, member)
-  name = error.found(database.members().get(account.member_id)).name
+  holder = Holder { account, name: error.found(database.members().get(account.member_id)).name }
   (local_zone, now) = (reports.local_zone(), reports.now())
-  database.read(
-    request,
-    state => dues.shown_to(state, Holder { account, name }, month, local_zone, now),
-  )
+  database.read(request, state => match dues.standing(state, holder, month, local_zone, now) {
+    :stated(statement) => statement
+    :no_price(:no_tariff) =>
+      fail error.conflict("the member has no tariff for that month", code: "no_tariff")
+    :no_price(:no_calendar) =>
+      fail error.conflict("the tariff has no calendar as the month begins", code: "no_calendar")
+    :not_issued =>
+      fail error.conflict("that month was closed without this statement", code: "not_issued")
+  })
 }
 
 fn download(who: MaybeStaff<Text>, request: Request, member: Str, month: YearMonth) -> Response {
@@ -46,18 +51,13 @@ fn download_all(staff: Staff<Text>, request: Request, month: YearMonth) -> Respo
   database.read(request, state => {
     var sheet = statement_sheet.new()
     for holder in holders {
-      shown = dues.shown_to(
-        state, holder, month, local_zone, now,
-      ) catch error.Error { status: 409, .. } {
-        // They have no statement for that month.
-        if dues.owes_for_open_month(state, holder, month, local_zone, now) {
+      match dues.standing(state, holder, month, local_zone, now) {
+        :stated(statement) => statement_sheet.add_rows(edit sheet, statement)
+        :no_price(_) => if dues.owes_for_open_month(state, holder, month, local_zone, now) {
           statement_sheet.add_unpriced(edit sheet, holder.name, month)
         }
-
-        continue
+        :not_issued => {}
       }
-
-      statement_sheet.add_rows(edit sheet, shown)
     }
 
     sheets.download("statements-{month}.csv", sheet)

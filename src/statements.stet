@@ -8,7 +8,7 @@ import ./calendar { Rate }
 import ./charges { ChargedGap, are_charged, charged_gaps }
 import ./energy { Second }
 import ./history { is_unbilled, metered }
-import ./schedules { has_calendar, is_tariff_of, schedule_of, tariff_in }
+import ./schedules { NoPrice, has_calendar, is_tariff_of, schedule_of, tariff_in }
 import ./series { Gap, Series, parts_add_up }
 import ./state { Meter, State }
 import ./statement_data { Charge, Statement, StatementLine, Total, Unbilled }
@@ -155,9 +155,7 @@ pub fn if_priced(
   local_zone: Zone,
   now: Second,
 ) -> Statement? {
-  statement(
-    state, holder.account, holder.name, month, local_zone, now,
-  ) catch error.Error { status: 409, .. } {
+  statement(state, holder.account, holder.name, month, local_zone, now) catch NoPrice(_) {
     return none
   }
 }
