@@ -6,6 +6,7 @@ import zone { Zone }
 import ./access { Account, Holder }
 import ./bill { Money }
 import ./corrections
+import ./dues
 import ./energy { Reading, Second }
 import ./fingerprints
 import ./history
@@ -49,9 +50,7 @@ fn draft_for(
   }
 
   priced = statements.if_priced(state, holder, month, local_zone, now)
-  if priced is none
-      and (not review.corrections.is_empty()
-        or statements.has_anything_to_price(state, holder.account, month, local_zone, now)) {
+  if priced is none and dues.owes_for(state, holder, month, local_zone, now, review.corrections) {
     fail Unpriced { member: name, member_id, month }
   }
 

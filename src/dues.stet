@@ -8,7 +8,7 @@ import ./energy { Second }
 import ./ledger
 import ./schedules { NoPrice }
 import ./state { State }
-import ./statement_data { Statement }
+import ./statement_data { Correction, Statement }
 import ./statements { has_anything_to_price, statement }
 
 // What a member has for a month. `not_issued` means that it was closed without their statement.
@@ -33,21 +33,35 @@ pub fn standing(
     return :no_price(reason)
   }
 
-  if not state.follows_last_closed(month) { return :stated(open) }
-  :stated(
-    ledger.with_corrections(open, corrections.review(state, holder, local_zone, now).corrections)
-  )
+  :stated(ledger.with_corrections(open, corrections_in(state, holder, month, local_zone, now)))
 }
 
-// Whether the member has energy, a charge or a correction in an open month.
-pub fn owes_for_open_month(
+// The corrections that an open month carries.
+fn corrections_in(
   state: State,
   holder: Holder,
   month: YearMonth,
   local_zone: Zone,
   now: Second,
+) -> List<Correction> {
+  if not state.follows_last_closed(month) { return [] }
+  corrections.review(state, holder, local_zone, now).corrections
+}
+
+// Whether the member has energy, a charge or a correction in an open month. If it can't be priced,
+// they then get an `unpriced` row, and it can't be closed.
+//
+// A caller that has the month's corrections passes them as `known`, to save reading any month
+// again.
+pub fn owes_for(
+  state: State,
+  holder: Holder,
+  month: YearMonth,
+  local_zone: Zone,
+  now: Second,
+  known: [Correction]? = none,
 ) -> Bool {
+  if known is some(listed) and not listed.is_empty() { return true }
   has_anything_to_price(state, holder.account, month, local_zone, now)
-    or (state.follows_last_closed(month)
-      and not corrections.review(state, holder, local_zone, now).corrections.is_empty())
+    or (known is none and not corrections_in(state, holder, month, local_zone, now).is_empty())
 }

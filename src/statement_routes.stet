@@ -53,7 +53,7 @@ fn download_all(staff: Staff<Text>, request: Request, month: YearMonth) -> Respo
     for holder in holders {
       match dues.standing(state, holder, month, local_zone, now) {
         :stated(statement) => statement_sheet.add_rows(edit sheet, statement)
-        :no_price(_) => if dues.owes_for_open_month(state, holder, month, local_zone, now) {
+        :no_price(_) => if dues.owes_for(state, holder, month, local_zone, now) {
           statement_sheet.add_unpriced(edit sheet, holder.name, month)
         }
         :not_issued => {}
