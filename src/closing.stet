@@ -51,7 +51,7 @@ fn save(edit state: State, month: YearMonth, closed: Moment, drafts: [Frozen<Dra
       state.issued.insert((draft.member_id, month), Statement { ..statement, closed })
     }
 
-    for (covered, current) in draft.fingerprints {
+    for (covered, current) in draft.changed_months + [(month, draft.fingerprint)] {
       match current {
         some(fingerprint) => state.fingerprints.put((draft.member_id, covered), fingerprint)
         none => state.fingerprints.remove((draft.member_id, covered))

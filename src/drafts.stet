@@ -26,11 +26,12 @@ pub data Unpriced { member: Text, member_id: Text, month: YearMonth }
 pub data Draft {
   member_id: Text,
   statement: Statement?,
-  fingerprints: List<(YearMonth, Fingerprint?)>,
+  fingerprint: Fingerprint?,                        // of the month that's closing
+  changed_months: List<(YearMonth, Fingerprint?)>,  // closed ones, with their new fingerprints
 }
 
 fn Draft.count_in(self, edit tally: Tally) {
-  tally.add(:changed_months, @fingerprints.size - 1)  // The last is for the month that's closing.
+  tally.add(:changed_months, @changed_months.size)
   statement = @statement else return
   tally.add(:lines, statement.lines.sum(line => limits.lines_for(line.window)))
   tally.add(:charges, statement.charges.size)
@@ -54,11 +55,12 @@ fn draft_for(
     fail Unpriced { member: name, member_id, month }
   }
 
-  own = fingerprints.of_month(state, member_id, holder.account.meters(state), month, local_zone)
+  meters = holder.account.meters(state)
   Draft {
     member_id,
     statement: priced.map(it => ledger.with_corrections(it, review.corrections)),
-    fingerprints: review.changed + [(month, own)],
+    fingerprint: fingerprints.of_month(state, member_id, meters, month, local_zone),
+    changed_months: review.changed,
   }
 }
 
