@@ -92,17 +92,64 @@ fn sources_of(state: State, account: Account, until: Second) -> Sources {
   Sources { enrollments: state.enrollments.all().under(account.member_id).to_list(), meters }
 }
 
+type DraftsByMember = Map<Text, (Sources, Frozen<Draft>)>  // Frozen, so that reuse doesn't copy
+
 // Each member's draft for one month, and what they were worked out from.
 pub type Drafts {
   month: YearMonth,
   last_closed: YearMonth? = none,
-  calendar_edits: Int = 0,                                 // how many there had been
-  by_member: Map<Text, (Sources, Frozen<Draft>)> = Map(),  // Frozen, so that reuse doesn't copy
+  calendar_edits: Int = 0,  // how many there had been
+  by_member: DraftsByMember = Map(),
 }
 
 pub fn Drafts.new(month: YearMonth) -> Drafts { Drafts { month } }
 
 pub fn Drafts.list(self) -> List<Frozen<Draft>> { @by_member.map((_, (_, draft)) => draft) }
+
+// Returns the drafts that this state gives, reusing each one that's still right. It fails as soon
+// as they're over one of a close's limits, before they can take too much memory.
+pub fn Drafts.updated(
+  self,
+  state: State,
+  holders: [Holder],
+  local_zone: Zone,
+  now: Second,
+) -> Drafts {
+  var tally = Tally(members: holders.size, meters: state.meters.size())
+  span = error.found(month_span(@month, local_zone))
+  reusable = @reusable(state)
+  var by_member: DraftsByMember = Map()
+  for holder in holders {
+    (id, sources) = (holder.account.member_id, sources_of(state, holder.account, span.to))
+    draft = reusable?.draft_of(state, id, sources)
+      else Frozen.of(draft_for(state, holder, @month, local_zone, now))
+    draft.count_in(edit tally)
+    by_member[id] = (sources, draft)
+  }
+
+  Drafts {
+    month: @month,
+    last_closed: state.last_closed(),
+    calendar_edits: state.calendar_edits.size(),
+    by_member,
+  }
+}
+
+// Earlier drafts, each of which is still right unless its member's sources or prices have changed.
+type Reusable { by_member: read DraftsByMember, repriced: Map<Text, Set<YearMonth>> }
+
+// Returns none if every draft has to be worked out afresh.
+fn Drafts.reusable(self, state: State) -> Reusable? {
+  // A draft's corrections go by what has been billed, which `Sources` leaves out. If another month
+  // has closed since, any member may need a correction for it, even with the same sources.
+  if state.last_closed() != @last_closed { return none }
+
+  // On the first pass there's nothing to reuse, and `repriced` would go through every edit to a
+  // calendar since the server started.
+  if @by_member.is_empty() { return none }
+
+  Reusable { by_member: @by_member, repriced: @repriced(state) }
+}
 
 // For each tariff, the months being closed or corrected that it prices differently since these
 // drafts were worked out.
@@ -117,14 +164,16 @@ fn Drafts.repriced(self, state: State) -> Map<Text, Set<YearMonth>> {
   found
 }
 
-fn is_repriced(
-  state: State,
-  member_id: Str,
-  sources: Sources,
-  repriced: Map<Text, Set<YearMonth>>,
-) -> Bool {
+// Returns the member's earlier draft, if it's still right now that these are their sources.
+fn Reusable.draft_of(self, state: State, member_id: Str, sources: Sources) -> Frozen<Draft>? {
+  (earlier_sources, draft) = try @by_member.get(member_id)
+  if sources != earlier_sources or @is_repriced(state, member_id, sources) { return none }
+  draft
+}
+
+fn Reusable.is_repriced(self, state: State, member_id: Str, sources: Sources) -> Bool {
   sources.enrollments.any(((_, tariff)) => {
-    months = repriced.get(tariff) else return false
+    months = @repriced.get(tariff) else return false
     months.any(month => is_on(state, member_id, month, tariff))
   })
 }
@@ -132,37 +181,4 @@ fn is_repriced(
 fn is_on(state: State, member_id: Str, month: YearMonth, tariff: Str) -> Bool {
   chosen = tariff_in(state, member_id, month) catch NoPrice(_) { return false }
   chosen == tariff
-}
-
-// Returns the drafts that this state gives, reusing each one whose sources are the same. It fails
-// as soon as they're over one of a close's limits.
-pub fn Drafts.updated(
-  self,
-  state: State,
-  holders: [Holder],
-  local_zone: Zone,
-  now: Second,
-) -> Drafts {
-  var tally = Tally()
-  tally.add(:members, holders.size)
-  tally.add(:meters, state.meters.size())
-
-  span = error.found(month_span(@month, local_zone))
-  last_closed = state.last_closed()
-  var updated = Drafts { month: @month, last_closed, calendar_edits: state.calendar_edits.size() }
-  can_reuse = last_closed == @last_closed and not @by_member.is_empty()
-  repriced = if can_reuse { @repriced(state) } else { Map() }
-  for holder in holders {
-    (id, sources) = (holder.account.member_id, sources_of(state, holder.account, span.to))
-    draft = match @by_member.get(id) {
-      some((was, earlier))
-        if can_reuse and was == sources and not is_repriced(state, id, sources, repriced) => earlier
-      else => Frozen.of(draft_for(state, holder, @month, local_zone, now))
-    }
-
-    draft.count_in(edit tally)
-    updated.by_member[id] = (sources, draft)
-  }
-
-  updated
 }

@@ -28,7 +28,13 @@ pub fn refusal(most: Int, counted: error.Sentence) -> error.Error {
 // How much of each limit a close has used so far.
 pub type Tally { used: Map<Limit, Int> = Map() }
 
-pub fn Tally.new() -> Tally { Tally {} }
+// These two are known before any statement is worked out.
+pub fn Tally.new(members: Int, meters: Int) -> Tally {
+  var tally = Tally {}
+  tally.add(:members, members)
+  tally.add(:meters, meters)
+  tally
+}
 
 pub fn Tally.add(edit self, limit: Limit, count: Int) {
   edit used = @used.get_or_insert(limit, 0)
