@@ -25,14 +25,24 @@ pub fn Series.gaps(self, span: Span) -> List<Gap> {
 
   var gaps = List<Gap>()
   for i, reading in @readings {
-    // After the last reading, only an end can close a gap.
-    next = @readings.get(i + 1)?.at else @ends else break
-    if next - reading.at <= @gap_limit { continue }
-    gap = Gap { from: reading.at, to: min(next, @ends else next) }
+    gap = gap_after(reading.at, @readings.get(i + 1)?.at, @gap_limit, @ends) else continue
     if span.seconds_shared_with(gap.from, gap.to) > 0 { gaps.push(gap) }
   }
 
   gaps
+}
+
+// Returns the gap that starts at a reading, if there is one. That depends only on the time of the
+// next reading, the meter's limit and its end of service.
+pub fn gap_after(from: Second, next: Second?, gap_limit: GapLimit, ends: Second?) -> Gap? {
+  claim every gap: Gap {
+    (result == gap) == (gap.from == from and gap.fits(next, gap_limit, ends))
+  }
+
+  // After the last reading, only an end can close a gap.
+  until = try (next else ends)
+  to = min(until, ends else until)
+  if until - from > gap_limit and from < to { Gap { from, to } } else { none }
 }
 
 // Whether this gap follows a reading at its start, given the time of the next one. A gap between

@@ -132,15 +132,14 @@ pub fn silence(state: State, meter_id: Str, meter: Meter, span: Span, now: Secon
   Gap { from, to: now }
 }
 
+// Whether the meter has a gap with just these ends. The staff's list asks this for every
+// settlement, so it reads only the reading at the gap's start, and the next one.
 pub fn has_gap(state: State, meter_id: Str, meter: Meter, gap: Gap) -> Bool {
   claim result == is_stored_gap(state, meter_id, meter, gap)
 
-  // The staff's list asks this for every settlement, so it reads just the gap's two ends.
-  first = reading_of(gap.from, state.readings.get((meter_id, gap.from)) else return false)
-    else return false
-  next = first_from(state, meter_id, gap.from + 1)
-  prove next == reading_from(state, meter_id, gap.from + 1)
-  readings: List<Reading> = if next is some(last) { [first, last] } else { [first] }
-  ends = Series { readings, gap_limit: meter.gap_limit, ends: meter.ends }
-  ends.gaps(Span { from: gap.from, to: gap.from + 1 }) == [gap]
+  reported = state.readings.get((meter_id, gap.from)) else return false
+  first = reading_of(gap.from, reported) else return false
+  next = first_from(state, meter_id, first.at + 1)
+  prove next == reading_from(state, meter_id, first.at + 1)
+  gap_after(first.at, next?.at, meter.gap_limit, meter.ends) == gap
 }
