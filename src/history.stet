@@ -7,7 +7,7 @@ import json { Json }
 import zone { Zone }
 import ./energy { Milliwatts, Reading, Second, area, last_second }
 import ./revisions
-import ./series { Gap, Series, bills_one_second, gap_after, is_in_order }
+import ./series { Gap, Series, bills_one_second, gap_after, readings_are_sorted }
 import ./state { Meter, Reported, State }
 import ./timeline { Span }
 

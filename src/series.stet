@@ -74,11 +74,3 @@ pub spec fn Series.billable(self, from: Int, to: Int) -> Int {
   end = @ends else return @billable_among(@readings.size, from, to)
   @billable_among(@readings.size, min(from, end), min(to, end))
 }
-
-// No stretch of time inside a flagged gap has any energy to bill.
-pub proof fn gaps_are_never_billed(series: Series, gap: Gap, from: Int, to: Int) {
-  require series.is_gap(gap), gap.from <= from <= to <= gap.to
-  claim series.billable(from, to) == 0
-
-  in_order(series, series.readings.size)
-}

@@ -28,7 +28,7 @@ proof fn are_consecutive(state: State, meter_id: Str, found: Series, span: Span,
   }
 
   // A stored reading between them would be in the list, and so out of order.
-  is_in_order(found)
+  readings_are_sorted(found)
 }
 
 proof fn bills_as_stored(
@@ -43,7 +43,7 @@ proof fn bills_as_stored(
   require found.gap_limit == meter.gap_limit, found.ends == meter.ends, span.from <= at < span.to
   claim found.billable(at, at + 1) == metered(state, meter_id, meter, at)
 
-  is_in_order(found)
+  readings_are_sorted(found)
   bills_one_second(found, found.readings.size, at)
   if found.readings.find_where(reading => at < reading.at) is some(i) {
     if i > 0 { are_consecutive(state, meter_id, found, span, i) }

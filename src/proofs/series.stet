@@ -1,20 +1,9 @@
-// The induction behind `gaps_are_never_billed`: readings in order by pairs are in order throughout.
+// Lemmas about the order of a series' readings and about its energy, for the proofs of history.stet
+// and statements.stet.
 part of series
 
-spec fn is_sorted_until(series: Series, count: Int) -> Bool {
-  every later in 0..min(count, series.readings.size) {
-    every earlier in 0..later { series.readings[earlier].at < series.readings[later].at }
-  }
-}
-
-proof fn in_order(series: Series, count: Int) {
-  require count <= series.readings.size
-  claim is_sorted_until(series, count)
-
-  if count > 0 { in_order(series, count - 1) }
-}
-
-pub proof fn is_in_order(series: Series) {
+// Readings that are in order by pairs are in order throughout.
+pub proof fn readings_are_sorted(series: Series) {
   claim every later in 0..series.readings.size {
     every earlier in 0..later { series.readings[earlier].at < series.readings[later].at }
   }
@@ -38,10 +27,11 @@ pub proof fn bills_one_second(series: Series, count: Int, at: Int) {
     }
   }
 
-  is_in_order(series)
+  readings_are_sorted(series)
   if count > 0 { bills_one_second(series, count - 1, at) }
 }
 
+// Cutting a stretch of time in two gains and loses no energy.
 pub proof fn parts_add_up(series: Series, count: Int, from: Int, cut: Int, to: Int) {
   claim series.billable_among(count, from, cut) + series.billable_among(count, cut, to)
     == series.billable_among(count, from, to)
