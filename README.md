@@ -1,53 +1,25 @@
 # Meter energy billing
 
-An HTTP service for a small energy cooperative. Meters post timestamped watt readings, each under its
-own key. The service turns them into energy, splits that exactly where a tariff window starts or ends,
-and gives each member a monthly statement. Where two readings are too far apart, the time between them
-is flagged as a gap, left unbilled, and listed for staff to settle.
+This is an HTTP service that bills the members of a small energy cooperative by time-of-use tariffs.
+Each member's meter posts timestamped watt readings under its own key. The service turns them into energy,
+splits that exactly where a tariff window starts or ends, and gives each member a monthly statement.
 
-A meter that has stopped reporting for longer than its gap limit is shown in the same places, as `silent`
-from its last reading until now. A meter that has never reported shows nothing: it has no gap, and isn't
-on the staff's list.
+It never guesses. Where two readings are too far apart, the time between them is flagged as a gap, left
+unbilled, and listed for staff to settle. Staff close each month once it has ended, so that its statements
+can go out as bills.
 
-When a meter is replaced, or was registered to the wrong member, staff end its service. Time from then on
-is neither billed nor flagged.
+## Billing a first month
 
-When a meter sends nonsense, staff discard that reading, and its energy and gaps are then worked out as if
-it had never been sent. It stays in the meter's list of readings, with `"discarded": true`. **A discard
-can't be undone, and nothing that the meter sends for that instant counts again.**
+Build the server and start it. This makes "clerk" the first member of staff.
 
-Staff close each month once it has ended, which freezes its statements so that they can go out as bills.
-Whatever changes afterwards, such as a late reading or a new price, is carried forward as a correction on
-the next open statement. A statement's `due` is its total, plus any charges that staff agreed for gaps,
-plus those corrections. **A close can't be undone, and the first one decides where billing starts.**
+```sh
+stet build
+TIME_ZONE=Europe/Berlin STAFF_NAME=clerk STAFF_PASSWORD='a long password' tmp/main
+```
 
-A late reading in a settled gap supersedes the settlement, and so refunds its charge. Before each close, look
-at `closed_months` on the staff's list. In each month that it names, settle what's left of the gap, and
-withdraw the old settlement.
-
-NOTES.md has the finer rules.
-
-## Running it
-
-    stet build
-    TIME_ZONE=Europe/Berlin STAFF_NAME=clerk STAFF_PASSWORD='a long password' tmp/main
-
-`TIME_ZONE` is required, and its clocks decide when windows and months begin. `STAFF_NAME` and
-`STAFF_PASSWORD` add a member of staff, so start it again with a new name to add another. If that name is
-taken, the log says so and nobody is added, so choose another. It listens on `HOST` and `PORT`
-(127.0.0.1:8080), and keeps its data in the folder `DATA` (data).
-
-When one of the staff leaves, start it with `FORMER_STAFF` set to their name. They become an ordinary
-member for good, even under a token that they already hold. If the name isn't staff, the log says so and
-nothing changes. The meter keys that they issued keep working.
-
-**A meter's key is trusted: whoever holds it can alter that meter's past bills,** by adding readings or
-lowering them, and nothing flags that. Issue a new key if someone else may have a copy.
-
-**Get a member's `id` from that person before you register a meter or reset a password.** Anyone may join,
-and two names can look alike. They're given their `id` when they join or log in, so ask them to keep it.
-
-In another shell:
+Once it's listening, run this in another shell. It needs bash, curl and Python. It puts Ann on a tariff, posts
+three readings from her meter, settles a gap and closes the month. A close is for good, so try it on data
+that you won't keep.
 
 ```sh
 call() { curl -s -X "$2" "127.0.0.1:8080$3" ${1:+-H "Authorization: Bearer $1"} ${4:+--json "$4"}; echo; }
@@ -79,6 +51,171 @@ call $staff GET /members/$ann/gaps/2026-01/csv
 call $staff GET /statements/2026-01/csv
 call $staff POST /months/2026-01/close
 ```
+
+The rest of this page says [what's proved and what's tested](#whats-proved-and-whats-tested), and then
+covers [running the server](#running-the-server), [what staff need to know](#what-staff-need-to-know),
+[the routes](#routes) and [the limits](#how-large-a-month-can-be-closed). NOTES.md has the finer rules.
+
+## What's proved, and what's tested
+
+A month's energy and what it costs are proved, going by the stored readings. No energy is gained or lost at a
+window's boundary, none is billed inside a gap, and the order in which readings arrive makes no difference.
+Reading requests, writing JSON and CSV, and the work of closing a month are only tested. To check it all, run
+`stet prove --thorough` and then `stet test --thorough --scripts`.
+
+Below, energy and gaps go only by the readings that haven't been discarded.
+
+### Proved of a statement
+
+These hold for a statement as it's worked out, whatever is stored.
+
+- Each line has the energy of just those seconds of the month in which its window and price applied,
+  going by the stored readings of all the member's meters and no others, each until its end of service.
+  It's priced to the nearest cent, and no two lines have the same window and price.
+- The total has all of that energy, and its money and milliwatt-seconds are the sums of the lines.
+- The tariff is the one that was entered for that month, or else for the nearest month before it. Each
+  day has the calendar that took effect most recently. Each minute has the price of a window that's open
+  then by the local clock, or the base price if none is.
+- The check for overlapping windows finds every overlap, and nothing else.
+- Each meter that has a gap or is silent in the month is listed once, with the month's seconds that lie
+  in its gaps or its silence.
+- It has one charge for each of the member's gaps that's settled for more than 0 and has its last second
+  in the month, and no others. No second of such a gap has any energy to bill, in any month. Copying the
+  agreed amount and the gap's times onto the statement is only tested.
+- `due` is the total's amount plus the charges and the corrections.
+- Given where the month begins and ends, it's refused only if there's no tariff or no calendar.
+
+### Proved of closed months
+
+- No route can reopen a month, or add, alter or remove one of its stored statements once it's closed.
+  This is checked on every change too.
+- The arithmetic of corrections is right. A month's correction is what it costs now less what has been
+  billed for it, in energy and in money, and is left out if both are zero. If every closed month gets its
+  correction, a member's dues add up to what those months cost.
+
+That every closed month does get its correction is only tested. That takes noticing that the month has
+changed, as by a late reading or a discard, looking up what it costs and what was billed, and saving the
+result at the next close. So it's tested, and not proved, that dues add up across closes, and that nobody
+ends up paying for both a gap and its energy.
+
+### Proved of readings and gaps
+
+- An interval's energy is its mean power times its length, rounded down to a milliwatt-second. Its
+  pieces add up to exactly that, apart from any that belong to another month or follow the meter's end,
+  and none is negative.
+- A month is cut into periods with no holes or overlaps, the rate is the same in every minute of a
+  period, and each period gets just the energy between its own two ends.
+- A meter's gap list has each gap that reaches into the month once, as open or settled. A gap lies
+  between two consecutive stored readings that are over the limit apart, and stops at the meter's end,
+  or it runs from the last reading to an end that's over the limit later. A meter with no end is listed as
+  silent just when its last reading is over the limit ago. All else on the list is a superseded settlement.
+- The check behind `closed_months` says yes just when a settlement that reaches into the month is no longer
+  one of the meter's gaps. Asking it about the right months, on the right list, is only tested.
+- From a meter's first reading until its end, or until now, every second is either billed or in a gap
+  or a silence, and never both. Only a last stretch that's no longer than the limit is neither.
+- No second from a meter's end onwards is billed, or is in a gap or a silence.
+- Saving a batch leaves each instant with the lowest power that has been reported for it, unless it was
+  discarded. So the same readings give the same energy and gaps, however they're ordered, split into
+  batches or repeated.
+- After a discard, the meter's energy and unbilled time are as if it had never sent anything for that
+  instant, whatever it sent before or sends afterwards. Every other meter's energy, gaps and silence stay
+  as they were.
+- Once its caller and its time are accepted, a discard is refused just when the meter has no reading at
+  that time, or it's already discarded. That refusal changes nothing.
+
+### Proved of access
+
+- No route can remove a meter or change anything of it but its end, alter a settlement, remove a reading,
+  bring back a discarded one, raise an instant's lowest power or lower its highest. Only a meter's own key
+  adds to its readings, and only staff register meters, change their ends, discard readings, settle gaps,
+  withdraw settlements, close months, or change calendars and members' tariffs. These are checked on every
+  change too. That only staff issue or revoke a meter's key is only tested.
+- The check that guards an account or a meter lets in its member and staff, and nobody else. To a member,
+  it answers for someone else's meter exactly as for one that doesn't exist.
+
+### Where the proofs stop
+
+The proofs run from a batch that has been parsed to the stored rows, and from those to the figures of a
+statement or a gap list. They cover calls that return, so they don't rule out a panic or a timeout. They
+take the store's word for its tables, the server library's for who the caller is and whether they're still
+staff, and the time zone library's for the local clock. Its rules are built in, so rebuild with newer ones
+if your clocks' dates change. Nothing shows that a meter's readings are true or complete.
+
+Two more rules are checked at run time and tested, but aren't proved. A member has at most 20 meters, and
+readings and calendars come out of the store in order of time.
+
+### Only tested
+
+- The routes around the proved code are tested. They read a request, pass on the right member, meter, month
+  and time of the request, save an end, remove a tariff, refuse a bad calendar, end or settlement, and write
+  JSON and CSV. src/scenes/against_model.tests compares statements and gap lists, in both forms, with an
+  independent model after random edits, readings, discards, ends, settlements and closes.
+- Closing is tested, along with its refusals. It freezes each statement as it then stood, and shows that from
+  then on. It's all or none despite crashes and disk faults, and a change made during it is billed once.
+- Tests check where a month begins and ends, including when the clocks change. There's no statement for
+  9999-12.
+- Tests check the kWh figures, a statement's count of gaps, its lines that have no energy, and the order of
+  lines, gaps, charges and corrections. They also check a receipt's three counts, the highest power shown for
+  an instant, the mark on a discarded one, the staff's list, and the download of all members, with its
+  `unpriced` rows.
+- Readings that are sent at the same time give the same bill as those sent in order.
+- Every route makes its access check, and no reply to another member, a meter or a stranger changes with a
+  member's meters, readings, ends, settlements or tariffs. How long a reply takes isn't tested.
+- A leaver loses the staff's access, even if the server crashes or its disk fails as it starts, and a new
+  password ends every session. Meter keys outlast both.
+- Only staff reset a password, and never that of current staff. A reset ends the member's sessions and no
+  meter's key.
+- A revoked key stops working, and acknowledged readings and discards survive crashes and disk faults.
+- The largest calendar and batch are accepted, even indented. test/run.stet bills one meter's month with a
+  reading every second, which takes about a second. A report takes longer for each such meter. The script also
+  closes that month, checks that later statements and the staff's list don't read it again, and discards a
+  reading.
+- A month within the limits closes, and one past them is refused by name. The scripts in test/ close
+  900 members on quarter-hourly prices, the most lines, and a month beside 12,782 old calendars.
+  src/drafts.tests tries the other counts, and that a close depends only on the calendars that price its
+  months. slow/largest_close.stet reaches all of the counts at once, and has to be run by hand. The refusal
+  for time was only tried by hand, with a shorter limit.
+
+## Running the server
+
+`TIME_ZONE` is required, and its clocks decide when windows and months begin. The server listens on `HOST` and
+`PORT`, which are 127.0.0.1 and 8080 by default. It keeps its data in the folder that `DATA` names, or else
+in data/.
+
+`STAFF_NAME` and `STAFF_PASSWORD` add a member of staff, so start it again with a new name to add another. If
+that name is taken, the log says so and nobody is added, so choose another.
+
+When one of the staff leaves, start it with `FORMER_STAFF` set to their name. They become an ordinary
+member for good, even under a token that they already hold. If the name isn't staff, the log says so and
+nothing changes. The meter keys that they issued keep working until they're replaced or revoked.
+
+## What staff need to know
+
+**A meter's key is trusted: whoever holds it can alter that meter's past bills,** by adding readings or
+lowering them, and nothing flags that. Issue a new key if someone else may have a copy.
+
+**Get a member's `id` from that person before you register a meter or reset a password.** Anyone may join,
+and two names can look alike. They're given their `id` when they join or log in, so ask them to keep it.
+
+A meter that has stopped reporting for longer than its gap limit is shown as `silent` from its last
+reading until now, wherever gaps are shown. A meter that has never reported shows nothing: it has no gap, and
+isn't on the staff's list.
+
+When a meter is replaced, or was registered to the wrong member, staff end its service. Time from then on
+is neither billed nor flagged.
+
+When a meter sends nonsense, staff discard that reading, and its energy and gaps are then worked out as if
+it had never been sent. It stays in the meter's list of readings, with `"discarded": true`. **A discard
+can't be undone, and nothing that the meter sends for that instant counts again.**
+
+Closing a month freezes its statements. Whatever changes afterwards, such as a late reading or a new price,
+is carried forward as a correction on the next open statement. A statement's `due` is its total, plus any
+charges that staff agreed for gaps, plus those corrections.
+**A close can't be undone, and the first one decides where billing starts.**
+
+A late reading in a settled gap supersedes the settlement, and so refunds its charge. Before each close, look
+at `closed_months` on the staff's list. In each month that it names, settle what's left of the gap, and
+withdraw the old settlement.
 
 ## Routes
 
@@ -164,113 +301,3 @@ Whatever changes while a close is being worked out is still included: the last s
 concerned, which for a calendar is those whose closing or closed months it prices. Meters wait 10 seconds at
 most for that. If it needs longer, as when late readings keep coming for a member with 40 million in the
 month, the close fails and saves nothing. Try it again once they've stopped.
-
-## What's proved, and what's tested
-
-Below, energy and gaps go only by the readings that haven't been discarded.
-
-Proved of a statement as it's worked out, whatever is stored:
-
-- Each line has the energy of just those seconds of the month in which its window and price applied,
-  going by the stored readings of all the member's meters and no others, each until its end of service.
-  It's priced to the nearest cent, and no two lines have the same window and price.
-- The total has all of that energy, and its money and milliwatt-seconds are the sums of the lines.
-- The tariff is the one that was entered for that month, or else for the nearest month before it. Each
-  day has the calendar that took effect most recently. Each minute has the price of a window that's open
-  then by the local clock, or the base price if none is.
-- The check for overlapping windows finds every overlap, and nothing else.
-- Each meter that has a gap or is silent in the month is listed once, with the month's seconds that lie
-  in its gaps or its silence.
-- It has one charge for each of the member's gaps that's settled for more than 0 and has its last second
-  in the month, and no others. No second of such a gap has any energy to bill, in any month. Copying the
-  agreed amount and the gap's times onto the statement is only tested.
-- `due` is the total's amount plus the charges and the corrections.
-- Given where the month begins and ends, it's refused only if there's no tariff or no calendar.
-
-Proved of closed months:
-
-- No route can reopen a month, or add, alter or remove one of its stored statements once it's closed.
-  This is checked on every change too.
-- The arithmetic of corrections is right. A month's correction is what it costs now less what has been
-  billed for it, in energy and in money, and is left out if both are zero. If every closed month gets its
-  correction, a member's dues add up to what those months cost.
-
-That every closed month does get its correction is only tested. That takes noticing that the month has
-changed, as by a late reading or a discard, looking up what it costs and what was billed, and saving the
-result at the next close. So it's tested, and not proved, that dues add up across closes, and that nobody
-ends up paying for both a gap and its energy.
-
-Proved of readings and gaps:
-
-- An interval's energy is its mean power times its length, rounded down to a milliwatt-second. Its
-  pieces add up to exactly that, apart from any that belong to another month or follow the meter's end,
-  and none is negative.
-- A month is cut into periods with no holes or overlaps, the rate is the same in every minute of a
-  period, and each period gets just the energy between its own two ends.
-- A meter's gap list has each gap that reaches into the month once, as open or settled. A gap lies
-  between two consecutive stored readings that are over the limit apart, and stops at the meter's end,
-  or it runs from the last reading to an end that's over the limit later. A meter with no end is listed as
-  silent just when its last reading is over the limit ago. All else on the list is a superseded settlement.
-- The check behind `closed_months` says yes just when a settlement that reaches into the month is no longer
-  one of the meter's gaps. Asking it about the right months, on the right list, is only tested.
-- From a meter's first reading until its end, or until now, every second is either billed or in a gap
-  or a silence, and never both. Only a last stretch that's no longer than the limit is neither.
-- No second from a meter's end onwards is billed, or is in a gap or a silence.
-- Saving a batch leaves each instant with the lowest power that has been reported for it, unless it was
-  discarded. So the same readings give the same energy and gaps, however they're ordered, split into
-  batches or repeated.
-- After a discard, the meter's energy and unbilled time are as if it had never sent anything for that
-  instant, whatever it sent before or sends afterwards. Every other meter's energy, gaps and silence stay
-  as they were.
-- Once its caller and its time are accepted, a discard is refused just when the meter has no reading at
-  that time, or it's already discarded. That refusal changes nothing.
-
-Proved of access:
-
-- No route can remove a meter or change anything of it but its end, alter a settlement, remove a reading,
-  bring back a discarded one, raise an instant's lowest power or lower its highest. Only a meter's own key
-  adds to its readings, and only staff register meters, change their ends, discard readings, settle gaps,
-  withdraw settlements, close months, or change calendars and members' tariffs. These are checked on every
-  change too. That only staff issue or revoke a meter's key is only tested.
-- The check that guards an account or a meter lets in its member and staff, and nobody else. To a member,
-  it answers for someone else's meter exactly as for one that doesn't exist.
-
-The proofs run from a batch that has been parsed to the stored rows, and from those to the figures of a
-statement or a gap list. They cover calls that return, so they don't rule out a panic or a timeout. They
-take the store's word for its tables, the server library's for who the caller is and whether they're still
-staff, and the time zone library's for the local clock. Its rules are built in, so rebuild with newer ones
-if your clocks' dates change. Nothing shows that a meter's readings are true or complete.
-
-Checked at run time, and tested: a member has at most 20 meters, and readings and calendars come out
-of the store in order of time.
-
-Only tested:
-
-- The routes around the proved code: reading a request, passing on the right member, meter, month and
-  time of the request, saving an end, removing a tariff, refusing a bad calendar, end or settlement, and
-  writing JSON and CSV. src/scenes/against_model.tests compares statements and gap lists, in both forms, with an
-  independent model after random edits, readings, discards, ends, settlements and closes.
-- Closing: its refusals, that it freezes each statement as it then stood and shows that from then on, that
-  it's all or none despite crashes and disk faults, and that a change made during it is billed once.
-- Where a month begins and ends, including when the clocks change. There's no statement for 9999-12.
-- The kWh figures, a statement's count of gaps, its lines that have no energy, the order of lines, gaps,
-  charges and corrections, a receipt's three counts, the highest power shown for an instant, the mark on a
-  discarded one, the staff's list, and the download of all members, with its `unpriced` rows.
-- That readings sent at the same time give the same bill as those sent in order.
-- That every route makes its access check, and that no reply to another member, a meter or a stranger
-  changes with a member's meters, readings, ends, settlements or tariffs. How long a reply takes isn't tested.
-- That a leaver loses the staff's access, even if the server crashes or its disk fails as it starts, and
-  that a new password ends every session. Meter keys outlast both.
-- That only staff reset a password, and never that of current staff, and that a reset ends the member's
-  sessions and no meter's key.
-- That a revoked key stops working, and that acknowledged readings and discards survive crashes and disk
-  faults.
-- Size. The largest calendar and batch are accepted, even indented. test/run.stet bills one meter's month
-  with a reading every second, which takes about a second. A report takes longer for each such meter.
-  It also closes that month, checks that later statements and the staff's list don't read it again, and
-  discards a reading.
-- That a month within the limits closes, and that one past them is refused by name. The scripts in test/ close
-  900 members on quarter-hourly prices, the most lines, and a month beside 12,782 old calendars.
-  src/drafts.tests tries the other counts, and that a close depends only on the calendars that price its
-  months. slow/largest_close.stet reaches all of the counts at once, and has to be run by hand. The refusal
-  for time was only tried by hand, with a shorter limit.
