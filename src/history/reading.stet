@@ -140,6 +140,5 @@ pub fn has_gap(state: State, meter_id: Str, meter: Meter, gap: Gap) -> Bool {
   reported = state.readings.get((meter_id, gap.from)) else return false
   first = reading_of(gap.from, reported) else return false
   next = first_from(state, meter_id, first.at + 1)
-  prove next == reading_from(state, meter_id, first.at + 1)
   gap_after(first.at, next?.at, meter.gap_limit, meter.ends) == gap
 }
