@@ -291,7 +291,9 @@ in one step, and only for that do meters and other writes wait. These were measu
 | The most members, meters, lines, charges and changes, all at once | 8 minutes | 9 s |
 
 Just after a close of that last size, one batch of readings got 500 `unsure` while the store tidied its files.
-Sending a batch again is always safe.
+Sending a batch again is always safe. Such a close also needs nearly all of the 10 seconds that its last step
+may take. On another machine with four cores, meters waited 9 to 11 seconds, and one close in four got 503
+and saved nothing.
 
 A close counts a closed month's readings only if that month has changed for that member since the last
 close. The same goes for the next open statement, which reads a changed month each time until it's closed. A
